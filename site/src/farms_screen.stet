@@ -1,0 +1,60 @@
+// The first screen: every farm for a trimmer, and their own for a farmer.
+import icons { Icon }
+import widgets/dialog
+import ../../src/account
+import ../../src/farms { ListedFarm }
+import ./layout { Empty, Field, PracticeLayout }
+
+view FarmsScreen() at "/" in PracticeLayout {
+  live me = await Server.account.me()
+  live listed = await Server.farms.list()
+  var is_adding = false
+
+  <title>"Farms"</title>
+  <header>
+    <h1>"Farms"</h1>
+    if @me.is_trimmer {
+      <button class="primary" on.click={@is_adding = true}>
+        <Icon name={icons.plus}/>"Add a farm"
+      </button>
+    }
+  </header>
+  if not @listed.is_empty() {
+    <ul class="farm-cards">
+      for farm in @listed { <FarmCard farm={farm}/> }
+    </ul>
+  } else if @me.is_trimmer {
+    <Empty title="No farms yet"><p>"Add the first farm that you visit."</p></Empty>
+  } else {
+    <Empty title="You aren't on a farm yet">
+      <p>"Give your trimmer the email address that you signed in with, and they'll add you."</p>
+    </Empty>
+  }
+  if @is_adding { <NewFarmDialog on.close={@is_adding = false}/> }
+}
+
+view FarmCard(farm: ListedFarm) {
+  <li class="card farm-card">
+    <h2>{farm.name}</h2>
+    <p class="muted">{farm.place}</p>
+  </li>
+}
+
+view NewFarmDialog(on.close) {
+  <dialog.Dialog aria-label="New farm" on.close={on.close()}>
+    <form
+      on.submit={
+        _ = await Server.farms.add(form)
+        await on.close()
+      }
+    >
+      <h2>"New farm"</h2>
+      <Field label="Farm name" name="name" required autocomplete="off" autofocus/>
+      <Field label="Where it is" name="place" autocomplete="off"/>
+      <footer>
+        <button type="button" on.click={on.close()}>"Cancel"</button>
+        <button class="primary">"Add farm"</button>
+      </footer>
+    </form>
+  </dialog.Dialog>
+}
