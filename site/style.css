@@ -14,7 +14,18 @@
 .account { justify-content: space-between; flex-wrap: nowrap }
 .account > a { display: flex; align-items: center; gap: 0.5rem; min-width: 0; color: inherit; text-decoration: none }
 .account .wide-only { overflow: hidden; text-overflow: ellipsis; white-space: nowrap }
+.breadcrumbs { display: flex; align-items: center; gap: 0.25rem; color: var(--muted-foreground); font-size: 0.9rem }
+.breadcrumbs a { color: inherit }
+.breadcrumbs + header { margin-top: 0.25rem }
+.farm-name { color: var(--foreground); font-weight: 600 }
+
 .short-form { max-width: 28rem }
+
+/* A few fields in a line. The button is pushed down by a label's height, to sit beside the inputs. */
+.inline-form { display: flex; flex-flow: row wrap; align-items: start; gap: 0.75rem }
+.inline-form > :is(div, label) { flex: 1 1 12rem }
+.inline-form > button { margin-top: 1.7rem }
+.inline-form > .form-error { flex-basis: 100% }
 
 .sign-in { width: 100%; max-width: 24rem; margin-inline: auto }
 .signed-out { visibility: hidden }

@@ -1,10 +1,53 @@
 // Who may see and do what. Queries and mutations get their rows from these functions, and don't
 // test the user themselves.
+import calls
 import server/backend { User }
+import server/private_rows { Reader }
 import ./roles
-import ./state { Farm, FarmId, State }
+import ./state { Farm, FarmId, State, UserId }
 
-// The farms that this user may open.
-pub fn farms_of(db: State, user: User) -> List<(FarmId, Farm)> {
-  if roles.is_trimmer(user.role) { db.farms.all().to_list() } else { [] }
+// Someone who may see one farm and keep its pens, cows and moves. Only this module can make one, so
+// an export can't skip the check, or ask as someone else.
+pub check Viewer { reader: Reader, pub readonly farm_id: FarmId }
+
+// A stranger gets the same answer whether or not the farm exists.
+pub fn viewer(db: State, user: User, farm_id: FarmId) -> Viewer {
+  claim succeeds
+    == (db.farms.has(farm_id) and (user.role >= 1 or db.farmers.has((farm_id, user.id))))
+  claim if succeeds { result.farm_id == farm_id and result.reader.owner == farm_id }
+
+  if not may_open(db, user, farm_id) { fail calls.not_found("We can't find that farm.") }
+  Viewer { reader: private_rows.read_as(farm_id), farm_id }
+}
+
+// The same, for work that's only the trimmer's.
+pub fn trimmer(db: State, user: User, farm_id: FarmId) -> Viewer {
+  found = viewer(db, user, farm_id)
+  if not roles.is_trimmer(user.role) { fail calls.forbidden("Only the trimmer can do that.") }
+  found
+}
+
+fn may_open(db: State, user: User, farm_id: FarmId) -> Bool {
+  db.farms.has(farm_id) and (roles.is_trimmer(user.role) or db.farmers.has((farm_id, user.id)))
+}
+
+// A Viewer for each farm that this user may open.
+pub fn viewers(db: State, user: User) -> List<Viewer> {
+  ids = if roles.is_trimmer(user.role) {
+    db.farms.all().keys()
+  } else {
+    db.farmers.all_with_key(it => it.user, user.id).keys().map(((farm_id, _)) => farm_id)
+  }
+
+  ids.map(id => viewer(db, user, id))
+}
+
+// ## One farm's rows
+
+pub fn Viewer.farm(self, db: State) -> Farm {
+  db.farms.get(@farm_id) else panic("a Viewer's farm exists")
+}
+
+pub fn Viewer.farmers(self, db: State) -> List<UserId> {
+  db.farmers.all().under(@farm_id).keys().map(((_, user_id)) => user_id)
 }

@@ -2,24 +2,25 @@ import server/access_test { Customer }
 import server/scenarios { anonymous }
 import server/two_worlds
 import ./account { joined, signed_in }
+import ./farmers
+import ./fixtures { add_farmer, new_farm }
 import ./main { play }
 import ./people { invited }
+import ./state { Name }
 
-// This fails if a user can see or change what's another's, or use what's only for staff. It finds
-// each export by itself, so keep it when you replace the example. If the app is meant to share
-// something, list that here.
-test "each route keeps users apart" with scenarios {
+// This finds each export by itself, and fails if a farmer can use it to see or change another farm,
+// or to do what's only for a trimmer.
+test "each route keeps farms apart" with scenarios {
   set_time_limit(5m)
-  access_test.run(play, set_up_users, [
+  access_test.run(play, set_up_farm, [
     :shared("/_calls/account/join"),
     :shared("/_calls/reset/*"),
   ])
 }
 
 // The test above lets a `:shared` route send anything. This one plays a scene twice, changing only
-// a secret, and fails if any route then sends an outsider something different. Copy it for each
-// thing that your app hides, such as a private title or a bid.
-test "only staff can tell what a member's email address is" with scenarios {
+// a secret, and fails if any route then sends an outsider something different.
+test "only a trimmer can tell what a member's email address is" with scenarios {
   set_time_limit(5m)
   two_worlds.run(play, worlds => {
     (admin, (bo, _)) = (signed_in("admin"), invited("bo"))
@@ -38,18 +39,32 @@ const only_for_admins = """
   /_calls/people/set_disabled
   """
 
-// This is called for each of two users, on one server. If the test can't make an export work, it
+const only_for_trimmers: List<Text> = [
+  "/_calls/people/*",
+  "/_calls/farms/add",
+  "/_calls/farms/update",
+  "/_calls/farmers/add",
+  "/_calls/farmers/remove",
+]
+
+// This is called for each of two farms, on one server. If the test can't make an export work, it
 // prints a line to add here, and a release waits for that.
-fn set_up_users(name: Str) -> Customer {
-  (user, signed_out, admin) = (joined(name), joined("old-{name}"), signed_in("admin"))
+fn set_up_farm(name: Str) -> Customer {
+  farm = new_farm(Name("{name} farm"), name)
+  (admin, signed_out) = (copy farm.trimmer, joined("old-{name}"))
   expect signed_out.post("/_calls/sign_out", "").status() == 204
-  ((clerk, _), (leaver, leaver_id)) =
-    (invited("clerk-{name}", :trimmer), invited("left-{name}", :trimmer))
+  (trimmer, _) = invited("trimmer-{name}", :trimmer)
+  (retired, retired_id) = invited("retired-{name}", :trimmer)
+  (former_farmer, former_id) = invited("former-{name}")
+  add_farmer(admin, farm.id, "former-{name}")
   Customer {
-    people: [user],
-    staff: [copy admin, copy clerk],  // They may see every user's data.
-    staff_only: ["/_calls/people/*", "/_calls/farms/add"],
-    refused: [(signed_out, "/_calls/account/me"), (clerk, only_for_admins)],
-    leavers: [(leaver, admin.new_call(Server.people.set_disabled(leaver_id, true)))],
+    people: [copy farm.farmer],
+    staff: [copy admin, copy trimmer],  // They may see every farm.
+    staff_only: only_for_trimmers,
+    refused: [(signed_out, "/_calls/account/me"), (trimmer, only_for_admins)],
+    leavers: [
+      (retired, admin.new_call(Server.people.set_disabled(retired_id, true))),
+      (former_farmer, admin.new_call(Server.farmers.remove(farm.id, former_id))),
+    ],
   }
 }

@@ -1,23 +1,45 @@
 // The farms that the trimmer visits.
+import calls { Edit }
 import extra/text_order
 import server/backend { Staff, Tx, User }
-import ./access
-import ./state { Farm, Name, Place, State }
+import ./access { Viewer }
+import ./state { Farm, FarmId, Name, Place, State }
 
 pub data FarmDetails { name: Name, place: Place = "" }
 
 pub data ListedFarm { key id: Text, name: Text, place: Text }
 
 export query list(user: User, db: State) -> List<ListedFarm> {
-  var farms = access.farms_of(db, user)
-    .map(((id, farm)) => { ListedFarm { id, name: farm.name, place: farm.place } })
-
+  var farms = access.viewers(db, user).map(viewer => listed(db, viewer))
   text_order.sort_by(edit farms, farm => farm.name)
   farms
 }
+
+fn listed(db: State, viewer: Viewer) -> ListedFarm {
+  farm = viewer.farm(db)
+  ListedFarm { id: viewer.farm_id, name: farm.name, place: farm.place }
+}
+
+export query details(user: User, db: State, farm_id: FarmId) -> FarmDetails {
+  details_of(access.viewer(db, user, farm_id).farm(db))
+}
+
+fn details_of(farm: Farm) -> FarmDetails { FarmDetails { name: farm.name, place: farm.place } }
 
 export mutation add(_: Staff, edit db: State, edit tx: Tx, details: FarmDetails) -> Text {
   id = tx.new_id()
   db.farms.insert(id, Farm { name: details.name, place: details.place })
   id
+}
+
+export mutation update(
+  user: User,
+  edit db: State,
+  farm_id: FarmId,
+  change: Edit<FarmDetails>,
+) -> FarmDetails {
+  viewer = access.trimmer(db, user, farm_id)
+  details = change.over(details_of(viewer.farm(db)))
+  db.farms.put(farm_id, Farm { name: details.name, place: details.place })
+  details
 }

@@ -1,6 +1,7 @@
-import test_tabs { css }
+import test_tabs { becomes_true, css }
 import server/scenarios
 import ./account { joined, signed_in }
+import ./fixtures { new_farm }
 import ./main { play }
 
 test "a trimmer adds farms, which are listed by name" with scenarios, test_tabs {
@@ -26,5 +27,21 @@ test "someone who has just joined sees no farm, and can't add one" with scenario
     tab = ann.open_tab("/")
     expect tab.is_visible("You aren't on a farm yet") and not tab.is_visible("Add a farm")
     expect ann.send(Server.farms.add(FarmDetails { name: "Mine" })) fails e and e.kind is :forbidden
+  })
+}
+
+test "a trimmer renames a farm, and its farmer can't" with scenarios, test_tabs {
+  play(() => {
+    willow = new_farm()
+    change = Edit.of(FarmDetails { name: "Willow Bank" }, FarmDetails { name: "Mine" })
+    expect willow.farmer.send(Server.farms.update(willow.id, change)) fails e
+      and e.message == "Only the trimmer can do that."
+
+    farmers_tab = willow.farmer.open_tab("/farms/{willow.id}/setup")
+    expect not farmers_tab.is_visible("Farm name")
+    tab = willow.trimmer.open_tab("/farms/{willow.id}/setup")
+    tab.type("Farm name", "Willow Top")
+    tab.click("Save farm")
+    expect becomes_true(10s, () => farmers_tab.texts(css(".farm-name")) == ["Willow Top"])
   })
 }

@@ -71,6 +71,7 @@ Invitation is backend.Change {
 // Removes someone who hasn't accepted, which ends their link and frees their address.
 export mutation withdraw(staff: Staff, edit db: State, edit tx: Tx, id: Text) {
   members.withdraw_invitation(edit tx, id, members.as_staff(staff), database)
+  for key in db.farmers.all_with_key(it => it.user, id).keys() { db.farmers.remove(key) }
   db.names.remove(id)
 }
 

@@ -19,10 +19,19 @@ pub type FarmId = Text
 
 pub data Farm { name: Name, place: Place }
 
+pub data FarmerIndexes { user: store.Index<UserId> }
+
+pub FarmerIndexes is store.Indexes<(FarmId, UserId), Moment> {
+  fn add_keys(edit self, key: (FarmId, UserId), _added: Moment) { @user.add(key.1) }
+}
+
 pub type State {
   // Show these to others, and not email addresses.
   pub names: store.Table<UserId, UserName> = store.Table(),
   pub farms: store.Table<FarmId, Farm> = store.Table(),
+
+  // Who farms where, and when they were added.
+  pub farmers: store.Table<(FarmId, UserId), Moment, store.InMemory, FarmerIndexes> = store.Table(),
 }
 
 pub State is store.Tables
@@ -47,14 +56,16 @@ pub State is saved_state.Stored {
   // This runs after every change, whichever mutation, job or sign-up made it. If a rule is broken,
   // nothing is saved.
   fn rules(before: State, after: State, edit tx: saved_state.Tx) {
-    State { names, farms } = after
+    State { names, farms, farmers } = after
     is_trimmer = roles.is_trimmer(tx.role)
 
     only_own_name = names.all_changes(before.names, (member_id, _, _) => member_id == tx.user_id)
     tx.guard_rule("only a trimmer sets someone else's name", is_trimmer or only_own_name)
 
     same_farms = farms.all_changes(before.farms, (_, _, _) => false)
-    kept_farms = tx.keeps_rule("only a trimmer changes a farm", is_trimmer or same_farms)
+      and farmers.all_changes(before.farmers, (_, _, _) => false)
+    kept_farms =
+      tx.keeps_rule("only a trimmer changes a farm or its farmers", is_trimmer or same_farms)
     proved require kept_farms
   }
 }

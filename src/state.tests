@@ -4,10 +4,12 @@
 fn starting_state() -> State {
   var state = State {}
   state.farms.insert("willow", Farm { name: "Willow Bank", place: "" })
+  state.farmers.insert(("willow", "ann"), Moment.epoch())
   state
 }
 
-// Returns whether the rules let someone make this edit. Tom is the trimmer, and the rest farm.
+// Returns whether the rules let someone make this edit. Tom is the trimmer, Ann farms at Willow
+// Bank, and Bo doesn't.
 fn is_allowed(user_id: Str, make_edit: fn(edit State)) -> Bool {
   role = if user_id == "tom" { Role.trimmer } else { Role.farmer }
   before = starting_state()
@@ -26,8 +28,10 @@ test "only a trimmer sets someone else's name" {
   expect is_only_for_trimmers(state => state.names.put("bo", "Bo"))
 }
 
-test "only a trimmer changes a farm" {
+test "only a trimmer changes a farm or its farmers" {
   farm = Farm { name: "Ash Hill", place: "" }
   id = each("willow", "new")
   expect is_only_for_trimmers(state => state.farms.put(id, farm))
+  expect is_only_for_trimmers(state => state.farmers.put((id, "bo"), Moment.epoch()))
+  expect is_only_for_trimmers(state => state.farmers.remove(("willow", "ann")))
 }

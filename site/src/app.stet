@@ -6,6 +6,7 @@ import ./account_screen
 import ./farms_screen
 import ./people_screen
 import ./reset_screens
+import ./setup_screen
 import ./welcome { Welcome }
 
 const config = site.Config {}

@@ -1,5 +1,6 @@
 // The first screen: every farm for a trimmer, and their own for a farmer.
 import icons { Icon }
+import router
 import widgets/dialog
 import ../../src/account
 import ../../src/farms { ListedFarm }
@@ -35,7 +36,7 @@ view FarmsScreen() at "/" in PracticeLayout {
 
 view FarmCard(farm: ListedFarm) {
   <li class="card farm-card">
-    <h2>{farm.name}</h2>
+    <h2><a href="/farms/{farm.id}/setup">{farm.name}</a></h2>
     <p class="muted">{farm.place}</p>
   </li>
 }
@@ -44,8 +45,8 @@ view NewFarmDialog(on.close) {
   <dialog.Dialog aria-label="New farm" on.close={on.close()}>
     <form
       on.submit={
-        _ = await Server.farms.add(form)
-        await on.close()
+        id = await Server.farms.add(form)
+        router.push("/farms/{id}/setup")
       }
     >
       <h2>"New farm"</h2>

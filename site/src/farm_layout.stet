@@ -1,0 +1,26 @@
+// The frame around one farm's screens.
+import icons { Icon }
+import router
+import ../../src/account
+import ../../src/farms
+import ./layout { Layout, NavLink, Shell }
+
+pub view FarmLayout(farm: Text, children: view()) at "/farms/{farm}" in Layout {
+  live me = await Server.account.me()
+  live details = await Server.farms.details(farm)
+  live section = Text(router.segments().get(2) else "")
+
+  <Shell me={@me}>
+    view links() {
+      <NavLink to="/farms/{farm}/setup" icon={icons.fence} is_current={@section == "setup"}>
+        "Farm"
+      </NavLink>
+    }
+    <p class="breadcrumbs">
+      <a href="/">"Farms"</a>
+      <Icon name={icons.chevron_right}/>
+      <span class="farm-name">{@details.name}</span>
+    </p>
+    children()
+  </Shell>
+}

@@ -1,0 +1,43 @@
+// How a farm is set up: its farmers and its name.
+import editing { Draft }
+import widgets/toasts
+import ../../src/account
+import ../../src/farmers
+import ../../src/farms { FarmDetails }
+import ./farm_layout { FarmLayout }
+import ./farmers_section { FarmersSection }
+import ./layout { Field }
+
+view SetupScreen(farm: Text) at "/farms/{farm}/setup" in FarmLayout {
+  live me = await Server.account.me()
+  live details = await Server.farms.details(farm)
+  live team = await Server.farmers.list(farm)
+
+  <title>"Farm · {@details.name}"</title>
+  <header>
+    <hgroup><h1>{@details.name}</h1><p>{@details.place}</p></hgroup>
+  </header>
+  <FarmersSection farm={farm} team={@team} may_change={@me.is_trimmer}/>
+  if @me.is_trimmer { <DetailsSection farm={farm} details={@details}/> }
+}
+
+view DetailsSection(farm: Text, details: FarmDetails) {
+  var draft = Draft.of(details)
+
+  <section>
+    <h2>"Details"</h2>
+    <form
+      class="inline-form"
+      edits={edit @draft}
+      key={farm}
+      on.submit={
+        await Server.farms.update(farm, form)
+        toasts.show("The farm has been saved.", kind: :success)
+      }
+    >
+      <Field label="Farm name" value={edit @draft.name} required/>
+      <Field label="Where it is" value={edit @draft.place}/>
+      <button>"Save farm"</button>
+    </form>
+  </section>
+}
