@@ -1,10 +1,11 @@
 // Who may see and do what. Queries and mutations get their rows from these functions, and don't
 // test the user themselves.
 import calls
+import extra/text_order
 import server/backend { User }
 import server/private_rows { Reader }
 import ./roles
-import ./state { Farm, FarmId, State, UserId }
+import ./state { Farm, FarmId, Pen, PenId, State, UserId }
 
 // Someone who may see one farm and keep its pens, cows and moves. Only this module can make one, so
 // an export can't skip the check, or ask as someone else.
@@ -50,4 +51,15 @@ pub fn Viewer.farm(self, db: State) -> Farm {
 
 pub fn Viewer.farmers(self, db: State) -> List<UserId> {
   db.farmers.all().under(@farm_id).keys().map(((_, user_id)) => user_id)
+}
+
+// In order of name.
+pub fn Viewer.pens(self, db: State) -> List<(PenId, Pen)> {
+  var pens = db.pens.all().under(@farm_id).map(row => (copy row.key().1, row.value()))
+  text_order.sort_by(edit pens, ((_, pen)) => pen.name)
+  pens
+}
+
+pub fn Viewer.pen(self, db: State, pen_id: PenId) -> Pen {
+  db.pens.get((@farm_id, pen_id)) else fail calls.not_found("That pen has been removed.")
 }

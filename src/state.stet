@@ -14,10 +14,15 @@ pub type Name = Text
 
 pub type Place = Text where it.char_count() <= 100, "Keep this to 100 characters."
 
+pub type Note = Text where it.char_count() <= 1_000, "Keep the note to 1,000 characters."
+
 pub type UserId = Text
 pub type FarmId = Text
+pub type PenId = Text
 
 pub data Farm { name: Name, place: Place }
+
+pub data Pen { name: Name, note: Note }
 
 pub data FarmerIndexes { user: store.Index<UserId> }
 
@@ -32,6 +37,7 @@ pub type State {
 
   // Who farms where, and when they were added.
   pub farmers: store.Table<(FarmId, UserId), Moment, store.InMemory, FarmerIndexes> = store.Table(),
+  pub pens: store.Table<(FarmId, PenId), Pen> = store.Table(),
 }
 
 pub State is store.Tables
@@ -56,7 +62,7 @@ pub State is saved_state.Stored {
   // This runs after every change, whichever mutation, job or sign-up made it. If a rule is broken,
   // nothing is saved.
   fn rules(before: State, after: State, edit tx: saved_state.Tx) {
-    State { names, farms, farmers } = after
+    State { names, farms, farmers, pens } = after
     is_trimmer = roles.is_trimmer(tx.role)
 
     only_own_name = names.all_changes(before.names, (member_id, _, _) => member_id == tx.user_id)
@@ -67,5 +73,10 @@ pub State is saved_state.Stored {
     kept_farms =
       tx.keeps_rule("only a trimmer changes a farm or its farmers", is_trimmer or same_farms)
     proved require kept_farms
+
+    only_own_herd =
+      pens.all_changes(before.pens, (key, _, _) => before.farmers.has((key.0, tx.user_id)))
+    kept_herds = tx.keeps_rule("a farmer changes only their own herd", is_trimmer or only_own_herd)
+    proved require kept_herds
   }
 }

@@ -35,3 +35,9 @@ test "only a trimmer changes a farm or its farmers" {
   expect is_only_for_trimmers(state => state.farmers.put((id, "bo"), Moment.epoch()))
   expect is_only_for_trimmers(state => state.farmers.remove(("willow", "ann")))
 }
+
+test "a farmer changes only their own herd" {
+  (user, is_theirs) = each(("ann", true), ("tom", true), ("bo", false))
+  pen = Pen { name: "Dry", note: "" }
+  expect is_allowed(user, state => state.pens.put(("willow", "new"), pen)) == is_theirs
+}

@@ -1,22 +1,26 @@
-// How a farm is set up: its farmers and its name.
+// How a farm is set up: its pens, its farmers and its name.
 import editing { Draft }
 import widgets/toasts
 import ../../src/account
 import ../../src/farmers
 import ../../src/farms { FarmDetails }
+import ../../src/pens
 import ./farm_layout { FarmLayout }
 import ./farmers_section { FarmersSection }
 import ./layout { Field }
+import ./pens_section { PensSection }
 
 view SetupScreen(farm: Text) at "/farms/{farm}/setup" in FarmLayout {
   live me = await Server.account.me()
   live details = await Server.farms.details(farm)
+  live farm_pens = await Server.pens.list(farm)
   live team = await Server.farmers.list(farm)
 
   <title>"Farm · {@details.name}"</title>
   <header>
     <hgroup><h1>{@details.name}</h1><p>{@details.place}</p></hgroup>
   </header>
+  <PensSection farm={farm} listed={@farm_pens}/>
   <FarmersSection farm={farm} team={@team} may_change={@me.is_trimmer}/>
   if @me.is_trimmer { <DetailsSection farm={farm} details={@details}/> }
 }

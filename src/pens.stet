@@ -1,0 +1,58 @@
+// A farm's pens. A paddock or a yard is a pen too.
+import calls { Edit }
+import unicode
+import server/backend { Tx, User }
+import ./access { Viewer }
+import ./state { FarmId, Name, Note, Pen, PenId, State }
+
+pub data PenDetails { name: Name, note: Note = "" }
+
+pub data ListedPen { key id: PenId, details: PenDetails }
+
+export query list(user: User, db: State, farm_id: FarmId) -> List<ListedPen> {
+  viewer = access.viewer(db, user, farm_id)
+  viewer.pens(db).map(((id, pen)) => ListedPen { id, details: details_of(pen) })
+}
+
+fn details_of(pen: Pen) -> PenDetails { PenDetails { name: pen.name, note: pen.note } }
+
+export mutation add(
+  user: User,
+  edit db: State,
+  edit tx: Tx,
+  farm_id: FarmId,
+  details: PenDetails,
+) -> PenId {
+  viewer = access.viewer(db, user, farm_id)
+  pen_id = tx.new_id()
+  check_name_is_free(db, viewer, pen_id, details.name)
+  db.pens.insert((farm_id, pen_id), Pen { name: details.name, note: details.note })
+  pen_id
+}
+
+export mutation update(
+  user: User,
+  edit db: State,
+  farm_id: FarmId,
+  pen_id: PenId,
+  change: Edit<PenDetails>,
+) -> PenDetails {
+  viewer = access.viewer(db, user, farm_id)
+  details = change.over(details_of(viewer.pen(db, pen_id)))
+  check_name_is_free(db, viewer, pen_id, details.name)
+  db.pens.put((farm_id, pen_id), Pen { name: details.name, note: details.note })
+  details
+}
+
+export mutation remove(user: User, edit db: State, farm_id: FarmId, pen_id: PenId) {
+  _ = access.viewer(db, user, farm_id)
+  db.pens.remove((farm_id, pen_id))
+}
+
+fn check_name_is_free(db: State, viewer: Viewer, pen_id: PenId, name: Str) {
+  for (other_id, other) in viewer.pens(db) {
+    if other_id != pen_id and unicode.name_key(other.name) == unicode.name_key(name) {
+      fail calls.invalid("There's already a pen called {other.name}.", field: "name")
+    }
+  }
+}
