@@ -15,6 +15,7 @@ test "each route keeps farms apart" with scenarios {
   access_test.run(play, set_up_farm, [
     :shared("/_calls/account/join"),
     :shared("/_calls/reset/*"),
+    :shared("/_calls/kinds/list"),
   ])
 }
 
@@ -45,6 +46,8 @@ const only_for_trimmers: List<Text> = [
   "/_calls/farms/update",
   "/_calls/farmers/add",
   "/_calls/farmers/remove",
+  "/_calls/kinds/add",
+  "/_calls/kinds/update",
 ]
 
 // This is called for each of two farms, on one server. If the test can't make an export work, it

@@ -5,6 +5,7 @@ import ./account
 import ./account_mail
 import ./farmers
 import ./farms
+import ./kinds
 import ./pens
 import ./people
 import ./reset
@@ -22,6 +23,7 @@ pub fn add(edit router: backend.Router) {
   account.add_routes(edit router)
   farmers.add_routes(edit router)
   farms.add_routes(edit router)
+  kinds.add_routes(edit router)
   pens.add_routes(edit router)
   people.add_routes(edit router)
   reset.add_routes(edit router)

@@ -15,10 +15,15 @@ pub type Name = Text
 pub type Place = Text where it.char_count() <= 100, "Keep this to 100 characters."
 
 pub type Note = Text where it.char_count() <= 1_000, "Keep the note to 1,000 characters."
+pub type LookBack = Int where 0 <= it <= 365, "Enter from 0 to 365 days."
 
 pub type UserId = Text
 pub type FarmId = Text
 pub type PenId = Text
+pub type KindId = Text
+
+// A kind of problem, such as a sole ulcer.
+pub data Kind { name: Name, look_back: LookBack, is_retired: Bool = false }
 
 pub data Farm { name: Name, place: Place }
 
@@ -33,6 +38,7 @@ pub FarmerIndexes is store.Indexes<(FarmId, UserId), Moment> {
 pub type State {
   // Show these to others, and not email addresses.
   pub names: store.Table<UserId, UserName> = store.Table(),
+  pub kinds: store.Table<KindId, Kind> = store.Table(),  // besides the usual ones in kinds.stet
   pub farms: store.Table<FarmId, Farm> = store.Table(),
 
   // Who farms where, and when they were added.
@@ -62,11 +68,15 @@ pub State is saved_state.Stored {
   // This runs after every change, whichever mutation, job or sign-up made it. If a rule is broken,
   // nothing is saved.
   fn rules(before: State, after: State, edit tx: saved_state.Tx) {
-    State { names, farms, farmers, pens } = after
+    State { names, kinds, farms, farmers, pens } = after
     is_trimmer = roles.is_trimmer(tx.role)
 
     only_own_name = names.all_changes(before.names, (member_id, _, _) => member_id == tx.user_id)
     tx.guard_rule("only a trimmer sets someone else's name", is_trimmer or only_own_name)
+
+    same_kinds = kinds.all_changes(before.kinds, (_, _, _) => false)
+    kept_kinds = tx.keeps_rule("only a trimmer sets a look-back period", is_trimmer or same_kinds)
+    proved require kept_kinds
 
     same_farms = farms.all_changes(before.farms, (_, _, _) => false)
       and farmers.all_changes(before.farmers, (_, _, _) => false)

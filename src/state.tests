@@ -28,6 +28,11 @@ test "only a trimmer sets someone else's name" {
   expect is_only_for_trimmers(state => state.names.put("bo", "Bo"))
 }
 
+test "only a trimmer sets a look-back period" {
+  kind = Kind { name: "Sole ulcer", look_back: 1 }
+  expect is_only_for_trimmers(state => state.kinds.put("sole-ulcer", kind))
+}
+
 test "only a trimmer changes a farm or its farmers" {
   farm = Farm { name: "Ash Hill", place: "" }
   id = each("willow", "new")

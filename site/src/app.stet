@@ -4,6 +4,7 @@ import site
 import ./layout { Empty, Layout }
 import ./account_screen
 import ./farms_screen
+import ./look_back_screen
 import ./people_screen
 import ./reset_screens
 import ./setup_screen

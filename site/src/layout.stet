@@ -36,6 +36,9 @@ pub view PracticeLayout(children: view()) in Layout {
       <NavLink to="/" icon={icons.warehouse} is_current={router.segments().is_empty()}>
         "Farms"
       </NavLink>
+      <NavLink to="/look-back" icon={icons.history} is_current={router.segments() == ["look-back"]}>
+        "Look-back"
+      </NavLink>
       if @me.is_trimmer {
         <NavLink to="/people" icon={icons.users} is_current={router.segments() == ["people"]}>
           "People"
