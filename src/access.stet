@@ -1,11 +1,14 @@
 // Who may see and do what. Queries and mutations get their rows from these functions, and don't
 // test the user themselves.
 import calls
+import time { Date }
 import extra/text_order
 import server/backend { User }
-import server/private_rows { Reader }
+import server/private_rows { Private, Reader }
+import ../share/tags
+import ./history { History }
 import ./roles
-import ./state { Farm, FarmId, Pen, PenId, State, UserId }
+import ./state { Cow, CowId, Farm, FarmId, Move, Pen, PenId, State, UserId }
 
 // Someone who may see one farm and keep its pens, cows and moves. Only this module can make one, so
 // an export can't skip the check, or ask as someone else.
@@ -62,4 +65,38 @@ pub fn Viewer.pens(self, db: State) -> List<(PenId, Pen)> {
 
 pub fn Viewer.pen(self, db: State, pen_id: PenId) -> Pen {
   db.pens.get((@farm_id, pen_id)) else fail calls.not_found("That pen has been removed.")
+}
+
+pub fn Viewer.pen_names(self, db: State) -> Map<PenId, Text> {
+  Map.of(@pens(db), ((id, pen)) => (copy id, Text(pen.name)))
+}
+
+// Every cow that the farm has had.
+pub fn Viewer.herd(self, db: State) -> List<History> {
+  db.cows.all().under(@farm_id).map(row => @history_of(db, row.key().1, row.value()))
+}
+
+fn Viewer.history_of(self, db: State, cow_id: CowId, cow: Cow) -> History {
+  moves = db.moves.all().under((@farm_id, cow_id)).map(row => {
+    Move { pen_id, recorded_by } = @open(row.value())
+    history.Move { date: row.key().2, pen_id, recorded_by }
+  })
+
+  History { cow_id, tag: cow.tag, left_on: cow.left_on, moves }
+}
+
+// Of the cows who have had this tag, that's the first who hadn't left before that day.
+pub fn Viewer.cow_wearing(self, db: State, tag: Str, day: Date) -> CowId? {
+  wearers = db.cows.all_with_key(it => it.tag, (@farm_id, tags.tidy(tag))).to_list()
+  still_there = wearers.filter(((_, cow)) => (cow.left_on else day) >= day)
+  (key, _) = try still_there.min_by(((_, cow)) => (cow.left_on is none, cow.left_on else day))
+  key.1
+}
+
+pub fn Viewer.move(self, db: State, cow_id: CowId, date: Date) -> Move? {
+  @open(try db.moves.get((@farm_id, cow_id, date)))
+}
+
+fn Viewer.open<T: Copy>(self, row: Private<T>) -> T {
+  row.read(@reader) else panic("a row under a farm's id is that farm's")
 }

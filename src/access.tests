@@ -60,7 +60,7 @@ fn set_up_farm(name: Str) -> Customer {
   (retired, retired_id) = invited("retired-{name}", :trimmer)
   (former_farmer, former_id) = invited("former-{name}")
   add_farmer(admin, farm.id, "former-{name}")
-  _ = farm.add_pen(Name("{name} pen"))
+  farm.move(name, farm.add_pen(Name("{name} pen")), "2027-01-01")
   Customer {
     people: [copy farm.farmer],
     staff: [copy admin, copy trimmer],  // They may see every farm.

@@ -1,10 +1,16 @@
 // Helpers that set up a farm for a scene.
+import time { Date }
 import server/scenarios { TestClient }
+import ../share/tags { Tag }
 import ./account { joined, signed_in, UserName }
+import ./cows
 import ./farmers
 import ./farms { FarmDetails }
+import ./moves { Tags }
 import ./pens { PenDetails }
 import ./state { Name }
+
+pub fn day(text: Str) -> Date { Date.parse(text) else panic("that isn't a date") }
 
 pub data TestFarm { id: Text, trimmer: TestClient, farmer: TestClient }
 
@@ -22,4 +28,15 @@ pub fn add_farmer(trimmer: TestClient, farm: Text, name: Str) {
 // Returns the new pen's id.
 pub fn TestFarm.add_pen(self, name: Name) -> Text {
   @farmer.send(Server.pens.add(@id, PenDetails { name }))
+}
+
+// The tags are separated by spaces.
+pub fn TestFarm.move(self, tags: Str, pen_id: Text, date: Str) {
+  moved = Tags(tags.split(' ').list().map(tag => Tag(tag)))
+  @farmer.send(Server.moves.record(@id, moved, pen_id, day(date)))
+}
+
+pub fn TestFarm.cow_id(self, tag: Str) -> Text {
+  herd = @farmer.send(Server.cows.list(@id))
+  copy (herd.first_where(cow => cow.tag == tag) else panic("she isn't in the herd")).id
 }

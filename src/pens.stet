@@ -46,6 +46,10 @@ export mutation update(
 
 export mutation remove(user: User, edit db: State, farm_id: FarmId, pen_id: PenId) {
   _ = access.viewer(db, user, farm_id)
+  if db.moves.count_by(it => it.pen, (farm_id, pen_id)) > 0 {
+    fail calls.invalid("Cows have lived in that pen, so the reports still need it.")
+  }
+
   db.pens.remove((farm_id, pen_id))
 }
 

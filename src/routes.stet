@@ -3,9 +3,11 @@ import server/backend
 import server/http
 import ./account
 import ./account_mail
+import ./cows
 import ./farmers
 import ./farms
 import ./kinds
+import ./moves
 import ./pens
 import ./people
 import ./reset
@@ -21,9 +23,11 @@ pub fn config() -> http.Config {
 // A file's add_routes serves its queries and mutations.
 pub fn add(edit router: backend.Router) {
   account.add_routes(edit router)
+  cows.add_routes(edit router)
   farmers.add_routes(edit router)
   farms.add_routes(edit router)
   kinds.add_routes(edit router)
+  moves.add_routes(edit router)
   pens.add_routes(edit router)
   people.add_routes(edit router)
   reset.add_routes(edit router)

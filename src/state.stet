@@ -1,8 +1,12 @@
 // What the server saves, and the rules that every change has to follow. Rows are held in memory,
 // and each change is synced to a log on disk before the reply is sent.
+import time { Date }
 import server/members
+import server/private_rows { Private }
 import server/saved_state
 import server/store
+import ../share/tags { Tag }
+import ./dates
 import ./roles { Role }
 
 // A form shows the message that follows each `where`.
@@ -20,6 +24,7 @@ pub type LookBack = Int where 0 <= it <= 365, "Enter from 0 to 365 days."
 pub type UserId = Text
 pub type FarmId = Text
 pub type PenId = Text
+pub type CowId = Text
 pub type KindId = Text
 
 // A kind of problem, such as a sole ulcer.
@@ -29,12 +34,38 @@ pub data Farm { name: Name, place: Place }
 
 pub data Pen { name: Name, note: Note }
 
+// A farm may give a tag to another cow once its first wearer has left.
+pub data Cow { tag: Tag, left_on: Date? = none }
+
+pub data Move { pen_id: PenId, recorded_by: UserId }
+
 pub data FarmerIndexes { user: store.Index<UserId> }
 
 pub FarmerIndexes is store.Indexes<(FarmId, UserId), Moment> {
   fn add_keys(edit self, key: (FarmId, UserId), _added: Moment) { @user.add(key.1) }
 }
 
+pub data CowIndexes { tag: store.Index<(FarmId, Text)>, tag_in_herd: store.Index<(FarmId, Text)> }
+
+pub CowIndexes is store.Indexes<(FarmId, CowId), Cow> {
+  fn add_keys(edit self, key: (FarmId, CowId), cow: Cow) {
+    @tag.add((key.0, cow.tag))
+    if cow.left_on is none { @tag_in_herd.add_unique((key.0, cow.tag)) }
+  }
+}
+
+pub data MoveIndexes { pen: store.Index<(FarmId, PenId)> }
+
+pub MoveIndexes is store.Indexes<MoveKey, Private<Move>> {
+  fn add_keys(edit self, key: MoveKey, move: Private<Move>) {
+    @pen.add((key.0, move.read_for_index(@pen).pen_id))
+  }
+}
+
+// With the date in the key, a cow can't be in two pens on one day.
+pub type MoveKey = (FarmId, CowId, Date)
+
+// A farm's rows have keys that begin with its id, and it's the owner of those that are private.
 pub type State {
   // Show these to others, and not email addresses.
   pub names: store.Table<UserId, UserName> = store.Table(),
@@ -44,6 +75,8 @@ pub type State {
   // Who farms where, and when they were added.
   pub farmers: store.Table<(FarmId, UserId), Moment, store.InMemory, FarmerIndexes> = store.Table(),
   pub pens: store.Table<(FarmId, PenId), Pen> = store.Table(),
+  pub cows: store.Table<(FarmId, CowId), Cow, store.InMemory, CowIndexes> = store.Table(),
+  pub moves: store.Table<MoveKey, Private<Move>, store.InMemory, MoveIndexes> = store.Table(),
 }
 
 pub State is store.Tables
@@ -68,7 +101,7 @@ pub State is saved_state.Stored {
   // This runs after every change, whichever mutation, job or sign-up made it. If a rule is broken,
   // nothing is saved.
   fn rules(before: State, after: State, edit tx: saved_state.Tx) {
-    State { names, kinds, farms, farmers, pens } = after
+    State { names, kinds, farms, farmers, pens, cows, moves } = after
     is_trimmer = roles.is_trimmer(tx.role)
 
     only_own_name = names.all_changes(before.names, (member_id, _, _) => member_id == tx.user_id)
@@ -84,9 +117,19 @@ pub State is saved_state.Stored {
       tx.keeps_rule("only a trimmer changes a farm or its farmers", is_trimmer or same_farms)
     proved require kept_farms
 
-    only_own_herd =
-      pens.all_changes(before.pens, (key, _, _) => before.farmers.has((key.0, tx.user_id)))
+    only_own_herd = pens.all_changes(before.pens, (key, _, _) => before.farms_at(tx.user_id, key.0))
+      and cows.all_changes(before.cows, (key, _, _) => before.farms_at(tx.user_id, key.0))
+      and moves.all_changes(before.moves, (key, _, _) => before.farms_at(tx.user_id, key.0))
     kept_herds = tx.keeps_rule("a farmer changes only their own herd", is_trimmer or only_own_herd)
     proved require kept_herds
+
+    today = dates.latest_today(tx.now)
+    moves_have_come =
+      moves.all_changes(before.moves, (key, _, move) => move is none or key.2 <= today)
+    tx.guard_rule("no move is in the future", moves_have_come)
   }
+}
+
+fn State.farms_at(self, user_id: UserId, farm_id: FarmId) -> Bool {
+  @farmers.has((farm_id, user_id))
 }

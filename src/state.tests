@@ -1,10 +1,14 @@
 // These tests break each rule in `State.rules` on purpose. The mutations never do, so nothing else
 // would notice if a rule were weakened or removed.
 
+import ./fixtures { day }
+
 fn starting_state() -> State {
   var state = State {}
   state.farms.insert("willow", Farm { name: "Willow Bank", place: "" })
   state.farmers.insert(("willow", "ann"), Moment.epoch())
+  state.pens.insert(("willow", "dry"), Pen { name: "Dry", note: "" })
+  state.cows.insert(("willow", "daisy"), Cow { tag: "1" })
   state
 }
 
@@ -12,8 +16,8 @@ fn starting_state() -> State {
 // Bank, and Bo doesn't.
 fn is_allowed(user_id: Str, make_edit: fn(edit State)) -> Bool {
   role = if user_id == "tom" { Role.trimmer } else { Role.farmer }
-  before = starting_state()
-  var after = copy before, tx = saved_state.fake_tx(user_id, Moment.epoch(), role.rank())
+  (before, now) = (starting_state(), day("2027-03-01").start_of_day())
+  var after = copy before, tx = saved_state.fake_tx(user_id, now, role.rank())
   make_edit(edit after)
   saved_state.run_rules(before, after, edit tx)
   tx.broken_rule is none
@@ -45,4 +49,15 @@ test "a farmer changes only their own herd" {
   (user, is_theirs) = each(("ann", true), ("tom", true), ("bo", false))
   pen = Pen { name: "Dry", note: "" }
   expect is_allowed(user, state => state.pens.put(("willow", "new"), pen)) == is_theirs
+  expect is_allowed(user, state => state.cows.put(("willow", "new"), Cow { tag: "2" })) == is_theirs
+  expect is_allowed(user, state => add_move(edit state, "2027-03-01")) == is_theirs
+}
+
+fn add_move(edit state: State, date: Str) {
+  move = Private("willow", Move { pen_id: "dry", recorded_by: "ann" })
+  state.moves.put(("willow", "daisy", day(date)), move)
+}
+
+test "no move is in the future" {
+  expect not is_allowed(each("ann", "tom"), state => add_move(edit state, "2027-03-02"))
 }

@@ -1,0 +1,64 @@
+// Recording and undoing the moves of cows between pens.
+import calls
+import time { Date }
+import server/backend { Tx, User }
+import server/private_rows { Private }
+import ../share/tags { Tag }
+import ./access { Viewer }
+import ./cows
+import ./dates
+import ./state { FarmId, Move, PenId, State }
+
+pub type Tags = List<Tag> where 1 <= it.size <= 2_000, "Choose from 1 to 2,000 cows."
+
+// Either all of the cows are moved, or none is.
+export mutation record(
+  user: User,
+  edit db: State,
+  edit tx: Tx,
+  farm_id: FarmId,
+  tags: Tags,
+  pen_id: PenId,
+  date: Date,
+) {
+  viewer = access.viewer(db, user, farm_id)
+  _ = viewer.pen(db, pen_id)
+  dates.check_has_come(date, tx.now)
+  for tag in tags { move_cow(edit db, edit tx, viewer, tag, pen_id, date) }
+}
+
+// A move that's already recorded is left as it is, so it's safe to enter a list twice.
+pub fn move_cow(edit db: State, edit tx: Tx, viewer: Viewer, tag: Tag, pen_id: PenId, date: Date) {
+  cow_id = cows.find_or_add(edit db, edit tx, viewer, tag, date)
+  if viewer.move(db, cow_id, date) is some(recorded) {
+    if recorded.pen_id == pen_id { return }
+    pen = viewer.pen(db, recorded.pen_id)
+    fail calls.invalid(
+      "Cow {tag.trim()} already moved to {pen.name} that day. If that's wrong, undo it first."
+    )
+  }
+
+  move = Move { pen_id, recorded_by: tx.user_id }
+  db.moves.insert((viewer.farm_id, cow_id, date), Private(viewer.farm_id, move))
+}
+
+// Undoes just the moves that are named, so one that someone else has added meanwhile stays.
+export mutation undo(
+  user: User,
+  edit db: State,
+  farm_id: FarmId,
+  cow_ids: List<Text>,
+  pen_id: PenId,
+  date: Date,
+) {
+  viewer = access.viewer(db, user, farm_id)
+  for cow_id in cow_ids {
+    recorded = viewer.move(db, cow_id, date) else continue
+    if recorded.pen_id != pen_id {
+      fail calls.invalid("Someone has changed that move since you saw it.")
+    }
+
+    db.moves.remove((farm_id, cow_id, date))
+    cows.forget_if_unrecorded(edit db, viewer, cow_id)
+  }
+}
