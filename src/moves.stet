@@ -24,7 +24,11 @@ export mutation record(
   viewer = access.viewer(db, user, farm_id)
   _ = viewer.pen(db, pen_id)
   dates.check_has_come(date, tx.now)
-  for tag in tags { move_cow(edit db, edit tx, viewer, tag, pen_id, date) }
+  for tag in tags {
+    invariant db.has_same_moves_outside(farm_id, old db)
+
+    move_cow(edit db, edit tx, viewer, tag, pen_id, date)
+  }
 }
 
 // A move that's already recorded is left as it is, so it's safe to enter a list twice.
@@ -53,6 +57,8 @@ export mutation undo(
 ) {
   viewer = access.viewer(db, user, farm_id)
   for cow_id in cow_ids {
+    invariant db.has_same_moves_outside(farm_id, old db)
+
     recorded = viewer.move(db, cow_id, date) else continue
     if recorded.pen_id != pen_id {
       fail calls.invalid("Someone has changed that move since you saw it.")

@@ -133,3 +133,10 @@ pub State is saved_state.Stored {
 fn State.farms_at(self, user_id: UserId, farm_id: FarmId) -> Bool {
   @farmers.has((farm_id, user_id))
 }
+
+// A loop that edits one farm's moves states this, for the proof that other herds are left alone.
+pub spec fn State.has_same_moves_outside(self, farm_id: FarmId, before: State) -> Bool {
+  every key: MoveKey {
+    key.0 == farm_id or identical(@moves.row(key), before.moves.row(key))
+  }
+}
