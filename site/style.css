@@ -19,6 +19,7 @@
 .breadcrumbs + header { margin-top: 0.25rem }
 .farm-name { color: var(--foreground); font-weight: 600 }
 
+fieldset.bare { display: grid; gap: 0.35rem; min-width: 0; margin: 0; padding: 0; border: 0 }
 .short-form { max-width: 28rem }
 
 /* A few fields in a line. The button is pushed down by a label's height, to sit beside the inputs. */

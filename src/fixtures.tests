@@ -1,4 +1,5 @@
-// Helpers that set up a farm for a scene.
+// Helpers that set up a farm for a scene, and read its screens.
+import test_tabs { BrowserTab, css }
 import time { Date }
 import server/scenarios { TestClient }
 import ../share/tags { Tag }
@@ -39,4 +40,13 @@ pub fn TestFarm.move(self, tags: Str, pen_id: Text, date: Str) {
 pub fn TestFarm.cow_id(self, tag: Str) -> Text {
   herd = @farmer.send(Server.cows.list(@id))
   copy (herd.first_where(cow => cow.tag == tag) else panic("she isn't in the herd")).id
+}
+
+// The rows of the table that has this label, each with its cells that aren't blank.
+pub fn rows(tab: BrowserTab, label: Str) -> List<Text> {
+  body = "table[aria-label='{label}'] > tbody"
+  List.filled_by(tab.count(css("{body} > tr")), i => {
+    cells = tab.texts(css("{body} > tr:nth-child({i + 1}) > *"))
+    cells.filter(cell => not cell.is_blank()).join(" | ")
+  })
 }

@@ -12,6 +12,9 @@ pub view FarmLayout(farm: Text, children: view()) at "/farms/{farm}" in Layout {
 
   <Shell me={@me}>
     view links() {
+      <NavLink to="/farms/{farm}/cows" icon={icons.tag} is_current={@section == "cows"}>
+        "Cows"
+      </NavLink>
       <NavLink to="/farms/{farm}/setup" icon={icons.fence} is_current={@section == "setup"}>
         "Farm"
       </NavLink>

@@ -1,6 +1,7 @@
 // The frames that go around the screens.
 import avatar { Avatar }
 import icons { Icon }
+import locale
 import router
 import widgets/dialog
 import widgets/toasts
@@ -79,6 +80,13 @@ pub view NavLink(to: Href, icon: icons.Drawing, is_current: Bool, children: view
 // An input and its label. If what's typed is refused, Stet puts the reason after the label, inside
 // the div.
 pub view Field(label: Str, ...input) {<div><label>{label} <input .../></label></div>}
+
+// A field named `date`, which starts at today and offers no later day.
+pub view DateField(label: Str) {
+  var today = locale.local_date(Clock.now()).map(date => "{date}") else ""
+
+  <Field label={label} name="date" type="date" value={@today} max={@today} required/>
+}
 
 // Takes the place of a list that has nothing in it, and says what to do next.
 pub view Empty(title: Str, children: view()) {
