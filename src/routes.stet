@@ -7,6 +7,7 @@ import ./cows
 import ./farmers
 import ./farms
 import ./kinds
+import ./move_log
 import ./moves
 import ./pens
 import ./people
@@ -27,6 +28,7 @@ pub fn add(edit router: backend.Router) {
   farmers.add_routes(edit router)
   farms.add_routes(edit router)
   kinds.add_routes(edit router)
+  move_log.add_routes(edit router)
   moves.add_routes(edit router)
   pens.add_routes(edit router)
   people.add_routes(edit router)

@@ -6,6 +6,7 @@ import ./account_screen
 import ./cows_screen
 import ./farms_screen
 import ./look_back_screen
+import ./moves_screen
 import ./people_screen
 import ./reset_screens
 import ./setup_screen

@@ -15,6 +15,13 @@ pub view FarmLayout(farm: Text, children: view()) at "/farms/{farm}" in Layout {
       <NavLink to="/farms/{farm}/cows" icon={icons.tag} is_current={@section == "cows"}>
         "Cows"
       </NavLink>
+      <NavLink
+        to="/farms/{farm}/moves"
+        icon={icons.arrow_right_left}
+        is_current={@section == "moves"}
+      >
+        "Moves"
+      </NavLink>
       <NavLink to="/farms/{farm}/setup" icon={icons.fence} is_current={@section == "setup"}>
         "Farm"
       </NavLink>
