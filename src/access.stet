@@ -8,7 +8,7 @@ import server/private_rows { Private, Reader }
 import ../share/tags
 import ./history { History }
 import ./roles
-import ./state { Cow, CowId, Farm, FarmId, Move, Pen, PenId, State, UserId }
+import ./state { Cow, CowId, Farm, FarmId, Move, Pen, PenId, State, UserId, Visit, VisitId }
 
 // Someone who may see one farm and keep its pens, cows and moves. Only this module can make one, so
 // an export can't skip the check, or ask as someone else.
@@ -69,6 +69,20 @@ pub fn Viewer.pen(self, db: State, pen_id: PenId) -> Pen {
 
 pub fn Viewer.pen_names(self, db: State) -> Map<PenId, Text> {
   Map.of(@pens(db), ((id, pen)) => (copy id, Text(pen.name)))
+}
+
+// Oldest first.
+pub fn Viewer.visits(self, db: State) -> List<(VisitId, Visit)> {
+  db.visits.all_by(it => it.date).under(@farm_id).to_list().map(((key, visit)) => (key.1, visit))
+}
+
+pub fn Viewer.visit(self, db: State, visit_id: VisitId) -> Visit {
+  db.visits.get((@farm_id, visit_id)) else fail calls.not_found("That visit has been deleted.")
+}
+
+pub fn Viewer.visit_on(self, db: State, date: Date) -> VisitId? {
+  (key, _) = try db.visits.find(it => it.date, (@farm_id, date))
+  key.1
 }
 
 // Every cow that the farm has had.

@@ -48,6 +48,8 @@ const only_for_trimmers: List<Text> = [
   "/_calls/farmers/remove",
   "/_calls/kinds/add",
   "/_calls/kinds/update",
+  "/_calls/visits/start",
+  "/_calls/visits/update",
 ]
 
 // This is called for each of two farms, on one server. If the test can't make an export work, it
@@ -61,6 +63,7 @@ fn set_up_farm(name: Str) -> Customer {
   (former_farmer, former_id) = invited("former-{name}")
   add_farmer(admin, farm.id, "former-{name}")
   farm.move(name, farm.add_pen(Name("{name} pen")), "2027-01-01")
+  _ = farm.visit("2027-02-01")
   Customer {
     people: [copy farm.farmer],
     staff: [copy admin, copy trimmer],  // They may see every farm.

@@ -10,6 +10,7 @@ import ./farms { FarmDetails }
 import ./moves { Tags }
 import ./pens { PenDetails }
 import ./state { Name }
+import ./visits
 
 pub fn day(text: Str) -> Date { Date.parse(text) else panic("that isn't a date") }
 
@@ -35,6 +36,11 @@ pub fn TestFarm.add_pen(self, name: Name) -> Text {
 pub fn TestFarm.move(self, tags: Str, pen_id: Text, date: Str) {
   moved = Tags(tags.split(' ').list().map(tag => Tag(tag)))
   @farmer.send(Server.moves.record(@id, moved, pen_id, day(date)))
+}
+
+// Returns the id of that day's visit, which it starts if there isn't one.
+pub fn TestFarm.visit(self, date: Str) -> Text {
+  @trimmer.send(Server.visits.start(@id, day(date)))
 }
 
 pub fn TestFarm.cow_id(self, tag: Str) -> Text {

@@ -25,6 +25,7 @@ pub type UserId = Text
 pub type FarmId = Text
 pub type PenId = Text
 pub type CowId = Text
+pub type VisitId = Text
 pub type KindId = Text
 
 // A kind of problem, such as a sole ulcer.
@@ -38,6 +39,8 @@ pub data Pen { name: Name, note: Note }
 pub data Cow { tag: Tag, left_on: Date? = none }
 
 pub data Move { pen_id: PenId, recorded_by: UserId }
+
+pub data Visit { date: Date, advice: Note }
 
 pub data FarmerIndexes { user: store.Index<UserId> }
 
@@ -62,6 +65,14 @@ pub MoveIndexes is store.Indexes<MoveKey, Private<Move>> {
   }
 }
 
+pub data VisitIndexes { date: store.Index<(FarmId, Date)> }
+
+pub VisitIndexes is store.Indexes<(FarmId, VisitId), Visit> {
+  fn add_keys(edit self, key: (FarmId, VisitId), visit: Visit) {
+    @date.add_unique((key.0, visit.date))
+  }
+}
+
 // With the date in the key, a cow can't be in two pens on one day.
 pub type MoveKey = (FarmId, CowId, Date)
 
@@ -77,6 +88,7 @@ pub type State {
   pub pens: store.Table<(FarmId, PenId), Pen> = store.Table(),
   pub cows: store.Table<(FarmId, CowId), Cow, store.InMemory, CowIndexes> = store.Table(),
   pub moves: store.Table<MoveKey, Private<Move>, store.InMemory, MoveIndexes> = store.Table(),
+  pub visits: store.Table<(FarmId, VisitId), Visit, store.InMemory, VisitIndexes> = store.Table(),
 }
 
 pub State is store.Tables
@@ -101,7 +113,7 @@ pub State is saved_state.Stored {
   // This runs after every change, whichever mutation, job or sign-up made it. If a rule is broken,
   // nothing is saved.
   fn rules(before: State, after: State, edit tx: saved_state.Tx) {
-    State { names, kinds, farms, farmers, pens, cows, moves } = after
+    State { names, kinds, farms, farmers, pens, cows, moves, visits } = after
     is_trimmer = roles.is_trimmer(tx.role)
 
     only_own_name = names.all_changes(before.names, (member_id, _, _) => member_id == tx.user_id)
@@ -117,6 +129,11 @@ pub State is saved_state.Stored {
       tx.keeps_rule("only a trimmer changes a farm or its farmers", is_trimmer or same_farms)
     proved require kept_farms
 
+    same_findings = visits.all_changes(before.visits, (_, _, _) => false)
+    kept_findings =
+      tx.keeps_rule("a farmer can't alter the trimmer's findings", is_trimmer or same_findings)
+    proved require kept_findings
+
     only_own_herd = pens.all_changes(before.pens, (key, _, _) => before.farms_at(tx.user_id, key.0))
       and cows.all_changes(before.cows, (key, _, _) => before.farms_at(tx.user_id, key.0))
       and moves.all_changes(before.moves, (key, _, _) => before.farms_at(tx.user_id, key.0))
@@ -124,9 +141,9 @@ pub State is saved_state.Stored {
     proved require kept_herds
 
     today = dates.latest_today(tx.now)
-    moves_have_come =
-      moves.all_changes(before.moves, (key, _, move) => move is none or key.2 <= today)
-    tx.guard_rule("no move is in the future", moves_have_come)
+    have_come = visits.all_new_values(before.visits, visit => visit.date, date => date <= today)
+      and moves.all_changes(before.moves, (key, _, move) => move is none or key.2 <= today)
+    tx.guard_rule("no visit or move is in the future", have_come)
   }
 }
 

@@ -9,6 +9,7 @@ fn starting_state() -> State {
   state.farmers.insert(("willow", "ann"), Moment.epoch())
   state.pens.insert(("willow", "dry"), Pen { name: "Dry", note: "" })
   state.cows.insert(("willow", "daisy"), Cow { tag: "1" })
+  state.visits.insert(("willow", "february"), Visit { date: day("2027-02-01"), advice: "" })
   state
 }
 
@@ -58,6 +59,14 @@ fn add_move(edit state: State, date: Str) {
   state.moves.put(("willow", "daisy", day(date)), move)
 }
 
-test "no move is in the future" {
+test "a farmer can't alter the trimmer's findings" {
+  visit = Visit { date: day("2027-03-01"), advice: "" }
+  id = each("february", "new")
+  expect is_only_for_trimmers(state => state.visits.put(("willow", id), visit))
+}
+
+test "no visit or move is in the future" {
+  visit = Visit { date: day("2027-03-02"), advice: "" }
+  expect not is_allowed("tom", state => state.visits.put(("willow", "new"), visit))
   expect not is_allowed(each("ann", "tom"), state => add_move(edit state, "2027-03-02"))
 }

@@ -10,6 +10,8 @@ import ./moves_screen
 import ./people_screen
 import ./reset_screens
 import ./setup_screen
+import ./visit_screen
+import ./visits_screen
 import ./welcome { Welcome }
 
 const config = site.Config {}

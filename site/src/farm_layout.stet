@@ -12,6 +12,13 @@ pub view FarmLayout(farm: Text, children: view()) at "/farms/{farm}" in Layout {
 
   <Shell me={@me}>
     view links() {
+      <NavLink
+        to="/farms/{farm}/visits"
+        icon={icons.clipboard_list}
+        is_current={@section == "visits"}
+      >
+        "Visits"
+      </NavLink>
       <NavLink to="/farms/{farm}/cows" icon={icons.tag} is_current={@section == "cows"}>
         "Cows"
       </NavLink>
