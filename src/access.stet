@@ -8,7 +8,9 @@ import server/private_rows { Private, Reader }
 import ../share/tags
 import ./history { History }
 import ./roles
-import ./state { Cow, CowId, Farm, FarmId, Move, Pen, PenId, State, UserId, Visit, VisitId }
+import ./state {
+  Cow, CowId, Examination, Farm, FarmId, Move, Pen, PenId, State, UserId, Visit, VisitId,
+}
 
 // Someone who may see one farm and keep its pens, cows and moves. Only this module can make one, so
 // an export can't skip the check, or ask as someone else.
@@ -96,7 +98,17 @@ fn Viewer.history_of(self, db: State, cow_id: CowId, cow: Cow) -> History {
     history.Move { date: row.key().2, pen_id, recorded_by }
   })
 
-  History { cow_id, tag: cow.tag, left_on: cow.left_on, moves }
+  examinations = db.examinations.all().under((@farm_id, cow_id)).map(row => {
+    (visit_id, saved) = (copy row.key().2, @open(row.value()))
+    visit = db.visits.get((@farm_id, visit_id)) else panic("an examination's visit exists")
+    history.Examination { date: visit.date, findings: saved.findings, visit_id, note: saved.note }
+  })
+
+  History { cow_id, tag: cow.tag, left_on: cow.left_on, moves, examinations }
+}
+
+pub fn Viewer.cow(self, db: State, cow_id: CowId) -> Cow {
+  db.cows.get((@farm_id, cow_id)) else fail calls.not_found("We have no record of that cow.")
 }
 
 // Of the cows who have had this tag, that's the first who hadn't left before that day.
@@ -109,6 +121,12 @@ pub fn Viewer.cow_wearing(self, db: State, tag: Str, day: Date) -> CowId? {
 
 pub fn Viewer.move(self, db: State, cow_id: CowId, date: Date) -> Move? {
   @open(try db.moves.get((@farm_id, cow_id, date)))
+}
+
+pub fn Viewer.examination(self, db: State, cow_id: CowId, visit_id: VisitId) -> Examination {
+  row = db.examinations.get((@farm_id, cow_id, visit_id))
+    else fail calls.not_found("That examination has been deleted.")
+  @open(row)
 }
 
 fn Viewer.open<T: Copy>(self, row: Private<T>) -> T {

@@ -1,10 +1,13 @@
+import calls { Edit }
 import server/access_test { Customer }
 import server/scenarios { anonymous }
 import server/two_worlds
 import ./account { joined, signed_in }
+import ./examinations
 import ./farmers
-import ./fixtures { add_farmer, new_farm }
+import ./fixtures { add_farmer, examination, new_farm, TestFarm }
 import ./main { play }
+import ./pens { PenDetails }
 import ./people { invited }
 import ./state { Name }
 
@@ -46,6 +49,7 @@ const only_for_trimmers: List<Text> = [
   "/_calls/farms/update",
   "/_calls/farmers/add",
   "/_calls/farmers/remove",
+  "/_calls/examinations/*",
   "/_calls/kinds/add",
   "/_calls/kinds/update",
   "/_calls/visits/start",
@@ -62,8 +66,8 @@ fn set_up_farm(name: Str) -> Customer {
   (retired, retired_id) = invited("retired-{name}", :trimmer)
   (former_farmer, former_id) = invited("former-{name}")
   add_farmer(admin, farm.id, "former-{name}")
-  farm.move(name, farm.add_pen(Name("{name} pen")), "2027-01-01")
-  _ = farm.visit("2027-02-01")
+  add_records(farm, name)
+  admin.send(Server.people.invite("Invitee", "invitee-{name}@example.com", :farmer))
   Customer {
     people: [copy farm.farmer],
     staff: [copy admin, copy trimmer],  // They may see every farm.
@@ -74,4 +78,19 @@ fn set_up_farm(name: Str) -> Customer {
       (former_farmer, admin.new_call(Server.farmers.remove(farm.id, former_id))),
     ],
   }
+}
+
+// The test copies these calls, since it can't make up an edit by itself.
+fn add_records(farm: TestFarm, name: Str) {
+  pen = PenDetails { name: Name("{name} pen") }
+  pen_id = farm.add_pen(pen.name)
+  _ = farm.farmer.send(Server.pens.update(farm.id, pen_id, Edit.of(pen, pen)))
+  farm.move(name, pen_id, "2027-01-01")
+
+  line = "{name} sole-ulcer LH"
+  (visit_id, cow_id) = (farm.examine("2027-02-01", [line]), farm.cow_id(name.upper_ascii()))
+  found = examination(line.replace(name, name.upper_ascii()))
+  _ = farm.trimmer.send(
+    Server.examinations.correct(farm.id, visit_id, cow_id, Edit.of(found, found))
+  )
 }

@@ -42,5 +42,7 @@ pub fn find_or_add(edit db: State, edit tx: Tx, viewer: Viewer, tag: Tag, date: 
 // A mistyped tag makes a cow, so she goes again when the mistake is undone.
 pub fn forget_if_unrecorded(edit db: State, viewer: Viewer, cow_id: CowId) {
   key = (copy viewer.farm_id, copy cow_id)
-  if db.moves.count_under(key) == 0 { db.cows.remove(key) }
+  if db.moves.count_under(key) == 0 and db.examinations.count_under(key) == 0 {
+    db.cows.remove(key)
+  }
 }

@@ -2,14 +2,16 @@
 import test_tabs { BrowserTab, css }
 import time { Date }
 import server/scenarios { TestClient }
+import ../share/hooves { Finding, Foot }
 import ../share/tags { Tag }
 import ./account { joined, signed_in, UserName }
 import ./cows
+import ./examinations { ExamDetails }
 import ./farmers
 import ./farms { FarmDetails }
 import ./moves { Tags }
 import ./pens { PenDetails }
-import ./state { Name }
+import ./state { Findings, Name }
 import ./visits
 
 pub fn day(text: Str) -> Date { Date.parse(text) else panic("that isn't a date") }
@@ -41,6 +43,27 @@ pub fn TestFarm.move(self, tags: Str, pen_id: Text, date: Str) {
 // Returns the id of that day's visit, which it starts if there isn't one.
 pub fn TestFarm.visit(self, date: Str) -> Text {
   @trimmer.send(Server.visits.start(@id, day(date)))
+}
+
+// Reads a line such as "12 sole-ulcer LH foot-rot RF". A tag by itself is a sound cow.
+pub fn examination(line: Str) -> ExamDetails {
+  words = line.split(' ').list()
+  findings = words[1..].chunks(2).map(pair => {
+    foot = Foot.all.first_where(it => it.initials == pair[1]) else panic("that isn't a foot")
+    Finding { kind_id: pair[0], foot }
+  })
+
+  ExamDetails { tag: Tag(words[0]), findings: Findings(findings) }
+}
+
+// Returns the visit's id.
+pub fn TestFarm.examine(self, date: Str, lines: [Str]) -> Text {
+  visit = @visit(date)
+  for line in lines {
+    @trimmer.send(Server.examinations.record(@id, visit, examination(line)))
+  }
+
+  visit
 }
 
 pub fn TestFarm.cow_id(self, tag: Str) -> Text {

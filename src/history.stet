@@ -1,11 +1,25 @@
 // All that's known about one cow, and what follows from it. Nothing here depends on the order that
 // her records are in.
 import time { Date }
-import ./state { CowId, PenId, UserId }
+import ../share/hooves { Finding, Standing }
+import ./state { CowId, LookBack, PenId, UserId, VisitId }
 
 pub data Move { date: Date, pen_id: PenId, recorded_by: UserId = "" }
 
-pub data History { cow_id: CowId, tag: Text, left_on: Date? = none, moves: List<Move> }
+pub data Examination {
+  date: Date,
+  findings: List<Finding>,
+  visit_id: VisitId = "",
+  note: Text = "",
+}
+
+pub data History {
+  cow_id: CowId,
+  tag: Text,
+  left_on: Date? = none,
+  moves: List<Move> = [],
+  examinations: List<Examination> = [],
+}
 
 // The pen that she lived in on a day. The day of a move counts for the pen that she moved to.
 pub fn History.pen_on(self, day: Date) -> PenId? {
@@ -21,4 +35,47 @@ pub fn History.pen_on(self, day: Date) -> PenId? {
   @moves.filter(move => move.date <= day).max_by(move => move.date)?.pen_id
 }
 
+pub fn look_back_date(examined_on: Date, look_back: LookBack) -> Date {
+  claim result.day_number() == examined_on.day_number() - look_back
+
+  examined_on.plus_days(-look_back) else panic("no visit is before the year 2000")
+}
+
+// The pen that's to blame for a problem which takes this long to show.
+pub fn History.pen_back_then(self, examined_on: Date, look_back: LookBack) -> PenId? {
+  // A pen is never blamed for a cow who only went there after the damage was done.
+  claim if result is some(pen_id) {
+    any move in @moves {
+      move.pen_id == pen_id and move.date.day_number() + look_back <= examined_on.day_number()
+    }
+  }
+
+  @pen_on(look_back_date(examined_on, look_back))
+}
+
+pub fn History.examination_before(self, day: Date) -> Examination? {
+  @examinations.filter(it => it.date < day).max_by(it => it.date)
+}
+
+pub fn History.standing(self, examined_on: Date, finding: Finding) -> Standing {
+  claim (result is :first_exam) == (every it in @examinations { it.date >= examined_on })
+  claim if result is not :first_exam {
+    any previous in @examinations {
+      previous.date < examined_on
+        and (every it in @examinations { it.date <= previous.date or it.date >= examined_on })
+        and (result is :new) == not previous.findings.has(finding)
+    }
+  }
+
+  // A foot that has been bad at every examination is never passed off as a new case.
+  claim if (every it in @examinations { it.findings.has(finding) }) { result is not :new }
+
+  previous = @examination_before(examined_on) else return :first_exam
+  if previous.findings.has(finding) { :lingering } else { :new }
+}
+
 pub fn History.latest_move(self) -> read Move? { @moves.max_by(move => move.date) }
+
+pub fn History.examination_at(self, visit_id: Str) -> read Examination? {
+  @examinations.first_where(it => it.visit_id == visit_id)
+}

@@ -4,6 +4,7 @@ import server/http
 import ./account
 import ./account_mail
 import ./cows
+import ./examinations
 import ./farmers
 import ./farms
 import ./kinds
@@ -26,6 +27,7 @@ pub fn config() -> http.Config {
 pub fn add(edit router: backend.Router) {
   account.add_routes(edit router)
   cows.add_routes(edit router)
+  examinations.add_routes(edit router)
   farmers.add_routes(edit router)
   farms.add_routes(edit router)
   kinds.add_routes(edit router)

@@ -5,6 +5,7 @@ import server/members
 import server/private_rows { Private }
 import server/saved_state
 import server/store
+import ../share/hooves { Finding }
 import ../share/tags { Tag }
 import ./dates
 import ./roles { Role }
@@ -42,6 +43,11 @@ pub data Move { pen_id: PenId, recorded_by: UserId }
 
 pub data Visit { date: Date, advice: Note }
 
+pub type Findings = List<Finding>
+  where it.size <= 100 and Set.of(it).size == it.size, "Mark each problem once on each foot."
+
+pub data Examination { findings: Findings, note: Note, recorded_at: Moment }
+
 pub data FarmerIndexes { user: store.Index<UserId> }
 
 pub FarmerIndexes is store.Indexes<(FarmId, UserId), Moment> {
@@ -73,6 +79,17 @@ pub VisitIndexes is store.Indexes<(FarmId, VisitId), Visit> {
   }
 }
 
+pub data ExaminationIndexes { visit: store.Index<(FarmId, VisitId)> }
+
+pub ExaminationIndexes is store.Indexes<ExaminationKey, Private<Examination>> {
+  fn add_keys(edit self, key: ExaminationKey, _row: Private<Examination>) {
+    @visit.add((key.0, key.2))
+  }
+}
+
+// A farm has one visit a day, so a cow can't be examined twice on one day.
+pub type ExaminationKey = (FarmId, CowId, VisitId)
+
 // With the date in the key, a cow can't be in two pens on one day.
 pub type MoveKey = (FarmId, CowId, Date)
 
@@ -89,6 +106,8 @@ pub type State {
   pub cows: store.Table<(FarmId, CowId), Cow, store.InMemory, CowIndexes> = store.Table(),
   pub moves: store.Table<MoveKey, Private<Move>, store.InMemory, MoveIndexes> = store.Table(),
   pub visits: store.Table<(FarmId, VisitId), Visit, store.InMemory, VisitIndexes> = store.Table(),
+  pub examinations: store.Table<ExaminationKey, Private<Examination>, store.InMemory, ExaminationIndexes> =
+    store.Table(),
 }
 
 pub State is store.Tables
@@ -113,7 +132,7 @@ pub State is saved_state.Stored {
   // This runs after every change, whichever mutation, job or sign-up made it. If a rule is broken,
   // nothing is saved.
   fn rules(before: State, after: State, edit tx: saved_state.Tx) {
-    State { names, kinds, farms, farmers, pens, cows, moves, visits } = after
+    State { names, kinds, farms, farmers, pens, cows, moves, visits, examinations } = after
     is_trimmer = roles.is_trimmer(tx.role)
 
     only_own_name = names.all_changes(before.names, (member_id, _, _) => member_id == tx.user_id)
@@ -130,6 +149,11 @@ pub State is saved_state.Stored {
     proved require kept_farms
 
     same_findings = visits.all_changes(before.visits, (_, _, _) => false)
+      and examinations.all_changes(before.examinations, (_, _, _) => false)
+      and cows.all_changes(before.cows, (key, old_cow, new_cow) => {
+        old_cow is none or old_cow?.tag == new_cow?.tag or examinations.count_under(key) == 0
+      })
+
     kept_findings =
       tx.keeps_rule("a farmer can't alter the trimmer's findings", is_trimmer or same_findings)
     proved require kept_findings

@@ -10,7 +10,13 @@ fn starting_state() -> State {
   state.pens.insert(("willow", "dry"), Pen { name: "Dry", note: "" })
   state.cows.insert(("willow", "daisy"), Cow { tag: "1" })
   state.visits.insert(("willow", "february"), Visit { date: day("2027-02-01"), advice: "" })
+  add_examination(edit state, [Finding { kind_id: "sole-ulcer", foot: :left_hind }])
   state
+}
+
+fn add_examination(edit state: State, findings: Findings) {
+  examination = Examination { findings, note: "", recorded_at: Moment.epoch() }
+  state.examinations.put(("willow", "daisy", "february"), Private("willow", examination))
 }
 
 // Returns whether the rules let someone make this edit. Tom is the trimmer, Ann farms at Willow
@@ -63,6 +69,10 @@ test "a farmer can't alter the trimmer's findings" {
   visit = Visit { date: day("2027-03-01"), advice: "" }
   id = each("february", "new")
   expect is_only_for_trimmers(state => state.visits.put(("willow", id), visit))
+  expect is_only_for_trimmers(state => add_examination(edit state, []))
+  expect is_only_for_trimmers(state => state.examinations.remove(("willow", "daisy", "february")))
+  expect is_only_for_trimmers(state => state.cows.put(("willow", "daisy"), Cow { tag: "2" }))
+  expect not is_allowed("ann", state => state.cows.remove(("willow", "daisy")))
 }
 
 test "no visit or move is in the future" {

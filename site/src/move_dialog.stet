@@ -23,6 +23,7 @@ pub view MoveDialog(farm: Text, starting: List<Text> = [], on.saved, on.close) {
   }
 
   <dialog.Dialog aria-label="Move cows" on.close={on.close()}>
+    // allow(unchecked-edit): It only adds moves, and the server refuses to replace one.
     <form on.submit={await save(form)}>
       <h2>"Move cows"</h2>
       <CowPicker herd={@herd else []} chosen={edit @chosen}/>

@@ -1,0 +1,89 @@
+// Recording what the trimmer finds. A sound cow is recorded too, with no findings.
+import calls { Edit, Seen }
+import server/backend { Tx, User }
+import server/private_rows { Private }
+import ../share/tags { Tag }
+import ./access { Viewer }
+import ./cows
+import ./kinds
+import ./state { CowId, Examination, FarmId, Findings, Note, State, VisitId }
+
+pub data ExamDetails { tag: Tag, findings: Findings = [], note: Note = "" }
+
+export mutation record(
+  user: User,
+  edit db: State,
+  edit tx: Tx,
+  farm_id: FarmId,
+  visit_id: VisitId,
+  details: ExamDetails,
+) {
+  viewer = access.trimmer(db, user, farm_id)
+  date = viewer.visit(db, visit_id).date
+  cow_id = cows.find_or_add(edit db, edit tx, viewer, details.tag, date)
+  add(edit db, viewer, visit_id, cow_id, details, tx.now)
+}
+
+// A different tag hands the examination to that cow.
+export mutation correct(
+  user: User,
+  edit db: State,
+  edit tx: Tx,
+  farm_id: FarmId,
+  visit_id: VisitId,
+  cow_id: CowId,
+  change: Edit<ExamDetails>,
+) -> ExamDetails {
+  viewer = access.trimmer(db, user, farm_id)
+  was = saved_details(db, viewer, visit_id, cow_id)
+  details = change.over(was)
+  right_cow_id = if tags.tidy(details.tag) == was.tag {
+    copy cow_id
+  } else {
+    cows.find_or_add(edit db, edit tx, viewer, details.tag, viewer.visit(db, visit_id).date)
+  }
+
+  recorded_at = viewer.examination(db, cow_id, visit_id).recorded_at
+  db.examinations.remove((farm_id, cow_id, visit_id))
+  add(edit db, viewer, visit_id, right_cow_id, details, recorded_at)
+  cows.forget_if_unrecorded(edit db, viewer, cow_id)
+  saved_details(db, viewer, visit_id, right_cow_id)
+}
+
+export mutation delete(
+  user: User,
+  edit db: State,
+  farm_id: FarmId,
+  visit_id: VisitId,
+  cow_id: CowId,
+  seen: Seen<ExamDetails>,
+) {
+  viewer = access.trimmer(db, user, farm_id)
+  if not db.examinations.has((farm_id, cow_id, visit_id)) { return }
+  seen.check_unchanged(saved_details(db, viewer, visit_id, cow_id))
+  db.examinations.remove((farm_id, cow_id, visit_id))
+  cows.forget_if_unrecorded(edit db, viewer, cow_id)
+}
+
+fn add(
+  edit db: State,
+  viewer: Viewer,
+  visit_id: VisitId,
+  cow_id: CowId,
+  details: ExamDetails,
+  recorded_at: Moment,
+) {
+  key = (copy viewer.farm_id, copy cow_id, copy visit_id)
+  if db.examinations.has(key) {
+    fail calls.invalid("She's already recorded at this visit. Correct that instead.", field: "tag")
+  }
+
+  for finding in details.findings { _ = kinds.find(db, finding.kind_id) }
+  examination = Examination { findings: details.findings, note: details.note, recorded_at }
+  db.examinations.insert(key, Private(viewer.farm_id, examination))
+}
+
+pub fn saved_details(db: State, viewer: Viewer, visit_id: VisitId, cow_id: CowId) -> ExamDetails {
+  Examination { findings, note, .. } = viewer.examination(db, cow_id, visit_id)
+  ExamDetails { tag: viewer.cow(db, cow_id).tag, findings, note }
+}
