@@ -6,6 +6,10 @@
 :root {
   --font-size: 15px;
   --font-heading: "Iowan Old Style", "Palatino Linotype", Charter, Georgia, serif;
+
+  /* New and lingering cases have these two colors everywhere. */
+  --new: light-dark(#c2410c, #fb8a55);
+  --lingering: light-dark(#4a6b92, #93b4dd);
 }
 
 .hoof-print { flex: none; width: 1.4rem; height: 1.4rem; color: var(--primary-text) }
@@ -19,6 +23,17 @@
 .breadcrumbs + header { margin-top: 0.25rem }
 .farm-name { color: var(--foreground); font-weight: 600 }
 
+.badge.is-new { background: color-mix(in oklab, var(--new) 12%, transparent); color: var(--new) }
+.badge.is-lingering { background: color-mix(in oklab, var(--lingering) 12%, transparent); color: var(--lingering) }
+.case { padding-block: 0.15rem }
+.case small { white-space: nowrap }
+.note { margin: 0; color: var(--muted-foreground); font-style: italic; overflow-wrap: anywhere }
+
+/* A cow's tag looks like the one in her ear. */
+.tag { display: inline-block; padding: 0.05rem 0.45rem; border-radius: 0.55rem 0.55rem 0.2rem 0.2rem; background: #f7dd72; color: #2b2410; font-weight: 650; font-variant-numeric: tabular-nums; text-decoration: none }
+a.tag:hover { background: #f2cc3c }
+
+footer > .aside { margin-inline-end: auto }
 .advice { display: grid; gap: 0.15rem; margin-inline: 0; padding: 0.25rem 1rem; border-inline-start: 3px solid var(--chart-1); color: inherit; white-space: pre-line; overflow-wrap: anywhere }
 
 fieldset.bare { display: grid; gap: 0.35rem; min-width: 0; margin: 0; padding: 0; border: 0 }

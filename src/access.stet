@@ -92,6 +92,15 @@ pub fn Viewer.herd(self, db: State) -> List<History> {
   db.cows.all().under(@farm_id).map(row => @history_of(db, row.key().1, row.value()))
 }
 
+pub fn Viewer.history(self, db: State, cow_id: CowId) -> History {
+  @history_of(db, cow_id, @cow(db, cow_id))
+}
+
+pub fn Viewer.examined_at(self, db: State, visit_id: VisitId) -> List<History> {
+  keys = db.examinations.all_with_key(it => it.visit, (@farm_id, visit_id)).keys()
+  keys.map(((_, cow_id, _)) => @history(db, cow_id))
+}
+
 fn Viewer.history_of(self, db: State, cow_id: CowId, cow: Cow) -> History {
   moves = db.moves.all().under((@farm_id, cow_id)).map(row => {
     Move { pen_id, recorded_by } = @open(row.value())

@@ -52,6 +52,7 @@ const only_for_trimmers: List<Text> = [
   "/_calls/examinations/*",
   "/_calls/kinds/add",
   "/_calls/kinds/update",
+  "/_calls/visits/delete",
   "/_calls/visits/start",
   "/_calls/visits/update",
 ]

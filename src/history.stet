@@ -74,6 +74,10 @@ pub fn History.standing(self, examined_on: Date, finding: Finding) -> Standing {
   if previous.findings.has(finding) { :lingering } else { :new }
 }
 
+pub fn History.has_case(self, examination: Examination, standing: Standing) -> Bool {
+  examination.findings.any(finding => @standing(examination.date, finding) == standing)
+}
+
 pub fn History.latest_move(self) -> read Move? { @moves.max_by(move => move.date) }
 
 pub fn History.examination_at(self, visit_id: Str) -> read Examination? {

@@ -1,27 +1,54 @@
 // The trimmer's visits to a farm.
-import calls { Edit }
+import calls { Edit, Seen }
 import fields
 import time { Date }
 import server/backend { Tx, User }
-import ./access
+import ./access { Viewer }
+import ./cows
 import ./dates
+import ./history { History }
 import ./state { FarmId, Note, State, Visit, VisitId }
 
 pub data VisitDetails { date: Date, advice: Note = "" }
 
-pub data ListedVisit { key id: VisitId, details: VisitDetails }
+// The figures count cows, and a cow may have both a new problem and a lingering one.
+pub data ListedVisit {
+  key id: VisitId,
+  details: VisitDetails,
+  examined: Int = 0,
+  with_new: Int = 0,
+  with_lingering: Int = 0,
+  sound: Int = 0,
+}
 
 pub ListedVisit is fields.Fields
 
 // Newest first.
 export query list(user: User, db: State, farm_id: FarmId) -> List<ListedVisit> {
   viewer = access.viewer(db, user, farm_id)
-  viewer.visits(db).reversed().map(((id, visit)) => ListedVisit { id, details: details_of(visit) })
+  herd = viewer.herd(db)
+  viewer.visits(db).reversed().map(((id, visit)) => listed(id, visit, herd))
 }
 
 export query one(user: User, db: State, farm_id: FarmId, visit_id: VisitId) -> ListedVisit {
-  viewer = access.viewer(db, user, farm_id)
-  ListedVisit { id: visit_id, details: details_of(viewer.visit(db, visit_id)) }
+  summary(db, access.viewer(db, user, farm_id), visit_id)
+}
+
+fn summary(db: State, viewer: Viewer, visit_id: VisitId) -> ListedVisit {
+  listed(visit_id, viewer.visit(db, visit_id), viewer.examined_at(db, visit_id))
+}
+
+fn listed(id: VisitId, visit: Visit, herd: [History]) -> ListedVisit {
+  var counted = ListedVisit { id, details: details_of(visit) }
+  for cow in herd {
+    examination = cow.examination_at(id) else continue
+    counted.examined += 1
+    if cow.has_case(examination, :new) { counted.with_new += 1 }
+    if cow.has_case(examination, :lingering) { counted.with_lingering += 1 }
+    if examination.findings.is_empty() { counted.sound += 1 }
+  }
+
+  counted
 }
 
 fn details_of(visit: Visit) -> VisitDetails {
@@ -61,4 +88,17 @@ export mutation update(
 
   db.visits.put((farm_id, visit_id), Visit { date: details.date, advice: details.advice })
   details
+}
+
+// Its examinations go with it.
+export mutation delete(user: User, edit db: State, farm_id: FarmId, seen: Seen<ListedVisit>) {
+  viewer = access.trimmer(db, user, farm_id)
+  visit_id = seen.value.id
+  seen.check_unchanged(summary(db, viewer, visit_id))
+  for cow in viewer.examined_at(db, visit_id) {
+    db.examinations.remove((farm_id, cow.cow_id, visit_id))
+    cows.forget_if_unrecorded(edit db, viewer, cow.cow_id)
+  }
+
+  db.visits.remove((farm_id, visit_id))
 }

@@ -16,7 +16,7 @@ test "a trimmer starts a visit and leaves advice, which the farmer reads"
     tab.click("Save visit")
 
     anns_tab = willow.farmer.open_tab("/farms/{willow.id}/visits")
-    expect rows(anns_tab, "Visits") == ["Feb 27, 2027 | Scrape the yard twice a day."]
+    expect rows(anns_tab, "Visits") == ["Feb 27, 2027 | 0 | 0 | 0 | Scrape the yard twice a day."]
     expect not anns_tab.is_visible("Start a visit")
     anns_tab.click("Feb 27, 2027")
     expect anns_tab.has_text(css(".advice"), "Scrape") and not anns_tab.is_visible("Edit visit")

@@ -1,15 +1,20 @@
 // One visit. The trimmer records each cow here, and the farmer reads what was found.
+import calls
 import editing { Draft }
 import locale
+import router
 import widgets/dialog
 import ../../src/account
+import ../../src/visit_sheet
 import ../../src/visits { ListedVisit }
+import ./examined_table { ExaminedTable }
 import ./farm_layout { FarmLayout }
 import ./layout { Field }
 
 view VisitScreen(farm: Text, id: Text) at "/farms/{farm}/visits/{id}" in FarmLayout {
   live me = await Server.account.me()
   live visit = await Server.visits.one(farm, id)
+  live examined = await Server.visit_sheet.rows(farm, id)
   live heading = "Visit on {locale.date(@visit.details.date)}"
   var is_editing = false
 
@@ -20,11 +25,18 @@ view VisitScreen(farm: Text, id: Text) at "/farms/{farm}/visits/{id}" in FarmLay
       <button on.click={@is_editing = true}>"Edit visit"</button>
     }
   </header>
+  <dl class="stats">
+    <div><dt>"Cows examined"</dt><dd>{@visit.examined}</dd></div>
+    <div><dt>"With new problems"</dt><dd>{@visit.with_new}</dd></div>
+    <div><dt>"With lingering ones"</dt><dd>{@visit.with_lingering}</dd></div>
+    <div><dt>"Sound"</dt><dd>{@visit.sound}</dd></div>
+  </dl>
   if not @visit.details.advice.is_blank() {
     <blockquote class="advice">
       <strong>"Trimmer's advice"</strong>{@visit.details.advice}
     </blockquote>
   }
+  <ExaminedTable farm={farm} examined={@examined}/>
   if @is_editing {
     <VisitEditor farm={farm} visit={@visit} on.close={@is_editing = false}/>
   }
@@ -32,6 +44,21 @@ view VisitScreen(farm: Text, id: Text) at "/farms/{farm}/visits/{id}" in FarmLay
 
 view VisitEditor(farm: Text, visit: ListedVisit, on.close) {
   var draft = Draft.of(visit.details)
+  live decision = calls.deciding_on(visit)
+
+  fn delete() {
+    is_sure = await dialog.confirm(
+      "Delete this visit?",
+      detail: "The findings for {visit.examined.with_noun("cow", "cows")} will go with it.",
+      accept: "Delete it",
+      is_destructive: true,
+    )
+
+    if is_sure {
+      await Server.visits.delete(farm, @decision.seen)
+      router.replace("/farms/{farm}/visits")
+    }
+  }
 
   <dialog.Dialog aria-label="Visit details" on.close={on.close()}>
     <form
@@ -48,6 +75,9 @@ view VisitEditor(farm: Text, visit: ListedVisit, on.close) {
         "Advice for the farmer" <textarea rows="4" value={edit @draft.advice}></textarea>
       </label>
       <footer>
+        <button type="button" class="ghost danger aside" on.click={await delete()}>
+          "Delete visit"
+        </button>
         <button type="button" on.click={on.close()}>"Cancel"</button>
         <button class="primary">"Save visit"</button>
       </footer>

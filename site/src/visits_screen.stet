@@ -14,6 +14,9 @@ view VisitsScreen(farm: Text) at "/farms/{farm}/visits" in FarmLayout {
   live listed = await Server.visits.list(farm)
   live columns = [
     column("details.date", "Day"),
+    column("examined", "Cows examined"),
+    column("with_new", "With new problems"),
+    column("with_lingering", "With lingering ones"),
     column("details.advice", "Advice", sortable: false, cell_class: "wrap"),
   ]
   live table = data_table.table(@listed, visit => visit.id, @columns)

@@ -1,0 +1,54 @@
+// Findings as people read them: whether each is new, and which pen it points to.
+import fields
+import time { Date }
+import ../share/hooves { Finding, Foot, Standing }
+import ./access { Viewer }
+import ./history { Examination, History }
+import ./kinds
+import ./state { CowId, Kind, KindId, PenId, State }
+
+// `pen` is where she lived on the look-back date, if that's known.
+pub data Case {
+  cow_id: CowId,
+  tag: Text,
+  date: Date,
+  kind_id: KindId,
+  kind: Text,
+  foot: Foot,
+  standing: Standing,
+  look_back_date: Date,
+  pen_id: PenId?,
+  pen: Text?,
+}
+
+pub Case is fields.Fields
+
+// What a farm's ids stand for.
+pub data Glossary { kinds: Map<KindId, Kind>, pens: Map<PenId, Text> }
+
+pub fn glossary(db: State, viewer: Viewer) -> Glossary {
+  Glossary { kinds: Map.of(kinds.all(db), kind => kind), pens: viewer.pen_names(db) }
+}
+
+pub fn Glossary.cases(self, cow: History, examination: Examination) -> List<Case> {
+  var cases = examination.findings.map(finding => @case(cow, examination.date, finding))
+  cases.sort_by(case => (Int(case.standing), case.kind[..], Int(case.foot)))
+  cases
+}
+
+fn Glossary.case(self, cow: History, date: Date, finding: Finding) -> Case {
+  kind = @kinds[finding.kind_id]
+  pen_id = cow.pen_back_then(date, kind.look_back)
+  Case {
+    cow_id: cow.cow_id,
+    tag: cow.tag,
+    date,
+    kind_id: finding.kind_id,
+    kind: kind.name,
+    foot: finding.foot,
+    standing: cow.standing(date, finding),
+    look_back_date: history.look_back_date(date, kind.look_back),
+    pen_id,
+    pen: pen_id.map(id => copy @pens[id]),
+  }
+}
