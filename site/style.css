@@ -33,6 +33,7 @@
 .tag { display: inline-block; padding: 0.05rem 0.45rem; border-radius: 0.55rem 0.55rem 0.2rem 0.2rem; background: #f7dd72; color: #2b2410; font-weight: 650; font-variant-numeric: tabular-nums; text-decoration: none }
 a.tag:hover { background: #f2cc3c }
 
+.wide-button { width: 100%; height: 2.9rem; font-size: 1.05rem }
 footer > .aside { margin-inline-end: auto }
 .advice { display: grid; gap: 0.15rem; margin-inline: 0; padding: 0.25rem 1rem; border-inline-start: 3px solid var(--chart-1); color: inherit; white-space: pre-line; overflow-wrap: anywhere }
 

@@ -6,7 +6,9 @@ import ../share/tags { Tag }
 import ./access { Viewer }
 import ./cows
 import ./kinds
-import ./state { CowId, Examination, FarmId, Findings, Note, State, VisitId }
+import ./state { CowId, Examination, FarmId, Note, State, VisitId }
+
+pub type Findings = state.Findings
 
 pub data ExamDetails { tag: Tag, findings: Findings = [], note: Note = "" }
 

@@ -3,6 +3,7 @@ import server/backend
 import server/http
 import ./account
 import ./account_mail
+import ./chute
 import ./cows
 import ./examinations
 import ./farmers
@@ -27,6 +28,7 @@ pub fn config() -> http.Config {
 // A file's add_routes serves its queries and mutations.
 pub fn add(edit router: backend.Router) {
   account.add_routes(edit router)
+  chute.add_routes(edit router)
   cows.add_routes(edit router)
   examinations.add_routes(edit router)
   farmers.add_routes(edit router)

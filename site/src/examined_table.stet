@@ -1,24 +1,44 @@
 // The cows that were examined at a visit.
-import extra/data_table { column }
+import icons { Icon }
+import extra/data_table { actions_column, column }
 import ../../src/visit_sheet { ExaminedCow }
 import ./case_list { CaseList }
 
-pub view ExaminedTable(farm: Text, examined: List<ExaminedCow>) {
+pub view ExaminedTable(
+  farm: Text,
+  examined: List<ExaminedCow>,
+  may_correct: Bool = false,
+  on.correct: Text,
+) {
   live columns = [
     column("details.tag", "Cow", also_shows: ["details.note"]),
     column("findings", "Findings", cell_class: "wrap", has_data: false),
-  ]
+    actions_column("Correct"),
+  ].filter(it => may_correct or not it.is_actions)
   live table = data_table.table(examined, cow => cow.id, @columns)
 
   <div class="stack">
     <data_table.Search table={@table} label="Find a cow"/>
-    <data_table.Table table={@table} label="Examined cows" empty="No cows have been recorded yet.">
+    <data_table.Table
+      table={@table}
+      label="Examined cows"
+      cards={false}
+      empty="No cows have been recorded yet."
+    >
       view cell(cow, field) {
         if field == "findings" {
           <div>
             <CaseList cases={cow.cases}/>
             if not cow.details.note.is_blank() { <p class="note">{cow.details.note}</p> }
           </div>
+        } else if field == "actions" {
+          <button
+            class="ghost icon small"
+            aria-label="Correct cow {cow.details.tag}"
+            on.click={on.correct(cow.id)}
+          >
+            <Icon name={icons.pencil}/>
+          </button>
         } else {
           <a class="tag" href="/farms/{farm}/cows/{cow.id}">{cow.details.tag}</a>
         }

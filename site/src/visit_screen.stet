@@ -5,8 +5,10 @@ import locale
 import router
 import widgets/dialog
 import ../../src/account
-import ../../src/visit_sheet
+import ../../src/kinds { ListedKind }
+import ../../src/visit_sheet { ExaminedCow }
 import ../../src/visits { ListedVisit }
+import ./exam_forms { ExamEditor, NewExamForm }
 import ./examined_table { ExaminedTable }
 import ./farm_layout { FarmLayout }
 import ./layout { Field }
@@ -15,6 +17,7 @@ view VisitScreen(farm: Text, id: Text) at "/farms/{farm}/visits/{id}" in FarmLay
   live me = await Server.account.me()
   live visit = await Server.visits.one(farm, id)
   live examined = await Server.visit_sheet.rows(farm, id)
+  live known_kinds = await Server.kinds.list()
   live heading = "Visit on {locale.date(@visit.details.date)}"
   var is_editing = false
 
@@ -36,9 +39,36 @@ view VisitScreen(farm: Text, id: Text) at "/farms/{farm}/visits/{id}" in FarmLay
       <strong>"Trimmer's advice"</strong>{@visit.details.advice}
     </blockquote>
   }
-  <ExaminedTable farm={farm} examined={@examined}/>
+  if @me.is_trimmer {
+    <Chute farm={farm} visit={id} known_kinds={@known_kinds} examined={@examined}/>
+  } else {
+    <ExaminedTable farm={farm} examined={@examined}/>
+  }
   if @is_editing {
     <VisitEditor farm={farm} visit={@visit} on.close={@is_editing = false}/>
+  }
+}
+
+view Chute(farm: Text, visit: Text, known_kinds: List<ListedKind>, examined: List<ExaminedCow>) {
+  var corrected_id: Text? = none
+
+  <div class="at-the-chute">
+    <NewExamForm farm={farm} visit={visit} known_kinds={known_kinds}/>
+    <ExaminedTable
+      farm={farm}
+      examined={examined}
+      may_correct={true}
+      on.correct={@corrected_id = value}
+    />
+  </div>
+  if examined.first_where(cow => cow.id == @corrected_id) is some(cow) {
+    <ExamEditor
+      farm={farm}
+      visit={visit}
+      known_kinds={known_kinds}
+      cow={cow}
+      on.close={@corrected_id = none}
+    />
   }
 }
 

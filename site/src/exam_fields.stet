@@ -1,0 +1,106 @@
+// The fields of an examination. One tap marks one problem on one foot.
+import editing { Draft }
+import locale
+import ../../share/hooves { Finding, Foot }
+import ../../src/chute { KnownCow, LastTime }
+import ../../src/examinations { ExamDetails, Findings }
+import ../../src/kinds { ListedKind }
+import ./layout { Field }
+
+// `id` is the tag's field's. If this corrects an examination, `own_tag` is the cow that it's for.
+pub view ExamFields(
+  id: HtmlName,
+  farm: Text,
+  visit: Text,
+  known_kinds: List<ListedKind>,
+  own_tag: Text = "",
+  edit exam: Draft<ExamDetails>,
+) {
+  live tag = @exam.tag.text().trim()
+  live answer = Server.chute.look_up(farm, visit, @tag)
+  live last_findings = if @answer is some(some(cow)) { cow.last_time?.findings else [] } else { [] }
+  live findings = @exam.findings.value() else []
+
+  fn mark(finding: Finding, is_there: Bool) {
+    var marked = @findings.filter(other => other != finding)
+    if is_there { marked.push(finding) }
+    @exam.findings.set(Findings.of(marked) else return)
+  }
+
+  // Enter mustn't send the form, or closing a phone's keyboard would save a lame cow as sound.
+  <Field
+    id={id}
+    label="Cow's tag"
+    class="tag-field"
+    autocomplete="off"
+    enterkeyhint="done"
+    required
+    value={edit @exam.tag}
+    on.keydown.enter={
+      event.prevent_default()
+      Window.focus("{id}-feet")
+    }
+  />
+  <div class="about" role="status">
+    if not @tag.is_empty() and @answer is some(found) {
+      <AboutCow cow={found} is_own={@tag == own_tag}/>
+    }
+  </div>
+  <div id="{id}-feet" class="feet" role="group" aria-label="Problems on each foot" tabindex="-1">
+    <span></span>
+    for foot in Foot.all key foot { <abbr title={foot.label}>{foot.initials}</abbr> }
+    for kind in known_kinds if is_offered(kind, @findings + @last_findings) {
+      <span class="kind">{kind.details.name}</span>
+      for foot in Foot.all key foot {
+        finding = Finding { kind_id: kind.id, foot }
+        <FootButton
+          label="{kind.details.name}, {foot.label.lower_ascii()}"
+          is_marked={@findings.has(finding)}
+          was_there={@last_findings.has(finding)}
+          on.mark={mark(finding, value)}
+        />
+      }
+    }
+  </div>
+  <Field label="Treatment or note" autocomplete="off" value={edit @exam.note}/>
+}
+
+// A retired kind comes back for a cow who has it.
+fn is_offered(kind: ListedKind, findings: [Finding]) -> Bool {
+  not kind.details.is_retired or findings.any(finding => finding.kind_id == kind.id)
+}
+
+view FootButton(label: Str, is_marked: Bool, was_there: Bool, on.mark: Bool) {
+  <button
+    type="button"
+    class="plain foot"
+    class.was-there={was_there}
+    aria-label={label}
+    aria-description={if was_there { "She had this last time." }}
+    aria-pressed={is_marked}
+    on.click={on.mark(not is_marked)}
+  >
+    if is_marked and was_there { "Still" } else if is_marked { "✓" } else if was_there { "Had" }
+  </button>
+}
+
+view AboutCow(cow: KnownCow?, is_own: Bool) {
+  match cow {
+    none => <p class="warning">"She isn't in the herd list. Saving will add her."</p>
+    some(known) if known.is_recorded and not is_own => {
+      <p class="danger">"She's already recorded at this visit."</p>
+    }
+    some(known) => {
+      <p>
+        if known.pen is some(pen) { "In {pen}. " } else { "No known pen. " }
+        if known.last_time is some(last) { "{in_words(last)}" } else { "This is her first exam." }
+      </p>
+    }
+  }
+}
+
+fn in_words(last: LastTime) -> Text {
+  count = last.findings.size
+  found = if count == 0 { "Sound" } else { count.with_noun("problem", "problems") }
+  "{found} on {locale.date(last.date)}. {last.note}".trim()
+}

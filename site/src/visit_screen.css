@@ -1,0 +1,5 @@
+.at-the-chute { display: grid; grid-template-columns: 24rem minmax(0, 1fr); gap: 1.5rem; align-items: start }
+
+@media (max-width: 68rem) {
+  .at-the-chute { grid-template-columns: minmax(0, 1fr) }
+}

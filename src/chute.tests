@@ -1,0 +1,101 @@
+import calls { Edit }
+import test_tabs { BrowserTab, css, wait }
+import server/scenarios
+import ./fixtures { new_farm, TestFarm }
+import ./kinds { KindDetails }
+import ./main { play }
+
+// Cow 1 had an ulcer in January, and this is the trimmer's screen in February.
+fn open_visit(farm: TestFarm) -> BrowserTab {
+  farm.move("1 2", farm.add_pen("Dry"), "2026-10-01")
+  _ = farm.examine("2027-01-04", ["1 sole-ulcer LH"])
+  farm.trimmer.open_tab("/farms/{farm.id}/visits/{farm.visit("2027-02-01")}")
+}
+
+fn findings(tab: BrowserTab) -> List<Text> {
+  tab.texts(css("tbody .case > span:not(.badge)")).map(text => text.trim())
+}
+
+test "the trimmer is told what's known of a cow, and records her feet" with scenarios, test_tabs {
+  play(() => {
+    tab = open_visit(new_farm())
+    told = [
+      ("99", "She isn't in the herd list. Saving will add her."),
+      ("2", "In Dry. This is her first exam."),
+      ("01", "In Dry. 1 problem on Jan 4, 2027."),
+    ]
+
+    for (tag, about) in told {
+      tab.type("Cow's tag", tag)
+      expect tab.texts(css(".about")) == [about]
+    }
+
+    expect tab.count(css(".was-there")) == 1 and tab.texts("Sole ulcer, left hind") == ["Had"]
+    for label in [
+      "Sole ulcer, left hind",
+      "Foot rot, right front",
+      "Thin sole, left front",
+      "Thin sole, left front",
+    ] {
+      tab.click(label)
+    }
+
+    tab.click("Save 2 problems")
+    expect findings(tab) == ["Foot rot, right front", "Sole ulcer, left hind"]
+    expect tab.texts(css("tbody .badge")) == ["New", "Lingering"]
+    expect tab.value("Cow's tag") == ""
+      and tab.is_focused("Cow's tag")
+      and tab.is_visible("Save as sound")
+
+    tab.type("Cow's tag", "1")
+    expect tab.texts(css(".about")) == ["She's already recorded at this visit."]
+  })
+}
+
+test "Enter doesn't save a cow as sound, and a lost reply saves her once"
+    with scenarios, test_tabs {
+  play(() => {
+    tab = open_visit(new_farm())
+    tab.type("Cow's tag", "2")
+    tab.press_in("Cow's tag", "enter")
+    expect tab.is_visible("No cows have been recorded yet.")
+    tab.set_network(:lost_reply(1))
+    tab.click("Save as sound")
+    wait(20s)
+    expect tab.texts(css(".stats dd")) == ["1", "0", "0", "1"] and tab.value("Cow's tag") == ""
+  })
+}
+
+test "the trimmer corrects a foot and deletes an examination, and the farmer only watches"
+    with scenarios, test_tabs {
+  play(() => {
+    willow = new_farm()
+    _ = willow.examine("2027-02-01", ["1 foot-rot LF", "2"])
+    tab = open_visit(willow)
+    anns_tab = willow.farmer.open_tab(tab.address())
+    expect not anns_tab.is_visible("Correct cow 1") and not anns_tab.is_visible("Cow's tag")
+
+    tab.click("Correct cow 1")
+    tab.click(css("dialog [aria-label='Foot rot, left front']"))
+    tab.click(css("dialog [aria-label='Foot rot, right front']"))
+    tab.click("Save correction")
+    tab.click("Correct cow 2")
+    tab.click("Delete")
+    tab.click("Delete it")
+    wait(5s)
+    expect findings(anns_tab) == ["Foot rot, right front"] and anns_tab.count(css("tbody tr")) == 1
+  })
+}
+
+test "a retired kind is only offered for a cow who had it" with scenarios, test_tabs {
+  play(() => {
+    willow = new_farm()
+    ulcer = KindDetails { name: "Sole ulcer", look_back: 70 }
+    change = Edit.of(ulcer, KindDetails { ..ulcer, is_retired: true })
+    _ = willow.trimmer.send(Server.kinds.update("sole-ulcer", change))
+    tab = open_visit(willow)
+    expect not tab.is_visible("Sole ulcer, left hind")
+    tab.type("Cow's tag", "1")
+    expect tab.is_visible("Sole ulcer, left hind")
+  })
+}
