@@ -1,0 +1,46 @@
+// How many of some examined cows had each sort of problem, and what can be read into that.
+
+// A cow with both a new problem and a lingering one counts for each.
+pub data Tally {
+  examined: Size = 0,
+  with_new: Size = 0,
+  with_lingering: Size = 0,
+  with_first_exam: Size = 0,
+}
+
+// With fewer cows than this, one case moves the share by over ten points.
+pub const enough_cows = 10
+
+pub fn Tally.has_few_cows(self) -> Bool { @examined < enough_cows }
+
+pub fn Tally.new_percent(self) -> Int { percent(@with_new, @examined) }
+pub fn Tally.lingering_percent(self) -> Int { percent(@with_lingering, @examined) }
+
+// Rounds to the nearest whole number.
+fn percent(part: Size, whole: Size) -> Int {
+  claim if whole > 0 { -whole <= 2 * (100 * part - result * whole) < whole }
+
+  if whole == 0 { 0 } else { Int((200 * i128(part) + whole) / (2 * i128(whole))) }
+}
+
+// Chance alone gives a chi-squared this high about once in a hundred times.
+const unlikely_by_chance = 6.63
+
+// Whether this pen has more new cases than the others by a gap that's unlikely to be chance.
+pub fn Tally.stands_out_from(self, others: Tally) -> Bool {
+  // No pen is singled out over a handful of cows, or when it's no worse than the rest.
+  claim if result { @examined >= 10 and @with_new >= 3 }
+  claim if result { @with_new * others.examined > others.with_new * @examined }
+
+  if @has_few_cows() or others.has_few_cows() or @with_new < 3 { return false }
+  excess = i128(@with_new) * others.examined - i128(others.with_new) * @examined
+  excess > 0 and chi_squared(self, others, F64(excess)) >= unlikely_by_chance
+}
+
+// This has Yates's correction, which makes it cautious about small counts.
+fn chi_squared(pen: Tally, others: Tally, excess: F64) -> F64 {
+  cows = F64(pen.examined) + F64(others.examined)
+  cases = F64(pen.with_new) + F64(others.with_new)
+  gap = max(0.0, excess - cows / 2.0)
+  cows * gap * gap / (F64(pen.examined) * F64(others.examined) * cases * (cows - cases))
+}

@@ -1,0 +1,84 @@
+// Counts examined cows by the pens that they lived in back then.
+//
+// Each kind of problem has its own look-back date, so a cow is traced once for each kind at each
+// examination, whether or not she has it. That puts sound cows in the same pens as lame ones, which
+// is what makes a share fair.
+import time { Date }
+import ../share/hooves { Standing }
+import ../share/tally { Tally }
+import ./history { Examination, History }
+import ./state { KindId, LookBack, PenId }
+
+pub data Problem { kind_id: KindId, look_back: LookBack }
+
+// Which examinations to count, and which kinds of problem.
+pub data Scope { from: Date, through: Date, problems: List<Problem> }
+
+pub fn Scope.covers(self, date: Date) -> Bool { @from <= date <= @through }
+
+pub data Trace { pen_id: PenId?, has_new: Bool, has_lingering: Bool, has_first_exam: Bool }
+
+pub fn traces(cow: History, scope: Scope) -> List<Trace> {
+  cow.examinations
+    .filter(examination => scope.covers(examination.date))
+    .flat_map(examination => scope.problems.map(problem => trace(cow, examination, problem)))
+}
+
+fn trace(cow: History, examination: Examination, problem: Problem) -> Trace {
+  claim result.pen_id == cow.pen_back_then(examination.date, problem.look_back)
+  claim result.has_new == (any finding in examination.findings {
+    finding.kind_id == problem.kind_id and cow.standing(examination.date, finding) is :new
+  })
+
+  Trace {
+    pen_id: cow.pen_back_then(examination.date, problem.look_back),
+    has_new: has(cow, examination, problem, :new),
+    has_lingering: has(cow, examination, problem, :lingering),
+    has_first_exam: has(cow, examination, problem, :first_exam),
+  }
+}
+
+fn has(cow: History, examination: Examination, problem: Problem, standing: Standing) -> Bool {
+  examination.findings.any(finding => {
+    finding.kind_id == problem.kind_id and cow.standing(examination.date, finding) == standing
+  })
+}
+
+// Where a cow may have been on a look-back date.
+pub type Place = pen(PenId) | pen_other_than(PenId) | unknown | anywhere
+
+fn Trace.is_in(self, place: Place) -> Bool {
+  // A cow with no known pen is never counted for a pen, or among the others that it's compared
+  // with.
+  claim if @pen_id is none { result == (place is :unknown | :anywhere) }
+  claim if place is :pen(id) { result == (@pen_id == some(id)) }
+
+  match place {
+    :pen(id) => @pen_id == id
+    :pen_other_than(id) => @pen_id is not none and @pen_id != id
+    :unknown => @pen_id is none
+    :anywhere => true
+  }
+}
+
+// `herd` has each cow's traces. She counts once, however many of them lead to this place.
+pub fn count(herd: [List<Trace>], place: Place) -> Tally {
+  claim result.examined == herd.count(cow => cow.any(it => it.is_in(place)))
+  claim result.with_new == herd.count(cow => cow.any(it => it.has_new and it.is_in(place)))
+  claim result.with_lingering
+    == herd.count(cow => cow.any(it => it.has_lingering and it.is_in(place)))
+
+  // No share is ever over 100%.
+  claim result.with_new <= result.examined and result.with_lingering <= result.examined
+
+  var tally = Tally {}
+  for cow in herd {
+    if not cow.any(it => it.is_in(place)) { continue }
+    tally.examined += 1
+    if cow.any(it => it.has_new and it.is_in(place)) { tally.with_new += 1 }
+    if cow.any(it => it.has_lingering and it.is_in(place)) { tally.with_lingering += 1 }
+    if cow.any(it => it.has_first_exam and it.is_in(place)) { tally.with_first_exam += 1 }
+  }
+
+  tally
+}

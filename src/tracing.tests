@@ -1,0 +1,97 @@
+// Compares the counts with a model that lives through a short season a day at a time.
+import ../share/hooves { Finding, Foot }
+import ./fixtures { day }
+import ./history { Move }
+
+type Pen = a | b | c
+type Ailment = ulcer | rot
+type Days = Int where 0 <= it <= 5
+
+// What happens to a cow on one day. She's examined if `found` is there.
+data DiaryDay { moved_to: Pen?, found: List<(Ailment, Foot)>? }
+
+fn date_of(day_index: Int) -> Date {
+  day("2027-02-26").plus_days(day_index) else panic("it's near")
+}
+
+// Her records are given newest first, since nothing should depend on their order.
+fn history_from(diary: [DiaryDay]) -> History {
+  var cow = History { cow_id: "", tag: "" }
+  for i, entry in reverse diary {
+    if entry.moved_to is some(pen) { cow.moves.push(Move { date: date_of(i), pen_id: pen.name }) }
+    found = entry.found else continue
+    findings = found.map(((ailment, foot)) => Finding { kind_id: ailment.name, foot })
+    cow.examinations.push(Examination { date: date_of(i), findings })
+  }
+
+  cow
+}
+
+// Returns what one cow adds to a pen's tally.
+fn model(
+  diary: [DiaryDay],
+  pen: Pen?,
+  periods: [(Ailment, Days)],
+  from: Int,
+  through: Int,
+) -> Tally {
+  var tally = Tally {}, pen_each_day = List<Pen?>(), previous: List<(Ailment, Foot)>? = none
+  for today, entry in diary {
+    yesterdays_pen = if today == 0 { none } else { pen_each_day[today - 1] }
+    pen_each_day.push(if entry.moved_to is none { yesterdays_pen } else { entry.moved_to })
+    found = entry.found else continue
+    for (ailment, days) in periods {
+      pen_then = if days > today { none } else { pen_each_day[today - days] }
+      if pen_then != pen or today < from or today > through { continue }
+      tally.examined = 1
+      for foot in Foot.all {
+        if not found.has((ailment, foot)) { continue }
+        match previous {
+          none => tally.with_first_exam = 1
+          some(before) if before.has((ailment, foot)) => tally.with_lingering = 1
+          some(_) => tally.with_new = 1
+        }
+      }
+    }
+
+    previous = copy found
+  }
+
+  tally
+}
+
+test "a pen's tally is the one that a diary of each day gives" (
+  diaries: List<List<DiaryDay>>,
+  periods: List<(Ailment, Days)>,
+  from: Days,
+  length: u8,
+) {
+  problems = periods.map(((ailment, days)) => Problem { kind_id: ailment.name, look_back: days })
+  scope = Scope { from: date_of(from), through: date_of(from + length), problems }
+  herd = diaries.map(diary => traces(history_from(diary), scope))
+  for pen in [none, some(Pen.a), some(Pen.b), some(Pen.c)] {
+    each_cow = diaries.map(diary => model(diary, pen, periods, from, from + length))
+    place = if pen is some(known) { Place.pen(known.name) } else { Place.unknown }
+    expect count(herd, place) == Tally {
+      examined: each_cow.count(it => it.examined == 1),
+      with_new: each_cow.count(it => it.with_new == 1),
+      with_lingering: each_cow.count(it => it.with_lingering == 1),
+      with_first_exam: each_cow.count(it => it.with_first_exam == 1),
+    }
+  }
+}
+
+test "the other pens don't include an unknown one" {
+  pens = [some("a"), some("b"), some("c"), none]
+  herd = pens.map(pen => {
+    List.filled(1, Trace {
+      pen_id: pen.map(it => Text(it)),
+      has_new: true,
+      has_lingering: false,
+      has_first_exam: false,
+    })
+  })
+
+  expect count(herd, :pen_other_than("a")) == Tally { examined: 2, with_new: 2 }
+  expect count(herd, :anywhere) == Tally { examined: 4, with_new: 4 }
+}
