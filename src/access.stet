@@ -96,6 +96,10 @@ pub fn Viewer.history(self, db: State, cow_id: CowId) -> History {
   @history_of(db, cow_id, @cow(db, cow_id))
 }
 
+pub fn Viewer.count_examined_at(self, db: State, visit_id: VisitId) -> Int {
+  db.examinations.count_by(it => it.visit, (@farm_id, visit_id))
+}
+
 pub fn Viewer.examined_at(self, db: State, visit_id: VisitId) -> List<History> {
   keys = db.examinations.all_with_key(it => it.visit, (@farm_id, visit_id)).keys()
   keys.map(((_, cow_id, _)) => @history(db, cow_id))

@@ -13,6 +13,7 @@ import ./move_log
 import ./moves
 import ./pens
 import ./people
+import ./report
 import ./reset
 import ./state { database }
 import ./visit_sheet
@@ -38,6 +39,7 @@ pub fn add(edit router: backend.Router) {
   moves.add_routes(edit router)
   pens.add_routes(edit router)
   people.add_routes(edit router)
+  report.add_routes(edit router)
   reset.add_routes(edit router)
   visit_sheet.add_routes(edit router)
   visits.add_routes(edit router)

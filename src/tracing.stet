@@ -11,12 +11,18 @@ import ./state { KindId, LookBack, PenId }
 
 pub data Problem { kind_id: KindId, look_back: LookBack }
 
-// Which examinations to count, and which kinds of problem.
-pub data Scope { from: Date, through: Date, problems: List<Problem> }
+// Which days' examinations to count, and which kinds of problem.
+pub data Scope { days: List<Date>, problems: List<Problem> }
 
-pub fn Scope.covers(self, date: Date) -> Bool { @from <= date <= @through }
+pub fn Scope.covers(self, date: Date) -> Bool { @days.has(date) }
 
-pub data Trace { pen_id: PenId?, has_new: Bool, has_lingering: Bool, has_first_exam: Bool }
+pub data Trace {
+  look_back_date: Date,
+  pen_id: PenId?,
+  has_new: Bool,
+  has_lingering: Bool,
+  has_first_exam: Bool,
+}
 
 pub fn traces(cow: History, scope: Scope) -> List<Trace> {
   cow.examinations
@@ -31,6 +37,7 @@ fn trace(cow: History, examination: Examination, problem: Problem) -> Trace {
   })
 
   Trace {
+    look_back_date: history.look_back_date(examination.date, problem.look_back),
     pen_id: cow.pen_back_then(examination.date, problem.look_back),
     has_new: has(cow, examination, problem, :new),
     has_lingering: has(cow, examination, problem, :lingering),

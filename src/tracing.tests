@@ -67,7 +67,7 @@ test "a pen's tally is the one that a diary of each day gives" (
   length: u8,
 ) {
   problems = periods.map(((ailment, days)) => Problem { kind_id: ailment.name, look_back: days })
-  scope = Scope { from: date_of(from), through: date_of(from + length), problems }
+  scope = Scope { days: date_of(from).through(date_of(from + length)), problems }
   herd = diaries.map(diary => traces(history_from(diary), scope))
   for pen in [none, some(Pen.a), some(Pen.b), some(Pen.c)] {
     each_cow = diaries.map(diary => model(diary, pen, periods, from, from + length))
@@ -85,6 +85,7 @@ test "the other pens don't include an unknown one" {
   pens = [some("a"), some("b"), some("c"), none]
   herd = pens.map(pen => {
     List.filled(1, Trace {
+      look_back_date: date_of(0),
       pen_id: pen.map(it => Text(it)),
       has_new: true,
       has_lingering: false,

@@ -1,0 +1,110 @@
+import calls { Edit }
+import server/scenarios
+import ./fixtures { day, new_farm, TestFarm }
+import ./kinds { KindDetails }
+import ./main { play }
+
+// A herd whose figures were worked out by hand. On March 1, an ulcer looks back to December 21, and
+// foot rot to February 22.
+//
+//   Cow  Pens                              November 2   March 1
+//   1    Dry, and Fresh from December 22   sound        ulcer (new, Dry)
+//   2    Dry, and Fresh from December 21   sound        two ulcers (new, Fresh)
+//   3    Dry, and Fresh from December 22   ulcer        ulcer (lingering, Dry), rot (new, Fresh)
+//   4    Dry                               sound        sound
+//   5    Dry                               -            ulcer (first exam, Dry)
+//   6    Fresh from January 1              sound        ulcer (new, no known pen)
+//   7    none                              -            sound
+//   8    Dry                               sound        -
+pub fn worked_example() -> TestFarm {
+  farm = new_farm()
+  (dry, fresh, _) = (farm.add_pen("Dry"), farm.add_pen("Fresh"), farm.add_pen("Unused"))
+  farm.move("1 2 3 4 5 8", dry, "2026-06-01")
+  farm.move("2", fresh, "2026-12-21")
+  farm.move("1 3", fresh, "2026-12-22")
+  farm.move("6", fresh, "2027-01-01")
+  _ = farm.examine("2027-03-01", [
+    "1 sole-ulcer LH",
+    "2 sole-ulcer LH sole-ulcer RH",
+    "3 sole-ulcer LH foot-rot LF",
+    "4",
+    "5 sole-ulcer RH",
+    "6 sole-ulcer RH",
+    "7",
+  ])
+
+  _ = farm.examine("2026-11-02", ["1", "2", "3 sole-ulcer LH", "4", "6", "8"])
+  farm
+}
+
+fn report_for(farm: TestFarm, period: Period, kind_id: Text?) -> Report {
+  farm.farmer.send(Server.report.show(farm.id, period, kind_id))
+}
+
+// Each pen's new, lingering and first-exam cows, out of those examined.
+fn figures(report: Report) -> List<Text> {
+  report.pens.map(pen => {
+    Tally { examined, with_new, with_lingering, with_first_exam } = pen.tally
+    "{pen.name} {with_new}+{with_lingering}+{with_first_exam}/{examined}"
+  })
+}
+
+test "each kind of problem goes by its own look-back date" with scenarios {
+  play(() => {
+    farm = worked_example()
+    ulcers = report_for(farm, :latest(1), "sole-ulcer")
+    expect figures(ulcers) == ["Fresh 1+0+0/1", "Dry 1+1+1/4"]
+    expect ulcers.unplaced == Tally { examined: 2, with_new: 1 }
+    expect ulcers.unplaced_cows.map(cow => "{cow.tag} {cow.needed_from} {cow.cases.size}")
+      == ["6 2026-12-21 1", "7 2026-12-21 0"]
+
+    rot = report_for(farm, :latest(1), "foot-rot")
+    expect figures(rot) == ["Fresh 1+0+0/4", "Dry 0+0+0/2"]
+    expect rot.unplaced_cows.map(cow => cow.tag) == ["7"]
+
+    expect figures(report_for(farm, :latest(1), none)) == ["Fresh 2+0+0/4", "Dry 1+1+1/4"]
+  })
+}
+
+test "a report of several visits counts a cow once in each pen" with scenarios {
+  play(() => {
+    farm = worked_example()
+    both = report_for(farm, :all, "sole-ulcer")
+    expect figures(both) == ["Fresh 1+0+0/1", "Dry 1+1+2/6"]
+    expect both.whole_herd.examined == 8
+      and both.whole_herd.with_new == 3
+      and both.first_timers == 8
+    expect figures(report_for(farm, :on(day("2026-11-02")), "sole-ulcer")) == ["Dry 0+0+1/5"]
+    expect figures(report_for(farm, :on(day("2026-11-03")), none)).is_empty()
+  })
+}
+
+test "a new period, or a move that's entered late, changes the report" with scenarios {
+  play(() => {
+    farm = worked_example()
+    was = KindDetails { name: "Sole ulcer", look_back: 70 }
+    change = Edit.of(was, KindDetails { ..was, look_back: 69 })
+    _ = farm.trimmer.send(Server.kinds.update("sole-ulcer", change))
+    expect figures(report_for(farm, :latest(1), "sole-ulcer")) == ["Fresh 2+1+0/3", "Dry 0+0+1/2"]
+
+    farm.move("6 7", farm.add_pen("Heifers"), "2026-12-01")
+    report = report_for(farm, :latest(1), "sole-ulcer")
+    expect figures(report)[1] == "Heifers 1+0+0/2" and report.unplaced_cows.is_empty()
+  })
+}
+
+test "a visit with no cows yet isn't the latest, and a retired kind stays where it was found"
+    with scenarios {
+  play(() => {
+    farm = worked_example()
+    was = KindDetails { name: "Foot rot", look_back: 7 }
+    change = Edit.of(was, KindDetails { ..was, is_retired: true })
+    _ = farm.trimmer.send(Server.kinds.update("foot-rot", change))
+    _ = farm.visit("2027-02-01")
+    choices = report_for(farm, :latest(2), none).choices
+    expect choices.covered_days == [day("2026-11-02"), day("2027-03-01")]
+    expect choices.kinds.any(kind => kind.id == "foot-rot")
+    november = report_for(farm, :on(day("2026-11-02")), none).choices
+    expect not november.kinds.any(kind => kind.id == "foot-rot")
+  })
+}
