@@ -33,6 +33,12 @@ pub fn trimmer(db: State, user: User, farm_id: FarmId) -> Viewer {
   found
 }
 
+pub fn admin(db: State, user: User, farm_id: FarmId) -> Viewer {
+  found = viewer(db, user, farm_id)
+  roles.check_at_least(user.role, :admin)
+  found
+}
+
 fn may_open(db: State, user: User, farm_id: FarmId) -> Bool {
   db.farms.has(farm_id) and (roles.is_trimmer(user.role) or db.farmers.has((farm_id, user.id)))
 }

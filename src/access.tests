@@ -39,19 +39,21 @@ test "only a trimmer can tell what a member's email address is" with scenarios {
 
 // List what a lower role may use after `except`, so that a route that's added later is refused too.
 const only_for_admins = """
-  /_calls/people/* except /_calls/people/list /_calls/people/invite /_calls/people/withdraw
+  /_calls/farms/delete /_calls/people/* except /_calls/people/list /_calls/people/invite /_calls/people/withdraw
   /_calls/people/set_disabled
   """
 
 const only_for_trimmers: List<Text> = [
   "/_calls/people/*",
   "/_calls/farms/add",
+  "/_calls/farms/delete",
   "/_calls/farms/update",
   "/_calls/farmers/add",
   "/_calls/farmers/remove",
   "/_calls/examinations/*",
   "/_calls/kinds/add",
   "/_calls/kinds/update",
+  "/_calls/sample_farm/add",
   "/_calls/visits/delete",
   "/_calls/visits/start",
   "/_calls/visits/update",

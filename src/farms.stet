@@ -43,3 +43,15 @@ export mutation update(
   db.farms.put(farm_id, Farm { name: details.name, place: details.place })
   details
 }
+
+// For a sample, or for a farm that asks to have its records erased.
+export mutation delete(user: User, edit db: State, farm_id: FarmId) {
+  _ = access.admin(db, user, farm_id)
+  _ = db.examinations.remove_range(:under(farm_id))
+  _ = db.visits.remove_range(:under(farm_id))
+  _ = db.moves.remove_range(:under(farm_id))
+  _ = db.cows.remove_range(:under(farm_id))
+  _ = db.pens.remove_range(:under(farm_id))
+  _ = db.farmers.remove_range(:under(farm_id))
+  db.farms.remove(farm_id)
+}

@@ -15,6 +15,7 @@ import ./pens
 import ./people
 import ./report
 import ./reset
+import ./sample_farm
 import ./state { database }
 import ./visit_sheet
 import ./visits
@@ -41,6 +42,7 @@ pub fn add(edit router: backend.Router) {
   people.add_routes(edit router)
   report.add_routes(edit router)
   reset.add_routes(edit router)
+  sample_farm.add_routes(edit router)
   visit_sheet.add_routes(edit router)
   visits.add_routes(edit router)
   backend.add_sign_out(edit router, database)

@@ -4,6 +4,7 @@ import router
 import widgets/dialog
 import ../../src/account
 import ../../src/farms { ListedFarm }
+import ../../src/sample_farm
 import ./layout { Empty, Field, PracticeLayout }
 
 view FarmsScreen() at "/" in PracticeLayout {
@@ -25,7 +26,17 @@ view FarmsScreen() at "/" in PracticeLayout {
       for farm in @listed { <FarmCard farm={farm}/> }
     </ul>
   } else if @me.is_trimmer {
-    <Empty title="No farms yet"><p>"Add the first farm that you visit."</p></Empty>
+    <Empty title="No farms yet">
+      <p>"Add the first farm that you visit, or look around a made-up one."</p>
+      <button
+        on.click={
+          id = await Server.sample_farm.add()
+          router.push("/farms/{id}/visits")
+        }
+      >
+        "Add a sample farm"
+      </button>
+    </Empty>
   } else {
     <Empty title="You aren't on a farm yet">
       <p>"Give your trimmer the email address that you signed in with, and they'll add you."</p>

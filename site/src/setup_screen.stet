@@ -1,5 +1,7 @@
 // How a farm is set up: its pens, its farmers and its name.
 import editing { Draft }
+import router
+import widgets/dialog
 import widgets/toasts
 import ../../src/account
 import ../../src/farmers
@@ -23,6 +25,7 @@ view SetupScreen(farm: Text) at "/farms/{farm}/setup" in FarmLayout {
   <PensSection farm={farm} listed={@farm_pens}/>
   <FarmersSection farm={farm} team={@team} may_change={@me.is_trimmer}/>
   if @me.is_trimmer { <DetailsSection farm={farm} details={@details}/> }
+  if @me.is_admin { <DeleteSection farm={farm} name={@details.name}/> }
 }
 
 view DetailsSection(farm: Text, details: FarmDetails) {
@@ -43,5 +46,25 @@ view DetailsSection(farm: Text, details: FarmDetails) {
       <Field label="Where it is" value={edit @draft.place}/>
       <button>"Save farm"</button>
     </form>
+  </section>
+}
+
+view DeleteSection(farm: Text, name: Text) {
+  fn delete() {
+    is_sure = await dialog.confirm(
+      "Delete {name}?",
+      detail: "All of its cows, moves, visits and findings will be erased. That can't be undone.",
+      accept: "Delete everything",
+      is_destructive: true,
+    )
+
+    if is_sure {
+      await Server.farms.delete(farm)
+      router.replace("/")
+    }
+  }
+
+  <section>
+    <div><button class="ghost danger" on.click={await delete()}>"Delete this farm"</button></div>
   </section>
 }

@@ -1,0 +1,108 @@
+// A made-up farm for a trimmer to try the app on. Two of its pens really do hurt feet.
+import random { Rng }
+import time { Date }
+import server/backend { Staff, Tx }
+import server/private_rows { Private }
+import ../share/hooves { Finding, Foot }
+import ../share/tags { Tag }
+import ./history { History }
+import ./kinds
+import ./state { Cow, Examination, Farm, FarmId, Findings, Move, Name, Note, Pen, State, Visit }
+
+// A cow goes round these pens in order, once for each calf. A pen's id is its case's name.
+table Stage | title: Str       | days: Int | underfoot: Str {
+  dry       | "Dry cows"       | 70        | "Straw yard, wet around the trough"
+  fresh     | "Fresh cows"     | 56        | "Rubber matting, deep sand beds"
+  high      | "High yielders"  | 91        | "Worn concrete, short cubicles"
+  mid       | "Mid lactation"  | 84        | "Grooved concrete, mattresses"
+  late      | "Late lactation" | 77        | "Slats, mattresses"
+}
+
+// The chance that a problem begins between two visits.
+table risk(kind_id: Str, stage: Str) -> F64 {
+  "sole-ulcer"         | "high" => 0.2
+  "sole-bruising"      | "high" => 0.19
+  "digital-dermatitis" | "dry"  => 0.17
+  _                    | _      => 0.012
+}
+
+const herd_size = 180
+const bought_in = 5  // These have no moves from before they arrived.
+const visit_count = 6
+const days_between_visits = 56
+const advice = "Ulcers are still coming from the high yielders. Could you look at their cubicles?"
+
+export mutation add(_: Staff, edit db: State, edit tx: Tx) -> FarmId {
+  (farm_id, today) = (tx.new_id(), time.date(tx.now))
+  db.farms.insert(farm_id, Farm { name: "Sample farm", place: "Made-up cows, to try things on" })
+  for stage in Stage.all {
+    db.pens.insert((farm_id, stage.name), Pen {
+      name: Name(stage.title),
+      note: Note(stage.underfoot),
+    })
+  }
+
+  days =
+    List.filled_by(visit_count, i => before(today, 3 + (visit_count - 1 - i) * days_between_visits))
+  for day in days {
+    db.visits.insert((farm_id, "{day}"), Visit {
+      date: day,
+      advice: if day == days.last() { advice } else { "" },
+    })
+  }
+
+  var rng = random.new(7)
+  for number in 0..herd_size {
+    var cow = History { cow_id: tx.new_id(), tag: "{101 + number * 3 + rng.below(3)}" }
+    add_moves(edit cow, edit rng, today, if number < bought_in { 40 } else { 500 })
+    add_examinations(edit cow, edit rng, db, days.filter(day => cow.pen_on(day) is not none))
+    save(edit db, tx, farm_id, cow)
+  }
+
+  farm_id
+}
+
+fn before(today: Date, days: Int) -> Date { today.plus_days(-days) else panic("that's recent") }
+
+fn add_moves(edit cow: History, edit rng: Rng, today: Date, days_on_farm: Int) {
+  var days_ago = days_on_farm + 7 * rng.below(1 + days_on_farm / 50)
+  var turn = rng.below(Stage.all.size)
+  while days_ago >= 0 {
+    stage = Stage.all[turn % Stage.all.size]
+    cow.moves.push(history.Move { date: before(today, days_ago), pen_id: stage.name })
+    days_ago -= stage.days + 7 * rng.between(-2, 2)
+    turn += 1
+  }
+}
+
+fn add_examinations(edit cow: History, edit rng: Rng, db: State, days: [Date]) {
+  var findings = List<Finding>()
+  for date in days {
+    if not cow.examinations.is_empty() and findings.is_empty() and rng.chance(0.3) { continue }
+    findings.retain(_ => rng.chance(0.3))
+    for (kind_id, kind) in kinds.all(db) {
+      pen_id = cow.pen_back_then(date, kind.look_back) else "high"
+      finding = Finding {
+        kind_id,
+        foot: if rng.chance(0.85) { Foot.all[2 + rng.below(2)] } else { Foot.all[rng.below(2)] },
+      }
+
+      if rng.chance(risk(kind_id, pen_id)) and not findings.has(finding) { findings.push(finding) }
+    }
+
+    cow.examinations.push(history.Examination { date, findings })
+  }
+}
+
+fn save(edit db: State, tx: Tx, farm_id: FarmId, cow: History) {
+  db.cows.insert((farm_id, cow.cow_id), Cow { tag: Tag(cow.tag) })
+  for move in cow.moves {
+    saved = Move { pen_id: move.pen_id, recorded_by: tx.user_id }
+    db.moves.insert((farm_id, cow.cow_id, move.date), Private(farm_id, saved))
+  }
+
+  for examination in cow.examinations {
+    saved = Examination { findings: Findings(examination.findings), note: "", recorded_at: tx.now }
+    db.examinations.insert((farm_id, cow.cow_id, "{examination.date}"), Private(farm_id, saved))
+  }
+}

@@ -1,0 +1,46 @@
+import test_tabs { css }
+import server/scenarios { stored_rows }
+import ../share/period { usual_period }
+import ./account { signed_in }
+import ./farms
+import ./fixtures { new_farm }
+import ./main { play }
+import ./people { invited }
+import ./report
+
+test "the report finds the two pens that hurt the sample's feet, and no others" with scenarios {
+  play(() => {
+    trimmer = signed_in("admin")
+    shown =
+      trimmer.send(Server.report.show(trimmer.send(Server.sample_farm.add()), usual_period, none))
+    standing_out = shown.comparisons.filter(it => it.tally.stands_out_from(it.others))
+    expect standing_out.map(it => "{it.kind.name} in {it.pen}") == [
+      "Digital dermatitis in Dry cows",
+      "Sole bruising in High yielders",
+      "Sole ulcer in High yielders",
+    ]
+    expect not shown.unplaced_cows.is_empty()
+  })
+}
+
+test "an admin deletes the sample, and every other farm is as it was" with scenarios, test_tabs {
+  play(() => {
+    tab = signed_in("admin").open_tab("/")
+    tab.click("Add a sample farm")
+    sample = Text(tab.address().split('/').list()[2])
+    willow = new_farm()
+    willow.move("1", willow.add_pen("Dry"), "2027-01-01")
+    _ = willow.examine("2027-02-01", ["1"])
+    for client in [invited("tom", :trimmer).0, copy willow.farmer] {
+      expect client.send(Server.farms.delete(willow.id)) fails e and e.kind is :forbidden
+    }
+
+    tab.visit("/farms/{sample}/setup")
+    tab.click("Delete this farm")
+    tab.click("Delete everything")
+    expect tab.texts(css(".farm-card h2")) == ["Willow Bank"]
+    for table in ["farms", "farmers", "pens", "cows", "moves", "visits", "examinations"] {
+      expect stored_rows(table).size == 1
+    }
+  })
+}
