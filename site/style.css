@@ -33,6 +33,13 @@
 .tag { display: inline-block; padding: 0.05rem 0.45rem; border-radius: 0.55rem 0.55rem 0.2rem 0.2rem; background: #f7dd72; color: #2b2410; font-weight: 650; font-variant-numeric: tabular-nums; text-decoration: none }
 a.tag:hover { background: #f2cc3c }
 
+.steps { display: grid; gap: 0.4rem; text-align: start }
+.bars-cell { width: 34% }
+.period-select { width: auto }
+.problem-buttons { display: flex; flex-wrap: wrap; gap: 0.4rem }
+.problem-buttons > button { border-radius: 2rem }
+.problem-buttons > [aria-pressed="true"] { border-color: var(--primary); background: var(--primary); color: var(--primary-foreground) }
+
 .wide-button { width: 100%; height: 2.9rem; font-size: 1.05rem }
 footer > .aside { margin-inline-end: auto }
 .advice { display: grid; gap: 0.15rem; margin-inline: 0; padding: 0.25rem 1rem; border-inline-start: 3px solid var(--chart-1); color: inherit; white-space: pre-line; overflow-wrap: anywhere }

@@ -1,6 +1,7 @@
 import calls { Edit }
+import test_tabs { css }
 import server/scenarios
-import ./fixtures { day, new_farm, TestFarm }
+import ./fixtures { day, new_farm, rows, TestFarm }
 import ./kinds { KindDetails }
 import ./main { play }
 
@@ -106,5 +107,67 @@ test "a visit with no cows yet isn't the latest, and a retired kind stays where 
     expect choices.kinds.any(kind => kind.id == "foot-rot")
     november = report_for(farm, :on(day("2026-11-02")), none).choices
     expect not november.kinds.any(kind => kind.id == "foot-rot")
+  })
+}
+
+// ## Through the page
+
+test "the screen shows each pen's shares, and the cows with no known pen"
+    with scenarios, test_tabs {
+  play(() => {
+    farm = worked_example()
+    tab = farm.farmer.open_tab("/farms/{farm.id}")
+    expect tab.texts(css(".covered")) == ["2 visits, Nov 2, 2026 to Mar 1, 2027"]
+    expect rows(tab, "Pens")
+      == ["Fresh Few cows | 50% (2) | 0% (0) | 0 | 4", "Dry Few cows | 17% (1) | 17% (1) | 2 | 6"]
+
+    tab.type("Visits to report on", "Latest visit")
+    tab.click(css(".problem-buttons button", text: "Sole ulcer"))
+    tab.reload()
+    expect tab.has_text(css(".back-then"), "10 weeks before")
+    expect rows(tab, "Pens")
+      == ["Fresh Few cows | 100% (1) | 0% (0) | 0 | 1", "Dry Few cows | 25% (1) | 25% (1) | 1 | 4"]
+
+    expect tab.texts(css(".whole-herd")) == [
+      "Whole herd: 43% new (3) and 14% lingering (1), of 7 cows examined. 2 had their first exam, when no problem can count as new.",
+    ]
+
+    expect tab.has_text(css(".unplaced hgroup"), "2 cows, 1 with a new problem.")
+    expect rows(tab, "Cows with no known pen") == [
+      "6 | Dec 21, 2026 | New Sole ulcer, right hind no known pen on Dec 21",
+      "7 | Dec 21, 2026 | None",
+    ]
+  })
+}
+
+test "the bars are as long as the shares, and a pen of few cows comes last"
+    with scenarios, test_tabs {
+  play(() => {
+    farm = new_farm()
+    farm.move("1 2 3 4 5 6 7 8 9 10", farm.add_pen("Big"), "2026-06-01")
+    farm.move("11 12", farm.add_pen("Small"), "2026-06-01")
+    _ = farm.examine("2027-01-04", ["1", "2", "3 foot-rot LF", "11"])
+    _ = farm.examine("2027-02-01", [
+      "1 foot-rot LF", "2 foot-rot LF", "3 foot-rot LF", "11 foot-rot LF",
+    ])
+    _ = farm.examine("2027-02-01", ["4", "5", "6", "7", "8", "9", "10", "12"])
+    tab = farm.farmer.open_tab("/farms/{farm.id}?visits=last-1")
+    expect rows(tab, "Pens")
+      == ["Big | 20% (2) | 10% (1) | 0 | 10", "Small Few cows | 50% (1) | 0% (0) | 0 | 2"]
+    for (bar, width) in [
+      (":not(.faint) > .new-bar", 40),
+      (":not(.faint) > .lingering-bar", 20),
+      (".faint > .new-bar", 100),
+    ] {
+      expect tab.attribute(css(bar), "style")?.contains("width: {width}%") == true
+    }
+  })
+}
+
+test "a farm with no findings is told how to begin" with scenarios, test_tabs {
+  play(() => {
+    farm = new_farm()
+    _ = farm.visit("2027-02-01")
+    expect farm.farmer.open_tab("/farms/{farm.id}").is_visible("Nothing to trace yet")
   })
 }

@@ -8,6 +8,7 @@ import ./farms_screen
 import ./look_back_screen
 import ./moves_screen
 import ./people_screen
+import ./report_screen
 import ./reset_screens
 import ./setup_screen
 import ./visit_screen

@@ -3,6 +3,7 @@ import icons { Icon }
 import extra/data_table { actions_column, column }
 import ../../src/visit_sheet { ExaminedCow }
 import ./case_list { CaseList }
+import ./table_footer { TableFooter }
 
 pub view ExaminedTable(
   farm: Text,
@@ -44,6 +45,6 @@ pub view ExaminedTable(
         }
       }
     </data_table.Table>
-    if @table.page_count > 1 { <data_table.Footer table={@table}/> }
+    <TableFooter table={@table}/>
   </div>
 }

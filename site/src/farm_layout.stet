@@ -12,6 +12,9 @@ pub view FarmLayout(farm: Text, children: view()) at "/farms/{farm}" in Layout {
 
   <Shell me={@me}>
     view links() {
+      <NavLink to="/farms/{farm}" icon={icons.chart_bar} is_current={@section is "" | "pens"}>
+        "Report"
+      </NavLink>
       <NavLink
         to="/farms/{farm}/visits"
         icon={icons.clipboard_list}

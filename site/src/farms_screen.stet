@@ -31,7 +31,7 @@ view FarmsScreen() at "/" in PracticeLayout {
       <button
         on.click={
           id = await Server.sample_farm.add()
-          router.push("/farms/{id}/visits")
+          router.push("/farms/{id}")
         }
       >
         "Add a sample farm"
@@ -47,7 +47,7 @@ view FarmsScreen() at "/" in PracticeLayout {
 
 view FarmCard(farm: ListedFarm) {
   <li class="card farm-card">
-    <h2><a href="/farms/{farm.id}/setup">{farm.name}</a></h2>
+    <h2><a href="/farms/{farm.id}">{farm.name}</a></h2>
     <p class="muted">{farm.place}</p>
   </li>
 }

@@ -8,6 +8,7 @@ import ../../src/account
 import ../../src/visits
 import ./farm_layout { FarmLayout }
 import ./layout { DateField, Empty }
+import ./table_footer { TableFooter }
 
 view VisitsScreen(farm: Text) at "/farms/{farm}/visits" in FarmLayout {
   live me = await Server.account.me()
@@ -47,7 +48,7 @@ view VisitsScreen(farm: Text) at "/farms/{farm}/visits" in FarmLayout {
         }
       }
     </data_table.Table>
-    if @table.page_count > 1 { <data_table.Footer table={@table}/> }
+    <TableFooter table={@table}/>
   }
   if @is_starting {
     <StartDialog farm={farm} on.close={@is_starting = false}/>

@@ -1,0 +1,64 @@
+// A farm's first screen: which pens its new problems trace back to.
+import ../../share/period
+import ../../src/report { Report }
+import ./farm_layout { FarmLayout }
+import ./layout { Empty }
+import ./pen_ranking { PenRanking }
+import ./report_choices { back_then_in_words, PeriodSelect, ProblemButtons, visits_in_words }
+import ./unplaced_cows { UnplacedCows }
+
+view ReportScreen(
+  farm: Text,
+  edit visits: Text = "last-3",
+  edit problem: Text? = none,
+) at "/farms/{farm}" in FarmLayout {
+  live shown = await Server.report.show(farm, period.from_code(@visits), @problem)
+  live choices = @shown.choices
+  live has_findings = not @choices.visit_days.is_empty()
+
+  <title>"Pen report"</title>
+  <header>
+    <hgroup>
+      <h1>"Which pens hurt feet?"</h1>
+      if @has_findings { <p class="covered">{visits_in_words(@choices)}</p> }
+    </hgroup>
+    if @has_findings { <PeriodSelect choices={@choices} code={edit @visits}/> }
+  </header>
+  if @has_findings {
+    <section>
+      <hgroup><h2>"Pen by pen"</h2><p class="back-then">{back_then_in_words(@choices)}</p></hgroup>
+      <ProblemButtons choices={@choices} kind_id={edit @problem}/>
+      <PenRanking pens={@shown.pens}/>
+      <WholeHerd shown={@shown}/>
+    </section>
+    <UnplacedCows farm={farm} tally={@shown.unplaced} cows={@shown.unplaced_cows}/>
+  } else {
+    <GettingStarted farm={farm}/>
+  }
+}
+
+view WholeHerd(shown: Report) {
+  herd = shown.whole_herd
+
+  <p class="muted whole-herd">
+    "Whole herd: {herd.new_percent()}% new ({herd.with_new}) and {herd.lingering_percent()}% lingering ({herd.with_lingering}), of {herd.examined.with_noun("cow", "cows")} examined."
+    if shown.first_timers > 0 {
+      " {shown.first_timers} had their first exam, when no problem can count as new."
+    }
+  </p>
+}
+
+view GettingStarted(farm: Text) {
+  <Empty title="Nothing to trace yet">
+    <ol class="steps">
+      <li><a href="/farms/{farm}/setup">"Name the pens."</a></li>
+      <li>
+        <a href="/farms/{farm}/moves">"Record which cows are in each,"</a>
+        " and every move from then on."
+      </li>
+      <li>
+        "The report begins with the trimmer's "<a href="/farms/{farm}/visits">"first visit."</a>
+      </li>
+    </ol>
+  </Empty>
+}
