@@ -129,9 +129,16 @@ test "the screen shows each pen's shares, and the cows with no known pen"
       == ["Fresh Few cows | 100% (1) | 0% (0) | 0 | 1", "Dry Few cows | 25% (1) | 25% (1) | 1 | 4"]
 
     expect tab.texts(css(".whole-herd")) == [
-      "Whole herd: 43% new (3) and 14% lingering (1), of 7 cows examined. 2 had their first exam, when no problem can count as new.",
+      "Of 7 cows examined in all, 3 had a new problem and 1 a lingering one. 2 had their first exam, when no problem can count as new.",
     ]
 
+    // These are for dermatitis, rot, erosion, bruising, ulcers, thin soles and white line disease.
+    expect rows(tab, "New cases") == [
+      "Dry | 0% 0/2 | 0% 0/2 | 0% 0/2 | 0% 0/2 | 25% 1/4 | 0% 0/2 | 0% 0/2",
+      "Fresh | 0% 0/4 | 25% 1/4 | 0% 0/4 | 0% 0/4 | 100% 1/1 | 0% 0/4 | 0% 0/4",
+    ]
+
+    expect tab.count(css(".no-spots")) == 1
     expect tab.has_text(css(".unplaced hgroup"), "2 cows, 1 with a new problem.")
     expect rows(tab, "Cows with no known pen") == [
       "6 | Dec 21, 2026 | New Sole ulcer, right hind no known pen on Dec 21",
@@ -161,6 +168,28 @@ test "the bars are as long as the shares, and a pen of few cows comes last"
     ] {
       expect tab.attribute(css(bar), "style")?.contains("width: {width}%") == true
     }
+  })
+}
+
+test "a pen with far more new cases than the others is the headline" with scenarios, test_tabs {
+  play(() => {
+    farm = new_farm()
+    farm.move("1 2 3 4 5 6 7 8 9 10", farm.add_pen("Wet"), "2026-06-01")
+    farm.move("11 12 13 14 15 16 17 18 19 20 21 22", farm.add_pen("Sandy"), "2026-06-01")
+    for tag in 1..=22 {
+      _ = farm.examine("2027-01-04", ["{tag}"])
+      _ = farm.examine("2027-02-01", [if 3 <= tag <= 11 { "{tag} foot-rot LH" } else { "{tag}" }])
+    }
+
+    tab = farm.farmer.open_tab("/farms/{farm.id}")
+    expect tab.texts(css(".hot-spot > *")) == [
+      "Foot rot",
+      "Wet",
+      "80% against 8% in other pens",
+      "8 of the 10 cows who were here 1 week before their exam had a new case.",
+    ]
+
+    expect tab.texts(css(".stands-out")) == ["80% 8/10"]
   })
 }
 

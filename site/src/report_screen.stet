@@ -2,8 +2,10 @@
 import ../../share/period
 import ../../src/report { Report }
 import ./farm_layout { FarmLayout }
+import ./hot_spots { HotSpots }
 import ./layout { Empty }
 import ./pen_ranking { PenRanking }
+import ./problem_grid { ProblemGrid }
 import ./report_choices { back_then_in_words, PeriodSelect, ProblemButtons, visits_in_words }
 import ./unplaced_cows { UnplacedCows }
 
@@ -25,12 +27,14 @@ view ReportScreen(
     if @has_findings { <PeriodSelect choices={@choices} code={edit @visits}/> }
   </header>
   if @has_findings {
+    <HotSpots comparisons={@shown.comparisons}/>
     <section>
       <hgroup><h2>"Pen by pen"</h2><p class="back-then">{back_then_in_words(@choices)}</p></hgroup>
       <ProblemButtons choices={@choices} kind_id={edit @problem}/>
       <PenRanking pens={@shown.pens}/>
       <WholeHerd shown={@shown}/>
     </section>
+    <ProblemGrid shown={@shown}/>
     <UnplacedCows farm={farm} tally={@shown.unplaced} cows={@shown.unplaced_cows}/>
   } else {
     <GettingStarted farm={farm}/>
@@ -41,7 +45,7 @@ view WholeHerd(shown: Report) {
   herd = shown.whole_herd
 
   <p class="muted whole-herd">
-    "Whole herd: {herd.new_percent()}% new ({herd.with_new}) and {herd.lingering_percent()}% lingering ({herd.with_lingering}), of {herd.examined.with_noun("cow", "cows")} examined."
+    "Of {herd.examined.with_noun("cow", "cows")} examined in all, {herd.with_new} had a new problem and {herd.with_lingering} a lingering one."
     if shown.first_timers > 0 {
       " {shown.first_timers} had their first exam, when no problem can count as new."
     }
