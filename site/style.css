@@ -33,6 +33,11 @@
 .tag { display: inline-block; padding: 0.05rem 0.45rem; border-radius: 0.55rem 0.55rem 0.2rem 0.2rem; background: #f7dd72; color: #2b2410; font-weight: 650; font-variant-numeric: tabular-nums; text-decoration: none }
 a.tag:hover { background: #f2cc3c }
 
+/* This link covers the card that it's in. */
+.card-link { color: inherit; text-decoration: none }
+.card-link::after { content: ""; position: absolute; inset: 0 }
+.card:has(.card-link:hover) { border-color: var(--foreground) }
+
 .steps { display: grid; gap: 0.4rem; text-align: start }
 .bars-cell { width: 34% }
 .period-select { width: auto }

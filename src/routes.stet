@@ -11,6 +11,7 @@ import ./farms
 import ./kinds
 import ./move_log
 import ./moves
+import ./pen_report
 import ./pens
 import ./people
 import ./report
@@ -38,6 +39,7 @@ pub fn add(edit router: backend.Router) {
   kinds.add_routes(edit router)
   move_log.add_routes(edit router)
   moves.add_routes(edit router)
+  pen_report.add_routes(edit router)
   pens.add_routes(edit router)
   people.add_routes(edit router)
   report.add_routes(edit router)

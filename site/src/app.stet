@@ -7,6 +7,7 @@ import ./cows_screen
 import ./farms_screen
 import ./look_back_screen
 import ./moves_screen
+import ./pen_screen
 import ./people_screen
 import ./report_screen
 import ./reset_screens

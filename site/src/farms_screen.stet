@@ -47,7 +47,7 @@ view FarmsScreen() at "/" in PracticeLayout {
 
 view FarmCard(farm: ListedFarm) {
   <li class="card farm-card">
-    <h2><a href="/farms/{farm.id}">{farm.name}</a></h2>
+    <h2><a class="card-link" href="/farms/{farm.id}">{farm.name}</a></h2>
     <p class="muted">{farm.place}</p>
   </li>
 }

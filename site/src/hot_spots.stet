@@ -1,9 +1,10 @@
 // The report's headline: the pens where some problem starts far more often than in the others.
 import icons { Icon }
 import ../../src/report { Comparison }
+import ./report_choices { ReportAddress }
 import ./words { days_in_words }
 
-pub view HotSpots(comparisons: List<Comparison>) {
+pub view HotSpots(address: ReportAddress, comparisons: List<Comparison>) {
   live spots = comparisons
     .filter(it => it.tally.stands_out_from(it.others))
     .sorted_by(it => -it.tally.new_percent())
@@ -14,15 +15,17 @@ pub view HotSpots(comparisons: List<Comparison>) {
     </p>
   } else {
     <ul class="hot-spots" aria-label="Pens that stand out">
-      for spot in @spots key "{spot.pen_id} {spot.kind.id}" { <HotSpot spot={spot}/> }
+      for spot in @spots key "{spot.pen_id} {spot.kind.id}" {
+        <HotSpot spot={spot} link={address.of_pen(spot.pen_id, spot.kind.id)}/>
+      }
     </ul>
   }
 }
 
-view HotSpot(spot: Comparison) {
+view HotSpot(spot: Comparison, link: Href) {
   <li class="card hot-spot">
     <p class="problem"><Icon name={icons.triangle_alert}/>{spot.kind.name}</p>
-    <h2>{spot.pen}</h2>
+    <h2><a class="card-link" href={link}>{spot.pen}</a></h2>
     <p class="figures">
       <b>"{spot.tally.new_percent()}%"</b>
       " against {spot.others.new_percent()}% in other pens"

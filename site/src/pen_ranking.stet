@@ -2,9 +2,10 @@
 import extra/data_table { column }
 import ../../share/tally { Tally }
 import ../../src/report { PenRow }
+import ./report_choices { ReportAddress }
 import ./table_footer { TableFooter }
 
-pub view PenRanking(pens: List<PenRow>) {
+pub view PenRanking(address: ReportAddress, kind_id: Text?, pens: List<PenRow>) {
   live columns = [
     column("name", "Pen back then", sortable: false),
     column("bars", "Share of examined cows", cell_class: "bars-cell", has_data: false),
@@ -21,7 +22,7 @@ pub view PenRanking(pens: List<PenRow>) {
     view cell(pen, field) {
       match field {
         "name" => {
-          <strong>{pen.name}</strong>
+          <a class="row-link" href={address.of_pen(pen.id, kind_id)}>{pen.name}</a>
           if pen.tally.has_few_cows() { " " <span class="badge">"Few cows"</span> }
         }
         "bars" => <Bars tally={pen.tally} full_bar={max(10, @full_bar)}/>

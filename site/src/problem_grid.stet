@@ -3,9 +3,10 @@ import fields { Fields }
 import locale
 import extra/data_table { column }
 import ../../src/report { Comparison, Report }
+import ./report_choices { ReportAddress }
 import ./table_footer { TableFooter }
 
-pub view ProblemGrid(shown: Report) {
+pub view ProblemGrid(address: ReportAddress, shown: Report) {
   live pens = pens_in(shown.comparisons)
   live columns = [column("name", "Pen back then", sortable: false)]
     + shown.choices.kinds.map(kind => column(kind.id, kind.name, has_data: false))
@@ -25,7 +26,7 @@ pub view ProblemGrid(shown: Report) {
           <strong>{pen.name}</strong>
         } else if shown.comparisons.first_where(it => it.pen_id == pen.id and it.kind.id == field)
             is some(found) {
-          <Square comparison={found}/>
+          <Square comparison={found} link={address.of_pen(pen.id, found.kind.id)}/>
         } else {
           <span class="square muted">"No cows"</span>
         }
@@ -47,16 +48,17 @@ fn pens_in(comparisons: [Comparison]) -> List<GridPen> {
 }
 
 // The shade is deepest at 25%, and a share of few cows gets none, since it says so little.
-view Square(comparison: Comparison) {
+view Square(comparison: Comparison, link: Href) {
   tally = comparison.tally
   shade = if tally.has_few_cows() { 0 } else { min(tally.new_percent(), 25) * 2 }
 
-  <span
+  <a
+    href={link}
     class="square"
     class.stands-out={tally.stands_out_from(comparison.others)}
     style.--shade="{shade}%"
   >
     <b>"{tally.new_percent()}%"</b>
     <small>" {tally.with_new}/{tally.examined}"</small>
-  </span>
+  </a>
 }

@@ -52,3 +52,11 @@ pub fn back_then_in_words(choices: Choices) -> Text {
     "Each problem has its own look-back date, so a cow who moved may count in more than one pen."
   }
 }
+
+// Which farm's report is showing, and for which visits. Its links to a pen keep to those.
+pub data ReportAddress { farm: Text, visits: Text }
+
+pub fn ReportAddress.of_pen(self, pen_id: Str, kind_id: Text?) -> Href {
+  problem = kind_id else return "/farms/{@farm}/pens/{pen_id}?visits={@visits}"
+  "/farms/{@farm}/pens/{pen_id}?visits={@visits}&problem={problem}"
+}

@@ -6,7 +6,9 @@ import ./hot_spots { HotSpots }
 import ./layout { Empty }
 import ./pen_ranking { PenRanking }
 import ./problem_grid { ProblemGrid }
-import ./report_choices { back_then_in_words, PeriodSelect, ProblemButtons, visits_in_words }
+import ./report_choices {
+  back_then_in_words, PeriodSelect, ProblemButtons, ReportAddress, visits_in_words,
+}
 import ./unplaced_cows { UnplacedCows }
 
 view ReportScreen(
@@ -16,6 +18,7 @@ view ReportScreen(
 ) at "/farms/{farm}" in FarmLayout {
   live shown = await Server.report.show(farm, period.from_code(@visits), @problem)
   live choices = @shown.choices
+  live address = ReportAddress { farm, visits: @visits }
   live has_findings = not @choices.visit_days.is_empty()
 
   <title>"Pen report"</title>
@@ -27,14 +30,14 @@ view ReportScreen(
     if @has_findings { <PeriodSelect choices={@choices} code={edit @visits}/> }
   </header>
   if @has_findings {
-    <HotSpots comparisons={@shown.comparisons}/>
+    <HotSpots address={@address} comparisons={@shown.comparisons}/>
     <section>
       <hgroup><h2>"Pen by pen"</h2><p class="back-then">{back_then_in_words(@choices)}</p></hgroup>
       <ProblemButtons choices={@choices} kind_id={edit @problem}/>
-      <PenRanking pens={@shown.pens}/>
+      <PenRanking address={@address} kind_id={@choices.kind?.id} pens={@shown.pens}/>
       <WholeHerd shown={@shown}/>
     </section>
-    <ProblemGrid shown={@shown}/>
+    <ProblemGrid address={@address} shown={@shown}/>
     <UnplacedCows farm={farm} tally={@shown.unplaced} cows={@shown.unplaced_cows}/>
   } else {
     <GettingStarted farm={farm}/>

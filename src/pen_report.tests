@@ -1,0 +1,33 @@
+import test_tabs { css }
+import server/scenarios
+import ./fixtures { rows }
+import ./main { play }
+import ./report { worked_example }
+
+test "a pen's screen has its share at each visit, and the cases that point to it"
+    with scenarios, test_tabs {
+  play(() => {
+    farm = worked_example()
+    tab = farm.farmer.open_tab("/farms/{farm.id}?visits=last-1&problem=sole-ulcer")
+    tab.click(css("table[aria-label=Pens] a", text: "Dry"))
+    expect tab.texts(css(".stats dd:first-of-type")) == ["4", "25%", "25%"]
+    expect tab.texts(css(".trend .sr-only")) == [
+      "Nov 2, 2026: 0 of 5 cows here, and 0 of 0 in other pens",
+      "Mar 1, 2027: 1 of 4 cows here, and 1 of 1 in other pens",
+    ]
+
+    for (bar, height) in [(".here", 25), (".elsewhere", 100)] {
+      style = tab.attribute(css(".trend li:last-child {bar}"), "style")
+      expect style?.contains("height: {height}%") == true
+    }
+
+    expect rows(tab, "Cases") == [
+      "1 | New | Sole ulcer | Left hind | Mar 1, 2027 | Dec 21, 2026",
+      "3 | Lingering | Sole ulcer | Left hind | Mar 1, 2027 | Dec 21, 2026",
+      "5 | First exam | Sole ulcer | Right hind | Mar 1, 2027 | Dec 21, 2026",
+    ]
+
+    tab.click("Foot rot")
+    expect tab.is_visible("No case points to this pen.")
+  })
+}
