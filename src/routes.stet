@@ -4,6 +4,7 @@ import server/http
 import ./account
 import ./account_mail
 import ./chute
+import ./cow_record
 import ./cows
 import ./examinations
 import ./farmers
@@ -32,6 +33,7 @@ pub fn config() -> http.Config {
 pub fn add(edit router: backend.Router) {
   account.add_routes(edit router)
   chute.add_routes(edit router)
+  cow_record.add_routes(edit router)
   cows.add_routes(edit router)
   examinations.add_routes(edit router)
   farmers.add_routes(edit router)

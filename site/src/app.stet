@@ -3,6 +3,7 @@ import calls { CallError }
 import site
 import ./layout { Empty, Layout }
 import ./account_screen
+import ./cow_screen
 import ./cows_screen
 import ./farms_screen
 import ./look_back_screen

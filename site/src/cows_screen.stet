@@ -39,6 +39,7 @@ view CowsScreen(farm: Text) at "/farms/{farm}/cows" in FarmLayout {
     <DataTable table={@table} label="Cows">
       view cell(cow, field) {
         match field {
+          "tag" => <a class="tag" href="/farms/{farm}/cows/{cow.id}">{cow.tag}</a>
           "pen" if cow.pen is none => <span class="badge warning">"No known pen"</span>
           "since" if cow.since is some(since) => "{locale.date(since)}"
           else => "{@table.cell_text(cow, field)}"

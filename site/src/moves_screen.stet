@@ -55,7 +55,7 @@ view MovesScreen(
         match field {
           "date" => "{locale.date(move.date)}"
           "pen" => "{move.pen}"
-          "tags" => <MovedCows cows={move.cows}/>
+          "tags" => <MovedCows farm={farm} cows={move.cows}/>
           "names" => "{locale.list(move.recorded_by)}"
           else => <UndoButton farm={farm} move={move}/>
         }
@@ -68,14 +68,14 @@ view MovesScreen(
 
 const most_tags_shown = 12
 
-view MovedCows(cows: List<MovedCow>) {
+view MovedCows(farm: Text, cows: List<MovedCow>) {
   var shows_all = false
   live shown = if @shows_all { cows.size } else { min(cows.size, most_tags_shown) }
 
   <span>
     for i, cow in cows if i < @shown {
       if i > 0 { ", " }
-      {cow.tag}
+      <a href="/farms/{farm}/cows/{cow.id}">{cow.tag}</a>
     }
     if @shown < cows.size {
       " "

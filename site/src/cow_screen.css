@@ -1,0 +1,1 @@
+.day { flex: none; width: 6.5rem }

@@ -1,0 +1,91 @@
+// One cow: where she has lived, and what the trimmer found.
+import icons { Icon }
+import locale
+import router
+import time
+import widgets/dialog
+import ../../src/cow_record { CowExamination, CowRecord, Stay }
+import ../../src/moves
+import ./case_list { CaseList }
+import ./cow_timeline { CowTimeline }
+import ./farm_layout { FarmLayout }
+import ./move_dialog { MoveDialog }
+
+view CowScreen(farm: Text, id: Text) at "/farms/{farm}/cows/{id}" in FarmLayout {
+  live cow = await Server.cow_record.show(farm, id)
+  var today = locale.local_date(Clock.now()) else time.date(Clock.now())
+  var is_moving = false
+
+  <title>"Cow {@cow.tag}"</title>
+  <header>
+    <hgroup><h1>"Cow {@cow.tag}"</h1><p class="whereabouts">{whereabouts(@cow)}</p></hgroup>
+    <button class="primary" on.click={@is_moving = true}>
+      <Icon name={icons.arrow_right_left}/>"Move her"
+    </button>
+  </header>
+  <CowTimeline cow={@cow} today={@today}/>
+  <div class="columns">
+    <section>
+      <h2>"Examinations"</h2>
+      if @cow.examinations.is_empty() { <p class="muted">"She hasn't been examined yet."</p> }
+      <ul class="list examinations">
+        for examination in @cow.examinations.reversed() {
+          <ExaminationRow farm={farm} examination={examination}/>
+        }
+      </ul>
+    </section>
+    <section>
+      <h2>"Pens"</h2>
+      if @cow.stays.is_empty() { <p class="muted">"No move has been recorded for her."</p> }
+      <ul class="list pen-history">
+        for stay in @cow.stays.reversed() key stay.from.day_number() {
+          is_only_record = @cow.stays.size == 1 and @cow.examinations.is_empty()
+          <StayRow farm={farm} cow_id={id} stay={stay} is_only_record={is_only_record}/>
+        }
+      </ul>
+    </section>
+  </div>
+  if @is_moving {
+    <MoveDialog farm={farm} starting={[@cow.tag]} on.close={@is_moving = false}/>
+  }
+}
+
+fn whereabouts(cow: CowRecord) -> Text {
+  if cow.left_on is some(day) { return "Left the herd on {locale.date(day)}" }
+  stay = cow.stays.last() else return "No known pen"
+  "In {stay.pen} since {locale.date(stay.from)}"
+}
+
+view ExaminationRow(farm: Text, examination: CowExamination) {
+  <li>
+    <a class="day" href="/farms/{farm}/visits/{examination.visit_id}">
+      {locale.date(examination.date)}
+    </a>
+    <div>
+      <CaseList cases={examination.cases}/>
+      if not examination.note.is_blank() { <p class="note">{examination.note}</p> }
+    </div>
+  </li>
+}
+
+view StayRow(farm: Text, cow_id: Text, stay: Stay, is_only_record: Bool) {
+  live description = "the move to {stay.pen} on {locale.date(stay.from)}"
+
+  fn undo() {
+    pen_id = copy stay.pen_id
+    if await dialog.confirm("Undo {@description}?", accept: "Undo move", is_destructive: true) {
+      // With no records she's no longer in the herd, and this screen has nothing to show.
+      is_forgotten = is_only_record
+      await Server.moves.undo(farm, [cow_id], pen_id, stay.from)
+      if is_forgotten { router.replace("/farms/{farm}/cows") }
+    }
+  }
+
+  <li>
+    <span class="day">{locale.date(stay.from)}</span>
+    <div>{stay.pen}<small>"Recorded by {stay.recorded_by}"</small></div>
+    <button class="ghost small" aria-label="Undo {@description}" on.click={await undo()}>
+      "Undo"
+    </button>
+  </li>
+}

@@ -1,0 +1,47 @@
+// One cow's whole record: where she has lived, and what was found on her feet.
+import time { Date }
+import server/backend { User }
+import ./access
+import ./account
+import ./cases { Case }
+import ./state { CowId, FarmId, PenId, State, VisitId }
+
+// `until` is the day that she moved on or left, if she has.
+pub data Stay { pen_id: PenId, pen: Text, from: Date, until: Date?, recorded_by: Text }
+
+pub data CowExamination { key visit_id: VisitId, date: Date, note: Text, cases: List<Case> }
+
+// Both lists are oldest first.
+pub data CowRecord {
+  tag: Text,
+  left_on: Date?,
+  stays: List<Stay>,
+  examinations: List<CowExamination>,
+}
+
+export query show(user: User, db: State, farm_id: FarmId, cow_id: CowId) -> CowRecord {
+  viewer = access.viewer(db, user, farm_id)
+  (cow, glossary) = (viewer.history(db, cow_id), cases.glossary(db, viewer))
+  moves = cow.moves.sorted_by(move => move.date)
+  var stays = List<Stay>()
+  for i, move in moves {
+    stays.push(Stay {
+      pen_id: move.pen_id,
+      pen: glossary.pens[move.pen_id],
+      from: move.date,
+      until: if moves.get(i + 1) is some(next) { next.date } else { cow.left_on },
+      recorded_by: account.name_of(db, move.recorded_by),
+    })
+  }
+
+  examinations = cow.examinations.sorted_by(it => it.date).map(it => {
+    CowExamination {
+      visit_id: it.visit_id,
+      date: it.date,
+      note: it.note,
+      cases: glossary.cases(cow, it),
+    }
+  })
+
+  CowRecord { tag: cow.tag, left_on: cow.left_on, stays, examinations }
+}
