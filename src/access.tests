@@ -50,6 +50,7 @@ const only_for_trimmers: List<Text> = [
   "/_calls/farms/update",
   "/_calls/farmers/add",
   "/_calls/farmers/remove",
+  "/_calls/cows/retag",
   "/_calls/examinations/*",
   "/_calls/kinds/add",
   "/_calls/kinds/update",

@@ -1,6 +1,7 @@
 // One cow's whole record: where she has lived, and what was found on her feet.
 import time { Date }
 import server/backend { User }
+import ../share/tags { Tag }
 import ./access
 import ./account
 import ./cases { Case }
@@ -13,7 +14,7 @@ pub data CowExamination { key visit_id: VisitId, date: Date, note: Text, cases: 
 
 // Both lists are oldest first.
 pub data CowRecord {
-  tag: Text,
+  tag: Tag,
   left_on: Date?,
   stays: List<Stay>,
   examinations: List<CowExamination>,
@@ -43,5 +44,5 @@ export query show(user: User, db: State, farm_id: FarmId, cow_id: CowId) -> CowR
     }
   })
 
-  CowRecord { tag: cow.tag, left_on: cow.left_on, stays, examinations }
+  CowRecord { tag: viewer.cow(db, cow_id).tag, left_on: cow.left_on, stays, examinations }
 }

@@ -1,34 +1,104 @@
 // A farm's cows. Nobody adds one by hand: she's there for as long as she has any records.
+import calls { Edit }
 import fields
 import time { Date }
 import extra/text_order
 import server/backend { Tx, User }
 import ../share/tags { Tag }
 import ./access { Viewer }
+import ./dates
 import ./history { History }
 import ./state { Cow, CowId, FarmId, PenId, State }
 
-pub data ListedCow { key id: CowId, tag: Text, pen: Text?, since: Date? }
+// `since` is the day that she went into her pen, or that she left the herd.
+pub data ListedCow {
+  key id: CowId,
+  tag: Text,
+  pen: Text?,
+  since: Date?,
+  last_examined: Date?,
+  problems: Int,  // at that examination
+}
 
 pub ListedCow is fields.Fields
 
-// The cows that are still in the herd, in order of tag.
-export query list(user: User, db: State, farm_id: FarmId) -> List<ListedCow> {
+// The cows that are in the herd, or else those that have left it, in order of tag.
+export query list(
+  user: User,
+  db: State,
+  farm_id: FarmId,
+  have_left: Bool = false,
+) -> List<ListedCow> {
   viewer = access.viewer(db, user, farm_id)
   pen_names = viewer.pen_names(db)
-  var cows = viewer.herd(db).filter(cow => cow.left_on is none).map(cow => listed(cow, pen_names))
+  wanted = viewer.herd(db).filter(cow => (cow.left_on is not none) == have_left)
+  var cows = wanted.map(cow => listed(cow, pen_names))
   text_order.sort_by(edit cows, cow => cow.tag)
   cows
 }
 
 fn listed(cow: History, pen_names: Map<PenId, Text>) -> ListedCow {
   move = cow.latest_move()
+  examination = cow.latest_examination()
   ListedCow {
     id: cow.cow_id,
     tag: cow.tag,
     pen: move.map(it => copy pen_names[it.pen_id]),
-    since: move?.date,
+    since: if cow.left_on is none { move?.date } else { cow.left_on },
+    last_examined: examination?.date,
+    problems: examination?.findings.size else 0,
   }
+}
+
+// Her records still count in reports, and her tag is free for another cow from the next day.
+export mutation leave(
+  user: User,
+  edit db: State,
+  edit tx: Tx,
+  farm_id: FarmId,
+  cow_id: CowId,
+  date: Date,
+) {
+  viewer = access.viewer(db, user, farm_id)
+  (cow, recorded) = (viewer.cow(db, cow_id), viewer.history(db, cow_id))
+  if cow.left_on is not none { fail calls.invalid("She's already recorded as having left.") }
+  dates.check_has_come(date, tx.now)
+  if recorded.moves.any(it => it.date > date) or recorded.examinations.any(it => it.date > date) {
+    fail calls.invalid("She was moved or examined after that day.", field: "date")
+  }
+
+  db.cows.put((farm_id, cow_id), Cow { ..cow, left_on: date })
+}
+
+export mutation bring_back(user: User, edit db: State, farm_id: FarmId, cow_id: CowId) {
+  viewer = access.viewer(db, user, farm_id)
+  cow = viewer.cow(db, cow_id)
+  left_on = cow.left_on else return
+  if left_on.plus_days(1) is some(next_day)
+      and viewer.cow_wearing(db, cow.tag, next_day) is not none {
+    fail calls.invalid("Her tag has been given to another cow since.")
+  }
+
+  db.cows.put((farm_id, cow_id), Cow { ..cow, left_on: none })
+}
+
+// Only a trimmer may do this, since swapping two cows' tags would swap their findings.
+export mutation retag(
+  user: User,
+  edit db: State,
+  farm_id: FarmId,
+  cow_id: CowId,
+  change: Edit<Tag>,
+) -> Tag {
+  cow = access.trimmer(db, user, farm_id).cow(db, cow_id)
+  tag = Tag(tags.tidy(change.over(cow.tag)))
+  if cow.left_on is not none { fail calls.invalid("She has left the herd.") }
+  if tag != cow.tag and db.cows.find(it => it.tag_in_herd, (farm_id, tag)) is not none {
+    fail calls.invalid("Another cow in the herd has that tag.")
+  }
+
+  db.cows.put((farm_id, cow_id), Cow { ..cow, tag })
+  tag
 }
 
 // Returns the cow who wore this tag on that day. If none did, she's added to the herd.

@@ -1,7 +1,9 @@
 import test_tabs { css }
 import server/scenarios
-import ./fixtures { new_farm, rows }
+import ./fixtures { day, new_farm, rows }
 import ./main { play }
+import ./moves
+import ./visit_sheet
 
 test "a farmer pastes a list of tags into a pen, and moves the ones that she ticks"
     with scenarios, test_tabs {
@@ -9,7 +11,7 @@ test "a farmer pastes a list of tags into a pen, and moves the ones that she tic
     willow = new_farm()
     _ = (willow.add_pen("Dry"), willow.add_pen("Fresh"))
     tab = willow.farmer.open_tab("/farms/{willow.id}/cows")
-    expect tab.is_visible("No cows yet")
+    expect tab.has_text(css("main"), "No cows yet.")
     tab.click("Move cows")
     tab.paste(css("#moved-cows"), "10, 09 11\n10\n")
     expect tab.is_visible("New to the herd: 10, 9, 11")
@@ -23,8 +25,11 @@ test "a farmer pastes a list of tags into a pen, and moves the ones that she tic
     expect tab.count(css(".newcomers")) == 0
     tab.type("To pen", "Fresh")
     tab.click("Save move")
-    expect rows(tab, "Cows")
-      == ["9 | Fresh | Mar 1, 2027", "10 | Dry | Jan 5, 2027", "11 | Fresh | Mar 1, 2027"]
+    expect rows(tab, "Cows") == [
+      "9 | Fresh | Mar 1, 2027 | Never",
+      "10 | Dry | Jan 5, 2027 | Never",
+      "11 | Fresh | Mar 1, 2027 | Never",
+    ]
     expect tab.is_visible("3 cows in the herd") and tab.is_visible("Move cows")
   })
 }
@@ -41,5 +46,73 @@ test "the form says what's wrong with a move" with scenarios, test_tabs {
     tab.paste(css("#moved-cows"), "12?,")
     tab.click("Save move")
     expect tab.has_text(css("dialog"), "A tag is up to 20 letters, digits or hyphens.")
+  })
+}
+
+test "a heifer who gets a sold cow's tag doesn't get her history" with scenarios, test_tabs {
+  play(() => {
+    willow = new_farm()
+    dry = willow.add_pen("Dry")
+    willow.move("7", dry, "2026-06-01")
+    _ = willow.examine("2027-01-04", ["7 sole-ulcer LH"])
+    sold = willow.cow_id("7")
+    tab = willow.farmer.open_tab("/farms/{willow.id}/cows/{sold}")
+    tab.click("She has left")
+    tab.type("Day that she left", "2027-01-03")
+    tab.click("Save")
+    expect tab.is_visible("She was moved or examined after that day.")
+    tab.type("Day that she left", "2027-01-10")
+    tab.click("Save")
+
+    february = willow.examine("2027-02-01", ["7 sole-ulcer LH"])
+    found = copy willow.farmer.send(Server.visit_sheet.rows(willow.id, february))[0].cases[0]
+    expect found.standing is :first_exam and found.pen is none and found.cow_id != sold
+    tab.click("Bring her back")
+    expect tab.has_text(css("body"), "Her tag has been given to another cow since.")
+
+    // On a day before the sale the tag still means the old cow, unless the heifer is named.
+    willow.move("7", dry, "2027-01-10")
+    willow.farmer.send(Server.moves.record_one(willow.id, found.cow_id, dry, day("2027-01-02")))
+    tab.click("Cows")
+    expect rows(tab, "Cows") == ["7 | Dry | Jan 2, 2027 | Feb 1, 2027 | 1 problem"]
+    tab.click("Have left")
+    expect rows(tab, "Cows") == ["7 | Dry | Jan 10, 2027 | Jan 4, 2027 | 1 problem"]
+  })
+}
+
+test "a cow who has left can't be moved until she's brought back" with scenarios {
+  play(() => {
+    willow = new_farm()
+    dry = willow.add_pen("Dry")
+    willow.move("7", dry, "2026-06-01")
+    cow = willow.cow_id("7")
+    leaving = Server.cows.leave(willow.id, cow, day("2027-01-10"))
+    moving = Server.moves.record_one(willow.id, cow, dry, day("2027-01-11"))
+    willow.farmer.send(leaving)
+    expect willow.farmer.send(leaving) fails e and e.message.contains("already recorded")
+    expect willow.farmer.send(moving) fails e and e.message == "She had left the herd by that day."
+    willow.farmer.send(Server.cows.bring_back(willow.id, cow))
+    willow.farmer.send(moving)
+    expect willow.cow_id("7") == cow
+  })
+}
+
+test "only the trimmer changes a tag, and not to another cow's" with scenarios, test_tabs {
+  play(() => {
+    willow = new_farm()
+    _ = willow.examine("2027-01-04", ["7 sole-ulcer LH", "8"])
+    cow = willow.cow_id("7")
+    expect not willow.farmer.open_tab("/farms/{willow.id}/cows/{cow}").is_visible("Change tag")
+    expect willow.farmer.send(Server.cows.retag(willow.id, cow, Edit.of("7", "9"))) fails e
+      and e.kind is :forbidden
+
+    tab = willow.trimmer.open_tab("/farms/{willow.id}/cows/{cow}")
+    tab.click("Change tag")
+    tab.type("New tag", "08")
+    tab.click("Save")
+    expect tab.is_visible("Another cow in the herd has that tag.")
+    tab.type("New tag", "09")
+    tab.click("Save")
+    expect willow.cow_id("9") == cow
   })
 }

@@ -80,6 +80,8 @@ pub fn History.has_case(self, examination: Examination, standing: Standing) -> B
 
 pub fn History.latest_move(self) -> read Move? { @moves.max_by(move => move.date) }
 
+pub fn History.latest_examination(self) -> read Examination? { @examinations.max_by(it => it.date) }
+
 pub fn History.examination_at(self, visit_id: Str) -> read Examination? {
   @examinations.first_where(it => it.visit_id == visit_id)
 }

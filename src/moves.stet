@@ -7,7 +7,7 @@ import ../share/tags { Tag }
 import ./access { Viewer }
 import ./cows
 import ./dates
-import ./state { FarmId, Move, PenId, State }
+import ./state { CowId, FarmId, Move, PenId, State }
 
 pub type Tags = List<Tag> where 1 <= it.size <= 2_000, "Choose from 1 to 2,000 cows."
 
@@ -27,18 +27,36 @@ export mutation record(
   for tag in tags {
     invariant db.has_same_moves_outside(farm_id, old db)
 
-    move_cow(edit db, edit tx, viewer, tag, pen_id, date)
+    cow_id = cows.find_or_add(edit db, edit tx, viewer, tag, date)
+    move_cow(edit db, tx, viewer, cow_id, pen_id, date)
   }
 }
 
+// This names the cow herself, since her tag may have been another's on that day.
+export mutation record_one(
+  user: User,
+  edit db: State,
+  edit tx: Tx,
+  farm_id: FarmId,
+  cow_id: CowId,
+  pen_id: PenId,
+  date: Date,
+) {
+  viewer = access.viewer(db, user, farm_id)
+  _ = viewer.pen(db, pen_id)
+  dates.check_has_come(date, tx.now)
+  move_cow(edit db, tx, viewer, cow_id, pen_id, date)
+}
+
 // A move that's already recorded is left as it is, so it's safe to enter a list twice.
-pub fn move_cow(edit db: State, edit tx: Tx, viewer: Viewer, tag: Tag, pen_id: PenId, date: Date) {
-  cow_id = cows.find_or_add(edit db, edit tx, viewer, tag, date)
+pub fn move_cow(edit db: State, tx: Tx, viewer: Viewer, cow_id: CowId, pen_id: PenId, date: Date) {
+  cow = viewer.cow(db, cow_id)
+  if (cow.left_on else date) < date { fail calls.invalid("She had left the herd by that day.") }
   if viewer.move(db, cow_id, date) is some(recorded) {
     if recorded.pen_id == pen_id { return }
     pen = viewer.pen(db, recorded.pen_id)
     fail calls.invalid(
-      "Cow {tag.trim()} already moved to {pen.name} that day. If that's wrong, undo it first."
+      "Cow {cow.tag} already moved to {pen.name} that day. If that's wrong, undo it first."
     )
   }
 
@@ -51,7 +69,7 @@ export mutation undo(
   user: User,
   edit db: State,
   farm_id: FarmId,
-  cow_ids: List<Text>,
+  cow_ids: List<CowId>,
   pen_id: PenId,
   date: Date,
 ) {

@@ -1,27 +1,25 @@
 // One cow: where she has lived, and what the trimmer found.
-import icons { Icon }
 import locale
 import router
 import time
 import widgets/dialog
+import ../../src/account
 import ../../src/cow_record { CowExamination, CowRecord, Stay }
 import ../../src/moves
 import ./case_list { CaseList }
+import ./cow_actions { CowActions }
 import ./cow_timeline { CowTimeline }
 import ./farm_layout { FarmLayout }
-import ./move_dialog { MoveDialog }
 
 view CowScreen(farm: Text, id: Text) at "/farms/{farm}/cows/{id}" in FarmLayout {
+  live me = await Server.account.me()
   live cow = await Server.cow_record.show(farm, id)
   var today = locale.local_date(Clock.now()) else time.date(Clock.now())
-  var is_moving = false
 
   <title>"Cow {@cow.tag}"</title>
   <header>
     <hgroup><h1>"Cow {@cow.tag}"</h1><p class="whereabouts">{whereabouts(@cow)}</p></hgroup>
-    <button class="primary" on.click={@is_moving = true}>
-      <Icon name={icons.arrow_right_left}/>"Move her"
-    </button>
+    <CowActions farm={farm} id={id} cow={@cow} may_retag={@me.is_trimmer}/>
   </header>
   <CowTimeline cow={@cow} today={@today}/>
   <div class="columns">
@@ -45,9 +43,6 @@ view CowScreen(farm: Text, id: Text) at "/farms/{farm}/cows/{id}" in FarmLayout 
       </ul>
     </section>
   </div>
-  if @is_moving {
-    <MoveDialog farm={farm} starting={[@cow.tag]} on.close={@is_moving = false}/>
-  }
 }
 
 fn whereabouts(cow: CowRecord) -> Text {

@@ -2,51 +2,57 @@
 import icons { Icon }
 import locale
 import extra/data_table { column, DataTable }
-import ../../src/cows
+import ../../src/cows { ListedCow }
 import ./farm_layout { FarmLayout }
-import ./layout { Empty }
 import ./move_dialog { MoveDialog }
 
-view CowsScreen(farm: Text) at "/farms/{farm}/cows" in FarmLayout {
-  live herd = await Server.cows.list(farm)
+const no_cows = "No cows yet. A cow is listed once she's moved or examined, so start by moving each group into its pen, dated the day that it went there."
+
+view CowsScreen(farm: Text, edit have_left: Bool = false) at "/farms/{farm}/cows" in FarmLayout {
+  live herd = await Server.cows.list(farm, @have_left)
   live columns = [
     column("tag", "Cow"),
-    column("pen", "Pen now", filter: true),
-    column("since", "Since", searchable: false),
+    column(
+      "pen",
+      if @have_left { "Last pen" } else { "Pen" },
+      filter: true,
+      cell_class: "card-top",
+    ),
+    column("since", if @have_left { "Left on" } else { "Since" }, searchable: false),
+    column("last_examined", "Last examined", searchable: false),
+    column("problems", "Found then", searchable: false),
   ]
-  live table = data_table.table(@herd, cow => cow.id, @columns, selectable: true)
+  live table = data_table.table(@herd, cow => cow.id, @columns, selectable: not @have_left)
   live ticked = @table.selected_rows().map(cow => cow.tag)
+  live count = @herd.size.with_noun("cow", "cows")
   var is_moving = false
 
   <title>"Cows"</title>
   <header>
     <hgroup>
       <h1>"Cows"</h1>
-      <p>"{@herd.size.with_noun("cow", "cows")} in the herd"</p>
+      <p>
+        if @have_left { "{@count} no longer in the herd" } else { "{@count} in the herd" }
+      </p>
     </hgroup>
     <button class="primary" on.click={@is_moving = true}>
       <Icon name={icons.arrow_right_left}/>
       if @ticked.is_empty() { "Move cows" } else { "Move {@ticked.size.with_noun("cow", "cows")}" }
     </button>
   </header>
-  if @herd.is_empty() {
-    <Empty title="No cows yet">
-      <p>
-        "A cow joins this list when she's first moved or examined. Start by moving each group into the pen that it's in, dated the day that it went there."
-      </p>
-    </Empty>
-  } else {
-    <DataTable table={@table} label="Cows">
-      view cell(cow, field) {
-        match field {
-          "tag" => <a class="tag" href="/farms/{farm}/cows/{cow.id}">{cow.tag}</a>
-          "pen" if cow.pen is none => <span class="badge warning">"No known pen"</span>
-          "since" if cow.since is some(since) => "{locale.date(since)}"
-          else => "{@table.cell_text(cow, field)}"
-        }
-      }
-    </DataTable>
-  }
+  <DataTable
+    table={@table}
+    label="Cows"
+    empty={if @have_left { "No cow has left." } else { no_cows }}
+  >
+    view cell(cow, field) { <CowCell farm={farm} cow={cow} field={field}/> }
+    view filters() {
+      <div class="segmented" role="group" aria-label="Which cows">
+        <button aria-pressed={not @have_left} on.click={@have_left = false}>"In the herd"</button>
+        <button aria-pressed={@have_left} on.click={@have_left = true}>"Have left"</button>
+      </div>
+    }
+  </DataTable>
   if @is_moving {
     <MoveDialog
       farm={farm}
@@ -54,5 +60,21 @@ view CowsScreen(farm: Text) at "/farms/{farm}/cows" in FarmLayout {
       on.saved={@table.clear_selection()}
       on.close={@is_moving = false}
     />
+  }
+}
+
+view CowCell(farm: Text, cow: ListedCow, field: Text) {
+  match field {
+    "tag" => <a class="tag" href="/farms/{farm}/cows/{cow.id}">{cow.tag}</a>
+    "pen" if cow.pen is some(pen) => "{pen}"
+    "pen" => <span class="badge warning">"No known pen"</span>
+    "since" if cow.since is some(day) => "{locale.date(day)}"
+    "last_examined" if cow.last_examined is some(day) => "{locale.date(day)}"
+    "last_examined" => <span class="muted">"Never"</span>
+    "problems" if cow.problems > 0 => {
+      <span class="status warning">{cow.problems.with_noun("problem", "problems")}</span>
+    }
+    "problems" if cow.last_examined is not none => <span class="status success">"Sound"</span>
+    else => {}
   }
 }

@@ -1,4 +1,4 @@
-// The form that records a move, for one cow or for a whole group.
+// The forms that record a move, for a whole group or for one cow.
 import time { Date }
 import widgets/combobox { MultiSelect, Option }
 import widgets/dialog
@@ -12,7 +12,6 @@ import ./layout { DateField }
 // `starting` has the tags that are chosen when it opens.
 pub view MoveDialog(farm: Text, starting: List<Text> = [], on.saved, on.close) {
   live herd = Server.cows.list(farm)
-  live farm_pens = Server.pens.list(farm)
   var chosen = copy starting
 
   fn save(tags: Tags, pen_id: Text, date: Date) {
@@ -27,25 +26,46 @@ pub view MoveDialog(farm: Text, starting: List<Text> = [], on.saved, on.close) {
     <form on.submit={await save(form)}>
       <h2>"Move cows"</h2>
       <CowPicker herd={@herd else []} chosen={edit @chosen}/>
-      <div>
-        <label>
-          "To pen"
-          <select name="pen_id" required>
-            <option value="">"Choose a pen"</option>
-            for pen in @farm_pens else [] { <option value={pen.id}>{pen.details.name}</option> }
-          </select>
-        </label>
-        if @farm_pens is some(known) and known.is_empty() {
-          <small><a href="/farms/{farm}/setup">"Add your pens first."</a></small>
-        }
-      </div>
-      <DateField label="Day of the move"/>
-      <footer>
-        <button type="button" on.click={on.close()}>"Cancel"</button>
-        <button class="primary">"Save move"</button>
-      </footer>
+      <Destination farm={farm} on.cancel={on.close()}/>
     </form>
   </dialog.Dialog>
+}
+
+pub view MoveOneDialog(farm: Text, cow_id: Text, tag: Str, on.close) {
+  <dialog.Dialog aria-label="Move a cow" on.close={on.close()}>
+    // allow(unchecked-edit): It only adds a move, and the server refuses to replace one.
+    <form
+      on.submit={
+        await Server.moves.record_one(farm, cow_id, form)
+        await on.close()
+      }
+    >
+      <h2>"Move cow {tag}"</h2>
+      <Destination farm={farm} on.cancel={on.close()}/>
+    </form>
+  </dialog.Dialog>
+}
+
+view Destination(farm: Text, on.cancel) {
+  live farm_pens = Server.pens.list(farm)
+
+  <div>
+    <label>
+      "To pen"
+      <select name="pen_id" required>
+        <option value="">"Choose a pen"</option>
+        for pen in @farm_pens else [] { <option value={pen.id}>{pen.details.name}</option> }
+      </select>
+    </label>
+    if @farm_pens is some(known) and known.is_empty() {
+      <small><a href="/farms/{farm}/setup">"Add your pens first."</a></small>
+    }
+  </div>
+  <DateField label="Day of the move"/>
+  <footer>
+    <button type="button" on.click={on.cancel()}>"Cancel"</button>
+    <button class="primary">"Save move"</button>
+  </footer>
 }
 
 view CowPicker(herd: List<ListedCow>, edit chosen: List<Text>) {

@@ -1,0 +1,79 @@
+// The buttons at the top of a cow's screen, and the forms that they open.
+import editing { Draft }
+import icons { Icon }
+import widgets/dialog
+import ../../share/tags { Tag }
+import ../../src/cow_record { CowRecord }
+import ../../src/cows
+import ./layout { DateField, Field }
+import ./move_dialog { MoveOneDialog }
+
+type Action = move | leave | retag
+
+pub view CowActions(farm: Text, id: Text, cow: CowRecord, may_retag: Bool) {
+  var chosen: Action? = none
+
+  <div class="row">
+    if cow.left_on is not none {
+      <button class="ghost" on.click={await Server.cows.bring_back(farm, id)}>
+        "Bring her back"
+      </button>
+    } else {
+      if may_retag {
+        <button class="ghost" on.click={@chosen = :retag}>"Change tag"</button>
+      }
+      <button class="ghost" on.click={@chosen = :leave}>"She has left"</button>
+    }
+    <button class="primary" on.click={@chosen = :move}>
+      <Icon name={icons.arrow_right_left}/>"Move her"
+    </button>
+  </div>
+  match @chosen {
+    some(:move) => <MoveOneDialog farm={farm} cow_id={id} tag={cow.tag} on.close={@chosen = none}/>
+    some(:leave) => <LeaveDialog farm={farm} id={id} on.close={@chosen = none}/>
+    some(:retag) => <RetagDialog farm={farm} id={id} tag={cow.tag} on.close={@chosen = none}/>
+    none => {}
+  }
+}
+
+view LeaveDialog(farm: Text, id: Text, on.close) {
+  <dialog.Dialog aria-label="She has left the herd" on.close={on.close()}>
+    <form
+      on.submit={
+        await Server.cows.leave(farm, id, form)
+        await on.close()
+      }
+    >
+      <h2>"She has left the herd"</h2>
+      <p class="muted">"Her records stay in the reports, and her tag can go to another cow."</p>
+      <DateField label="Day that she left"/>
+      <SaveOrCancel on.cancel={on.close()}/>
+    </form>
+  </dialog.Dialog>
+}
+
+view RetagDialog(farm: Text, id: Text, tag: Tag, on.close) {
+  var draft = Draft.of(tag)
+
+  <dialog.Dialog aria-label="Change her tag" on.close={on.close()}>
+    <form
+      edits={edit @draft}
+      key={id}
+      on.submit={
+        await Server.cows.retag(farm, id, form)
+        await on.close()
+      }
+    >
+      <h2>"Change her tag"</h2>
+      <Field label="New tag" value={edit @draft} required autocomplete="off"/>
+      <SaveOrCancel on.cancel={on.close()}/>
+    </form>
+  </dialog.Dialog>
+}
+
+view SaveOrCancel(on.cancel) {
+  <footer>
+    <button type="button" on.click={on.cancel()}>"Cancel"</button>
+    <button class="primary">"Save"</button>
+  </footer>
+}
