@@ -7,6 +7,7 @@ import ./examinations
 import ./farmers
 import ./fixtures { add_farmer, examination, new_farm, TestFarm }
 import ./main { play }
+import ./move_import { import_moves }
 import ./pens { PenDetails }
 import ./people { invited }
 import ./state { Name }
@@ -90,6 +91,7 @@ fn add_records(farm: TestFarm, name: Str) {
   pen_id = farm.add_pen(pen.name)
   _ = farm.farmer.send(Server.pens.update(farm.id, pen_id, Edit.of(pen, pen)))
   farm.move(name, pen_id, "2027-01-01")
+  _ = import_moves(farm, "tag,pen,date\n{name},{name} pen,2027-01-02")
 
   line = "{name} sole-ulcer LH"
   (visit_id, cow_id) = (farm.examine("2027-02-01", [line]), farm.cow_id(name.upper_ascii()))

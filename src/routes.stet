@@ -10,6 +10,7 @@ import ./examinations
 import ./farmers
 import ./farms
 import ./kinds
+import ./move_import
 import ./move_log
 import ./moves
 import ./pen_report
@@ -39,6 +40,7 @@ pub fn add(edit router: backend.Router) {
   farmers.add_routes(edit router)
   farms.add_routes(edit router)
   kinds.add_routes(edit router)
+  move_import.add_routes(edit router)
   move_log.add_routes(edit router)
   moves.add_routes(edit router)
   pen_report.add_routes(edit router)

@@ -6,6 +6,7 @@ import widgets/dialog
 import ../../src/move_log { GroupMove, MovedCow }
 import ../../src/moves
 import ./farm_layout { FarmLayout }
+import ./import_dialog { ImportDialog }
 import ./layout { Empty }
 import ./move_dialog { MoveDialog }
 
@@ -35,6 +36,7 @@ view MovesScreen(
     on.query: (@search, @page, @page_size) = (value.search, value.page, value.page_size),
   )
   var is_moving = false
+  var is_importing = false
 
   <title>"Moves"</title>
   <header>
@@ -42,9 +44,14 @@ view MovesScreen(
       <h1>"Moves"</h1>
       <p>"A problem can only be traced to a pen if the move into it is here."</p>
     </hgroup>
-    <button class="primary" on.click={@is_moving = true}>
-      <Icon name={icons.arrow_right_left}/>"Move cows"
-    </button>
+    <div class="row">
+      <button class="ghost" on.click={@is_importing = true}>
+        <Icon name={icons.upload}/>"Import"
+      </button>
+      <button class="primary" on.click={@is_moving = true}>
+        <Icon name={icons.arrow_right_left}/>"Move cows"
+      </button>
+    </div>
   </header>
   if @found.total == 0 and @found.query.search.is_empty() {
     <Empty title="No moves yet"><p>"Record a move whenever cows change pens."</p></Empty>
@@ -62,6 +69,9 @@ view MovesScreen(
       }
     </data_table.Table>
     <data_table.Footer table={@table}/>
+  }
+  if @is_importing {
+    <ImportDialog farm={farm} on.close={@is_importing = false}/>
   }
   if @is_moving { <MoveDialog farm={farm} on.close={@is_moving = false}/> }
 }

@@ -1,0 +1,86 @@
+// Reads moves from a spreadsheet, such as one that a farm's herd software has written.
+import calls { Upload }
+import csv
+import time { Date }
+import unicode
+import server/backend { Tx, User }
+import ../share/tags { Tag }
+import ./access
+import ./cows
+import ./dates
+import ./moves
+import ./state { FarmId, PenId, State }
+
+// Either every line is recorded, or none is. Returns how many of them weren't recorded already.
+export mutation upload(
+  user: User,
+  edit db: State,
+  edit tx: Tx,
+  farm_id: FarmId,
+  file: Upload<500_000>,
+) -> Int {
+  viewer = access.viewer(db, user, farm_id)
+  lines = read_lines(file.bytes.utf8_lossy(), viewer.pen_names(db))
+  had = db.moves.count_under(farm_id)
+  for line in lines {
+    invariant db.has_same_moves_outside(farm_id, old db)
+
+    {
+      dates.check_has_come(line.date, tx.now)
+      cow_id = cows.find_or_add(edit db, edit tx, viewer, line.tag, line.date)
+      moves.move_cow(edit db, tx, viewer, cow_id, line.pen_id, line.date)
+    } catch refusal {
+      fail on_line(line.number, refusal.message)
+    }
+  }
+
+  db.moves.count_under(farm_id) - had
+}
+
+data Line { number: Int, tag: Tag, pen_id: PenId, date: Date }
+
+// Where each column is in a row.
+data Columns { tag: Size, pen: Size, date: Size }
+
+fn read_lines(text: Str, pen_names: Map<PenId, Text>) -> List<Line> {
+  var pen_ids = Map<Text, PenId>(), lines = List<Line>()
+  for id, name in pen_names { pen_ids[unicode.name_key(name)] = id }
+
+  var reader = csv.reader(text, csv.guess_separator(text))
+  columns = find_columns(if next_row(edit reader) { reader.row } else { [] })
+  while next_row(edit reader) {
+    if reader.row.all(cell => cell.is_blank()) { continue }
+    lines.push(read_line(reader.line, reader.row, columns, pen_ids))
+  }
+
+  lines
+}
+
+fn next_row(edit reader: csv.Reader) -> Bool {
+  reader.next() catch error { fail on_line(error.line, "That can't be read as CSV.") }
+}
+
+fn find_columns(header: [Text]) -> Columns {
+  names = header.map(name => unicode.name_key(name))
+  (some(tag), some(pen), some(date)) = (names.find("tag"), names.find("pen"), names.find("date"))
+    else fail calls.invalid("The first line has to name the columns Tag, Pen and Date.")
+  Columns { tag, pen, date }
+}
+
+fn read_line(number: Int, cells: [Text], columns: Columns, pen_ids: Map<Text, PenId>) -> Line {
+  (tag, pen, date) = (cell(cells, columns.tag), cell(cells, columns.pen), cell(cells, columns.date))
+  Line {
+    number,
+    tag: Tag.of(tag) else fail on_line(number, "A tag is up to 20 letters, digits or hyphens."),
+    pen_id: pen_ids.get(unicode.name_key(pen))
+      else fail on_line(number, "There's no pen called “{pen.first_bytes(60)}”."),
+    // A date such as 3/4/27 is refused, since a wrong guess would blame the wrong pen.
+    date: Date.parse(date) else fail on_line(number, "Write the date as 2027-01-31."),
+  }
+}
+
+fn cell(cells: [Text], column: Size) -> Text { (cells.get(column) else "").trim() }
+
+fn on_line(number: Int, message: Str) -> calls.CallError {
+  calls.invalid("Line {number}: {message} Nothing was imported.")
+}

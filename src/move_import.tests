@@ -1,0 +1,61 @@
+import test_tabs { css }
+import server/scenarios { stored_rows }
+import ./fixtures { new_farm, rows, TestFarm }
+import ./main { play }
+
+pub fn import_moves(farm: TestFarm, text: Str) -> Int {
+  file = Upload<500_000> {
+    client_file_name: "moves.csv",
+    client_content_type: "text/csv",
+    bytes: copy text.bytes,
+  }
+
+  farm.farmer.send(Server.move_import.upload(farm.id, file))
+}
+
+test "a farmer imports a spreadsheet, and importing it again adds nothing"
+    with scenarios, test_tabs {
+  play(() => {
+    willow = new_farm()
+    _ = (willow.add_pen("Dry"), willow.add_pen("Fresh"))
+    sheet =
+      "\u{feff}DATE;Yield;Tag;Pen\r\n2027-01-01;0;007;dry\r\n;;;\r\n2027-02-01;31;7; Fresh\r\n"
+    tab = willow.farmer.open_tab("/farms/{willow.id}/moves")
+    tab.click("Import")
+    tab.add_file("moves.csv", "text/csv", sheet)
+    tab.drop_files(css(".drop-zone"), ["moves.csv"])
+    expect tab.is_visible("Imported 2 new moves.")
+    expect rows(tab, "Moves")
+      == ["Feb 1, 2027 | Fresh | 7 | ann | Undo", "Jan 1, 2027 | Dry | 7 | ann | Undo"]
+    expect import_moves(willow, sheet) == 0
+  })
+}
+
+test "one bad line is named, and nothing is imported" with scenarios {
+  play(() => {
+    willow = new_farm()
+    _ = (willow.add_pen("Dry"), willow.add_pen("Fresh"))
+    mistakes = [
+      ("2,Wet,2027-01-01", "There's no pen called “Wet”."),
+      ("2,Dry,1/2/2027", "Write the date as 2027-01-31."),
+      ("2,Dry,2027-04-01", "That day hasn't come yet."),
+      (",Dry,2027-01-01", "A tag is up to 20 letters, digits or hyphens."),
+      (
+        "1,Fresh,2027-01-01",
+        "Cow 1 already moved to Dry that day. If that's wrong, undo it first.",
+      ),
+      ("2,\"Dry", "That can't be read as CSV."),
+    ]
+
+    for (line, message) in mistakes {
+      expect import_moves(willow, "tag,pen,date\n1,Dry,2027-01-01\n{line}") fails e
+        and e.message == "Line 3: {message} Nothing was imported."
+    }
+
+    for text in ["", "1,Dry,2027-01-01"] {
+      expect import_moves(willow, text) fails e and e.message.starts_with("The first line")
+    }
+
+    expect stored_rows("moves").is_empty() and stored_rows("cows").is_empty()
+  })
+}
