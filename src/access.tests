@@ -1,16 +1,23 @@
 import calls { Edit }
 import server/access_test { Customer }
+import server/request_search
 import server/scenarios { anonymous }
 import server/two_worlds
 import ./account { joined, signed_in }
 import ./examinations
 import ./farmers
-import ./fixtures { add_farmer, examination, new_farm, TestFarm }
+import ./fixtures { add_farmer, day, examination, new_farm, TestFarm }
 import ./main { play }
-import ./move_import { import_moves }
+import ./move_import { csv_file, import_moves }
 import ./pens { PenDetails }
 import ./people { invited }
-import ./state { Name }
+import ./state { Name, Note }
+import ./visits { VisitDetails }
+import ./moves
+import ./chute
+import ./pen_report
+import ./visit_sheet
+import ./cow_record
 
 // This finds each export by itself, and fails if a farmer can use it to see or change another farm,
 // or to do what's only for a trimmer.
@@ -36,6 +43,42 @@ test "only a trimmer can tell what a member's email address is" with scenarios {
       () => admin.post_call(Server.people.invite("Ann", "amy@example.com", :farmer)),
     )
   })
+}
+
+test "a neighbor can't tell what was found on a farm, or where its cows are" with scenarios {
+  set_time_limit(5m)
+  is_move = each(false, true)
+  two_worlds.run(play, worlds => {
+    (willow, ash) = (new_farm(), new_farm("Ash Hill", "bo"))
+    (pen, visit) = (willow.add_pen("Dry"), willow.visit("2027-02-01"))
+    willow.move("7", pen, "2026-12-01")
+    cow = willow.cow_id("7")
+    _ = worlds.secretly(owner: willow.farmer, outsiders: [copy ash.farmer], () => {
+      if is_move {
+        willow.farmer.post_call(Server.moves.record(willow.id, ["7"], pen, day("2027-01-01")))
+      } else {
+        willow.trimmer.post_call(
+          Server.examinations.record(willow.id, visit, examination("7 foot-rot LH"))
+        )
+      }
+    })
+
+    for farm_id in [copy willow.id, copy ash.id] {
+      _ = ash.farmer.post_call(Server.chute.look_up(farm_id, visit, "7"))
+      _ = ash.farmer.post_call(Server.pen_report.show(farm_id, pen, :all, none))
+      _ = ash.farmer.post_call(Server.visit_sheet.rows(farm_id, visit))
+      _ = ash.farmer.post_call(Server.visits.one(farm_id, visit))
+      _ = ash.farmer.post_call(Server.cow_record.show(farm_id, cow))
+      _ = ash.farmer.post_call(
+        Server.move_import.upload(farm_id, csv_file("tag,pen,date\n7,Dry,2027-01-01"))
+      )
+    }
+  })
+}
+
+test "no request breaks a rule" (seed: request_search.Seed) with scenarios {
+  set_time_limit(5m)
+  request_search.run(play, seed, set_up_farm)
 }
 
 // List what a lower role may use after `except`, so that a route that's added later is refused too.
@@ -95,6 +138,9 @@ fn add_records(farm: TestFarm, name: Str) {
 
   line = "{name} sole-ulcer LH"
   (visit_id, cow_id) = (farm.examine("2027-02-01", [line]), farm.cow_id(name.upper_ascii()))
+  visit = VisitDetails { date: day("2027-02-01") }
+  advised = VisitDetails { ..visit, advice: Note("{name} advice") }
+  _ = farm.trimmer.send(Server.visits.update(farm.id, visit_id, Edit.of(visit, advised)))
   found = examination(line.replace(name, name.upper_ascii()))
   _ = farm.trimmer.send(
     Server.examinations.correct(farm.id, visit_id, cow_id, Edit.of(found, found))

@@ -17,8 +17,9 @@ import ./people
 import ./routes
 import ./state { database }
 
-// Only a Viewer of a farm can look inside its private rows.
-claim never uses private_rows.read_as except [access.viewer]
+// Only a Viewer of a farm can look inside its private rows, apart from the check of their
+// references, which shows them to nobody.
+claim never uses private_rows.read_as except [access.viewer, state.State.invariants]
 
 fn main() {
   system.private_file_modes()  // so that this machine's other users can't read what it saves

@@ -3,14 +3,12 @@ import server/scenarios { stored_rows }
 import ./fixtures { new_farm, rows, TestFarm }
 import ./main { play }
 
-pub fn import_moves(farm: TestFarm, text: Str) -> Int {
-  file = Upload<500_000> {
-    client_file_name: "moves.csv",
-    client_content_type: "text/csv",
-    bytes: copy text.bytes,
-  }
+pub fn csv_file(text: Str) -> Upload<500_000> {
+  Upload { client_file_name: "moves.csv", client_content_type: "text/csv", bytes: copy text.bytes }
+}
 
-  farm.farmer.send(Server.move_import.upload(farm.id, file))
+pub fn import_moves(farm: TestFarm, text: Str) -> Int {
+  farm.farmer.send(Server.move_import.upload(farm.id, csv_file(text)))
 }
 
 test "a farmer imports a spreadsheet, and importing it again adds nothing"
@@ -23,7 +21,7 @@ test "a farmer imports a spreadsheet, and importing it again adds nothing"
     tab = willow.farmer.open_tab("/farms/{willow.id}/moves")
     tab.click("Import")
     tab.add_file("moves.csv", "text/csv", sheet)
-    tab.drop_files(css(".drop-zone"), ["moves.csv"])
+    tab.drop_files(css(".drop-zone p"), ["moves.csv"])
     expect tab.is_visible("Imported 2 new moves.")
     expect rows(tab, "Moves")
       == ["Feb 1, 2027 | Fresh | 7 | ann | Undo", "Jan 1, 2027 | Dry | 7 | ann | Undo"]

@@ -148,6 +148,11 @@ pub State is saved_state.Stored {
       tx.keeps_rule("only a trimmer changes a farm or its farmers", is_trimmer or same_farms)
     proved require kept_farms
 
+    none_deleted = farms.all_changes(before.farms, (_, _, farm) => farm is not none)
+    kept_deleting =
+      tx.keeps_rule("only an admin deletes a farm", tx.role >= Role.admin.rank() or none_deleted)
+    proved require kept_deleting
+
     same_findings = visits.all_changes(before.visits, (_, _, _) => false)
       and examinations.all_changes(before.examinations, (_, _, _) => false)
       and cows.all_changes(before.cows, (key, old_cow, new_cow) => {
@@ -168,6 +173,43 @@ pub State is saved_state.Stored {
     have_come = visits.all_new_values(before.visits, visit => visit.date, date => date <= today)
       and moves.all_changes(before.moves, (key, _, move) => move is none or key.2 <= today)
     tx.guard_rule("no visit or move is in the future", have_come)
+  }
+
+  // These hold of all the rows, and a release tests them on the rows that it starts with.
+  fn invariants(before: State, after: State, edit checks: saved_state.Checks) {
+    State { pens, cows, moves, visits, examinations, .. } = after
+
+    are_attached = examinations.all_changes(before.examinations, (key, _, row) => {
+      (farm_id, cow_id, visit_id) = key
+      row is none
+        or (row?.owner == farm_id
+          and cows.has((farm_id, cow_id))
+          and visits.has((farm_id, visit_id)))
+    })
+
+    checks.guard_rule("an examination has a cow and a visit of its own farm", are_attached)
+
+    are_placed = moves.all_changes(before.moves, (key, _, row) => {
+      (farm_id, cow_id, _) = key
+      stored = row else return true
+      move = stored.read(private_rows.read_as(farm_id)) else return false
+      cows.has((farm_id, cow_id)) and pens.has((farm_id, move.pen_id))
+    })
+
+    checks.guard_rule("a move has a cow and a pen of its own farm", are_placed)
+
+    none_stranded = cows.all_changes(before.cows, (key, _, cow) => {
+      cow is not none or (moves.count_under(key) == 0 and examinations.count_under(key) == 0)
+    })
+      and pens.all_changes(
+        before.pens,
+        (key, _, pen) => pen is not none or moves.count_by(it => it.pen, key) == 0,
+      )
+      and visits.all_changes(before.visits, (key, _, visit) => {
+        visit is not none or examinations.count_by(it => it.visit, key) == 0
+      })
+
+    checks.guard_rule("no cow, pen or visit goes while a record refers to it", none_stranded)
   }
 }
 

@@ -10,6 +10,7 @@ fn starting_state() -> State {
   state.pens.insert(("willow", "dry"), Pen { name: "Dry", note: "" })
   state.cows.insert(("willow", "daisy"), Cow { tag: "1" })
   state.visits.insert(("willow", "february"), Visit { date: day("2027-02-01"), advice: "" })
+  add_move(edit state, "2026-12-01")
   add_examination(edit state, [Finding { kind_id: "sole-ulcer", foot: :left_hind }])
   state
 }
@@ -22,7 +23,12 @@ fn add_examination(edit state: State, findings: Findings) {
 // Returns whether the rules let someone make this edit. Tom is the trimmer, Ann farms at Willow
 // Bank, and Bo doesn't.
 fn is_allowed(user_id: Str, make_edit: fn(edit State)) -> Bool {
-  role = if user_id == "tom" { Role.trimmer } else { Role.farmer }
+  role = match user_id {
+    "admin" => Role.admin
+    "tom" => Role.trimmer
+    else => Role.farmer
+  }
+
   (before, now) = (starting_state(), day("2027-03-01").start_of_day())
   var after = copy before, tx = saved_state.fake_tx(user_id, now, role.rank())
   make_edit(edit after)
@@ -79,4 +85,34 @@ test "no visit or move is in the future" {
   visit = Visit { date: day("2027-03-02"), advice: "" }
   expect not is_allowed("tom", state => state.visits.put(("willow", "new"), visit))
   expect not is_allowed(each("ann", "tom"), state => add_move(edit state, "2027-03-02"))
+}
+
+test "only an admin deletes a farm" {
+  expect is_allowed("admin", state => state.farms.remove("willow"))
+  expect not is_allowed(each("tom", "ann"), state => state.farms.remove("willow"))
+}
+
+test "a record can't refer to what isn't there, or to another farm's" {
+  examination = Examination { findings: [], note: "", recorded_at: Moment.epoch() }
+  for (owner, cow, visit) in [
+    ("ash", "daisy", "february"), ("willow", "x", "february"), ("willow", "daisy", "x"),
+  ] {
+    expect not is_allowed(
+      "tom",
+      state => state.examinations.put(("willow", cow, visit), Private(owner, examination)),
+    )
+  }
+
+  for (owner, cow, pen_id) in [
+    ("ash", "daisy", "dry"), ("willow", "x", "dry"), ("willow", "daisy", "x"),
+  ] {
+    move = Private(owner, Move { pen_id, recorded_by: "tom" })
+    expect not is_allowed("tom", state => state.moves.put(("willow", cow, day("2027-01-01")), move))
+  }
+}
+
+test "no cow, pen or visit goes while a record refers to it" {
+  expect not is_allowed("tom", state => state.cows.remove(("willow", "daisy")))
+  expect not is_allowed("tom", state => state.visits.remove(("willow", "february")))
+  expect not is_allowed("tom", state => state.pens.remove(("willow", "dry")))
 }
