@@ -19,6 +19,7 @@ import ./people
 import ./report
 import ./reset
 import ./sample_farm
+import ./spreadsheet
 import ./state { database }
 import ./visit_sheet
 import ./visits
@@ -49,6 +50,7 @@ pub fn add(edit router: backend.Router) {
   report.add_routes(edit router)
   reset.add_routes(edit router)
   sample_farm.add_routes(edit router)
+  spreadsheet.add_routes(edit router)
   visit_sheet.add_routes(edit router)
   visits.add_routes(edit router)
   backend.add_sign_out(edit router, database)

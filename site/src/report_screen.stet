@@ -1,6 +1,9 @@
 // A farm's first screen: which pens its new problems trace back to.
+import browser
+import icons { Icon }
 import ../../share/period
 import ../../src/report { Report }
+import ../../src/spreadsheet
 import ./farm_layout { FarmLayout }
 import ./hot_spots { HotSpots }
 import ./layout { Empty }
@@ -21,13 +24,25 @@ view ReportScreen(
   live address = ReportAddress { farm, visits: @visits }
   live has_findings = not @choices.visit_days.is_empty()
 
+  fn download() {
+    text = await Server.spreadsheet.findings(farm, period.from_code(@visits))
+    Files.download(File([text], "hoof-findings.csv"))
+  }
+
   <title>"Pen report"</title>
   <header>
     <hgroup>
       <h1>"Which pens hurt feet?"</h1>
       if @has_findings { <p class="covered">{visits_in_words(@choices)}</p> }
     </hgroup>
-    if @has_findings { <PeriodSelect choices={@choices} code={edit @visits}/> }
+    if @has_findings {
+      <div class="row">
+        <PeriodSelect choices={@choices} code={edit @visits}/>
+        <button class="ghost" on.click={await download()}>
+          <Icon name={icons.download}/>"Download"
+        </button>
+      </div>
+    }
   </header>
   if @has_findings {
     <HotSpots address={@address} comparisons={@shown.comparisons}/>
