@@ -93,6 +93,10 @@ pub fn Viewer.visit_on(self, db: State, date: Date) -> VisitId? {
   key.1
 }
 
+pub fn Viewer.herd_size(self, db: State) -> Int {
+  db.cows.all_by(it => it.tag_in_herd).under(@farm_id).count()
+}
+
 // Every cow that the farm has had.
 pub fn Viewer.herd(self, db: State) -> List<History> {
   db.cows.all().under(@farm_id).map(row => @history_of(db, row.key().1, row.value()))

@@ -1,13 +1,22 @@
 // The farms that the trimmer visits.
 import calls { Edit }
+import time { Date }
 import extra/text_order
 import server/backend { Staff, Tx, User }
 import ./access { Viewer }
+import ./account
 import ./state { Farm, FarmId, Name, Place, State }
 
 pub data FarmDetails { name: Name, place: Place = "" }
 
-pub data ListedFarm { key id: Text, name: Text, place: Text }
+pub data ListedFarm {
+  key id: FarmId,
+  name: Text,
+  place: Text,
+  cows: Int,
+  last_visit: Date?,
+  farmers: List<Text>,
+}
 
 export query list(user: User, db: State) -> List<ListedFarm> {
   var farms = access.viewers(db, user).map(viewer => listed(db, viewer))
@@ -17,7 +26,14 @@ export query list(user: User, db: State) -> List<ListedFarm> {
 
 fn listed(db: State, viewer: Viewer) -> ListedFarm {
   farm = viewer.farm(db)
-  ListedFarm { id: viewer.farm_id, name: farm.name, place: farm.place }
+  ListedFarm {
+    id: viewer.farm_id,
+    name: farm.name,
+    place: farm.place,
+    cows: viewer.herd_size(db),
+    last_visit: viewer.visits(db).last()?.1.date,
+    farmers: viewer.farmers(db).map(id => account.name_of(db, id)),
+  }
 }
 
 export query details(user: User, db: State, farm_id: FarmId) -> FarmDetails {

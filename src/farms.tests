@@ -1,8 +1,9 @@
 import test_tabs { becomes_true, css }
 import server/scenarios
 import ./account { joined, signed_in }
-import ./fixtures { new_farm }
+import ./fixtures { day, new_farm }
 import ./main { play }
+import ./cows
 
 test "a trimmer adds farms, which are listed by name" with scenarios, test_tabs {
   play(() => {
@@ -43,5 +44,18 @@ test "a trimmer renames a farm, and its farmer can't" with scenarios, test_tabs 
     tab.type("Farm name", "Willow Top")
     tab.click("Save farm")
     expect becomes_true(10s, () => farmers_tab.texts(css(".farm-name")) == ["Willow Top"])
+  })
+}
+
+test "a farmer with one farm lands on its report, and can still list it" with scenarios, test_tabs {
+  play(() => {
+    willow = new_farm()
+    _ = (willow.examine("2027-02-01", ["1", "2", "3"]), willow.visit("2027-01-04"))
+    willow.farmer.send(Server.cows.leave(willow.id, willow.cow_id("3"), day("2027-02-02")))
+    _ = new_farm("Ash Hill", "bo").examine("2027-03-01", ["1"])
+    tab = willow.farmer.open_tab("/")
+    expect tab.address() == "/farms/{willow.id}"
+    tab.click("Farms")
+    expect tab.texts(css(".facts li")) == ["2 cows", "Last visited Feb 1, 2027", "ann"]
   })
 }

@@ -1,5 +1,6 @@
 // The first screen: every farm for a trimmer, and their own for a farmer.
 import icons { Icon }
+import locale
 import router
 import widgets/dialog
 import ../../src/account
@@ -11,6 +12,13 @@ view FarmsScreen() at "/" in PracticeLayout {
   live me = await Server.account.me()
   live listed = await Server.farms.list()
   var is_adding = false
+
+  // A farmer with one farm who opens the app goes straight to its report.
+  task skip_list {
+    if not @me.is_trimmer and router.arrival is :loaded and @listed is [only] {
+      router.replace("/farms/{only.id}")
+    }
+  }
 
   <title>"Farms"</title>
   <header>
@@ -49,6 +57,21 @@ view FarmCard(farm: ListedFarm) {
   <li class="card farm-card">
     <h2><a class="card-link" href="/farms/{farm.id}">{farm.name}</a></h2>
     <p class="muted">{farm.place}</p>
+    <ul class="facts">
+      <li><Icon name={icons.tag}/>{farm.cows.with_noun("cow", "cows")}</li>
+      <li>
+        <Icon name={icons.clipboard_list}/>
+        if farm.last_visit is some(day) {
+          "Last visited {locale.date(day)}"
+        } else {
+          "Not visited yet"
+        }
+      </li>
+      <li>
+        <Icon name={icons.users}/>
+        if farm.farmers.is_empty() { "No farmer yet" } else { "{locale.list(farm.farmers)}" }
+      </li>
+    </ul>
   </li>
 }
 
