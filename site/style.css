@@ -45,7 +45,6 @@ a.tag:hover { background: #f2cc3c }
 .problem-buttons > button { border-radius: 2rem }
 .problem-buttons > [aria-pressed="true"] { border-color: var(--primary); background: var(--primary); color: var(--primary-foreground) }
 
-.wide-button { width: 100%; height: 2.9rem; font-size: 1.05rem }
 footer > .aside { margin-inline-end: auto }
 .advice { display: grid; gap: 0.15rem; margin-inline: 0; padding: 0.25rem 1rem; border-inline-start: 3px solid var(--chart-1); color: inherit; white-space: pre-line; overflow-wrap: anywhere }
 
@@ -53,7 +52,7 @@ fieldset.bare { display: grid; gap: 0.35rem; min-width: 0; margin: 0; padding: 0
 .short-form { max-width: 28rem }
 
 /* A few fields in a line. The button is pushed down by a label's height, to sit beside the inputs. */
-.inline-form { display: flex; flex-flow: row wrap; align-items: start; gap: 0.75rem }
+.inline-form { display: flex; flex-flow: row wrap; align-items: start; gap: 0.75rem; max-width: 48rem }
 .inline-form > :is(div, label) { flex: 1 1 12rem }
 .inline-form > button { margin-top: 1.7rem }
 .inline-form > .form-error { flex-basis: 100% }
@@ -65,3 +64,8 @@ fieldset.bare { display: grid; gap: 0.35rem; min-width: 0; margin: 0; padding: 0
 .sign-in-again > .row { order: -1 }
 .sign-in-again::backdrop { background: var(--background) }
 fieldset[name=code] { display: contents }
+
+/* A toast would cover the nav, or the button that saves the next cow. */
+@media (max-width: 48rem) {
+  .toasts { --toasts-inset: 0.25rem 1rem auto auto }
+}

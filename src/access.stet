@@ -75,6 +75,10 @@ pub fn Viewer.pen(self, db: State, pen_id: PenId) -> Pen {
   db.pens.get((@farm_id, pen_id)) else fail calls.not_found("That pen has been removed.")
 }
 
+pub fn Viewer.has_housed_cows(self, db: State, pen_id: PenId) -> Bool {
+  db.moves.count_by(it => it.pen, (@farm_id, pen_id)) > 0
+}
+
 pub fn Viewer.pen_names(self, db: State) -> Map<PenId, Text> {
   Map.of(@pens(db), ((id, pen)) => (copy id, Text(pen.name)))
 }

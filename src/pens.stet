@@ -7,11 +7,13 @@ import ./state { FarmId, Name, Note, Pen, PenId, State }
 
 pub data PenDetails { name: Name, note: Note = "" }
 
-pub data ListedPen { key id: PenId, details: PenDetails }
+pub data ListedPen { key id: PenId, details: PenDetails, has_housed_cows: Bool }
 
 export query list(user: User, db: State, farm_id: FarmId) -> List<ListedPen> {
   viewer = access.viewer(db, user, farm_id)
-  viewer.pens(db).map(((id, pen)) => ListedPen { id, details: details_of(pen) })
+  viewer.pens(db).map(((id, pen)) => {
+    ListedPen { id, details: details_of(pen), has_housed_cows: viewer.has_housed_cows(db, id) }
+  })
 }
 
 fn details_of(pen: Pen) -> PenDetails { PenDetails { name: pen.name, note: pen.note } }
@@ -45,8 +47,7 @@ export mutation update(
 }
 
 export mutation remove(user: User, edit db: State, farm_id: FarmId, pen_id: PenId) {
-  _ = access.viewer(db, user, farm_id)
-  if db.moves.count_by(it => it.pen, (farm_id, pen_id)) > 0 {
+  if access.viewer(db, user, farm_id).has_housed_cows(db, pen_id) {
     fail calls.invalid("Cows have lived in that pen, so the reports still need it.")
   }
 

@@ -19,6 +19,10 @@ test "a farmer adds, renames and removes pens" with scenarios, test_tabs {
     tab.click("Remove Pen 2")
     tab.click("Remove pen")
     expect tab.texts(css(".pens strong")) == ["Pen 10", "Straw yard"]
+
+    willow.move("1", willow.add_pen("Used"), "2027-01-01")
+    tab.reload()
+    expect tab.is_visible("Edit Used") and not tab.is_visible("Remove Used")
   })
 }
 

@@ -34,6 +34,10 @@ test "an admin invites someone as a trimmer, demotes them, and disables them"
     expect ann.send(Server.people.list()).size == 2
     office.click("Make ann@example.com farmer")
     expect ann.send(Server.people.list()) fails e and e.kind is :forbidden
+    office.click("Make ann@example.com trimmer")
+    expect ann.send(Server.people.list()) fails e and e.kind is :forbidden
+    office.click("Give the role")
+    expect ann.send(Server.people.list()).size == 2
     office.click("Disable ann@example.com")
     expect ann.send(Server.people.list()) fails e and e.kind is :signed_out
   })

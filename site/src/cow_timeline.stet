@@ -26,7 +26,8 @@ pub view CowTimeline(cow: CowRecord, today: Date) {
   live span = span_of(cow, today)
   live stays = cow.stays.filter(stay => (stay.until else @span.last) >= @span.first)
   live pen_ids = @stays.map(stay => stay.pen_id)
-  live cases = cow.examinations.filter(it => it.date >= @span.first).flat_map(it => it.cases)
+  live cases =
+    cow.examinations.flat_map(it => it.cases).filter(it => it.look_back_date >= @span.first)
 
   <figure class="timeline" aria-hidden="true">
     <div class="axis">

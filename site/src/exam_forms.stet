@@ -33,7 +33,7 @@ pub view NewExamForm(farm: Text, visit: Text, known_kinds: List<ListedKind>) {
       known_kinds={known_kinds}
       exam={edit @draft}
     />
-    <button class="primary wide-button">
+    <button class="primary save">
       if @count == 0 { "Save as sound" } else { "Save {@count.with_noun("problem", "problems")}" }
     </button>
   </form>

@@ -42,9 +42,11 @@ view PenRow(farm: Text, pen: ListedPen) {
 
   <li>
     <div><strong>{@name}</strong><small>{pen.details.note}</small></div>
-    <button class="ghost small" aria-label="Remove {@name}" on.click={await remove()}>
-      "Remove"
-    </button>
+    if not pen.has_housed_cows {
+      <button class="ghost small" aria-label="Remove {@name}" on.click={await remove()}>
+        "Remove"
+      </button>
+    }
     <button class="ghost small" aria-label="Edit {@name}" on.click={@is_editing = true}>
       "Edit"
     </button>

@@ -1,5 +1,6 @@
 // The trimmers' list of accounts. For anyone else the query is refused, and they get the error
 // page.
+import widgets/dialog
 import ../../src/account
 import ../../src/people { Person }
 import ../../src/roles { Role }
@@ -10,7 +11,12 @@ view PeopleScreen() at "/people" in PracticeLayout {
   live me = await Server.account.me()
 
   <title>"People"</title>
-  <h1>"People"</h1>
+  <header>
+    <hgroup>
+      <h1>"People"</h1>
+      <p>"Trimmers see every farm. To let a farmer see theirs, add them on its Farm screen."</p>
+    </hgroup>
+  </header>
   <ul class="list">
     for person in @everyone { <PersonRow person={person} is_admin={@me.is_admin}/> }
   </ul>
@@ -40,6 +46,21 @@ view PeopleScreen() at "/people" in PracticeLayout {
 }
 
 view PersonRow(person: Person, is_admin: Bool) {
+  fn give(role: Role) {
+    if person.role is :farmer {
+      detail = "They'll see every farm, and be able to change its findings."
+      if not await dialog.confirm(
+        "Make {person.name} {role.name}?",
+        detail: detail,
+        accept: "Give the role",
+      ) {
+        return
+      }
+    }
+
+    await Server.people.set_role(person.id, role)
+  }
+
   <li tabindex="-1">
     <div>
       "{person.name} ({person.email})"
@@ -51,14 +72,16 @@ view PersonRow(person: Person, is_admin: Bool) {
     if person.may_change {
       for role in Role.all.filter(it => is_admin and it != person.role) key role {
         <button
+          class="ghost small"
           aria-label="Make {person.email} {role.name}"
-          on.click={await Server.people.set_role(person.id, role)}
+          on.click={await give(role)}
         >
           "Make {role.name}"
         </button>
       }
       verb = if person.is_disabled { "Enable" } else { "Disable" }
       <button
+        class="ghost small"
         aria-label="{verb} {person.email}"
         on.click={await Server.people.set_disabled(person.id, not person.is_disabled)}
       >
@@ -66,6 +89,7 @@ view PersonRow(person: Person, is_admin: Bool) {
       </button>
       if person.is_invited {
         <button
+          class="ghost small"
           aria-label="Delete {person.email}"
           on.click={await Server.people.withdraw(person.id)}
         >

@@ -28,20 +28,10 @@ view VisitScreen(farm: Text, id: Text) at "/farms/{farm}/visits/{id}" in FarmLay
       <button on.click={@is_editing = true}>"Edit visit"</button>
     }
   </header>
-  <dl class="stats">
-    <div><dt>"Cows examined"</dt><dd>{@visit.examined}</dd></div>
-    <div><dt>"With new problems"</dt><dd>{@visit.with_new}</dd></div>
-    <div><dt>"With lingering ones"</dt><dd>{@visit.with_lingering}</dd></div>
-    <div><dt>"Sound"</dt><dd>{@visit.sound}</dd></div>
-  </dl>
-  if not @visit.details.advice.is_blank() {
-    <blockquote class="advice">
-      <strong>"Trimmer's advice"</strong>{@visit.details.advice}
-    </blockquote>
-  }
   if @me.is_trimmer {
-    <Chute farm={farm} visit={id} known_kinds={@known_kinds} examined={@examined}/>
+    <Chute farm={farm} visit={@visit} known_kinds={@known_kinds} examined={@examined}/>
   } else {
+    <Summary visit={@visit}/>
     <ExaminedTable farm={farm} examined={@examined}/>
   }
   if @is_editing {
@@ -49,22 +39,45 @@ view VisitScreen(farm: Text, id: Text) at "/farms/{farm}/visits/{id}" in FarmLay
   }
 }
 
-view Chute(farm: Text, visit: Text, known_kinds: List<ListedKind>, examined: List<ExaminedCow>) {
+view Summary(visit: ListedVisit) {
+  <dl class="stats">
+    <div><dt>"Examined"</dt><dd>{visit.examined}</dd></div>
+    <div><dt>"New problem"</dt><dd>{visit.with_new}</dd></div>
+    <div><dt>"Lingering"</dt><dd>{visit.with_lingering}</dd></div>
+    <div><dt>"Sound"</dt><dd>{visit.sound}</dd></div>
+  </dl>
+  if not visit.details.advice.is_blank() {
+    <blockquote class="advice">
+      <strong>"Trimmer's advice"</strong>{visit.details.advice}
+    </blockquote>
+  }
+}
+
+// The form comes first, since the trimmer goes back to it for every cow.
+view Chute(
+  farm: Text,
+  visit: ListedVisit,
+  known_kinds: List<ListedKind>,
+  examined: List<ExaminedCow>,
+) {
   var corrected_id: Text? = none
 
   <div class="at-the-chute">
-    <NewExamForm farm={farm} visit={visit} known_kinds={known_kinds}/>
-    <ExaminedTable
-      farm={farm}
-      examined={examined}
-      may_correct={true}
-      on.correct={@corrected_id = value}
-    />
+    <NewExamForm farm={farm} visit={visit.id} known_kinds={known_kinds}/>
+    <div class="stack so-far">
+      <Summary visit={visit}/>
+      <ExaminedTable
+        farm={farm}
+        examined={examined}
+        may_correct={true}
+        on.correct={@corrected_id = value}
+      />
+    </div>
   </div>
   if examined.first_where(cow => cow.id == @corrected_id) is some(cow) {
     <ExamEditor
       farm={farm}
-      visit={visit}
+      visit={visit.id}
       known_kinds={known_kinds}
       cow={cow}
       on.close={@corrected_id = none}
