@@ -16,6 +16,13 @@ pub fn Tally.has_few_cows(self) -> Bool { @examined < enough_cows }
 pub fn Tally.new_percent(self) -> Int { percent(@with_new, @examined) }
 pub fn Tally.lingering_percent(self) -> Int { percent(@with_lingering, @examined) }
 
+// This goes by the exact shares of new cases, which may round to the same percentage.
+pub fn Tally.has_higher_share_than(self, other: Tally) -> Bool { @excess_over(other) > 0 }
+
+fn Tally.excess_over(self, other: Tally) -> i128 {
+  i128(@with_new) * other.examined - i128(other.with_new) * @examined
+}
+
 // Rounds to the nearest whole number.
 fn percent(part: Size, whole: Size) -> Int {
   claim if whole > 0 { -whole <= 2 * (100 * part - result * whole) < whole }
@@ -33,14 +40,13 @@ pub fn Tally.stands_out_from(self, others: Tally) -> Bool {
   claim if result { @with_new * others.examined > others.with_new * @examined }
 
   if @has_few_cows() or others.has_few_cows() or @with_new < 3 { return false }
-  excess = i128(@with_new) * others.examined - i128(others.with_new) * @examined
-  excess > 0 and chi_squared(self, others, F64(excess)) >= unlikely_by_chance
+  @has_higher_share_than(others) and chi_squared(self, others) >= unlikely_by_chance
 }
 
 // This has Yates's correction, which makes it cautious about small counts.
-fn chi_squared(pen: Tally, others: Tally, excess: F64) -> F64 {
+fn chi_squared(pen: Tally, others: Tally) -> F64 {
   cows = F64(pen.examined) + F64(others.examined)
   cases = F64(pen.with_new) + F64(others.with_new)
-  gap = max(0.0, excess - cows / 2.0)
+  gap = max(0.0, F64(pen.excess_over(others)) - cows / 2.0)
   cows * gap * gap / (F64(pen.examined) * F64(others.examined) * cases * (cows - cases))
 }

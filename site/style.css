@@ -46,7 +46,6 @@ a.tag:hover { background: #f2cc3c }
 .problem-buttons > [aria-pressed="true"] { border-color: var(--primary); background: var(--primary); color: var(--primary-foreground) }
 
 footer > .aside { margin-inline-end: auto }
-.advice { display: grid; gap: 0.15rem; margin-inline: 0; padding: 0.25rem 1rem; border-inline-start: 3px solid var(--chart-1); color: inherit; white-space: pre-line; overflow-wrap: anywhere }
 
 fieldset.bare { display: grid; gap: 0.35rem; min-width: 0; margin: 0; padding: 0; border: 0 }
 .short-form { max-width: 28rem }

@@ -21,8 +21,6 @@ pub data PenReport {
   cases: List<Case>,
 }
 
-const trend_period = Period.latest(12)
-
 export query show(
   user: User,
   db: State,
@@ -43,9 +41,14 @@ export query show(
     note: pen.note,
     choices: gathered.choices,
     tally: tracing.count(gathered.traces(gathered.scope), :pen(pen_id)),
-    trend: trend_period.pick(gathered.choices.visit_days).map(day => point(gathered, pen_id, day)),
+    trend: trend_days(gathered.choices.visit_days).map(day => point(gathered, pen_id, day)),
     cases,
   }
+}
+
+// Nothing can be new at a farm's first visit, so every pen would seem to get worse after it.
+fn trend_days(visit_days: [Date]) -> List<Date> {
+  Period.latest(12).pick(visit_days[min(1, visit_days.size)..])
 }
 
 fn point(gathered: Survey, pen_id: PenId, date: Date) -> TrendPoint {

@@ -8,11 +8,12 @@ test "a pen's screen has its share at each visit, and the cases that point to it
     with scenarios, test_tabs {
   play(() => {
     farm = worked_example()
+    _ = farm.examine("2026-12-07", ["4", "8 sole-ulcer RH"])
     tab = farm.farmer.open_tab("/farms/{farm.id}?visits=last-1&problem=sole-ulcer")
     tab.click(css("table[aria-label=Pens] a", text: "Dry"))
     expect tab.texts(css(".stats dd:first-of-type")) == ["4", "25%", "25%"]
     expect tab.texts(css(".trend .sr-only")) == [
-      "Nov 2, 2026: 0 of 5 cows here, and 0 of 0 in other pens",
+      "Dec 7, 2026: 1 of 2 cows here, and 0 of 0 in other pens",
       "Mar 1, 2027: 1 of 4 cows here, and 1 of 1 in other pens",
     ]
 

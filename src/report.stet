@@ -27,6 +27,7 @@ pub UnplacedCow is fields.Fields
 
 pub data Report {
   choices: Choices,
+  advice: Text,  // from the last of the visits that are covered
   whole_herd: Tally,
   first_timers: Int,  // cows whose first examination is one of those that are covered
   pens: List<PenRow>,
@@ -42,7 +43,8 @@ export query show(
   period: Period,
   kind_id: KindId?,
 ) -> Report {
-  gathered = survey.gather(db, access.viewer(db, user, farm_id), period, kind_id)
+  viewer = access.viewer(db, user, farm_id)
+  gathered = survey.gather(db, viewer, period, kind_id)
   traces = gathered.traces(gathered.scope)
   var pens = List<PenRow>()
   for id, name in gathered.glossary.pens {
@@ -51,9 +53,13 @@ export query show(
   }
 
   // One lame cow in a pen of two shouldn't put it at the top.
-  pens.sort_by(pen => (pen.tally.has_few_cows(), -pen.tally.new_percent()))
+  pens.sort_with((one, other) => one.tally.has_higher_share_than(other.tally))
+  pens.sort_by(pen => pen.tally.has_few_cows())
   Report {
     choices: gathered.choices,
+    advice: viewer.visits(db)
+        .last_where(((_, visit)) => gathered.scope.covers(visit.date))?.1.advice
+      else "",
     whole_herd: tracing.count(traces, :anywhere),
     first_timers: gathered.herd.count(cow => is_first_timer(cow, gathered.scope)),
     pens,

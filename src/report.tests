@@ -4,6 +4,7 @@ import server/scenarios
 import ./fixtures { day, new_farm, rows, TestFarm }
 import ./kinds { KindDetails }
 import ./main { play }
+import ./visits { VisitDetails }
 
 // A herd whose figures were worked out by hand. On March 1, an ulcer looks back to December 21, and
 // foot rot to February 22.
@@ -190,6 +191,21 @@ test "a pen with far more new cases than the others is the headline" with scenar
     ]
 
     expect tab.texts(css(".stands-out")) == ["80% 8/10"]
+  })
+}
+
+test "a first visit's report says why nothing is new, and has the trimmer's advice"
+    with scenarios, test_tabs {
+  play(() => {
+    farm = worked_example()
+    was = VisitDetails { date: day("2026-11-02") }
+    change = Edit.of(was, VisitDetails { ..was, advice: "Mend the yard." })
+    _ = farm.trimmer.send(Server.visits.update(farm.id, farm.visit("2026-11-02"), change))
+    tab = farm.farmer.open_tab("/farms/{farm.id}")
+    expect tab.count(css(".advice")) == 0 and not tab.has_text(css(".alert"), "first visit")
+    tab.type("Visits to report on", "Nov 2, 2026")
+    expect tab.has_text(css(".advice"), "Mend the yard.")
+      and tab.has_text(css(".alert"), "first visit")
   })
 }
 

@@ -49,7 +49,11 @@ view PenScreen(
         "The share with a new problem. A change to the pen only shows once the look-back period has passed."
       </p>
     </hgroup>
-    <TrendChart points={@pen.trend}/>
+    if @pen.trend.is_empty() {
+      <p class="muted">"This begins with the second visit."</p>
+    } else {
+      <TrendChart points={@pen.trend}/>
+    }
   </section>
   <section>
     <h2>"Cases that point here"</h2>

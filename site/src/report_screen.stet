@@ -4,6 +4,7 @@ import icons { Icon }
 import ../../share/period
 import ../../src/report { Report }
 import ../../src/spreadsheet
+import ./advice { Advice }
 import ./farm_layout { FarmLayout }
 import ./hot_spots { HotSpots }
 import ./layout { Empty }
@@ -45,7 +46,14 @@ view ReportScreen(
     }
   </header>
   if @has_findings {
-    <HotSpots address={@address} comparisons={@shown.comparisons}/>
+    if @choices.covered_days == @choices.visit_days[..1] {
+      <p class="alert">
+        "This was the first visit, so no problem can count as new yet. From the next one on, each foot has an earlier exam to compare with."
+      </p>
+    } else {
+      <HotSpots address={@address} comparisons={@shown.comparisons}/>
+    }
+    <Advice text={@shown.advice}/>
     <section>
       <hgroup><h2>"Pen by pen"</h2><p class="back-then">{back_then_in_words(@choices)}</p></hgroup>
       <ProblemButtons choices={@choices} kind_id={edit @problem}/>

@@ -8,6 +8,7 @@ import ../../src/account
 import ../../src/kinds { ListedKind }
 import ../../src/visit_sheet { ExaminedCow }
 import ../../src/visits { ListedVisit }
+import ./advice { Advice }
 import ./exam_forms { ExamEditor, NewExamForm }
 import ./examined_table { ExaminedTable }
 import ./farm_layout { FarmLayout }
@@ -46,11 +47,7 @@ view Summary(visit: ListedVisit) {
     <div><dt>"Lingering"</dt><dd>{visit.with_lingering}</dd></div>
     <div><dt>"Sound"</dt><dd>{visit.sound}</dd></div>
   </dl>
-  if not visit.details.advice.is_blank() {
-    <blockquote class="advice">
-      <strong>"Trimmer's advice"</strong>{visit.details.advice}
-    </blockquote>
-  }
+  <Advice text={visit.details.advice}/>
 }
 
 // The form comes first, since the trimmer goes back to it for every cow.
