@@ -1,0 +1,78 @@
+#!/usr/bin/env node
+// Runs the built server with a big farm: 2,000 cows in 10 pens, 18 moves each, and 4 whole-herd
+// visits. It fails if a screen's query is refused or the report is wrong, and prints their times.
+import assert from "node:assert/strict";
+import { spawn } from "node:child_process";
+import { randomUUID } from "node:crypto";
+
+const { PROGRAM, URL: base } = process.env;
+const admin = { email: "admin@example.com", password: "a-long-password" };
+const env = { ...process.env, ADMIN_EMAIL: admin.email, ADMIN_PASSWORD: admin.password };
+const server = spawn(PROGRAM, { env, stdio: "ignore", timeout: 240_000 });
+process.on("exit", () => server.kill());
+
+let cookie = "";
+async function call(path, args) {
+  const headers = { "content-type": "application/json", "idempotency-key": randomUUID(), cookie };
+  const reply = await fetch(`${base}/_calls/${path}`, { method: "POST", headers, body: JSON.stringify(args) });
+  const text = await reply.text();
+  assert(reply.ok, `${path}: ${reply.status} ${text}`);
+  cookie ||= reply.headers.getSetCookie().map((line) => line.split(";")[0]).join("; ");
+  return text && JSON.parse(text);
+}
+
+async function timed(path, args) {
+  const start = performance.now();
+  const result = await call(path, args);
+  console.log(`${path}: ${Math.round(performance.now() - start)} ms`);
+  return result;
+}
+
+const range = (count) => [...Array(count).keys()];
+const daysAgo = (days) => new Date(Date.now() - days * 86_400_000).toISOString().slice(0, 10);
+
+for (let tries = 0; !(await fetch(`${base}/healthz`).catch(() => null))?.ok; tries++) {
+  assert(tries < 300, "the server didn't start");
+  await new Promise((resolve) => setTimeout(resolve, 100));
+}
+
+await call("account/sign_in", admin);
+const farm_id = await call("farms/add", { details: { name: "Big" } });
+const pens = [];
+for (const n of range(10)) pens.push(await call("pens/add", { farm_id, details: { name: `Pen ${n}` } }));
+
+// The whole herd arrives in one move. Then, every 60 days, each group of 200 goes on to the next pen.
+const cows = range(2_000);
+await timed("moves/record", { farm_id, tags: cows.map(String), pen_id: pens[0], date: daysAgo(1_100) });
+for (const turn of range(17)) {
+  for (const group of range(10)) {
+    const tags = cows.filter((cow) => cow % 10 === group).map(String);
+    await call("moves/record", { farm_id, tags, pen_id: pens[(group + turn) % 10], date: daysAgo(30 + turn * 60) });
+  }
+}
+
+// Only group 3 gets ulcers, and only at the last visit. 70 days earlier, it was in pen 4.
+let visit_id;
+for (const days of [360, 240, 120, 0]) {
+  visit_id = await call("visits/start", { farm_id, date: daysAgo(days) });
+  await Promise.all(range(20).map(async (chute) => {
+    for (const cow of cows.filter((cow) => cow % 20 === chute)) {
+      const findings = days === 0 && cow % 10 === 3 ? [{ kind_id: "sole-ulcer", foot: "left_hind" }] : [];
+      await call("examinations/record", { farm_id, visit_id, details: { tag: `${cow}`, findings } });
+    }
+  }));
+}
+
+const report = await timed("report/show", { farm_id, period: "all", kind_id: null });
+assert.deepEqual(report.pens.filter((pen) => pen.tally.with_new > 0).map((pen) => [pen.name, pen.tally.with_new]), [["Pen 4", 200]]);
+assert.equal(report.whole_herd.examined, 2_000);
+
+await timed("pen_report/show", { farm_id, pen_id: pens[4], period: "all", kind_id: null });
+await timed("spreadsheet/findings", { farm_id, period: "all" });
+await timed("visit_sheet/rows", { farm_id, visit_id });
+await timed("visits/one", { farm_id, visit_id });
+await timed("visits/list", { farm_id });
+await timed("cows/list", { farm_id });
+await timed("move_log/page", { farm_id, query: {} });
+await timed("farms/delete", { farm_id });
+process.exit(0);
