@@ -43,10 +43,15 @@ pub fn look_back_date(examined_on: Date, look_back: LookBack) -> Date {
 
 // The pen that's to blame for a problem which takes this long to show.
 pub fn History.pen_back_then(self, examined_on: Date, look_back: LookBack) -> PenId? {
-  // A pen is never blamed for a cow who only went there after the damage was done.
+  spec day = examined_on.day_number() - look_back
+  claim (result is none) == (every move in @moves { move.date.day_number() > day })
+
+  // A pen is never blamed for a cow who only went there later, or who had already moved on.
   claim if result is some(pen_id) {
     any move in @moves {
-      move.pen_id == pen_id and move.date.day_number() + look_back <= examined_on.day_number()
+      move.pen_id == pen_id
+        and move.date.day_number() <= day
+        and (every other in @moves { other.date <= move.date or other.date.day_number() > day })
     }
   }
 

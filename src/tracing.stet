@@ -25,6 +25,20 @@ pub data Trace {
 }
 
 pub fn traces(cow: History, scope: Scope) -> List<Trace> {
+  // No examination or kind of problem is left out, and nothing else is counted.
+  claim every examination in cow.examinations {
+    every problem in scope.problems {
+      if scope.covers(examination.date) { result.has(trace(cow, examination, problem)) }
+    }
+  }
+
+  claim every found in result {
+    any examination in cow.examinations {
+      scope.covers(examination.date)
+        and (any problem in scope.problems { found == trace(cow, examination, problem) })
+    }
+  }
+
   cow.examinations
     .filter(examination => scope.covers(examination.date))
     .flat_map(examination => scope.problems.map(problem => trace(cow, examination, problem)))
@@ -34,6 +48,10 @@ fn trace(cow: History, examination: Examination, problem: Problem) -> Trace {
   claim result.pen_id == cow.pen_back_then(examination.date, problem.look_back)
   claim result.has_new == (any finding in examination.findings {
     finding.kind_id == problem.kind_id and cow.standing(examination.date, finding) is :new
+  })
+
+  claim result.has_lingering == (any finding in examination.findings {
+    finding.kind_id == problem.kind_id and cow.standing(examination.date, finding) is :lingering
   })
 
   Trace {
