@@ -31,8 +31,8 @@ export mutation rename(user: User, edit db: State, name: Edit<UserName>) -> User
 }
 
 // The page calls this twice: the first call mails a code, and the second brings it. Without that, a
-// stranger could take someone's address, and be given their records by staff who go by it. The
-// function that's passed last runs in the transaction that adds the user. It can refuse them or
+// stranger could take someone's address, and be given their records by a trimmer, who goes by it.
+// The function that's passed last runs in the transaction that adds the user. It can refuse them or
 // save rows.
 export mutation join(
   edit session: Session,

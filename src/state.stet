@@ -1,5 +1,7 @@
 // What the server saves, and the rules that every change has to follow. Rows are held in memory,
 // and each change is synced to a log on disk before the reply is sent.
+part indexes
+
 import time { Date }
 import server/members
 import server/private_rows { Private }
@@ -48,50 +50,14 @@ pub type Findings = List<Finding>
 
 pub data Examination { findings: Findings, note: Note, recorded_at: Moment }
 
-pub data FarmerIndexes { user: store.Index<UserId> }
-
-pub FarmerIndexes is store.Indexes<(FarmId, UserId), Moment> {
-  fn add_keys(edit self, key: (FarmId, UserId), _added: Moment) { @user.add(key.1) }
-}
-
-pub data CowIndexes { tag: store.Index<(FarmId, Text)>, tag_in_herd: store.Index<(FarmId, Text)> }
-
-pub CowIndexes is store.Indexes<(FarmId, CowId), Cow> {
-  fn add_keys(edit self, key: (FarmId, CowId), cow: Cow) {
-    @tag.add((key.0, cow.tag))
-    if cow.left_on is none { @tag_in_herd.add_unique((key.0, cow.tag)) }
-  }
-}
-
-pub data MoveIndexes { pen: store.Index<(FarmId, PenId)> }
-
-pub MoveIndexes is store.Indexes<MoveKey, Private<Move>> {
-  fn add_keys(edit self, key: MoveKey, move: Private<Move>) {
-    @pen.add((key.0, move.read_for_index(@pen).pen_id))
-  }
-}
-
-pub data VisitIndexes { date: store.Index<(FarmId, Date)> }
-
-pub VisitIndexes is store.Indexes<(FarmId, VisitId), Visit> {
-  fn add_keys(edit self, key: (FarmId, VisitId), visit: Visit) {
-    @date.add_unique((key.0, visit.date))
-  }
-}
-
-pub data ExaminationIndexes { visit: store.Index<(FarmId, VisitId)> }
-
-pub ExaminationIndexes is store.Indexes<ExaminationKey, Private<Examination>> {
-  fn add_keys(edit self, key: ExaminationKey, _row: Private<Examination>) {
-    @visit.add((key.0, key.2))
-  }
-}
-
 // A farm has one visit a day, so a cow can't be examined twice on one day.
 pub type ExaminationKey = (FarmId, CowId, VisitId)
 
 // With the date in the key, a cow can't be in two pens on one day.
 pub type MoveKey = (FarmId, CowId, Date)
+
+pub type Examinations =
+  store.Table<ExaminationKey, Private<Examination>, store.InMemory, ExaminationIndexes>
 
 // A farm's rows have keys that begin with its id, and it's the owner of those that are private.
 pub type State {
@@ -102,12 +68,12 @@ pub type State {
 
   // Who farms where, and when they were added.
   pub farmers: store.Table<(FarmId, UserId), Moment, store.InMemory, FarmerIndexes> = store.Table(),
+
   pub pens: store.Table<(FarmId, PenId), Pen> = store.Table(),
   pub cows: store.Table<(FarmId, CowId), Cow, store.InMemory, CowIndexes> = store.Table(),
   pub moves: store.Table<MoveKey, Private<Move>, store.InMemory, MoveIndexes> = store.Table(),
   pub visits: store.Table<(FarmId, VisitId), Visit, store.InMemory, VisitIndexes> = store.Table(),
-  pub examinations: store.Table<ExaminationKey, Private<Examination>, store.InMemory, ExaminationIndexes> =
-    store.Table(),
+  pub examinations: Examinations = store.Table(),
 }
 
 pub State is store.Tables

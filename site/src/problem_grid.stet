@@ -20,7 +20,13 @@ pub view ProblemGrid(address: ReportAddress, shown: Report) {
         <a href="/look-back">"look-back date"</a>"."
       </p>
     </hgroup>
-    <data_table.Table table={@table} label="New cases" cards={false} class="pin-first problem-grid">
+    <data_table.Table
+      table={@table}
+      label="New cases"
+      empty="No examined cow had a known pen back then."
+      cards={false}
+      class="pin-first problem-grid"
+    >
       view cell(pen, field) {
         if field == "name" {
           <strong>{pen.name}</strong>
