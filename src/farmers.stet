@@ -65,7 +65,17 @@ fn check_can_be_added(db: State, farm_id: FarmId, member: members.Member) {
 }
 
 // They keep their account, and the moves that they recorded stay.
-export mutation remove(user: User, edit db: State, farm_id: FarmId, farmer_id: UserId) {
+export mutation remove(
+  user: User,
+  edit db: State,
+  edit tx: Tx,
+  farm_id: FarmId,
+  farmer_id: UserId,
+) {
   _ = access.trimmer(db, user, farm_id)
+  if not db.farmers.has((farm_id, farmer_id)) { return }
   db.farmers.remove((farm_id, farmer_id))
+
+  // Otherwise they could repeat a recent call, and be sent its reply again.
+  tx.withhold_stored_responses(farmer_id)
 }
