@@ -35,3 +35,27 @@ Anyone can create an account. It's a farmer's, and shows no herd until a trimmer
 - A cow is in one pen on any day, and is examined at most once on any day.
 - No visit or move is dated in the future.
 - Every examination belongs to a visit and a cow, and every move to a cow and a pen, of the same farm.
+
+## Other rules that a user would notice
+**Reports**
+- A report covers the last three visits unless another span is chosen. A visit with no cows recorded doesn't count as one.
+- Reports are worked out afresh, so a late move, a corrected finding or a new look-back period changes those of past visits too. Farmers record the moves, so they can change which pen a finding points to, though not the finding.
+- A cow with both a new problem and a lingering one counts in both shares.
+- A pen with under 10 examined cows is marked "Few cows", and is listed after the rest.
+- A pen stands out when it has at least 3 new cases of one problem, it and the other pens each have 10 examined cows, and chance would give such a gap less than once in a hundred times (chi-squared, with Yates's correction). A report makes many such comparisons, so now and then one will be chance.
+- A pen's trend has the last 12 visits, apart from the farm's first.
+
+**Examinations**
+- An examination covers all four feet and every kind of problem. Whatever isn't marked is taken to be absent, even a kind that was added later.
+- A look-back period is 0 to 365 days. The app starts with seven kinds of problem, whose periods are guesses for the trimmer to adjust.
+- A kind can be retired but not removed. It's still offered for a cow who had it last time, and still reported for the visits at which it was found.
+- A farm has one visit a day. Farmers see findings as soon as they're saved.
+
+**Cows and moves**
+- The day of a move counts for the pen that she moved to. A second move on the same day is refused until the first is undone.
+- A list of moves or an import is saved whole or not at all. An import's dates are written as 2027-01-31, and its pens have to exist.
+- A cow joins the herd when her tag is first moved or examined, and is forgotten if all of her records are undone.
+- Tags ignore case, and numbers ignore leading zeros, so 042 is 42.
+- Once a cow has left, her tag means a new cow from the next day, and still means her on any earlier day. She can't leave before her last move or examination.
+- A pen that cows have lived in can be renamed, but not removed.
+- Dates are from 2000 up to today, in whichever time zone is furthest ahead.
