@@ -22,7 +22,7 @@ For every change that the server can make:
 - Only a trimmer sets a look-back period, changes a farm or decides who its farmers are, and only an admin deletes one.
 
 For reading:
-- Examinations and moves are private rows, which code can only open for a trimmer or one of that farm's farmers. Their keys and indexes, which have ids and the days of moves, aren't covered. Nor are the other tables, so it's only tested that no reply gives away anything of another farm.
+- Examinations and moves are private rows, which code can only open for a trimmer or one of that farm's farmers, or to check that a move's pen exists. Their keys and indexes, which have ids and the days of moves, aren't covered. Nor are the other tables, so it's only tested that no reply gives away anything of another farm.
 
 For the functions that work out a report, given a cow's records in any order:
 - A problem is new just when her previous examination didn't find it on that foot, and lingering just when it did.

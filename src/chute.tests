@@ -52,6 +52,17 @@ test "the trimmer is told what's known of a cow, and records her feet" with scen
   })
 }
 
+test "an old visit that's typed up late goes by what was known that day" with scenarios, test_tabs {
+  play(() => {
+    willow = new_farm()
+    tab = open_visit(willow)
+    willow.move("1", willow.add_pen("Fresh"), "2027-02-02")
+    _ = willow.examine("2027-03-01", ["1"])
+    tab.type("Cow's tag", "1")
+    expect tab.texts(css(".about")) == ["In Dry. 1 problem on Jan 4, 2027."]
+  })
+}
+
 test "Enter doesn't save a cow as sound, and a lost reply saves her once"
     with scenarios, test_tabs {
   play(() => {

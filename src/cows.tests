@@ -34,6 +34,17 @@ test "a farmer pastes a list of tags into a pen, and moves the ones that she tic
   })
 }
 
+test "the herd list has what was found at each cow's latest examination" with scenarios, test_tabs {
+  play(() => {
+    willow = new_farm()
+    _ = willow.examine("2026-12-01", ["1 foot-rot LF", "2"])
+    _ = willow.examine("2027-02-01", ["1", "2 foot-rot LF thin-sole RH"])
+    _ = willow.examine("2027-01-04", ["1 foot-rot LF", "2"])
+    expect rows(willow.farmer.open_tab("/farms/{willow.id}/cows"), "Cows")
+      == ["1 | No known pen | Feb 1, 2027 | Sound", "2 | No known pen | Feb 1, 2027 | 2 problems"]
+  })
+}
+
 test "the form says what's wrong with a move" with scenarios, test_tabs {
   play(() => {
     willow = new_farm()

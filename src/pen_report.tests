@@ -28,6 +28,8 @@ test "a pen's screen has its share at each visit, and the cases that point to it
       "5 | First exam | Sole ulcer | Right hind | Mar 1, 2027 | Dec 21, 2026",
     ]
 
+    tab.type("Visits to report on", "All visits")
+    expect tab.texts(css(".stats dd:first-of-type")) == ["6", "33%", "17%"]
     tab.click("Foot rot")
     expect tab.is_visible("No case points to this pen.")
   })

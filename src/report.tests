@@ -81,6 +81,19 @@ test "a report of several visits counts a cow once in each pen" with scenarios {
   })
 }
 
+test "a cow with no known pen is listed with her earliest gap, and just the cases in it"
+    with scenarios {
+  play(() => {
+    farm = worked_example()
+    farm.move("9", farm.add_pen("Bought in"), "2027-02-01")
+    _ = farm.examine("2027-03-01", ["9 foot-rot LF sole-ulcer LH"])
+    unplaced = report_for(farm, :latest(1), none).unplaced_cows
+    expect unplaced.map(
+      cow => "{cow.tag} {cow.needed_from} {cow.cases.map(it => it.kind).join("")}"
+    ) == ["6 2026-12-21 Sole ulcer", "9 2026-12-21 Sole ulcer", "7 2026-12-21 "]
+  })
+}
+
 test "a new period, or a move that's entered late, changes the report" with scenarios {
   play(() => {
     farm = worked_example()
