@@ -39,6 +39,8 @@ a.tag:hover { background: #f2cc3c }
 .card:has(.card-link:hover) { border-color: var(--foreground) }
 
 .steps { display: grid; gap: 0.4rem; text-align: start }
+.row-link { color: var(--primary-text); font-weight: 600 }
+.uploads li[data-stage="failed"] { display: grid; justify-items: start; gap: 0.4rem }
 .bars-cell { width: 34% }
 .period-select { width: auto }
 .problem-buttons { display: flex; flex-wrap: wrap; gap: 0.4rem }

@@ -18,7 +18,7 @@
 .is-lingering { color: var(--lingering) }
 .reach { position: absolute; height: 2rem; border-bottom: 2px solid }
 .reach::after { content: ""; position: absolute; right: -5px; bottom: -6px; width: 10px; height: 10px; border-radius: 50%; background: currentColor }
-.reach span { position: absolute; bottom: 0.2rem; left: 0.4rem; font-size: 0.85rem; font-weight: 600; white-space: nowrap }
+.reach span { position: absolute; z-index: 1; background: var(--background); bottom: 0.2rem; left: 0.4rem; font-size: 0.85rem; font-weight: 600; white-space: nowrap }
 .late span { right: 0.4rem; left: auto }
 .pointer { position: absolute; top: 4.25rem; height: calc(var(--lane) * 2.3rem + 2rem); border-inline-start: 2px dotted }
 .pointer::before { content: ""; position: absolute; top: -8px; left: -7px; border: 6px solid transparent; border-top: 0; border-bottom: 9px solid }

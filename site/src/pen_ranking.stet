@@ -9,7 +9,7 @@ pub view PenRanking(address: ReportAddress, kind_id: Text?, pens: List<PenRow>) 
   live columns = [
     column("name", "Pen back then", sortable: false),
     column("bars", "Share of cows", cell_class: "bars-cell", has_data: false),
-    column("new", "New", numeric: true, cell_class: "card-top", has_data: false),
+    column("new", "New", numeric: true, has_data: false),
     column("lingering", "Lingering", numeric: true, has_data: false),
     column("tally.with_first_exam", "At first exam", sortable: false),
     column("tally.examined", "Examined", sortable: false),
