@@ -57,3 +57,15 @@ test "one bad line is named, and nothing is imported" with scenarios {
     expect stored_rows("moves").is_empty() and stored_rows("cows").is_empty()
   })
 }
+
+test "the largest file that's allowed is imported whole" with scenarios {
+  set_time_limit(2m)
+  play(() => {
+    willow = new_farm()
+    _ = willow.add_pen("A")
+    var text = "tag,pen,date\n"
+    for tag in 10_000..36_315 { text.add("{tag},A,2027-01-01\n") }
+    expect 499_980 < text.size <= 500_000
+    expect import_moves(willow, text) == 26_315
+  })
+}
