@@ -114,9 +114,13 @@ pub fn Viewer.count_examined_at(self, db: State, visit_id: VisitId) -> Int {
   db.examinations.count_by(it => it.visit, (@farm_id, visit_id))
 }
 
-pub fn Viewer.examined_at(self, db: State, visit_id: VisitId) -> List<History> {
+pub fn Viewer.cows_examined_at(self, db: State, visit_id: VisitId) -> List<CowId> {
   keys = db.examinations.all_with_key(it => it.visit, (@farm_id, visit_id)).keys()
-  keys.map(((_, cow_id, _)) => @history(db, cow_id))
+  keys.map(((_, cow_id, _)) => cow_id)
+}
+
+pub fn Viewer.examined_at(self, db: State, visit_id: VisitId) -> List<History> {
+  @cows_examined_at(db, visit_id).map(cow_id => @history(db, cow_id))
 }
 
 fn Viewer.history_of(self, db: State, cow_id: CowId, cow: Cow) -> History {

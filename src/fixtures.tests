@@ -1,4 +1,5 @@
 // Helpers that set up a farm for a scene, and read its screens.
+import calls { Edit }
 import test_tabs { BrowserTab, css }
 import time { Date }
 import server/scenarios { TestClient }
@@ -12,7 +13,7 @@ import ./farms { FarmDetails }
 import ./moves { Tags }
 import ./pens { PenDetails }
 import ./state { Findings, Name }
-import ./visits
+import ./visits { VisitDetails }
 
 pub fn day(text: Str) -> Date { Date.parse(text) else panic("that isn't a date") }
 
@@ -43,6 +44,11 @@ pub fn TestFarm.move(self, tags: Str, pen_id: Text, date: Str) {
 // Returns the id of that day's visit, which it starts if there isn't one.
 pub fn TestFarm.visit(self, date: Str) -> Text {
   @trimmer.send(Server.visits.start(@id, day(date)))
+}
+
+pub fn TestFarm.redate(self, visit_id: Text, from: Str, to: Str) {
+  change = Edit.of(VisitDetails { date: day(from) }, VisitDetails { date: day(to) })
+  _ = @trimmer.send(Server.visits.update(@id, visit_id, change))
 }
 
 // Reads a line such as "12 sole-ulcer LH foot-rot RF". A tag by itself is a sound cow.

@@ -86,6 +86,16 @@ export mutation update(
     fail calls.invalid("There's already a visit on that day.", field: "date")
   }
 
+  for cow_id in viewer.cows_examined_at(db, visit_id) {
+    cow = viewer.cow(db, cow_id)
+    if (cow.left_on else details.date) < details.date {
+      fail calls.invalid(
+        "Cow {cow.tag} was examined at this visit, and had left the herd by that day.",
+        field: "date",
+      )
+    }
+  }
+
   db.visits.put((farm_id, visit_id), Visit { date: details.date, advice: details.advice })
   details
 }

@@ -56,3 +56,16 @@ test "a farmer can't start a visit or change one" with scenarios {
       and e.message == "Only the trimmer can do that."
   })
 }
+
+test "a visit can't be moved to a day after one of its cows left" with scenarios {
+  play(() => {
+    willow = new_farm()
+    visit = willow.examine("2026-08-12", ["6", "7", "8"])
+    willow.farmer.send(Server.cows.leave(willow.id, willow.cow_id("7"), day("2026-08-12")))
+    expect willow.redate(visit, "2026-08-12", each("2026-08-13", "2026-12-30")) fails e
+      and e.message == "Cow 7 was examined at this visit, and had left the herd by that day."
+
+    willow.redate(visit, "2026-08-12", "2026-08-11")
+    willow.redate(visit, "2026-08-11", "2026-08-12")
+  })
+}
