@@ -24,9 +24,9 @@ export mutation upload(
   had = db.moves.count_under(farm_id)
   for line in lines {
     invariant db.has_same_moves_outside(farm_id, old db)
+    invariant db.has_no_new_moves_after(dates.latest_today(tx.now), old db)
 
     {
-      dates.check_has_come(line.date, tx.now)
       cow_id = cows.find_or_add(edit db, edit tx, viewer, line.tag, line.date)
       moves.move_cow(edit db, tx, viewer, cow_id, line.pen_id, line.date)
     } catch refusal {

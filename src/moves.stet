@@ -22,10 +22,9 @@ export mutation record(
   date: Date,
 ) {
   viewer = access.viewer(db, user, farm_id)
-  _ = viewer.pen(db, pen_id)
-  dates.check_has_come(date, tx.now)
   for tag in tags {
     invariant db.has_same_moves_outside(farm_id, old db)
+    invariant db.has_no_new_moves_after(dates.latest_today(tx.now), old db)
 
     cow_id = cows.find_or_add(edit db, edit tx, viewer, tag, date)
     move_cow(edit db, tx, viewer, cow_id, pen_id, date)
@@ -43,13 +42,14 @@ export mutation record_one(
   date: Date,
 ) {
   viewer = access.viewer(db, user, farm_id)
-  _ = viewer.pen(db, pen_id)
-  dates.check_has_come(date, tx.now)
   move_cow(edit db, tx, viewer, cow_id, pen_id, date)
 }
 
-// A move that's already recorded is left as it is, so it's safe to enter a list twice.
+// Every move is saved by this. One that's already recorded is left as it is, so it's safe to enter
+// a list twice.
 pub fn move_cow(edit db: State, tx: Tx, viewer: Viewer, cow_id: CowId, pen_id: PenId, date: Date) {
+  _ = viewer.pen(db, pen_id)
+  dates.check_has_come(date, tx.now)
   cow = viewer.cow(db, cow_id)
   if (cow.left_on else date) < date { fail calls.invalid("She had left the herd by that day.") }
   if viewer.move(db, cow_id, date) is some(recorded) {
@@ -76,6 +76,7 @@ export mutation undo(
   viewer = access.viewer(db, user, farm_id)
   for cow_id in cow_ids {
     invariant db.has_same_moves_outside(farm_id, old db)
+    invariant db.has_no_new_moves(old db)
 
     recorded = viewer.move(db, cow_id, date) else continue
     if recorded.pen_id != pen_id {

@@ -1,13 +1,16 @@
 // A made-up farm for a trimmer to try the app on. Two of its pens really do hurt feet.
 import random { Rng }
 import time { Date }
-import server/backend { Staff, Tx }
+import server/backend { Staff, Tx, User }
 import server/private_rows { Private }
 import ../share/hooves { Finding, Foot }
 import ../share/tags { Tag }
+import ./access { Viewer }
+import ./dates
 import ./history { History }
 import ./kinds
-import ./state { Cow, Examination, Farm, FarmId, Findings, Move, Name, Note, Pen, State, Visit }
+import ./moves
+import ./state { Cow, Examination, Farm, FarmId, Findings, Name, Note, Pen, State, Visit }
 
 // A cow goes round these pens in order, once for each calf. A pen's id is its case's name.
 table Stage | title: Str       | days: Int | underfoot: Str {
@@ -32,7 +35,7 @@ const visit_count = 6
 const days_between_visits = 56
 const advice = "Ulcers are still coming from the high yielders. Could you look at their cubicles?"
 
-export mutation add(_: Staff, edit db: State, edit tx: Tx) -> FarmId {
+export mutation add(staff: Staff, edit db: State, edit tx: Tx) -> FarmId {
   (farm_id, today) = (tx.new_id(), time.date(tx.now))
   db.farms.insert(farm_id, Farm { name: "Sample farm", place: "Made-up cows, to try things on" })
   for stage in Stage.all {
@@ -51,12 +54,15 @@ export mutation add(_: Staff, edit db: State, edit tx: Tx) -> FarmId {
     })
   }
 
+  viewer = access.trimmer(db, User.of_staff(staff), farm_id)
   var rng = random.new(7)
   for number in 0..herd_size {
+    invariant db.has_no_new_moves_after(dates.latest_today(tx.now), old db)
+
     var cow = History { cow_id: tx.new_id(), tag: "{101 + number * 3 + rng.below(3)}" }
     add_moves(edit cow, edit rng, today, if number < bought_in { 40 } else { 500 })
     add_examinations(edit cow, edit rng, db, days.filter(day => cow.pen_on(day) is not none))
-    save(edit db, tx, farm_id, cow)
+    save(edit db, tx, viewer, cow)
   }
 
   farm_id
@@ -94,11 +100,13 @@ fn add_examinations(edit cow: History, edit rng: Rng, db: State, days: [Date]) {
   }
 }
 
-fn save(edit db: State, tx: Tx, farm_id: FarmId, cow: History) {
+fn save(edit db: State, tx: Tx, viewer: Viewer, cow: History) {
+  farm_id = viewer.farm_id
   db.cows.insert((farm_id, cow.cow_id), Cow { tag: Tag(cow.tag) })
   for move in cow.moves {
-    saved = Move { pen_id: move.pen_id, recorded_by: tx.user_id }
-    db.moves.insert((farm_id, cow.cow_id, move.date), Private(farm_id, saved))
+    invariant db.has_no_new_moves_after(dates.latest_today(tx.now), old db)
+
+    moves.move_cow(edit db, tx, viewer, cow.cow_id, move.pen_id, move.date)
   }
 
   for examination in cow.examinations {

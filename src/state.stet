@@ -138,7 +138,9 @@ pub State is saved_state.Stored {
     today = dates.latest_today(tx.now)
     have_come = visits.all_new_values(before.visits, visit => visit.date, date => date <= today)
       and moves.all_changes(before.moves, (key, _, move) => move is none or key.2 <= today)
-    tx.guard_rule("no visit or move is in the future", have_come)
+      and cows.all_new_values(before.cows, cow => cow.left_on, date => (date else today) <= today)
+    kept_dates = tx.keeps_rule("no visit, move or leaving is in the future", have_come)
+    proved require kept_dates
   }
 
   // These hold of all the rows, and a release tests them on the rows that it starts with.
@@ -183,9 +185,22 @@ fn State.farms_at(self, user_id: UserId, farm_id: FarmId) -> Bool {
   @farmers.has((farm_id, user_id))
 }
 
-// A loop that edits one farm's moves states this, for the proof that other herds are left alone.
+// ## What a loop that edits moves states, for the proofs of the rules
+
 pub spec fn State.has_same_moves_outside(self, farm_id: FarmId, before: State) -> Bool {
   every key: MoveKey {
     key.0 == farm_id or identical(@moves.row(key), before.moves.row(key))
   }
+}
+
+pub spec fn State.has_no_new_moves(self, before: State) -> Bool {
+  every key: MoveKey { not @has_new_move(key, before) }
+}
+
+pub spec fn State.has_no_new_moves_after(self, today: Date, before: State) -> Bool {
+  every key: MoveKey { key.2 <= today or not @has_new_move(key, before) }
+}
+
+spec fn State.has_new_move(self, key: MoveKey, before: State) -> Bool {
+  @moves.row(key) is not none and not identical(@moves.row(key), before.moves.row(key))
 }

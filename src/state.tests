@@ -81,10 +81,16 @@ test "a farmer can't alter the trimmer's findings" {
   expect not is_allowed("ann", state => state.cows.remove(("willow", "daisy")))
 }
 
-test "no visit or move is in the future" {
+test "no visit, move or leaving is in the future" {
   visit = Visit { date: day("2027-03-02"), advice: "" }
   expect not is_allowed("tom", state => state.visits.put(("willow", "new"), visit))
   expect not is_allowed(each("ann", "tom"), state => add_move(edit state, "2027-03-02"))
+  expect is_allowed("ann", state => leave(edit state, "2027-03-01"))
+  expect not is_allowed("ann", state => leave(edit state, "2027-03-02"))
+}
+
+fn leave(edit state: State, date: Str) {
+  state.cows.put(("willow", "daisy"), Cow { tag: "1", left_on: day(date) })
 }
 
 test "only an admin deletes a farm" {
