@@ -7,6 +7,7 @@ import server/backend { User }
 import server/private_rows { Private, Reader }
 import ../share/tags
 import ./history { History }
+import ./records
 import ./roles
 import ./state {
   Cow, CowId, Examination, Farm, FarmId, Move, Pen, PenId, State, UserId, Visit, VisitId,
@@ -103,10 +104,16 @@ pub fn Viewer.herd_size(self, db: State) -> Int {
 
 // Every cow that the farm has had.
 pub fn Viewer.herd(self, db: State) -> List<History> {
-  db.cows.all().under(@farm_id).map(row => @history_of(db, row.key().1, row.value()))
+  claim records.is_herd(result, db, @farm_id)
+
+  db.cows.all().under(@farm_id).to_list().map(((key, cow)) => @history_of(db, key.1, cow))
 }
 
 pub fn Viewer.history(self, db: State, cow_id: CowId) -> History {
+  claim if succeeds {
+    result.cow_id == cow_id and records.is_history(result, db, @farm_id)
+  }
+
   @history_of(db, cow_id, @cow(db, cow_id))
 }
 
@@ -124,18 +131,40 @@ pub fn Viewer.examined_at(self, db: State, visit_id: VisitId) -> List<History> {
 }
 
 fn Viewer.history_of(self, db: State, cow_id: CowId, cow: Cow) -> History {
-  moves = db.moves.all().under((@farm_id, cow_id)).map(row => {
-    Move { pen_id, recorded_by } = @open(row.value())
-    history.Move { date: row.key().2, pen_id, recorded_by }
-  })
-
-  examinations = db.examinations.all().under((@farm_id, cow_id)).map(row => {
-    (visit_id, saved) = (copy row.key().2, @open(row.value()))
-    visit = db.visits.get((@farm_id, visit_id)) else panic("an examination's visit exists")
-    history.Examination { date: visit.date, findings: saved.findings, visit_id, note: saved.note }
-  })
-
+  (moves, examinations) = (@moves_of(db, cow_id), @examinations_of(db, cow_id))
   History { cow_id, tag: cow.tag, left_on: cow.left_on, moves, examinations }
+}
+
+fn Viewer.moves_of(self, db: State, cow_id: CowId) -> List<history.Move> {
+  claim records.are_moves(result, db, @farm_id, cow_id)
+
+  db.moves.all().under((@farm_id, cow_id)).to_list().map(((key, row)) => {
+    Move { pen_id, recorded_by } = @open(row)
+    history.Move { date: key.2, pen_id, recorded_by }
+  })
+}
+
+fn Viewer.examinations_of(self, db: State, cow_id: CowId) -> List<history.Examination> {
+  claim records.are_examinations(result, db, @farm_id, cow_id)
+
+  rows = db.examinations.all().under((@farm_id, cow_id)).to_list()
+  rows.map(((key, row)) => @dated(db, key.2, row))
+}
+
+fn Viewer.dated(
+  self,
+  db: State,
+  visit_id: VisitId,
+  row: Private<Examination>,
+) -> history.Examination {
+  claim result.visit_id == visit_id and db.visits.row((@farm_id, visit_id))?.date == result.date
+  claim records.contents(row) is some(saved)
+    and result.findings == saved.findings
+    and result.note == saved.note
+
+  Examination { findings, note, .. } = @open(row)
+  visit = db.visits.get((@farm_id, visit_id)) else panic("an examination's visit exists")
+  history.Examination { date: visit.date, findings, visit_id, note }
 }
 
 pub fn Viewer.cow(self, db: State, cow_id: CowId) -> Cow {

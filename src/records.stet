@@ -1,0 +1,62 @@
+// What it means for a value to be just what's saved for a farm. Claims use these, and no code does.
+import time { Date }
+import server/private_rows { Private }
+import ./history { Examination, History, Move }
+import ./state { CowId, FarmId, State, VisitId }
+
+pub spec fn contents<T: Copy>(row: Private<T>?) -> T? {
+  stored = try row
+  stored.read(private_rows.read_as(stored.owner))
+}
+
+// This has each of the cow's saved moves and examinations, and no others.
+pub spec fn is_history(cow: History, db: State, farm_id: FarmId) -> Bool {
+  db.cows.row((farm_id, cow.cow_id)) is some(saved)
+    and cow.tag == saved.tag
+    and cow.left_on == saved.left_on
+    and are_moves(cow.moves, db, farm_id, cow.cow_id)
+    and are_examinations(cow.examinations, db, farm_id, cow.cow_id)
+}
+
+pub spec fn are_moves(moves: [Move], db: State, farm_id: FarmId, cow_id: CowId) -> Bool {
+  (every move in moves {
+    contents(db.moves.row((farm_id, cow_id, move.date))) is some(saved)
+      and move.pen_id == saved.pen_id
+      and move.recorded_by == saved.recorded_by
+  })
+    and (every date: Date {
+      if db.moves.row((farm_id, cow_id, date)) is not none {
+        any move in moves { move.date == date }
+      }
+    })
+}
+
+pub spec fn are_examinations(
+  examinations: [Examination],
+  db: State,
+  farm_id: FarmId,
+  cow_id: CowId,
+) -> Bool {
+  (every it in examinations {
+    contents(db.examinations.row((farm_id, cow_id, it.visit_id))) is some(saved)
+      and it.findings == saved.findings
+      and it.note == saved.note
+      and db.visits.row((farm_id, it.visit_id))?.date == it.date
+  })
+    and (every visit_id: VisitId {
+      if db.examinations.row((farm_id, cow_id, visit_id)) is not none {
+        any it in examinations { it.visit_id == visit_id }
+      }
+    })
+}
+
+// This has each cow that the farm has had, once.
+pub spec fn is_herd(herd: [History], db: State, farm_id: FarmId) -> Bool {
+  (every cow in herd { is_history(cow, db, farm_id) })
+    and herd.all_distinct(cow => cow.cow_id)
+    and (every cow_id: CowId {
+      if db.cows.row((farm_id, cow_id)) is not none {
+        any cow in herd { cow.cow_id == cow_id }
+      }
+    })
+}
