@@ -122,6 +122,10 @@ pub fn Viewer.count_examined_at(self, db: State, visit_id: VisitId) -> Int {
 }
 
 pub fn Viewer.cows_examined_at(self, db: State, visit_id: VisitId) -> List<CowId> {
+  claim every cow_id: CowId {
+    result.has(cow_id) == (db.examinations.row((@farm_id, cow_id, visit_id)) is not none)
+  }
+
   keys = db.examinations.all_with_key(it => it.visit, (@farm_id, visit_id)).keys()
   keys.map(((_, cow_id, _)) => cow_id)
 }

@@ -103,6 +103,9 @@ export mutation retag(
 
 // Returns the cow who wore this tag on that day. If none did, she's added to the herd.
 pub fn find_or_add(edit db: State, edit tx: Tx, viewer: Viewer, tag: Tag, date: Date) -> CowId {
+  claim if (old db).is_consistent() { db.is_consistent() }
+  claim db.cows.row((viewer.farm_id, result)) is some(cow) and (cow.left_on else date) >= date
+
   if viewer.cow_wearing(db, tag, date) is some(cow_id) { return cow_id }
   cow_id = tx.new_id()
   db.cows.insert((viewer.farm_id, cow_id), Cow { tag: Tag(tags.tidy(tag)) })
@@ -111,6 +114,8 @@ pub fn find_or_add(edit db: State, edit tx: Tx, viewer: Viewer, tag: Tag, date: 
 
 // A mistyped tag makes a cow, so she goes again when the mistake is undone.
 pub fn forget_if_unrecorded(edit db: State, viewer: Viewer, cow_id: CowId) {
+  claim if (old db).is_consistent() { db.is_consistent() }
+
   key = (copy viewer.farm_id, copy cow_id)
   if db.moves.count_under(key) == 0 and db.examinations.count_under(key) == 0 {
     db.cows.remove(key)

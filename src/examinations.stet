@@ -75,6 +75,12 @@ fn add(
   details: ExamDetails,
   recorded_at: Moment,
 ) {
+  claim if succeeds
+      and (old db).is_consistent()
+      and (old db).could_be_examined(viewer.farm_id, cow_id, visit_id) {
+    db.is_consistent()
+  }
+
   key = (copy viewer.farm_id, copy cow_id, copy visit_id)
   if db.examinations.has(key) {
     fail calls.invalid("She's already recorded at this visit. Correct that instead.", field: "tag")

@@ -23,8 +23,9 @@ export mutation upload(
   lines = read_lines(file.bytes.utf8_lossy(), viewer.pen_names(db))
   had = db.moves.count_under(farm_id)
   for line in lines {
+    invariant if (old db).is_consistent() { db.is_consistent() }
     invariant db.has_same_moves_outside(farm_id, old db)
-    invariant db.has_no_new_moves_after(dates.latest_today(tx.now), old db)
+    invariant db.has_no_new_dates_after(dates.latest_today(tx.now), old db)
 
     {
       cow_id = cows.find_or_add(edit db, edit tx, viewer, line.tag, line.date)

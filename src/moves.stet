@@ -23,8 +23,9 @@ export mutation record(
 ) {
   viewer = access.viewer(db, user, farm_id)
   for tag in tags {
+    invariant if (old db).is_consistent() { db.is_consistent() }
     invariant db.has_same_moves_outside(farm_id, old db)
-    invariant db.has_no_new_moves_after(dates.latest_today(tx.now), old db)
+    invariant db.has_no_new_dates_after(dates.latest_today(tx.now), old db)
 
     cow_id = cows.find_or_add(edit db, edit tx, viewer, tag, date)
     move_cow(edit db, tx, viewer, cow_id, pen_id, date)
@@ -48,6 +49,8 @@ export mutation record_one(
 // Every move is saved by this. One that's already recorded is left as it is, so it's safe to enter
 // a list twice.
 pub fn move_cow(edit db: State, tx: Tx, viewer: Viewer, cow_id: CowId, pen_id: PenId, date: Date) {
+  claim if succeeds and (old db).is_consistent() { db.is_consistent() }
+
   _ = viewer.pen(db, pen_id)
   dates.check_has_come(date, tx.now)
   cow = viewer.cow(db, cow_id)
@@ -75,6 +78,7 @@ export mutation undo(
 ) {
   viewer = access.viewer(db, user, farm_id)
   for cow_id in cow_ids {
+    invariant if (old db).is_consistent() { db.is_consistent() }
     invariant db.has_same_moves_outside(farm_id, old db)
     invariant db.has_no_new_moves(old db)
 

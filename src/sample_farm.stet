@@ -2,15 +2,14 @@
 import random { Rng }
 import time { Date }
 import server/backend { Staff, Tx, User }
-import server/private_rows { Private }
 import ../share/hooves { Finding, Foot }
 import ../share/tags { Tag }
-import ./access { Viewer }
 import ./dates
+import ./examinations { ExamDetails }
 import ./history { History }
 import ./kinds
 import ./moves
-import ./state { Cow, Examination, Farm, FarmId, Findings, Name, Note, Pen, State, Visit }
+import ./state { Farm, FarmId, Findings, Name, Note, Pen, State, Visit }
 
 // A cow goes round these pens in order, once for each calf. A pen's id is its case's name.
 table Stage | title: Str       | days: Int | underfoot: Str {
@@ -54,15 +53,15 @@ export mutation add(staff: Staff, edit db: State, edit tx: Tx) -> FarmId {
     })
   }
 
-  viewer = access.trimmer(db, User.of_staff(staff), farm_id)
   var rng = random.new(7)
   for number in 0..herd_size {
-    invariant db.has_no_new_moves_after(dates.latest_today(tx.now), old db)
+    invariant if (old db).is_consistent() { db.is_consistent() }
+    invariant db.has_no_new_dates_after(dates.latest_today(tx.now), old db)
 
-    var cow = History { cow_id: tx.new_id(), tag: "{101 + number * 3 + rng.below(3)}" }
+    var cow = History { cow_id: "", tag: "{101 + number * 3 + rng.below(3)}" }
     add_moves(edit cow, edit rng, today, if number < bought_in { 40 } else { 500 })
     add_examinations(edit cow, edit rng, db, days.filter(day => cow.pen_on(day) is not none))
-    save(edit db, tx, viewer, cow)
+    save(User.of_staff(staff), edit db, edit tx, farm_id, cow)
   }
 
   farm_id
@@ -100,17 +99,27 @@ fn add_examinations(edit cow: History, edit rng: Rng, db: State, days: [Date]) {
   }
 }
 
-fn save(edit db: State, tx: Tx, viewer: Viewer, cow: History) {
-  farm_id = viewer.farm_id
-  db.cows.insert((farm_id, cow.cow_id), Cow { tag: Tag(cow.tag) })
-  for move in cow.moves {
-    invariant db.has_no_new_moves_after(dates.latest_today(tx.now), old db)
+// This uses the same mutations as the screens, so the sample follows the same rules.
+fn save(user: User, edit db: State, edit tx: Tx, farm_id: FarmId, cow: History) {
+  claim tx.now == old tx.now
+  claim if succeeds and (old db).is_consistent() { db.is_consistent() }
+  claim if succeeds {
+    db.has_no_new_dates_after(dates.latest_today(tx.now), old db)
+  }
 
-    moves.move_cow(edit db, tx, viewer, cow.cow_id, move.pen_id, move.date)
+  tag = Tag(cow.tag)
+  for move in cow.moves {
+    invariant if (old db).is_consistent() { db.is_consistent() }
+    invariant db.has_no_new_dates_after(dates.latest_today(tx.now), old db)
+
+    moves.record(user, edit db, edit tx, farm_id, [copy tag], move.pen_id, move.date)
   }
 
   for examination in cow.examinations {
-    saved = Examination { findings: Findings(examination.findings), note: "", recorded_at: tx.now }
-    db.examinations.insert((farm_id, cow.cow_id, "{examination.date}"), Private(farm_id, saved))
+    invariant if (old db).is_consistent() { db.is_consistent() }
+    invariant db.has_no_new_dates_after(dates.latest_today(tx.now), old db)
+
+    details = ExamDetails { tag, findings: Findings(examination.findings) }
+    examinations.record(user, edit db, edit tx, farm_id, "{examination.date}", details)
   }
 }

@@ -1,5 +1,6 @@
 // What the server saves, and the rules that every change has to follow. Rows are held in memory,
 // and each change is synced to a log on disk before the reply is sent.
+part consistency
 part indexes
 
 import time { Date }
@@ -141,6 +142,11 @@ pub State is saved_state.Stored {
       and cows.all_new_values(before.cows, cow => cow.left_on, date => (date else today) <= today)
     kept_dates = tx.keeps_rule("no visit, move or leaving is in the future", have_come)
     proved require kept_dates
+
+    // So no mutation or job ever needs the invariants below to stop it.
+    if not tx.skips_proof {
+      proved require if before.is_consistent() { after.is_consistent() }
+    }
   }
 
   // These hold of all the rows, and a release tests them on the rows that it starts with.
@@ -178,6 +184,27 @@ pub State is saved_state.Stored {
       })
 
     checks.guard_rule("no cow, pen or visit goes while a record refers to it", none_stranded)
+
+    // A new record can break this, and so can a new date for her leaving or for a visit.
+    were_there = moves.all_changes(before.moves, (key, _, row) => {
+      row is none or after.was_there_to_move(key)
+    })
+      and examinations.all_changes(before.examinations, (key, _, row) => {
+        row is none or after.was_there_to_examine(key)
+      })
+      and cows.all_changes(before.cows, (key, _, _) => {
+        moves.all().under(key).keys().all(it => after.was_there_to_move(it))
+          and examinations.all().under(key).keys().all(it => after.was_there_to_examine(it))
+      })
+      and visits.all_changes(before.visits, (key, _, _) => {
+        keys = examinations.all_with_key(it => it.visit, key).keys()
+        keys.all(it => after.was_there_to_examine(it))
+      })
+
+    checks.guard_rule("no cow is moved or examined after she has left", were_there)
+
+    // So the rows that a server starts with are consistent too.
+    proved require if before.is_consistent() and checks.have_passed() { after.is_consistent() }
   }
 }
 
@@ -197,8 +224,16 @@ pub spec fn State.has_no_new_moves(self, before: State) -> Bool {
   every key: MoveKey { not @has_new_move(key, before) }
 }
 
-pub spec fn State.has_no_new_moves_after(self, today: Date, before: State) -> Bool {
-  every key: MoveKey { key.2 <= today or not @has_new_move(key, before) }
+pub spec fn State.has_no_new_dates_after(self, today: Date, before: State) -> Bool {
+  (every key: MoveKey { key.2 <= today or not @has_new_move(key, before) })
+    and (every key: (FarmId, VisitId) {
+      date = @visits.row(key)?.date
+      (date else today) <= today or date == before.visits.row(key)?.date
+    })
+    and (every key: (FarmId, CowId) {
+      date = @cows.row(key)?.left_on
+      (date else today) <= today or date == before.cows.row(key)?.left_on
+    })
 }
 
 spec fn State.has_new_move(self, key: MoveKey, before: State) -> Bool {

@@ -15,21 +15,25 @@ fn starting_state() -> State {
   state
 }
 
-fn add_examination(edit state: State, findings: Findings) {
+fn add_examination(edit state: State, findings: Findings, visit_id: Str = "february") {
   examination = Examination { findings, note: "", recorded_at: Moment.epoch() }
-  state.examinations.put(("willow", "daisy", "february"), Private("willow", examination))
+  state.examinations.put(("willow", "daisy", visit_id), Private("willow", examination))
 }
 
 // Returns whether the rules let someone make this edit. Tom is the trimmer, Ann farms at Willow
 // Bank, and Bo doesn't.
 fn is_allowed(user_id: Str, make_edit: fn(edit State)) -> Bool {
+  is_allowed_from(starting_state(), user_id, make_edit)
+}
+
+fn is_allowed_from(before: State, user_id: Str, make_edit: fn(edit State)) -> Bool {
   role = match user_id {
     "admin" => Role.admin
     "tom" => Role.trimmer
     else => Role.farmer
   }
 
-  (before, now) = (starting_state(), day("2027-03-01").start_of_day())
+  now = day("2027-03-01").start_of_day()
   var after = copy before, tx = saved_state.fake_tx(user_id, now, role.rank())
   make_edit(edit after)
   saved_state.run_rules(before, after, edit tx)
@@ -91,6 +95,28 @@ test "no visit, move or leaving is in the future" {
 
 fn leave(edit state: State, date: Str) {
   state.cows.put(("willow", "daisy"), Cow { tag: "1", left_on: day(date) })
+}
+
+test "no cow is moved or examined after she has left" {
+  // She was moved on December 1, and examined on February 1.
+  expect is_allowed("ann", state => leave(edit state, "2027-02-01"))
+  expect not is_allowed("ann", state => leave(edit state, "2027-01-31"))
+
+  var left = starting_state()
+  leave(edit left, "2027-02-10")
+  (date, was_there) = each(("2027-02-10", true), ("2027-02-11", false))
+  visit = Visit { date: day(date), advice: "" }
+  expect is_allowed_from(left, "ann", state => add_move(edit state, date)) == was_there
+  expect is_allowed_from(left, "tom", state => state.visits.put(("willow", "february"), visit))
+    == was_there
+
+  left.visits.put(("willow", "later"), visit)
+  expect is_allowed_from(left, "tom", state => add_examination(edit state, [], visit_id: "later"))
+    == was_there
+
+  var moved = starting_state()
+  add_move(edit moved, date)
+  expect is_allowed_from(moved, "ann", state => leave(edit state, "2027-02-10")) == was_there
 }
 
 test "only an admin deletes a farm" {

@@ -105,9 +105,11 @@ export mutation delete(user: User, edit db: State, farm_id: FarmId, seen: Seen<L
   viewer = access.trimmer(db, user, farm_id)
   visit_id = seen.value.id
   seen.check_unchanged(summary(db, viewer, visit_id))
-  for cow in viewer.examined_at(db, visit_id) {
-    db.examinations.remove((farm_id, cow.cow_id, visit_id))
-    cows.forget_if_unrecorded(edit db, viewer, cow.cow_id)
+  for cow_id in viewer.cows_examined_at(db, visit_id) {
+    invariant if (old db).is_consistent() { db.is_consistent() }
+
+    db.examinations.remove((farm_id, cow_id, visit_id))
+    cows.forget_if_unrecorded(edit db, viewer, cow_id)
   }
 
   db.visits.remove((farm_id, visit_id))
