@@ -11,6 +11,9 @@ limits src/main.stet
   // Otherwise a mutation could leave itself out of the proofs in src/state.stet.
   nobody may use saved_state.Tx.skip_proof
 
+  // Other modules can write a row, but have to ask src/access.stet to read one.
+  only src/access, src/state may use server/store except store.Table.put, store.Table.insert, store.Table.remove
+
 // The sites that the page may load from or send to. It checks each address against this as it runs (stet doc NEEDS, Pages).
 limits site
   may connect to self

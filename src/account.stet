@@ -2,30 +2,25 @@
 import calls { Edit }
 import server/backend { Password, Session, User }
 import ../share/joining { anyone_may_join }
+import ./access
 import ./account_mail
 import ./roles { Role }
 import ./state { database, State }
 
 pub type UserName = state.UserName
 
-pub fn name_of(db: State, user_id: Str) -> Text { db.names.get(user_id) else "" }
-
-fn own_name(db: State, user: User) -> UserName {
-  db.names.get(user.id) else panic("every account is given a name")
-}
-
 pub data Me { name: UserName, is_trimmer: Bool, is_admin: Bool }
 
 export query me(user: User, db: State) -> Me {
   Me {
-    name: own_name(db, user),
+    name: access.own_name(db, user),
     is_trimmer: roles.is_trimmer(user.role),
     is_admin: user.role >= Role.admin.rank(),
   }
 }
 
 export mutation rename(user: User, edit db: State, name: Edit<UserName>) -> UserName {
-  new_name = name.over(own_name(db, user))
+  new_name = name.over(access.own_name(db, user))
   db.names.put(user.id, new_name)
   new_name
 }

@@ -3,7 +3,6 @@ import time { Date }
 import server/backend { User }
 import ../share/tags { Tag }
 import ./access
-import ./account
 import ./cases { Case }
 import ./state { CowId, FarmId, PenId, State, VisitId }
 
@@ -31,7 +30,7 @@ export query show(user: User, db: State, farm_id: FarmId, cow_id: CowId) -> CowR
       pen: glossary.pens[move.pen_id],
       from: move.date,
       until: if moves.get(i + 1) is some(next) { next.date } else { cow.left_on },
-      recorded_by: account.name_of(db, move.recorded_by),
+      recorded_by: viewer.recorder_of(db, cow_id, move.date),
     })
   }
 

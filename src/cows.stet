@@ -90,10 +90,11 @@ export mutation retag(
   cow_id: CowId,
   change: Edit<Tag>,
 ) -> Tag {
-  cow = access.trimmer(db, user, farm_id).cow(db, cow_id)
+  viewer = access.trimmer(db, user, farm_id)
+  cow = viewer.cow(db, cow_id)
   tag = Tag(tags.tidy(change.over(cow.tag)))
   if cow.left_on is not none { fail calls.invalid("She has left the herd.") }
-  if tag != cow.tag and db.cows.find(it => it.tag_in_herd, (farm_id, tag)) is not none {
+  if tag != cow.tag and viewer.has_tag_in_herd(db, tag) {
     fail calls.invalid("Another cow in the herd has that tag.")
   }
 
@@ -116,8 +117,5 @@ pub fn find_or_add(edit db: State, edit tx: Tx, viewer: Viewer, tag: Tag, date: 
 pub fn forget_if_unrecorded(edit db: State, viewer: Viewer, cow_id: CowId) {
   claim if (old db).is_consistent() { db.is_consistent() }
 
-  key = (copy viewer.farm_id, copy cow_id)
-  if db.moves.count_under(key) == 0 and db.examinations.count_under(key) == 0 {
-    db.cows.remove(key)
-  }
+  if not viewer.has_records_of(db, cow_id) { db.cows.remove((viewer.farm_id, cow_id)) }
 }

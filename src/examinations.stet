@@ -61,7 +61,7 @@ export mutation delete(
   seen: Seen<ExamDetails>,
 ) {
   viewer = access.trimmer(db, user, farm_id)
-  if not db.examinations.has((farm_id, cow_id, visit_id)) { return }
+  if not viewer.has_examination(db, cow_id, visit_id) { return }
   seen.check_unchanged(saved_details(db, viewer, visit_id, cow_id))
   db.examinations.remove((farm_id, cow_id, visit_id))
   cows.forget_if_unrecorded(edit db, viewer, cow_id)
@@ -81,14 +81,13 @@ fn add(
     db.is_consistent()
   }
 
-  key = (copy viewer.farm_id, copy cow_id, copy visit_id)
-  if db.examinations.has(key) {
+  if viewer.has_examination(db, cow_id, visit_id) {
     fail calls.invalid("She's already recorded at this visit. Correct that instead.", field: "tag")
   }
 
   for finding in details.findings { _ = kinds.find(db, finding.kind_id) }
   examination = Examination { findings: details.findings, note: details.note, recorded_at }
-  db.examinations.insert(key, Private(viewer.farm_id, examination))
+  db.examinations.insert((viewer.farm_id, cow_id, visit_id), Private(viewer.farm_id, examination))
 }
 
 pub fn saved_details(db: State, viewer: Viewer, visit_id: VisitId, cow_id: CowId) -> ExamDetails {

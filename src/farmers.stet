@@ -4,7 +4,7 @@ import extra/text_order
 import server/backend { After, Staff, Tx, User }
 import server/members
 import server/password_reset
-import ./access
+import ./access { Viewer }
 import ./account { UserName }
 import ./account_mail
 import ./roles
@@ -13,8 +13,8 @@ import ./state { database, FarmId, State, UserId }
 pub data Farmer { key id: UserId, name: Text }
 
 export query list(user: User, db: State, farm_id: FarmId) -> List<Farmer> {
-  ids = access.viewer(db, user, farm_id).farmers(db)
-  var farmers = ids.map(id => Farmer { id, name: account.name_of(db, id) })
+  viewer = access.viewer(db, user, farm_id)
+  var farmers = viewer.farmers(db).map(((id, name)) => Farmer { id, name })
   text_order.sort_by(edit farmers, farmer => farmer.name)
   farmers
 }
@@ -36,9 +36,9 @@ data NewFarmer { farm_id: FarmId, name: UserName, email: Text, can_mail: Bool }
 
 NewFarmer is backend.Change {
   fn save(self, staff: Staff, edit db: State, edit tx: Tx) -> Arrival {
-    _ = access.trimmer(db, User.of_staff(staff), @farm_id)
+    viewer = access.trimmer(db, User.of_staff(staff), @farm_id)
     if tx.members.by_name(@email) is some(member) {
-      check_can_be_added(db, @farm_id, member)
+      check_can_be_added(db, viewer, member)
       db.farmers.put((@farm_id, member.id), tx.now)
       return :added
     }
@@ -54,12 +54,12 @@ NewFarmer is backend.Change {
   }
 }
 
-fn check_can_be_added(db: State, farm_id: FarmId, member: members.Member) {
+fn check_can_be_added(db: State, viewer: Viewer, member: members.Member) {
   if roles.is_trimmer(member.role) {
     fail calls.invalid("That's a trimmer, who already sees every farm.", field: "email")
   }
 
-  if db.farmers.has((farm_id, member.id)) {
+  if viewer.has_farmer(db, member.id) {
     fail calls.invalid("They're already on this farm.", field: "email")
   }
 }
@@ -72,8 +72,8 @@ export mutation remove(
   farm_id: FarmId,
   farmer_id: UserId,
 ) {
-  _ = access.trimmer(db, user, farm_id)
-  if not db.farmers.has((farm_id, farmer_id)) { return }
+  viewer = access.trimmer(db, user, farm_id)
+  if not viewer.has_farmer(db, farmer_id) { return }
   db.farmers.remove((farm_id, farmer_id))
 
   // Otherwise they could repeat a recent call, and be sent its reply again.

@@ -4,7 +4,6 @@ import time { Date }
 import extra/text_order
 import server/backend { Staff, Tx, User }
 import ./access { Viewer }
-import ./account
 import ./state { Farm, FarmId, Name, Place, State }
 
 pub data FarmDetails { name: Name, place: Place = "" }
@@ -32,7 +31,7 @@ fn listed(db: State, viewer: Viewer) -> ListedFarm {
     place: farm.place,
     cows: viewer.herd_size(db),
     last_visit: viewer.visits(db).last()?.1.date,
-    farmers: viewer.farmers(db).map(id => account.name_of(db, id)),
+    farmers: viewer.farmers(db).map(((_, name)) => name),
   }
 }
 
@@ -62,12 +61,5 @@ export mutation update(
 
 // For a sample, or for a farm that asks to have its records erased.
 export mutation delete(user: User, edit db: State, farm_id: FarmId) {
-  _ = access.admin(db, user, farm_id)
-  _ = db.examinations.remove_range(:under(farm_id))
-  _ = db.visits.remove_range(:under(farm_id))
-  _ = db.moves.remove_range(:under(farm_id))
-  _ = db.cows.remove_range(:under(farm_id))
-  _ = db.pens.remove_range(:under(farm_id))
-  _ = db.farmers.remove_range(:under(farm_id))
-  db.farms.remove(farm_id)
+  access.admin(db, user, farm_id).erase(edit db)
 }

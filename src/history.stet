@@ -2,9 +2,9 @@
 // her records are in.
 import time { Date }
 import ../share/hooves { Finding, Standing }
-import ./state { CowId, LookBack, PenId, UserId, VisitId }
+import ./state { CowId, LookBack, PenId, VisitId }
 
-pub data Move { date: Date, pen_id: PenId, recorded_by: UserId = "" }
+pub data Move { date: Date, pen_id: PenId }
 
 pub data Examination {
   date: Date,

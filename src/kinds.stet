@@ -3,6 +3,7 @@ import calls { Edit }
 import unicode
 import extra/text_order
 import server/backend { Staff, Tx, User }
+import ./access
 import ./state { Kind, KindId, LookBack, Name, State }
 
 // What a new practice starts with. Once a trimmer edits one, their row takes its place.
@@ -22,7 +23,8 @@ pub data ListedKind { key id: KindId, details: KindDetails }
 
 // Every kind, in order of name. They're the same for all farms, and anyone may read them.
 pub fn all(db: State) -> List<(KindId, Kind)> {
-  var kinds = db.kinds.all().to_list() + usual_kinds.filter(((id, _)) => not db.kinds.has(id))
+  saved = access.saved_kinds(db)
+  var kinds = saved + usual_kinds.filter(usual => saved.all(kind => kind.0 != usual.0))
   text_order.sort_by(edit kinds, ((_, kind)) => kind.name)
   kinds
 }

@@ -21,7 +21,7 @@ export mutation upload(
 ) -> Int {
   viewer = access.viewer(db, user, farm_id)
   lines = read_lines(file.bytes.utf8_lossy(), viewer.pen_names(db))
-  had = db.moves.count_under(farm_id)
+  had = viewer.count_moves(db)
   for line in lines {
     invariant if (old db).is_consistent() { db.is_consistent() }
     invariant db.has_same_moves_outside(farm_id, old db)
@@ -35,7 +35,7 @@ export mutation upload(
     }
   }
 
-  db.moves.count_under(farm_id) - had
+  viewer.count_moves(db) - had
 }
 
 data Line { number: Int, tag: Tag, pen_id: PenId, date: Date }

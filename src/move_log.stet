@@ -8,7 +8,6 @@ import extra/text_order
 import server/backend { User }
 import ../share/tags
 import ./access
-import ./account
 import ./state { CowId, FarmId, PenId, State }
 
 pub data MovedCow { key id: CowId, tag: Text }
@@ -33,7 +32,7 @@ export query page(user: User, db: State, farm_id: FarmId, query: Query) -> Serve
       empty = GroupMove { date: move.date, pen_id: move.pen_id, pen: pen_names[move.pen_id] }
       edit group = groups.get_or_insert((move.date, move.pen_id), empty)
       group.cows.push(MovedCow { id: cow.cow_id, tag: cow.tag })
-      name = account.name_of(db, move.recorded_by)
+      name = viewer.recorder_of(db, cow.cow_id, move.date)
       if not group.recorded_by.has(name) { group.recorded_by.push(name) }
     }
   }

@@ -7,7 +7,7 @@
 import server/backend { After, Staff, Tx }
 import server/members
 import server/password_reset
-import ./account
+import ./access
 import ./account { UserName }
 import ./account_mail
 import ./roles
@@ -39,7 +39,7 @@ pub data Person {
 export query list(staff: Staff) -> List<Person> {
   database.members().list().items.map(member => Person {
     id: member.id,
-    name: account.name_of(database.state(), member.id),
+    name: access.name_for_trimmer(database.state(), staff, member.id),
     email: member.name,
     role: roles.with_rank(member.role),
     is_invited: member.invited,
@@ -71,7 +71,7 @@ Invitation is backend.Change {
 // Removes someone who hasn't accepted, which ends their link and frees their address.
 export mutation withdraw(staff: Staff, edit db: State, edit tx: Tx, id: Text) {
   members.withdraw_invitation(edit tx, id, members.as_staff(staff), database)
-  for key in db.farmers.all_with_key(it => it.user, id).keys() { db.farmers.remove(key) }
+  for farm_id in access.farms_for_trimmer(db, staff, id) { db.farmers.remove((farm_id, id)) }
   db.names.remove(id)
 }
 

@@ -22,7 +22,6 @@ pub spec fn are_moves(moves: [Move], db: State, farm_id: FarmId, cow_id: CowId) 
   (every move in moves {
     contents(db.moves.row((farm_id, cow_id, move.date))) is some(saved)
       and move.pen_id == saved.pen_id
-      and move.recorded_by == saved.recorded_by
   })
     and (every date: Date {
       if db.moves.row((farm_id, cow_id, date)) is not none {
