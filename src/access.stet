@@ -12,8 +12,8 @@ import ./history { History }
 import ./records
 import ./roles
 import ./state {
-  Cow, CowId, Examination, Farm, FarmId, Kind, KindId, Move, Pen, PenId, State, UserId, UserName,
-  Visit, VisitId,
+  Cow, CowId, Examination, Farm, FarmId, Kind, KindId, Move, MoveKey, Pen, PenId, State, UserId,
+  UserName, Visit, VisitId,
 }
 
 // Someone who may see one farm and keep its pens, cows and moves. Only this module can make one, so
@@ -25,6 +25,7 @@ pub fn viewer(db: State, user: User, farm_id: FarmId) -> Viewer {
   claim succeeds
     == (db.farms.has(farm_id) and (user.role >= 1 or db.farmers.has((farm_id, user.id))))
   claim if succeeds { result.farm_id == farm_id and result.reader.owner == farm_id }
+  claim if fails refusal { refusal == calls.not_found("We can't find that farm.") }
 
   if not may_open(db, user, farm_id) { fail calls.not_found("We can't find that farm.") }
   Viewer { reader: private_rows.read_as(farm_id), farm_id }
@@ -56,6 +57,8 @@ pub fn viewers(db: State, user: User) -> List<Viewer> {
 // ## Rows that aren't one farm's
 
 pub fn own_name(db: State, user: User) -> UserName {
+  claim result == db.names.row(user.id)
+
   db.names.get(user.id) else panic("every account is given a name")
 }
 
@@ -72,4 +75,8 @@ fn farms_of(db: State, farmer_id: UserId) -> List<FarmId> {
 }
 
 // Anyone may read these.
-pub fn saved_kinds(db: State) -> List<(KindId, Kind)> { db.kinds.all().to_list() }
+pub fn saved_kinds(db: State) -> List<(KindId, Kind)> {
+  claim result == db.kinds.entries()
+
+  db.kinds.all().to_list()
+}

@@ -1,54 +1,106 @@
-// What a Viewer can read, which is one farm's rows.
+// What a Viewer can read. Each method claims what it returns in terms of its own farm's rows, so
+// give a new one such a claim too.
 part of access
 
 pub fn Viewer.farm(self, db: State) -> Farm {
+  claim result == db.farms.row(@farm_id)
+
   db.farms.get(@farm_id) else panic("a Viewer's farm exists")
 }
 
 // Each one's id and name.
 pub fn Viewer.farmers(self, db: State) -> List<(UserId, Text)> {
+  claim every (id, name) in result {
+    db.farmers.row((@farm_id, id)) is not none and name == (db.names.row(id) else "")
+  }
+
   db.farmers.all().under(@farm_id).keys().map(((_, id)) => (copy id, name_of(db, id)))
 }
 
 pub fn Viewer.has_farmer(self, db: State, user_id: UserId) -> Bool {
+  claim result == (db.farmers.row((@farm_id, user_id)) is not none)
+
   db.farmers.has((@farm_id, user_id))
 }
 
 // In order of name.
 pub fn Viewer.pens(self, db: State) -> List<(PenId, Pen)> {
-  var pens = db.pens.all().under(@farm_id).map(row => (copy row.key().1, row.value()))
+  claim every (id, pen) in result { db.pens.row((@farm_id, id)) == pen }
+  claim every id: PenId {
+    if db.pens.row((@farm_id, id)) is not none {
+      any pen in result { pen.0 == id }
+    }
+  }
+
+  var pens = db.pens.all().under(@farm_id).to_list().map(((key, pen)) => (key.1, pen))
   text_order.sort_by(edit pens, ((_, pen)) => pen.name)
   pens
 }
 
 pub fn Viewer.pen(self, db: State, pen_id: PenId) -> Pen {
+  claim succeeds == (db.pens.row((@farm_id, pen_id)) is not none)
+  claim if succeeds { result == db.pens.row((@farm_id, pen_id)) }
+
   db.pens.get((@farm_id, pen_id)) else fail calls.not_found("That pen has been removed.")
 }
 
 pub fn Viewer.has_housed_cows(self, db: State, pen_id: PenId) -> Bool {
+  claim result == (any key: MoveKey {
+    key.0 == @farm_id and records.contents(db.moves.row(key))?.pen_id == pen_id
+  })
+
   db.moves.count_by(it => it.pen, (@farm_id, pen_id)) > 0
 }
 
 pub fn Viewer.pen_names(self, db: State) -> Map<PenId, Text> {
+  claim records.are_pen_names(result, db, @farm_id)
+
   Map.of(@pens(db), ((id, pen)) => (copy id, Text(pen.name)))
 }
 
 // Oldest first.
 pub fn Viewer.visits(self, db: State) -> List<(VisitId, Visit)> {
-  db.visits.all_by(it => it.date).under(@farm_id).to_list().map(((key, visit)) => (key.1, visit))
+  claim every (id, visit) in result { db.visits.row((@farm_id, id)) == visit }
+  claim every id: VisitId {
+    if db.visits.row((@farm_id, id)) is not none {
+      any visit in result { visit.0 == id }
+    }
+  }
+
+  claim every i in 1..result.size { result[i - 1].1.date <= result[i].1.date }
+
+  rows = db.visits.all_by(it => it.date).under(@farm_id).to_list()
+  prove every row in rows { row.0.0 == @farm_id }
+  prove every i in 1..rows.size {
+    (rows[i - 1].0.0, rows[i - 1].1.date) <= (rows[i].0.0, rows[i].1.date)
+  }
+
+  prove every i in 1..rows.size { rows[i - 1].1.date <= rows[i].1.date }
+  rows.map(((key, visit)) => (key.1, visit))
 }
 
 pub fn Viewer.visit(self, db: State, visit_id: VisitId) -> Visit {
+  claim succeeds == (db.visits.row((@farm_id, visit_id)) is not none)
+  claim if succeeds { result == db.visits.row((@farm_id, visit_id)) }
+
   db.visits.get((@farm_id, visit_id)) else fail calls.not_found("That visit has been deleted.")
 }
 
 pub fn Viewer.visit_on(self, db: State, date: Date) -> VisitId? {
+  claim if result is some(id) { db.visits.row((@farm_id, id))?.date == date }
+  claim if result is none {
+    every id: VisitId { db.visits.row((@farm_id, id))?.date != date }
+  }
+
   (key, _) = try db.visits.find(it => it.date, (@farm_id, date))
   key.1
 }
 
 pub fn Viewer.herd_size(self, db: State) -> Int {
-  db.cows.all_by(it => it.tag_in_herd).under(@farm_id).count()
+  spec in_herd = db.cows.contents().filter((key, cow) => key.0 == @farm_id and cow.left_on is none)
+  claim result == min(in_herd.size(), 1 << 50)  // That's as high as the store counts.
+
+  db.cows.count_by(it => it.in_herd, @farm_id)
 }
 
 // Every cow that the farm has had.
@@ -59,6 +111,7 @@ pub fn Viewer.herd(self, db: State) -> List<History> {
 }
 
 pub fn Viewer.history(self, db: State, cow_id: CowId) -> History {
+  claim succeeds == (db.cows.row((@farm_id, cow_id)) is not none)
   claim if succeeds {
     result.cow_id == cow_id and records.is_history(result, db, @farm_id)
   }
@@ -66,8 +119,10 @@ pub fn Viewer.history(self, db: State, cow_id: CowId) -> History {
   @history_of(db, cow_id, @cow(db, cow_id))
 }
 
-pub fn Viewer.count_examined_at(self, db: State, visit_id: VisitId) -> Int {
-  db.examinations.count_by(it => it.visit, (@farm_id, visit_id))
+pub fn Viewer.has_examinations_at(self, db: State, visit_id: VisitId) -> Bool {
+  claim result == records.has_examinations_at(db, @farm_id, visit_id)
+
+  db.examinations.count_by(it => it.visit, (@farm_id, visit_id)) > 0
 }
 
 pub fn Viewer.cows_examined_at(self, db: State, visit_id: VisitId) -> List<CowId> {
@@ -80,6 +135,10 @@ pub fn Viewer.cows_examined_at(self, db: State, visit_id: VisitId) -> List<CowId
 }
 
 pub fn Viewer.examined_at(self, db: State, visit_id: VisitId) -> List<History> {
+  claim if succeeds {
+    every cow in result { records.is_history(cow, db, @farm_id) }
+  }
+
   @cows_examined_at(db, visit_id).map(cow_id => @history(db, cow_id))
 }
 
@@ -119,43 +178,90 @@ fn Viewer.dated(
 }
 
 pub fn Viewer.cow(self, db: State, cow_id: CowId) -> Cow {
+  claim succeeds == (db.cows.row((@farm_id, cow_id)) is not none)
+  claim if succeeds { result == db.cows.row((@farm_id, cow_id)) }
+
   db.cows.get((@farm_id, cow_id)) else fail calls.not_found("We have no record of that cow.")
 }
 
 // Of the cows who have had this tag, that's the first who hadn't left before that day.
 pub fn Viewer.cow_wearing(self, db: State, tag: Str, day: Date) -> CowId? {
+  claim if result is some(id) { @could_wear(db, id, tag, day) }
+  claim every id: CowId {
+    if @could_wear(db, id, tag, day) {
+      result is some(first)
+        and (if db.cows.row((@farm_id, id))?.left_on is some(left_on) {
+          db.cows.row((@farm_id, first))?.left_on is some(sooner) and sooner <= left_on
+        })
+    }
+  }
+
   wearers = db.cows.all_with_key(it => it.tag, (@farm_id, tags.tidy(tag))).to_list()
   still_there = wearers.filter(((_, cow)) => (cow.left_on else day) >= day)
   (key, _) = try still_there.min_by(((_, cow)) => (cow.left_on is none, cow.left_on else day))
   key.1
 }
 
+spec fn Viewer.could_wear(self, db: State, cow_id: CowId, tag: Str, day: Date) -> Bool {
+  db.cows.row((@farm_id, cow_id)) is some(cow)
+    and cow.tag == tags.tidy(tag)
+    and (cow.left_on else day) >= day
+}
+
 pub fn Viewer.has_tag_in_herd(self, db: State, tag: Text) -> Bool {
+  claim result == (any id: CowId {
+    db.cows.row((@farm_id, id)) is some(cow) and cow.tag == tag and cow.left_on is none
+  })
+
   db.cows.find(it => it.tag_in_herd, (@farm_id, tag)) is not none
 }
 
 pub fn Viewer.has_records_of(self, db: State, cow_id: CowId) -> Bool {
+  claim result
+    == (db.moves.count_in(:under((@farm_id, cow_id)))
+        + db.examinations.count_in(:under((@farm_id, cow_id)))
+      > 0)
+
   db.moves.count_under((@farm_id, cow_id)) > 0
     or db.examinations.count_under((@farm_id, cow_id)) > 0
 }
 
-pub fn Viewer.count_moves(self, db: State) -> Int { db.moves.count_under(@farm_id) }
+pub fn Viewer.count_moves(self, db: State) -> Int {
+  claim result == db.moves.count_in(:under(@farm_id))
+
+  db.moves.count_under(@farm_id)
+}
 
 // The name of whoever recorded a move, who may have left the farm since.
 pub fn Viewer.recorder_of(self, db: State, cow_id: CowId, date: Date) -> Text {
+  claim if records.contents(db.moves.row((@farm_id, cow_id, date))) is some(move) {
+    result == (db.names.row(move.recorded_by) else "")
+  } else {
+    result == ""
+  }
+
   move = @move(db, cow_id, date) else return ""
   name_of(db, move.recorded_by)
 }
 
 pub fn Viewer.move(self, db: State, cow_id: CowId, date: Date) -> Move? {
+  claim result == records.contents(db.moves.row((@farm_id, cow_id, date)))
+
   @open(try db.moves.get((@farm_id, cow_id, date)))
 }
 
 pub fn Viewer.has_examination(self, db: State, cow_id: CowId, visit_id: VisitId) -> Bool {
+  claim result == (db.examinations.row((@farm_id, cow_id, visit_id)) is not none)
+
   db.examinations.has((@farm_id, cow_id, visit_id))
 }
 
 pub fn Viewer.examination(self, db: State, cow_id: CowId, visit_id: VisitId) -> Examination {
+  claim succeeds == @has_examination(db, cow_id, visit_id)
+  claim if succeeds {
+    result == records.contents(db.examinations.row((@farm_id, cow_id, visit_id)))
+  }
+
   row = db.examinations.get((@farm_id, cow_id, visit_id))
     else fail calls.not_found("That examination has been deleted.")
   @open(row)

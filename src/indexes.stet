@@ -7,12 +7,19 @@ pub FarmerIndexes is store.Indexes<(FarmId, UserId), Moment> {
   fn add_keys(edit self, key: (FarmId, UserId), _added: Moment) { @user.add(key.1) }
 }
 
-pub data CowIndexes { tag: store.Index<(FarmId, Text)>, tag_in_herd: store.Index<(FarmId, Text)> }
+pub data CowIndexes {
+  tag: store.Index<(FarmId, Text)>,
+  tag_in_herd: store.Index<(FarmId, Text)>,
+  in_herd: store.Index<FarmId>,
+}
 
 pub CowIndexes is store.Indexes<(FarmId, CowId), Cow> {
   fn add_keys(edit self, key: (FarmId, CowId), cow: Cow) {
     @tag.add((key.0, cow.tag))
-    if cow.left_on is none { @tag_in_herd.add_unique((key.0, cow.tag)) }
+    if cow.left_on is none {
+      @tag_in_herd.add_unique((key.0, cow.tag))
+      @in_herd.add(key.0)
+    }
   }
 }
 

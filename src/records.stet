@@ -2,7 +2,7 @@
 import time { Date }
 import server/private_rows { Private }
 import ./history { Examination, History, Move }
-import ./state { CowId, FarmId, State, VisitId }
+import ./state { CowId, FarmId, PenId, State, VisitId }
 
 pub spec fn contents<T: Copy>(row: Private<T>?) -> T? {
   stored = try row
@@ -58,4 +58,12 @@ pub spec fn is_herd(herd: [History], db: State, farm_id: FarmId) -> Bool {
         any cow in herd { cow.cow_id == cow_id }
       }
     })
+}
+
+pub spec fn are_pen_names(names: Map<PenId, Text>, db: State, farm_id: FarmId) -> Bool {
+  every id: PenId { names.get(id) == db.pens.row((farm_id, id))?.name }
+}
+
+pub spec fn has_examinations_at(db: State, farm_id: FarmId, visit_id: VisitId) -> Bool {
+  any cow_id: CowId { db.examinations.row((farm_id, cow_id, visit_id)) is not none }
 }

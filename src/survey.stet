@@ -22,7 +22,7 @@ pub data Survey { herd: List<History>, glossary: Glossary, choices: Choices, sco
 
 pub fn gather(db: State, viewer: Viewer, period: Period, kind_id: KindId?) -> Survey {
   (herd, glossary) = (viewer.herd(db), cases.glossary(db, viewer))
-  visits = viewer.visits(db).filter(((id, _)) => viewer.count_examined_at(db, id) > 0)
+  visits = viewer.visits(db).filter(((id, _)) => viewer.has_examinations_at(db, id))
   visit_days = visits.map(((_, visit)) => visit.date)
   covered_days = period.pick(visit_days)
   kinds = kinds_to_report(herd, glossary, covered_days)
