@@ -25,6 +25,13 @@ pub fn from_code(code: Str) -> Period {
 
 // Picks from the days of the visits, which are oldest first.
 pub fn Period.pick(self, days: [Date]) -> List<Date> {
+  claim match self {
+    :latest(count) =>
+      result.size == min(count, days.size) and days[days.size - result.size..] == result
+    :on(date) => every day: Date { result.has(day) == (day == date and days.has(day)) }
+    :all => result == days
+  }
+
   match self {
     :latest(count) => days[days.size - min(count, days.size)..]
     :on(date) => days.filter(day => day == date)

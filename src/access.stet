@@ -75,8 +75,8 @@ fn farms_of(db: State, farmer_id: UserId) -> List<FarmId> {
 }
 
 // Anyone may read these.
-pub fn saved_kinds(db: State) -> List<(KindId, Kind)> {
-  claim result == db.kinds.entries()
+pub fn saved_kinds(db: State) -> Map<KindId, Kind> {
+  claim every id: KindId { result.get(id) == db.kinds.row(id) }
 
-  db.kinds.all().to_list()
+  db.kinds.all().to_map()
 }

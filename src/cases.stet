@@ -5,7 +5,8 @@ import ../share/hooves { Finding, Foot, Standing }
 import ./access { Viewer }
 import ./history { Examination, History }
 import ./kinds
-import ./state { CowId, Kind, KindId, PenId, State }
+import ./records
+import ./state { CowId, FarmId, Kind, KindId, PenId, State }
 
 // `pen` is where she lived on the look-back date, if that's known.
 pub data Case {
@@ -26,7 +27,14 @@ pub Case is fields.Fields
 // What a farm's ids stand for.
 pub data Glossary { kinds: Map<KindId, Kind>, pens: Map<PenId, Text> }
 
+pub spec fn Glossary.is_of(self, db: State, farm_id: FarmId) -> Bool {
+  records.are_pen_names(@pens, db, farm_id)
+    and (every id: KindId { @kinds.get(id) == kinds.current(db, id) })
+}
+
 pub fn glossary(db: State, viewer: Viewer) -> Glossary {
+  claim result.is_of(db, viewer.farm_id)
+
   Glossary { kinds: Map.of(kinds.all(db), kind => kind), pens: viewer.pen_names(db) }
 }
 

@@ -67,7 +67,9 @@ pub fn Viewer.visits(self, db: State) -> List<(VisitId, Visit)> {
     }
   }
 
-  claim every i in 1..result.size { result[i - 1].1.date <= result[i].1.date }
+  claim every j in 0..result.size {
+    every i in 0..j { result[i].1.date <= result[j].1.date }
+  }
 
   rows = db.visits.all_by(it => it.date).under(@farm_id).to_list()
   prove every row in rows { row.0.0 == @farm_id }

@@ -7,7 +7,7 @@ import ./access
 import ./state { Kind, KindId, LookBack, Name, State }
 
 // What a new practice starts with. Once a trimmer edits one, their row takes its place.
-const usual_kinds: List<(KindId, Kind)> = [
+const usual_list: List<(KindId, Kind)> = [
   ("digital-dermatitis", Kind { name: "Digital dermatitis", look_back: 21 }),
   ("foot-rot", Kind { name: "Foot rot", look_back: 7 }),
   ("heel-erosion", Kind { name: "Heel erosion", look_back: 42 }),
@@ -17,14 +17,32 @@ const usual_kinds: List<(KindId, Kind)> = [
   ("white-line", Kind { name: "White line disease", look_back: 56 }),
 ]
 
+const usual_kinds: Map<KindId, Kind> = Map.of(usual_list, kind => kind)
+
 pub data KindDetails { name: Name, look_back: LookBack, is_retired: Bool = false }
 
 pub data ListedKind { key id: KindId, details: KindDetails }
 
+// The kind as the trimmer last set it.
+pub spec fn current(db: State, kind_id: KindId) -> Kind? {
+  if db.kinds.row(kind_id) is some(kind) { return kind }
+  usual_kinds.get(kind_id)
+}
+
 // Every kind, in order of name. They're the same for all farms, and anyone may read them.
 pub fn all(db: State) -> List<(KindId, Kind)> {
-  saved = access.saved_kinds(db)
-  var kinds = saved + usual_kinds.filter(usual => saved.all(kind => kind.0 != usual.0))
+  claim every (id, kind) in result { current(db, id) == kind }
+  claim every id: KindId {
+    if current(db, id) is not none {
+      any kind in result { kind.0 == id }
+    }
+  }
+
+  var by_id = copy usual_kinds
+  for id, kind in access.saved_kinds(db) { by_id[id] = kind }
+
+  prove every id: KindId { by_id.get(id) == current(db, id) }
+  var kinds = by_id.map((id, kind) => (copy id, copy kind))
   text_order.sort_by(edit kinds, ((_, kind)) => kind.name)
   kinds
 }

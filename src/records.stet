@@ -67,3 +67,20 @@ pub spec fn are_pen_names(names: Map<PenId, Text>, db: State, farm_id: FarmId) -
 pub spec fn has_examinations_at(db: State, farm_id: FarmId, visit_id: VisitId) -> Bool {
   any cow_id: CowId { db.examinations.row((farm_id, cow_id, visit_id)) is not none }
 }
+
+// The days of the farm's visits at which a cow has been recorded, oldest first.
+pub spec fn are_visit_days(days: [Date], db: State, farm_id: FarmId) -> Bool {
+  (every day in days {
+    any id: VisitId {
+      db.visits.row((farm_id, id))?.date == day and has_examinations_at(db, farm_id, id)
+    }
+  })
+    and (every id: VisitId {
+      if db.visits.row((farm_id, id)) is some(visit) and has_examinations_at(db, farm_id, id) {
+        days.has(visit.date)
+      }
+    })
+    and (every j in 0..days.size {
+      every i in 0..j { days[i] <= days[j] }
+    })
+}

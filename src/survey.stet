@@ -4,7 +4,9 @@ import ../share/period { Period }
 import ./access { Viewer }
 import ./cases { Case, Glossary }
 import ./history { History }
-import ./state { KindId, LookBack, State }
+import ./kinds
+import ./records
+import ./state { FarmId, KindId, LookBack, State }
 import ./tracing { Problem, Scope, Trace }
 
 pub data KindChoice { key id: KindId, name: Text, look_back: LookBack }
@@ -20,34 +22,113 @@ pub data Choices {
 
 pub data Survey { herd: List<History>, glossary: Glossary, choices: Choices, scope: Scope }
 
-pub fn gather(db: State, viewer: Viewer, period: Period, kind_id: KindId?) -> Survey {
-  (herd, glossary) = (viewer.herd(db), cases.glossary(db, viewer))
-  visits = viewer.visits(db).filter(((id, _)) => viewer.has_examinations_at(db, id))
-  visit_days = visits.map(((_, visit)) => visit.date)
-  covered_days = period.pick(visit_days)
-  kinds = kinds_to_report(herd, glossary, covered_days)
-  kind = kinds.first_where(it => it.id == kind_id)
-  problems = kinds
-    .filter(it => kind is none or it.id == kind_id)
-    .map(it => Problem { kind_id: it.id, look_back: it.look_back })
+// This has all of the farm's records, the chosen visits, and each chosen kind's own look-back
+// period.
+pub spec fn Survey.is_of(
+  self,
+  db: State,
+  farm_id: FarmId,
+  period: Period,
+  kind_id: KindId?,
+) -> Bool {
+  records.is_herd(@herd, db, farm_id)
+    and @glossary.is_of(db, farm_id)
+    and records.are_visit_days(@choices.visit_days, db, farm_id)
+    and @scope.days == period.pick(@choices.visit_days)
+    and @choices.covered_days == @scope.days
+    and are_kinds_to_report(@choices.kinds, @herd, @glossary, @scope.days)
+    and @choices.kind == @choices.kinds.first_where(it => it.id == kind_id)
+    and are_chosen(@scope.problems, @choices.kinds, kind_id)
+}
 
-  scope = Scope { days: covered_days, problems }
-  Survey { herd, glossary, choices: Choices { visit_days, covered_days, kinds, kind }, scope }
+pub fn gather(db: State, viewer: Viewer, period: Period, kind_id: KindId?) -> Survey {
+  claim result.is_of(db, viewer.farm_id, period, kind_id)
+
+  // No kind of problem is ever traced by another's period, or by one that has since been changed.
+  claim every problem in result.scope.problems {
+    problem.look_back == kinds.current(db, problem.kind_id)?.look_back
+  }
+
+  (herd, glossary, visit_days) =
+    (viewer.herd(db), cases.glossary(db, viewer), days_of_visits(db, viewer))
+  covered_days = period.pick(visit_days)
+  offered = kinds_to_report(herd, glossary, covered_days)
+  kind = offered.first_where(it => it.id == kind_id)
+  scope = Scope { days: covered_days, problems: chosen_problems(offered, kind_id) }
+  Survey {
+    herd,
+    glossary,
+    choices: Choices { visit_days, covered_days, kinds: offered, kind },
+    scope,
+  }
+}
+
+fn days_of_visits(db: State, viewer: Viewer) -> List<Date> {
+  claim records.are_visit_days(result, db, viewer.farm_id)
+
+  visits = viewer.visits(db).filter(((id, _)) => viewer.has_examinations_at(db, id))
+  visits.map(((_, visit)) => visit.date)
+}
+
+// The kind that was asked for, or all of them if it isn't one that's offered.
+spec fn are_chosen(problems: [Problem], offered: [KindChoice], kind_id: KindId?) -> Bool {
+  wants_all = every kind in offered { kind.id != kind_id }
+  every problem: Problem {
+    problems.has(problem) == (any kind in offered {
+      (wants_all or kind.id == kind_id)
+        and kind.id == problem.kind_id
+        and kind.look_back == problem.look_back
+    })
+  }
+}
+
+fn chosen_problems(offered: [KindChoice], kind_id: KindId?) -> List<Problem> {
+  claim are_chosen(result, offered, kind_id)
+
+  is_offered = offered.any(it => it.id == kind_id)
+  offered
+    .filter(it => not is_offered or it.id == kind_id)
+    .map(it => Problem { kind_id: it.id, look_back: it.look_back })
 }
 
 // A retired kind is still reported for the visits at which it was found.
+spec fn are_kinds_to_report(
+  offered: [KindChoice],
+  herd: [History],
+  glossary: Glossary,
+  days: [Date],
+) -> Bool {
+  (every choice in offered {
+    glossary.kinds.get(choice.id) is some(kind)
+      and choice.name == kind.name
+      and choice.look_back == kind.look_back
+      and (not kind.is_retired or herd.any(cow => was_found(cow, choice.id, days)))
+  })
+    and (every id, kind in glossary.kinds {
+      if not kind.is_retired or herd.any(cow => was_found(cow, id, days)) {
+        any choice in offered { choice.id == id }
+      }
+    })
+}
+
 fn kinds_to_report(herd: [History], glossary: Glossary, days: [Date]) -> List<KindChoice> {
-  var kinds = List<KindChoice>()
+  claim are_kinds_to_report(result, herd, glossary, days)
+
+  var offered = List<KindChoice>()
   for id, kind in glossary.kinds {
     if not kind.is_retired or herd.any(cow => was_found(cow, id, days)) {
-      kinds.push(KindChoice { id, name: kind.name, look_back: kind.look_back })
+      offered.push(KindChoice { id, name: kind.name, look_back: kind.look_back })
     }
   }
 
-  kinds
+  offered
 }
 
 fn was_found(cow: History, kind_id: KindId, days: [Date]) -> Bool {
+  claim result == (any it in cow.examinations {
+    days.has(it.date) and (any found in it.findings { found.kind_id == kind_id })
+  })
+
   cow.examinations.any(
     it => days.has(it.date) and it.findings.any(found => found.kind_id == kind_id)
   )
