@@ -10,7 +10,7 @@ import ./cases { Case }
 import ./history { History }
 import ./state { CowId, FarmId, KindId, PenId, State }
 import ./survey { Choices, KindChoice, Survey }
-import ./tracing { Problem, Scope }
+import ./tracing { Problem, Scope, Trace }
 
 pub data PenRow { key id: PenId, name: Text, tally: Tally }
 
@@ -43,11 +43,53 @@ export query show(
   period: Period,
   kind_id: KindId?,
 ) -> Report {
+  claim succeeds == (access.viewer(db, user, farm_id) succeeds)
+  claim if succeeds {
+    any gathered: Survey {
+      gathered.is_of(db, farm_id, period, kind_id) and result == work_out(gathered, result.advice)
+    }
+  }
+
   viewer = access.viewer(db, user, farm_id)
   gathered = survey.gather(db, viewer, period, kind_id)
+  last_visit = viewer.visits(db).last_where(((_, visit)) => gathered.scope.covers(visit.date))
+  work_out(gathered, last_visit?.1.advice else "")
+}
+
+fn work_out(gathered: Survey, advice: Text) -> Report {
+  spec counted = gathered.traces(gathered.scope)
+  claim result.choices == gathered.choices and result.advice == advice
+  claim result.whole_herd == tracing.count(counted, :anywhere)
+  claim result.unplaced == tracing.count(counted, :unknown)
+  claim result.pens == rank_pens(gathered.glossary.pens, counted)
+  claim result.unplaced_cows == unplaced_cows(gathered)
+  claim result.first_timers == gathered.herd.count(cow => is_first_timer(cow, gathered.scope))
+  claim result.comparisons == gathered.choices.kinds.flat_map(kind => compare_pens(gathered, kind))
+
   traces = gathered.traces(gathered.scope)
+  Report {
+    choices: gathered.choices,
+    advice,
+    whole_herd: tracing.count(traces, :anywhere),
+    first_timers: gathered.herd.count(cow => is_first_timer(cow, gathered.scope)),
+    pens: rank_pens(gathered.glossary.pens, traces),
+    comparisons: gathered.choices.kinds.flat_map(kind => compare_pens(gathered, kind)),
+    unplaced: tracing.count(traces, :unknown),
+    unplaced_cows: unplaced_cows(gathered),
+  }
+}
+
+fn rank_pens(names: Map<PenId, Text>, traces: [List<Trace>]) -> List<PenRow> {
+  claim every pen in result {
+    names.get(pen.id) == pen.name and pen.tally == tracing.count(traces, :pen(pen.id))
+  }
+
+  claim every id, _ in names {
+    (tracing.count(traces, :pen(id)).examined > 0) == (any pen in result { pen.id == id })
+  }
+
   var pens = List<PenRow>()
-  for id, name in gathered.glossary.pens {
+  for id, name in names {
     tally = tracing.count(traces, :pen(id))
     if tally.examined > 0 { pens.push(PenRow { id, name, tally }) }
   }
@@ -55,25 +97,34 @@ export query show(
   // One lame cow in a pen of two shouldn't put it at the top.
   pens.sort_with((one, other) => one.tally.has_higher_share_than(other.tally))
   pens.sort_by(pen => pen.tally.has_few_cows())
-  Report {
-    choices: gathered.choices,
-    advice: viewer.visits(db)
-        .last_where(((_, visit)) => gathered.scope.covers(visit.date))?.1.advice
-      else "",
-    whole_herd: tracing.count(traces, :anywhere),
-    first_timers: gathered.herd.count(cow => is_first_timer(cow, gathered.scope)),
-    pens,
-    comparisons: gathered.choices.kinds.flat_map(kind => compare_pens(gathered, kind)),
-    unplaced: tracing.count(traces, :unknown),
-    unplaced_cows: unplaced_cows(gathered),
-  }
+  pens
 }
 
 fn is_first_timer(cow: History, scope: Scope) -> Bool {
+  claim result == (any first in cow.examinations {
+    scope.covers(first.date) and (every other in cow.examinations { other.date >= first.date })
+  })
+
   cow.examinations.min_by(it => it.date) is some(first) and scope.covers(first.date)
 }
 
 fn compare_pens(gathered: Survey, kind: KindChoice) -> List<Comparison> {
+  spec counted = gathered.traces(Scope {
+    days: gathered.scope.days,
+    problems: [Problem { kind_id: kind.id, look_back: kind.look_back }],
+  })
+
+  claim every it in result {
+    it.kind == kind
+      and gathered.glossary.pens.get(it.pen_id) == it.pen
+      and it.tally == tracing.count(counted, :pen(it.pen_id))
+      and it.others == tracing.count(counted, :pen_other_than(it.pen_id))
+  }
+
+  claim every id, _ in gathered.glossary.pens {
+    (tracing.count(counted, :pen(id)).examined > 0) == (any it in result { it.pen_id == id })
+  }
+
   problem = Problem { kind_id: kind.id, look_back: kind.look_back }
   traces = gathered.traces(Scope { days: gathered.scope.days, problems: [problem] })
   var comparisons = List<Comparison>()

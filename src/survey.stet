@@ -135,6 +135,9 @@ fn was_found(cow: History, kind_id: KindId, days: [Date]) -> Bool {
 }
 
 pub fn Survey.traces(self, scope: Scope) -> List<List<Trace>> {
+  claim result.size == @herd.size
+  claim every i, cow in @herd { result[i] == tracing.traces(cow, scope) }
+
   @herd.map(cow => tracing.traces(cow, scope))
 }
 

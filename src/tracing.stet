@@ -45,6 +45,7 @@ pub fn traces(cow: History, scope: Scope) -> List<Trace> {
 }
 
 fn trace(cow: History, examination: Examination, problem: Problem) -> Trace {
+  claim result.look_back_date.day_number() == examination.date.day_number() - problem.look_back
   claim result.pen_id == cow.pen_back_then(examination.date, problem.look_back)
   claim result.has_new == (any finding in examination.findings {
     finding.kind_id == problem.kind_id and cow.standing(examination.date, finding) is :new
@@ -52,6 +53,10 @@ fn trace(cow: History, examination: Examination, problem: Problem) -> Trace {
 
   claim result.has_lingering == (any finding in examination.findings {
     finding.kind_id == problem.kind_id and cow.standing(examination.date, finding) is :lingering
+  })
+
+  claim result.has_first_exam == (any finding in examination.findings {
+    finding.kind_id == problem.kind_id and cow.standing(examination.date, finding) is :first_exam
   })
 
   Trace {
@@ -77,6 +82,16 @@ fn Trace.is_in(self, place: Place) -> Bool {
   claim if @pen_id is none { result == (place is :unknown | :anywhere) }
   claim if place is :pen(id) { result == (@pen_id == some(id)) }
 
+  // A cow with a known pen counts for that one, or else among the others, and never as unknown.
+  claim if @pen_id is some(known) {
+    match place {
+      :pen(id) => result == (id == known)
+      :pen_other_than(id) => result == (id != known)
+      :unknown => not result
+      :anywhere => result
+    }
+  }
+
   match place {
     :pen(id) => @pen_id == id
     :pen_other_than(id) => @pen_id is not none and @pen_id != id
@@ -91,6 +106,8 @@ pub fn count(herd: [List<Trace>], place: Place) -> Tally {
   claim result.with_new == herd.count(cow => cow.any(it => it.has_new and it.is_in(place)))
   claim result.with_lingering
     == herd.count(cow => cow.any(it => it.has_lingering and it.is_in(place)))
+  claim result.with_first_exam
+    == herd.count(cow => cow.any(it => it.has_first_exam and it.is_in(place)))
 
   // No share is ever over 100%.
   claim result.with_new <= result.examined and result.with_lingering <= result.examined
