@@ -39,12 +39,22 @@ pub fn glossary(db: State, viewer: Viewer) -> Glossary {
 }
 
 pub fn Glossary.cases(self, cow: History, examination: Examination) -> List<Case> {
+  claim is_permutation(result, examination.findings.map(it => @case(cow, examination.date, it)))
+
   var cases = examination.findings.map(finding => @case(cow, examination.date, finding))
   cases.sort_by(case => (Int(case.standing), case.kind[..], Int(case.foot)))
   cases
 }
 
-fn Glossary.case(self, cow: History, date: Date, finding: Finding) -> Case {
+pub fn Glossary.case(self, cow: History, date: Date, finding: Finding) -> Case {
+  spec look_back = @kinds[finding.kind_id].look_back
+  claim result.cow_id == cow.cow_id and result.tag == cow.tag and result.date == date
+  claim result.kind_id == finding.kind_id and result.foot == finding.foot
+  claim result.standing == cow.standing(date, finding)
+  claim result.look_back_date.day_number() == date.day_number() - look_back
+  claim result.pen_id == cow.pen_back_then(date, look_back)
+  claim if result.pen_id is some(id) { result.pen == @pens.get(id) } else { result.pen is none }
+
   kind = @kinds[finding.kind_id]
   pen_id = cow.pen_back_then(date, kind.look_back)
   Case {

@@ -1,16 +1,14 @@
 // The report that answers the question: which pens do new problems trace back to?
 import fields
-import time { Date }
-import extra/text_order
 import server/backend { User }
 import ../share/period { Period }
 import ../share/tally { Tally }
 import ./access
-import ./cases { Case }
 import ./history { History }
-import ./state { CowId, FarmId, KindId, PenId, State }
+import ./state { FarmId, KindId, PenId, State }
 import ./survey { Choices, KindChoice, Survey }
 import ./tracing { Problem, Scope, Trace }
+import ./unplaced { UnplacedCow }
 
 pub data PenRow { key id: PenId, name: Text, tally: Tally }
 
@@ -18,12 +16,6 @@ pub PenRow is fields.Fields
 
 // One kind of problem in one pen, beside the same problem in the other pens.
 pub data Comparison { pen_id: PenId, pen: Text, kind: KindChoice, tally: Tally, others: Tally }
-
-// `needed_from` is the earliest look-back date on which her pen isn't known, and `cases` are the
-// ones that no pen is blamed for.
-pub data UnplacedCow { key id: CowId, tag: Text, needed_from: Date, cases: List<Case> }
-
-pub UnplacedCow is fields.Fields
 
 pub data Report {
   choices: Choices,
@@ -62,7 +54,7 @@ fn work_out(gathered: Survey, advice: Text) -> Report {
   claim result.whole_herd == tracing.count(counted, :anywhere)
   claim result.unplaced == tracing.count(counted, :unknown)
   claim result.pens == rank_pens(gathered.glossary.pens, counted)
-  claim result.unplaced_cows == unplaced_cows(gathered)
+  claim result.unplaced_cows == unplaced.list(gathered)
   claim result.first_timers == gathered.herd.count(cow => is_first_timer(cow, gathered.scope))
   claim result.comparisons == gathered.choices.kinds.flat_map(kind => compare_pens(gathered, kind))
 
@@ -75,7 +67,7 @@ fn work_out(gathered: Survey, advice: Text) -> Report {
     pens: rank_pens(gathered.glossary.pens, traces),
     comparisons: gathered.choices.kinds.flat_map(kind => compare_pens(gathered, kind)),
     unplaced: tracing.count(traces, :unknown),
-    unplaced_cows: unplaced_cows(gathered),
+    unplaced_cows: unplaced.list(gathered),
   }
 }
 
@@ -136,19 +128,4 @@ fn compare_pens(gathered: Survey, kind: KindChoice) -> List<Comparison> {
   }
 
   comparisons
-}
-
-// Those with problems come first.
-fn unplaced_cows(gathered: Survey) -> List<UnplacedCow> {
-  var cows = List<UnplacedCow>()
-  for cow in gathered.herd {
-    unplaced = tracing.traces(cow, gathered.scope).filter(trace => trace.pen_id is none)
-    needed_from = unplaced.map(trace => trace.look_back_date).min() else continue
-    cases = gathered.cases_of(cow).filter(case => case.pen_id is none)
-    cows.push(UnplacedCow { id: cow.cow_id, tag: cow.tag, needed_from, cases })
-  }
-
-  text_order.sort_by(edit cows, cow => cow.tag)
-  cows.sort_by(cow => cow.cases.is_empty())
-  cows
 }

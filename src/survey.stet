@@ -143,6 +143,21 @@ pub fn Survey.traces(self, scope: Scope) -> List<List<Trace>> {
 
 // One cow's cases at the visits that are covered, of the kinds that were chosen.
 pub fn Survey.cases_of(self, cow: History) -> List<Case> {
+  claim every examination in cow.examinations {
+    if @scope.covers(examination.date) {
+      every case in @glossary.cases(cow, examination) {
+        if any problem in @scope.problems { problem.kind_id == case.kind_id } { result.has(case) }
+      }
+    }
+  }
+
+  claim every case in result {
+    (any problem in @scope.problems { problem.kind_id == case.kind_id })
+      and (any examination in cow.examinations {
+        @scope.covers(examination.date) and @glossary.cases(cow, examination).has(case)
+      })
+  }
+
   cow.examinations
     .filter(examination => @scope.covers(examination.date))
     .flat_map(examination => @glossary.cases(cow, examination))

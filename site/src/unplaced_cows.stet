@@ -2,7 +2,7 @@
 import locale
 import extra/data_table { column }
 import ../../share/tally { Tally }
-import ../../src/report { UnplacedCow }
+import ../../src/unplaced { UnplacedCow }
 import ./case_list { CaseList }
 import ./table_footer { TableFooter }
 
