@@ -6,7 +6,7 @@ import ../share/period { Period }
 import ../share/tally { Tally }
 import ./access
 import ./cases { Case }
-import ./state { FarmId, KindId, PenId, State }
+import ./state { FarmId, KindId, Pen, PenId, State }
 import ./survey { Choices, Survey }
 import ./tracing { Scope }
 
@@ -29,29 +29,72 @@ export query show(
   period: Period,
   kind_id: KindId?,
 ) -> PenReport {
+  claim if succeeds {
+    db.pens.row((farm_id, pen_id)) is some(pen)
+      and (any gathered: Survey {
+        gathered.is_of(db, farm_id, period, kind_id) and result == work_out(gathered, pen_id, pen)
+      })
+  }
+
   viewer = access.viewer(db, user, farm_id)
   pen = viewer.pen(db, pen_id)
-  gathered = survey.gather(db, viewer, period, kind_id)
-  var cases =
-    gathered.herd.flat_map(cow => gathered.cases_of(cow)).filter(it => it.pen_id == pen_id)
-  text_order.sort_by(edit cases, case => case.tag)
-  cases.sort_by(case => (Int(case.standing), -case.date.day_number()))
+  work_out(survey.gather(db, viewer, period, kind_id), pen_id, pen)
+}
+
+fn work_out(gathered: Survey, pen_id: PenId, pen: Pen) -> PenReport {
+  claim result.tally == tracing.count(gathered.traces(gathered.scope), :pen(pen_id))
+  claim result.cases == cases_in(gathered, pen_id)
+  claim result.trend
+    == trend_days(gathered.choices.visit_days).map(day => point(gathered, pen_id, day))
+
   PenReport {
     name: pen.name,
     note: pen.note,
     choices: gathered.choices,
     tally: tracing.count(gathered.traces(gathered.scope), :pen(pen_id)),
     trend: trend_days(gathered.choices.visit_days).map(day => point(gathered, pen_id, day)),
-    cases,
+    cases: cases_in(gathered, pen_id),
   }
+}
+
+fn cases_in(gathered: Survey, pen_id: PenId) -> List<Case> {
+  // A pen is never shown a case that points to another, or to no known pen.
+  claim every case in result { case.pen_id == pen_id }
+  claim every case in result {
+    any cow in gathered.herd { gathered.cases_of(cow).has(case) }
+  }
+
+  claim every cow in gathered.herd {
+    every case in gathered.cases_of(cow) {
+      if case.pen_id == pen_id { result.has(case) }
+    }
+  }
+
+  var cases =
+    gathered.herd.flat_map(cow => gathered.cases_of(cow)).filter(it => it.pen_id == pen_id)
+  spec unsorted = cases
+  text_order.sort_by(edit cases, case => case.tag)
+  prove every case in cases { unsorted.has(case) }
+  prove every case in unsorted { cases.has(case) }
+  cases.sort_by(case => (Int(case.standing), -case.date.day_number()))
+  prove every case in cases { unsorted.has(case) }
+  prove every case in unsorted { cases.has(case) }
+  cases
 }
 
 // Nothing can be new at a farm's first visit, so every pen would seem to get worse after it.
 fn trend_days(visit_days: [Date]) -> List<Date> {
+  claim result.size == (visit_days.size - 1).clamp(0, 12)
+  claim result == visit_days[visit_days.size - result.size..]
+
   Period.latest(12).pick(visit_days[min(1, visit_days.size)..])
 }
 
 fn point(gathered: Survey, pen_id: PenId, date: Date) -> TrendPoint {
+  spec that_day = gathered.traces(Scope { days: [date], problems: gathered.scope.problems })
+  claim result.date == date and result.tally == tracing.count(that_day, :pen(pen_id))
+  claim result.others == tracing.count(that_day, :pen_other_than(pen_id))
+
   traces = gathered.traces(Scope { days: [date], problems: gathered.scope.problems })
   TrendPoint {
     date,
