@@ -2,7 +2,18 @@
 part of state
 
 pub spec fn State.is_consistent(self) -> Bool {
-  @has_consistent_moves() and @has_consistent_examinations()
+  @has_consistent_moves() and @has_consistent_examinations() and @has_one_visit_a_day()
+}
+
+// A cow has one examination at a visit, so she has at most one on a day.
+spec fn State.has_one_visit_a_day(self) -> Bool {
+  every key: (FarmId, VisitId) {
+    every other: VisitId {
+      if @visits.row(key) is some(visit) and other != key.1 {
+        @visits.row((key.0, other))?.date != visit.date
+      }
+    }
+  }
 }
 
 // Each move is of one of its farm's cows, who hadn't left by then, to one of that farm's pens.

@@ -10,6 +10,7 @@ import ./history { History }
 import ./kinds
 import ./moves
 import ./state { Farm, FarmId, Findings, Name, Note, Pen, State, Visit }
+import ./visits
 
 // A cow goes round these pens in order, once for each calf. A pen's id is its case's name.
 table Stage | title: Str       | days: Int | underfoot: Str {
@@ -46,11 +47,15 @@ export mutation add(staff: Staff, edit db: State, edit tx: Tx) -> FarmId {
 
   days =
     List.filled_by(visit_count, i => before(today, 3 + (visit_count - 1 - i) * days_between_visits))
+  user = User.of_staff(staff)
   for day in days {
-    db.visits.insert((farm_id, "{day}"), Visit {
-      date: day,
-      advice: if day == days.last() { advice } else { "" },
-    })
+    invariant if (old db).is_consistent() { db.is_consistent() }
+    invariant db.has_no_new_dates_after(dates.latest_today(tx.now), old db)
+
+    visit_id = visits.start(user, edit db, edit tx, farm_id, day)
+    if day == days.last() {
+      db.visits.put((farm_id, visit_id), Visit { date: day, advice })
+    }
   }
 
   var rng = random.new(7)
@@ -61,7 +66,7 @@ export mutation add(staff: Staff, edit db: State, edit tx: Tx) -> FarmId {
     var cow = History { cow_id: "", tag: "{101 + number * 3 + rng.below(3)}" }
     add_moves(edit cow, edit rng, today, if number < bought_in { 40 } else { 500 })
     add_examinations(edit cow, edit rng, db, days.filter(day => cow.pen_on(day) is not none))
-    save(User.of_staff(staff), edit db, edit tx, farm_id, cow)
+    save(user, edit db, edit tx, farm_id, cow)
   }
 
   farm_id
@@ -120,6 +125,7 @@ fn save(user: User, edit db: State, edit tx: Tx, farm_id: FarmId, cow: History) 
     invariant db.has_no_new_dates_after(dates.latest_today(tx.now), old db)
 
     details = ExamDetails { tag, findings: Findings(examination.findings) }
-    examinations.record(user, edit db, edit tx, farm_id, "{examination.date}", details)
+    visit_id = visits.start(user, edit db, edit tx, farm_id, examination.date)
+    examinations.record(user, edit db, edit tx, farm_id, visit_id, details)
   }
 }

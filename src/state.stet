@@ -109,6 +109,11 @@ pub State is saved_state.Stored {
     kept_kinds = tx.keeps_rule("only a trimmer sets a look-back period", is_trimmer or same_kinds)
     proved require kept_kinds
 
+    // Findings refer to kinds, and a report needs each one's look-back period.
+    none_removed = kinds.all_changes(before.kinds, (_, _, kind) => kind is not none)
+    kept_listed = tx.keeps_rule("a kind of problem is never removed", none_removed)
+    proved require kept_listed
+
     same_farms = farms.all_changes(before.farms, (_, _, _) => false)
       and farmers.all_changes(before.farmers, (_, _, _) => false)
     kept_farms =
@@ -203,8 +208,11 @@ pub State is saved_state.Stored {
 
     checks.guard_rule("no cow is moved or examined after she has left", were_there)
 
-    // So the rows that a server starts with are consistent too.
-    proved require if before.is_consistent() and checks.have_passed() { after.is_consistent() }
+    // So the rows that a server starts with are consistent too. It's the unique index of their
+    // dates that refuses two visits on one day.
+    spec have_passed = before.is_consistent() and checks.have_passed()
+    proved require if have_passed { after.has_consistent_moves() }
+    proved require if have_passed { after.has_consistent_examinations() }
   }
 }
 

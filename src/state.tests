@@ -54,6 +54,12 @@ test "only a trimmer sets a look-back period" {
   expect is_only_for_trimmers(state => state.kinds.put("sole-ulcer", kind))
 }
 
+test "a kind of problem is never removed" {
+  var before = starting_state()
+  before.kinds.insert("corn", Kind { name: "Corn", look_back: 1 })
+  expect not is_allowed_from(before, "admin", state => state.kinds.remove("corn"))
+}
+
 test "only a trimmer changes a farm or its farmers" {
   farm = Farm { name: "Ash Hill", place: "" }
   id = each("willow", "new")
@@ -117,6 +123,12 @@ test "no cow is moved or examined after she has left" {
   var moved = starting_state()
   add_move(edit moved, date)
   expect is_allowed_from(moved, "ann", state => leave(edit state, "2027-02-10")) == was_there
+}
+
+test "a farm has one visit a day" {
+  (farm_id, clashes) = each(("willow", true), ("ash", false))
+  visit = Visit { date: day("2027-02-01"), advice: "" }
+  expect starting_state().visits.has_conflict((farm_id, "again"), visit) == clashes
 }
 
 test "only an admin deletes a farm" {
