@@ -67,6 +67,11 @@ export mutation leave(
     fail calls.invalid("She was moved or examined after that day.", field: "date")
   }
 
+  // A tag means the first of its wearers to leave, so she'd take over the other's earlier days.
+  if viewer.cow_wearing(db, cow.tag, date) != cow_id {
+    fail calls.invalid("Another cow still had her tag on that day.", field: "date")
+  }
+
   db.cows.put((farm_id, cow_id), Cow { ..cow, left_on: date })
 }
 

@@ -127,3 +127,20 @@ test "only the trimmer changes a tag, and not to another cow's" with scenarios, 
     expect willow.cow_id("9") == cow
   })
 }
+
+test "a cow can't leave on a day when her tag was still another's" with scenarios {
+  play(() => {
+    willow = new_farm()
+    willow.move("7 8", willow.add_pen("Dry"), "2026-06-01")
+    (sold, retagged) = (willow.cow_id("7"), willow.cow_id("8"))
+    willow.farmer.send(Server.cows.leave(willow.id, sold, day("2027-01-10")))
+    _ = willow.trimmer.send(Server.cows.retag(willow.id, retagged, Edit.of("8", "7")))
+    too_soon = day(each("2027-01-05", "2027-01-10"))
+    expect willow.farmer.send(Server.cows.leave(willow.id, retagged, too_soon)) fails e
+      and e.message == "Another cow still had her tag on that day."
+
+    willow.farmer.send(Server.cows.leave(willow.id, retagged, day("2027-01-11")))
+    visit = willow.examine("2027-01-04", ["7"])
+    expect willow.farmer.send(Server.visit_sheet.rows(willow.id, visit))[0].id == sold
+  })
+}
