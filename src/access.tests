@@ -1,11 +1,13 @@
 import calls { Edit }
 import server/access_test { Customer }
 import server/request_search
-import server/scenarios { anonymous }
+import server/scenarios { anonymous, Reply }
 import server/two_worlds
 import ./account { joined, signed_in }
+import ./cows
 import ./examinations
 import ./farmers
+import ./farms { FarmDetails }
 import ./fixtures { add_farmer, day, examination, new_farm, TestFarm }
 import ./main { play }
 import ./move_import { csv_file, import_moves }
@@ -45,35 +47,93 @@ test "only a trimmer can tell what a member's email address is" with scenarios {
   })
 }
 
-test "a neighbor can't tell what was found on a farm, or where its cows are" with scenarios {
+type Secret =
+  | farm
+  | farm_name
+  | farmer
+  | farmer_name
+  | pen
+  | cow
+  | leaving
+  | move
+  | visit
+  | advice
+  | finding
+
+test "a neighbor can't tell anything about a farm" with scenarios {
   set_time_limit(5m)
-  is_move = each(false, true)
+  secret = each(Secret.all)
   two_worlds.run(play, worlds => {
     (willow, ash) = (new_farm(), new_farm("Ash Hill", "bo"))
     (pen, visit) = (willow.add_pen("Dry"), willow.visit("2027-02-01"))
     willow.move("7", pen, "2026-12-01")
     cow = willow.cow_id("7")
-    _ = worlds.secretly(owner: willow.farmer, outsiders: [copy ash.farmer], () => {
-      if is_move {
-        willow.farmer.post_call(Server.moves.record(willow.id, ["7"], pen, day("2027-01-01")))
-      } else {
-        willow.trimmer.post_call(
-          Server.examinations.record(willow.id, visit, examination("7 foot-rot LH"))
-        )
-      }
+    _ = joined("cy")
+
+    // The neighbor has records too, or a query that mixed up the farms might have nothing to show.
+    own_pen = ash.add_pen("Dry")
+    ash.move("7", own_pen, "2026-12-01")
+    own_visit = ash.examine("2027-02-01", ["7"])
+
+    owner = if secret is :farm { copy willow.trimmer } else { copy willow.farmer }
+    _ = worlds.secretly(owner: owner, outsiders: [copy ash.farmer], () => {
+      make_secret(secret, willow, pen, visit, cow)
     })
 
+    // There are too many combinations of these arguments for the test to try them all.
+    bo = copy ash.farmer
     for farm_id in [copy willow.id, copy ash.id] {
-      _ = ash.farmer.post_call(Server.chute.look_up(farm_id, visit, "7"))
-      _ = ash.farmer.post_call(Server.pen_report.show(farm_id, pen, :all, none))
-      _ = ash.farmer.post_call(Server.visit_sheet.rows(farm_id, visit))
-      _ = ash.farmer.post_call(Server.visits.one(farm_id, visit))
-      _ = ash.farmer.post_call(Server.cow_record.show(farm_id, cow))
-      _ = ash.farmer.post_call(
-        Server.move_import.upload(farm_id, csv_file("tag,pen,date\n7,Dry,2027-01-01"))
-      )
+      for visit_id in [copy visit, copy own_visit] {
+        for tag in ["7", "8"] {
+          _ = bo.post_call(Server.chute.look_up(farm_id, visit_id, tag))
+        }
+
+        _ = bo.post_call(Server.visit_sheet.rows(farm_id, visit_id))
+        _ = bo.post_call(Server.visits.one(farm_id, visit_id))
+      }
+
+      for pen_id in [copy pen, copy own_pen] {
+        _ = bo.post_call(Server.pen_report.show(farm_id, pen_id, :all, none))
+      }
+
+      _ = bo.post_call(Server.cow_record.show(farm_id, cow))
+      for pen_name in ["Dry", "Fresh"] {
+        file = csv_file("tag,pen,date\n7,{pen_name},2027-01-01")
+        _ = bo.post_call(Server.move_import.upload(farm_id, file))
+      }
+
+      // A refusal would give away that the other farm has this name.
+      was = PenDetails { name: "Dry" }
+      _ = bo.post_call(Server.pens.update(farm_id, own_pen, Edit.of(was, PenDetails {
+        name: "Fresh",
+      })))
     }
   })
+}
+
+fn make_secret(secret: Secret, farm: TestFarm, pen: Text, visit: Text, cow: Text) -> Reply {
+  (farmer, trimmer, id, date) = (farm.farmer, farm.trimmer, farm.id, day("2027-01-01"))
+  match secret {
+    :farm => trimmer.post_call(Server.farms.add(FarmDetails { name: "Elm Court" }))
+    :farm_name => {
+      change = Edit.of(FarmDetails { name: "Willow Bank" }, FarmDetails { name: "Elm Court" })
+      trimmer.post_call(Server.farms.update(id, change))
+    }
+    :farmer => trimmer.post_call(Server.farmers.add(id, "Cy", "cy@example.com"))
+    :farmer_name => farmer.post_call(Server.account.rename(Edit.of("ann", "Annie")))
+    :pen => farmer.post_call(Server.pens.add(id, PenDetails { name: "Fresh" }))
+    :cow => farmer.post_call(Server.moves.record(id, ["8"], pen, date))
+    :leaving => farmer.post_call(Server.cows.leave(id, cow, date))
+    :move => farmer.post_call(Server.moves.record(id, ["7"], pen, date))
+    :visit => trimmer.post_call(Server.visits.start(id, date))
+    :advice => {
+      was = VisitDetails { date: day("2027-02-01") }
+      change = Edit.of(was, VisitDetails { ..was, advice: "Mend the yard." })
+      trimmer.post_call(Server.visits.update(id, visit, change))
+    }
+    :finding =>
+      trimmer.post_call(Server.examinations.record(id, visit, examination("7 foot-rot LH")))
+  }
 }
 
 test "no request breaks a rule" (seed: request_search.Seed) with scenarios {
