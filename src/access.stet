@@ -20,19 +20,25 @@ import ./state {
 // an export can't skip the check, or ask as someone else.
 pub check Viewer { reader: Reader, pub readonly farm_id: FarmId }
 
+const no_farm = "We can't find that farm."
+
 // A stranger gets the same answer whether or not the farm exists.
 pub fn viewer(db: State, user: User, farm_id: FarmId) -> Viewer {
   claim succeeds
     == (db.farms.has(farm_id) and (user.role >= 1 or db.farmers.has((farm_id, user.id))))
   claim if succeeds { result.farm_id == farm_id and result.reader.owner == farm_id }
-  claim if fails refusal { refusal == calls.not_found("We can't find that farm.") }
+  claim if fails refusal { refusal == calls.not_found(no_farm) }
 
-  if not may_open(db, user, farm_id) { fail calls.not_found("We can't find that farm.") }
+  if not may_open(db, user, farm_id) { fail calls.not_found(no_farm) }
   Viewer { reader: private_rows.read_as(farm_id), farm_id }
 }
 
 // The same, for work that's only the trimmer's.
 pub fn trimmer(db: State, user: User, farm_id: FarmId) -> Viewer {
+  claim succeeds == (user.role >= 1 and db.farms.has(farm_id))
+  claim if succeeds { result.farm_id == farm_id }
+  claim if not may_open(db, user, farm_id) { fails refusal and refusal == calls.not_found(no_farm) }
+
   found = viewer(db, user, farm_id)
   if not roles.is_trimmer(user.role) { fail calls.forbidden("Only the trimmer can do that.") }
   found

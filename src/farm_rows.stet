@@ -2,6 +2,11 @@
 // give a new one such a claim too.
 part of access
 
+const no_pen = "That pen has been removed."
+const no_visit = "That visit has been deleted."
+const no_cow = "We have no record of that cow."
+const no_examination = "That examination has been deleted."
+
 pub fn Viewer.farm(self, db: State) -> Farm {
   claim result == db.farms.row(@farm_id)
 
@@ -39,9 +44,10 @@ pub fn Viewer.pens(self, db: State) -> List<(PenId, Pen)> {
 
 pub fn Viewer.pen(self, db: State, pen_id: PenId) -> Pen {
   claim succeeds == (db.pens.row((@farm_id, pen_id)) is not none)
+  claim if fails refusal { refusal == calls.not_found(no_pen) }
   claim if succeeds { result == db.pens.row((@farm_id, pen_id)) }
 
-  db.pens.get((@farm_id, pen_id)) else fail calls.not_found("That pen has been removed.")
+  db.pens.get((@farm_id, pen_id)) else fail calls.not_found(no_pen)
 }
 
 pub fn Viewer.has_housed_cows(self, db: State, pen_id: PenId) -> Bool {
@@ -83,9 +89,10 @@ pub fn Viewer.visits(self, db: State) -> List<(VisitId, Visit)> {
 
 pub fn Viewer.visit(self, db: State, visit_id: VisitId) -> Visit {
   claim succeeds == (db.visits.row((@farm_id, visit_id)) is not none)
+  claim if fails refusal { refusal == calls.not_found(no_visit) }
   claim if succeeds { result == db.visits.row((@farm_id, visit_id)) }
 
-  db.visits.get((@farm_id, visit_id)) else fail calls.not_found("That visit has been deleted.")
+  db.visits.get((@farm_id, visit_id)) else fail calls.not_found(no_visit)
 }
 
 pub fn Viewer.visit_on(self, db: State, date: Date) -> VisitId? {
@@ -114,6 +121,7 @@ pub fn Viewer.herd(self, db: State) -> List<History> {
 
 pub fn Viewer.history(self, db: State, cow_id: CowId) -> History {
   claim succeeds == (db.cows.row((@farm_id, cow_id)) is not none)
+  claim if fails refusal { refusal == calls.not_found(no_cow) }
   claim if succeeds {
     result.cow_id == cow_id and records.is_history(result, db, @farm_id)
   }
@@ -137,6 +145,7 @@ pub fn Viewer.cows_examined_at(self, db: State, visit_id: VisitId) -> List<CowId
 }
 
 pub fn Viewer.examined_at(self, db: State, visit_id: VisitId) -> List<History> {
+  claim if fails refusal { refusal == calls.not_found(no_cow) }
   claim if succeeds {
     every cow in result { records.is_history(cow, db, @farm_id) }
   }
@@ -181,9 +190,10 @@ fn Viewer.dated(
 
 pub fn Viewer.cow(self, db: State, cow_id: CowId) -> Cow {
   claim succeeds == (db.cows.row((@farm_id, cow_id)) is not none)
+  claim if fails refusal { refusal == calls.not_found(no_cow) }
   claim if succeeds { result == db.cows.row((@farm_id, cow_id)) }
 
-  db.cows.get((@farm_id, cow_id)) else fail calls.not_found("We have no record of that cow.")
+  db.cows.get((@farm_id, cow_id)) else fail calls.not_found(no_cow)
 }
 
 // Of the cows who have had this tag, that's the first who hadn't left before that day.
@@ -260,12 +270,12 @@ pub fn Viewer.has_examination(self, db: State, cow_id: CowId, visit_id: VisitId)
 
 pub fn Viewer.examination(self, db: State, cow_id: CowId, visit_id: VisitId) -> Examination {
   claim succeeds == @has_examination(db, cow_id, visit_id)
+  claim if fails refusal { refusal == calls.not_found(no_examination) }
   claim if succeeds {
     result == records.contents(db.examinations.row((@farm_id, cow_id, visit_id)))
   }
 
-  row = db.examinations.get((@farm_id, cow_id, visit_id))
-    else fail calls.not_found("That examination has been deleted.")
+  row = db.examinations.get((@farm_id, cow_id, visit_id)) else fail calls.not_found(no_examination)
   @open(row)
 }
 
