@@ -205,4 +205,11 @@ fn add_records(farm: TestFarm, name: Str) {
   _ = farm.trimmer.send(
     Server.examinations.correct(farm.id, visit_id, cow_id, Edit.of(found, found))
   )
+
+  // A cow who left on the day of a visit, so that almost any other date is too late or too soon.
+  _ = farm.examine("2027-02-01", ["8"])
+  sold = farm.cow_id("8")
+  _ = farm.trimmer.send(Server.cows.retag(farm.id, sold, Edit.of("8", "9")))
+  farm.farmer.send(Server.cows.leave(farm.id, sold, day("2027-02-01")))
+  farm.farmer.send(Server.pens.remove(farm.id, farm.add_pen(Name("{name} spare"))))
 }
