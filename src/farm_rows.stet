@@ -73,18 +73,13 @@ pub fn Viewer.visits(self, db: State) -> List<(VisitId, Visit)> {
     }
   }
 
+  claim result.all_distinct(visit => visit.0)
   claim every j in 0..result.size {
     every i in 0..j { result[i].1.date <= result[j].1.date }
   }
 
-  rows = db.visits.all_by(it => it.date).under(@farm_id).to_list()
-  prove every row in rows { row.0.0 == @farm_id }
-  prove every i in 1..rows.size {
-    (rows[i - 1].0.0, rows[i - 1].1.date) <= (rows[i].0.0, rows[i].1.date)
-  }
-
-  prove every i in 1..rows.size { rows[i - 1].1.date <= rows[i].1.date }
-  rows.map(((key, visit)) => (key.1, visit))
+  visits = db.visits.all().under(@farm_id).to_list().map(((key, visit)) => (key.1, visit))
+  visits.sorted_by(((_, visit)) => visit.date)
 }
 
 pub fn Viewer.visit(self, db: State, visit_id: VisitId) -> Visit {

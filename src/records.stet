@@ -68,7 +68,7 @@ pub spec fn has_examinations_at(db: State, farm_id: FarmId, visit_id: VisitId) -
   any cow_id: CowId { db.examinations.row((farm_id, cow_id, visit_id)) is not none }
 }
 
-// The days of the farm's visits at which a cow has been recorded, oldest first.
+// The days of the farm's visits at which a cow has been recorded, oldest first and each once.
 pub spec fn are_visit_days(days: [Date], db: State, farm_id: FarmId) -> Bool {
   (every day in days {
     any id: VisitId {
@@ -81,6 +81,8 @@ pub spec fn are_visit_days(days: [Date], db: State, farm_id: FarmId) -> Bool {
       }
     })
     and (every j in 0..days.size {
-      every i in 0..j { days[i] <= days[j] }
+      every i in 0..j {
+        days[i] < days[j] or (days[i] == days[j] and not db.is_consistent())
+      }
     })
 }
