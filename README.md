@@ -16,28 +16,50 @@ It's written in Stet. Its tests and `stet run --watch` need Node 22.15 or later.
 Open http://127.0.0.1:8081, sign in with those, and add a farm or the sample one. `stet run` prints the mail that it would send, such as a farmer's invitation. `stet prove` and `stet test --scripts` check everything below.
 
 ## What's proved
-For every change that the server can make:
+The proofs take Stet's store and sign-in on trust. They're about calls that return, so they don't rule out a panic, and they stop at the server's reply.
+
+For every change that the server can make (src/state.stet and src/consistency.stet):
 - A farmer can't add, change or delete a visit or a finding, or remove or retag an examined cow.
 - A farmer can only change the pens, cows and moves of a farm that they're on.
-- Only a trimmer sets a look-back period, changes a farm or decides who its farmers are, and only an admin deletes one.
+- Only a trimmer sets a look-back period, changes a farm or decides who its farmers are, and only an admin deletes one. No kind of problem is removed.
+- No visit, move or leaving is given a date after today, by the server's clock. Which day that is in the furthest time zone is only tested.
+- No cow is moved or examined after she has left, whichever of those dates is changed.
+- Every examination has a cow and a visit of its own farm, and every move a cow and a pen. A farm has one visit a day, so no cow is examined twice on one.
 
-For reading:
-- Examinations and moves are private rows, which code can only open for a trimmer or one of that farm's farmers, or to check that a move's pen exists. Their keys and indexes, which have ids and the days of moves, aren't covered. Nor are the other tables, so it's only tested that no reply gives away anything of another farm.
+A server that refused everything would keep those too. That a fair request is accepted, and saves what was asked for, is only tested.
 
-For the functions that work out a report, given a cow's records in any order:
-- A problem is new just when her previous examination didn't find it on that foot, and lingering just when it did.
+For reading (src/access.stet and src/farm_rows.stet):
+- A farm is opened only for a trimmer or one of its farmers. Anyone else gets the same refusal as for a farm that doesn't exist.
+- Whoever opens it is given only that farm's name, farmers, pens, cows, moves, visits, advice and examinations, and the names of those who recorded its moves. No count or refusal on the way depends on another farm.
+- The compiler stops any code but those two files and the rules from reading a table. Besides an opened farm, they give out a user's own name, the kinds of problem, and for a trimmer, anyone's name and farms. That list isn't proved, so a function that's added there needs a claim of its own.
+
+That doesn't cover the order of a list, what a new id or a reply's timing gives away, or the accounts' email addresses.
+
+For the replies to the report's query and a pen's (src/report.stet and src/pen_report.stet):
+- They're worked out from all of the farm's saved cows, moves and examinations, and no others. They cover just the chosen visits and kinds of problem, each kind by the look-back period that's set for it now.
+- A problem is new just when her previous examination didn't find it on that foot, lingering just when it did, and from a first exam just when she had none.
 - She's placed in the pen of her last move on or before the look-back date, and in no pen if there's no such move.
-- Each examination that's covered is traced for each kind of problem. A pen's counts of examined, new and lingering cows are of just the cows traced to it, each counted once, and a percentage is rounded to the nearest.
+- Each examination that's covered is traced for each kind of problem. The counts of examined, new, lingering and first-exam cows are of just the cows traced there, each counted once. That goes for each pen, the pens that it's compared with, each point of its trend, the cows with no known pen and the whole herd. Every pen that a cow is traced to is in the report.
+- A cow is listed as having no known pen just when one of her look-back dates has none. She's given the earliest such date, and just the cases that point to no pen. The list is as long as the count above it.
+- A pen's screen is sent just the cases that point to that pen.
+
+For two functions that the page calls on those counts:
+- A percentage is rounded to the nearest.
 - No pen is singled out with under 10 cows or 3 new cases, or unless its share is higher than the other pens'.
 
-## What's checked on every change
-No visit or move is in the future, and every record has its cow and its pen or visit. A change that would break one of those isn't saved.
+## What's checked as it runs
+Only a trimmer sets someone else's name, and no two cows in a herd have one tag. A change that would break either isn't saved.
+
+The rules for changes are checked on each change as well as proved. Those about how records agree are also checked on the rows that a new release starts with.
 
 ## What's only tested
-Loading a herd's records, telling which cow a tag means, choosing the visits and kinds that a report covers, the list of cows with no known pen, the test for chance, importing and downloading, and all that the page shows. The counts are compared with a day-by-day model (src/tracing.tests), and the screens with a herd that was worked out by hand (src/report.tests). test/big_herd.mjs runs 2,000 cows through the built server.
+- **Reports:** the order of their lists, which visit's advice is shown, the test for chance, the spreadsheet, and how the other queries put their replies together. The counts are also compared with a day-by-day model (src/tracing.tests), and the screens with a herd that was worked out by hand (src/report.tests).
+- **Recording:** which cow a tag means as cows leave, return and are retagged, and reading an import. src/records.tests runs generated moves, examinations, leavings and corrections on both the server and a plain list of cows.
+- **Whole replies:** src/access.tests changes a farm's name, farmers, pens, cows, moves, visits, advice or findings, and fails if any route then sends a neighbor something different. It does the same for email addresses.
+- **All that the page shows.** test/big_herd.mjs also runs 2,000 cows through the built server.
 
 ## Finding your way
-src/state.stet has the data and its rules, and src/access.stet says who may see what. src/history.stet and src/tracing.stet do the tracing. The other files in src/ export what the screens in site/src/ call, and share/ has what both sides use.
+src/state.stet has the data and its rules, and src/access.stet says who may see what. src/history.stet and src/tracing.stet do the tracing, and src/records.stet defines "just what's saved" for the claims. The other files in src/ export what the screens in site/src/ call, and share/ has what both sides use.
 
 The page uses Stet's data table, dialogs, toasts, uploads, icons and MultiSelect. It leaves these:
 - **Combobox,** for the tag at the chute, since its list would cover the buttons for the feet. A line under the field says which cow it is instead.
@@ -53,3 +75,5 @@ For a hosting service, run `stet release --verify --target x86_64-linux-gnu` and
 - DATA is the folder that it saves in, which has to be on a disk that lasts. After the first start, set DATA_THERE=1, so that it won't start empty if that disk is missing. Back it up with `out/backup --from FOLDER --to NEW_FOLDER`, and never with cp.
 - ADMIN_EMAIL and ADMIN_PASSWORD add an admin. Use an address that's yours, since its mail can reset the password. If no admin can sign in, a new address adds another. Admins can demote or disable each other.
 - SMTP is the mail relay's HOST:PORT, and SMTP_LOGIN is user:password@HOST if it needs a login. MAIL_FROM is the sender's address, and SITE_URL is where a mail's links lead.
+
+An earlier build let a visit be moved to a day after one of its cows had left. This one won't start on data where that was done, and its log names the row. Correct that visit's date in the earlier build first (`stet doc STORE-RULES.invariants`).
