@@ -31,7 +31,7 @@ A server that refused everything would keep those too. That a fair request is ac
 For reading (src/access.stet and src/farm_rows.stet):
 - A farm is opened only for a trimmer or one of its farmers. Anyone else gets the same refusal as for a farm that doesn't exist.
 - Whoever opens it is given only that farm's name, farmers, pens, cows, moves, visits, advice and examinations, and the names of those who recorded its moves. No count or refusal on the way depends on another farm.
-- The compiler stops any code but those two files and the rules from reading a table. Besides an opened farm, they give out a user's own name, the kinds of problem, and for a trimmer, anyone's name and farms. That list isn't proved, so a function that's added there needs a claim of its own.
+- The compiler stops any code but those two files and the rules from reading a table. Besides an opened farm, they give out a user's own name, the kinds of problem, and for a trimmer, anyone's name and farms. Nothing checks a function that's added to those files, so it needs a claim of its own.
 
 That doesn't cover the order of a list, what a new id or a reply's timing gives away, or the accounts' email addresses.
 
@@ -39,7 +39,7 @@ For the replies to the report's query and a pen's (src/report.stet and src/pen_r
 - They're worked out from all of the farm's saved cows, moves and examinations, and no others. They cover just the chosen visits and kinds of problem, each kind by the look-back period that's set for it now.
 - A problem is new just when her previous examination didn't find it on that foot, lingering just when it did, and from a first exam just when she had none.
 - She's placed in the pen of her last move on or before the look-back date, and in no pen if there's no such move.
-- Each examination that's covered is traced for each kind of problem. The counts of examined, new, lingering and first-exam cows are of just the cows traced there, each counted once. That goes for each pen, the pens that it's compared with, each point of its trend, the cows with no known pen and the whole herd. Every pen that a cow is traced to is in the report.
+- Each examination that's covered is traced for each kind of problem. The counts of examined, new, lingering and first-exam cows are of just the cows traced there, each counted once. That goes for each pen, the pens that it's compared with, each point of its trend, the cows with no known pen and the whole herd. Every pen that a cow is traced to is in the report, and the cows who "had their first exam" are just those whose earliest one is covered.
 - A cow is listed as having no known pen just when one of her look-back dates has none. She's given the earliest such date, and just the cases that point to no pen. The list is as long as the count above it.
 - A pen's screen is sent just the cases that point to that pen.
 
