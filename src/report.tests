@@ -207,6 +207,47 @@ test "a pen with far more new cases than the others is the headline" with scenar
   })
 }
 
+test "a pen isn't the headline because the others' cows are on their first exam"
+    with scenarios, test_tabs {
+  play(() => {
+    farm = new_farm()
+    (cows, heifers) = (farm.add_pen("Cows"), farm.add_pen("Heifers"))
+    for i in 0..20 {
+      farm.move("c{i}", cows, "2026-06-01")
+      farm.move("h{i}", heifers, "2026-06-01")
+      _ = farm.examine("2027-01-04", ["c{i}"])
+      _ = farm.examine("2027-02-01", [if i < 10 { "c{i} foot-rot LH" } else { "c{i}" }])
+      _ = farm.examine("2027-02-01", ["h{i} foot-rot LH"])
+    }
+
+    tab = farm.farmer.open_tab("/farms/{farm.id}")
+    expect rows(tab, "Pens")
+      == ["Cows | 50% (10) | 0% (0) | 0 | 20", "Heifers | 0% (0) | 0% (0) | 20 | 20"]
+    expect tab.texts(css(".hot-spot, .stands-out")) == []
+  })
+}
+
+// At each visit a third of the herd is dry, and a third of the cows in each pen have new foot rot.
+test "a pen isn't the headline because cows spend longer in it" with scenarios, test_tabs {
+  play(() => {
+    farm = new_farm()
+    (milking, dry) = (farm.add_pen("Milking"), farm.add_pen("Dry"))
+    for tag in 0..45 {
+      _ = farm.examine("2026-09-20", ["{tag}"])
+      for turn, month in ["2026-10", "2026-11", "2026-12"] {
+        farm.move("{tag}", if tag / 15 == turn { dry } else { milking }, "{month}-01")
+        line = if tag % 3 == turn { "{tag} foot-rot LH" } else { "{tag}" }
+        _ = farm.examine("{month}-20", [line])
+      }
+    }
+
+    tab = farm.farmer.open_tab("/farms/{farm.id}?problem=foot-rot")
+    expect rows(tab, "Pens")
+      == ["Milking | 67% (30) | 0% (0) | 0 | 45", "Dry | 33% (15) | 0% (0) | 0 | 45"]
+    expect tab.texts(css(".hot-spot, .stands-out")) == []
+  })
+}
+
 test "a first visit's report says why nothing is new, and has the trimmer's advice"
     with scenarios, test_tabs {
   play(() => {
