@@ -1,6 +1,9 @@
 import calls { Edit }
 import test_tabs { css }
+import time { Date }
 import server/scenarios
+import ../share/hooves { Finding }
+import ./cases { Glossary }
 import ./fixtures { day, new_farm, rows, TestFarm }
 import ./kinds { KindDetails }
 import ./main { play }
@@ -122,6 +125,55 @@ test "a visit with no cows yet isn't the latest, and a retired kind stays where 
     november = report_for(farm, :on(day("2026-11-02")), none).choices
     expect not november.kinds.any(kind => kind.id == "foot-rot")
   })
+}
+
+// ## The headline
+
+type Yard = a | b | c
+
+// Where some cows lived before each of four visits, if they were examined at it.
+type Rounds = List<Yard?> where it.size == 4
+type Groups = List<Rounds> where it.size <= 6
+
+// Each group has 40 cows. At each visit a different quarter of them has foot rot.
+fn evenly_lame_herd(groups: Groups, days: [Date]) -> List<History> {
+  var herd = List<History>()
+  for rounds in groups {
+    for number in 0..40 {
+      var cow = History { cow_id: "{herd.size}", tag: "" }
+      for turn, date in days {
+        pen = rounds[turn] else continue
+        cow.moves.push(history.Move { date, pen_id: pen.name })
+        var examination = history.Examination { date, findings: [] }
+        if number % 4 == turn {
+          examination.findings.push(Finding { kind_id: "rot", foot: :left_hind })
+        }
+
+        cow.examinations.push(examination)
+      }
+
+      herd.push(cow)
+    }
+  }
+
+  herd
+}
+
+test "where every pen is as bad as the next, none stands out" (groups: Groups) {
+  visit_days = ["2026-10-01", "2026-11-01", "2026-12-01", "2027-01-01"].map(text => day(text))
+  days = each(Period.latest(1), Period.latest(3), Period.all).pick(visit_days)
+  rot = KindChoice { id: "rot", name: "Rot", look_back: 0 }
+  gathered = Survey {
+    herd: evenly_lame_herd(groups, visit_days),
+    glossary: Glossary {
+      kinds: Map(),
+      pens: Map.of(Yard.all, it => (Text(it.name), Text(it.name))),
+    },
+    choices: Choices { visit_days, covered_days: days, kinds: [copy rot], kind: none },
+    scope: Scope { days, problems: [] },
+  }
+
+  expect compare_pens(gathered, rot).filter(it => it.tally.stands_out_from(it.others)) == []
 }
 
 // ## Through the page
