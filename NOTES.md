@@ -43,7 +43,7 @@ Anyone can create an account. It's a farmer's, and shows no herd until a trimmer
 - Reports are worked out afresh, so a late move, a corrected finding or a new look-back period changes those of past visits too. Farmers record the moves, so they can change which pen a finding points to, though not the finding.
 - A cow with both a new problem and a lingering one counts in both shares.
 - A pen with under 10 examined cows is marked "Few cows", and is listed after the rest.
-- A pen stands out when it has at least 3 new cases of one problem, it and the other pens each have 10 examined cows, and chance would give such a gap less than once in a hundred times (chi-squared, with Yates's correction). A report makes many such comparisons, so now and then one will be chance.
+- A pen stands out when it has at least 3 new cases of one problem, it and the other pens each have 10 examined cows, and chance would give such a gap less than once in a hundred times (chi-squared, with Yates's correction). It has to pass that test twice: counting cows, as its share does, and counting examinations other than a cow's first. A report makes many such comparisons, so now and then one will be chance.
 - A pen's trend has the last 12 visits, apart from the farm's first.
 
 **Examinations**

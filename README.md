@@ -42,10 +42,9 @@ For the replies to the report's query and a pen's (src/report.stet and src/pen_r
 - Each examination that's covered is traced for each kind of problem. The counts of examined, new, lingering and first-exam cows are of just the cows traced there, each counted once. That goes for each pen, the pens that it's compared with, each point of its trend, the cows with no known pen and the whole herd. Every pen that a cow is traced to is in the report, and the cows who "had their first exam" are just those whose earliest one is covered.
 - A cow is listed as having no known pen just when one of her look-back dates has none. She's given the earliest such date, and just the cases that point to no pen. The list is as long as the count above it.
 - A pen's screen is sent just the cases that point to that pen.
+- No pen is singled out with under 10 cows or 3 new cases. Nor is one unless it has a higher share than the other pens both of cows and of examinations, leaving out each cow's first.
 
-For two functions that the page calls on those counts:
-- A percentage is rounded to the nearest.
-- No pen is singled out with under 10 cows or 3 new cases, or unless its share is higher than the other pens'.
+The function that the page calls for a percentage rounds to the nearest.
 
 ## What's checked as it runs
 Only a trimmer sets someone else's name, and no two cows in a herd have one tag. A change that would break either isn't saved.

@@ -15,7 +15,14 @@ pub data PenRow { key id: PenId, name: Text, tally: Tally }
 pub PenRow is fields.Fields
 
 // One kind of problem in one pen, beside the same problem in the other pens.
-pub data Comparison { pen_id: PenId, pen: Text, kind: KindChoice, tally: Tally, others: Tally }
+pub data Comparison {
+  pen_id: PenId,
+  pen: Text,
+  kind: KindChoice,
+  tally: Tally,
+  others: Tally,
+  stands_out: Bool,
+}
 
 pub data Report {
   choices: Choices,
@@ -111,6 +118,8 @@ fn compare_pens(gathered: Survey, kind: KindChoice) -> List<Comparison> {
       and gathered.glossary.pens.get(it.pen_id) == it.pen
       and it.tally == tracing.count(counted, :pen(it.pen_id))
       and it.others == tracing.count(counted, :pen_other_than(it.pen_id))
+      and it.stands_out
+        == (it.tally.stands_out_from(it.others) and is_worse_per_exam(counted, it.pen_id))
   }
 
   claim every id, _ in gathered.glossary.pens {
@@ -124,8 +133,22 @@ fn compare_pens(gathered: Survey, kind: KindChoice) -> List<Comparison> {
     tally = tracing.count(traces, :pen(pen_id))
     if tally.examined == 0 { continue }
     others = tracing.count(traces, :pen_other_than(pen_id))
-    comparisons.push(Comparison { pen_id, pen, kind, tally, others })
+    stands_out = tally.stands_out_from(others) and is_worse_per_exam(traces, pen_id)
+    comparisons.push(Comparison { pen_id, pen, kind, tally, others, stands_out })
   }
 
   comparisons
+}
+
+// A pen's share is also high if cows are examined more often while they live there, or if the other
+// pens have cows on their first exam.
+fn is_worse_per_exam(traces: [List<Trace>], pen_id: PenId) -> Bool {
+  spec here = tracing.count_follow_ups(traces, :pen(pen_id))
+  spec elsewhere = tracing.count_follow_ups(traces, :pen_other_than(pen_id))
+  claim if result {
+    here.with_new * elsewhere.examined > elsewhere.with_new * here.examined
+  }
+
+  others = tracing.count_follow_ups(traces, :pen_other_than(pen_id))
+  tracing.count_follow_ups(traces, :pen(pen_id)).stands_out_from(others)
 }

@@ -173,7 +173,7 @@ test "where every pen is as bad as the next, none stands out" (groups: Groups) {
     scope: Scope { days, problems: [] },
   }
 
-  expect compare_pens(gathered, rot).filter(it => it.tally.stands_out_from(it.others)) == []
+  expect compare_pens(gathered, rot).filter(it => it.stands_out) == []
 }
 
 // ## Through the page

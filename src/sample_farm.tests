@@ -13,7 +13,7 @@ test "the report finds the two pens that hurt the sample's feet, and no others" 
     trimmer = signed_in("admin")
     shown =
       trimmer.send(Server.report.show(trimmer.send(Server.sample_farm.add()), usual_period, none))
-    standing_out = shown.comparisons.filter(it => it.tally.stands_out_from(it.others))
+    standing_out = shown.comparisons.filter(it => it.stands_out)
     expect standing_out.map(it => "{it.kind.name} in {it.pen}") == [
       "Digital dermatitis in Dry cows",
       "Sole bruising in High yielders",

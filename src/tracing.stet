@@ -19,6 +19,7 @@ pub fn Scope.covers(self, date: Date) -> Bool { @days.has(date) }
 pub data Trace {
   look_back_date: Date,
   pen_id: PenId?,
+  is_follow_up: Bool,  // She had been examined before, so a problem could be new.
   has_new: Bool,
   has_lingering: Bool,
   has_first_exam: Bool,
@@ -47,6 +48,7 @@ pub fn traces(cow: History, scope: Scope) -> List<Trace> {
 fn trace(cow: History, examination: Examination, problem: Problem) -> Trace {
   claim result.look_back_date.day_number() == examination.date.day_number() - problem.look_back
   claim result.pen_id == cow.pen_back_then(examination.date, problem.look_back)
+  claim result.is_follow_up == (any other in cow.examinations { other.date < examination.date })
   claim result.has_new == (any finding in examination.findings {
     finding.kind_id == problem.kind_id and cow.standing(examination.date, finding) is :new
   })
@@ -62,6 +64,7 @@ fn trace(cow: History, examination: Examination, problem: Problem) -> Trace {
   Trace {
     look_back_date: history.look_back_date(examination.date, problem.look_back),
     pen_id: cow.pen_back_then(examination.date, problem.look_back),
+    is_follow_up: cow.examination_before(examination.date) is not none,
     has_new: has(cow, examination, problem, :new),
     has_lingering: has(cow, examination, problem, :lingering),
     has_first_exam: has(cow, examination, problem, :first_exam),
@@ -119,6 +122,21 @@ pub fn count(herd: [List<Trace>], place: Place) -> Tally {
     if cow.any(it => it.has_new and it.is_in(place)) { tally.with_new += 1 }
     if cow.any(it => it.has_lingering and it.is_in(place)) { tally.with_lingering += 1 }
     if cow.any(it => it.has_first_exam and it.is_in(place)) { tally.with_first_exam += 1 }
+  }
+
+  tally
+}
+
+// The same for one kind of problem, but counting examinations and not cows, and only those at which
+// a case could be new. Unlike a share of cows, this doesn't grow with how long they stay in a pen.
+pub fn count_follow_ups(herd: [List<Trace>], place: Place) -> Tally {
+  claim result.examined == herd.sum(cow => cow.count(it => it.is_follow_up and it.is_in(place)))
+  claim result.with_new == herd.sum(cow => cow.count(it => it.has_new and it.is_in(place)))
+
+  var tally = Tally {}
+  for cow in herd {
+    tally.examined += cow.count(it => it.is_follow_up and it.is_in(place))
+    tally.with_new += cow.count(it => it.has_new and it.is_in(place))
   }
 
   tally

@@ -87,6 +87,7 @@ test "the other pens don't include an unknown one" {
     List.filled(1, Trace {
       look_back_date: date_of(0),
       pen_id: pen.map(it => Text(it)),
+      is_follow_up: true,
       has_new: true,
       has_lingering: false,
       has_first_exam: false,

@@ -6,12 +6,12 @@ import ./words { days_in_words }
 
 pub view HotSpots(address: ReportAddress, comparisons: List<Comparison>) {
   live spots = comparisons
-    .filter(it => it.tally.stands_out_from(it.others))
+    .filter(it => it.stands_out)
     .sorted_by(it => -it.tally.new_percent())
 
   if @spots.is_empty() {
     <p class="alert no-spots">
-      "No pen stands out. Any gaps between them could be chance, with this many cows and cases."
+      "No pen stands out. Any gaps between them could be chance, or come from how often their cows have been examined."
     </p>
   } else {
     <ul class="hot-spots" aria-label="Pens that stand out">

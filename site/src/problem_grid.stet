@@ -61,7 +61,7 @@ view Square(comparison: Comparison, link: Href) {
   <a
     href={link}
     class="square"
-    class.stands-out={tally.stands_out_from(comparison.others)}
+    class.stands-out={comparison.stands_out}
     style.--shade="{shade}%"
   >
     <b>"{tally.new_percent()}%"</b>
