@@ -1,6 +1,8 @@
+import calls { Edit }
 import test_tabs { css }
 import server/scenarios
-import ./fixtures { rows }
+import ./fixtures { new_farm, rows }
+import ./kinds { KindDetails }
 import ./main { play }
 import ./report { worked_example }
 
@@ -32,5 +34,24 @@ test "a pen's screen has its share at each visit, and the cases that point to it
     expect tab.texts(css(".stats dd:first-of-type")) == ["6", "33%", "17%"]
     tab.click("Foot rot")
     expect tab.is_visible("No case points to this pen.")
+  })
+}
+
+test "a trend keeps the cases of a retired kind, whichever visits are chosen" with scenarios {
+  play(() => {
+    farm = new_farm()
+    dry = farm.add_pen("Dry")
+    farm.move("1 2", dry, "2026-01-01")
+    _ = farm.examine("2026-10-01", ["1", "2"])
+    _ = farm.examine("2026-12-01", ["1 sole-ulcer LH", "2"])
+    _ = farm.examine("2027-02-01", ["1", "2"])
+    was = KindDetails { name: "Sole ulcer", look_back: 70 }
+    change = Edit.of(was, KindDetails { ..was, is_retired: true })
+    _ = farm.trimmer.send(Server.kinds.update("sole-ulcer", change))
+
+    for period in [Period.all, Period.latest(1)] {
+      trend = farm.farmer.send(Server.pen_report.show(farm.id, dry, period, none)).trend
+      expect trend.map(it => "{it.tally.with_new}/{it.tally.examined}") == ["1/2", "0/2"]
+    }
   })
 }
