@@ -8,7 +8,7 @@ import ./access
 import ./cases { Case }
 import ./state { FarmId, KindId, Pen, PenId, State }
 import ./survey { Choices, Survey }
-import ./tracing { Scope }
+import ./tracing
 
 pub data TrendPoint { date: Date, tally: Tally, others: Tally }
 
@@ -91,11 +91,11 @@ fn trend_days(visit_days: [Date]) -> List<Date> {
 }
 
 fn point(gathered: Survey, pen_id: PenId, date: Date) -> TrendPoint {
-  spec that_day = gathered.traces(Scope { days: [date], problems: gathered.scope.problems })
+  spec that_day = gathered.traces(gathered.scope_on(date))
   claim result.date == date and result.tally == tracing.count(that_day, :pen(pen_id))
   claim result.others == tracing.count(that_day, :pen_other_than(pen_id))
 
-  traces = gathered.traces(Scope { days: [date], problems: gathered.scope.problems })
+  traces = gathered.traces(gathered.scope_on(date))
   TrendPoint {
     date,
     tally: tracing.count(traces, :pen(pen_id)),

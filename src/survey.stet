@@ -134,6 +134,24 @@ fn was_found(cow: History, kind_id: KindId, days: [Date]) -> Bool {
   )
 }
 
+// What to count at one visit, whether or not it's among those that are covered.
+pub fn Survey.scope_on(self, day: Date) -> Scope {
+  claim result.days == [day]
+  claim if @choices.kind is not none { result.problems == @scope.problems }
+
+  // With no kind chosen, it leaves out nothing that was found that day.
+  claim if @choices.kind is none {
+    every problem: Problem {
+      result.problems.has(problem)
+        == (@glossary.kinds.get(problem.kind_id) is some(kind)
+          and kind.look_back == problem.look_back
+          and (not kind.is_retired or @herd.any(cow => was_found(cow, problem.kind_id, [day]))))
+    }
+  }
+
+  Scope { days: [day], problems: @scope.problems }
+}
+
 pub fn Survey.traces(self, scope: Scope) -> List<List<Trace>> {
   claim result.size == @herd.size
   claim every i, cow in @herd { result[i] == tracing.traces(cow, scope) }

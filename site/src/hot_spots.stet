@@ -5,9 +5,7 @@ import ./report_choices { ReportAddress }
 import ./words { days_in_words }
 
 pub view HotSpots(address: ReportAddress, comparisons: List<Comparison>) {
-  live spots = comparisons
-    .filter(it => it.stands_out)
-    .sorted_by(it => -it.tally.new_percent())
+  live spots = comparisons.filter(it => it.stands_out).sorted_by(it => -it.tally.new_percent())
 
   if @spots.is_empty() {
     <p class="alert no-spots">

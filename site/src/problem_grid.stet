@@ -58,12 +58,7 @@ view Square(comparison: Comparison, link: Href) {
   tally = comparison.tally
   shade = if tally.has_few_cows() { 0 } else { min(tally.new_percent(), 25) * 2 }
 
-  <a
-    href={link}
-    class="square"
-    class.stands-out={comparison.stands_out}
-    style.--shade="{shade}%"
-  >
+  <a href={link} class="square" class.stands-out={comparison.stands_out} style.--shade="{shade}%">
     <b>"{tally.new_percent()}%"</b>
     <small>" {tally.with_new}/{tally.examined}"</small>
   </a>
