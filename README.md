@@ -41,7 +41,7 @@ For the replies to the report's query and a pen's (src/report.stet and src/pen_r
 - She's placed in the pen of her last move on or before the look-back date, and in no pen if there's no such move.
 - Each examination that's covered is traced for each kind of problem. The counts of examined, new, lingering and first-exam cows are of just the cows traced there, each counted once. That goes for each pen, the pens that it's compared with, each point of its trend, the cows with no known pen and the whole herd. Every pen that a cow is traced to is in the report, and the cows who "had their first exam" are just those whose earliest one is covered.
 - A cow is listed as having no known pen just when one of her look-back dates has none. She's given the earliest such date, and just the cases that point to no pen. The list is as long as the count above it.
-- A pen's screen is sent just the cases that point to that pen.
+- A pen's screen is sent just the cases that point to that pen. Under "Any problem", each point of its trend has every kind that's in use or was found that day, whichever visits were chosen.
 - No pen is singled out with under 10 cows or 3 new cases. Nor is one unless it has a higher share than the other pens both of cows and of examinations, leaving out each cow's first.
 
 The function that the page calls for a percentage rounds to the nearest.

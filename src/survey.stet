@@ -149,7 +149,8 @@ pub fn Survey.scope_on(self, day: Date) -> Scope {
     }
   }
 
-  Scope { days: [day], problems: @scope.problems }
+  if @choices.kind is not none { return Scope { days: [day], problems: @scope.problems } }
+  Scope { days: [day], problems: chosen_problems(kinds_to_report(@herd, @glossary, [day]), none) }
 }
 
 pub fn Survey.traces(self, scope: Scope) -> List<List<Trace>> {
