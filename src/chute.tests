@@ -1,7 +1,8 @@
 import calls { Edit }
 import test_tabs { BrowserTab, css, wait }
 import server/scenarios
-import ./fixtures { new_farm, TestFarm }
+import ./cows
+import ./fixtures { day, new_farm, TestFarm }
 import ./kinds { KindDetails }
 import ./main { play }
 
@@ -108,5 +109,23 @@ test "a retired kind is only offered for a cow who had it" with scenarios, test_
     expect not tab.is_visible("Sole ulcer, left hind")
     tab.type("Cow's tag", "1")
     expect tab.is_visible("Sole ulcer, left hind")
+  })
+}
+
+test "a correction shows her own last exam, though her tag was another cow's that day"
+    with scenarios, test_tabs {
+  play(() => {
+    willow = new_farm()
+    _ = willow.examine("2026-10-01", ["7 foot-rot LF", "8"])
+    visit = willow.examine("2027-01-04", ["8 foot-rot LF"])
+    willow.farmer.send(Server.cows.leave(willow.id, willow.cow_id("7"), day("2027-01-10")))
+    _ = willow.trimmer.send(Server.cows.retag(willow.id, willow.cow_id("8"), Edit.of("8", "7")))
+    tab = willow.trimmer.open_tab("/farms/{willow.id}/visits/{visit}")
+    tab.click("Correct cow 7")
+    for tag in ["7", "07"] {
+      tab.type(css("#corrected-cow"), tag)
+      expect tab.texts(css("dialog .about")) == ["No known pen. Sound on Oct 1, 2026."]
+      expect tab.count(css("dialog .was-there")) == 0
+    }
   })
 }

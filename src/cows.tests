@@ -144,3 +144,47 @@ test "a cow can't leave on a day when her tag was still another's" with scenario
     expect willow.farmer.send(Server.visit_sheet.rows(willow.id, visit))[0].id == sold
   })
 }
+
+test "a heifer who is ticked or picked is moved, and not the sold cow who had her tag that day"
+    with scenarios, test_tabs {
+  is_ticked = each(true, false)
+  play(() => {
+    willow = new_farm()
+    _ = willow.add_pen("Fresh")
+    willow.move("7", willow.add_pen("Dry"), "2026-06-01")
+    willow.farmer.send(Server.cows.leave(willow.id, willow.cow_id("7"), day("2027-01-10")))
+    _ = willow.examine("2027-02-01", ["7"])
+    tab = willow.farmer.open_tab("/farms/{willow.id}/cows")
+    if is_ticked {
+      tab.click("Select 7")
+      tab.click("Move 1 cow")
+    } else {
+      tab.click("Move cows")
+      tab.type(css("#moved-cows"), "7")
+      tab.click(css("[role=option]", text: "7 · no known pen"))
+    }
+
+    tab.type("To pen", "Fresh")
+    tab.type("Day of the move", "2026-12-01")
+    tab.click("Save move")
+    expect rows(tab, "Cows") == ["7 | Fresh | Dec 1, 2026 | Feb 1, 2027 | Sound"]
+    tab.click("Have left")
+    expect rows(tab, "Cows") == ["7 | Dry | Jan 10, 2027 | Never"]
+  })
+}
+
+test "a ticked cow is moved even if she's retagged while the form is open"
+    with scenarios, test_tabs {
+  play(() => {
+    willow = new_farm()
+    _ = willow.add_pen("Fresh")
+    willow.move("7", willow.add_pen("Dry"), "2026-06-01")
+    tab = willow.farmer.open_tab("/farms/{willow.id}/cows")
+    tab.click("Select 7")
+    tab.click("Move 1 cow")
+    _ = willow.trimmer.send(Server.cows.retag(willow.id, willow.cow_id("7"), Edit.of("7", "9")))
+    tab.type("To pen", "Fresh")
+    tab.click("Save move")
+    expect rows(tab, "Cows") == ["9 | Fresh | Mar 1, 2027 | Never"]
+  })
+}
