@@ -1,6 +1,7 @@
 // Compares the server with a plain list of cows. The proofs say that no change breaks a rule, which
 // would be as true of a server that refused everything, or that saved a move for the wrong cow.
 import calls { Edit, Seen }
+import test_tabs { css }
 import server/scenarios
 import ../share/tags { Tag }
 import ./cow_record
@@ -191,28 +192,77 @@ fn send(farm: TestFarm, pens: [Text], ids: [Text], model: Model, step: Step) {
   }
 }
 
+// Takes the steps on both, and returns the list as they leave it.
+fn follow(farm: TestFarm, steps: Steps) -> Model {
+  pens = Yard.all.map(pen => farm.add_pen(state.Name(pen.name)))
+  var model = Model {}, ids = List<Text>()
+  for step in steps {
+    if not model.offers(step) { continue }
+    var next = copy model
+    if next.apply(step) {
+      send(farm, pens, ids, model, step)
+      model = next
+    } else {
+      expect send(farm, pens, ids, model, step) fails e and e.kind is :invalid
+    }
+
+    ids = cow_ids(farm)
+    expect ids.map(id => describe(farm, id)) == model.cows.map(cow => cow.describe())
+  }
+
+  model
+}
+
 test "the server accepts and saves what a plain list of cows does" (steps: Steps) with scenarios {
   set_time_limit(2m)
   play(() => {
     farm = new_farm()
-    pens = Yard.all.map(pen => farm.add_pen(state.Name(pen.name)))
-    var model = Model {}, ids = List<Text>()
-    for step in steps {
-      if not model.offers(step) { continue }
-      var next = copy model
-      if next.apply(step) {
-        send(farm, pens, ids, model, step)
-        model = next
-      } else {
-        expect send(farm, pens, ids, model, step) fails e and e.kind is :invalid
-      }
-
-      ids = cow_ids(farm)
-      expect ids.map(id => describe(farm, id)) == model.cows.map(cow => cow.describe())
-    }
-
+    model = follow(farm, steps)
     visit_days = farm.farmer.send(Server.visits.list(farm.id)).map(visit => visit.details.date)
     expect visit_days.reversed() == model.visits.map(on => date_of(on)).sorted()
     expect farm.farmer.send(Server.farms.list())[0].cows == model.cows.count(it => it.left is none)
   })
+}
+
+// ## Through the page
+
+test "a screen that shows a cow is about her, whoever else has had her tag" (steps: Steps)
+    with scenarios, test_tabs {
+  set_time_limit(2m)
+  play(() => {
+    farm = new_farm()
+    var model = follow(farm, steps)
+    ids = cow_ids(farm)
+    tab = farm.trimmer.open_tab("/")
+    for at, id in ids {
+      for on in model.cows[at].exams.keys() {
+        tab.visit("/farms/{farm.id}/visits/{farm.visit("{date_of(on)}")}")
+        tab.click(css("tr:has(a[href$='{id}']) button"))
+        expect tab.texts(css("dialog .about")) == [model.cows[at].about(on)]
+      }
+    }
+
+    // The first day is the likeliest to be one when her tag was another's.
+    for at, id in ids {
+      if model.cows[at].left is not none or not model.move(at, :fresh, 0) { continue }
+      tab.visit("/farms/{farm.id}/cows")
+      tab.click(css("tr:has(a[href$='{id}']) input"))
+      tab.click("Move 1 cow")
+      tab.type("To pen", "fresh")
+      tab.type("Day of the move", "{date_of(0)}")
+      tab.click("Save move")
+      expect cow_ids(farm).map(it => describe(farm, it)) == model.cows.map(cow => cow.describe())
+    }
+  })
+}
+
+// What the trimmer should be told of her at that day's visit.
+fn ModelCow.about(self, on: Day) -> Text {
+  pen = @moves.keys().filter(it => it <= on).max().map(it => "In {@moves[it].name}")
+  last_time = @exams.keys().filter(it => it < on).max().map(it => {
+    found = if @exams[it] { "1 problem" } else { "Sound" }
+    "{found} on {["Feb 26", "Feb 27", "Feb 28"][it]}, 2027"
+  })
+
+  "{pen else "No known pen"}. {last_time else "This is her first exam"}."
 }
