@@ -122,9 +122,9 @@ fn make_secret(secret: Secret, farm: TestFarm, pen: Text, visit: Text, cow: Text
     :farmer => trimmer.post_call(Server.farmers.add(id, "Cy", "cy@example.com"))
     :farmer_name => farmer.post_call(Server.account.rename(Edit.of("ann", "Annie")))
     :pen => farmer.post_call(Server.pens.add(id, PenDetails { name: "Fresh" }))
-    :cow => farmer.post_call(Server.moves.record(id, ["8"], pen, date))
+    :cow => farmer.post_call(Server.moves.record(id, [:wearer_of("8")], pen, date))
     :leaving => farmer.post_call(Server.cows.leave(id, cow, date))
-    :move => farmer.post_call(Server.moves.record(id, ["7"], pen, date))
+    :move => farmer.post_call(Server.moves.record(id, [:wearer_of("7")], pen, date))
     :visit => trimmer.post_call(Server.visits.start(id, date))
     :advice => {
       was = VisitDetails { date: day("2027-02-01") }
@@ -198,6 +198,7 @@ fn add_records(farm: TestFarm, name: Str) {
 
   line = "{name} sole-ulcer LH"
   (visit_id, cow_id) = (farm.examine("2027-02-01", [line]), farm.cow_id(name.upper_ascii()))
+  farm.farmer.send(Server.moves.record(farm.id, [:cow(cow_id)], pen_id, day("2027-01-03")))
   visit = VisitDetails { date: day("2027-02-01") }
   advised = VisitDetails { ..visit, advice: Note("{name} advice") }
   _ = farm.trimmer.send(Server.visits.update(farm.id, visit_id, Edit.of(visit, advised)))

@@ -83,7 +83,7 @@ test "a heifer who gets a sold cow's tag doesn't get her history" with scenarios
 
     // On a day before the sale the tag still means the old cow, unless the heifer is named.
     willow.move("7", dry, "2027-01-10")
-    willow.farmer.send(Server.moves.record_one(willow.id, found.cow_id, dry, day("2027-01-02")))
+    willow.farmer.send(Server.moves.record(willow.id, [:cow(found.cow_id)], dry, day("2027-01-02")))
     tab.click("Cows")
     expect rows(tab, "Cows") == ["7 | Dry | Jan 2, 2027 | Feb 1, 2027 | 1 problem"]
     tab.click("Have left")
@@ -98,10 +98,11 @@ test "a cow who has left can't be moved until she's brought back" with scenarios
     willow.move("7", dry, "2026-06-01")
     cow = willow.cow_id("7")
     leaving = Server.cows.leave(willow.id, cow, day("2027-01-10"))
-    moving = Server.moves.record_one(willow.id, cow, dry, day("2027-01-11"))
+    moving = Server.moves.record(willow.id, [:cow(cow)], dry, day("2027-01-11"))
     willow.farmer.send(leaving)
     expect willow.farmer.send(leaving) fails e and e.message.contains("already recorded")
-    expect willow.farmer.send(moving) fails e and e.message == "She had left the herd by that day."
+    expect willow.farmer.send(moving) fails e
+      and e.message == "Cow 7 had left the herd by that day."
     willow.farmer.send(Server.cows.bring_back(willow.id, cow))
     willow.farmer.send(moving)
     expect willow.cow_id("7") == cow
@@ -186,5 +187,24 @@ test "a ticked cow is moved even if she's retagged while the form is open"
     tab.type("To pen", "Fresh")
     tab.click("Save move")
     expect rows(tab, "Cows") == ["9 | Fresh | Mar 1, 2027 | Never"]
+  })
+}
+
+test "ticked and typed cows move together, including a tag that's still in the field"
+    with scenarios, test_tabs {
+  play(() => {
+    willow = new_farm()
+    _ = willow.add_pen("Fresh")
+    willow.move("1 2 3", willow.add_pen("Dry"), "2026-06-01")
+    tab = willow.farmer.open_tab("/farms/{willow.id}/cows")
+    tab.click("Select 1")
+    tab.click("Move 1 cow")
+    tab.type("To pen", "Fresh")
+    tab.paste(css("#moved-cows"), "01,2,")
+    tab.type(css("#moved-cows"), "4")
+    tab.click("Save move")
+    expect tab.is_visible("Moved 3 cows.")
+    expect willow.farmer.send(Server.cows.list(willow.id)).map(cow => cow.pen else "")
+      == ["Fresh", "Fresh", "Dry", "Fresh"]
   })
 }

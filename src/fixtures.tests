@@ -10,7 +10,7 @@ import ./cows
 import ./examinations { ExamDetails }
 import ./farmers
 import ./farms { FarmDetails }
-import ./moves { Tags }
+import ./moves { Mover, Movers }
 import ./pens { PenDetails }
 import ./state { Findings, Name }
 import ./visits { VisitDetails }
@@ -37,7 +37,7 @@ pub fn TestFarm.add_pen(self, name: Name) -> Text {
 
 // The tags are separated by spaces.
 pub fn TestFarm.move(self, tags: Str, pen_id: Text, date: Str) {
-  moved = Tags(tags.split(' ').list().map(tag => Tag(tag)))
+  moved = Movers(tags.split(' ').list().map(tag => Mover.wearer_of(Tag(tag))))
   @farmer.send(Server.moves.record(@id, moved, pen_id, day(date)))
 }
 

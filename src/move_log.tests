@@ -12,7 +12,7 @@ test "moves are listed by day and pen, and can be searched" with scenarios, test
     expect tab.is_visible("No moves yet")
     willow.move("12 2", dry, "2027-01-01")
     willow.move("2", fresh, "2027-02-01")
-    willow.trimmer.send(Server.moves.record(willow.id, ["1"], dry, day("2027-01-01")))
+    willow.trimmer.send(Server.moves.record(willow.id, [:wearer_of("1")], dry, day("2027-01-01")))
     tab.reload()
     expect rows(tab, "Moves") == [
       "Feb 1, 2027 | Fresh | 2 | ann | Undo",

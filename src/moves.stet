@@ -9,7 +9,10 @@ import ./cows
 import ./dates
 import ./state { CowId, FarmId, Move, PenId, State }
 
-pub type Tags = List<Tag> where 1 <= it.size <= 2_000, "Choose from 1 to 2,000 cows."
+// A tag means whoever wore it on the day of the move. So a screen that shows a cow sends her id.
+pub type Mover = wearer_of(Tag) | cow(CowId)
+
+pub type Movers = List<Mover> where 1 <= it.size <= 2_000, "Choose from 1 to 2,000 cows."
 
 // Either all of the cows are moved, or none is.
 export mutation record(
@@ -17,33 +20,23 @@ export mutation record(
   edit db: State,
   edit tx: Tx,
   farm_id: FarmId,
-  tags: Tags,
+  movers: Movers,
   pen_id: PenId,
   date: Date,
 ) {
   viewer = access.viewer(db, user, farm_id)
-  for tag in tags {
+  for mover in movers {
     invariant if (old db).is_consistent() { db.is_consistent() }
     invariant db.has_same_moves_outside(farm_id, old db)
     invariant db.has_no_new_dates_after(dates.latest_today(tx.now), old db)
 
-    cow_id = cows.find_or_add(edit db, edit tx, viewer, tag, date)
+    cow_id = match mover {
+      :wearer_of(tag) => cows.find_or_add(edit db, edit tx, viewer, tag, date)
+      :cow(id) => copy id
+    }
+
     move_cow(edit db, tx, viewer, cow_id, pen_id, date)
   }
-}
-
-// This names the cow herself, since her tag may have been another's on that day.
-export mutation record_one(
-  user: User,
-  edit db: State,
-  edit tx: Tx,
-  farm_id: FarmId,
-  cow_id: CowId,
-  pen_id: PenId,
-  date: Date,
-) {
-  viewer = access.viewer(db, user, farm_id)
-  move_cow(edit db, tx, viewer, cow_id, pen_id, date)
 }
 
 // Every move is saved by this. One that's already recorded is left as it is, so it's safe to enter
@@ -54,7 +47,10 @@ pub fn move_cow(edit db: State, tx: Tx, viewer: Viewer, cow_id: CowId, pen_id: P
   _ = viewer.pen(db, pen_id)
   dates.check_has_come(date, tx.now)
   cow = viewer.cow(db, cow_id)
-  if (cow.left_on else date) < date { fail calls.invalid("She had left the herd by that day.") }
+  if (cow.left_on else date) < date {
+    fail calls.invalid("Cow {cow.tag} had left the herd by that day.")
+  }
+
   if viewer.move(db, cow_id, date) is some(recorded) {
     if recorded.pen_id == pen_id { return }
     pen = viewer.pen(db, recorded.pen_id)

@@ -48,8 +48,9 @@ test "two people move a new cow at once, and she ends up in one pen" with scenar
       ([copy willow.farmer, copy willow.trimmer], [willow.add_pen("A"), willow.add_pen("B")])
     simulate(only: [], () => {
       statuses = tasks.map_index(2, i => {
-        clients[i].post_call(Server.moves.record(willow.id, ["7"], pen_ids[i], day("2027-02-01")))
-          .status()
+        clients[i].post_call(
+          Server.moves.record(willow.id, [:wearer_of("7")], pen_ids[i], day("2027-02-01"))
+        ).status()
       })
 
       expect statuses.count(status => status == 400) == 1

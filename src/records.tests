@@ -166,7 +166,7 @@ fn send(farm: TestFarm, pens: [Text], ids: [Text], model: Model, step: Step) {
   match step {
     :move(tag, pen, on) => farm.move(tag.name, pens[Int(pen)], "{date_of(on)}")
     :move_her(which, pen, on) => farmer.send(
-      Server.moves.record_one(farm.id, ids[model.pick(which)], pens[Int(pen)], date_of(on))
+      Server.moves.record(farm.id, [:cow(ids[model.pick(which)])], pens[Int(pen)], date_of(on))
     )
     :undo(which, on) => {
       at = model.pick(which)

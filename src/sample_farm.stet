@@ -117,7 +117,7 @@ fn save(user: User, edit db: State, edit tx: Tx, farm_id: FarmId, cow: History) 
     invariant if (old db).is_consistent() { db.is_consistent() }
     invariant db.has_no_new_dates_after(dates.latest_today(tx.now), old db)
 
-    moves.record(user, edit db, edit tx, farm_id, [copy tag], move.pen_id, move.date)
+    moves.record(user, edit db, edit tx, farm_id, [:wearer_of(tag)], move.pen_id, move.date)
   }
 
   for examination in cow.examinations {

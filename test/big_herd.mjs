@@ -29,6 +29,7 @@ async function timed(path, args) {
 }
 
 const range = (count) => [...Array(count).keys()];
+const byTag = (cow) => ({ wearer_of: `${cow}` });
 const daysAgo = (days) => new Date(Date.now() - days * 86_400_000).toISOString().slice(0, 10);
 
 for (let tries = 0; !(await fetch(`${base}/healthz`).catch(() => null))?.ok; tries++) {
@@ -43,11 +44,11 @@ for (const n of range(10)) pens.push(await call("pens/add", { farm_id, details: 
 
 // The whole herd arrives in one move. Then, every 60 days, each group of 200 goes on to the next pen.
 const cows = range(2_000);
-await timed("moves/record", { farm_id, tags: cows.map(String), pen_id: pens[0], date: daysAgo(1_100) });
+await timed("moves/record", { farm_id, movers: cows.map(byTag), pen_id: pens[0], date: daysAgo(1_100) });
 for (const turn of range(17)) {
   for (const group of range(10)) {
-    const tags = cows.filter((cow) => cow % 10 === group).map(String);
-    await call("moves/record", { farm_id, tags, pen_id: pens[(group + turn) % 10], date: daysAgo(30 + turn * 60) });
+    const movers = cows.filter((cow) => cow % 10 === group).map(byTag);
+    await call("moves/record", { farm_id, movers, pen_id: pens[(group + turn) % 10], date: daysAgo(30 + turn * 60) });
   }
 }
 

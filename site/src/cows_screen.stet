@@ -23,7 +23,7 @@ view CowsScreen(farm: Text, edit have_left: Bool = false) at "/farms/{farm}/cows
     column("problems", "Found then", searchable: false),
   ]
   live table = data_table.table(@herd, cow => cow.id, @columns, selectable: not @have_left)
-  live ticked = @table.selected_rows().map(cow => cow.tag)
+  live ticked = @table.selected_rows()
   live count = @herd.size.with_noun("cow", "cows")
   var is_moving = false
 

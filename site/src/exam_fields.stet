@@ -7,17 +7,17 @@ import ../../src/examinations { ExamDetails, Findings }
 import ../../src/kinds { ListedKind }
 import ./layout { Field }
 
-// `id` is the tag's field's. If this corrects an examination, `own_tag` is the cow that it's for.
+// `id` is the tag's field's. If this corrects an examination, `corrected` is its cow's id.
 pub view ExamFields(
   id: HtmlName,
   farm: Text,
   visit: Text,
   known_kinds: List<ListedKind>,
-  own_tag: Text = "",
+  corrected: Text? = none,
   edit exam: Draft<ExamDetails>,
 ) {
   live tag = @exam.tag.text().trim()
-  live answer = Server.chute.look_up(farm, visit, @tag)
+  live answer = Server.chute.look_up(farm, visit, @tag, corrected)
   live last_findings = if @answer is some(some(cow)) { cow.last_time?.findings else [] } else { [] }
   live findings = @exam.findings.value() else []
 
@@ -43,7 +43,7 @@ pub view ExamFields(
   />
   <div class="about" role="status">
     if not @tag.is_empty() and @answer is some(found) {
-      <AboutCow cow={found} is_own={@tag == own_tag}/>
+      <AboutCow cow={found}/>
     }
   </div>
   <div id="{id}-feet" class="feet" role="group" aria-label="Problems on each foot" tabindex="-1">
@@ -84,10 +84,10 @@ view FootButton(label: Str, is_marked: Bool, was_there: Bool, on.mark: Bool) {
   </button>
 }
 
-view AboutCow(cow: KnownCow?, is_own: Bool) {
+view AboutCow(cow: KnownCow?) {
   match cow {
     none => <p class="warning">"She isn't in the herd list. Saving will add her."</p>
-    some(known) if known.is_recorded and not is_own => {
+    some(known) if known.is_recorded => {
       <p class="danger">"She's already recorded at this visit."</p>
     }
     some(known) => {

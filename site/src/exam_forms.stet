@@ -72,7 +72,7 @@ pub view ExamEditor(
         farm={farm}
         visit={visit}
         known_kinds={known_kinds}
-        own_tag={cow.details.tag}
+        corrected={cow.id}
         exam={edit @draft}
       />
       <footer>

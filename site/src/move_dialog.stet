@@ -1,22 +1,39 @@
 // The forms that record a move, for a whole group or for one cow.
+import calls
 import time { Date }
 import widgets/combobox { MultiSelect, Option }
 import widgets/dialog
 import widgets/toasts
-import ../../share/tags
+import ../../share/tags { Tag }
 import ../../src/cows { ListedCow }
-import ../../src/moves { Tags }
+import ../../src/moves { Mover, Movers }
 import ../../src/pens
 import ./layout { DateField }
 
-// `starting` has the tags that are chosen when it opens.
-pub view MoveDialog(farm: Text, starting: List<Text> = [], on.saved, on.close) {
-  live herd = Server.cows.list(farm)
-  var chosen = copy starting
+// A cow who was ticked or picked from the herd has an id, and a tag that was typed doesn't.
+data Choice { tag: Text, cow_id: Text? }
 
-  fn save(tags: Tags, pen_id: Text, date: Date) {
-    await Server.moves.record(farm, tags, pen_id, date)
-    toasts.show("Moved {tags.size.with_noun("cow", "cows")}.", kind: :success)
+fn Choice.of(cow: ListedCow) -> Choice { Choice { tag: cow.tag, cow_id: cow.id } }
+
+fn Choice.option(self) -> Option { Option { value: @cow_id else @tag, label: @tag } }
+
+fn Choice.mover(self) -> Mover {
+  if @cow_id is some(id) { return :cow(id) }
+  tag = Tag.of(@tag)
+    else fail calls.invalid("A tag is up to 20 letters, digits or hyphens.", field: "movers")
+  :wearer_of(tag)
+}
+
+// `starting` has the cows that are chosen when it opens.
+pub view MoveDialog(farm: Text, starting: List<ListedCow> = [], on.saved, on.close) {
+  live herd = Server.cows.list(farm)
+  var chosen = starting.map(cow => Choice.of(cow))
+
+  fn save(pen_id: Text, date: Date) {
+    movers = Movers.of(@chosen.map(it => it.mover()))
+      else fail calls.invalid("Choose from 1 to 2,000 cows.", field: "movers")
+    await Server.moves.record(farm, movers, pen_id, date)
+    toasts.show("Moved {movers.size.with_noun("cow", "cows")}.", kind: :success)
     await on.saved()
     await on.close()
   }
@@ -36,7 +53,7 @@ pub view MoveOneDialog(farm: Text, cow_id: Text, tag: Str, on.close) {
     // allow(unchecked-edit): It only adds a move, and the server refuses to replace one.
     <form
       on.submit={
-        await Server.moves.record_one(farm, cow_id, form)
+        await Server.moves.record(farm, [:cow(cow_id)], form)
         await on.close()
       }
     >
@@ -68,25 +85,27 @@ view Destination(farm: Text, on.cancel) {
   </footer>
 }
 
-view CowPicker(herd: List<ListedCow>, edit chosen: List<Text>) {
+view CowPicker(herd: List<ListedCow>, edit chosen: List<Choice>) {
   var typed = ""
   live known = Set.of(herd.map(cow => cow.tag))
-  live newcomers = @chosen.filter(tag => not @known.has(tag))
+  live newcomers =
+    @chosen.filter(it => it.cow_id is none and not @known.has(it.tag)).map(it => it.tag)
 
-  <fieldset name="tags" class="bare">
+  <fieldset name="movers" class="bare">
     <label for="moved-cows">"Cows"</label>
     <MultiSelect
       id="moved-cows"
-      name="tags"
       placeholder="Type or paste tags"
       allows_custom={true}
       autofocus
-      chosen={@chosen.map(tag => Option { value: tag, label: tag })}
-      options={suggestions(herd, @typed)}
+      chosen={@chosen.map(it => it.option())}
+      options={suggestions(herd, @typed, @chosen)}
       on.search={@typed = value}
-      on.change={@chosen = tags_in(value)}
+      on.change={@chosen = choices_in(value)}
     >
-      view row(option) { {option.label} }
+      view row(option) {
+        "{option.label} · {herd.first_where(cow => cow.id == option.value)?.pen else "no known pen"}"
+      }
     </MultiSelect>
     if not @newcomers.is_empty() {
       <small class="warning newcomers">"New to the herd: {@newcomers.join(", ")}"</small>
@@ -94,22 +113,25 @@ view CowPicker(herd: List<ListedCow>, edit chosen: List<Text>) {
   </fieldset>
 }
 
-fn suggestions(herd: [ListedCow], typed: Str) -> List<Option> {
+fn suggestions(herd: [ListedCow], typed: Str, chosen: [Choice]) -> List<Option> {
   if typed.is_blank() { return [] }
-  var found = herd.filter(cow => cow.tag.starts_with(tags.tidy(typed)))
+  taken = Set.of(chosen.map(it => it.tag))
+  var found = herd.filter(cow => cow.tag.starts_with(tags.tidy(typed)) and not taken.has(cow.tag))
   found.truncate(8)
-  found.map(cow => Option { value: cow.tag, label: "{cow.tag} · {cow.pen else "no known pen"}" })
+  found.map(cow => Choice.of(cow).option())
 }
 
-// The field splits a list at commas and line breaks, and this splits it at spaces too.
-fn tags_in(entries: [Option]) -> List<Text> {
-  var found = List<Text>()
+// The field splits a list at commas and line breaks, and this splits it at spaces too. Only an
+// entry that was typed has its label for a value.
+fn choices_in(entries: [Option]) -> List<Choice> {
+  var found = Map<Text, Choice>()
   for entry in entries {
-    for word in entry.value.split(' ') {
+    cow_id = if entry.value == entry.label { none } else { some(copy entry.value) }
+    for word in entry.label.split(' ') {
       tag = tags.tidy(word)
-      if not tag.is_empty() and not found.has(tag) { found.push(tag) }
+      if not tag.is_empty() and not found.has(tag) { found[tag] = Choice { tag, cow_id } }
     }
   }
 
-  found
+  found.values()
 }
