@@ -224,6 +224,30 @@ test "the server accepts and saves what a plain list of cows does" (steps: Steps
   })
 }
 
+// The examinations that would go to another cow if they were typed in again, by tag and day.
+fn Model.count_strays(self) -> Int {
+  var strays = 0
+  for at, cow in @cows {
+    for on in cow.exams.keys() {
+      var retyped = copy self
+      if retyped.wearer(cow.tag, on) != at { strays += 1 }
+    }
+  }
+
+  strays
+}
+
+// The test above would pass if the list shared a mistake with the server.
+test "only a new tag can part an examination from the cow that its tag means" (steps: Steps) {
+  var model = Model {}
+  for step in steps {
+    var next = copy model
+    if not model.offers(step) or not next.apply(step) { continue }
+    expect step is :retag(_, _) or next.count_strays() <= model.count_strays()
+    model = next
+  }
+}
+
 // ## Through the page
 
 test "a screen that shows a cow is about her, whoever else has had her tag" (steps: Steps)
