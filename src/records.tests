@@ -60,6 +60,12 @@ fn Model.apply(edit self, step: Step) -> Bool {
       _ = @visits.swap_remove(from)
       if to == 4 or @visits.has(to) { return false }
       @visits.add(to)
+      for at, cow in @cows {
+        if cow.exams.has(from) and @wore_her_tag(at, from) and not @wore_her_tag(at, to) {
+          return false
+        }
+      }
+
       for edit cow in @cows {
         has_ulcer = cow.exams.swap_remove(from) else continue
         if (cow.left else to) < to { return false }
@@ -106,6 +112,11 @@ fn Model.wearer(edit self, tag: EarTag, on: Day) -> Int {
   if @cows.find_where(cow => cow.tag == tag and cow.left is none) is some(at) { return at }
   @cows.push(ModelCow { tag })
   @cows.size - 1
+}
+
+fn Model.wore_her_tag(self, at: Int, on: Day) -> Bool {
+  var asked = copy self
+  asked.wearer(@cows[at].tag, on) == at
 }
 
 fn Model.move(edit self, at: Int, pen: Yard, on: Day) -> Bool {
@@ -228,10 +239,7 @@ test "the server accepts and saves what a plain list of cows does" (steps: Steps
 fn Model.count_strays(self) -> Int {
   var strays = 0
   for at, cow in @cows {
-    for on in cow.exams.keys() {
-      var retyped = copy self
-      if retyped.wearer(cow.tag, on) != at { strays += 1 }
-    }
+    strays += cow.exams.keys().count(on => not @wore_her_tag(at, on))
   }
 
   strays

@@ -80,7 +80,8 @@ export mutation update(
   change: Edit<VisitDetails>,
 ) -> VisitDetails {
   viewer = access.trimmer(db, user, farm_id)
-  details = change.over(details_of(viewer.visit(db, visit_id)))
+  was = details_of(viewer.visit(db, visit_id))
+  details = change.over(was)
   dates.check_has_come(details.date, tx.now)
   if viewer.visit_on(db, details.date) is some(other_id) and other_id != visit_id {
     fail calls.invalid("There's already a visit on that day.", field: "date")
@@ -91,6 +92,15 @@ export mutation update(
     if (cow.left_on else details.date) < details.date {
       fail calls.invalid(
         "Cow {cow.tag} was examined at this visit, and had left the herd by that day.",
+        field: "date",
+      )
+    }
+
+    // If her tag was typed under the wrong date, these findings are the other cow's.
+    if viewer.cow_wearing(db, cow.tag, was.date) == cow_id
+        and viewer.cow_wearing(db, cow.tag, details.date) != cow_id {
+      fail calls.invalid(
+        "Tag {cow.tag} was another cow's on that day. Delete its examination, change the day, and then record it again.",
         field: "date",
       )
     }
