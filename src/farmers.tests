@@ -1,4 +1,4 @@
-import test_tabs { becomes_true, css }
+import test_tabs { becomes_true, css, wait }
 import server/scenarios { anonymous, checkpoint }
 import ./account { mailed_code, signed_in }
 import ./fixtures { add_farmer, new_farm }
@@ -65,5 +65,17 @@ test "withdrawing an invitation takes them off the farm" with scenarios {
     cy = copy willow.trimmer.send(Server.farmers.list(willow.id))[1]
     willow.trimmer.send(Server.people.withdraw(cy.id))
     expect willow.trimmer.send(Server.farmers.list(willow.id)).map(it => it.name) == ["ann"]
+  })
+}
+
+test "adding someone whose invitation has expired sends a new one" with scenarios, test_tabs {
+  play(() => {
+    (willow, ash) = (new_farm(), new_farm("Ash Hill", "bo"))
+    add_farmer(willow.trimmer, willow.id, "cy")
+    wait(200h)
+    since = checkpoint()
+    expect ash.trimmer.send(Server.farmers.add(ash.id, "Cy", "cy@example.com")) is :invited
+    anonymous().send(Server.reset.set_password(mailed_code("cy", since), "a-password"))
+    expect signed_in("cy").send(Server.farms.list()).size == 2
   })
 }
