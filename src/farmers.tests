@@ -5,7 +5,7 @@ import ./fixtures { add_farmer, new_farm }
 import ./main { play }
 import ./reset
 import ./farms
-import ./people
+import ./people { invited }
 
 test "a farmer who is invited to a farm chooses a password and finds it" with scenarios, test_tabs {
   play(() => {
@@ -77,5 +77,38 @@ test "adding someone whose invitation has expired sends a new one" with scenario
     expect ash.trimmer.send(Server.farmers.add(ash.id, "Cy", "cy@example.com")) is :invited
     anonymous().send(Server.reset.set_password(mailed_code("cy", since), "a-password"))
     expect signed_in("cy").send(Server.farms.list()).size == 2
+  })
+}
+
+type Account = missing | invited | expired | active
+
+test "whoever the trimmer is told has been added can get to the farm" with scenarios, test_tabs {
+  (account, is_disabled, is_on_farm) = (each(Account.all), each(false, true), each(false, true))
+  if account is :missing and (is_disabled or is_on_farm) { return }
+  play(() => {
+    (willow, ash) = (new_farm(), new_farm("Ash Hill", "bo"))
+    if account is :active { _ = invited("cy") }
+    if account is not :missing {
+      add_farmer(willow.trimmer, if is_on_farm { willow.id } else { ash.id }, "cy")
+    }
+
+    wait(if account is :expired { 200h } else { 1h })
+    for person in willow.trimmer.send(Server.people.list()) {
+      if is_disabled and person.name == "cy" {
+        willow.trimmer.send(Server.people.set_disabled(person.id, true))
+      }
+    }
+
+    (adding, since) = (Server.farmers.add(willow.id, "Cy", "cy@example.com"), checkpoint())
+    if is_disabled or (account is :active and is_on_farm) {
+      expect willow.trimmer.send(adding) fails e and e.kind is :invalid
+      return
+    }
+
+    if willow.trimmer.send(adding) is :invited {
+      anonymous().send(Server.reset.set_password(mailed_code("cy", since), "a-password"))
+    }
+
+    expect signed_in("cy").send(Server.farms.details(willow.id)).name == "Willow Bank"
   })
 }
