@@ -20,7 +20,7 @@ The brief doesn't settle these. Each has the answer that the app gives today.
 | Invite or disable a farmer | No | Yes | Yes |
 | Delete a farm, or make someone a trimmer | No | No | Yes |
 
-Anyone can create an account. It's a farmer's, and shows no herd until a trimmer adds it to a farm.
+Anyone can create an account. It's a farmer's, and shows no herd until a trimmer adds it to a farm. Adding someone who hasn't accepted their invitation mails them a new link, which ends the old one. A disabled account can't be added.
 
 ## Rules that must always hold
 - Farmers see only their own herds. Another farm looks the same to them as one that doesn't exist.

@@ -1,4 +1,5 @@
-// Who farms where. A trimmer adds someone by their email address, which invites them if it's new.
+// Who farms where. A trimmer adds someone by their email address, which invites them if they
+// have no password yet.
 import calls
 import extra/text_order
 import server/backend { After, Staff, Tx, User }
@@ -39,8 +40,10 @@ NewFarmer is backend.Change {
     viewer = access.trimmer(db, User.of_staff(staff), @farm_id)
     if tx.members.by_name(@email) is some(member) {
       check_can_be_added(db, viewer, member)
-      db.farmers.put((@farm_id, member.id), tx.now)
-      return :added
+      if not member.invited {
+        db.farmers.put((@farm_id, member.id), tx.now)
+        return :added
+      }
     }
 
     if not @can_mail {
@@ -59,7 +62,11 @@ fn check_can_be_added(db: State, viewer: Viewer, member: members.Member) {
     fail calls.invalid("That's a trimmer, who already sees every farm.", field: "email")
   }
 
-  if viewer.has_farmer(db, member.id) {
+  if member.disabled {
+    fail calls.invalid("Their account is disabled. Enable it under People first.", field: "email")
+  }
+
+  if viewer.has_farmer(db, member.id) and not member.invited {
     fail calls.invalid("They're already on this farm.", field: "email")
   }
 }
