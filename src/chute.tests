@@ -129,3 +129,27 @@ test "a correction shows her own last exam, though her tag was another cow's tha
     }
   })
 }
+
+test "a cow's marks outlast a reload or a look at another screen, until she's saved"
+    with scenarios, test_tabs {
+  is_reloaded = each(true, false)
+  play(() => {
+    tab = open_visit(new_farm())
+    tab.type("Cow's tag", "2")
+    tab.click("Sole ulcer, left hind")
+    tab.type("Treatment or note", "Block")
+    wait(3s)
+    if is_reloaded {
+      tab.reload()
+    } else {
+      tab.click("Cows")
+      tab.back()
+    }
+
+    expect tab.value("Cow's tag") == "2" and tab.value("Treatment or note") == "Block"
+    tab.click("Save 1 problem")
+    expect findings(tab) == ["Sole ulcer, left hind"]
+    tab.reload()
+    expect tab.value("Cow's tag") == "" and tab.is_visible("Save as sound")
+  })
+}

@@ -208,3 +208,29 @@ test "ticked and typed cows move together, including a tag that's still in the f
       == ["Fresh", "Fresh", "Dry", "Fresh"]
   })
 }
+
+test "a move that's half entered outlasts a reload or Escape, but not Cancel"
+    with scenarios, test_tabs {
+  is_reloaded = each(true, false)
+  play(() => {
+    willow = new_farm()
+    _ = willow.add_pen("Dry")
+    tab = willow.farmer.open_tab("/farms/{willow.id}/cows")
+    tab.click("Move cows")
+    tab.paste(css("#moved-cows"), "5,")
+    tab.click("Cancel")
+
+    tab.click("Move cows")
+    tab.paste(css("#moved-cows"), "1,2,")
+    tab.type("To pen", "Dry")
+    tab.type("Day of the move", "2027-01-05")
+    test_tabs.wait(3s)
+    if is_reloaded { tab.reload() } else { tab.press("escape") }
+    tab.click("Move cows")
+    tab.click("Save move")
+    expect rows(tab, "Cows") == ["1 | Dry | Jan 5, 2027 | Never", "2 | Dry | Jan 5, 2027 | Never"]
+
+    tab.click("Move cows")
+    expect not tab.has_text(css("dialog"), "1") and tab.value("Day of the move") == "2027-03-01"
+  })
+}
