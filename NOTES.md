@@ -50,6 +50,7 @@ Anyone can create an account. It's a farmer's, and shows no herd until a trimmer
 - An examination covers all four feet and every kind of problem. Whatever isn't marked is taken to be absent, even a kind that was added later.
 - A look-back period is 0 to 365 days. The app starts with seven kinds of problem, whose periods are guesses for the trimmer to adjust.
 - A kind can be retired but not removed. It's still offered for a cow who had it last time, and still reported for the visits at which it was found.
+- What's entered for the next cow stays on the trimmer's device until it's saved or discarded, as does a farmer's list of cows to move. A correction that's half made doesn't.
 - A farm has one visit a day. Farmers see findings as soon as they're saved.
 
 **Cows and moves**

@@ -227,10 +227,31 @@ test "a move that's half entered outlasts a reload or Escape, but not Cancel"
     test_tabs.wait(3s)
     if is_reloaded { tab.reload() } else { tab.press("escape") }
     tab.click("Move cows")
+    expect tab.value("To pen") != ""
     tab.click("Save move")
     expect rows(tab, "Cows") == ["1 | Dry | Jan 5, 2027 | Never", "2 | Dry | Jan 5, 2027 | Never"]
 
     tab.click("Move cows")
     expect not tab.has_text(css("dialog"), "1") and tab.value("Day of the move") == "2027-03-01"
+  })
+}
+
+test "a move that was left half entered doesn't take the place of the cows who are ticked"
+    with scenarios, test_tabs {
+  play(() => {
+    willow = new_farm()
+    _ = willow.add_pen("Fresh")
+    willow.move("1 2", willow.add_pen("Dry"), "2026-06-01")
+    tab = willow.farmer.open_tab("/farms/{willow.id}/cows")
+    tab.click("Move cows")
+    tab.paste(css("#moved-cows"), "1,")
+    tab.type("Day of the move", "2027-01-05")
+    tab.press("escape")
+
+    tab.click("Select 2")
+    tab.click("Move 1 cow")
+    tab.type("To pen", "Fresh")
+    tab.click("Save move")
+    expect rows(tab, "Cows") == ["1 | Dry | Jun 1, 2026 | Never", "2 | Fresh | Mar 1, 2027 | Never"]
   })
 }

@@ -1,5 +1,6 @@
 // The forms that record an examination, and that correct or delete one.
 import calls
+import drafts
 import editing { Draft }
 import widgets/dialog
 import widgets/toasts
@@ -33,6 +34,7 @@ pub view NewExamForm(farm: Text, visit: Text, known_kinds: List<ListedKind>) {
       known_kinds={known_kinds}
       exam={edit @draft}
     />
+    <drafts.Autosave name="next cow"/>
     <button class="primary save">
       if @count == 0 { "Save as sound" } else { "Save {@count.with_noun("problem", "problems")}" }
     </button>

@@ -1,5 +1,8 @@
 // The forms that record a move, for a whole group or for one cow.
 import calls
+import drafts
+import editing { Draft }
+import locale
 import time { Date }
 import widgets/combobox { MultiSelect, Option }
 import widgets/dialog
@@ -8,7 +11,7 @@ import ../../share/tags { Tag }
 import ../../src/cows { ListedCow }
 import ../../src/moves { Mover, Movers }
 import ../../src/pens
-import ./layout { DateField }
+import ./layout { Field }
 
 // A cow who was ticked or picked from the herd has an id, and a tag that was typed doesn't.
 data Choice { tag: Text, cow_id: Text? }
@@ -24,52 +27,94 @@ fn Choice.mover(self) -> Mover {
   :wearer_of(tag)
 }
 
+data Destination { pen_id: Text, date: Date }
+
+data NewMove { cows: List<Choice>, to: Destination }
+
+fn today() -> Date { locale.local_date(Clock.now()) else time.date(Clock.now()) }
+
 // `starting` has the cows that are chosen when it opens.
 pub view MoveDialog(farm: Text, starting: List<ListedCow> = [], on.saved, on.close) {
   live herd = Server.cows.list(farm)
-  var chosen = starting.map(cow => Choice.of(cow))
+  var opened_on = today()
+  var draft = Draft<NewMove>.blank().preset((edit new) => {
+    new.cows.set(starting.map(cow => Choice.of(cow)))
+    new.to.date.set(@opened_on)
+  })
 
-  fn save(pen_id: Text, date: Date) {
-    movers = Movers.of(@chosen.map(it => it.mover()))
+  fn save(move: NewMove) {
+    movers = Movers.of(move.cows.map(it => it.mover()))
       else fail calls.invalid("Choose from 1 to 2,000 cows.", field: "movers")
-    await Server.moves.record(farm, movers, pen_id, date)
+    await Server.moves.record(farm, movers, move.to.pen_id, move.to.date)
     toasts.show("Moved {movers.size.with_noun("cow", "cows")}.", kind: :success)
-    await on.saved()
-    await on.close()
   }
 
   <dialog.Dialog aria-label="Move cows" on.close={on.close()}>
-    // allow(unchecked-edit): It only adds moves, and the server refuses to replace one.
-    <form on.submit={await save(form)}>
+    <form
+      edits={edit @draft}
+      key={farm}
+      on.submit={
+        await save(form)
+        form.reset()
+        await on.saved()
+        await on.close()
+      }
+    >
       <h2>"Move cows"</h2>
-      <CowPicker herd={@herd else []} chosen={edit @chosen}/>
-      <Destination farm={farm} on.cancel={on.close()}/>
+      <CowPicker herd={@herd else []} cows={edit @draft.cows}/>
+      <DestinationFields farm={farm} to={edit @draft.to}/>
+      <drafts.Autosave name="move"/>
+      <footer>
+        <button
+          type="button"
+          on.click={
+            form.reset()
+            on.close()
+          }
+        >
+          "Cancel"
+        </button>
+        <button class="primary">"Save move"</button>
+      </footer>
     </form>
   </dialog.Dialog>
 }
 
 pub view MoveOneDialog(farm: Text, cow_id: Text, tag: Str, on.close) {
+  var opened_on = today()
+  var draft = Draft<Destination>.blank().preset((edit new) => new.date.set(@opened_on))
+
+  fn save(to: Destination) {
+    await Server.moves.record(farm, [:cow(cow_id)], to.pen_id, to.date)
+  }
+
   <dialog.Dialog aria-label="Move a cow" on.close={on.close()}>
-    // allow(unchecked-edit): It only adds a move, and the server refuses to replace one.
     <form
+      edits={edit @draft}
+      key={cow_id}
       on.submit={
-        await Server.moves.record(farm, [:cow(cow_id)], form)
+        await save(form)
         await on.close()
       }
     >
       <h2>"Move cow {tag}"</h2>
-      <Destination farm={farm} on.cancel={on.close()}/>
+      <DestinationFields farm={farm} to={edit @draft}/>
+      <footer>
+        <button type="button" on.click={on.close()}>"Cancel"</button>
+        <button class="primary">"Save move"</button>
+      </footer>
     </form>
   </dialog.Dialog>
 }
 
-view Destination(farm: Text, on.cancel) {
+view DestinationFields(farm: Text, edit to: Draft<Destination>) {
   live farm_pens = Server.pens.list(farm)
+  var latest = today()
 
   <div>
     <label>
       "To pen"
-      <select name="pen_id" required>
+      <select value={edit @to.pen_id} required>
         <option value="">"Choose a pen"</option>
         for pen in @farm_pens else [] { <option value={pen.id}>{pen.details.name}</option> }
       </select>
@@ -78,15 +123,12 @@ view Destination(farm: Text, on.cancel) {
       <small><a href="/farms/{farm}/setup">"Add your pens first."</a></small>
     }
   </div>
-  <DateField label="Day of the move"/>
-  <footer>
-    <button type="button" on.click={on.cancel()}>"Cancel"</button>
-    <button class="primary">"Save move"</button>
-  </footer>
+  <Field label="Day of the move" type="date" value={edit @to.date} max="{@latest}" required/>
 }
 
-view CowPicker(herd: List<ListedCow>, edit chosen: List<Choice>) {
+view CowPicker(herd: List<ListedCow>, edit cows: Draft<List<Choice>>) {
   var typed = ""
+  live chosen = @cows.value() else []
   live known = Set.of(herd.map(cow => cow.tag))
   live newcomers =
     @chosen.filter(it => it.cow_id is none and not @known.has(it.tag)).map(it => it.tag)
@@ -101,7 +143,7 @@ view CowPicker(herd: List<ListedCow>, edit chosen: List<Choice>) {
       chosen={@chosen.map(it => it.option())}
       options={suggestions(herd, @typed, @chosen)}
       on.search={@typed = value}
-      on.change={@chosen = choices_in(value)}
+      on.change={@cows.set(choices_in(value))}
     >
       view row(option) {
         "{option.label} · {herd.first_where(cow => cow.id == option.value)?.pen else "no known pen"}"
