@@ -255,3 +255,20 @@ test "a move that was left half entered doesn't take the place of the cows who a
     expect rows(tab, "Cows") == ["1 | Dry | Jun 1, 2026 | Never", "2 | Fresh | Mar 1, 2027 | Never"]
   })
 }
+
+test "Enter takes the tag that was typed, and not a longer one that begins with it"
+    with scenarios, test_tabs {
+  play(() => {
+    willow = new_farm()
+    _ = willow.add_pen("Fresh")
+    willow.move("21", willow.add_pen("Dry"), "2026-06-01")
+    tab = willow.farmer.open_tab("/farms/{willow.id}/cows")
+    tab.click("Move cows")
+    tab.type(css("#moved-cows"), "2")
+    tab.press("enter")
+    tab.type("To pen", "Fresh")
+    tab.click("Save move")
+    expect rows(tab, "Cows")
+      == ["2 | Fresh | Mar 1, 2027 | Never", "21 | Dry | Jun 1, 2026 | Never"]
+  })
+}
