@@ -264,8 +264,11 @@ test "Enter takes the tag that was typed, and not a longer one that begins with 
     willow.move("21", willow.add_pen("Dry"), "2026-06-01")
     tab = willow.farmer.open_tab("/farms/{willow.id}/cows")
     tab.click("Move cows")
-    tab.type(css("#moved-cows"), "2")
-    tab.press("enter")
+    for typed in ["2", "02"] {
+      tab.type(css("#moved-cows"), typed)
+      tab.press("enter")
+    }
+
     tab.type("To pen", "Fresh")
     tab.click("Save move")
     expect rows(tab, "Cows")

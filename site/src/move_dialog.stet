@@ -146,7 +146,11 @@ view CowPicker(herd: List<ListedCow>, edit cows: Draft<List<Choice>>) {
       on.change={@cows.set(choices_in(value))}
     >
       view row(option) {
-        "{option.label} · {herd.first_where(cow => cow.id == option.value)?.pen else "no known pen"}"
+        if herd.first_where(cow => cow.id == option.value) is some(cow) {
+          "{cow.tag} · {cow.pen else "no known pen"}"
+        } else {
+          "Tag {option.label}"
+        }
       }
     </MultiSelect>
     if not @newcomers.is_empty() {
@@ -155,12 +159,14 @@ view CowPicker(herd: List<ListedCow>, edit cows: Draft<List<Choice>>) {
   </fieldset>
 }
 
+// Enter picks the first of these, so that's always the tag as it was typed.
 fn suggestions(herd: [ListedCow], typed: Str, chosen: [Choice]) -> List<Option> {
-  if typed.is_blank() { return [] }
-  taken = Set.of(chosen.map(it => it.tag))
-  var found = herd.filter(cow => cow.tag.starts_with(tags.tidy(typed)) and not taken.has(cow.tag))
+  (tag, taken) = (tags.tidy(typed), Set.of(chosen.map(it => it.tag)))
+  if tag.is_empty() or taken.has(tag) { return [] }
+  var found = herd.filter(cow => cow.tag.starts_with(tag) and not taken.has(cow.tag))
+  if found.is_empty() { return [] }
   found.truncate(8)
-  found.map(cow => Choice.of(cow).option())
+  [Choice { tag, cow_id: none }.option()] + found.map(cow => Choice.of(cow).option())
 }
 
 // The field splits a list at commas and line breaks, and this splits it at spaces too. Only an
