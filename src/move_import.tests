@@ -69,3 +69,12 @@ test "the largest file that's allowed is imported whole" with scenarios {
     expect import_moves(willow, text) == 26_315
   })
 }
+
+test "a file with two columns called Pen is refused" with scenarios {
+  play(() => {
+    willow = new_farm()
+    _ = (willow.add_pen("Dry"), willow.add_pen("Fresh"))
+    expect import_moves(willow, "Tag,Pen,Date,Pen\n1,Dry,2027-01-01,Fresh") fails e
+      and e.message == "The first line has to name the columns Tag, Pen and Date, once each."
+  })
+}
