@@ -62,10 +62,20 @@ fn next_row(edit reader: csv.Reader) -> Bool {
 }
 
 fn find_columns(header: [Text]) -> Columns {
+  claim if succeeds {
+    is_only_column(header, "tag", result.tag)
+      and is_only_column(header, "pen", result.pen)
+      and is_only_column(header, "date", result.date)
+  }
+
   names = header.map(name => unicode.name_key(name))
   (some(tag), some(pen), some(date)) = (names.find("tag"), names.find("pen"), names.find("date"))
     else fail calls.invalid("The first line has to name the columns Tag, Pen and Date.")
   Columns { tag, pen, date }
+}
+
+spec fn is_only_column(header: [Text], name: Str, at: Int) -> Bool {
+  at < header.size and (every i, cell in header { (unicode.name_key(cell) == name) == (i == at) })
 }
 
 fn read_line(number: Int, cells: [Text], columns: Columns, pen_ids: Map<Text, PenId>) -> Line {
