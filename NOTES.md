@@ -55,7 +55,7 @@ Anyone can create an account. It's a farmer's, and shows no herd until a trimmer
 
 **Cows and moves**
 - The day of a move counts for the pen that she moved to. A second move on the same day is refused until the first is undone.
-- A list of moves or an import is saved whole or not at all. An import is up to 500 KB, its dates are written as 2027-01-31, and its pens have to exist.
+- A list of moves or an import is saved whole or not at all. An import is up to 500 KB, it names each of its three columns once, its dates are written as 2027-01-31, and its pens have to exist.
 - A cow joins the herd when her tag is first moved or examined, and is forgotten if all of her records are undone.
 - Tags ignore case, and numbers ignore leading zeros, so 042 is 42.
 - Once a cow has left, her tag means a new cow from the next day, and still means her on any earlier day. So its next wearer can't leave until after she did. A cow who's ticked or picked from a list is herself on any day.

@@ -68,10 +68,13 @@ fn find_columns(header: [Text]) -> Columns {
       and is_only_column(header, "date", result.date)
   }
 
-  names = header.map(name => unicode.name_key(name))
-  (some(tag), some(pen), some(date)) = (names.find("tag"), names.find("pen"), names.find("date"))
-    else fail calls.invalid("The first line has to name the columns Tag, Pen and Date.")
-  Columns { tag, pen, date }
+  Columns { tag: column(header, "tag"), pen: column(header, "pen"), date: column(header, "date") }
+}
+
+fn column(header: [Text], name: Str) -> Size {
+  names = header.map(cell => unicode.name_key(cell))
+  if names.find(name) is some(at) and not names[at + 1..].has(name) { return at }
+  fail calls.invalid("The first line has to name the columns Tag, Pen and Date, once each.")
 }
 
 spec fn is_only_column(header: [Text], name: Str, at: Int) -> Bool {
