@@ -38,3 +38,15 @@ test "Undo leaves a cow that someone added to the move while it was asking"
     expect rows(tab, "Moves") == ["Jan 1, 2027 | Dry | 3 | ann | Undo"]
   })
 }
+
+test "a search is up to 200 characters" with scenarios {
+  play(() => {
+    willow = new_farm()
+    willow.move("1", willow.add_pen("Dry"), "2027-01-01")
+    longest = "dry ".repeat(50)
+    found = willow.farmer.send(Server.move_log.page(willow.id, Query { search: longest }))
+    expect found.total == 1
+    too_long = Server.move_log.page(willow.id, Query { search: "{longest}1" })
+    expect willow.farmer.send(too_long) fails e and e.kind is :invalid
+  })
+}
