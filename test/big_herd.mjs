@@ -12,9 +12,13 @@ const server = spawn(PROGRAM, { env, stdio: "ignore", timeout: 240_000 });
 process.on("exit", () => server.kill());
 
 let cookie = "";
-async function call(path, args) {
+function post(path, args) {
   const headers = { "content-type": "application/json", "idempotency-key": randomUUID(), cookie };
-  const reply = await fetch(`${base}/_calls/${path}`, { method: "POST", headers, body: JSON.stringify(args) });
+  return fetch(`${base}/_calls/${path}`, { method: "POST", headers, body: JSON.stringify(args) });
+}
+
+async function call(path, args) {
+  const reply = await post(path, args);
   const text = await reply.text();
   assert(reply.ok, `${path}: ${reply.status} ${text}`);
   cookie ||= reply.headers.getSetCookie().map((line) => line.split(";")[0]).join("; ");
@@ -75,5 +79,24 @@ await timed("visits/one", { farm_id, visit_id });
 await timed("visits/list", { farm_id });
 await timed("cows/list", { farm_id });
 await timed("move_log/page", { farm_id, query: {} });
+
+// These are the arguments of a farmer's calls that no type limits, each as large as a request allows.
+// Each has to be answered or refused, and not stopped for using up its 10 seconds.
+const words = range(280_000).map(String);
+const [text, pen_id, date] = [words.join(" "), pens[0], daysAgo(1)];
+for (const [path, args] of [
+  ["move_log/page", { query: { search: text } }],
+  ["chute/look_up", { visit_id, tag: "0".repeat(text.length) }],
+  ["report/show", { period: "all", kind_id: text }],
+  ["pen_report/show", { pen_id, period: "all", kind_id: text }],
+  ["cow_record/show", { cow_id: text }],
+  ["moves/record", { movers: [{ wearer_of: "1".padEnd(text.length) }], pen_id, date }],
+  ["moves/undo", { cow_ids: words.slice(0, 200_000), pen_id, date }],
+]) {
+  const reply = await post(path, { farm_id, ...args });
+  const answer = (await reply.text()).slice(0, 200);
+  assert([200, 400, 404].includes(reply.status), `${path}: ${reply.status} ${answer}`);
+}
+
 await timed("farms/delete", { farm_id });
 process.exit(0);
