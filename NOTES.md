@@ -60,5 +60,6 @@ Anyone can create an account. It's a farmer's, and shows no herd until a trimmer
 - Tags ignore case, and numbers ignore leading zeros, so 042 is 42.
 - Once a cow has left, her tag means a new cow from the next day, and still means her on any earlier day. So its next wearer can't leave until after she did. A cow who's ticked or picked from a list is herself on any day.
 - A cow can't leave before her last move or examination, and a visit can't be moved to a day after one of its cows left, or back to a day when one of its tags meant another cow.
+- A search of the moves is up to 200 characters.
 - A pen that cows have lived in can be renamed, but not removed.
 - Dates are from 2000 up to today, in whichever time zone is furthest ahead.

@@ -1,5 +1,6 @@
 // The moves that a farm has recorded, newest first. Cows that went to one pen on one day share a
 // row.
+import calls
 import fields
 import text_search
 import time { Date }
@@ -24,6 +25,10 @@ pub GroupMove is fields.Fields
 
 export query page(user: User, db: State, farm_id: FarmId, query: Query) -> ServerPage<GroupMove> {
   viewer = access.viewer(db, user, farm_id)
+
+  // The time to split a search grows much faster than its length.
+  if query.search.char_count() > 200 { fail calls.invalid("Keep a search to 200 characters.") }
+
   pen_names = viewer.pen_names(db)
   var herd = viewer.herd(db), groups = Map<(Date, PenId), GroupMove>()
   text_order.sort_by(edit herd, cow => cow.tag)

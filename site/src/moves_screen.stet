@@ -56,7 +56,7 @@ view MovesScreen(
   if @found.total == 0 and @found.query.search.is_empty() {
     <Empty title="No moves yet"><p>"Record a move whenever cows change pens."</p></Empty>
   } else {
-    <data_table.Search table={@table} label="Find a tag or a pen"/>
+    <data_table.Search table={@table} label="Find a tag or a pen" maxlength="200"/>
     <data_table.Table table={@table} label="Moves">
       view cell(move, field) {
         match field {
