@@ -26,7 +26,9 @@ For every change that the server can make (src/state.stet and src/consistency.st
 - No cow is moved or examined after she has left, whichever of those dates is changed.
 - Every examination has a cow and a visit of its own farm, and every move a cow and a pen. A farm has one visit a day, so no cow is examined twice on one.
 
-A server that refused everything would keep those too. That a fair request is accepted, and saves what was asked for, is only tested.
+Erasing a farm removes all of its rows, and leaves every other farm's as they were (src/farm_rows.stet).
+
+A server that refused everything would keep the rules in that list too. That a fair request is accepted, and saves what was asked for, is only tested.
 
 For reading (src/access.stet and src/farm_rows.stet):
 - A farm is opened only for a trimmer or one of its farmers. Anyone else gets the same refusal as for a farm that doesn't exist.
@@ -42,9 +44,9 @@ For the replies to the report's query and a pen's (src/report.stet and src/pen_r
 - Each examination that's covered is traced for each kind of problem. The counts of examined, new, lingering and first-exam cows are of just the cows traced there, each counted once. That goes for each pen, the pens that it's compared with, each point of its trend, the cows with no known pen and the whole herd. Every pen that a cow is traced to is in the report, and the cows who "had their first exam" are just those whose earliest one is covered.
 - A cow is listed as having no known pen just when one of her look-back dates has none. She's given the earliest such date, and just the cases that point to no pen. The list is as long as the count above it.
 - A pen's screen is sent just the cases that point to that pen. Under "Any problem", each point of its trend has every kind that's in use or was found that day, whichever visits were chosen.
-- No pen is singled out with under 10 cows or 3 new cases. Nor is one unless it has a higher share than the other pens both of cows and of examinations, leaving out each cow's first.
+- No pen is singled out with under 10 cows or 3 new cases. Nor is one unless it has a higher share than the other pens both of cows and of examinations, leaving out each cow's first. That each examination is counted once for this is only tested.
 
-The function that the page calls for a percentage rounds to the nearest.
+The two functions that the page calls for a share give new or lingering cows as a percentage of those examined, rounded to the nearest.
 
 ## What's checked as it runs
 Only a trimmer sets someone else's name, and no two cows in a herd have one tag. A change that would break either isn't saved.

@@ -13,8 +13,17 @@ pub const enough_cows = 10
 
 pub fn Tally.has_few_cows(self) -> Bool { @examined < enough_cows }
 
-pub fn Tally.new_percent(self) -> Int { percent(@with_new, @examined) }
-pub fn Tally.lingering_percent(self) -> Int { percent(@with_lingering, @examined) }
+pub fn Tally.new_percent(self) -> Int {
+  claim is_nearest_percent(result, @with_new, @examined)
+
+  percent(@with_new, @examined)
+}
+
+pub fn Tally.lingering_percent(self) -> Int {
+  claim is_nearest_percent(result, @with_lingering, @examined)
+
+  percent(@with_lingering, @examined)
+}
 
 // This goes by the exact shares of new cases, which may round to the same percentage.
 pub fn Tally.has_higher_share_than(self, other: Tally) -> Bool { @excess_over(other) > 0 }
@@ -23,9 +32,12 @@ fn Tally.excess_over(self, other: Tally) -> i128 {
   i128(@with_new) * other.examined - i128(other.with_new) * @examined
 }
 
-// Rounds to the nearest whole number.
+spec fn is_nearest_percent(rounded: Int, part: Size, whole: Size) -> Bool {
+  if whole > 0 { -whole <= 2 * (100 * part - rounded * whole) < whole } else { rounded == 0 }
+}
+
 fn percent(part: Size, whole: Size) -> Int {
-  claim if whole > 0 { -whole <= 2 * (100 * part - result * whole) < whole }
+  claim is_nearest_percent(result, part, whole)
 
   if whole == 0 { 0 } else { Int((200 * i128(part) + whole) / (2 * i128(whole))) }
 }

@@ -276,6 +276,37 @@ pub fn Viewer.examination(self, db: State, cow_id: CowId, visit_id: VisitId) -> 
 
 // This is here because remove_range returns the rows that it removes.
 pub fn Viewer.erase(self, edit db: State) {
+  claim every id: FarmId {
+    db.farms.row(id) == (if id == @farm_id { none } else { (old db).farms.row(id) })
+  }
+
+  claim every key: (FarmId, UserId) {
+    identical(db.farmers.row(key), if key.0 == @farm_id { none } else { (old db).farmers.row(key) })
+  }
+
+  claim every key: (FarmId, PenId) {
+    identical(db.pens.row(key), if key.0 == @farm_id { none } else { (old db).pens.row(key) })
+  }
+
+  claim every key: (FarmId, CowId) {
+    identical(db.cows.row(key), if key.0 == @farm_id { none } else { (old db).cows.row(key) })
+  }
+
+  claim every key: (FarmId, VisitId) {
+    identical(db.visits.row(key), if key.0 == @farm_id { none } else { (old db).visits.row(key) })
+  }
+
+  claim every key: MoveKey {
+    identical(db.moves.row(key), if key.0 == @farm_id { none } else { (old db).moves.row(key) })
+  }
+
+  claim every key: state.ExaminationKey {
+    identical(
+      db.examinations.row(key),
+      if key.0 == @farm_id { none } else { (old db).examinations.row(key) },
+    )
+  }
+
   _ = db.examinations.remove_range(:under(@farm_id))
   _ = db.visits.remove_range(:under(@farm_id))
   _ = db.moves.remove_range(:under(@farm_id))

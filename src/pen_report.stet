@@ -29,6 +29,8 @@ export query show(
   period: Period,
   kind_id: KindId?,
 ) -> PenReport {
+  claim succeeds
+    == ((access.viewer(db, user, farm_id) succeeds) and db.pens.row((farm_id, pen_id)) is not none)
   claim if succeeds {
     db.pens.row((farm_id, pen_id)) is some(pen)
       and (any gathered: Survey {
@@ -42,6 +44,7 @@ export query show(
 }
 
 fn work_out(gathered: Survey, pen_id: PenId, pen: Pen) -> PenReport {
+  claim result.name == pen.name and result.choices == gathered.choices
   claim result.tally == tracing.count(gathered.traces(gathered.scope), :pen(pen_id))
   claim result.cases == cases_in(gathered, pen_id)
   claim result.trend

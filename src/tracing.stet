@@ -14,7 +14,12 @@ pub data Problem { kind_id: KindId, look_back: LookBack }
 // Which days' examinations to count, and which kinds of problem.
 pub data Scope { days: List<Date>, problems: List<Problem> }
 
-pub fn Scope.covers(self, date: Date) -> Bool { @days.has(date) }
+pub fn Scope.covers(self, date: Date) -> Bool {
+  // The claims about a report call this too, so only this one would notice a mistake in it.
+  claim result == (any day in @days { day == date })
+
+  @days.has(date)
+}
 
 pub data Trace {
   look_back_date: Date,
@@ -39,6 +44,10 @@ pub fn traces(cow: History, scope: Scope) -> List<Trace> {
         and (any problem in scope.problems { found == trace(cow, examination, problem) })
     }
   }
+
+  // Nor is one counted twice.
+  tested claim result.size
+    == cow.examinations.count(it => scope.covers(it.date)) * scope.problems.size
 
   cow.examinations
     .filter(examination => scope.covers(examination.date))
