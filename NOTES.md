@@ -3,11 +3,16 @@
 ## Open questions
 The brief doesn't settle these. Each has the answer that the app gives today.
 
-1. **What is a problem at a cow's first examination?** There's no previous examination at which the foot was free of it, so it isn't new. Nothing shows that it's lingering either. It's counted apart, as "first exam". She still counts as an examined cow, so a pen of heifers on their first trim has a low share. The report says how many there are.
+1. **What is a problem at a cow's first examination?** There's no previous examination at which the foot was free of it, so it isn't new. Nothing shows that it's lingering either. It's counted apart, as "first exam". She still counts as an examined cow, so a pen of heifers on their first trim has a low share, which is 0% even if all of them are lame. The report says how many there are. The alternative is to leave them out of the share.
 2. **Which look-back date does a healthy cow have?** Each kind of problem has its own period, so every examined cow is placed once for each kind, whether or not she has it. Under "Any problem" she counts in each pen that one of those dates puts her in, and as a new case only in the pen that her own problem points to.
-3. **Is a cow who was examined twice one cow or two?** One. A report of several visits counts her once in each pen.
+3. **Is a cow who was examined twice one cow or two?** One. A report of several visits counts her once in each pen. So a pen that cows stay in for several visits has a higher share than one they pass through, though it's no worse: 25% against 10% in one trial. That can put it top of the list, but can't make it stand out. The alternative is a share of examinations.
 4. **May a trimmer record moves?** Yes, for a farmer who hands over a paper list. Each move says who recorded it.
 5. **Can there be several trimmers?** Yes. They work as one practice: they see every farm, and share the look-back periods.
+6. **Is a farmer who changes what a finding points to altering it?** No. They can add or undo any move, even the trimmer's, and nothing records an undo. They can also say that a cow left when she didn't. Her next examination then starts a new cow, so a new problem counts as a first exam with no known pen, and she can't be brought back until the new cow's records are removed. The trimmer is only told that she isn't in the herd list. The alternative is a log of such changes, and a way for the trimmer to join two cows.
+7. **Was a foot free of a problem that wasn't on the form yet?** Yes. So at the first visit after a kind is added, or brought out of retirement, its old cases count as new, and a pen can be blamed for them. The alternative is to save which kinds each examination covered.
+8. **Which cow does a typed tag mean on an earlier day?** The first of its wearers who hadn't left by then, going by each cow's latest tag. After cow 8 takes sold cow 7's tag, a late finding or an imported move from before the sale goes to the sold cow if it says 7, and adds a cow if it says 8. The alternative is to save the day of each retag.
+9. **Can a cow go away and return?** No. "Bring her back" says that she never left, so her last pen can be blamed for the time that she was away. For a cow who'll return, add a pen such as "At the rearer".
+10. **How much may one farm save?** There's no limit, so one farmer can slow the server for everyone, or fill it. 200 requests added 400,000 cows and 170 MB. That farm's lists of cows and moves were then too large to show, and it was too large to delete. The alternative is a limit on cows, which needs the size of the largest real herd.
 
 ## Who may do what
 | | Farmer | Trimmer | Admin |

@@ -54,15 +54,15 @@ Only a trimmer sets someone else's name, and no two cows in a herd have one tag.
 The rules for changes are checked on each change as well as proved. Those about how records agree are also checked on the rows that a new release starts with.
 
 ## What's only tested
-- **Reports:** the order of their lists, which visit's advice is shown, the test for chance, the spreadsheet, and how the other queries put their replies together. The counts are also compared with a day-by-day model (src/tracing.tests), and the screens with a herd that was worked out by hand (src/report.tests).
-- **Recording:** which cow a tag means as cows leave, return and are retagged, and reading an import. src/records.tests runs generated moves, examinations, leavings and corrections on both the server and a plain list of cows.
+- **Reports:** the order of their lists, which visit's advice is shown, the test for chance, the spreadsheet, and how the other queries put their replies together. The counts are also compared with a day-by-day model (src/tracing.tests), and the screens with a herd that was worked out by hand (src/report.tests). No pen may stand out in a generated herd whose pens are all equally bad.
+- **Recording:** which cow a tag means as cows leave, return and are retagged, and reading an import. src/records.tests runs generated moves, examinations, leavings and corrections on both the server and a plain list of cows, and then checks that the screens move and correct the cow that they show.
 - **Whole replies:** src/access.tests changes a farm's name, farmers, pens, cows, moves, visits, advice or findings, and fails if any route then sends a neighbor something different. It does the same for email addresses.
-- **All that the page shows.** test/big_herd.mjs also runs 2,000 cows through the built server.
+- **All that the page shows.** test/big_herd.mjs also runs 2,000 cows through the built server, and sends it the largest arguments that a farmer can.
 
 ## Finding your way
 src/state.stet has the data and its rules, and src/access.stet says who may see what. src/history.stet and src/tracing.stet do the tracing, and src/records.stet defines "just what's saved" for the claims. The other files in src/ export what the screens in site/src/ call, and share/ has what both sides use.
 
-The page uses Stet's data table, dialogs, toasts, uploads, icons and MultiSelect. It leaves these:
+The page uses Stet's data table, dialogs, toasts, uploads, icons, Autosave and MultiSelect. It leaves these:
 - **Combobox,** for the tag at the chute, since its list would cover the buttons for the feet. A line under the field says which cow it is instead.
 - **Tabs,** since a farm's sections are screens with addresses, and the choice of problem has to wrap on a phone.
 - **Zoomable,** since a cow's timeline is one year at most, and fits the screen.
