@@ -10,9 +10,10 @@ import ./cows
 import ./examinations { ExamDetails }
 import ./farmers
 import ./farms { FarmDetails }
+import ./kinds { KindDetails }
 import ./moves { Mover, Movers }
 import ./pens { PenDetails }
-import ./state { Findings, Name }
+import ./state { Findings, LookBack, Name }
 import ./visits { VisitDetails }
 
 pub fn day(text: Str) -> Date { Date.parse(text) else panic("that isn't a date") }
@@ -33,6 +34,13 @@ pub fn add_farmer(trimmer: TestClient, farm: Text, name: Str) {
 // Returns the new pen's id.
 pub fn TestFarm.add_pen(self, name: Name) -> Text {
   @farmer.send(Server.pens.add(@id, PenDetails { name }))
+}
+
+// Returns the new kind's id.
+pub fn TestFarm.add_kind(self, name: Name, look_back: LookBack) -> Text {
+  @trimmer.send(Server.kinds.add(KindDetails { name, look_back }))
+  listed = @trimmer.send(Server.kinds.list())
+  copy (listed.first_where(it => it.details.name == name) else panic("it was just added")).id
 }
 
 // The tags are separated by spaces.
