@@ -13,7 +13,8 @@ import ./farms { FarmDetails }
 import ./kinds { KindDetails }
 import ./moves { Mover, Movers }
 import ./pens { PenDetails }
-import ./state { Findings, LookBack, Name }
+import ./state { Findings, LookBack, Name, Note }
+import ./visit_sheet
 import ./visits { VisitDetails }
 
 pub fn day(text: Str) -> Date { Date.parse(text) else panic("that isn't a date") }
@@ -41,6 +42,12 @@ pub fn TestFarm.add_kind(self, name: Name, look_back: LookBack) -> Text {
   @trimmer.send(Server.kinds.add(KindDetails { name, look_back }))
   listed = @trimmer.send(Server.kinds.list())
   copy (listed.first_where(it => it.details.name == name) else panic("it was just added")).id
+}
+
+pub fn TestFarm.set_retired(self, kind_id: Text, is_retired: Bool) {
+  listed = @trimmer.send(Server.kinds.list())
+  was = (listed.first_where(it => it.id == kind_id) else panic("there's no such kind")).details
+  _ = @trimmer.send(Server.kinds.update(kind_id, Edit.of(was, KindDetails { ..was, is_retired })))
 }
 
 // The tags are separated by spaces.
@@ -78,6 +85,14 @@ pub fn TestFarm.examine(self, date: Str, lines: [Str]) -> Text {
   }
 
   visit
+}
+
+// Changes a cow's examination on that day to what the line says.
+pub fn TestFarm.correct(self, date: Str, line: Str, note: Note = "") {
+  (visit, details) = (@visit(date), ExamDetails { ..examination(line), note })
+  sheet = @trimmer.send(Server.visit_sheet.rows(@id, visit))
+  cow = sheet.first_where(it => it.details.tag == details.tag) else panic("she wasn't examined")
+  _ = @trimmer.send(Server.examinations.correct(@id, visit, cow.id, Edit.of(cow.details, details)))
 }
 
 pub fn TestFarm.cow_id(self, tag: Str) -> Text {
