@@ -9,7 +9,6 @@ The brief doesn't settle these. Each has the answer that the app gives today.
 4. **May a trimmer record moves?** Yes, for a farmer who hands over a paper list. Each move says who recorded it.
 5. **Can there be several trimmers?** Yes. They work as one practice: they see every farm, and share the look-back periods.
 6. **Is a farmer who changes what a finding points to altering it?** No. They can add or undo any move, even the trimmer's, and nothing records an undo. They can also say that a cow left when she didn't. Her next examination then starts a new cow, so a new problem counts as a first exam with no known pen, and she can't be brought back until the new cow's records are removed. The trimmer is only told that she isn't in the herd list. The alternative is a log of such changes, and a way for the trimmer to join two cows.
-7. **Was a foot free of a problem that wasn't on the form yet?** Yes. So at the first visit after a kind is added, or brought out of retirement, its old cases count as new, and a pen can be blamed for them. The alternative is to save which kinds each examination covered.
 8. **Which cow does a typed tag mean on an earlier day?** The first of its wearers who hadn't left by then, going by each cow's latest tag. After cow 8 takes sold cow 7's tag, a late finding or an imported move from before the sale goes to the sold cow if it says 7, and adds a cow if it says 8. The alternative is to save the day of each retag.
 9. **Can a cow go away and return?** No. "Bring her back" says that she never left, so her last pen can be blamed for the time that she was away. For a cow who'll return, add a pen such as "At the rearer".
 10. **How much may one farm save?** There's no limit, so one farmer can slow the server for everyone, or fill it. 200 requests added 400,000 cows and 170 MB. That farm's lists of cows and moves were then too large to show, and it was too large to delete. The alternative is a limit on cows, which needs the size of the largest real herd.
@@ -33,7 +32,7 @@ Anyone can create an account. It's a farmer's, and shows no herd until a trimmer
 - Only a trimmer sets the look-back periods.
 - Only a trimmer adds a farm or decides who its farmers are.
 - Only a farm's own farmers, or a trimmer, change its pens, cows and moves.
-- A problem is new only if that foot was free of it at the cow's previous examination. If the foot had it then, it's lingering.
+- A problem is new only if the cow's previous examination looked for that kind, and found that foot free of it. If the foot had it then, it's lingering.
 - A problem is traced to the pen that the cow lived in on the look-back date: the day of the examination, less the period for that kind of problem.
 - A cow with no known pen on the look-back date is listed separately, and no pen is blamed for her.
 - A pen's share is the examined cows with a new problem traced to it, out of all the examined cows that lived in it back then.
@@ -48,11 +47,13 @@ Anyone can create an account. It's a farmer's, and shows no herd until a trimmer
 - Reports are worked out afresh, so a late move, a corrected finding or a new look-back period changes those of past visits too. Farmers record the moves, so they can change which pen a finding points to, though not the finding.
 - A cow with both a new problem and a lingering one counts in both shares.
 - A pen with under 10 examined cows is marked "Few cows", and is listed after the rest.
-- A pen stands out when it has at least 3 new cases of one problem, it and the other pens each have 10 examined cows, and chance would give such a gap less than once in a hundred times (chi-squared, with Yates's correction). It has to pass that test twice: counting cows, as its share does, and counting examinations other than a cow's first. A report makes many such comparisons, so now and then one will be chance.
+- A pen stands out when it has at least 3 new cases of one problem, it and the other pens each have 10 examined cows, and chance would give such a gap less than once in a hundred times (chi-squared, with Yates's correction). It has to pass that test twice: counting cows, as its share does, and counting just the examinations whose previous one covered that kind. A report makes many such comparisons, so now and then one will be chance.
 - A pen's trend has the last 12 visits, apart from the farm's first.
 
 **Examinations**
-- An examination covers all four feet and every kind of problem. Whatever isn't marked is taken to be absent, even a kind that was added later.
+- An examination covers all four feet, for the kinds that the form offered when it was first saved and any that it now has marked. A correction doesn't change what was offered, even if it changes the tag.
+- Examinations from before that was saved cover the kinds that were on the list at the upgrade, retired or not, and none that's added later.
+- A problem whose kind her previous examination didn't cover is "First exam". She isn't counted among the cows who had their first exam.
 - A look-back period is 0 to 365 days. The app starts with seven kinds of problem, whose periods are guesses for the trimmer to adjust.
 - A kind can be retired but not removed. It's still offered for a cow who had it last time, and still reported for the visits at which it was found.
 - What's entered for the next cow stays on the trimmer's device until it's saved or discarded, as does a farmer's list of cows to move. A correction that's half made doesn't.

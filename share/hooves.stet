@@ -10,7 +10,13 @@ pub table Foot | label: Str    | initials: Str {
 // One kind of problem on one foot.
 pub data Finding { kind_id: Text, foot: Foot }
 
-// How a finding compares with the cow's previous examination, if she had one.
+// Whether the examination form has buttons for a kind. A retired one comes back for a cow who has
+// it, so `hers` is what's marked now and what was found last time.
+pub fn is_offered(kind_id: Str, is_in_use: Bool, hers: [Finding]) -> Bool {
+  is_in_use or hers.any(finding => finding.kind_id == kind_id)
+}
+
+// How a finding compares with the cow's previous examination, if she had one that looked for it.
 pub table Standing | label: Str {
   new              | "New"
   lingering        | "Lingering"

@@ -9,6 +9,7 @@ import server/backend { Staff, User }
 import server/private_rows { Private, Reader }
 import ../share/tags
 import ./history { History }
+import ./kinds
 import ./records
 import ./roles
 import ./state {

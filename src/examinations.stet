@@ -2,16 +2,18 @@
 import calls { Edit, Seen }
 import server/backend { Tx, User }
 import server/private_rows { Private }
+import ../share/hooves { Finding }
 import ../share/tags { Tag }
 import ./access { Viewer }
 import ./cows
 import ./kinds
-import ./state { CowId, Examination, FarmId, Note, State, VisitId }
+import ./state { CowId, Examination, FarmId, KindId, Note, State, VisitId }
 
 pub type Findings = state.Findings
 
 pub data ExamDetails { tag: Tag, findings: Findings = [], note: Note = "" }
 
+// A form may be older than the list of kinds, so it sends the ones that it took to be `in_use`.
 export mutation record(
   user: User,
   edit db: State,
@@ -19,14 +21,30 @@ export mutation record(
   farm_id: FarmId,
   visit_id: VisitId,
   details: ExamDetails,
+  in_use: List<KindId>? = none,
 ) {
   viewer = access.trimmer(db, user, farm_id)
   date = viewer.visit(db, visit_id).date
   cow_id = cows.find_or_add(edit db, edit tx, viewer, details.tag, date)
-  add(edit db, viewer, visit_id, cow_id, details, tx.now)
+  last_time = viewer.history(db, cow_id).examination_before(date)
+  offered = offered_kinds(db, in_use, details.findings + (last_time?.findings else []))
+  examination = Examination {
+    findings: details.findings,
+    note: details.note,
+    recorded_at: tx.now,
+    offered,
+  }
+
+  add(edit db, viewer, visit_id, cow_id, examination)
 }
 
-// A different tag hands the examination to that cow.
+fn offered_kinds(db: State, in_use: List<KindId>?, hers: [Finding]) -> List<KindId> {
+  kinds.all(db)
+    .filter(((id, kind)) => hooves.is_offered(id, in_use?.has(id) else (not kind.is_retired), hers))
+    .map(((id, _)) => copy id)
+}
+
+// A different tag hands the examination to that cow. What it was first offered stays as it was.
 export mutation correct(
   user: User,
   edit db: State,
@@ -45,9 +63,10 @@ export mutation correct(
     cows.find_or_add(edit db, edit tx, viewer, details.tag, viewer.visit(db, visit_id).date)
   }
 
-  recorded_at = viewer.examination(db, cow_id, visit_id).recorded_at
+  saved = viewer.examination(db, cow_id, visit_id)
+  corrected = Examination { ..saved, findings: details.findings, note: details.note }
   db.examinations.remove((farm_id, cow_id, visit_id))
-  add(edit db, viewer, visit_id, right_cow_id, details, recorded_at)
+  add(edit db, viewer, visit_id, right_cow_id, corrected)
   cows.forget_if_unrecorded(edit db, viewer, cow_id)
   saved_details(db, viewer, visit_id, right_cow_id)
 }
@@ -67,14 +86,7 @@ export mutation delete(
   cows.forget_if_unrecorded(edit db, viewer, cow_id)
 }
 
-fn add(
-  edit db: State,
-  viewer: Viewer,
-  visit_id: VisitId,
-  cow_id: CowId,
-  details: ExamDetails,
-  recorded_at: Moment,
-) {
+fn add(edit db: State, viewer: Viewer, visit_id: VisitId, cow_id: CowId, examination: Examination) {
   claim if succeeds
       and (old db).is_consistent()
       and (old db).could_be_examined(viewer.farm_id, cow_id, visit_id) {
@@ -85,8 +97,7 @@ fn add(
     fail calls.invalid("She's already recorded at this visit. Correct that instead.", field: "tag")
   }
 
-  for finding in details.findings { _ = kinds.find(db, finding.kind_id) }
-  examination = Examination { findings: details.findings, note: details.note, recorded_at }
+  for finding in examination.findings { _ = kinds.find(db, finding.kind_id) }
   db.examinations.insert((viewer.farm_id, cow_id, visit_id), Private(viewer.farm_id, examination))
 }
 

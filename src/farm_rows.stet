@@ -177,10 +177,17 @@ fn Viewer.dated(
   claim records.contents(row) is some(saved)
     and result.findings == saved.findings
     and result.note == saved.note
+    and records.are_offered(result.offered, saved, db)
 
-  Examination { findings, note, .. } = @open(row)
+  Examination { findings, note, offered, .. } = @open(row)
   visit = db.visits.get((@farm_id, visit_id)) else panic("an examination's visit exists")
-  history.Examination { date: visit.date, findings, visit_id, note }
+  history.Examination {
+    date: visit.date,
+    findings,
+    offered: offered else kinds.original_ids(db),
+    visit_id,
+    note,
+  }
 }
 
 pub fn Viewer.cow(self, db: State, cow_id: CowId) -> Cow {

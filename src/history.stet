@@ -2,15 +2,25 @@
 // her records are in.
 import time { Date }
 import ../share/hooves { Finding, Standing }
-import ./state { CowId, LookBack, PenId, VisitId }
+import ./state { CowId, KindId, LookBack, PenId, VisitId }
 
 pub data Move { date: Date, pen_id: PenId }
 
 pub data Examination {
   date: Date,
   findings: List<Finding>,
+  offered: List<KindId>,  // the kinds that were on the form when it was first saved
   visit_id: VisitId = "",
   note: Text = "",
+}
+
+// Whether the trimmer looked for this kind of problem.
+pub fn Examination.covers(self, kind_id: KindId) -> Bool {
+  // The claims about a report call this too, so only this one would notice a mistake in it.
+  claim result
+    == ((any id in @offered { id == kind_id }) or (any it in @findings { it.kind_id == kind_id }))
+
+  @offered.has(kind_id) or @findings.any(it => it.kind_id == kind_id)
 }
 
 pub data History {
@@ -62,20 +72,47 @@ pub fn History.examination_before(self, day: Date) -> Examination? {
   @examinations.filter(it => it.date < day).max_by(it => it.date)
 }
 
+spec fn History.is_previous(self, previous: Examination, day: Date) -> Bool {
+  previous.date < day and (every it in @examinations { it.date <= previous.date or it.date >= day })
+}
+
+// Whether her previous examination looked for this kind, so that a case on this day could be new.
+pub fn History.is_follow_up(self, examined_on: Date, kind_id: KindId) -> Bool {
+  claim if (every it in @examinations { it.date >= examined_on }) {
+    not result
+  } else {
+    any previous in @examinations {
+      @is_previous(previous, examined_on) and result == previous.covers(kind_id)
+    }
+  }
+
+  @examination_before(examined_on) is some(previous) and previous.covers(kind_id)
+}
+
 pub fn History.standing(self, examined_on: Date, finding: Finding) -> Standing {
-  claim (result is :first_exam) == (every it in @examinations { it.date >= examined_on })
+  claim (result is :first_exam) == not @is_follow_up(examined_on, finding.kind_id)
   claim if result is not :first_exam {
     any previous in @examinations {
-      previous.date < examined_on
-        and (every it in @examinations { it.date <= previous.date or it.date >= examined_on })
+      @is_previous(previous, examined_on)
+        and previous.covers(finding.kind_id)
         and (result is :new) == not previous.findings.has(finding)
     }
+  }
+
+  // Nothing is new if no form had offered it before, and this is the first time that it's marked.
+  claim if (every it in @examinations {
+    it.date >= examined_on
+      or not (it.offered.has(finding.kind_id)
+        or (any other in it.findings { other.kind_id == finding.kind_id }))
+  }) {
+    result is :first_exam
   }
 
   // A foot that has been bad at every examination is never passed off as a new case.
   claim if (every it in @examinations { it.findings.has(finding) }) { result is not :new }
 
   previous = @examination_before(examined_on) else return :first_exam
+  if not previous.covers(finding.kind_id) { return :first_exam }
   if previous.findings.has(finding) { :lingering } else { :new }
 }
 

@@ -29,10 +29,10 @@ test "only the previous examination of the same foot, for the same problem, make
   ulcer = Finding { kind_id: "ulcer", foot: :left_hind }
   others = [Finding { ..ulcer, foot: :right_hind }, Finding { ..ulcer, kind_id: "rot" }]
   examinations = [
-    Examination { date: day("2027-04-01"), findings: [copy ulcer] },
-    Examination { date: day("2027-01-01"), findings: [copy ulcer] },
-    Examination { date: day("2027-03-01"), findings: others },
-    Examination { date: day("2027-02-01"), findings: [copy ulcer] },
+    Examination { date: day("2027-04-01"), findings: [copy ulcer], offered: ["ulcer"] },
+    Examination { date: day("2027-01-01"), findings: [copy ulcer], offered: ["ulcer"] },
+    Examination { date: day("2027-03-01"), findings: others, offered: ["ulcer"] },
+    Examination { date: day("2027-02-01"), findings: [copy ulcer], offered: ["ulcer"] },
   ]
 
   cow = History { cow_id: "1", tag: "1", examinations }

@@ -6,7 +6,8 @@ import server/backend { Staff, Tx, User }
 import ./access
 import ./state { Kind, KindId, LookBack, Name, State }
 
-// What a new practice starts with. Once a trimmer edits one, their row takes its place.
+// What a new practice starts with. Once a trimmer edits one, their row takes its place. Give any
+// that you add here `is_added_later`.
 const usual_list: List<(KindId, Kind)> = [
   ("digital-dermatitis", Kind { name: "Digital dermatitis", look_back: 21 }),
   ("foot-rot", Kind { name: "Foot rot", look_back: 7 }),
@@ -38,13 +39,27 @@ pub fn all(db: State) -> List<(KindId, Kind)> {
     }
   }
 
-  var by_id = copy usual_kinds
-  for id, kind in access.saved_kinds(db) { by_id[id] = kind }
-
-  prove every id: KindId { by_id.get(id) == current(db, id) }
-  var kinds = by_id.map((id, kind) => (copy id, copy kind))
+  var kinds = by_id(db).map((id, kind) => (copy id, copy kind))
   text_order.sort_by(edit kinds, ((_, kind)) => kind.name)
   kinds
+}
+
+fn by_id(db: State) -> Map<KindId, Kind> {
+  claim every id: KindId { result.get(id) == current(db, id) }
+
+  var kinds = copy usual_kinds
+  for id, kind in access.saved_kinds(db) { kinds[id] = kind }
+
+  kinds
+}
+
+// What an examination covers if it was saved with no list of its own.
+pub fn original_ids(db: State) -> List<KindId> {
+  claim every id: KindId { result.has(id) == (current(db, id)?.is_added_later == false) }
+
+  var kinds = by_id(db)
+  kinds.retain((_, kind) => not kind.is_added_later)
+  kinds.keys()
 }
 
 pub fn find(db: State, kind_id: KindId) -> Kind {
@@ -62,7 +77,7 @@ fn details_of(kind: Kind) -> KindDetails {
 }
 
 export mutation add(_: Staff, edit db: State, edit tx: Tx, details: KindDetails) {
-  save(edit db, tx.new_id(), details)
+  save(edit db, tx.new_id(), details, is_added_later: true)
 }
 
 // A kind is never removed, since findings refer to it. It can be retired instead.
@@ -72,12 +87,13 @@ export mutation update(
   kind_id: KindId,
   change: Edit<KindDetails>,
 ) -> KindDetails {
-  details = change.over(details_of(find(db, kind_id)))
-  save(edit db, kind_id, details)
+  was = find(db, kind_id)
+  details = change.over(details_of(was))
+  save(edit db, kind_id, details, is_added_later: was.is_added_later)
   details
 }
 
-fn save(edit db: State, kind_id: KindId, details: KindDetails) {
+fn save(edit db: State, kind_id: KindId, details: KindDetails, is_added_later: Bool) {
   KindDetails { name, look_back, is_retired } = details
   for (other_id, other) in all(db) {
     if other_id != kind_id and unicode.name_key(other.name) == unicode.name_key(name) {
@@ -85,5 +101,5 @@ fn save(edit db: State, kind_id: KindId, details: KindDetails) {
     }
   }
 
-  db.kinds.put(kind_id, Kind { name, look_back, is_retired })
+  db.kinds.put(kind_id, Kind { name, look_back, is_retired, is_added_later })
 }

@@ -2,7 +2,8 @@
 import time { Date }
 import server/private_rows { Private }
 import ./history { Examination, History, Move }
-import ./state { CowId, FarmId, PenId, State, VisitId }
+import ./kinds
+import ./state { CowId, FarmId, KindId, PenId, State, VisitId }
 
 pub spec fn contents<T: Copy>(row: Private<T>?) -> T? {
   stored = try row
@@ -40,6 +41,7 @@ pub spec fn are_examinations(
     contents(db.examinations.row((farm_id, cow_id, it.visit_id))) is some(saved)
       and it.findings == saved.findings
       and it.note == saved.note
+      and are_offered(it.offered, saved, db)
       and db.visits.row((farm_id, it.visit_id))?.date == it.date
   })
     and (every visit_id: VisitId {
@@ -47,6 +49,13 @@ pub spec fn are_examinations(
         any it in examinations { it.visit_id == visit_id }
       }
     })
+}
+
+pub spec fn are_offered(offered: [KindId], saved: state.Examination, db: State) -> Bool {
+  if saved.offered is some(own) { return offered == own }
+  every id: KindId {
+    offered.has(id) == (kinds.current(db, id)?.is_added_later == false)
+  }
 }
 
 // This has each cow that the farm has had, once.

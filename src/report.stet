@@ -141,7 +141,7 @@ fn compare_pens(gathered: Survey, kind: KindChoice) -> List<Comparison> {
 }
 
 // A pen's share is also high if cows are examined more often while they live there, or if the other
-// pens have cows on their first exam.
+// pens have cows on their first exam for this kind.
 fn is_worse_per_exam(traces: [List<Trace>], pen_id: PenId) -> Bool {
   spec here = tracing.count_follow_ups(traces, :pen(pen_id))
   spec elsewhere = tracing.count_follow_ups(traces, :pen_other_than(pen_id))

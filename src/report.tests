@@ -144,7 +144,7 @@ fn evenly_lame_herd(groups: Groups, days: [Date]) -> List<History> {
       for turn, date in days {
         pen = rounds[turn] else continue
         cow.moves.push(history.Move { date, pen_id: pen.name })
-        var examination = history.Examination { date, findings: [] }
+        var examination = history.Examination { date, findings: [], offered: ["rot"] }
         if number % 4 == turn {
           examination.findings.push(Finding { kind_id: "rot", foot: :left_hind })
         }

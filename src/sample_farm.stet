@@ -86,6 +86,7 @@ fn add_moves(edit cow: History, edit rng: Rng, today: Date, days_on_farm: Int) {
 }
 
 fn add_examinations(edit cow: History, edit rng: Rng, db: State, days: [Date]) {
+  offered = kinds.all(db).map(((id, _)) => id)  // The sample has cases of retired kinds too.
   var findings = List<Finding>()
   for date in days {
     if not cow.examinations.is_empty() and findings.is_empty() and rng.chance(0.3) { continue }
@@ -100,7 +101,7 @@ fn add_examinations(edit cow: History, edit rng: Rng, db: State, days: [Date]) {
       if rng.chance(risk(kind_id, pen_id)) and not findings.has(finding) { findings.push(finding) }
     }
 
-    cow.examinations.push(history.Examination { date, findings })
+    cow.examinations.push(history.Examination { date, findings, offered })
   }
 }
 
@@ -126,6 +127,14 @@ fn save(user: User, edit db: State, edit tx: Tx, farm_id: FarmId, cow: History) 
 
     details = ExamDetails { tag, findings: Findings(examination.findings) }
     visit_id = visits.start(user, edit db, edit tx, farm_id, examination.date)
-    examinations.record(user, edit db, edit tx, farm_id, visit_id, details)
+    examinations.record(
+      user,
+      edit db,
+      edit tx,
+      farm_id,
+      visit_id,
+      details,
+      in_use: examination.offered,
+    )
   }
 }

@@ -32,8 +32,14 @@ pub type CowId = Text
 pub type VisitId = Text
 pub type KindId = Text
 
-// A kind of problem, such as a sole ulcer.
-pub data Kind { name: Name, look_back: LookBack, is_retired: Bool = false }
+// A kind of problem, such as a sole ulcer. It `is_added_later` if it joined the list once
+// examinations had begun to save what they were `offered`.
+pub data Kind {
+  name: Name,
+  look_back: LookBack,
+  is_retired: Bool = false,
+  is_added_later: Bool = false,
+}
 
 pub data Farm { name: Name, place: Place }
 
@@ -49,7 +55,14 @@ pub data Visit { date: Date, advice: Note }
 pub type Findings = List<Finding>
   where it.size <= 100 and Set.of(it).size == it.size, "Mark each problem once on each foot."
 
-pub data Examination { findings: Findings, note: Note, recorded_at: Moment }
+// `offered` has the kinds that were on the form when this was first saved. An earlier release saved
+// none, which stands for every kind that wasn't added later.
+pub data Examination {
+  findings: Findings,
+  note: Note,
+  recorded_at: Moment,
+  offered: List<KindId>? = none,
+}
 
 // A farm has one visit a day, so a cow can't be examined twice on one day.
 pub type ExaminationKey = (FarmId, CowId, VisitId)

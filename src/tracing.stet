@@ -24,7 +24,7 @@ pub fn Scope.covers(self, date: Date) -> Bool {
 pub data Trace {
   look_back_date: Date,
   pen_id: PenId?,
-  is_follow_up: Bool,  // She had been examined before, so a problem could be new.
+  is_follow_up: Bool,  // Her previous examination looked for this kind, so a case could be new.
   has_new: Bool,
   has_lingering: Bool,
   has_first_exam: Bool,
@@ -57,7 +57,7 @@ pub fn traces(cow: History, scope: Scope) -> List<Trace> {
 fn trace(cow: History, examination: Examination, problem: Problem) -> Trace {
   claim result.look_back_date.day_number() == examination.date.day_number() - problem.look_back
   claim result.pen_id == cow.pen_back_then(examination.date, problem.look_back)
-  claim result.is_follow_up == (any other in cow.examinations { other.date < examination.date })
+  claim result.is_follow_up == cow.is_follow_up(examination.date, problem.kind_id)
   claim result.has_new == (any finding in examination.findings {
     finding.kind_id == problem.kind_id and cow.standing(examination.date, finding) is :new
   })
@@ -73,7 +73,7 @@ fn trace(cow: History, examination: Examination, problem: Problem) -> Trace {
   Trace {
     look_back_date: history.look_back_date(examination.date, problem.look_back),
     pen_id: cow.pen_back_then(examination.date, problem.look_back),
-    is_follow_up: cow.examination_before(examination.date) is not none,
+    is_follow_up: cow.is_follow_up(examination.date, problem.kind_id),
     has_new: has(cow, examination, problem, :new),
     has_lingering: has(cow, examination, problem, :lingering),
     has_first_exam: has(cow, examination, problem, :first_exam),

@@ -7,8 +7,9 @@ type Pen = a | b | c
 type Ailment = ulcer | rot
 type Days = Int where 0 <= it <= 5
 
-// What happens to a cow on one day. She's examined if `found` is there.
-data DiaryDay { moved_to: Pen?, found: List<(Ailment, Foot)>? }
+// What happens to a cow on one day. She's examined if `found` is there, on a form that has
+// every ailment but `left_off`.
+data DiaryDay { moved_to: Pen?, found: List<(Ailment, Foot)>?, left_off: Ailment? }
 
 fn date_of(day_index: Int) -> Date {
   day("2027-02-26").plus_days(day_index) else panic("it's near")
@@ -21,7 +22,8 @@ fn history_from(diary: [DiaryDay]) -> History {
     if entry.moved_to is some(pen) { cow.moves.push(Move { date: date_of(i), pen_id: pen.name }) }
     found = entry.found else continue
     findings = found.map(((ailment, foot)) => Finding { kind_id: ailment.name, foot })
-    cow.examinations.push(Examination { date: date_of(i), findings })
+    offered = Ailment.all.filter(it => it != entry.left_off).map(it => Text(it.name))
+    cow.examinations.push(Examination { date: date_of(i), findings, offered })
   }
 
   cow
@@ -36,6 +38,7 @@ fn model(
   through: Int,
 ) -> Tally {
   var tally = Tally {}, pen_each_day = List<Pen?>(), previous: List<(Ailment, Foot)>? = none
+  var overlooked: Ailment? = none
   for today, entry in diary {
     yesterdays_pen = if today == 0 { none } else { pen_each_day[today - 1] }
     pen_each_day.push(if entry.moved_to is none { yesterdays_pen } else { entry.moved_to })
@@ -48,6 +51,7 @@ fn model(
         if not found.has((ailment, foot)) { continue }
         match previous {
           none => tally.with_first_exam = 1
+          some(_) if ailment == overlooked => tally.with_first_exam = 1
           some(before) if before.has((ailment, foot)) => tally.with_lingering = 1
           some(_) => tally.with_new = 1
         }
@@ -55,6 +59,7 @@ fn model(
     }
 
     previous = copy found
+    overlooked = if found.any(it => it.0 == entry.left_off) { none } else { entry.left_off }
   }
 
   tally

@@ -49,7 +49,8 @@ pub view ExamFields(
   <div id="{id}-feet" class="feet" role="group" aria-label="Problems on each foot" tabindex="-1">
     <span></span>
     for foot in Foot.all key foot { <abbr title={foot.label}>{foot.initials}</abbr> }
-    for kind in known_kinds if is_offered(kind, @findings + @last_findings) {
+    for kind in known_kinds
+        if hooves.is_offered(kind.id, not kind.details.is_retired, @findings + @last_findings) {
       <span class="kind">{kind.details.name}</span>
       for foot in Foot.all key foot {
         finding = Finding { kind_id: kind.id, foot }
@@ -63,11 +64,6 @@ pub view ExamFields(
     }
   </div>
   <Field label="Treatment or note" autocomplete="off" value={edit @exam.note}/>
-}
-
-// A retired kind comes back for a cow who has it.
-fn is_offered(kind: ListedKind, findings: [Finding]) -> Bool {
-  not kind.details.is_retired or findings.any(finding => finding.kind_id == kind.id)
 }
 
 view FootButton(label: Str, is_marked: Bool, was_there: Bool, on.mark: Bool) {

@@ -13,6 +13,7 @@ import ./exam_fields { ExamFields }
 pub view NewExamForm(farm: Text, visit: Text, known_kinds: List<ListedKind>) {
   var draft = Draft<ExamDetails>.blank()
   live count = @draft.findings.size
+  live in_use = known_kinds.filter(kind => not kind.details.is_retired).map(kind => kind.id)
 
   <form
     class="card"
@@ -21,7 +22,7 @@ pub view NewExamForm(farm: Text, visit: Text, known_kinds: List<ListedKind>) {
     key={visit}
     on.submit={
       tag = tags.tidy(@draft.tag.text())
-      await Server.examinations.record(farm, visit, form)
+      await Server.examinations.record(farm, visit, form, in_use: @in_use)
       toasts.show("Saved cow {tag}.", kind: :success, duration: 2s)
       form.reset()
       Window.focus("next-cow")
