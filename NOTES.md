@@ -53,7 +53,7 @@ Anyone can create an account. It's a farmer's, and shows no herd until a trimmer
 **Examinations**
 - An examination covers all four feet, for the kinds that the form offered when it was first saved and any that it now has marked. A correction doesn't change what was offered, even if it changes the tag.
 - Examinations from before that was saved cover the kinds that were on the list at the upgrade, retired or not, and none that's added later.
-- A problem whose kind her previous examination didn't cover is "First exam". She isn't counted among the cows who had their first exam.
+- A problem whose kind her previous examination didn't cover is "First exam". She isn't counted among the cows who had their first exam. The report names such kinds under its headline, and so does the screen of a pen that has such a case.
 - A look-back period is 0 to 365 days. The app starts with seven kinds of problem, whose periods are guesses for the trimmer to adjust.
 - A kind can be retired but not removed. It's still offered for a cow who had it last time, and still reported for the visits at which it was found.
 - What's entered for the next cow stays on the trimmer's device until it's saved or discarded, as does a farmer's list of cows to move. A correction that's half made doesn't.

@@ -6,7 +6,7 @@ import server/scenarios { stored_rows }
 import ../share/period { Period }
 import ../share/tally { Tally }
 import ./cow_record
-import ./fixtures { day, examination, new_farm, TestFarm }
+import ./fixtures { day, examination, new_farm, rows, TestFarm }
 import ./main { play }
 import ./report
 import ./spreadsheet
@@ -40,6 +40,32 @@ test "old cases of a kind that has just been added aren't new, and blame no pen"
     expect farm.farmer.send(Server.spreadsheet.findings(farm.id, span))
       .lines()
       .has("2026-10-01,1,Corkscrew claw,Left hind,First exam,2026-08-02,A,")
+  })
+}
+
+test "the report says why those cases aren't new, and only where there are some"
+    with scenarios, test_tabs {
+  play(() => {
+    (farm, claw) = corkscrew_farm()
+    why: List<Text> = [
+      "Some cows' previous exam didn't look for Corkscrew claw. Such a case may be old, so it counts as “First exam”. For that problem, the test for a pen that stands out leaves their exam out.",
+    ]
+
+    tab = farm.farmer.open_tab("/farms/{farm.id}?problem={claw}")
+    expect rows(tab, "Pens") == ["A | 0% (0) | 0% (0) | 10 | 20", "B | 0% (0) | 0% (0) | 0 | 20"]
+    expect tab.texts(css(".newly-covered")) == why and tab.count(css(".no-spots")) == 1
+    tab.click(css("a.row-link", text: "A"))
+    expect tab.texts(css(".newly-covered")) == why
+    expect tab.texts(css("tbody .badge")) == List.filled(10, "First exam")
+    tab.back()
+    tab.click(css("a.row-link", text: "B"))
+    expect tab.count(css(".newly-covered")) == 0
+
+    _ = farm.examine("2026-12-01", ["1 {claw} LH", "41 {claw} LH"])
+    for date in ["2026-06-01", "2026-12-01"] {
+      tab.visit("/farms/{farm.id}?visits={date}")
+      expect tab.count(css(".newly-covered")) == 0
+    }
   })
 }
 

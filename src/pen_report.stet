@@ -7,7 +7,7 @@ import ../share/tally { Tally }
 import ./access
 import ./cases { Case }
 import ./state { FarmId, KindId, Pen, PenId, State }
-import ./survey { Choices, Survey }
+import ./survey { Choices, KindChoice, Survey }
 import ./tracing
 
 pub data TrendPoint { date: Date, tally: Tally, others: Tally }
@@ -19,6 +19,7 @@ pub data PenReport {
   tally: Tally,
   trend: List<TrendPoint>,  // oldest first, whichever visits were chosen
   cases: List<Case>,
+  newly_covered: List<KindChoice>,
 }
 
 export query show(
@@ -57,6 +58,7 @@ fn work_out(gathered: Survey, pen_id: PenId, pen: Pen) -> PenReport {
     tally: tracing.count(gathered.traces(gathered.scope), :pen(pen_id)),
     trend: trend_days(gathered.choices.visit_days).map(day => point(gathered, pen_id, day)),
     cases: cases_in(gathered, pen_id),
+    newly_covered: gathered.newly_covered_kinds(),
   }
 }
 

@@ -28,7 +28,8 @@ pub data Report {
   choices: Choices,
   advice: Text,  // from the last of the visits that are covered
   whole_herd: Tally,
-  first_timers: Int,  // cows whose first examination is one of those that are covered
+  first_timers: Int,                // cows whose first examination is one of those that are covered
+  newly_covered: List<KindChoice>,  // of every kind, whichever was chosen
   pens: List<PenRow>,
   comparisons: List<Comparison>,  // for every kind, whichever was chosen
   unplaced: Tally,
@@ -71,6 +72,7 @@ fn work_out(gathered: Survey, advice: Text) -> Report {
     advice,
     whole_herd: tracing.count(traces, :anywhere),
     first_timers: gathered.herd.count(cow => is_first_timer(cow, gathered.scope)),
+    newly_covered: gathered.newly_covered_kinds(),
     pens: rank_pens(gathered.glossary.pens, traces),
     comparisons: gathered.choices.kinds.flat_map(kind => compare_pens(gathered, kind)),
     unplaced: tracing.count(traces, :unknown),

@@ -182,3 +182,17 @@ pub fn Survey.cases_of(self, cow: History) -> List<Case> {
     .flat_map(examination => @glossary.cases(cow, examination))
     .filter(case => @scope.problems.any(problem => problem.kind_id == case.kind_id))
 }
+
+// The kinds that were looked for at a covered examination, but not at that cow's previous one.
+pub fn Survey.newly_covered_kinds(self) -> List<KindChoice> {
+  @choices.kinds.filter(kind => @herd.any(cow => is_newly_covered(cow, kind.id, @scope)))
+}
+
+fn is_newly_covered(cow: History, kind_id: KindId, scope: Scope) -> Bool {
+  cow.examinations.any(it => {
+    cow.examination_before(it.date) is some(previous)
+      and not previous.covers(kind_id)
+      and it.covers(kind_id)
+      and scope.covers(it.date)
+  })
+}

@@ -6,6 +6,7 @@ import ../../src/cases { Case }
 import ../../src/pen_report
 import ./case_list { StandingBadge }
 import ./farm_layout { FarmLayout }
+import ./newly_covered { NewlyCovered }
 import ./report_choices { PeriodSelect, ProblemButtons, visits_in_words }
 import ./table_footer { TableFooter }
 import ./trend_chart { TrendChart }
@@ -18,6 +19,7 @@ view PenScreen(
 ) at "/farms/{farm}/pens/{id}" in FarmLayout {
   live pen = await Server.pen_report.show(farm, id, period.from_code(@visits), @problem)
   live tally = @pen.tally
+  live first_found = @pen.cases.filter(it => it.standing is :first_exam).map(it => it.kind_id)
 
   <title>{@pen.name}</title>
   <header>
@@ -57,6 +59,7 @@ view PenScreen(
   </section>
   <section>
     <h2>"Cases that point here"</h2>
+    <NewlyCovered kinds={@pen.newly_covered.filter(kind => @first_found.has(kind.id))}/>
     <CaseTable farm={farm} cases={@pen.cases}/>
   </section>
 }

@@ -8,6 +8,7 @@ import ./advice { Advice }
 import ./farm_layout { FarmLayout }
 import ./hot_spots { HotSpots }
 import ./layout { Empty }
+import ./newly_covered { NewlyCovered }
 import ./pen_ranking { PenRanking }
 import ./problem_grid { ProblemGrid }
 import ./report_choices {
@@ -53,6 +54,7 @@ view ReportScreen(
     } else {
       <HotSpots address={@address} comparisons={@shown.comparisons}/>
     }
+    <NewlyCovered kinds={@shown.newly_covered}/>
     <Advice text={@shown.advice}/>
     <section>
       <hgroup><h2>"Pen by pen"</h2><p class="back-then">{back_then_in_words(@choices)}</p></hgroup>

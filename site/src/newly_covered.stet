@@ -1,0 +1,11 @@
+// Says why a cow who has been examined before can have a problem that counts as "First exam".
+import locale
+import ../../src/survey { KindChoice }
+
+pub view NewlyCovered(kinds: List<KindChoice>) {
+  if not kinds.is_empty() {
+    <p class="alert newly-covered">
+      "Some cows' previous exam didn't look for {locale.list(kinds.map(kind => kind.name))}. Such a case may be old, so it counts as “First exam”. For that problem, the test for a pen that stands out leaves their exam out."
+    </p>
+  }
+}
