@@ -4,6 +4,7 @@ import ./cow_record
 import ./cows
 import ./fixtures { day, new_farm, TestFarm }
 import ./main { play }
+import ./state
 
 // Cow 7 is in A and sound in June. The farmer says that she left in July, though she didn't.
 fn wrongly_left(is_moved_again: Bool = true) -> TestFarm {
@@ -65,5 +66,48 @@ test "at the chute, the trimmer puts right a cow who never left, and her ulcer i
     tab.click("Save 1 problem")
     expect herd_of(farm)
       == [if is_moved_again { whole_story } else { whole_story.replace(" B 2026-09-01;", "") }]
+  })
+}
+
+// ## Any run of wrong leavings
+
+type Yard = a | b
+
+// What happens to a cow on one day. At its end, the farmer may say that she has left.
+data DiaryDay { moved_to: Yard?, has_ulcer: Bool?, is_said_to_leave: Bool }
+
+type Diary = List<DiaryDay> where 4 <= it.size <= 8
+
+// Cow 8 lives the same life, and the farmer makes no mistake about her.
+test "however often a cow is said to have left, the trimmer can make her record whole" (
+  diary: Diary,
+) with scenarios, test_tabs {
+  set_time_limit(2m)
+  play(() => {
+    farm = new_farm()
+    pens = Yard.all.map(pen => farm.add_pen(state.Name(pen.name)))
+    farm.move("7 8", pens[0], "2026-01-01")
+    var is_listed = true
+    for i, entry in diary {
+      date = "2026-0{i + 2}-01"
+      if entry.moved_to is some(pen) { farm.move("7 8", pens[Int(pen)], date) }
+      if entry.has_ulcer is some(has_ulcer) {
+        found = if has_ulcer { " sole-ulcer LH" } else { "" }
+        _ = farm.examine(date, ["7{found}", "8{found}"])
+      }
+
+      is_listed = is_listed or entry.moved_to is not none or entry.has_ulcer is not none
+      if is_listed and entry.is_said_to_leave {
+        leave(farm, "7", date)
+        is_listed = false
+      }
+    }
+
+    _ = farm.examine("2026-12-01", ["7 sole-ulcer LH", "8 sole-ulcer LH"])
+    truth = copy herd_of(farm)[1]
+    tab = farm.trimmer.open_tab("/farms/{farm.id}/cows/{farm.cow_id("7")}")
+    while tab.is_visible("Same cow") { choose_same_cow(tab) }
+
+    expect herd_of(farm) == [truth.replace("8:", "7:"), truth]
   })
 }
