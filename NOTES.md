@@ -8,7 +8,6 @@ The brief doesn't settle these. Each has the answer that the app gives today.
 3. **Is a cow who was examined twice one cow or two?** One. A report of several visits counts her once in each pen. So a pen that cows stay in for several visits has a higher share than one they pass through, though it's no worse: 25% against 10% in one trial. That can put it top of the list, but can't make it stand out. The alternative is a share of examinations.
 4. **May a trimmer record moves?** Yes, for a farmer who hands over a paper list. Each move says who recorded it.
 5. **Can there be several trimmers?** Yes. They work as one practice: they see every farm, and share the look-back periods.
-6. **Is a farmer who changes what a finding points to altering it?** No. They can add or undo any move, even the trimmer's, and nothing records an undo. They can also say that a cow left when she didn't. Her next examination then starts a new cow, so a new problem counts as a first exam with no known pen, and she can't be brought back until the new cow's records are removed. The trimmer is only told that she isn't in the herd list. The alternative is a log of such changes, and a way for the trimmer to join two cows.
 8. **Which cow does a typed tag mean on an earlier day?** The first of its wearers who hadn't left by then, going by each cow's latest tag. After cow 8 takes sold cow 7's tag, a late finding or an imported move from before the sale goes to the sold cow if it says 7, and adds a cow if it says 8. The alternative is to save the day of each retag.
 9. **Can a cow go away and return?** No. "Bring her back" says that she never left, so her last pen can be blamed for the time that she was away. For a cow who'll return, add a pen such as "At the rearer".
 10. **How much may one farm save?** There's no limit, so one farmer can slow the server for everyone, or fill it. 200 requests added 400,000 cows and 170 MB. That farm's lists of cows and moves were then too large to show, and it was too large to delete. The alternative is a limit on cows, which needs the size of the largest real herd.
@@ -18,7 +17,7 @@ The brief doesn't settle these. Each has the answer that the app gives today.
 |-|-|-|-|
 | See a farm's cows, moves, visits and report | Their own farms | Every farm | Every farm |
 | Add pens, record and undo moves, say that a cow has left | Their own farms | Every farm | Every farm |
-| Record, correct or delete visits and findings, or change a cow's tag | No | Yes | Yes |
+| Record, correct or delete visits and findings, change a cow's tag, or join two cows | No | Yes | Yes |
 | Set the look-back periods | Only read them | Yes | Yes |
 | Add a farm, and say who its farmers are | No | Yes | Yes |
 | Invite or disable a farmer | No | Yes | Yes |
@@ -29,6 +28,7 @@ Anyone can create an account. It's a farmer's, and shows no herd until a trimmer
 ## Rules that must always hold
 - Farmers see only their own herds. Another farm looks the same to them as one that doesn't exist.
 - Farmers can't alter the trimmer's findings, whether directly, by changing a visit, or by removing or retagging an examined cow.
+- Only a trimmer joins two cows. Joining loses no finding or move, and changes no other cow.
 - Only a trimmer sets the look-back periods.
 - Only a trimmer adds a farm or decides who its farmers are.
 - Only a farm's own farmers, or a trimmer, change its pens, cows and moves.
@@ -66,6 +66,10 @@ Anyone can create an account. It's a farmer's, and shows no herd until a trimmer
 - Tags ignore case, and numbers ignore leading zeros, so 042 is 42.
 - Once a cow has left, her tag means a new cow from the next day, and still means her on any earlier day. So its next wearer can't leave until after she did. A cow who's ticked or picked from a list is herself on any day.
 - A cow can't leave before her last move or examination, and a visit can't be moved to a day after one of its cows left, or back to a day when one of its tags meant another cow.
+- Moves are the farmer's own records. They can undo any, even one that the trimmer recorded. That isn't altering a finding, and nothing logs it.
+- "Same cow" puts right a wrong "She has left". The chute offers it when the typed tag means no cow, or one with no earlier examination, and an earlier wearer has left. A trimmer also gets it on the screen of any cow whose tag had an earlier wearer. It's about the last of those to leave. A trimmer who ignores it gets a new cow.
+- It asks first, and can't be undone. It leaves one cow with the moves and examinations of both, keeps a move that both have once, and removes the earlier leaving but not the later cow's. Marks at the chute stay.
+- It's refused, naming the day, if both were examined on one day or moved to different pens on one day. It's also refused if the tag's cows have changed since it was offered.
 - A search of the moves is up to 200 characters.
 - A pen that cows have lived in can be renamed, but not removed.
 - Dates are from 2000 up to today, in whichever time zone is furthest ahead.

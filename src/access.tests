@@ -1,4 +1,4 @@
-import calls { Edit }
+import calls { Edit, Seen }
 import server/access_test { Customer }
 import server/request_search
 import server/scenarios { anonymous, Reply }
@@ -18,6 +18,7 @@ import ./visits { VisitDetails }
 import ./moves
 import ./chute
 import ./pen_report
+import ./same_cow { Offer }
 import ./visit_sheet
 import ./cow_record
 
@@ -86,6 +87,7 @@ test "a neighbor can't tell anything about a farm" with scenarios {
       for visit_id in [copy visit, copy own_visit] {
         for tag in ["7", "8"] {
           _ = bo.post_call(Server.chute.look_up(farm_id, visit_id, tag))
+          _ = bo.post_call(Server.same_cow.at_chute(farm_id, visit_id, tag))
         }
 
         _ = bo.post_call(Server.visit_sheet.rows(farm_id, visit_id))
@@ -97,6 +99,8 @@ test "a neighbor can't tell anything about a farm" with scenarios {
       }
 
       _ = bo.post_call(Server.cow_record.show(farm_id, cow))
+      offer = Offer { tag: "7", earlier_id: cow, left_on: day("2027-01-01"), later_id: none }
+      _ = bo.post_call(Server.same_cow.join(farm_id, Seen.of(offer)))
       for pen_name in ["Dry", "Fresh"] {
         file = csv_file("tag,pen,date\n7,{pen_name},2027-01-01")
         _ = bo.post_call(Server.move_import.upload(farm_id, file))
@@ -158,6 +162,7 @@ const only_for_trimmers: List<Text> = [
   "/_calls/examinations/*",
   "/_calls/kinds/add",
   "/_calls/kinds/update",
+  "/_calls/same_cow/*",
   "/_calls/sample_farm/add",
   "/_calls/visits/delete",
   "/_calls/visits/start",
@@ -212,5 +217,17 @@ fn add_records(farm: TestFarm, name: Str) {
   sold = farm.cow_id("8")
   _ = farm.trimmer.send(Server.cows.retag(farm.id, sold, Edit.of("8", "9")))
   farm.farmer.send(Server.cows.leave(farm.id, sold, day("2027-02-01")))
+
+  // Two cows who are each said to have left and then seen again. One is still to be joined.
+  for tag in ["5", "6"] {
+    farm.move(tag, pen_id, "2027-01-01")
+    farm.farmer.send(Server.cows.leave(farm.id, farm.cow_id(tag), day("2027-01-01")))
+    farm.move(tag, pen_id, "2027-01-02")
+  }
+
+  offers = ["5", "6"].filter_map(
+    tag => farm.trimmer.send(Server.same_cow.at_chute(farm.id, visit_id, tag))
+  )
+  farm.trimmer.send(Server.same_cow.join(farm.id, Seen.of(offers[0])))
   farm.farmer.send(Server.pens.remove(farm.id, farm.add_pen(Name("{name} spare"))))
 }

@@ -4,6 +4,7 @@ import server/backend { User }
 import ../share/tags { Tag }
 import ./access
 import ./cases { Case }
+import ./same_cow { Offer }
 import ./state { CowId, FarmId, PenId, State, VisitId }
 
 // `until` is the day that she moved on or left, if she has.
@@ -17,6 +18,7 @@ pub data CowRecord {
   left_on: Date?,
   stays: List<Stay>,
   examinations: List<CowExamination>,
+  earlier_wearer: Offer?,
 }
 
 export query show(user: User, db: State, farm_id: FarmId, cow_id: CowId) -> CowRecord {
@@ -43,5 +45,11 @@ export query show(user: User, db: State, farm_id: FarmId, cow_id: CowId) -> CowR
     }
   })
 
-  CowRecord { tag: viewer.cow(db, cow_id).tag, left_on: cow.left_on, stays, examinations }
+  CowRecord {
+    tag: viewer.cow(db, cow_id).tag,
+    left_on: cow.left_on,
+    stays,
+    examinations,
+    earlier_wearer: same_cow.for_cow(db, viewer, cow_id),
+  }
 }

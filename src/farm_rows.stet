@@ -222,6 +222,29 @@ spec fn Viewer.could_wear(self, db: State, cow_id: CowId, tag: Str, day: Date) -
     and (cow.left_on else day) >= day
 }
 
+// Of the cows who left with this tag, that's the last, or the last before a day, and when she left.
+pub fn Viewer.last_to_leave(self, db: State, tag: Text, before: Date?) -> (CowId, Date)? {
+  claim if result is some((id, left_on)) { @day_left_with(db, id, tag, before) == left_on }
+  claim every id: CowId {
+    if @day_left_with(db, id, tag, before) is some(left_on) {
+      result is some((_, last)) and left_on <= last
+    }
+  }
+
+  wearers = db.cows.all_with_key(it => it.tag, (@farm_id, tag)).to_list()
+  leavings = wearers.filter_map(((key, cow)) => cow.left_on.map(left_on => (copy key.1, left_on)))
+  leavings
+    .filter(((_, left_on)) => not (before is some(day) and left_on >= day))
+    .max_by(((_, left_on)) => left_on)
+}
+
+spec fn Viewer.day_left_with(self, db: State, cow_id: CowId, tag: Text, before: Date?) -> Date? {
+  cow = try db.cows.row((@farm_id, cow_id))
+  left_on = try cow.left_on
+  if cow.tag != tag or (before is some(day) and left_on >= day) { return none }
+  left_on
+}
+
 pub fn Viewer.has_tag_in_herd(self, db: State, tag: Text) -> Bool {
   claim result == (any id: CowId {
     db.cows.row((@farm_id, id)) is some(cow) and cow.tag == tag and cow.left_on is none

@@ -10,6 +10,7 @@ import ./farms
 import ./fixtures { day, examination, new_farm, TestFarm }
 import ./main { play }
 import ./moves
+import ./same_cow
 import ./visits
 
 // With so few of each, steps often collide. Day 4 is tomorrow.
@@ -28,6 +29,7 @@ type Step =
   | leave(Which, Day)
   | bring_back(Which)
   | retag(Which, EarTag)
+  | join(Which)
 
 type Steps = List<Step> where 12 <= it.size <= 24
 
@@ -95,6 +97,16 @@ fn Model.apply(edit self, step: Step) -> Bool {
       if cow.left is not none or is_taken { return false }
       @cows[@pick(which)].tag = tag
     }
+    :join(which) => {
+      from = @earlier_wearer(@pick(which)) else panic("it was offered")
+      earlier = copy @cows[from]
+      edit later = @cows[@pick(which)]
+      if earlier.exams.any((on, _) => later.exams.has(on)) { return false }
+      if earlier.moves.any((on, pen) => (later.moves.get(on) else pen) != pen) { return false }
+      for on, has_ulcer in earlier.exams { later.exams[on] = has_ulcer }
+      for on, pen in earlier.moves { later.moves[on] = pen }
+      _ = @cows.remove(from)
+    }
   }
 
   @cows.retain(cow => not cow.moves.is_empty() or not cow.exams.is_empty())
@@ -114,6 +126,16 @@ fn Model.wearer(edit self, tag: EarTag, on: Day) -> Int {
   @cows.size - 1
 }
 
+// Goes back a day at a time until a cow leaves with her tag.
+fn Model.earlier_wearer(self, at: Int) -> Int? {
+  for left in reverse 0..(@cows[at].left else 4) {
+    found = @cows.find_where(cow => cow.tag == @cows[at].tag and cow.left == left)
+    if found is not none { return found }
+  }
+
+  none
+}
+
 fn Model.wore_her_tag(self, at: Int, on: Day) -> Bool {
   var asked = copy self
   asked.wearer(@cows[at].tag, on) == at
@@ -131,6 +153,7 @@ fn Model.offers(self, step: Step) -> Bool {
   match step {
     :move(_, _, _) | :examine(_, _, _) => true
     :redate(on, _) | :delete_visit(on) => @visits.has(on)
+    :join(which) => not @cows.is_empty() and @earlier_wearer(@pick(which)) is not none
     else => not @cows.is_empty()
   }
 }
@@ -200,6 +223,11 @@ fn send(farm: TestFarm, pens: [Text], ids: [Text], model: Model, step: Step) {
       change = Edit.of(Tag(model.cows[at].tag.name.upper_ascii()), Tag(tag.name))
       _ = trimmer.send(Server.cows.retag(farm.id, ids[at], change))
     }
+    :join(which) => {
+      shown = trimmer.send(Server.cow_record.show(farm.id, ids[model.pick(which)]))
+      offer = shown.earlier_wearer else panic("her screen has no offer")
+      trimmer.send(Server.same_cow.join(farm.id, Seen.of(offer)))
+    }
   }
 }
 
@@ -267,6 +295,8 @@ test "a screen that shows a cow is about her, whoever else has had her tag" (ste
     ids = cow_ids(farm)
     tab = farm.trimmer.open_tab("/")
     for at, id in ids {
+      tab.visit("/farms/{farm.id}/cows/{id}")
+      expect tab.is_visible("Same cow") == (model.earlier_wearer(at) is not none)
       for on in model.cows[at].exams.keys() {
         tab.visit("/farms/{farm.id}/visits/{farm.visit("{date_of(on)}")}")
         tab.click(css("tr:has(a[href$='{id}']) button"))

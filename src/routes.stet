@@ -18,6 +18,7 @@ import ./pens
 import ./people
 import ./report
 import ./reset
+import ./same_cow
 import ./sample_farm
 import ./spreadsheet
 import ./state { database }
@@ -49,6 +50,7 @@ pub fn add(edit router: backend.Router) {
   people.add_routes(edit router)
   report.add_routes(edit router)
   reset.add_routes(edit router)
+  same_cow.add_routes(edit router)
   sample_farm.add_routes(edit router)
   spreadsheet.add_routes(edit router)
   visit_sheet.add_routes(edit router)

@@ -10,6 +10,7 @@ import ./case_list { CaseList }
 import ./cow_actions { CowActions }
 import ./cow_timeline { CowTimeline }
 import ./farm_layout { FarmLayout }
+import ./same_cow_offer { SameCowOffer }
 
 view CowScreen(farm: Text, id: Text) at "/farms/{farm}/cows/{id}" in FarmLayout {
   live me = await Server.account.me()
@@ -21,6 +22,9 @@ view CowScreen(farm: Text, id: Text) at "/farms/{farm}/cows/{id}" in FarmLayout 
     <hgroup><h1>"Cow {@cow.tag}"</h1><p class="whereabouts">{whereabouts(@cow)}</p></hgroup>
     <CowActions farm={farm} id={id} cow={@cow} may_retag={@me.is_trimmer}/>
   </header>
+  if @me.is_trimmer and @cow.earlier_wearer is some(offer) {
+    <SameCowOffer farm={farm} offer={offer}/>
+  }
   <CowTimeline cow={@cow} today={@today}/>
   <div class="columns">
     <section>

@@ -5,7 +5,9 @@ import ../../share/hooves { Finding, Foot }
 import ../../src/chute { KnownCow, LastTime }
 import ../../src/examinations { ExamDetails, Findings }
 import ../../src/kinds { ListedKind }
+import ../../src/same_cow
 import ./layout { Field }
+import ./same_cow_offer { SameCowOffer }
 
 // `id` is the tag's field's. If this corrects an examination, `corrected` is its cow's id.
 pub view ExamFields(
@@ -44,6 +46,9 @@ pub view ExamFields(
   <div class="about" role="status">
     if not @tag.is_empty() and @answer is some(found) {
       <AboutCow cow={found}/>
+    }
+    if not @tag.is_empty() and corrected is none {
+      <EarlierWearer farm={farm} visit={visit} tag={@tag}/>
     }
   </div>
   <div id="{id}-feet" class="feet" role="group" aria-label="Problems on each foot" tabindex="-1">
@@ -93,6 +98,12 @@ view AboutCow(cow: KnownCow?) {
       </p>
     }
   }
+}
+
+view EarlierWearer(farm: Text, visit: Text, tag: Text) {
+  live answer = Server.same_cow.at_chute(farm, visit, tag)
+
+  if @answer is some(some(offer)) { <SameCowOffer farm={farm} offer={offer}/> }
 }
 
 fn in_words(last: LastTime) -> Text {
