@@ -224,25 +224,34 @@ spec fn Viewer.could_wear(self, db: State, cow_id: CowId, tag: Str, day: Date) -
 
 // Of the cows who left with this tag, that's the last, or the last before a day, and when she left.
 pub fn Viewer.last_to_leave(self, db: State, tag: Text, before: Date?) -> (CowId, Date)? {
-  claim if result is some((id, left_on)) { @day_left_with(db, id, tag, before) == left_on }
+  claim if result is some((id, left_on)) {
+    db.cows.row((@farm_id, id)) is some(cow)
+      and cow.tag == tag
+      and cow.left_on == left_on
+      and has_left(cow, before)
+  }
+
   claim every id: CowId {
-    if @day_left_with(db, id, tag, before) is some(left_on) {
-      result is some((_, last)) and left_on <= last
+    if db.cows.row((@farm_id, id)) is some(cow) and cow.tag == tag and has_left(cow, before) {
+      result is some((_, last)) and cow.left_on is some(left_on) and left_on <= last
     }
   }
 
   wearers = db.cows.all_with_key(it => it.tag, (@farm_id, tag)).to_list()
-  leavings = wearers.filter_map(((key, cow)) => cow.left_on.map(left_on => (copy key.1, left_on)))
-  leavings
-    .filter(((_, left_on)) => not (before is some(day) and left_on >= day))
-    .max_by(((_, left_on)) => left_on)
+  earlier = wearers.filter(((_, cow)) => has_left(cow, before))
+  prove every id: CowId {
+    if db.cows.row((@farm_id, id)) is some(cow) and cow.tag == tag and has_left(cow, before) {
+      any it in earlier { it.1 == cow }
+    }
+  }
+
+  (key, cow) = try earlier.max_by(((_, it)) => it.left_on?.day_number() else 0)
+  (key.1, try cow.left_on)
 }
 
-spec fn Viewer.day_left_with(self, db: State, cow_id: CowId, tag: Text, before: Date?) -> Date? {
-  cow = try db.cows.row((@farm_id, cow_id))
-  left_on = try cow.left_on
-  if cow.tag != tag or (before is some(day) and left_on >= day) { return none }
-  left_on
+fn has_left(cow: Cow, before: Date?) -> Bool {
+  left_on = cow.left_on else return false
+  if before is some(day) { left_on < day } else { true }
 }
 
 pub fn Viewer.has_tag_in_herd(self, db: State, tag: Text) -> Bool {
@@ -304,7 +313,7 @@ pub fn Viewer.examination(self, db: State, cow_id: CowId, visit_id: VisitId) -> 
   @open(row)
 }
 
-// This is here because remove_range returns the rows that it removes.
+// This and the next are here because remove_range returns the rows that it removes.
 pub fn Viewer.erase(self, edit db: State) {
   claim every id: FarmId {
     db.farms.row(id) == (if id == @farm_id { none } else { (old db).farms.row(id) })
@@ -344,6 +353,34 @@ pub fn Viewer.erase(self, edit db: State) {
   _ = db.pens.remove_range(:under(@farm_id))
   _ = db.farmers.remove_range(:under(@farm_id))
   db.farms.remove(@farm_id)
+}
+
+pub fn Viewer.erase_cow(self, edit db: State, cow_id: CowId) {
+  claim if (old db).is_consistent() { db.is_consistent() }
+  claim every key: (FarmId, CowId) {
+    identical(
+      db.cows.row(key),
+      if key == (@farm_id, cow_id) { none } else { (old db).cows.row(key) },
+    )
+  }
+
+  claim every key: MoveKey {
+    identical(
+      db.moves.row(key),
+      if key.0 == @farm_id and key.1 == cow_id { none } else { (old db).moves.row(key) },
+    )
+  }
+
+  claim every key: state.ExaminationKey {
+    identical(
+      db.examinations.row(key),
+      if key.0 == @farm_id and key.1 == cow_id { none } else { (old db).examinations.row(key) },
+    )
+  }
+
+  _ = db.examinations.remove_range(:under((@farm_id, cow_id)))
+  _ = db.moves.remove_range(:under((@farm_id, cow_id)))
+  db.cows.remove((@farm_id, cow_id))
 }
 
 fn Viewer.open<T: Copy>(self, row: Private<T>) -> T {

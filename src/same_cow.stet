@@ -71,46 +71,94 @@ export mutation join(user: User, edit db: State, edit tx: Tx, farm_id: FarmId, s
   offer = current else fail calls.invalid(out_of_date)
   seen.check_unchanged(offer, message: out_of_date)
   if offer.later_id is some(later_id) {
-    hand_over_examinations(edit db, viewer, offer.earlier_id, later_id)
-    hand_over_moves(edit db, tx, viewer, offer.earlier_id, later_id)
-    db.cows.remove((farm_id, offer.earlier_id))
+    copy_examinations(edit db, viewer, offer.earlier_id, later_id)
+    copy_moves(edit db, tx, viewer, offer.earlier_id, later_id)
+    viewer.erase_cow(edit db, offer.earlier_id)
   } else {
     cow = viewer.cow(db, offer.earlier_id)
     db.cows.put((farm_id, offer.earlier_id), Cow { ..cow, left_on: none })
   }
 }
 
-fn hand_over_examinations(edit db: State, viewer: Viewer, from: CowId, to: CowId) {
+fn copy_examinations(edit db: State, viewer: Viewer, from: CowId, to: CowId) {
+  proved require leaves_before(db, viewer.farm_id, from, to)
+  claim if (old db).is_consistent() { db.is_consistent() }
+  claim only_adds_examinations_of(db, old db, viewer.farm_id, to)
+  claim if succeeds { has_examinations_of(db, to, old db, from, viewer.farm_id) }
+
   farm_id = viewer.farm_id
-  for examination in viewer.history(db, from).examinations {
-    visit_id = examination.visit_id
-    if viewer.has_examination(db, to, visit_id) {
+  examinations = viewer.history(db, from).examinations
+  for done, examination in examinations {
+    invariant if (old db).is_consistent() { db.is_consistent() }
+    invariant only_adds_examinations_of(db, old db, farm_id, to)
+    invariant every it in examinations[..done] {
+      records.contents(db.examinations.row((farm_id, to, it.visit_id)))
+        == records.contents((old db).examinations.row((farm_id, from, it.visit_id)))
+    }
+
+    if viewer.has_examination(db, to, examination.visit_id) {
       fail calls.invalid("Both were examined on {examination.date}, so they can't be one cow.")
     }
 
-    saved = viewer.examination(db, from, visit_id)
-    db.examinations.remove((farm_id, from, visit_id))
-    db.examinations.insert((farm_id, to, visit_id), Private(farm_id, saved))
+    saved = viewer.examination(db, from, examination.visit_id)
+    db.examinations.insert((farm_id, to, examination.visit_id), Private(farm_id, saved))
   }
 }
 
-fn hand_over_moves(edit db: State, tx: Tx, viewer: Viewer, from: CowId, to: CowId) {
+fn copy_moves(edit db: State, tx: Tx, viewer: Viewer, from: CowId, to: CowId) {
+  proved require leaves_before(db, viewer.farm_id, from, to)
+  claim if (old db).is_consistent() { db.is_consistent() }
+  claim db.has_no_new_dates_after(dates.latest_today(tx.now), old db)
+  claim only_adds_moves_of(db, old db, viewer.farm_id, to)
+  claim if succeeds { has_moves_of(db, to, old db, from, viewer.farm_id) }
+
   farm_id = viewer.farm_id
-  for move in viewer.history(db, from).moves {
-    date = move.date
-    dates.check_has_come(date, tx.now)
-    saved = viewer.move(db, from, date) else panic("her history has just her saved moves")
-    db.moves.remove((farm_id, from, date))
-    if viewer.move(db, to, date) is some(other) {
-      if other.pen_id == saved.pen_id { continue }
-      fail calls.invalid("They moved to different pens on {date}, so they can't be one cow.")
+  moves = viewer.history(db, from).moves
+  for done, move in moves {
+    invariant if (old db).is_consistent() { db.is_consistent() }
+    invariant db.has_no_new_dates_after(dates.latest_today(tx.now), old db)
+    invariant only_adds_moves_of(db, old db, farm_id, to)
+    invariant every it in moves[..done] {
+      records.contents(db.moves.row((farm_id, to, it.date)))?.pen_id == it.pen_id
     }
 
-    db.moves.insert((farm_id, to, date), Private(farm_id, saved))
+    if viewer.move(db, to, move.date) is some(other) {
+      if other.pen_id == move.pen_id { continue }
+      fail calls.invalid("They moved to different pens on {move.date}, so they can't be one cow.")
+    }
+
+    dates.check_has_come(move.date, tx.now)
+    saved = viewer.move(db, from, move.date) else panic("her history has just her saved moves")
+    db.moves.insert((farm_id, to, move.date), Private(farm_id, saved))
   }
 }
 
 // ## What the claims mean
+
+spec fn leaves_before(db: State, farm_id: FarmId, earlier: CowId, later: CowId) -> Bool {
+  db.cows.row((farm_id, earlier))?.left_on is some(first)
+    and db.cows.row((farm_id, later)) is some(cow)
+    and (if cow.left_on is some(second) { first < second })
+}
+
+spec fn only_adds_examinations_of(
+  db: State,
+  before: State,
+  farm_id: FarmId,
+  cow_id: CowId,
+) -> Bool {
+  every key: ExaminationKey {
+    identical(db.examinations.row(key), before.examinations.row(key))
+      or (key.0 == farm_id and key.1 == cow_id and before.examinations.row(key) is none)
+  }
+}
+
+spec fn only_adds_moves_of(db: State, before: State, farm_id: FarmId, cow_id: CowId) -> Bool {
+  every key: MoveKey {
+    identical(db.moves.row(key), before.moves.row(key))
+      or (key.0 == farm_id and key.1 == cow_id and before.moves.row(key) is none)
+  }
+}
 
 spec fn has_same_cows_besides(
   db: State,

@@ -190,7 +190,7 @@ test "an offer that a farmer's move has overtaken is refused" with scenarios, te
     tab.type("Cow's tag", "7")
     tab.click("Same cow")
     farm.move("7", farm.add_pen("B"), "2026-09-01")
-    wait(5s)
+    wait(each(0s, 5s))
     tab.click("Join them")
     expect tab.has_text(css("body"), out_of_date) and herd_of(farm).size == 2
     choose_same_cow(tab)

@@ -6,7 +6,7 @@ import ../../src/same_cow { Offer }
 
 pub view SameCowOffer(farm: Text, offer: Offer) {
   fn join() {
-    // These are the cows that the question is about, whatever changes while it's open.
+    // allow(unchecked-edit): The question shows this offer, and the server refuses it if it's stale.
     seen = Seen.of(offer)
     is_sure = await dialog.confirm(
       "Is this the cow {offer.tag} who was said to have left on {locale.date(offer.left_on)}?",
