@@ -25,6 +25,11 @@ pub type Place = Text where it.char_count() <= 100, "Keep this to 100 characters
 pub type Note = Text where it.char_count() <= 1_000, "Keep the note to 1,000 characters."
 pub type LookBack = Int where 0 <= it <= 365, "Enter from 0 to 365 days."
 
+// What one farm may hold. Its cows include those who have left.
+pub const max_cows = 20_000
+pub const max_moves = 200_000
+pub const max_pens = 500
+
 pub type UserId = Text
 pub type FarmId = Text
 pub type PenId = Text
@@ -153,6 +158,23 @@ pub State is saved_state.Stored {
       and moves.all_changes(before.moves, (key, _, _) => before.farms_at(tx.user_id, key.0))
     kept_herds = tx.keeps_rule("a farmer changes only their own herd", is_trimmer or only_own_herd)
     proved require kept_herds
+
+    // This is only about rows that are added, since a farm may be over a limit already.
+    have_room = cows.all_changes(
+      before.cows,
+      (key, was, _) => was is not none or cows.count_under(key.0) <= max_cows,
+    )
+      and moves.all_changes(
+        before.moves,
+        (key, was, _) => was is not none or moves.count_under(key.0) <= max_moves,
+      )
+      and pens.all_changes(
+        before.pens,
+        (key, was, _) => was is not none or pens.count_under(key.0) <= max_pens,
+      )
+    kept_limits =
+      tx.keeps_rule("a farmer doesn't take a farm past a limit", is_trimmer or have_room)
+    proved require kept_limits
 
     today = dates.latest_today(tx.now)
     have_come = visits.all_new_values(before.visits, visit => visit.date, date => date <= today)

@@ -91,6 +91,42 @@ test "a farmer can't alter the trimmer's findings" {
   expect not is_allowed("ann", state => state.cows.remove(("willow", "daisy")))
 }
 
+type Stock = cows | moves | pens
+
+// Willow Bank starts with one of each, which this counts as number 1.
+fn add_numbered(edit state: State, stock: Stock, number: Int) {
+  match stock {
+    :cows => state.cows.put(("willow", "{number}"), Cow { tag: "2", left_on: day("2026-01-01") })
+    :moves => {
+      (cow_id, days) = ("{number / 1_000}", number % 1_000)
+      date = day("2020-01-01").plus_days(days) else panic("it's near")
+      state.cows.put(("willow", cow_id), Cow { tag: Tag("T{cow_id}") })
+      state.moves.put(("willow", cow_id, date), Private("willow", Move {
+        pen_id: "dry",
+        recorded_by: "ann",
+      }))
+    }
+    :pens => state.pens.put(("willow", "{number}"), Pen { name: "Wet", note: "" })
+  }
+}
+
+test "a farmer doesn't take a farm past a limit, but can still work on one that's over it" {
+  set_time_limit(2m)
+  (stock, limit) = each((Stock.cows, 20_000), (Stock.moves, 200_000), (Stock.pens, 500))
+  var farm = starting_state()
+  for number in 2..limit { add_numbered(edit farm, stock, number) }
+
+  expect is_allowed_from(farm, "ann", state => add_numbered(edit state, stock, limit))
+  add_numbered(edit farm, stock, limit)
+  expect not is_allowed_from(farm, "ann", state => add_numbered(edit state, stock, limit + 1))
+  add_numbered(edit farm, stock, limit + 1)
+  expect is_allowed_from(farm, "ann", state => {
+    state.moves.remove(("willow", "daisy", day("2026-12-01")))
+    state.pens.put(("willow", "dry"), Pen { name: "Straw", note: "" })
+    leave(edit state, "2027-03-01")
+  })
+}
+
 test "no visit, move or leaving is in the future" {
   visit = Visit { date: day("2027-03-02"), advice: "" }
   expect not is_allowed("tom", state => state.visits.put(("willow", "new"), visit))
