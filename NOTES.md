@@ -10,7 +10,6 @@ The brief doesn't settle these. Each has the answer that the app gives today.
 5. **Can there be several trimmers?** Yes. They work as one practice: they see every farm, and share the look-back periods.
 8. **Which cow does a typed tag mean on an earlier day?** The first of its wearers who hadn't left by then, going by each cow's latest tag. After cow 8 takes sold cow 7's tag, a late finding or an imported move from before the sale goes to the sold cow if it says 7, and adds a cow if it says 8. The alternative is to save the day of each retag.
 9. **Can a cow go away and return?** No. "Bring her back" says that she never left, so her last pen can be blamed for the time that she was away. For a cow who'll return, add a pen such as "At the rearer".
-10. **How much may one farm save?** There's no limit, so one farmer can slow the server for everyone, or fill it. 200 requests added 400,000 cows and 170 MB. That farm's lists of cows and moves were then too large to show, and it was too large to delete. The alternative is a limit on cows, which needs the size of the largest real herd.
 
 ## Who may do what
 | | Farmer | Trimmer | Admin |
@@ -36,6 +35,7 @@ Anyone can create an account. It's a farmer's, and shows no herd until a trimmer
 - A problem is traced to the pen that the cow lived in on the look-back date: the day of the examination, less the period for that kind of problem.
 - A cow with no known pen on the look-back date is listed separately, and no pen is blamed for her.
 - A pen's share is the examined cows with a new problem traced to it, out of all the examined cows that lived in it back then.
+- Nothing that a farmer does takes a farm past a limit, or stops the trimmer from recording a cow.
 - A cow is in one pen on any day, and is examined at most once on any day.
 - No visit, move or leaving is dated in the future.
 - No cow is moved or examined after the day that she left.
@@ -62,6 +62,8 @@ Anyone can create an account. It's a farmer's, and shows no herd until a trimmer
 **Cows and moves**
 - The day of a move counts for the pen that she moved to. A second move on the same day is refused until the first is undone.
 - A list of moves or an import is saved whole or not at all. An import is up to 500 KB, it names each of its three columns once, its dates are written as 2027-01-31, and its pens have to exist.
+- A list, import or pen that would add to a farm's cows, moves or pens past their limit is refused whole, whoever sends it, and the message names the limit. A move that's already recorded adds nothing. No limit stops an examination or its correction, even of a new cow.
+- A farm that's over a limit still opens, and its moves can be undone.
 - A cow joins the herd when her tag is first moved or examined, and is forgotten if all of her records are undone.
 - Tags ignore case, and numbers ignore leading zeros, so 042 is 42.
 - Once a cow has left, her tag means a new cow from the next day, and still means her on any earlier day. So its next wearer can't leave until after she did. A cow who's ticked or picked from a list is herself on any day.

@@ -8,7 +8,7 @@ import ../share/tags { Tag }
 import ./access { Viewer }
 import ./dates
 import ./history { History }
-import ./state { Cow, CowId, FarmId, PenId, State }
+import ./state { Cow, CowId, FarmId, max_cows, PenId, State }
 
 // `since` is the day that she went into her pen, or that she left the herd.
 pub data ListedCow {
@@ -116,6 +116,25 @@ pub fn find_or_add(edit db: State, edit tx: Tx, viewer: Viewer, tag: Tag, date: 
   cow_id = tx.new_id()
   db.cows.insert((viewer.farm_id, cow_id), Cow { tag: Tag(tags.tidy(tag)) })
   cow_id
+}
+
+// The same for a move, which unlike an examination can't add her to a farm that's full.
+pub fn find_or_add_if_room(
+  edit db: State,
+  edit tx: Tx,
+  viewer: Viewer,
+  tag: Tag,
+  date: Date,
+) -> CowId {
+  claim identical(db.cows, (old db).cows) or db.cows.count_in(:under(viewer.farm_id)) <= max_cows
+
+  if viewer.count_cows(db) >= max_cows and viewer.cow_wearing(db, tag, date) is none {
+    fail calls.invalid(
+      "A farm can hold up to {max_cows.with_commas()} cows, counting those who have left."
+    )
+  }
+
+  find_or_add(edit db, edit tx, viewer, tag, date)
 }
 
 // A mistyped tag makes a cow, so she goes again when the mistake is undone.

@@ -272,6 +272,19 @@ pub fn Viewer.has_records_of(self, db: State, cow_id: CowId) -> Bool {
     or db.examinations.count_under((@farm_id, cow_id)) > 0
 }
 
+// This includes those who have left.
+pub fn Viewer.count_cows(self, db: State) -> Int {
+  claim result == db.cows.count_in(:under(@farm_id))
+
+  db.cows.count_under(@farm_id)
+}
+
+pub fn Viewer.count_pens(self, db: State) -> Int {
+  claim result == db.pens.count_in(:under(@farm_id))
+
+  db.pens.count_under(@farm_id)
+}
+
 pub fn Viewer.count_moves(self, db: State) -> Int {
   claim result == db.moves.count_in(:under(@farm_id))
 

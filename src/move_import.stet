@@ -26,9 +26,10 @@ export mutation upload(
     invariant if (old db).is_consistent() { db.is_consistent() }
     invariant db.has_same_moves_outside(farm_id, old db)
     invariant db.has_no_new_dates_after(dates.latest_today(tx.now), old db)
+    invariant db.has_kept_limits(farm_id, old db)
 
     {
-      cow_id = cows.find_or_add(edit db, edit tx, viewer, line.tag, line.date)
+      cow_id = cows.find_or_add_if_room(edit db, edit tx, viewer, line.tag, line.date)
       moves.move_cow(edit db, tx, viewer, cow_id, line.pen_id, line.date)
     } catch refusal {
       fail on_line(line.number, refusal.message)

@@ -64,7 +64,10 @@ test "the largest file that's allowed is imported whole" with scenarios {
     willow = new_farm()
     _ = willow.add_pen("A")
     var text = "tag,pen,date\n"
-    for tag in 10_000..36_315 { text.add("{tag},A,2027-01-01\n") }
+    for line in 0..26_315 {
+      text.add("{10_000 + line % 20_000},A,2027-01-0{1 + line / 20_000}\n")
+    }
+
     expect 499_980 < text.size <= 500_000
     expect import_moves(willow, text) == 26_315
   })

@@ -7,7 +7,7 @@ import ../share/tags { Tag }
 import ./access { Viewer }
 import ./cows
 import ./dates
-import ./state { CowId, FarmId, Move, PenId, State }
+import ./state { CowId, FarmId, max_moves, Move, PenId, State }
 
 // A tag means whoever wore it on the day of the move. So a screen that shows a cow sends her id.
 pub type Mover = wearer_of(Tag) | cow(CowId)
@@ -29,9 +29,10 @@ export mutation record(
     invariant if (old db).is_consistent() { db.is_consistent() }
     invariant db.has_same_moves_outside(farm_id, old db)
     invariant db.has_no_new_dates_after(dates.latest_today(tx.now), old db)
+    invariant db.has_kept_limits(farm_id, old db)
 
     cow_id = match mover {
-      :wearer_of(tag) => cows.find_or_add(edit db, edit tx, viewer, tag, date)
+      :wearer_of(tag) => cows.find_or_add_if_room(edit db, edit tx, viewer, tag, date)
       :cow(id) => copy id
     }
 
@@ -43,6 +44,8 @@ export mutation record(
 // a list twice.
 pub fn move_cow(edit db: State, tx: Tx, viewer: Viewer, cow_id: CowId, pen_id: PenId, date: Date) {
   claim if succeeds and (old db).is_consistent() { db.is_consistent() }
+  claim identical(db.moves, (old db).moves)
+    or db.moves.count_in(:under(viewer.farm_id)) <= max_moves
 
   _ = viewer.pen(db, pen_id)
   dates.check_has_come(date, tx.now)
@@ -57,6 +60,10 @@ pub fn move_cow(edit db: State, tx: Tx, viewer: Viewer, cow_id: CowId, pen_id: P
     fail calls.invalid(
       "Cow {cow.tag} already moved to {pen.name} that day. If that's wrong, undo it first."
     )
+  }
+
+  if viewer.count_moves(db) >= max_moves {
+    fail calls.invalid("A farm can hold up to {max_moves.with_commas()} moves.")
   }
 
   move = Move { pen_id, recorded_by: tx.user_id }

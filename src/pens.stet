@@ -3,7 +3,7 @@ import calls { Edit }
 import unicode
 import server/backend { Tx, User }
 import ./access { Viewer }
-import ./state { FarmId, Name, Note, Pen, PenId, State }
+import ./state { FarmId, max_pens, Name, Note, Pen, PenId, State }
 
 pub data PenDetails { name: Name, note: Note = "" }
 
@@ -26,6 +26,10 @@ export mutation add(
   details: PenDetails,
 ) -> PenId {
   viewer = access.viewer(db, user, farm_id)
+  if viewer.count_pens(db) >= max_pens {
+    fail calls.invalid("A farm can hold up to {max_pens.with_commas()} pens.")
+  }
+
   pen_id = tx.new_id()
   check_name_is_free(db, viewer, pen_id, details.name)
   db.pens.insert((farm_id, pen_id), Pen { name: details.name, note: details.note })

@@ -279,6 +279,12 @@ pub spec fn State.has_no_new_dates_after(self, today: Date, before: State) -> Bo
     })
 }
 
+pub spec fn State.has_kept_limits(self, farm_id: FarmId, before: State) -> Bool {
+  (every key: (FarmId, CowId) { key.0 == farm_id or @cows.row(key) == before.cows.row(key) })
+    and (identical(@cows, before.cows) or @cows.count_in(:under(farm_id)) <= max_cows)
+    and (identical(@moves, before.moves) or @moves.count_in(:under(farm_id)) <= max_moves)
+}
+
 spec fn State.has_new_move(self, key: MoveKey, before: State) -> Bool {
   @moves.row(key) is not none and not identical(@moves.row(key), before.moves.row(key))
 }
