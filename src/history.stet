@@ -42,7 +42,8 @@ pub fn History.pen_on(self, day: Date) -> PenId? {
     }
   }
 
-  @moves.filter(move => move.date <= day).max_by(move => move.date)?.pen_id
+  latest = try @moves.max_by(move => (move.date <= day, move.date))
+  if latest.date <= day { latest.pen_id } else { none }
 }
 
 pub fn look_back_date(examined_on: Date, look_back: LookBack) -> Date {
@@ -68,8 +69,9 @@ pub fn History.pen_back_then(self, examined_on: Date, look_back: LookBack) -> Pe
   @pen_on(look_back_date(examined_on, look_back))
 }
 
-pub fn History.examination_before(self, day: Date) -> Examination? {
-  @examinations.filter(it => it.date < day).max_by(it => it.date)
+pub fn History.examination_before(self, day: Date) -> read Examination? {
+  latest = try @examinations.max_by(it => (it.date < day, it.date))
+  if latest.date < day { latest } else { none }
 }
 
 spec fn History.is_previous(self, previous: Examination, day: Date) -> Bool {

@@ -5,6 +5,7 @@ import ../share/period { Period }
 import ../share/tally { Tally }
 import ./access
 import ./history { History }
+import ./pen_counts
 import ./state { FarmId, KindId, PenId, State }
 import ./survey { Choices, KindChoice, Survey }
 import ./tracing { Problem, Scope, Trace }
@@ -89,9 +90,10 @@ fn rank_pens(names: Map<PenId, Text>, traces: [List<Trace>]) -> List<PenRow> {
     (tracing.count(traces, :pen(id)).examined > 0) == (any pen in result { pen.id == id })
   }
 
+  counts = pen_counts.of(traces)
   var pens = List<PenRow>()
   for id, name in names {
-    tally = tracing.count(traces, :pen(id))
+    tally = counts.in_pen(id)
     if tally.examined > 0 { pens.push(PenRow { id, name, tally }) }
   }
 
@@ -130,11 +132,12 @@ fn compare_pens(gathered: Survey, kind: KindChoice) -> List<Comparison> {
 
   problem = Problem { kind_id: kind.id, look_back: kind.look_back }
   traces = gathered.traces(Scope { days: gathered.scope.days, problems: [problem] })
+  counts = pen_counts.of(traces)
   var comparisons = List<Comparison>()
   for pen_id, pen in gathered.glossary.pens {
-    tally = tracing.count(traces, :pen(pen_id))
+    tally = counts.in_pen(pen_id)
     if tally.examined == 0 { continue }
-    others = tracing.count(traces, :pen_other_than(pen_id))
+    others = counts.in_other_pens(pen_id)
     stands_out = tally.stands_out_from(others) and is_worse_per_exam(traces, pen_id)
     comparisons.push(Comparison { pen_id, pen, kind, tally, others, stands_out })
   }

@@ -89,7 +89,7 @@ fn has(cow: History, examination: Examination, problem: Problem, standing: Stand
 // Where a cow may have been on a look-back date.
 pub type Place = pen(PenId) | pen_other_than(PenId) | unknown | anywhere
 
-fn Trace.is_in(self, place: Place) -> Bool {
+pub fn Trace.is_in(self, place: Place) -> Bool {
   // A cow with no known pen is never counted for a pen, or among the other pens.
   claim if @pen_id is none { result == (place is :unknown | :anywhere) }
   claim if place is :pen(id) { result == (@pen_id == some(id)) }

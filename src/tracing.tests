@@ -2,6 +2,7 @@
 import ../share/hooves { Finding, Foot }
 import ./fixtures { day }
 import ./history { Move }
+import ./pen_counts
 
 type Pen = a | b | c
 type Ailment = ulcer | rot
@@ -83,6 +84,12 @@ test "a pen's tally is the one that a diary of each day gives" (
       with_lingering: each_cow.count(it => it.with_lingering == 1),
       with_first_exam: each_cow.count(it => it.with_first_exam == 1),
     }
+  }
+
+  counts = pen_counts.of(herd)
+  for pen in Pen.all {
+    expect counts.in_pen(pen.name) == count(herd, :pen(pen.name))
+    expect counts.in_other_pens(pen.name) == count(herd, :pen_other_than(pen.name))
   }
 }
 

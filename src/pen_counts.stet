@@ -1,0 +1,131 @@
+// What `tracing.count` gives for each pen and for the others, without going through the herd again
+// for every pen.
+import ../share/tally { Tally }
+import ./state { PenId }
+import ./tracing { Place, Trace }
+
+pub type PenCounts { examined: Spread, new: Spread, lingering: Spread, first_exam: Spread }
+
+pub fn of(herd: [List<Trace>]) -> PenCounts {
+  claim every id: PenId { result.in_pen(id) == tracing.count(herd, :pen(id)) }
+  claim every id: PenId {
+    result.in_other_pens(id) == tracing.count(herd, :pen_other_than(id))
+  }
+
+  prove every id: PenId { has_figures(herd, :pen(id)) } by { count_has_figures(herd, :pen(id)) }
+  prove every id: PenId { has_figures(herd, :pen_other_than(id)) } by {
+    count_has_figures(herd, :pen_other_than(id))
+  }
+
+  PenCounts {
+    examined: spread(herd, :examined),
+    new: spread(herd, :new),
+    lingering: spread(herd, :lingering),
+    first_exam: spread(herd, :first_exam),
+  }
+}
+
+pub fn PenCounts.in_pen(self, id: PenId) -> Tally {
+  Tally {
+    examined: @examined.in_pen(id),
+    with_new: @new.in_pen(id),
+    with_lingering: @lingering.in_pen(id),
+    with_first_exam: @first_exam.in_pen(id),
+  }
+}
+
+pub fn PenCounts.in_other_pens(self, id: PenId) -> Tally {
+  Tally {
+    examined: @examined.in_other_pens(id),
+    with_new: @new.in_other_pens(id),
+    with_lingering: @lingering.in_other_pens(id),
+    with_first_exam: @first_exam.in_other_pens(id),
+  }
+}
+
+// One of a Tally's figures.
+type Figure = examined | new | lingering | first_exam
+
+fn counts_for(trace: Trace, figure: Figure) -> Bool {
+  match figure {
+    :examined => true
+    :new => trace.has_new
+    :lingering => trace.has_lingering
+    :first_exam => trace.has_first_exam
+  }
+}
+
+// For one figure, how many cows count in any pen, in each pen, and in each pen alone.
+type Spread {
+  placed: Size = 0,
+  by_pen: Map<PenId, Size> = Map(),
+  by_only_pen: Map<PenId, Size> = Map(),
+}
+
+fn Spread.in_pen(self, id: PenId) -> Size { @by_pen.get(id) else 0 }
+
+fn Spread.in_other_pens(self, id: PenId) -> Size { @placed - (@by_only_pen.get(id) else 0) }
+
+fn spread(herd: [List<Trace>], figure: Figure) -> Spread {
+  claim every id: PenId { result.has_counted(herd, figure, id) }
+
+  var counts = Spread {}
+  for done, cow in herd {
+    invariant every id: PenId { counts.has_counted(herd[..done], figure, id) }
+
+    counts.add(cow, figure)
+  }
+
+  counts
+}
+
+fn Spread.add(edit self, cow: [Trace], figure: Figure) {
+  claim every id: PenId {
+    (@by_pen.get(id) else 0) - ((old @by_pen).get(id) else 0)
+      == (if cow.any(it => counts_for(it, figure) and it.is_in(:pen(id))) { 1 } else { 0 })
+  }
+
+  claim every id: PenId {
+    @placed - (@by_only_pen.get(id) else 0) - (old @placed - ((old @by_only_pen).get(id) else 0))
+      == (if cow.any(it => counts_for(it, figure) and it.is_in(:pen_other_than(id))) {
+        1
+      } else {
+        0
+      })
+  }
+
+  pens = pens_of(cow, figure)
+  first = pens.first() else return
+  @placed += 1
+  if pens.all(id => id == first) { @by_only_pen.get_or_insert(first, 0) += 1 }
+  for id in Set.of(pens) { @by_pen.get_or_insert(id, 0) += 1 }
+}
+
+fn pens_of(cow: [Trace], figure: Figure) -> List<PenId> {
+  claim every id: PenId {
+    result.has(id) == cow.any(it => counts_for(it, figure) and it.pen_id == id)
+  }
+
+  cow.filter_map(it => if counts_for(it, figure) { it.pen_id } else { none })
+}
+
+// ## For the proof
+
+spec fn cows_counted(herd: [List<Trace>], figure: Figure, place: Place) -> Int {
+  herd.count(cow => cow.any(it => counts_for(it, figure) and it.is_in(place)))
+}
+
+spec fn Spread.has_counted(self, herd: [List<Trace>], figure: Figure, id: PenId) -> Bool {
+  (@by_pen.get(id) else 0) == cows_counted(herd, figure, :pen(id))
+    and @placed - (@by_only_pen.get(id) else 0) == cows_counted(herd, figure, :pen_other_than(id))
+}
+
+spec fn has_figures(herd: [List<Trace>], place: Place) -> Bool {
+  tally = tracing.count(herd, place)
+  tally.examined == cows_counted(herd, :examined, place)
+    and tally.with_new == cows_counted(herd, :new, place)
+    and tally.with_lingering == cows_counted(herd, :lingering, place)
+    and tally.with_first_exam == cows_counted(herd, :first_exam, place)
+}
+
+proof fn count_has_figures(herd: [List<Trace>], place: Place) { claim has_figures(herd, place) }
