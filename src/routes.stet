@@ -32,29 +32,36 @@ pub fn config() -> http.Config {
   }
 }
 
+// For the routes that read or erase all of a farm's rows. The usual 256 MiB and 10 seconds leave
+// little to spare for a farm that's at its limits, and are too little for one that's over them.
+const for_whole_farm = http.Options { memory: 1 << 30, cpu: 30s }
+
 // A file's add_routes serves its queries and mutations.
 pub fn add(edit router: backend.Router) {
   account.add_routes(edit router)
   chute.add_routes(edit router)
   cow_record.add_routes(edit router)
-  cows.add_routes(edit router)
   examinations.add_routes(edit router)
   farmers.add_routes(edit router)
-  farms.add_routes(edit router)
   kinds.add_routes(edit router)
   move_import.add_routes(edit router)
-  move_log.add_routes(edit router)
   moves.add_routes(edit router)
-  pen_report.add_routes(edit router)
   pens.add_routes(edit router)
   people.add_routes(edit router)
-  report.add_routes(edit router)
   reset.add_routes(edit router)
   same_cow.add_routes(edit router)
   sample_farm.add_routes(edit router)
-  spreadsheet.add_routes(edit router)
-  visit_sheet.add_routes(edit router)
-  visits.add_routes(edit router)
+  router.with(for_whole_farm, group => {
+    cows.add_routes(edit group)
+    farms.add_routes(edit group)
+    move_log.add_routes(edit group)
+    pen_report.add_routes(edit group)
+    report.add_routes(edit group)
+    spreadsheet.add_routes(edit group)
+    visit_sheet.add_routes(edit group)
+    visits.add_routes(edit group)
+  })
+
   backend.add_sign_out(edit router, database)
   router.background(() => account_mail.send_codes(database))
   router.background(() => account_mail.send_links(database))
