@@ -1,15 +1,7 @@
 # Notes
 
-## Open questions
-The brief doesn't settle these. Each has the answer that the app gives today.
-
-1. **What is a problem at a cow's first examination?** There's no previous examination at which the foot was free of it, so it isn't new. Nothing shows that it's lingering either. It's counted apart, as "first exam". She still counts as an examined cow, so a pen of heifers on their first trim has a low share, which is 0% even if all of them are lame. The report says how many there are. The alternative is to leave them out of the share.
-2. **Which look-back date does a healthy cow have?** Each kind of problem has its own period, so every examined cow is placed once for each kind, whether or not she has it. Under "Any problem" she counts in each pen that one of those dates puts her in, and as a new case only in the pen that her own problem points to.
-3. **Is a cow who was examined twice one cow or two?** One. A report of several visits counts her once in each pen. So a pen that cows stay in for several visits has a higher share than one they pass through, though it's no worse: 25% against 10% in one trial. That can put it top of the list, but can't make it stand out. The alternative is a share of examinations.
-4. **May a trimmer record moves?** Yes, for a farmer who hands over a paper list. Each move says who recorded it.
-5. **Can there be several trimmers?** Yes. They work as one practice: they see every farm, and share the look-back periods.
-8. **Which cow does a typed tag mean on an earlier day?** The first of its wearers who hadn't left by then, going by each cow's latest tag. After cow 8 takes sold cow 7's tag, a late finding or an imported move from before the sale goes to the sold cow if it says 7, and adds a cow if it says 8. The alternative is to save the day of each retag.
-9. **Can a cow go away and return?** No. "Bring her back" says that she never left, so her last pen can be blamed for the time that she was away. For a cow who'll return, add a pen such as "At the rearer".
+## Open question
+**Should the test for standing out count an examination that didn't itself look for the kind?** Today it does, if her previous one looked. That only happens at a cow's first examination after a kind is retired, which counts as one with no new case. So if one pen's cows were seen before the retirement and the others' after it, the first can look worse. The alternative is to leave those out too.
 
 ## Who may do what
 | | Farmer | Trimmer | Admin |
@@ -21,6 +13,8 @@ The brief doesn't settle these. Each has the answer that the app gives today.
 | Add a farm, and say who its farmers are | No | Yes | Yes |
 | Invite or disable a farmer | No | Yes | Yes |
 | Delete a farm, or make someone a trimmer | No | No | Yes |
+
+Trimmers work as one practice: they see every farm, and share the look-back periods. They may record moves, as for a farmer who hands over a paper list, and each move says who recorded it.
 
 Anyone can create an account. It's a farmer's, and shows no herd until a trimmer adds it to a farm. Adding someone who hasn't accepted their invitation mails them a new link, which ends the old one. A disabled account can't be added.
 
@@ -45,6 +39,9 @@ Anyone can create an account. It's a farmer's, and shows no herd until a trimmer
 **Reports**
 - A report covers the last three visits unless another span is chosen. A visit with no cows recorded doesn't count as one.
 - Reports are worked out afresh, so a late move, a corrected finding or a new look-back period changes those of past visits too. Farmers record the moves, so they can change which pen a finding points to, though not the finding.
+- A problem at a cow's first examination is neither new nor lingering, and is counted apart as "First exam". She still counts as examined, so a pen of heifers on their first trim has a share of 0% even if all of them are lame. The report says how many there are.
+- Every examined cow is placed once for each kind of problem, by that kind's period, whether or not she has it. Under "Any problem" she counts in each pen that one of those dates puts her in, and as a new case only in the pen that her own problem points to.
+- A report of several visits counts a cow once in each pen. So a pen that cows stay in for several visits has a higher share than one they pass through. That can put it top of the list, but can't make it stand out.
 - A cow with both a new problem and a lingering one counts in both shares.
 - A pen with under 10 examined cows is marked "Few cows", and is listed after the rest.
 - A pen stands out when it has at least 3 new cases of one problem, it and the other pens each have 10 examined cows, and chance would give such a gap less than once in a hundred times (chi-squared, with Yates's correction). It has to pass that test twice: counting cows, as its share does, and counting just the examinations whose previous one covered that kind. A report makes many such comparisons, so now and then one will be chance.
@@ -52,11 +49,11 @@ Anyone can create an account. It's a farmer's, and shows no herd until a trimmer
 
 **Examinations**
 - An examination covers all four feet, for the kinds that the form offered when it was first saved and any that it now has marked. A correction doesn't change what was offered, even if it changes the tag.
-- Examinations from before that was saved cover the kinds that were on the list at the upgrade, retired or not, and none that's added later.
+- An examination that an earlier release saved covers the kinds that were on the list at the upgrade, retired or not, and none that's added later.
 - A problem whose kind her previous examination didn't cover is "First exam". She isn't counted among the cows who had their first exam. The report names such kinds under its headline, and so does the screen of a pen that has such a case.
 - A look-back period is 0 to 365 days. The app starts with seven kinds of problem, whose periods are guesses for the trimmer to adjust.
 - A kind can be retired but not removed. It's still offered for a cow who had it last time, and still reported for the visits at which it was found.
-- What's entered for the next cow stays on the trimmer's device until it's saved or discarded, as does a farmer's list of cows to move. A correction that's half made doesn't.
+- What's entered for the next cow stays on the trimmer's device until it's saved or discarded, as does a farmer's list of cows to move. A correction that's half made may be lost on a reload.
 - A farm has one visit a day. Farmers see findings as soon as they're saved.
 
 **Cows and moves**
@@ -67,6 +64,8 @@ Anyone can create an account. It's a farmer's, and shows no herd until a trimmer
 - A cow joins the herd when her tag is first moved or examined, and is forgotten if all of her records are undone.
 - Tags ignore case, and numbers ignore leading zeros, so 042 is 42.
 - Once a cow has left, her tag means a new cow from the next day, and still means her on any earlier day. So its next wearer can't leave until after she did. A cow who's ticked or picked from a list is herself on any day.
+- A typed tag on an earlier day means the first of its wearers who hadn't left by then, going by each cow's latest tag, since a retag has no date. After cow 8 takes sold cow 7's tag, a late finding or move from before the sale goes to the sold cow if it says 7, and adds a cow if it says 8.
+- A cow can't go away and return. "Bring her back" and "Same cow" say that she never left, so her last pen can be blamed for the time that she was away. For a cow who'll return, add a pen such as "At the rearer".
 - A cow can't leave before her last move or examination, and a visit can't be moved to a day after one of its cows left, or back to a day when one of its tags meant another cow.
 - Moves are the farmer's own records. They can undo any, even one that the trimmer recorded. That isn't altering a finding, and nothing logs it.
 - "Same cow" puts right a wrong "She has left". The chute offers it when the typed tag means no cow, or one with no earlier examination, and an earlier wearer has left. A trimmer also gets it on the screen of any cow whose tag had an earlier wearer. It's about the last of those to leave. A trimmer who ignores it gets a new cow.

@@ -2,11 +2,13 @@
 
 A hoof trimmer's portal that traces new hoof problems back to the pens where a farm's cows were living some weeks earlier.
 
-- **The trimmer** records each cow at the chute, with one tap for each problem on each foot, and sets how long each kind of problem takes to show.
+- **The trimmer** records each cow at the chute, with one tap for each problem on each foot, and sets how long each kind of problem takes to show. With "Same cow" they put right a cow who was wrongly said to have left.
 - **The farmer** records moves between pens, by typing, pasting or ticking tags, or by importing a spreadsheet.
 - **The report** gives each pen's share of examined cows with new problems, keeps lingering ones apart, names the pens that stand out, and lists the cows with no known pen. Each pen has a trend, and each cow a timeline.
 
-SPEC.md is the brief. NOTES.md has the rules, and the questions that the brief leaves open.
+A farm holds up to **20,000 cows**, counting those who have left, **200,000 moves** and **500 pens**. No limit stops a trimmer from recording or correcting an examination, even of a new cow.
+
+SPEC.md is the brief, and NOTES.md has the rules.
 
 ## Starting it
 It's written in Stet. Its tests and `stet run --watch` need Node 22.15 or later.
@@ -22,13 +24,16 @@ For every change that the server can make (src/state.stet and src/consistency.st
 - A farmer can't add, change or delete a visit or a finding, or remove or retag an examined cow.
 - A farmer can only change the pens, cows and moves of a farm that they're on.
 - Only a trimmer sets a look-back period, changes a farm or decides who its farmers are, and only an admin deletes one. No kind of problem is removed.
+- A farmer can't add a cow, a move or a pen that leaves a farm with more than its limit.
 - No visit, move or leaving is given a date after today, by the server's clock. Which day that is in the furthest time zone is only tested.
 - No cow is moved or examined after she has left, whichever of those dates is changed.
 - Every examination has a cow and a visit of its own farm, and every move a cow and a pen. A farm has one visit a day, so no cow is examined twice on one.
 
 Erasing a farm removes all of its rows, and leaves every other farm's as they were (src/farm_rows.stet).
 
-A server that refused everything would keep the rules in that list too. That a fair request is accepted, and saves what was asked for, is only tested.
+Only a trimmer can use "Same cow" (src/same_cow.stet). It leaves one cow with every examination of both, and every day and pen that either moved to. The earlier leaving goes, the later cow's stays, and no other cow, move or examination changes. Which two cows are offered is only tested.
+
+A server that refused everything would keep all of those rules too. That a fair request is accepted, and saves what was asked for, is only tested.
 
 For reading (src/access.stet and src/farm_rows.stet):
 - A farm is opened only for a trimmer or one of its farmers. Anyone else gets the same refusal as for a farm that doesn't exist.
@@ -39,12 +44,12 @@ That doesn't cover the order of a list, what a new id or a reply's timing gives 
 
 For the replies to the report's query and a pen's (src/report.stet and src/pen_report.stet):
 - They're worked out from all of the farm's saved cows, moves and examinations, and no others. They cover just the chosen visits and kinds of problem, each kind by the look-back period that's set for it now.
-- A problem is new just when her previous examination didn't find it on that foot, lingering just when it did, and from a first exam just when she had none.
+- A problem is new just when her previous examination covered that kind and didn't find it on that foot, and lingering just when it did find it. Otherwise it's a first exam. An examination covers what it has marked and the kinds that were saved with it, or if it's from an earlier release, those that aren't flagged as added later. That the right kinds are saved and flagged is only tested.
 - She's placed in the pen of her last move on or before the look-back date, and in no pen if there's no such move.
 - Each examination that's covered is traced for each kind of problem. The counts of examined, new, lingering and first-exam cows are of just the cows traced there, each counted once. That goes for each pen, the pens that it's compared with, each point of its trend, the cows with no known pen and the whole herd. Every pen that a cow is traced to is in the report, and the cows who "had their first exam" are just those whose earliest one is covered.
 - A cow is listed as having no known pen just when one of her look-back dates has none. She's given the earliest such date, and just the cases that point to no pen. The list is as long as the count above it.
 - A pen's screen is sent just the cases that point to that pen. Under "Any problem", each point of its trend has every kind that's in use or was found that day, whichever visits were chosen.
-- No pen is singled out with under 10 cows or 3 new cases. Nor is one unless it has a higher share than the other pens both of cows and of examinations, leaving out each cow's first. That each examination is counted once for this is only tested.
+- No pen is singled out with under 10 cows or 3 new cases. Nor is one unless it has a higher share than the other pens both of cows and of examinations, leaving out each one whose cow had no previous examination that covered the kind. That each examination is counted once for this is only tested.
 
 The two functions that the page calls for a share give new or lingering cows as a percentage of those examined, rounded to the nearest.
 
@@ -54,8 +59,10 @@ Only a trimmer sets someone else's name, and no two cows in a herd have one tag.
 The rules for changes are checked on each change as well as proved. Those about how records agree are also checked on the rows that a new release starts with.
 
 ## What's only tested
-- **Reports:** the order of their lists, which visit's advice is shown, the test for chance, the spreadsheet, and how the other queries put their replies together. The counts are also compared with a day-by-day model (src/tracing.tests), and the screens with a herd that was worked out by hand (src/report.tests). No pen may stand out in a generated herd whose pens are all equally bad.
-- **Recording:** which cow a tag means as cows leave, return and are retagged, and reading an import. src/records.tests runs generated moves, examinations, leavings and corrections on both the server and a plain list of cows, and then checks that the screens move and correct the cow that they show.
+- **Reports:** the order of their lists, which visit's advice is shown, the note about kinds that weren't looked for, the test for chance, the spreadsheet, and how the other queries put their replies together. The counts are also compared with a day-by-day model (src/tracing.tests), and the screens with a herd that was worked out by hand (src/report.tests). No pen may stand out in a generated herd whose pens are all equally bad.
+- **Recording:** which cow a tag means as cows leave, return and are retagged, and reading an import. src/records.tests runs generated moves, examinations, leavings, joins and corrections on both the server and a plain list of cows, and then checks that the screens move and correct the cow that they show.
+- **What was looked for:** src/looked_for.tests adds, retires and restores kinds, and compares each case with the buttons that the form showed.
+- **The limits:** that they apply to a trimmer's moves and pens too, and never to an examination. test/full_farm.mjs takes a farm on the built server to all three with 40,000 examinations, runs its screens' queries, and deletes it.
 - **Whole replies:** src/access.tests changes a farm's name, farmers, pens, cows, moves, visits, advice or findings, and fails if any route then sends a neighbor something different. It does the same for email addresses.
 - **All that the page shows.** test/big_herd.mjs also runs 2,000 cows through the built server, and sends it the largest arguments that a farmer can.
 
@@ -76,5 +83,9 @@ For a hosting service, run `stet release --verify --target x86_64-linux-gnu` and
 - DATA is the folder that it saves in, which has to be on a disk that lasts. After the first start, set DATA_THERE=1, so that it won't start empty if that disk is missing. Back it up with `out/backup --from FOLDER --to NEW_FOLDER`, and never with cp.
 - ADMIN_EMAIL and ADMIN_PASSWORD add an admin. Use an address that's yours, since its mail can reset the password. If no admin can sign in, a new address adds another. Admins can demote or disable each other.
 - SMTP is the mail relay's HOST:PORT, and SMTP_LOGIN is user:password@HOST if it needs a login. MAIL_FROM is the sender's address, and SITE_URL is where a mail's links lead.
+
+A query about a farm that's at its limits takes about a second, and deleting one takes three, during which other changes wait. Such a request may use up to 1 GiB (src/routes.stet).
+
+Once this release has saved an examination or added a kind, an earlier one won't start on its data, so take a backup first.
 
 An earlier build let a visit be moved to a day after one of its cows had left. This one won't start on data where that was done, and its log names the row. Correct that visit's date in the earlier build first (`stet doc STORE-RULES.invariants`).
