@@ -1,13 +1,14 @@
 # Notes
 
-## Open question
-**Should the test for standing out count an examination that didn't itself look for the kind?** Today it does, if her previous one looked. That only happens at a cow's first examination after a kind is retired, which counts as one with no new case. So if one pen's cows were seen before the retirement and the others' after it, the first can look worse. The alternative is to leave those out too.
+## Open questions
+None.
 
 ## Who may do what
 | | Farmer | Trimmer | Admin |
 |-|-|-|-|
 | See a farm's cows, moves, visits and report | Their own farms | Every farm | Every farm |
 | Add pens, record and undo moves, say that a cow has left | Their own farms | Every farm | Every farm |
+| See, record, correct and remove the changes to a pen | Their own farms | Every farm | Every farm |
 | Record, correct or delete visits and findings, change a cow's tag, or join two cows | No | Yes | Yes |
 | Set the look-back periods | Only read them | Yes | Yes |
 | Add a farm, and say who its farmers are | No | Yes | Yes |
@@ -29,9 +30,13 @@ Anyone can create an account. It's a farmer's, and shows no herd until a trimmer
 - A problem is traced to the pen that the cow lived in on the look-back date: the day of the examination, less the period for that kind of problem.
 - A cow with no known pen on the look-back date is listed separately, and no pen is blamed for her.
 - A pen's share is the examined cows with a new problem traced to it, out of all the examined cows that lived in it back then.
+- Before rounding, a farm's expected cases add up to those found. If all pens have the same hits per check for each kind, none has any extra, however long cows stay.
+- A change to a pen is never credited or blamed for a check whose look-back date came before it.
+- Only a farm's farmers and the trimmer see or edit its changes. A change alters no finding, share or ranking.
+- A pen has one change a day, and up to 20. They go when their pen or farm does.
 - Nothing that a farmer does takes a farm past a limit, or stops the trimmer from recording a cow.
 - A cow is in one pen on any day, and is examined at most once on any day.
-- No visit, move or leaving is dated in the future.
+- No visit, move, leaving or change to a pen is dated in the future.
 - No cow is moved or examined after the day that she left.
 - Every examination belongs to a visit and a cow, and every move to a cow and a pen, of the same farm.
 
@@ -41,11 +46,22 @@ Anyone can create an account. It's a farmer's, and shows no herd until a trimmer
 - Reports are worked out afresh, so a late move, a corrected finding or a new look-back period changes those of past visits too. Farmers record the moves, so they can change which pen a finding points to, though not the finding.
 - A problem at a cow's first examination is neither new nor lingering, and is counted apart as "First exam". She still counts as examined, so a pen of heifers on their first trim has a share of 0% even if all of them are lame. The report says how many there are.
 - Every examined cow is placed once for each kind of problem, by that kind's period, whether or not she has it. Under "Any problem" she counts in each pen that one of those dates puts her in, and as a new case only in the pen that her own problem points to.
-- A report of several visits counts a cow once in each pen. So a pen that cows stay in for several visits has a higher share than one they pass through. That can put it top of the list, but can't make it stand out.
+- A share counts a cow once in each pen. So over several visits, a pen that cows stay in has a higher share than one they pass through. Shares decide neither the order of the list nor which pens stand out.
 - A cow with both a new problem and a lingering one counts in both shares.
-- A pen with under 10 examined cows is marked "Few cows", and is listed after the rest.
-- A pen stands out when it has at least 3 new cases of one problem, it and the other pens each have 10 examined cows, and chance would give such a gap less than once in a hundred times (chi-squared, with Yates's correction). It has to pass that test twice: counting cows, as its share does, and counting just the examinations whose previous one covered that kind. A report makes many such comparisons, so now and then one will be chance.
+- A check is one examination for one kind, where both it and her previous examination cover that kind. It belongs to her pen on that kind's look-back date, and with no known pen it counts nowhere. It's a hit if she has a new case of that kind, on however many feet.
+- Over the chosen visits, a kind's rate is the farm's hits divided by its checks. A pen's "Found" is its hits, "Expected" is its checks times that rate, and "Extra" is found less expected. Under "Any problem", each is summed over the kinds.
+- Expected is rounded once, after that sum, to one decimal place with a half going up. Extra is found less the rounded figure, so a row always adds up.
+- The list of pens and its bars go by extra as shown, most first, and then by name. A pen with under 10 examined cows is marked "Few cows", and follows the rest. A pen with no checks says "Nothing to compare", and comes last. One with no examined cows isn't listed.
+- A pen stands out for a kind when it and the other pens together each have checks of at least 10 cows, at least 3 cows had a hit there, and its hits per check are higher, with Yates's chi-squared at least 10.83. Chance gives that once in a thousand times. A report makes many such comparisons, so now and then one will be chance.
 - A pen's trend has the last 12 visits, apart from the farm's first.
+
+**Changes to a pen**
+- They're on the pen's screen, newest first, which the report and the farm's list of pens both link to. Each has 1 to 200 characters that aren't all blank, and is dated as a move is.
+- For the chosen kind, a change shows the pen's hits out of checks Before and After, from all visits, with the other pens' for the same dates. After has look-back dates from its day until the day before the pen's next change. Before has earlier ones, back to the day of the previous change.
+- It says "Too few cows" if either of the pen's sides has checks of under 10 cows. Otherwise it says "Fewer cases" or "More cases" if one side would stand out from the other at 6.63, and else "Could be chance". The other pens' figures don't affect that.
+- Under "Any problem", a change has a row for each kind with a hit on either of the pen's sides, even a retired one. Kinds are never summed.
+- If the pen has no checks After its latest change, each such row gives the first day on which an examination could count: the change's day plus that kind's look-back period. If the change has no rows, and no checks After for any kind, it gives the earliest such day of the kinds in use.
+- A new sample farm has a change that helped.
 
 **Examinations**
 - An examination covers all four feet, for the kinds that the form offered when it was first saved and any that it now has marked. A correction doesn't change what was offered, even if it changes the tag.
@@ -53,6 +69,7 @@ Anyone can create an account. It's a farmer's, and shows no herd until a trimmer
 - A problem whose kind her previous examination didn't cover is "First exam". She isn't counted among the cows who had their first exam. The report names such kinds under its headline, and so does the screen of a pen that has such a case.
 - A look-back period is 0 to 365 days. The app starts with seven kinds of problem, whose periods are guesses for the trimmer to adjust.
 - A kind can be retired but not removed. It's still offered for a cow who had it last time, and still reported for the visits at which it was found.
+- The foot buttons at the chute stay where they are, whatever tag is typed. So a retired kind's row comes after the rest, and a long note from last time scrolls.
 - What's entered for the next cow stays on the trimmer's device until it's saved or discarded, as does a farmer's list of cows to move. A correction that's half made may be lost on a reload.
 - A farm has one visit a day. Farmers see findings as soon as they're saved.
 
