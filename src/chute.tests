@@ -5,6 +5,7 @@ import ./cows
 import ./fixtures { day, new_farm, TestFarm }
 import ./kinds { KindDetails }
 import ./main { play }
+import ./state { Name, Note }
 
 // Cow 1 had an ulcer in January, and this is the trimmer's screen in February.
 fn open_visit(farm: TestFarm) -> BrowserTab {
@@ -151,5 +152,44 @@ test "a cow's marks outlast a reload or a look at another screen, until she's sa
     expect findings(tab) == ["Sole ulcer, left hind"]
     tab.reload()
     expect tab.value("Cow's tag") == "" and tab.is_visible("Save as sound")
+  })
+}
+
+test "on a phone, each foot button stays where it is, whatever tag is typed"
+    with scenarios, test_tabs {
+  set_time_limit(2m)
+  play(() => {
+    willow = new_farm()
+    longest = "8".repeat(20)
+    willow.move("7 {longest}", willow.add_pen("Sold"), "2026-06-01")
+    for tag in ["7", longest] {
+      willow.farmer.send(Server.cows.leave(willow.id, willow.cow_id(tag), day("2026-07-01")))
+    }
+
+    willow.move(longest, willow.add_pen(Name("Far yard ".repeat(6))), "2026-08-01")
+    _ = willow.examine("2027-01-04", ["3 foot-rot LH", "4"])
+    willow.correct("2027-01-04", "4", note: Note("Block on the inner claw. ".repeat(40)))
+    willow.set_retired("foot-rot", true)
+    tab = open_visit(willow)
+    tab.resize(390, 1_000)
+    places = tab.bounding_boxes(css(".foot"))
+    expect places.size == 24
+
+    // Cow 3 has a row for a retired kind too, and cow 4 has a long note.
+    for tag in ["1", "99", "7", longest, "3", "4", ""] {
+      tab.type("Cow's tag", tag)
+      now = tab.bounding_boxes(css(".foot"))
+      expect now[..24] == places and now.size == (if tag == "3" { 28 } else { 24 })
+      expect tab.bounding_box("Heel erosion, left front") == places[4]
+      expect tab.is_visible("Same cow") == (tag == "7" or tag == longest)
+      if tab.is_visible("Same cow") {
+        offer = tab.bounding_box("Same cow")
+        expect offer.y + offer.height <= tab.bounding_box(css(".feet")).y
+      }
+    }
+
+    tab.type("Cow's tag", "1 2")
+    tab.click("Save as sound")
+    expect tab.count(css(".field-error")) == 1 and tab.bounding_boxes(css(".foot")) == places
   })
 }

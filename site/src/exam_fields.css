@@ -1,8 +1,11 @@
 .tag-field { height: auto; font-size: 1.5rem; font-weight: 650; text-transform: uppercase }
 
-/* This keeps its height while it's empty, so that the buttons don't move under a finger. */
-.about { min-height: 2.7em; margin-block: -0.5rem; font-size: 0.9rem; line-height: 1.35 }
+/* This has one height whatever it says, so that the buttons don't move under a finger. What's said
+   about her scrolls if it's too long, and "Same cow" stays in view. */
+.which-cow { display: flex; flex-direction: column; gap: 0.4rem; height: 9.2rem; margin-bottom: -0.5rem }
+.about { display: flex; flex-direction: column; gap: 0.2rem; min-height: 0; font-size: 0.9rem; line-height: 1.35 }
 .about p { margin: 0 }
+.about p:not(.same-cow) { overflow-y: auto; overflow-wrap: anywhere }
 
 .feet { display: grid; grid-template-columns: minmax(0, 1fr) repeat(4, 2.9rem); gap: 0.3rem; align-items: center; outline: 0 }
 abbr { color: var(--muted-foreground); font-size: 0.85rem; font-weight: 650; text-align: center; text-decoration: none }

@@ -23,38 +23,43 @@ pub view ExamFields(
   live last_findings = if @answer is some(some(cow)) { cow.last_time?.findings else [] } else { [] }
   live findings = @exam.findings.value() else []
 
+  // A retired kind's row comes and goes with the cow, and mustn't push the others down.
+  live retired_last = known_kinds.sorted_by(kind => kind.details.is_retired)
+
   fn mark(finding: Finding, is_there: Bool) {
     var marked = @findings.filter(other => other != finding)
     if is_there { marked.push(finding) }
     @exam.findings.set(Findings.of(marked) else return)
   }
 
-  // Enter mustn't send the form, or closing a phone's keyboard would save a lame cow as sound.
-  <Field
-    id={id}
-    label="Cow's tag"
-    class="tag-field"
-    autocomplete="off"
-    enterkeyhint="done"
-    required
-    value={edit @exam.tag}
-    on.keydown.enter={
-      event.prevent_default()
-      Window.focus("{id}-feet")
-    }
-  />
-  <div class="about" role="status">
-    if not @tag.is_empty() and @answer is some(found) {
-      <AboutCow cow={found}/>
-    }
-    if not @tag.is_empty() and corrected is none {
-      <EarlierWearer farm={farm} visit={visit} tag={@tag}/>
-    }
+  <div class="which-cow">
+    // Enter mustn't send the form, or closing a phone's keyboard would save a lame cow as sound.
+    <Field
+      id={id}
+      label="Cow's tag"
+      class="tag-field"
+      autocomplete="off"
+      enterkeyhint="done"
+      required
+      value={edit @exam.tag}
+      on.keydown.enter={
+        event.prevent_default()
+        Window.focus("{id}-feet")
+      }
+    />
+    <div class="about" role="status">
+      if not @tag.is_empty() and @answer is some(found) {
+        <AboutCow cow={found}/>
+      }
+      if not @tag.is_empty() and corrected is none {
+        <EarlierWearer farm={farm} visit={visit} tag={@tag}/>
+      }
+    </div>
   </div>
   <div id="{id}-feet" class="feet" role="group" aria-label="Problems on each foot" tabindex="-1">
     <span></span>
     for foot in Foot.all key foot { <abbr title={foot.label}>{foot.initials}</abbr> }
-    for kind in known_kinds
+    for kind in @retired_last
         if hooves.is_offered(kind.id, not kind.details.is_retired, @findings + @last_findings) {
       <span class="kind">{kind.details.name}</span>
       for foot in Foot.all key foot {
