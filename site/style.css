@@ -42,6 +42,9 @@ a.tag:hover { background: #f2cc3c }
 .row-link { color: var(--primary-text); font-weight: 600 }
 .uploads li[data-stage="failed"] { display: grid; justify-items: start; gap: 0.4rem }
 .bars-cell { width: 34% }
+.problem-grid :is(th, td) { padding-inline: 0.25rem }
+.problem-grid tr > :first-child { padding-inline: 0 0.75rem }
+.problem-grid th { line-height: 1.2; white-space: normal }
 .period-select { width: auto }
 .problem-buttons { display: flex; flex-wrap: wrap; gap: 0.4rem }
 .problem-buttons > button { border-radius: 2rem }

@@ -44,3 +44,17 @@ test "an admin deletes the sample, and every other farm is as it was" with scena
     }
   })
 }
+
+test "at 1200 px, the sample's grid shows all seven kinds whole" with scenarios, test_tabs {
+  set_time_limit(2m)
+  play(() => {
+    tab = signed_in("admin").open_tab("/")
+    tab.resize(1_200, 900)
+    tab.click("Add a sample farm")
+    for visits in ["Last 3 visits", "All visits"] {
+      tab.type("Visits to report on", visits)
+      expect tab.count(css(".problem-grid th")) == 8
+      expect not tab.overflows_horizontally(css("html, .problem-grid, .problem-grid :is(th, td)"))
+    }
+  })
+}
