@@ -41,24 +41,3 @@ fn percent(part: Size, whole: Size) -> Int {
 
   if whole == 0 { 0 } else { Int((200 * i128(part) + whole) / (2 * i128(whole))) }
 }
-
-// Chance alone gives a chi-squared this high about once in a hundred times.
-const unlikely_by_chance = 6.63
-
-// Whether this pen has more new cases than the others by a gap that's unlikely to be chance.
-pub fn Tally.stands_out_from(self, others: Tally) -> Bool {
-  // No pen is singled out over a handful of cows, or when it's no worse than the rest.
-  claim if result { @examined >= 10 and @with_new >= 3 }
-  claim if result { @with_new * others.examined > others.with_new * @examined }
-
-  if @has_few_cows() or others.has_few_cows() or @with_new < 3 { return false }
-  @has_higher_share_than(others) and chi_squared(self, others) >= unlikely_by_chance
-}
-
-// This has Yates's correction, which makes it cautious about small counts.
-fn chi_squared(pen: Tally, others: Tally) -> F64 {
-  cows = F64(pen.examined) + F64(others.examined)
-  cases = F64(pen.with_new) + F64(others.with_new)
-  gap = max(0.0, F64(pen.excess_over(others)) - cows / 2.0)
-  cows * gap * gap / (F64(pen.examined) * F64(others.examined) * cases * (cows - cases))
-}

@@ -87,6 +87,20 @@ pub fn TestFarm.examine(self, date: Str, lines: [Str]) -> Text {
   visit
 }
 
+// Examines the cows with these numbers. Each has the kinds that list her, on the left hind.
+pub fn TestFarm.examine_all(self, date: Str, numbers: [Int], lame: [(Str, List<Int>)] = []) {
+  for number in numbers {
+    found = lame.filter(it => it.1.has(number)).map(it => " {it.0} LH")
+    _ = @examine(date, ["{number}{found.join("")}"])
+  }
+}
+
+pub fn TestFarm.move_all(self, numbers: [Int], pen_id: Text, date: Str = "2025-01-01") {
+  @move(numbers.map(number => "{number}").join(" "), pen_id, date)
+}
+
+pub fn numbered(first: Int, last: Int) -> List<Int> { List.filled_by(last - first + 1, i => first + i) }
+
 // Changes a cow's examination on that day to what the line says.
 pub fn TestFarm.correct(self, date: Str, line: Str, note: Note = "") {
   (visit, details) = (@visit(date), ExamDetails { ..examination(line), note })

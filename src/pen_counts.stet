@@ -1,16 +1,23 @@
-// What `tracing.count` gives for each pen and for the others, without going through the herd again
-// for every pen.
+// What `tracing.count` and `tracing.contrast` give for each pen, without going through the herd
+// again for every pen.
+import ../share/checks { Checks, Contrast }
 import ../share/tally { Tally }
 import ./state { PenId }
 import ./tracing { Place, Trace }
 
-pub type PenCounts { examined: Spread, new: Spread, lingering: Spread, first_exam: Spread }
+pub type PenCounts {
+  examined: Spread,
+  new: Spread,
+  lingering: Spread,
+  first_exam: Spread,
+  checked: Spread,
+  checks: Totals,
+  hits: Totals,
+}
 
 pub fn of(herd: [List<Trace>]) -> PenCounts {
   claim every id: PenId { result.in_pen(id) == tracing.count(herd, :pen(id)) }
-  claim every id: PenId {
-    result.in_other_pens(id) == tracing.count(herd, :pen_other_than(id))
-  }
+  claim every id: PenId { result.contrast(id) == tracing.contrast(herd, id) }
 
   prove every id: PenId { has_figures(herd, :pen(id)) } by { count_has_figures(herd, :pen(id)) }
   prove every id: PenId { has_figures(herd, :pen_other_than(id)) } by {
@@ -22,6 +29,9 @@ pub fn of(herd: [List<Trace>]) -> PenCounts {
     new: spread(herd, :new),
     lingering: spread(herd, :lingering),
     first_exam: spread(herd, :first_exam),
+    checked: spread(herd, :checked),
+    checks: totals(herd, :checked),
+    hits: totals(herd, :new),
   }
 }
 
@@ -34,17 +44,25 @@ pub fn PenCounts.in_pen(self, id: PenId) -> Tally {
   }
 }
 
-pub fn PenCounts.in_other_pens(self, id: PenId) -> Tally {
-  Tally {
-    examined: @examined.in_other_pens(id),
-    with_new: @new.in_other_pens(id),
-    with_lingering: @lingering.in_other_pens(id),
-    with_first_exam: @first_exam.in_other_pens(id),
+pub fn PenCounts.contrast(self, id: PenId) -> Contrast {
+  Contrast {
+    here: Checks {
+      total: @checks.in_pen(id),
+      hits: @hits.in_pen(id),
+      cows: @checked.in_pen(id),
+      cows_hit: @new.in_pen(id),
+    },
+    others: Checks {
+      total: @checks.in_other_pens(id),
+      hits: @hits.in_other_pens(id),
+      cows: @checked.in_other_pens(id),
+      cows_hit: @new.in_other_pens(id),
+    },
   }
 }
 
-// One of a Tally's figures.
-type Figure = examined | new | lingering | first_exam
+// What a trace may count for.
+type Figure = examined | new | lingering | first_exam | checked
 
 fn counts_for(trace: Trace, figure: Figure) -> Bool {
   match figure {
@@ -52,6 +70,7 @@ fn counts_for(trace: Trace, figure: Figure) -> Bool {
     :new => trace.has_new
     :lingering => trace.has_lingering
     :first_exam => trace.has_first_exam
+    :checked => trace.is_check
   }
 }
 
@@ -107,6 +126,29 @@ fn pens_of(cow: [Trace], figure: Figure) -> List<PenId> {
   }
 
   cow.filter_map(it => if counts_for(it, figure) { it.pen_id } else { none })
+}
+
+// For one figure, how many traces count in any pen, and in each pen.
+type Totals { placed: Size = 0, by_pen: Map<PenId, Size> = Map() }
+
+fn Totals.in_pen(self, id: PenId) -> Size { @by_pen.get(id) else 0 }
+
+fn Totals.in_other_pens(self, id: PenId) -> Size { @placed - @in_pen(id) }
+
+fn totals(herd: [List<Trace>], figure: Figure) -> Totals {
+  var counts = Totals {}
+  for cow in herd { counts.add(cow, figure) }
+
+  counts
+}
+
+fn Totals.add(edit self, cow: [Trace], figure: Figure) {
+  for trace in cow {
+    if counts_for(trace, figure) and trace.pen_id is some(pen_id) {
+      @placed += 1
+      @by_pen.get_or_insert(pen_id, 0) += 1
+    }
+  }
 }
 
 // ## For the proof

@@ -1,6 +1,7 @@
 // The report that answers the question: which pens do new problems trace back to?
 import fields
 import server/backend { User }
+import ../share/checks { Contrast }
 import ../share/period { Period }
 import ../share/tally { Tally }
 import ./access
@@ -21,7 +22,7 @@ pub data Comparison {
   pen: Text,
   kind: KindChoice,
   tally: Tally,
-  others: Tally,
+  checks: Contrast,
   stands_out: Bool,
 }
 
@@ -121,9 +122,8 @@ fn compare_pens(gathered: Survey, kind: KindChoice) -> List<Comparison> {
     it.kind == kind
       and gathered.glossary.pens.get(it.pen_id) == it.pen
       and it.tally == tracing.count(counted, :pen(it.pen_id))
-      and it.others == tracing.count(counted, :pen_other_than(it.pen_id))
-      and it.stands_out
-        == (it.tally.stands_out_from(it.others) and is_worse_per_exam(counted, it.pen_id))
+      and it.checks == tracing.contrast(counted, it.pen_id)
+      and it.stands_out == it.checks.stands_out()
   }
 
   claim every id, _ in gathered.glossary.pens {
@@ -137,23 +137,16 @@ fn compare_pens(gathered: Survey, kind: KindChoice) -> List<Comparison> {
   for pen_id, pen in gathered.glossary.pens {
     tally = counts.in_pen(pen_id)
     if tally.examined == 0 { continue }
-    others = counts.in_other_pens(pen_id)
-    stands_out = tally.stands_out_from(others) and is_worse_per_exam(traces, pen_id)
-    comparisons.push(Comparison { pen_id, pen, kind, tally, others, stands_out })
+    checks = counts.contrast(pen_id)
+    comparisons.push(Comparison {
+      pen_id,
+      pen,
+      kind,
+      tally,
+      checks,
+      stands_out: checks.stands_out(),
+    })
   }
 
   comparisons
-}
-
-// A pen's share is also high if cows are examined more often while they live there, or if the other
-// pens have cows on their first exam for this kind.
-fn is_worse_per_exam(traces: [List<Trace>], pen_id: PenId) -> Bool {
-  spec here = tracing.count_follow_ups(traces, :pen(pen_id))
-  spec elsewhere = tracing.count_follow_ups(traces, :pen_other_than(pen_id))
-  claim if result {
-    here.with_new * elsewhere.examined > elsewhere.with_new * here.examined
-  }
-
-  others = tracing.count_follow_ups(traces, :pen_other_than(pen_id))
-  tracing.count_follow_ups(traces, :pen(pen_id)).stands_out_from(others)
 }

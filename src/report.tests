@@ -244,18 +244,18 @@ test "a pen with far more new cases than the others is the headline" with scenar
     farm.move("11 12 13 14 15 16 17 18 19 20 21 22", farm.add_pen("Sandy"), "2026-06-01")
     for tag in 1..=22 {
       _ = farm.examine("2027-01-04", ["{tag}"])
-      _ = farm.examine("2027-02-01", [if 3 <= tag <= 11 { "{tag} foot-rot LH" } else { "{tag}" }])
+      _ = farm.examine("2027-02-01", [if 2 <= tag <= 11 { "{tag} foot-rot LH" } else { "{tag}" }])
     }
 
     tab = farm.farmer.open_tab("/farms/{farm.id}")
     expect tab.texts(css(".hot-spot > *")) == [
       "Foot rot",
       "Wet",
-      "80% against 8% in other pens",
-      "8 of the 10 cows who were here 1 week before their exam had a new case.",
+      "9 of 10 against 1 of 12 in other pens",
+      "Checks that found a new case, in cows who were here 1 week before.",
     ]
 
-    expect tab.texts(css(".stands-out")) == ["80% 8/10"]
+    expect tab.texts(css(".stands-out")) == ["90% 9/10"]
   })
 }
 

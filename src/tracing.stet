@@ -4,6 +4,7 @@
 // examination, whether or not she has it. That puts sound cows in the same pens as lame ones, which
 // is what makes a share fair.
 import time { Date }
+import ../share/checks { Checks, Contrast }
 import ../share/hooves { Standing }
 import ../share/tally { Tally }
 import ./history { Examination, History }
@@ -24,7 +25,7 @@ pub fn Scope.covers(self, date: Date) -> Bool {
 pub data Trace {
   look_back_date: Date,
   pen_id: PenId?,
-  is_follow_up: Bool,  // Her previous examination looked for this kind, so a case could be new.
+  is_check: Bool,  // Both this examination and her previous one looked for this kind.
   has_new: Bool,
   has_lingering: Bool,
   has_first_exam: Bool,
@@ -57,7 +58,8 @@ pub fn traces(cow: History, scope: Scope) -> List<Trace> {
 fn trace(cow: History, examination: Examination, problem: Problem) -> Trace {
   claim result.look_back_date.day_number() == examination.date.day_number() - problem.look_back
   claim result.pen_id == cow.pen_back_then(examination.date, problem.look_back)
-  claim result.is_follow_up == cow.is_follow_up(examination.date, problem.kind_id)
+  claim result.is_check
+    == (examination.covers(problem.kind_id) and cow.is_follow_up(examination.date, problem.kind_id))
   claim result.has_new == (any finding in examination.findings {
     finding.kind_id == problem.kind_id and cow.standing(examination.date, finding) is :new
   })
@@ -70,10 +72,14 @@ fn trace(cow: History, examination: Examination, problem: Problem) -> Trace {
     finding.kind_id == problem.kind_id and cow.standing(examination.date, finding) is :first_exam
   })
 
+  // So every hit is one of the checks that it's compared with.
+  claim if result.has_new { result.is_check }
+
   Trace {
     look_back_date: history.look_back_date(examination.date, problem.look_back),
     pen_id: cow.pen_back_then(examination.date, problem.look_back),
-    is_follow_up: cow.is_follow_up(examination.date, problem.kind_id),
+    is_check: examination.covers(problem.kind_id)
+      and cow.is_follow_up(examination.date, problem.kind_id),
     has_new: has(cow, examination, problem, :new),
     has_lingering: has(cow, examination, problem, :lingering),
     has_first_exam: has(cow, examination, problem, :first_exam),
@@ -136,17 +142,28 @@ pub fn count(herd: [List<Trace>], place: Place) -> Tally {
   tally
 }
 
-// The same for one kind of problem, but counting examinations and not cows, and only those at which
-// a case could be new. Unlike a share of cows, this doesn't grow with how long they stay in a pen.
-pub fn count_follow_ups(herd: [List<Trace>], place: Place) -> Tally {
-  claim result.examined == herd.sum(cow => cow.count(it => it.is_follow_up and it.is_in(place)))
-  claim result.with_new == herd.sum(cow => cow.count(it => it.has_new and it.is_in(place)))
+// `herd` has each cow's traces for one kind of problem.
+pub fn count_checks(herd: [List<Trace>], place: Place) -> Checks {
+  claim result.total == herd.sum(cow => cow.count(it => it.is_check and it.is_in(place)))
+  claim result.hits == herd.sum(cow => cow.count(it => it.has_new and it.is_in(place)))
+  claim result.cows == herd.count(cow => cow.any(it => it.is_check and it.is_in(place)))
+  claim result.cows_hit == herd.count(cow => cow.any(it => it.has_new and it.is_in(place)))
 
-  var tally = Tally {}
+  var checks = Checks {}
   for cow in herd {
-    tally.examined += cow.count(it => it.is_follow_up and it.is_in(place))
-    tally.with_new += cow.count(it => it.has_new and it.is_in(place))
+    checks.total += cow.count(it => it.is_check and it.is_in(place))
+    checks.hits += cow.count(it => it.has_new and it.is_in(place))
+    if cow.any(it => it.is_check and it.is_in(place)) { checks.cows += 1 }
+    if cow.any(it => it.has_new and it.is_in(place)) { checks.cows_hit += 1 }
   }
 
-  tally
+  checks
+}
+
+// A check with no known pen is on neither side.
+pub fn contrast(herd: [List<Trace>], pen_id: PenId) -> Contrast {
+  Contrast {
+    here: count_checks(herd, :pen(pen_id)),
+    others: count_checks(herd, :pen_other_than(pen_id)),
+  }
 }

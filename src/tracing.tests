@@ -89,7 +89,55 @@ test "a pen's tally is the one that a diary of each day gives" (
   counts = pen_counts.of(herd)
   for pen in Pen.all {
     expect counts.in_pen(pen.name) == count(herd, :pen(pen.name))
-    expect counts.in_other_pens(pen.name) == count(herd, :pen_other_than(pen.name))
+    expect counts.contrast(pen.name) == contrast(herd, pen.name)
+  }
+}
+
+// One cow's checks for an ailment: the day that each looks back to, her pen then, and if it's a
+// hit.
+fn model_checks(diary: [DiaryDay], ailment: Ailment, days: Days) -> List<(Int, Pen, Bool)> {
+  var checks = List<(Int, Pen, Bool)>(), lame_last_time: List<Foot>? = none
+  for today, entry in diary {
+    found = entry.found else continue
+    lame = Foot.all.filter(foot => found.has((ailment, foot)))
+    was_looked_for = entry.left_off != ailment or not lame.is_empty()
+    pen = diary[..max(0, today - days + 1)].filter_map(it => it.moved_to).last()
+    if was_looked_for and lame_last_time is some(before) and pen is some(known) {
+      checks.push((today - days, known, lame.any(foot => not before.has(foot))))
+    }
+
+    lame_last_time = if was_looked_for { lame } else { none }
+  }
+
+  checks
+}
+
+// `herd` says, for each of a cow's checks, whether it was a hit.
+fn model_count(herd: [List<Bool>]) -> Checks {
+  all = herd.flat_map(cow => cow)
+  Checks {
+    total: all.size,
+    hits: all.count(is_hit => is_hit),
+    cows: herd.count(cow => not cow.is_empty()),
+    cows_hit: herd.count(cow => cow.has(true)),
+  }
+}
+
+test "a pen's checks and hits are those that a diary of each day gives" (
+  diaries: List<List<DiaryDay>>,
+  ailment: Ailment,
+  days: Days,
+  from: Days,
+  pen: Pen,
+) {
+  problems: List<Problem> = [Problem { kind_id: ailment.name, look_back: days }]
+  scope = Scope { days: date_of(from).through(date_of(300)), problems }
+  herd = diaries.map(diary => traces(history_from(diary), scope))
+  chosen =
+    diaries.map(diary => model_checks(diary, ailment, days).filter(it => it.0 + days >= from))
+  expect pen_counts.of(herd).contrast(pen.name) == Contrast {
+    here: model_count(chosen.map(cow => cow.filter(it => it.1 == pen).map(it => it.2))),
+    others: model_count(chosen.map(cow => cow.filter(it => it.1 != pen).map(it => it.2))),
   }
 }
 
@@ -99,7 +147,7 @@ test "the other pens don't include an unknown one" {
     List.filled(1, Trace {
       look_back_date: date_of(0),
       pen_id: pen.map(it => Text(it)),
-      is_follow_up: true,
+      is_check: true,
       has_new: true,
       has_lingering: false,
       has_first_exam: false,
@@ -108,4 +156,5 @@ test "the other pens don't include an unknown one" {
 
   expect count(herd, :pen_other_than("a")) == Tally { examined: 2, with_new: 2 }
   expect count(herd, :anywhere) == Tally { examined: 4, with_new: 4 }
+  expect contrast(herd, "a").others == Checks { total: 2, hits: 2, cows: 2, cows_hit: 2 }
 }

@@ -2,10 +2,10 @@
 import icons { Icon }
 import ../../src/report { Comparison }
 import ./report_choices { ReportAddress }
-import ./words { days_in_words }
+import ./words { days_in_words, hits_in_words }
 
 pub view HotSpots(address: ReportAddress, comparisons: List<Comparison>) {
-  live spots = comparisons.filter(it => it.stands_out).sorted_by(it => -it.tally.new_percent())
+  live spots = worst_first(comparisons.filter(it => it.stands_out))
 
   if @spots.is_empty() {
     <p class="alert no-spots">
@@ -20,16 +20,22 @@ pub view HotSpots(address: ReportAddress, comparisons: List<Comparison>) {
   }
 }
 
+fn worst_first(take spots: List<Comparison>) -> List<Comparison> {
+  spots.sort_with((one, other) => one.checks.here.has_higher_rate_than(other.checks.here))
+  spots
+}
+
 view HotSpot(spot: Comparison, link: Href) {
+  (here, others) = (spot.checks.here, spot.checks.others)
+
   <li class="card hot-spot">
     <p class="problem"><Icon name={icons.triangle_alert}/>{spot.kind.name}</p>
     <h2><a class="card-link" href={link}>{spot.pen}</a></h2>
     <p class="figures">
-      <b>"{spot.tally.new_percent()}%"</b>
-      " against {spot.others.new_percent()}% in other pens"
+      <b>{hits_in_words(here)}</b>" against {hits_in_words(others)} in other pens"
     </p>
     <p class="muted">
-      "{spot.tally.with_new} of the {spot.tally.examined} cows who were here {days_in_words(spot.kind.look_back)} before their exam had a new case."
+      "Checks that found a new case, in cows who were here {days_in_words(spot.kind.look_back)} before."
     </p>
   </li>
 }

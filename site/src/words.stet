@@ -1,4 +1,5 @@
 // Figures in words.
+import ../../share/checks { Checks }
 
 pub fn days_in_words(days: Int) -> Text {
   if days > 0 and days % 7 == 0 {
@@ -6,4 +7,8 @@ pub fn days_in_words(days: Int) -> Text {
   } else {
     days.with_noun("day", "days")
   }
+}
+
+pub fn hits_in_words(checks: Checks) -> Text {
+  "{checks.hits.with_commas()} of {checks.total.with_commas()}"
 }
