@@ -1,4 +1,4 @@
-// How many of some examined cows had each sort of problem, and what can be read into that.
+// How many of some examined cows had each sort of problem.
 
 // A cow with both a new problem and a lingering one counts for each.
 pub data Tally {
@@ -23,13 +23,6 @@ pub fn Tally.lingering_percent(self) -> Int {
   claim is_nearest_percent(result, @with_lingering, @examined)
 
   percent(@with_lingering, @examined)
-}
-
-// This goes by the exact shares of new cases, which may round to the same percentage.
-pub fn Tally.has_higher_share_than(self, other: Tally) -> Bool { @excess_over(other) > 0 }
-
-fn Tally.excess_over(self, other: Tally) -> i128 {
-  i128(@with_new) * other.examined - i128(other.with_new) * @examined
 }
 
 spec fn is_nearest_percent(rounded: Int, part: Size, whole: Size) -> Bool {

@@ -2,4 +2,4 @@ fn of(with_new: Size, examined: Size) -> Tally { Tally { examined, with_new } }
 
 expect of(1, 3).new_percent() == 33 and of(2, 3).new_percent() == 67
 expect of(1, 8).new_percent() == 13 and of(0, 0).new_percent() == 0
-expect of(9, 103).has_higher_share_than(of(8, 93)) and not of(1, 2).has_higher_share_than(of(2, 4))
+

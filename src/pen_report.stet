@@ -6,6 +6,7 @@ import ../share/period { Period }
 import ../share/tally { Tally }
 import ./access
 import ./cases { Case }
+import ./expected { Outcome }
 import ./state { FarmId, KindId, Pen, PenId, State }
 import ./survey { Choices, KindChoice, Survey }
 import ./tracing
@@ -17,6 +18,7 @@ pub data PenReport {
   note: Text,
   choices: Choices,
   tally: Tally,
+  outcome: Outcome?,        // none if it has no checks
   trend: List<TrendPoint>,  // oldest first, whichever visits were chosen
   cases: List<Case>,
   newly_covered: List<KindChoice>,
@@ -47,6 +49,7 @@ export query show(
 fn work_out(gathered: Survey, pen_id: PenId, pen: Pen) -> PenReport {
   claim result.name == pen.name and result.choices == gathered.choices
   claim result.tally == tracing.count(gathered.traces(gathered.scope), :pen(pen_id))
+  claim result.outcome == outcome_in(gathered, pen_id)
   claim result.cases == cases_in(gathered, pen_id)
   claim result.trend
     == trend_days(gathered.choices.visit_days).map(day => point(gathered, pen_id, day))
@@ -56,10 +59,18 @@ fn work_out(gathered: Survey, pen_id: PenId, pen: Pen) -> PenReport {
     note: pen.note,
     choices: gathered.choices,
     tally: tracing.count(gathered.traces(gathered.scope), :pen(pen_id)),
+    outcome: outcome_in(gathered, pen_id),
     trend: trend_days(gathered.choices.visit_days).map(day => point(gathered, pen_id, day)),
     cases: cases_in(gathered, pen_id),
     newly_covered: gathered.newly_covered_kinds(),
   }
+}
+
+fn outcome_in(gathered: Survey, pen_id: PenId) -> Outcome? {
+  chosen = gathered.choices.kinds.filter(kind => gathered.choices.includes(kind))
+  expected.outcome(
+    chosen.map(kind => tracing.contrast(gathered.traces_of(kind, gathered.scope.days), pen_id))
+  )
 }
 
 fn cases_in(gathered: Survey, pen_id: PenId) -> List<Case> {

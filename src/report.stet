@@ -5,6 +5,7 @@ import ../share/checks { Contrast }
 import ../share/period { Period }
 import ../share/tally { Tally }
 import ./access
+import ./expected { Outcome }
 import ./history { History }
 import ./pen_counts
 import ./state { FarmId, KindId, PenId, State }
@@ -12,7 +13,8 @@ import ./survey { Choices, KindChoice, Survey }
 import ./tracing { Problem, Scope, Trace }
 import ./unplaced { UnplacedCow }
 
-pub data PenRow { key id: PenId, name: Text, tally: Tally }
+// A pen with no checks has no `outcome`.
+pub data PenRow { key id: PenId, name: Text, tally: Tally, outcome: Outcome? }
 
 pub PenRow is fields.Fields
 
@@ -63,45 +65,56 @@ fn work_out(gathered: Survey, advice: Text) -> Report {
   claim result.choices == gathered.choices and result.advice == advice
   claim result.whole_herd == tracing.count(counted, :anywhere)
   claim result.unplaced == tracing.count(counted, :unknown)
-  claim result.pens == rank_pens(gathered.glossary.pens, counted)
+  claim result.pens == rank_pens(gathered, counted, result.comparisons)
   claim result.unplaced_cows == unplaced.list(gathered)
   claim result.first_timers == gathered.herd.count(cow => is_first_timer(cow, gathered.scope))
   claim result.comparisons == gathered.choices.kinds.flat_map(kind => compare_pens(gathered, kind))
 
   traces = gathered.traces(gathered.scope)
+  comparisons = gathered.choices.kinds.flat_map(kind => compare_pens(gathered, kind))
   Report {
     choices: gathered.choices,
     advice,
     whole_herd: tracing.count(traces, :anywhere),
     first_timers: gathered.herd.count(cow => is_first_timer(cow, gathered.scope)),
     newly_covered: gathered.newly_covered_kinds(),
-    pens: rank_pens(gathered.glossary.pens, traces),
-    comparisons: gathered.choices.kinds.flat_map(kind => compare_pens(gathered, kind)),
+    pens: rank_pens(gathered, traces, comparisons),
+    comparisons,
     unplaced: tracing.count(traces, :unknown),
     unplaced_cows: unplaced.list(gathered),
   }
 }
 
-fn rank_pens(names: Map<PenId, Text>, traces: [List<Trace>]) -> List<PenRow> {
+fn rank_pens(gathered: Survey, traces: [List<Trace>], comparisons: [Comparison]) -> List<PenRow> {
   claim every pen in result {
-    names.get(pen.id) == pen.name and pen.tally == tracing.count(traces, :pen(pen.id))
+    gathered.glossary.pens.get(pen.id) == pen.name
+      and pen.tally == tracing.count(traces, :pen(pen.id))
+      and pen.outcome == outcome_in(pen.id, gathered.choices, comparisons)
   }
 
-  claim every id, _ in names {
+  claim every id, _ in gathered.glossary.pens {
     (tracing.count(traces, :pen(id)).examined > 0) == (any pen in result { pen.id == id })
   }
 
   counts = pen_counts.of(traces)
   var pens = List<PenRow>()
-  for id, name in names {
+  for id, name in gathered.glossary.pens {
     tally = counts.in_pen(id)
-    if tally.examined > 0 { pens.push(PenRow { id, name, tally }) }
+    if tally.examined == 0 { continue }
+    pens.push(PenRow { id, name, tally, outcome: outcome_in(id, gathered.choices, comparisons) })
   }
 
-  // One lame cow in a pen of two shouldn't put it at the top.
-  pens.sort_with((one, other) => one.tally.has_higher_share_than(other.tally))
-  pens.sort_by(pen => pen.tally.has_few_cows())
+  // One lame cow in a pen of two shouldn't put it at the top. Ties stay in order of name.
+  pens.sort_by(pen => {
+    (pen.outcome is none, pen.tally.has_few_cows(), -(pen.outcome?.extra.units else 0))
+  })
+
   pens
+}
+
+fn outcome_in(pen_id: PenId, choices: Choices, comparisons: [Comparison]) -> Outcome? {
+  chosen = comparisons.filter(it => it.pen_id == pen_id and choices.includes(it.kind))
+  expected.outcome(chosen.map(it => it.checks))
 }
 
 fn is_first_timer(cow: History, scope: Scope) -> Bool {
@@ -130,9 +143,7 @@ fn compare_pens(gathered: Survey, kind: KindChoice) -> List<Comparison> {
     (tracing.count(counted, :pen(id)).examined > 0) == (any it in result { it.pen_id == id })
   }
 
-  problem = Problem { kind_id: kind.id, look_back: kind.look_back }
-  traces = gathered.traces(Scope { days: gathered.scope.days, problems: [problem] })
-  counts = pen_counts.of(traces)
+  counts = pen_counts.of(gathered.traces_of(kind, gathered.scope.days))
   var comparisons = List<Comparison>()
   for pen_id, pen in gathered.glossary.pens {
     tally = counts.in_pen(pen_id)

@@ -107,7 +107,8 @@ test "a new period, or a move that's entered late, changes the report" with scen
 
     farm.move("6 7", farm.add_pen("Heifers"), "2026-12-01")
     report = report_for(farm, :latest(1), "sole-ulcer")
-    expect figures(report)[1] == "Heifers 1+0+0/2" and report.unplaced_cows.is_empty()
+    expect figures(report) == ["Heifers 1+0+0/2", "Fresh 2+1+0/3", "Dry 0+0+1/2"]
+    expect report.unplaced_cows.is_empty()
   })
 }
 
@@ -159,7 +160,7 @@ fn evenly_lame_herd(groups: Groups, days: [Date]) -> List<History> {
   herd
 }
 
-test "where every pen is as bad as the next, none stands out" (groups: Groups) {
+test "where every pen is as bad as the next, none stands out or has any extra" (groups: Groups) {
   visit_days = ["2026-10-01", "2026-11-01", "2026-12-01", "2027-01-01"].map(text => day(text))
   days = each(Period.latest(1), Period.latest(3), Period.all).pick(visit_days)
   rot = KindChoice { id: "rot", name: "Rot", look_back: 0 }
@@ -170,10 +171,13 @@ test "where every pen is as bad as the next, none stands out" (groups: Groups) {
       pens: Map.of(Yard.all, it => (Text(it.name), Text(it.name))),
     },
     choices: Choices { visit_days, covered_days: days, kinds: [copy rot], kind: none },
-    scope: Scope { days, problems: [] },
+    scope: Scope { days, problems: [Problem { kind_id: "rot", look_back: 0 }] },
   }
 
-  expect compare_pens(gathered, rot).filter(it => it.stands_out) == []
+  comparisons = compare_pens(gathered, rot)
+  expect comparisons.filter(it => it.stands_out) == []
+  pens = rank_pens(gathered, gathered.traces(gathered.scope), comparisons)
+  expect pens.filter_map(pen => pen.outcome).filter(it => it.extra != 0) == []
 }
 
 // ## Through the page
@@ -295,7 +299,7 @@ test "a pen isn't the headline because cows spend longer in it" with scenarios, 
 
     tab = farm.farmer.open_tab("/farms/{farm.id}?problem=foot-rot")
     expect rows(tab, "Pens")
-      == ["Milking | 67% (30) | 0% (0) | 0 | 45", "Dry | 33% (15) | 0% (0) | 0 | 45"]
+      == ["Dry | 33% (15) | 0% (0) | 0 | 45", "Milking | 67% (30) | 0% (0) | 0 | 45"]
     expect tab.texts(css(".hot-spot, .stands-out")) == []
   })
 }

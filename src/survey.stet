@@ -20,6 +20,8 @@ pub data Choices {
   kind: KindChoice?,
 }
 
+pub fn Choices.includes(self, kind: KindChoice) -> Bool { @kind is none or @kind == kind }
+
 pub data Survey { herd: List<History>, glossary: Glossary, choices: Choices, scope: Scope }
 
 // This has all of the farm's records, the chosen visits, and each chosen kind's own look-back
@@ -158,6 +160,11 @@ pub fn Survey.traces(self, scope: Scope) -> List<List<Trace>> {
   claim every i, cow in @herd { result[i] == tracing.traces(cow, scope) }
 
   @herd.map(cow => tracing.traces(cow, scope))
+}
+
+// Each cow's traces for one kind of problem, at the visits on these days.
+pub fn Survey.traces_of(self, kind: KindChoice, days: List<Date>) -> List<List<Trace>> {
+  @traces(Scope { days, problems: [Problem { kind_id: kind.id, look_back: kind.look_back }] })
 }
 
 // One cow's cases at the visits that are covered, of the kinds that were chosen.
