@@ -41,7 +41,9 @@ a.tag:hover { background: #f2cc3c }
 .steps { display: grid; gap: 0.4rem; text-align: start }
 .row-link { color: var(--primary-text); font-weight: 600 }
 .uploads li[data-stage="failed"] { display: grid; justify-items: start; gap: 0.4rem }
-.bars-cell { width: 34% }
+.bar-cell { width: 22% }
+.pen-ranking td:first-child { white-space: normal }
+.against-expected .stats { grid-template-columns: repeat(3, 1fr) }
 .problem-grid :is(th, td) { padding-inline: 0.25rem }
 .problem-grid tr > :first-child { padding-inline: 0 0.75rem }
 .problem-grid th { line-height: 1.2; white-space: normal }
@@ -49,6 +51,11 @@ a.tag:hover { background: #f2cc3c }
 .problem-buttons { display: flex; flex-wrap: wrap; gap: 0.4rem }
 .problem-buttons > button { border-radius: 2rem }
 .problem-buttons > [aria-pressed="true"] { border-color: var(--primary); background: var(--primary); color: var(--primary-foreground) }
+
+/* Any narrower, and its rows are cards. */
+@container data-table (width > 48rem) {
+  .pen-ranking :is(th, td):not(:first-child) { padding-inline: 0.75rem 0 }
+}
 
 footer > .aside { margin-inline-end: auto }
 

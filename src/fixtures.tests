@@ -99,7 +99,9 @@ pub fn TestFarm.move_all(self, numbers: [Int], pen_id: Text, date: Str = "2025-0
   @move(numbers.map(number => "{number}").join(" "), pen_id, date)
 }
 
-pub fn numbered(first: Int, last: Int) -> List<Int> { List.filled_by(last - first + 1, i => first + i) }
+pub fn numbered(first: Int, last: Int) -> List<Int> {
+  List.filled_by(last - first + 1, i => first + i)
+}
 
 // Changes a cow's examination on that day to what the line says.
 pub fn TestFarm.correct(self, date: Str, line: Str, note: Note = "") {

@@ -52,7 +52,10 @@ test "the report says why those cases aren't new, and only where there are some"
     ]
 
     tab = farm.farmer.open_tab("/farms/{farm.id}?problem={claw}")
-    expect rows(tab, "Pens") == ["A | 0% (0) | 0% (0) | 10 | 20", "B | 0% (0) | 0% (0) | 0 | 20"]
+    expect rows(tab, "Pens") == [
+      "A | Nothing to compare | 0% (0) | 0% (0) | 10 | 20",
+      "B | Nothing to compare | 0% (0) | 0% (0) | 0 | 20",
+    ]
     expect tab.texts(css(".newly-covered")) == why and tab.count(css(".no-spots")) == 1
     tab.click(css("a.row-link", text: "A"))
     expect tab.texts(css(".newly-covered")) == why

@@ -13,7 +13,7 @@ test "a pen's screen has its share at each visit, and the cases that point to it
     _ = farm.examine("2026-12-07", ["4", "8 sole-ulcer RH"])
     tab = farm.farmer.open_tab("/farms/{farm.id}?visits=last-1&problem=sole-ulcer")
     tab.click(css("table[aria-label=Pens] a", text: "Dry"))
-    expect tab.texts(css(".stats dd:first-of-type")) == ["4", "25%", "25%"]
+    expect tab.texts(css(".stats dd:first-of-type")) == ["4", "25%", "25%", "1", "1.5", "-0.5"]
     expect tab.texts(css(".trend .sr-only")) == [
       "Dec 7, 2026: 1 of 2 cows here, and 0 of 0 in other pens",
       "Mar 1, 2027: 1 of 4 cows here, and 1 of 1 in other pens",
@@ -31,7 +31,7 @@ test "a pen's screen has its share at each visit, and the cases that point to it
     ]
 
     tab.type("Visits to report on", "All visits")
-    expect tab.texts(css(".stats dd:first-of-type")) == ["6", "33%", "17%"]
+    expect tab.texts(css(".stats dd:first-of-type")) == ["6", "33%", "17%", "2", "2.5", "-0.5"]
     tab.click("Foot rot")
     expect tab.is_visible("No case points to this pen.")
   })

@@ -188,15 +188,19 @@ test "the screen shows each pen's shares, and the cows with no known pen"
     farm = worked_example()
     tab = farm.farmer.open_tab("/farms/{farm.id}")
     expect tab.texts(css(".covered")) == ["2 visits, Nov 2, 2026 to Mar 1, 2027"]
-    expect rows(tab, "Pens")
-      == ["Fresh Few cows | 50% (2) | 0% (0) | 0 | 4", "Dry Few cows | 17% (1) | 17% (1) | 2 | 6"]
+    expect rows(tab, "Pens") == [
+      "Fresh Few cows | 2 | 1.3 | +0.7 | 50% (2) | 0% (0) | 0 | 4",
+      "Dry Few cows | 1 | 1.7 | -0.7 | 17% (1) | 17% (1) | 2 | 6",
+    ]
 
     tab.type("Visits to report on", "Latest visit")
     tab.click(css(".problem-buttons button", text: "Sole ulcer"))
     tab.reload()
     expect tab.has_text(css(".back-then"), "10 weeks before")
-    expect rows(tab, "Pens")
-      == ["Fresh Few cows | 100% (1) | 0% (0) | 0 | 1", "Dry Few cows | 25% (1) | 25% (1) | 1 | 4"]
+    expect rows(tab, "Pens") == [
+      "Fresh Few cows | 1 | 0.5 | +0.5 | 100% (1) | 0% (0) | 0 | 1",
+      "Dry Few cows | 1 | 1.5 | -0.5 | 25% (1) | 25% (1) | 1 | 4",
+    ]
 
     expect tab.texts(css(".whole-herd")) == [
       "Of 7 cows examined in all, 3 had a new problem and 1 a lingering one. 2 had their first exam, when no problem can count as new.",
@@ -217,24 +221,31 @@ test "the screen shows each pen's shares, and the cows with no known pen"
   })
 }
 
-test "the bars are as long as the shares, and a pen of few cows comes last"
+test "the bars are as long as the extra cases, and a pen of few cows comes last"
     with scenarios, test_tabs {
   play(() => {
     farm = new_farm()
     farm.move("1 2 3 4 5 6 7 8 9 10", farm.add_pen("Big"), "2026-06-01")
     farm.move("11 12", farm.add_pen("Small"), "2026-06-01")
-    _ = farm.examine("2027-01-04", ["1", "2", "3 foot-rot LF", "11"])
+    farm.move("13", farm.add_pen("Box"), "2026-06-01")
+    _ = farm.examine("2027-01-04", ["1", "2", "3 foot-rot LF", "11", "13"])
     _ = farm.examine("2027-02-01", [
       "1 foot-rot LF", "2 foot-rot LF", "3 foot-rot LF", "11 foot-rot LF",
     ])
-    _ = farm.examine("2027-02-01", ["4", "5", "6", "7", "8", "9", "10", "12"])
+    _ = farm.examine("2027-02-01", ["4", "5", "6", "7", "8", "9", "10", "12", "13"])
     tab = farm.farmer.open_tab("/farms/{farm.id}?visits=last-1")
-    expect rows(tab, "Pens")
-      == ["Big | 20% (2) | 10% (1) | 0 | 10", "Small Few cows | 50% (1) | 0% (0) | 0 | 2"]
+
+    // Three of the five checks are hits.
+    expect rows(tab, "Pens") == [
+      "Big | 2 | 1.8 | +0.2 | 20% (2) | 10% (1) | 0 | 10",
+      "Small Few cows | 1 | 0.6 | +0.4 | 50% (1) | 0% (0) | 0 | 2",
+      "Box Few cows | 0 | 0.6 | -0.6 | 0% (0) | 0% (0) | 0 | 1",
+    ]
+
     for (bar, width) in [
-      (":not(.faint) > .new-bar", 40),
-      (":not(.faint) > .lingering-bar", 20),
-      (".faint > .new-bar", 100),
+      (":not(.faint) > .more-bar", 20),
+      (".faint > .more-bar", 40),
+      (".faint > .fewer-bar", 60),
     ] {
       expect tab.attribute(css(bar), "style")?.contains("width: {width}%") == true
     }
@@ -277,8 +288,10 @@ test "a pen isn't the headline because the others' cows are on their first exam"
     }
 
     tab = farm.farmer.open_tab("/farms/{farm.id}")
-    expect rows(tab, "Pens")
-      == ["Cows | 50% (10) | 0% (0) | 0 | 20", "Heifers | 0% (0) | 0% (0) | 20 | 20"]
+    expect rows(tab, "Pens") == [
+      "Cows | 10 | 10.0 | 0.0 | 50% (10) | 0% (0) | 0 | 20",
+      "Heifers | Nothing to compare | 0% (0) | 0% (0) | 20 | 20",
+    ]
     expect tab.texts(css(".hot-spot, .stands-out")) == []
   })
 }
@@ -298,8 +311,10 @@ test "a pen isn't the headline because cows spend longer in it" with scenarios, 
     }
 
     tab = farm.farmer.open_tab("/farms/{farm.id}?problem=foot-rot")
-    expect rows(tab, "Pens")
-      == ["Dry | 33% (15) | 0% (0) | 0 | 45", "Milking | 67% (30) | 0% (0) | 0 | 45"]
+    expect rows(tab, "Pens") == [
+      "Dry | 15 | 15.0 | 0.0 | 33% (15) | 0% (0) | 0 | 45",
+      "Milking | 30 | 30.0 | 0.0 | 67% (30) | 0% (0) | 0 | 45",
+    ]
     expect tab.texts(css(".hot-spot, .stands-out")) == []
   })
 }

@@ -2,7 +2,7 @@
 import test_tabs { css }
 import server/scenarios
 import ../share/period { Period, usual_period }
-import ./fixtures { new_farm, numbered, TestFarm }
+import ./fixtures { new_farm, numbered, rows, TestFarm }
 import ./main { play }
 import ./pen_report
 import ./report
@@ -43,6 +43,13 @@ test "a short-stay pen is shown to be the worse one" with scenarios, test_tabs {
     farm = short_stay_farm()
     expect ranking(farm, usual_period, none) == ["Fresh 9 3.0 6.0", "Home 21 27.0 -6.0"]
     tab = farm.farmer.open_tab("/farms/{farm.id}")
+    expect rows(tab, "Pens") == [
+      "Fresh | 9 | 3.0 | +6.0 | 30% (9) | 0% (0) | 0 | 30",
+      "Home | 21 | 27.0 | -6.0 | 35% (21) | 0% (0) | 0 | 60",
+    ]
+
+    expect tab.attribute(css(".fewer-bar"), "style")?.contains("width: 100%") == true
+    expect tab.has_text(css(".explained"), "“Extra” is found less expected.")
     expect tab.texts(css(".hot-spot > :not(.muted)"))
       == ["Foot rot", "Fresh", "9 of 30 against 9 of 150 in other pens"]
 
@@ -65,6 +72,8 @@ test "an examination that didn't look for a retired kind isn't a check" with sce
     expect ranking(farm, usual_period, "thin-sole") == ["A 10 10.0 0.0", "B -"]
     tab = farm.farmer.open_tab("/farms/{farm.id}?problem=thin-sole")
     expect tab.count(css(".hot-spot, .stands-out")) == 0 and tab.count(css(".no-spots")) == 1
+    tab.click(css("a.row-link", text: "B"))
+    expect tab.texts(css(".against-expected > :not(hgroup)")) == ["Nothing to compare"]
   })
 }
 

@@ -3,5 +3,5 @@
 .hot-spot > * { margin: 0 }
 .problem { display: flex; align-items: center; gap: 0.4rem; color: var(--new); font-weight: 600 }
 h2 { font: 700 1.45rem / 1.2 var(--font-heading) }
-.figures b { color: var(--new); font-size: 1.6rem }
+.figures b { display: block; color: var(--new); font-size: 1.6rem }
 .muted { font-size: 0.9rem }

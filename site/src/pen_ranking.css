@@ -1,7 +1,7 @@
-.bars { display: grid; gap: 2px; width: 100%; padding-block: 0.3rem; border-inline-start: 1px solid var(--input); print-color-adjust: exact }
-.bars > div { border-radius: 0 3px 3px 0 }
+.scale { display: grid; grid-template-columns: 1fr 1fr; width: 100%; min-width: 4rem; padding-block: 0.3rem; background: linear-gradient(var(--input), var(--input)) center / 1px 100% no-repeat; print-color-adjust: exact }
+.scale > div { height: 1rem }
 .faint { opacity: 0.45 }
-.new-bar { height: 1rem; background: var(--new) }
-.lingering-bar { height: 0.4rem; background: var(--lingering) }
+.more-bar { grid-column: 2; border-radius: 0 3px 3px 0; background: var(--new) }
+.fewer-bar { justify-self: end; border-radius: 3px 0 0 3px; background: var(--primary) }
 .new { color: var(--new) }
 .lingering { color: var(--lingering) }

@@ -3,6 +3,7 @@ import locale
 import extra/data_table { column }
 import ../../share/period
 import ../../src/cases { Case }
+import ../../src/expected { Outcome }
 import ../../src/pen_report
 import ./case_list { StandingBadge }
 import ./farm_layout { FarmLayout }
@@ -10,6 +11,7 @@ import ./newly_covered { NewlyCovered }
 import ./report_choices { PeriodSelect, ProblemButtons, visits_in_words }
 import ./table_footer { TableFooter }
 import ./trend_chart { TrendChart }
+import ./words { expected_in_words, with_sign }
 
 view PenScreen(
   farm: Text,
@@ -44,6 +46,7 @@ view PenScreen(
       <dd>{@tally.with_lingering.with_noun("cow", "cows")}</dd>
     </div>
   </dl>
+  <AgainstExpected outcome={@pen.outcome}/>
   <section>
     <hgroup>
       <h2>"Visit by visit"</h2>
@@ -61,6 +64,21 @@ view PenScreen(
     <h2>"Cases that point here"</h2>
     <NewlyCovered kinds={@pen.newly_covered.filter(kind => @first_found.has(kind.id))}/>
     <CaseTable farm={farm} cases={@pen.cases}/>
+  </section>
+}
+
+view AgainstExpected(outcome: Outcome?) {
+  <section class="against-expected">
+    <hgroup><h2>"Against the whole farm"</h2><p class="explained">{expected_in_words}</p></hgroup>
+    if outcome is some(known) {
+      <dl class="stats">
+        <div><dt>"Found"</dt><dd>{known.found}</dd></div>
+        <div><dt>"Expected"</dt><dd>"{known.expected}"</dd></div>
+        <div><dt>"Extra"</dt><dd>{with_sign(known.extra)}</dd></div>
+      </dl>
+    } else {
+      <p class="muted">"Nothing to compare"</p>
+    }
   </section>
 }
 
