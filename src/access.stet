@@ -13,8 +13,8 @@ import ./kinds
 import ./records
 import ./roles
 import ./state {
-  Cow, CowId, Examination, Farm, FarmId, Kind, KindId, Move, MoveKey, Pen, PenId, State, UserId,
-  UserName, Visit, VisitId,
+  ChangeId, ChangeKey, Cow, CowId, Examination, Farm, FarmId, Kind, KindId, Move, MoveKey, Pen,
+  PenChange, PenId, State, UserId, UserName, Visit, VisitId,
 }
 
 // Someone who may see one farm and keep its pens, cows and moves. Only this module can make one, so

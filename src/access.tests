@@ -11,9 +11,10 @@ import ./farms { FarmDetails }
 import ./fixtures { add_farmer, day, examination, new_farm, TestFarm }
 import ./main { play }
 import ./move_import { csv_file, import_moves }
+import ./pen_changes { ChangeDetails }
 import ./pens { PenDetails }
 import ./people { invited }
-import ./state { Name, Note }
+import ./state { ChangeText, Name, Note }
 import ./visits { VisitDetails }
 import ./moves
 import ./chute
@@ -54,6 +55,7 @@ type Secret =
   | farmer
   | farmer_name
   | pen
+  | pen_change
   | cow
   | leaving
   | move
@@ -75,6 +77,8 @@ test "a neighbor can't tell anything about a farm" with scenarios {
     own_pen = ash.add_pen("Dry")
     ash.move("7", own_pen, "2026-12-01")
     own_visit = ash.examine("2027-02-01", ["7"])
+    fans = ChangeDetails { date: day("2026-12-01"), text: "Fans" }
+    own_change = ash.record_change(own_pen, "2026-12-01", fans.text)
 
     owner = if secret is :farm { copy willow.trimmer } else { copy willow.farmer }
     _ = worlds.secretly(owner: owner, outsiders: [copy ash.farmer], () => {
@@ -82,6 +86,7 @@ test "a neighbor can't tell anything about a farm" with scenarios {
     })
 
     // There are too many combinations of these arguments for the test to try them all.
+    _ = willow.farmer.post_call(Server.pen_report.show(willow.id, pen, :all, none))
     bo = copy ash.farmer
     for farm_id in [copy willow.id, copy ash.id] {
       for visit_id in [copy visit, copy own_visit] {
@@ -96,6 +101,11 @@ test "a neighbor can't tell anything about a farm" with scenarios {
 
       for pen_id in [copy pen, copy own_pen] {
         _ = bo.post_call(Server.pen_report.show(farm_id, pen_id, :all, none))
+        change = ChangeDetails { ..fans, date: day("2027-01-01") }
+        _ = bo.post_call(Server.pen_changes.record(farm_id, pen_id, change))
+        _ = bo.post_call(
+          Server.pen_changes.correct(farm_id, pen_id, own_change, Edit.of(fans, change))
+        )
       }
 
       _ = bo.post_call(Server.cow_record.show(farm_id, cow))
@@ -126,6 +136,8 @@ fn make_secret(secret: Secret, farm: TestFarm, pen: Text, visit: Text, cow: Text
     :farmer => trimmer.post_call(Server.farmers.add(id, "Cy", "cy@example.com"))
     :farmer_name => farmer.post_call(Server.account.rename(Edit.of("ann", "Annie")))
     :pen => farmer.post_call(Server.pens.add(id, PenDetails { name: "Fresh" }))
+    :pen_change =>
+      farmer.post_call(Server.pen_changes.record(id, pen, ChangeDetails { date, text: "New mats" }))
     :cow => farmer.post_call(Server.moves.record(id, [:wearer_of("8")], pen, date))
     :leaving => farmer.post_call(Server.cows.leave(id, cow, date))
     :move => farmer.post_call(Server.moves.record(id, [:wearer_of("7")], pen, date))
@@ -200,6 +212,12 @@ fn add_records(farm: TestFarm, name: Str) {
   _ = farm.farmer.send(Server.pens.update(farm.id, pen_id, Edit.of(pen, pen)))
   farm.move(name, pen_id, "2027-01-01")
   _ = import_moves(farm, "tag,pen,date\n{name},{name} pen,2027-01-02")
+
+  mats = ChangeDetails { date: day("2027-01-01"), text: ChangeText("{name} mats") }
+  removed = farm.record_change(pen_id, "2027-01-01", mats.text)
+  farm.farmer.send(Server.pen_changes.remove(farm.id, pen_id, removed, Seen.of(mats)))
+  change_id = farm.record_change(pen_id, "2027-01-01", mats.text)
+  _ = farm.farmer.send(Server.pen_changes.correct(farm.id, pen_id, change_id, Edit.of(mats, mats)))
 
   line = "{name} sole-ulcer LH"
   (visit_id, cow_id) = (farm.examine("2027-02-01", [line]), farm.cow_id(name.upper_ascii()))

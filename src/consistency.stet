@@ -2,7 +2,10 @@
 part of state
 
 pub spec fn State.is_consistent(self) -> Bool {
-  @has_consistent_moves() and @has_consistent_examinations() and @has_one_visit_a_day()
+  @has_consistent_moves()
+    and @has_consistent_examinations()
+    and @has_one_visit_a_day()
+    and @has_consistent_pen_changes()
 }
 
 // A cow has one examination at a visit, so she has at most one on a day.
@@ -36,6 +39,13 @@ spec fn State.has_consistent_examinations(self) -> Bool {
     if @examinations.row(key) is some(row) {
       row.owner == farm_id and @could_be_examined(farm_id, cow_id, visit_id)
     }
+  }
+}
+
+// Each change is to one of its farm's pens.
+spec fn State.has_consistent_pen_changes(self) -> Bool {
+  every key: ChangeKey {
+    @pen_changes.row(key) is none or @pens.row((key.0, key.1)) is not none
   }
 }
 

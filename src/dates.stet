@@ -1,4 +1,4 @@
-// Which dates a move or a visit may have.
+// Which dates a move, a visit or a change to a pen may have.
 import calls
 import time { Date }
 

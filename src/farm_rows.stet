@@ -64,6 +64,24 @@ pub fn Viewer.pen_names(self, db: State) -> Map<PenId, Text> {
   Map.of(@pens(db), ((id, pen)) => (copy id, Text(pen.name)))
 }
 
+pub fn Viewer.changes_to(self, db: State, pen_id: PenId) -> List<(ChangeId, PenChange)> {
+  claim records.are_changes(result, db, @farm_id, pen_id)
+
+  db.pen_changes.all().under((@farm_id, pen_id)).to_list().map(((key, change)) => (key.2, change))
+}
+
+pub fn Viewer.change_to(self, db: State, pen_id: PenId, change_id: ChangeId) -> PenChange? {
+  claim result == db.pen_changes.row((@farm_id, pen_id, change_id))
+
+  db.pen_changes.get((@farm_id, pen_id, change_id))
+}
+
+pub fn Viewer.count_changes_to(self, db: State, pen_id: PenId) -> Int {
+  claim result == db.pen_changes.count_in(:under((@farm_id, pen_id)))
+
+  db.pen_changes.count_under((@farm_id, pen_id))
+}
+
 // Oldest first.
 pub fn Viewer.visits(self, db: State) -> List<(VisitId, Visit)> {
   claim every (id, visit) in result { db.visits.row((@farm_id, id)) == visit }
@@ -326,7 +344,7 @@ pub fn Viewer.examination(self, db: State, cow_id: CowId, visit_id: VisitId) -> 
   @open(row)
 }
 
-// This and the next are here because remove_range returns the rows that it removes.
+// This and the next two are here because remove_range returns the rows that it removes.
 pub fn Viewer.erase(self, edit db: State) {
   claim every id: FarmId {
     db.farms.row(id) == (if id == @farm_id { none } else { (old db).farms.row(id) })
@@ -359,6 +377,14 @@ pub fn Viewer.erase(self, edit db: State) {
     )
   }
 
+  claim every key: ChangeKey {
+    identical(
+      db.pen_changes.row(key),
+      if key.0 == @farm_id { none } else { (old db).pen_changes.row(key) },
+    )
+  }
+
+  _ = db.pen_changes.remove_range(:under(@farm_id))
   _ = db.examinations.remove_range(:under(@farm_id))
   _ = db.visits.remove_range(:under(@farm_id))
   _ = db.moves.remove_range(:under(@farm_id))
@@ -366,6 +392,25 @@ pub fn Viewer.erase(self, edit db: State) {
   _ = db.pens.remove_range(:under(@farm_id))
   _ = db.farmers.remove_range(:under(@farm_id))
   db.farms.remove(@farm_id)
+}
+
+pub fn Viewer.erase_pen(self, edit db: State, pen_id: PenId) {
+  claim every key: (FarmId, PenId) {
+    identical(
+      db.pens.row(key),
+      if key == (@farm_id, pen_id) { none } else { (old db).pens.row(key) },
+    )
+  }
+
+  claim every key: ChangeKey {
+    identical(
+      db.pen_changes.row(key),
+      if key.0 == @farm_id and key.1 == pen_id { none } else { (old db).pen_changes.row(key) },
+    )
+  }
+
+  _ = db.pen_changes.remove_range(:under((@farm_id, pen_id)))
+  db.pens.remove((@farm_id, pen_id))
 }
 
 pub fn Viewer.erase_cow(self, edit db: State, cow_id: CowId) {

@@ -12,8 +12,9 @@ import ./farmers
 import ./farms { FarmDetails }
 import ./kinds { KindDetails }
 import ./moves { Mover, Movers }
+import ./pen_changes { ChangeDetails }
 import ./pens { PenDetails }
-import ./state { Findings, LookBack, Name, Note }
+import ./state { ChangeText, Findings, LookBack, Name, Note }
 import ./visit_sheet
 import ./visits { VisitDetails }
 
@@ -35,6 +36,11 @@ pub fn add_farmer(trimmer: TestClient, farm: Text, name: Str) {
 // Returns the new pen's id.
 pub fn TestFarm.add_pen(self, name: Name) -> Text {
   @farmer.send(Server.pens.add(@id, PenDetails { name }))
+}
+
+// Returns the new change's id.
+pub fn TestFarm.record_change(self, pen_id: Text, date: Str, text: ChangeText) -> Text {
+  @farmer.send(Server.pen_changes.record(@id, pen_id, ChangeDetails { date: day(date), text }))
 }
 
 // Returns the new kind's id.

@@ -46,3 +46,11 @@ pub ExaminationIndexes is store.Indexes<ExaminationKey, Private<Examination>> {
     @visit.add((key.0, key.2))
   }
 }
+
+pub data PenChangeIndexes { date: store.Index<(FarmId, PenId, Date)> }
+
+pub PenChangeIndexes is store.Indexes<ChangeKey, PenChange> {
+  fn add_keys(edit self, key: ChangeKey, change: PenChange) {
+    @date.add_unique((key.0, key.1, change.date))
+  }
+}

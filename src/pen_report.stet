@@ -6,8 +6,10 @@ import ../share/period { Period }
 import ../share/tally { Tally }
 import ./access
 import ./cases { Case }
+import ./change_report { ListedChange }
 import ./expected { Outcome }
-import ./state { FarmId, KindId, Pen, PenId, State }
+import ./records
+import ./state { ChangeId, FarmId, KindId, Pen, PenChange, PenId, State }
 import ./survey { Choices, KindChoice, Survey }
 import ./tracing
 
@@ -20,6 +22,7 @@ pub data PenReport {
   tally: Tally,
   outcome: Outcome?,        // none if it has no checks
   trend: List<TrendPoint>,  // oldest first, whichever visits were chosen
+  changes: List<ListedChange>,
   cases: List<Case>,
   newly_covered: List<KindChoice>,
 }
@@ -37,19 +40,24 @@ export query show(
   claim if succeeds {
     db.pens.row((farm_id, pen_id)) is some(pen)
       and (any gathered: Survey {
-        gathered.is_of(db, farm_id, period, kind_id) and result == work_out(gathered, pen_id, pen)
+        any changes: List<(ChangeId, PenChange)> {
+          gathered.is_of(db, farm_id, period, kind_id)
+            and records.are_changes(changes, db, farm_id, pen_id)
+            and result == work_out(gathered, pen_id, pen, changes)
+        }
       })
   }
 
   viewer = access.viewer(db, user, farm_id)
   pen = viewer.pen(db, pen_id)
-  work_out(survey.gather(db, viewer, period, kind_id), pen_id, pen)
+  work_out(survey.gather(db, viewer, period, kind_id), pen_id, pen, viewer.changes_to(db, pen_id))
 }
 
-fn work_out(gathered: Survey, pen_id: PenId, pen: Pen) -> PenReport {
+fn work_out(gathered: Survey, pen_id: PenId, pen: Pen, changes: [(ChangeId, PenChange)]) -> PenReport {
   claim result.name == pen.name and result.choices == gathered.choices
   claim result.tally == tracing.count(gathered.traces(gathered.scope), :pen(pen_id))
   claim result.outcome == outcome_in(gathered, pen_id)
+  claim result.changes == change_report.list(changes)
   claim result.cases == cases_in(gathered, pen_id)
   claim result.trend
     == trend_days(gathered.choices.visit_days).map(day => point(gathered, pen_id, day))
@@ -61,6 +69,7 @@ fn work_out(gathered: Survey, pen_id: PenId, pen: Pen) -> PenReport {
     tally: tracing.count(gathered.traces(gathered.scope), :pen(pen_id)),
     outcome: outcome_in(gathered, pen_id),
     trend: trend_days(gathered.choices.visit_days).map(day => point(gathered, pen_id, day)),
+    changes: change_report.list(changes),
     cases: cases_in(gathered, pen_id),
     newly_covered: gathered.newly_covered_kinds(),
   }

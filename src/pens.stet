@@ -50,12 +50,14 @@ export mutation update(
   details
 }
 
+// Its changes go with it.
 export mutation remove(user: User, edit db: State, farm_id: FarmId, pen_id: PenId) {
-  if access.viewer(db, user, farm_id).has_housed_cows(db, pen_id) {
+  viewer = access.viewer(db, user, farm_id)
+  if viewer.has_housed_cows(db, pen_id) {
     fail calls.invalid("Cows have lived in that pen, so the reports still need it.")
   }
 
-  db.pens.remove((farm_id, pen_id))
+  viewer.erase_pen(edit db, pen_id)
 }
 
 fn check_name_is_free(db: State, viewer: Viewer, pen_id: PenId, name: Str) {

@@ -3,7 +3,7 @@ import time { Date }
 import server/private_rows { Private }
 import ./history { Examination, History, Move }
 import ./kinds
-import ./state { CowId, FarmId, KindId, PenId, State, VisitId }
+import ./state { ChangeId, CowId, FarmId, KindId, PenChange, PenId, State, VisitId }
 
 pub spec fn contents<T: Copy>(row: Private<T>?) -> T? {
   stored = try row
@@ -71,6 +71,16 @@ pub spec fn is_herd(herd: [History], db: State, farm_id: FarmId) -> Bool {
 
 pub spec fn are_pen_names(names: Map<PenId, Text>, db: State, farm_id: FarmId) -> Bool {
   every id: PenId { names.get(id) == db.pens.row((farm_id, id))?.name }
+}
+
+// This has each of the pen's saved changes, and no others.
+pub spec fn are_changes(changes: [(ChangeId, PenChange)], db: State, farm_id: FarmId, pen_id: PenId) -> Bool {
+  (every (id, change) in changes { db.pen_changes.row((farm_id, pen_id, id)) == change })
+    and (every id: ChangeId {
+      if db.pen_changes.row((farm_id, pen_id, id)) is not none {
+        any change in changes { change.0 == id }
+      }
+    })
 }
 
 pub spec fn has_examinations_at(db: State, farm_id: FarmId, visit_id: VisitId) -> Bool {

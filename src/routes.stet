@@ -13,6 +13,7 @@ import ./kinds
 import ./move_import
 import ./move_log
 import ./moves
+import ./pen_changes
 import ./pen_report
 import ./pens
 import ./people
@@ -46,6 +47,7 @@ pub fn add(edit router: backend.Router) {
   kinds.add_routes(edit router)
   move_import.add_routes(edit router)
   moves.add_routes(edit router)
+  pen_changes.add_routes(edit router)
   pens.add_routes(edit router)
   people.add_routes(edit router)
   reset.add_routes(edit router)

@@ -23,6 +23,10 @@ pub type Name = Text
 pub type Place = Text where it.char_count() <= 100, "Keep this to 100 characters."
 
 pub type Note = Text where it.char_count() <= 1_000, "Keep the note to 1,000 characters."
+
+pub type ChangeText = Text
+  where not it.is_blank() and it.char_count() <= 200, "Say what changed, in up to 200 characters."
+
 pub type LookBack = Int where 0 <= it <= 365, "Enter from 0 to 365 days."
 
 // What one farm may hold. Its cows include those who have left.
@@ -30,12 +34,15 @@ pub const max_cows = 20_000
 pub const max_moves = 200_000
 pub const max_pens = 500
 
+pub const max_pen_changes = 20  // for each pen
+
 pub type UserId = Text
 pub type FarmId = Text
 pub type PenId = Text
 pub type CowId = Text
 pub type VisitId = Text
 pub type KindId = Text
+pub type ChangeId = Text
 
 // A kind of problem, such as a sole ulcer. It `is_added_later` if it joined the list once
 // examinations had begun to save what they were `offered`.
@@ -49,6 +56,9 @@ pub data Kind {
 pub data Farm { name: Name, place: Place }
 
 pub data Pen { name: Name, note: Note }
+
+// Something that was done to a pen, such as laying new mats.
+pub data PenChange { date: Date, text: ChangeText }
 
 // A farm may give a tag to another cow once its first wearer has left.
 pub data Cow { tag: Tag, left_on: Date? = none }
@@ -75,6 +85,10 @@ pub type ExaminationKey = (FarmId, CowId, VisitId)
 // With the date in the key, a cow can't be in two pens on one day.
 pub type MoveKey = (FarmId, CowId, Date)
 
+pub type ChangeKey = (FarmId, PenId, ChangeId)
+
+pub type PenChanges = store.Table<ChangeKey, PenChange, store.InMemory, PenChangeIndexes>
+
 pub type Examinations =
   store.Table<ExaminationKey, Private<Examination>, store.InMemory, ExaminationIndexes>
 
@@ -93,6 +107,7 @@ pub type State {
   pub moves: store.Table<MoveKey, Private<Move>, store.InMemory, MoveIndexes> = store.Table(),
   pub visits: store.Table<(FarmId, VisitId), Visit, store.InMemory, VisitIndexes> = store.Table(),
   pub examinations: Examinations = store.Table(),
+  pub pen_changes: PenChanges = store.Table(),
 }
 
 pub State is store.Tables
@@ -117,7 +132,8 @@ pub State is saved_state.Stored {
   // This runs after every change, whichever mutation, job or sign-up made it. If a rule is broken,
   // nothing is saved.
   fn rules(before: State, after: State, edit tx: saved_state.Tx) {
-    State { names, kinds, farms, farmers, pens, cows, moves, visits, examinations } = after
+    State { names, kinds, farms, farmers, pens, cows, moves, visits, examinations, pen_changes } =
+      after
     is_trimmer = roles.is_trimmer(tx.role)
 
     only_own_name = names.all_changes(before.names, (member_id, _, _) => member_id == tx.user_id)
@@ -156,6 +172,10 @@ pub State is saved_state.Stored {
     only_own_herd = pens.all_changes(before.pens, (key, _, _) => before.farms_at(tx.user_id, key.0))
       and cows.all_changes(before.cows, (key, _, _) => before.farms_at(tx.user_id, key.0))
       and moves.all_changes(before.moves, (key, _, _) => before.farms_at(tx.user_id, key.0))
+      and pen_changes.all_changes(
+        before.pen_changes,
+        (key, _, _) => before.farms_at(tx.user_id, key.0),
+      )
     kept_herds = tx.keeps_rule("a farmer changes only their own herd", is_trimmer or only_own_herd)
     proved require kept_herds
 
@@ -176,11 +196,24 @@ pub State is saved_state.Stored {
       tx.keeps_rule("a farmer doesn't take a farm past a limit", is_trimmer or have_room)
     proved require kept_limits
 
+    have_few_changes = pen_changes.all_changes(before.pen_changes, (key, was, _) => {
+      was is not none or pen_changes.count_under((key.0, key.1)) <= max_pen_changes
+    })
+
+    kept_few_changes = tx.keeps_rule("no pen is given too many changes", have_few_changes)
+    proved require kept_few_changes
+
     today = dates.latest_today(tx.now)
     have_come = visits.all_new_values(before.visits, visit => visit.date, date => date <= today)
       and moves.all_changes(before.moves, (key, _, move) => move is none or key.2 <= today)
       and cows.all_new_values(before.cows, cow => cow.left_on, date => (date else today) <= today)
-    kept_dates = tx.keeps_rule("no visit, move or leaving is in the future", have_come)
+      and pen_changes.all_new_values(
+        before.pen_changes,
+        change => change.date,
+        date => date <= today,
+      )
+    kept_dates =
+      tx.keeps_rule("no visit, move, leaving or change to a pen is in the future", have_come)
     proved require kept_dates
 
     // So no mutation or job ever needs the invariants below to stop it.
@@ -191,7 +224,7 @@ pub State is saved_state.Stored {
 
   // These hold of all the rows, and a release tests them on the rows that it starts with.
   fn invariants(before: State, after: State, edit checks: saved_state.Checks) {
-    State { pens, cows, moves, visits, examinations, .. } = after
+    State { pens, cows, moves, visits, examinations, pen_changes, .. } = after
 
     are_attached = examinations.all_changes(before.examinations, (key, _, row) => {
       (farm_id, cow_id, visit_id) = key
@@ -225,6 +258,15 @@ pub State is saved_state.Stored {
 
     checks.guard_rule("no cow, pen or visit goes while a record refers to it", none_stranded)
 
+    have_pens = pen_changes.all_changes(before.pen_changes, (key, _, change) => {
+      change is none or pens.has((key.0, key.1))
+    })
+      and pens.all_changes(before.pens, (key, _, pen) => {
+        pen is not none or pen_changes.count_under(key) == 0
+      })
+
+    checks.guard_rule("a change is to a pen of its own farm, and goes with it", have_pens)
+
     // A new record can break this, and so can a new date for her leaving or for a visit.
     were_there = moves.all_changes(before.moves, (key, _, row) => {
       row is none or after.was_there_to_move(key)
@@ -248,6 +290,7 @@ pub State is saved_state.Stored {
     spec have_passed = before.is_consistent() and checks.have_passed()
     proved require if have_passed { after.has_consistent_moves() }
     proved require if have_passed { after.has_consistent_examinations() }
+    proved require if have_passed { after.has_consistent_pen_changes() }
   }
 }
 

@@ -74,6 +74,35 @@ test "a farmer changes only their own herd" {
   expect is_allowed(user, state => state.pens.put(("willow", "new"), pen)) == is_theirs
   expect is_allowed(user, state => state.cows.put(("willow", "new"), Cow { tag: "2" })) == is_theirs
   expect is_allowed(user, state => add_move(edit state, "2027-03-01")) == is_theirs
+  expect is_allowed(user, state => add_change(edit state, "2027-03-01")) == is_theirs
+}
+
+fn add_change(edit state: State, date: Str, pen_id: Str = "dry") {
+  state.pen_changes.put(("willow", pen_id, date), PenChange { date: day(date), text: "New mats" })
+}
+
+test "a pen has one change a day, up to 20, and none in the future" {
+  user = each("ann", "tom")
+  var farm = starting_state()
+  expect not is_allowed(user, state => add_change(edit state, "2027-03-02"))
+  for number in 1..20 { add_change(edit farm, "2027-01-{number.zero_pad(2)}") }
+
+  expect is_allowed_from(farm, user, state => add_change(edit state, "2027-02-01"))
+  add_change(edit farm, "2027-02-01")
+  expect not is_allowed_from(farm, user, state => add_change(edit state, "2027-02-02"))
+
+  (pen_id, clashes) = each(("dry", true), ("fresh", false))
+  again = PenChange { date: day("2027-02-01"), text: "Fans" }
+  expect farm.pen_changes.has_conflict(("willow", pen_id, "again"), again) == clashes
+}
+
+test "a change needs a pen, and goes with it" {
+  var farm = starting_state()
+  expect not is_allowed("tom", state => add_change(edit state, "2027-02-01", pen_id: "spare"))
+  farm.pens.insert(("willow", "spare"), Pen { name: "Spare", note: "" })
+  expect is_allowed_from(farm, "tom", state => state.pens.remove(("willow", "spare")))
+  add_change(edit farm, "2027-02-01", pen_id: "spare")
+  expect not is_allowed_from(farm, "tom", state => state.pens.remove(("willow", "spare")))
 }
 
 fn add_move(edit state: State, date: Str) {
