@@ -1,4 +1,5 @@
 import tasks
+import test_tabs { css }
 import server/scenarios { stored_rows }
 import ./farms
 import ./fixtures { day, new_farm, TestFarm }
@@ -128,5 +129,43 @@ test "changes go when their pen or their farm does, and no others" with scenario
     expect saved().size == 2 and not saved().any(row => row.contains(spare))
     willow.trimmer.send(Server.farms.delete(willow.id))
     expect saved().size == 1 and saved()[0].contains("Fans")
+  })
+}
+
+test "on a pen's screen, a farmer or the trimmer records, corrects and removes changes"
+    with scenarios, test_tabs {
+  play(() => {
+    farm = new_farm()
+    _ = farm.add_pen("Spare")
+    tab = each(copy farm.farmer, copy farm.trimmer).open_tab("/farms/{farm.id}/setup")
+    tab.click(css(".pens a"))
+    expect tab.is_visible("No change has been recorded yet.") and tab.is_visible("No visits yet")
+    for (text, date) in [
+      ("Sand beds", "2026-08-01"), ("Mats", "2026-04-22"), ("Fans", "2026-08-01"),
+    ] {
+      tab.type("What changed", text)
+      tab.type("Day of the change", date)
+      tab.click("Record change")
+    }
+
+    expect tab.is_visible("This pen already has a change on that day.")
+    expect tab.texts(css(".change hgroup > *"))
+      == ["Sand beds", "Aug 1, 2026", "Mats", "Apr 22, 2026"]
+
+    tab.click("Correct the change of Apr 22, 2026")
+    tab.type("What was done", "New mats")
+    tab.type("Day it was done", "2026-09-01")
+    tab.click("Save change")
+    expect tab.texts(css(".change hgroup > *"))
+      == ["New mats", "Sep 1, 2026", "Sand beds", "Aug 1, 2026"]
+
+    tab.click("Remove the change of Aug 1, 2026")
+    tab.click("Remove change")
+    expect tab.texts(css(".change h3")) == ["New mats"]
+
+    tab.back()
+    tab.click("Remove Spare")
+    tab.click("Remove pen")
+    expect tab.is_visible("There are no pens yet.") and saved() == []
   })
 }

@@ -53,7 +53,12 @@ export query show(
   work_out(survey.gather(db, viewer, period, kind_id), pen_id, pen, viewer.changes_to(db, pen_id))
 }
 
-fn work_out(gathered: Survey, pen_id: PenId, pen: Pen, changes: [(ChangeId, PenChange)]) -> PenReport {
+fn work_out(
+  gathered: Survey,
+  pen_id: PenId,
+  pen: Pen,
+  changes: [(ChangeId, PenChange)],
+) -> PenReport {
   claim result.name == pen.name and result.choices == gathered.choices
   claim result.tally == tracing.count(gathered.traces(gathered.scope), :pen(pen_id))
   claim result.outcome == outcome_in(gathered, pen_id)

@@ -6,6 +6,7 @@ import ../../src/cases { Case }
 import ../../src/expected { Outcome }
 import ../../src/pen_report
 import ./case_list { StandingBadge }
+import ./changes_section { ChangesSection }
 import ./farm_layout { FarmLayout }
 import ./newly_covered { NewlyCovered }
 import ./report_choices { PeriodSelect, ProblemButtons, visits_in_words }
@@ -60,6 +61,7 @@ view PenScreen(
       <TrendChart points={@pen.trend}/>
     }
   </section>
+  <ChangesSection farm={farm} pen={id} listed={@pen.changes}/>
   <section>
     <h2>"Cases that point here"</h2>
     <NewlyCovered kinds={@pen.newly_covered.filter(kind => @first_found.has(kind.id))}/>

@@ -35,13 +35,21 @@ view PenRow(farm: Text, pen: ListedPen) {
   var is_editing = false
 
   fn remove() {
-    if await dialog.confirm("Remove {@name}?", accept: "Remove pen", is_destructive: true) {
-      await Server.pens.remove(farm, pen.id)
-    }
+    is_sure = await dialog.confirm(
+      "Remove {@name}?",
+      detail: "Any changes that were recorded for it will go too.",
+      accept: "Remove pen",
+      is_destructive: true,
+    )
+
+    if is_sure { await Server.pens.remove(farm, pen.id) }
   }
 
   <li>
-    <div><strong>{@name}</strong><small>{pen.details.note}</small></div>
+    <div>
+      <strong><a href="/farms/{farm}/pens/{pen.id}">{@name}</a></strong>
+      <small>{pen.details.note}</small>
+    </div>
     if not pen.has_housed_cows {
       <button class="ghost small" aria-label="Remove {@name}" on.click={await remove()}>
         "Remove"

@@ -38,6 +38,7 @@ pub view ProblemButtons(choices: Choices, edit kind_id: Text?) {
 
 pub fn visits_in_words(choices: Choices) -> Text {
   match choices.covered_days {
+    [] if choices.visit_days.is_empty() => "No visits yet"
     [] => "No visit on that day"
     [only] => "Visit on {locale.date(only)}"
     [first, .., last] =>
