@@ -23,6 +23,34 @@ pub fn Contrast.stands_out(self) -> Bool {
   @here.stands_out_from(@others, very_unlikely)
 }
 
+// What a pen's checks before and after a change say about it.
+pub table Verdict | label: Str {
+  too_few_cows    | "Too few cows"
+  fewer           | "Fewer cases"
+  more            | "More cases"
+  chance          | "Could be chance"
+}
+
+// About once in a hundred times, which will do for one change that the farmer has asked about.
+const unlikely = 6.63
+
+pub fn verdict(before: Checks, after: Checks) -> Verdict {
+  claim (result is :too_few_cows) == (before.cows < 10 or after.cows < 10)
+
+  // No change is praised or blamed over a handful of cows, or when the rate went the other way.
+  claim if result is :fewer {
+    before.cows_hit >= 3 and before.hits * after.total > after.hits * before.total
+  }
+
+  claim if result is :more {
+    after.cows_hit >= 3 and after.hits * before.total > before.hits * after.total
+  }
+
+  if before.has_few_cows() or after.has_few_cows() { return :too_few_cows }
+  if before.stands_out_from(after, unlikely) { return :fewer }
+  if after.stands_out_from(before, unlikely) { :more } else { :chance }
+}
+
 fn Checks.has_few_cows(self) -> Bool { @cows < enough_cows }
 
 fn Checks.stands_out_from(self, others: Checks, least_chi_squared: F64) -> Bool {

@@ -22,3 +22,14 @@ test "it takes enough cows to stand out, and not just enough checks" {
   expect not stands_out(Checks { ..here, cows_hit: 2 }, others)
   expect not stands_out(here, Checks { ..others, cows: 9 })
 }
+
+test "a change is judged at a lower bar than a pen" {
+  // By hand, these have a chi-squared of 6.6327 and 6.6270.
+  expect verdict(of(18, 40), of(19, 90)) is :fewer and verdict(of(19, 90), of(18, 40)) is :more
+  expect verdict(of(11, 35), of(8, 80)) is :chance and verdict(of(8, 80), of(11, 35)) is :chance
+
+  expect verdict(of(0, 10), of(0, 10)) is :chance and verdict(of(10, 10), of(10, 10)) is :chance
+  expect verdict(Checks { ..of(20, 40), cows_hit: 2 }, of(0, 400)) is :chance
+  expect verdict(Checks { ..of(20, 40), cows: 9 }, of(0, 400)) is :too_few_cows
+  expect verdict(of(20, 40), of(0, 9)) is :too_few_cows
+}

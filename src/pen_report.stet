@@ -62,7 +62,7 @@ fn work_out(
   claim result.name == pen.name and result.choices == gathered.choices
   claim result.tally == tracing.count(gathered.traces(gathered.scope), :pen(pen_id))
   claim result.outcome == outcome_in(gathered, pen_id)
-  claim result.changes == change_report.list(changes)
+  claim result.changes == change_report.list(gathered, pen_id, changes)
   claim result.cases == cases_in(gathered, pen_id)
   claim result.trend
     == trend_days(gathered.choices.visit_days).map(day => point(gathered, pen_id, day))
@@ -74,7 +74,7 @@ fn work_out(
     tally: tracing.count(gathered.traces(gathered.scope), :pen(pen_id)),
     outcome: outcome_in(gathered, pen_id),
     trend: trend_days(gathered.choices.visit_days).map(day => point(gathered, pen_id, day)),
-    changes: change_report.list(changes),
+    changes: change_report.list(gathered, pen_id, changes),
     cases: cases_in(gathered, pen_id),
     newly_covered: gathered.newly_covered_kinds(),
   }

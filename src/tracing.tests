@@ -4,20 +4,20 @@ import ./fixtures { day }
 import ./history { Move }
 import ./pen_counts
 
-type Pen = a | b | c
-type Ailment = ulcer | rot
-type Days = Int where 0 <= it <= 5
+pub type Pen = a | b | c
+pub type Ailment = ulcer | rot
+pub type Days = Int where 0 <= it <= 5
 
 // What happens to a cow on one day. She's examined if `found` is there, on a form that has
 // every ailment but `left_off`.
-data DiaryDay { moved_to: Pen?, found: List<(Ailment, Foot)>?, left_off: Ailment? }
+pub data DiaryDay { moved_to: Pen?, found: List<(Ailment, Foot)>?, left_off: Ailment? }
 
-fn date_of(day_index: Int) -> Date {
+pub fn date_of(day_index: Int) -> Date {
   day("2027-02-26").plus_days(day_index) else panic("it's near")
 }
 
 // Her records are given newest first, since nothing should depend on their order.
-fn history_from(diary: [DiaryDay]) -> History {
+pub fn history_from(diary: [DiaryDay]) -> History {
   var cow = History { cow_id: "", tag: "" }
   for i, entry in reverse diary {
     if entry.moved_to is some(pen) { cow.moves.push(Move { date: date_of(i), pen_id: pen.name }) }
@@ -95,7 +95,7 @@ test "a pen's tally is the one that a diary of each day gives" (
 
 // One cow's checks for an ailment: the day that each looks back to, her pen then, and if it's a
 // hit.
-fn model_checks(diary: [DiaryDay], ailment: Ailment, days: Days) -> List<(Int, Pen, Bool)> {
+pub fn model_checks(diary: [DiaryDay], ailment: Ailment, days: Days) -> List<(Int, Pen, Bool)> {
   var checks = List<(Int, Pen, Bool)>(), lame_last_time: List<Foot>? = none
   for today, entry in diary {
     found = entry.found else continue
@@ -123,6 +123,13 @@ fn model_count(herd: [List<Bool>]) -> Checks {
   }
 }
 
+pub fn model_contrast(herd: [List<(Int, Pen, Bool)>], pen: Pen) -> Contrast {
+  Contrast {
+    here: model_count(herd.map(cow => cow.filter(it => it.1 == pen).map(it => it.2))),
+    others: model_count(herd.map(cow => cow.filter(it => it.1 != pen).map(it => it.2))),
+  }
+}
+
 test "a pen's checks and hits are those that a diary of each day gives" (
   diaries: List<List<DiaryDay>>,
   ailment: Ailment,
@@ -135,10 +142,7 @@ test "a pen's checks and hits are those that a diary of each day gives" (
   herd = diaries.map(diary => traces(history_from(diary), scope))
   chosen =
     diaries.map(diary => model_checks(diary, ailment, days).filter(it => it.0 + days >= from))
-  expect pen_counts.of(herd).contrast(pen.name) == Contrast {
-    here: model_count(chosen.map(cow => cow.filter(it => it.1 == pen).map(it => it.2))),
-    others: model_count(chosen.map(cow => cow.filter(it => it.1 != pen).map(it => it.2))),
-  }
+  expect pen_counts.of(herd).contrast(pen.name) == model_contrast(chosen, pen)
 }
 
 test "the other pens don't include an unknown one" {

@@ -1,0 +1,147 @@
+import calls { Edit, Seen }
+import server/scenarios { kill, start }
+import ../share/checks { Checks }
+import ../share/period { Period }
+import ./fixtures { day, new_farm, numbered, TestFarm }
+import ./kinds { KindDetails }
+import ./main { play }
+import ./pen_report
+import ./report
+import ./spreadsheet
+import ./tracing {
+  Ailment, date_of, Days, DiaryDay, history_from, model_checks, model_contrast, Pen, Problem, Scope,
+}
+
+// An ulcer that's found on June 30 looks back to April 21, and one on October 1 to July 23.
+// Returns the farm and its two pens.
+fn ulcer_farm() -> (TestFarm, Text, Text) {
+  farm = new_farm()
+  (a, b, herd) = (farm.add_pen("A"), farm.add_pen("B"), numbered(1, 60))
+  farm.move_all(numbered(1, 30), a)
+  farm.move_all(numbered(31, 60), b)
+  farm.examine_all("2026-01-01", herd)
+  farm.examine_all("2026-06-30", herd, lame: [("sole-ulcer", numbered(1, 12) + numbered(31, 33))])
+  farm.examine_all("2026-10-01", herd, lame: [("sole-ulcer", [13, 34, 35, 36])])
+  (farm, a, b)
+}
+
+fn in_words(before: Checks, after: Checks) -> Text {
+  "{before.hits}/{before.total} {after.hits}/{after.total}"
+}
+
+// A line for each row of each of the pen's changes, with the other pens' figures in brackets.
+fn shown(
+  farm: TestFarm,
+  pen: Text,
+  kind_id: Text? = "sole-ulcer",
+  period: Period = :all,
+) -> List<Text> {
+  changes = farm.farmer.send(Server.pen_report.show(farm.id, pen, period, kind_id)).changes
+  changes.flat_map(change => change.effects.map(it => {
+    (here, others) =
+      (in_words(it.before.here, it.after.here), in_words(it.before.others, it.after.others))
+    from = it.counts_from.map(date => " from {date}") else ""
+    "{change.details.text}, {it.kind.id}: {here} ({others}) {it.verdict.label}{from}"
+  }))
+}
+
+const mats_helped = "New mats, sole-ulcer: 12/30 1/30 (3/30 3/30) Fewer cases"
+
+test "a change is judged by the checks that look back to each side of it" with scenarios {
+  set_time_limit(2m)
+  play(() => {
+    (farm, a, b) = ulcer_farm()
+    (reading, sheet) =
+      (Server.report.show(farm.id, :all, none), Server.spreadsheet.findings(farm.id, :all))
+    unchanged = (farm.farmer.send(reading), farm.farmer.send(sheet))
+    mats = farm.record_change(a, "2026-04-22", "New mats")
+    for period in [Period.all, Period.latest(1)] {
+      expect shown(farm, a, period: period) == [mats_helped]
+      expect shown(farm, a, kind_id: none, period: period) == [mats_helped]
+    }
+
+    expect shown(farm, a, kind_id: "foot-rot")
+      == ["New mats, foot-rot: 0/0 0/60 (0/0 0/60) Too few cows"]
+    _ = farm.record_change(b, "2026-04-22", "New mats")
+    expect shown(farm, b) == ["New mats, sole-ulcer: 3/30 3/30 (12/30 1/30) Could be chance"]
+    expect (farm.farmer.send(reading), farm.farmer.send(sheet)) == unchanged
+
+    was = ChangeDetails { date: day("2026-04-22"), text: "New mats" }
+    correction = Edit.of(was, ChangeDetails { ..was, date: day("2026-04-21") })
+    _ = farm.farmer.send(Server.pen_changes.correct(farm.id, a, mats, correction))
+    expect shown(farm, a) == ["New mats, sole-ulcer: 0/0 13/60 (0/0 6/60) Too few cows"]
+    expect (farm.farmer.send(reading), farm.farmer.send(sheet)) == unchanged
+  })
+}
+
+test "a change's sides end at its neighbors, and follow the look-back period" with scenarios {
+  set_time_limit(2m)
+  play(() => {
+    (farm, a, _) = ulcer_farm()
+    _ = farm.record_change(a, "2026-04-22", "New mats")
+    sand = farm.record_change(a, "2026-08-01", "Sand beds")
+    expect shown(farm, a)
+      == ["Sand beds, sole-ulcer: 1/30 0/0 (3/30 0/0) Too few cows from 2026-10-10", mats_helped]
+
+    was = KindDetails { name: "Sole ulcer", look_back: 70 }
+    shorter = Edit.of(was, KindDetails { ..was, look_back: 61 })
+    _ = farm.trimmer.send(Server.kinds.update("sole-ulcer", shorter))
+    expect shown(farm, a) == [
+      "Sand beds, sole-ulcer: 12/30 1/30 (3/30 3/30) Fewer cases",
+      "New mats, sole-ulcer: 0/0 12/30 (0/0 3/30) Too few cows",
+    ]
+
+    seen = Seen.of(ChangeDetails { date: day("2026-08-01"), text: "Sand beds" })
+    farm.farmer.send(Server.pen_changes.remove(farm.id, a, sand, seen))
+    mats_alone: List<Text> = ["New mats, sole-ulcer: 0/0 13/60 (0/0 6/60) Too few cows"]
+    expect shown(farm, a) == mats_alone
+    kill()
+    start([])
+    expect shown(farm, a) == mats_alone
+  })
+}
+
+test "a change keeps its row for a retired kind, whichever visits are chosen" with scenarios {
+  play(() => {
+    farm = new_farm()
+    (pen, herd) = (farm.add_pen("A"), numbered(1, 10))
+    farm.move_all(herd, pen)
+    for date in ["2026-01-01", "2026-03-01"] { farm.examine_all(date, herd) }
+    farm.examine_all("2026-06-01", herd, lame: [("thin-sole", numbered(1, 7)), ("foot-rot", [1])])
+    farm.set_retired("thin-sole", true)
+    farm.examine_all("2026-10-01", numbered(8, 10))
+    _ = farm.record_change(pen, "2026-04-01", "Grooves")
+    expect shown(farm, pen, kind_id: none, period: each(Period.all, Period.latest(1))) == [
+      "Grooves, foot-rot: 0/10 1/13 (0/0 0/0) Could be chance",
+      "Grooves, thin-sole: 0/10 7/10 (0/0 0/0) More cases",
+    ]
+  })
+}
+
+// ## Against a diary of each day
+
+test "a check is After the last change on or before its look-back date, and Before the next" (
+  diaries: List<List<DiaryDay>>,
+  ailment: Ailment,
+  look_back: Days,
+  changed_on: List<Days>,
+  pen: Pen,
+) {
+  kind = KindChoice { id: ailment.name, name: "", look_back }
+  scope = Scope {
+    days: date_of(0).through(date_of(300)),
+    problems: [Problem { kind_id: kind.id, look_back }],
+  }
+
+  herd = diaries.map(diary => tracing.traces(history_from(diary), scope))
+  modeled = diaries.map(diary => model_checks(diary, ailment, look_back))
+  in_order = Set.of(changed_on).keys().sorted()
+  for earlier, today in in_order {
+    found = effect(herd, pen.name, kind, date_of(today), changed_on.map(it => date_of(it)))
+    for (side, changes_made) in [(found.before, earlier), (found.after, earlier + 1)] {
+      on_side =
+        modeled.map(cow => cow.filter(it => in_order.count(made => made <= it.0) == changes_made))
+      expect side == model_contrast(on_side, pen)
+    }
+  }
+}
