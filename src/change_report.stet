@@ -1,4 +1,5 @@
 // Whether the changes to a pen helped, going by the checks that look back to each side of them.
+import fields
 import time { Date }
 import ../share/checks { Contrast, Verdict }
 import ./pen_changes { ChangeDetails }
@@ -15,6 +16,8 @@ pub data Effect {
   verdict: Verdict,
   counts_from: Date?,
 }
+
+pub Effect is fields.Fields
 
 // A change with no `effects` to show may have a `counts_from` of its own, for any kind.
 pub data ListedChange {

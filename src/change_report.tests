@@ -1,13 +1,15 @@
 import calls { Edit, Seen }
+import test_tabs { css }
 import server/scenarios { kill, start }
 import ../share/checks { Checks }
 import ../share/period { Period }
-import ./fixtures { day, new_farm, numbered, TestFarm }
+import ./fixtures { day, new_farm, numbered, rows, TestFarm }
 import ./kinds { KindDetails }
 import ./main { play }
 import ./pen_report
 import ./report
 import ./spreadsheet
+import ./state { ChangeText }
 import ./tracing {
   Ailment, date_of, Days, DiaryDay, history_from, model_checks, model_contrast, Pen, Problem, Scope,
 }
@@ -115,6 +117,58 @@ test "a change keeps its row for a retired kind, whichever visits are chosen" wi
       "Grooves, foot-rot: 0/10 1/13 (0/0 0/0) Could be chance",
       "Grooves, thin-sole: 0/10 7/10 (0/0 0/0) More cases",
     ]
+  })
+}
+
+// ## Through the page
+
+test "a pen's screen shows each change's figures, and when the latest begins to count"
+    with scenarios, test_tabs {
+  set_time_limit(2m)
+  play(() => {
+    (farm, a, _) = ulcer_farm()
+    _ = farm.record_change(a, "2026-04-22", "New mats")
+    _ = farm.record_change(a, "2026-08-01", "Sand beds")
+    tab = farm.farmer.open_tab("/farms/{farm.id}/pens/{a}")
+    for problem in ["Sole ulcer", "Any problem"] {
+      tab.click(css(".problem-buttons button", text: problem))
+      expect rows(tab, "Around Apr 22, 2026")
+        == ["Sole ulcer | Fewer cases | 12 of 30 | 1 of 30 | 3 of 30 | 3 of 30"]
+      expect rows(tab, "Around Aug 1, 2026") == [
+        "Sole ulcer | Too few cows | 1 of 30 | No checks Examinations count from Oct 10, 2026 | 3 of 30 | No checks",
+      ]
+    }
+
+    // Checks for foot rot look back to September 24, so they're after the first of these alone.
+    nothing = "No new case points to this pen on either side of it."
+    _ = farm.record_change(a, "2026-09-24", "Fans")
+    tab.reload()
+    expect tab.texts(css(".no-effects")) == [nothing]
+    _ = farm.record_change(a, "2026-09-25", "Foot bath")
+    for (is_retired, from) in [(false, "Oct 2, 2026"), (true, "Oct 16, 2026")] {
+      farm.set_retired("foot-rot", is_retired)
+      tab.reload()
+      expect tab.texts(css(".no-effects"))
+        == ["{nothing} Examinations count from {from} at the earliest.", nothing]
+    }
+  })
+}
+
+test "on a phone, the new figures can be read without scrolling sideways"
+    with scenarios, test_tabs {
+  set_time_limit(2m)
+  play(() => {
+    (farm, a, _) = ulcer_farm()
+    _ = farm.record_change(a, "2026-04-22", "New mats")
+    _ = farm.record_change(a, "2026-08-01", ChangeText("W".repeat(200)))
+    tab = farm.farmer.open_tab("/farms/{farm.id}?visits=2026-06-30&problem=sole-ulcer")
+    tab.resize(each(390, 1_200), 800)
+    expect not tab.overflows_horizontally(css("html, .hot-spots, .pen-ranking, .pen-ranking td"))
+    tab.click(css("a.row-link", text: "A"))
+    expect tab.count(css(".change .data-table")) == 2
+    expect not tab.overflows_horizontally(
+      css("html, .stats, .change, .change :is(.data-table, td)")
+    )
   })
 }
 

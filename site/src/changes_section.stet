@@ -5,11 +5,17 @@ import locale
 import widgets/dialog
 import ../../src/change_report { ListedChange }
 import ../../src/pen_changes
+import ./change_effects { ChangeEffects }
 import ./layout { DateField, Field }
 
 pub view ChangesSection(farm: Text, pen: Text, listed: List<ListedChange>) {
   <section>
-    <h2>"Changes to this pen"</h2>
+    <hgroup>
+      <h2>"Changes to this pen"</h2>
+      <p>
+        "How many checks found a new case, at any visit, in cows who were here before and after each change. A check is an exam that looked for the problem, as her previous one did. If the other pens went the same way, it may be the weather."
+      </p>
+    </hgroup>
     <form
       class="inline-form"
       on.submit={
@@ -57,6 +63,7 @@ view ChangeCard(farm: Text, pen: Text, change: ListedChange) {
         "Remove"
       </button>
     </div>
+    <ChangeEffects change={change}/>
     if @is_editing {
       <ChangeEditor farm={farm} pen={pen} change={change} on.close={@is_editing = false}/>
     }
