@@ -1,4 +1,5 @@
-// A made-up farm for a trimmer to try the app on. Two of its pens really do hurt feet.
+// A made-up farm for a trimmer to try the app on. Two of its pens really do hurt feet, and a third
+// did until it was given mats.
 import random { Rng }
 import time { Date }
 import server/backend { Staff, Tx, User }
@@ -9,6 +10,7 @@ import ./examinations { ExamDetails }
 import ./history { History }
 import ./kinds
 import ./moves
+import ./pen_changes { ChangeDetails }
 import ./state { Farm, FarmId, Findings, Name, Note, Pen, State, Visit }
 import ./visits
 
@@ -22,17 +24,20 @@ table Stage | title: Str       | days: Int | underfoot: Str {
 }
 
 // The chance that a problem begins between two visits.
-table risk(kind_id: Str, stage: Str) -> F64 {
-  "sole-ulcer"         | "high" => 0.2
-  "sole-bruising"      | "high" => 0.19
-  "digital-dermatitis" | "dry"  => 0.17
-  _                    | _      => 0.012
+table risk(kind_id: Str, stage: Str, has_mats: Bool) -> F64 {
+  "sole-ulcer"         | "high"  | _     => 0.2
+  "sole-bruising"      | "high"  | _     => 0.19
+  "digital-dermatitis" | "dry"   | _     => 0.17
+  "white-line"         | "fresh" | false => 0.45
+  _                    | _       | _     => 0.012
 }
 
 const herd_size = 180
 const bought_in = 5  // These have no moves from before they arrived.
 const visit_count = 6
+const visits_before_mats = 3  // So the usual report, of the last three, is all after them.
 const days_between_visits = 56
+const days_recorded = 650  // enough for the longest look-back period from the first visit
 const advice = "Ulcers are still coming from the high yielders. Could you look at their cubicles?"
 
 export mutation add(staff: Staff, edit db: State, edit tx: Tx) -> FarmId {
@@ -58,14 +63,20 @@ export mutation add(staff: Staff, edit db: State, edit tx: Tx) -> FarmId {
     }
   }
 
+  mats_show_from = days[visits_before_mats]
+  laid_on = history.look_back_date(mats_show_from, kinds.find(db, "white-line").look_back)
+  mats = ChangeDetails { date: laid_on, text: "Laid rubber matting" }
+  _ = pen_changes.record(user, edit db, edit tx, farm_id, Stage.fresh.name, mats)
+
   var rng = random.new(7)
   for number in 0..herd_size {
     invariant if (old db).is_consistent() { db.is_consistent() }
     invariant db.has_no_new_dates_after(dates.latest_today(tx.now), old db)
 
     var cow = History { cow_id: "", tag: "{101 + number * 3 + rng.below(3)}" }
-    add_moves(edit cow, edit rng, today, if number < bought_in { 40 } else { 500 })
-    add_examinations(edit cow, edit rng, db, days.filter(day => cow.pen_on(day) is not none))
+    add_moves(edit cow, edit rng, today, if number < bought_in { 40 } else { days_recorded })
+    days_here = days.filter(day => cow.pen_on(day) is not none)
+    add_examinations(edit cow, edit rng, db, days_here, mats_show_from)
     save(user, edit db, edit tx, farm_id, cow)
   }
 
@@ -85,7 +96,13 @@ fn add_moves(edit cow: History, edit rng: Rng, today: Date, days_on_farm: Int) {
   }
 }
 
-fn add_examinations(edit cow: History, edit rng: Rng, db: State, days: [Date]) {
+fn add_examinations(
+  edit cow: History,
+  edit rng: Rng,
+  db: State,
+  days: [Date],
+  mats_show_from: Date,
+) {
   offered = kinds.all(db).map(((id, _)) => id)  // The sample has cases of retired kinds too.
   var findings = List<Finding>()
   for date in days {
@@ -98,7 +115,9 @@ fn add_examinations(edit cow: History, edit rng: Rng, db: State, days: [Date]) {
         foot: if rng.chance(0.85) { Foot.all[2 + rng.below(2)] } else { Foot.all[rng.below(2)] },
       }
 
-      if rng.chance(risk(kind_id, pen_id)) and not findings.has(finding) { findings.push(finding) }
+      if rng.chance(risk(kind_id, pen_id, date >= mats_show_from)) and not findings.has(finding) {
+        findings.push(finding)
+      }
     }
 
     cow.examinations.push(history.Examination { date, findings, offered })

@@ -1,9 +1,11 @@
+import calls { Edit }
 import test_tabs { css }
 import server/scenarios { stored_rows }
 import ../share/period { usual_period }
 import ./account { signed_in }
 import ./farms
 import ./fixtures { new_farm }
+import ./kinds { KindDetails }
 import ./main { play }
 import ./people { invited }
 import ./report
@@ -23,14 +25,31 @@ test "the report finds the two pens that hurt the sample's feet, and no others" 
   })
 }
 
+test "the sample has a change that helped, whatever the look-back period"
+    with scenarios, test_tabs {
+  play(() => {
+    (trimmer, was) = (signed_in("admin"), KindDetails { name: "White line disease", look_back: 56 })
+    change = Edit.of(was, KindDetails { ..was, look_back: each(56, 0, 120, 365) })
+    _ = trimmer.send(Server.kinds.update("white-line", change))
+    tab = trimmer.open_tab("/")
+    tab.click("Add a sample farm")
+    tab.click(css("a.row-link", text: "Fresh cows"))
+    expect tab.texts(css(".change h3")) == ["Laid rubber matting"]
+    expect tab.texts(css(".change tr:has(.success, .danger) > td:nth-child(-n + 2)"))
+      == ["White line disease", "Fewer cases"]
+  })
+}
+
 test "an admin deletes the sample, and every other farm is as it was" with scenarios, test_tabs {
   play(() => {
     tab = signed_in("admin").open_tab("/")
     tab.click("Add a sample farm")
     sample = Text(tab.address().split('/').list()[2])
     willow = new_farm()
-    willow.move("1", willow.add_pen("Dry"), "2027-01-01")
+    dry = willow.add_pen("Dry")
+    willow.move("1", dry, "2027-01-01")
     _ = willow.examine("2027-02-01", ["1"])
+    _ = willow.record_change(dry, "2027-01-01", "Fans")
     for client in [invited("tom", :trimmer).0, copy willow.farmer] {
       expect client.send(Server.farms.delete(willow.id)) fails e and e.kind is :forbidden
     }
@@ -39,7 +58,9 @@ test "an admin deletes the sample, and every other farm is as it was" with scena
     tab.click("Delete this farm")
     tab.click("Delete everything")
     expect tab.texts(css(".farm-card h2")) == ["Willow Bank"]
-    for table in ["farms", "farmers", "pens", "cows", "moves", "visits", "examinations"] {
+    for table in [
+      "farms", "farmers", "pens", "cows", "moves", "visits", "examinations", "pen_changes",
+    ] {
       expect stored_rows(table).size == 1
     }
   })
