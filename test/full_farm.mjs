@@ -1,6 +1,7 @@
 #!/usr/bin/env node
-// Takes a farm on the built server to all three limits, with 40,000 examinations. It fails if the
-// farm can grow past one, if that stops the trimmer, or if a screen's query or deleting it is refused.
+// Takes a farm on the built server to all three limits, with 40,000 examinations and 20 changes in
+// every pen. It fails if the farm can grow past one, if that stops the trimmer, or if a screen's query
+// or deleting it is refused.
 import assert from "node:assert/strict";
 import { byTag, call, daysAgo, post, range, timed } from "./server.mjs";
 
@@ -69,11 +70,25 @@ for (const visit_id of [first, second]) {
   }));
 }
 
+// Every pen has a change every 15 days, each as long as it can be.
+const change = (pen_id, days) => ({ farm_id, pen_id, details: { date: daysAgo(days), text: "é".repeat(200) } });
+await Promise.all(range(20).map(async (turn) => {
+  for (const pen_id of pens) await call("pen_changes/record", change(pen_id, 5 + turn * 15));
+}));
+
+await refused("pen_changes/record", change(pens[0], 0), "A pen can have up to 20 changes.");
+
 const report = await timed("report/show", { farm_id, period: "all", kind_id: null });
 assert.equal(report.whole_herd.examined, 20_001);
 assert.deepEqual(report.comparisons.filter((it) => it.stands_out).map((it) => [it.pen, it.kind.id, it.tally.with_new]), [["Pen 9", "sole-ulcer", 40]]);
+assert.equal(report.pens[0].name, "Pen 9");
 
-await timed("pen_report/show", { farm_id, pen_id: pens[9], period: "all", kind_id: null });
+// The ulcers are after the change of 80 days ago, and before that of 65 days ago.
+const { changes } = await timed("pen_report/show", { farm_id, pen_id: pens[9], period: "all", kind_id: null });
+const ulcers = changes.flatMap((it) => it.effects.filter((row) => row.kind.id === "sole-ulcer"));
+assert.equal(changes.length, 20);
+assert.deepEqual(ulcers.map((row) => [row.before.here.hits, row.after.here.hits]), [[40, 0], [0, 40]]);
+
 await timed("spreadsheet/findings", { farm_id, period: "all" });
 await timed("visit_sheet/rows", { farm_id, visit_id: second });
 await timed("visits/one", { farm_id, visit_id: second });
