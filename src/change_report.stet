@@ -33,6 +33,25 @@ pub fn list(
   pen_id: PenId,
   changes: [(ChangeId, PenChange)],
 ) -> List<ListedChange> {
+  spec change_days = changes.map(((_, change)) => change.date)
+  claim result.size == changes.size
+  claim every i in 1..result.size { result[i].details.date <= result[i - 1].details.date }
+  claim every it in result {
+    any (id, change) in changes { it.id == id and it.details == pen_changes.details_of(change) }
+  }
+
+  claim every it in result {
+    every row in it.effects {
+      row == effect(
+        gathered.traces_of(row.kind, gathered.choices.visit_days),
+        pen_id,
+        row.kind,
+        it.details.date,
+        change_days,
+      ) and kinds_to_trace(gathered).has(row.kind)
+    }
+  }
+
   if changes.is_empty() { return [] }
   days = changes.map(((_, change)) => change.date)
   by_kind = kinds_to_trace(gathered).map(kind => effects_for(gathered, pen_id, kind, days))
@@ -46,6 +65,11 @@ pub fn list(
 
 // The kinds that a reader can choose from leave out a retired one that other visits found.
 fn kinds_to_trace(gathered: Survey) -> List<KindChoice> {
+  claim every kind in result {
+    kind == gathered.choices.kind
+      or gathered.glossary.kinds.get(kind.id)?.look_back == kind.look_back
+  }
+
   if gathered.choices.kind is some(chosen) { return [chosen] }
   gathered.glossary.kinds.map((id, kind) => KindChoice {
     id,
@@ -72,17 +96,85 @@ fn Effect.has_hits(self) -> Bool { @before.here.hits > 0 or @after.here.hits > 0
 
 // The change was made on `day`, which is one of the `days` of all the pen's changes.
 fn effect(herd: [List<Trace>], pen_id: PenId, kind: KindChoice, day: Date, days: [Date]) -> Effect {
-  (previous, next) = (days.filter(it => it < day).max(), days.filter(it => it > day).min())
-  before = tracing.contrast(looking_back_to(herd, previous, day), pen_id)
-  after = tracing.contrast(looking_back_to(herd, day, next), pen_id)
+  claim result.kind == kind
+    and result.verdict == checks.verdict(result.before.here, result.after.here)
+  claim result.before == contrast_before(herd, pen_id, day, days)
+  claim result.after == contrast_after(herd, pen_id, day, days)
+  claim (result.counts_from is not none)
+    == (result.after.here.total == 0 and (every other in days { other <= day }))
+  claim if result.counts_from is some(first) {
+    first.day_number() - kind.look_back == day.day_number()
+  }
+
+  (before, after) =
+    (contrast_before(herd, pen_id, day, days), contrast_after(herd, pen_id, day, days))
+  is_latest = days.all(other => other <= day)
   first_day = day.plus_days(kind.look_back) else panic("no change is in the future")
   Effect {
     kind,
     before,
     after,
     verdict: checks.verdict(before.here, after.here),
-    counts_from: if next is none and after.here.total == 0 { first_day } else { none },
+    counts_from: if is_latest and after.here.total == 0 { first_day } else { none },
   }
+}
+
+// The checks that look back to before this change, but not to before the previous one.
+fn contrast_before(herd: [List<Trace>], pen_id: PenId, day: Date, days: [Date]) -> Contrast {
+  spec earlier = herd.map(cow => cow.filter(it => is_before(it.look_back_date, day, days)))
+  claim tracing.is_contrast(result, earlier, pen_id)
+
+  previous = days.filter(other => other < day).max()
+  prove every date: Date {
+    is_between(date, previous, day) == is_before(date, day, days)
+  }
+
+  kept = looking_back_to(herd, previous, day)
+  prove every i, cow in herd { kept[i] == earlier[i] } by {
+    filter_same(
+      cow,
+      it => is_between(it.look_back_date, previous, day),
+      it => is_before(it.look_back_date, day, days),
+    )
+  }
+
+  prove kept == earlier
+  tracing.contrast(kept, pen_id)
+}
+
+// The checks that look back to this change's day or later, but to before the next one.
+fn contrast_after(herd: [List<Trace>], pen_id: PenId, day: Date, days: [Date]) -> Contrast {
+  spec later = herd.map(cow => cow.filter(it => is_after(it.look_back_date, day, days)))
+  claim tracing.is_contrast(result, later, pen_id)
+
+  // A change is never credited or blamed for a check that looks back to before it.
+  claim result.here.total
+    <= herd.sum(cow => cow.count(it => it.is_check and it.look_back_date >= day))
+  claim result.here.hits
+    <= herd.sum(cow => cow.count(it => it.has_new and it.look_back_date >= day))
+
+  next = days.filter(other => other > day).min()
+  prove every date: Date { is_between(date, day, next) == is_after(date, day, days) }
+  kept = looking_back_to(herd, day, next)
+  prove every i, cow in herd { kept[i] == later[i] } by {
+    filter_same(
+      cow,
+      it => is_between(it.look_back_date, day, next),
+      it => is_after(it.look_back_date, day, days),
+    )
+  }
+
+  prove kept == later
+  proof counts_none_early(herd, kept, pen_id, day, days)
+  tracing.contrast(kept, pen_id)
+}
+
+spec fn is_before(date: Date, day: Date, days: [Date]) -> Bool {
+  date < day and (every other in days { not (date < other < day) })
+}
+
+spec fn is_after(date: Date, day: Date, days: [Date]) -> Bool {
+  day <= date and (every other in days { not (day < other <= date) })
 }
 
 // Keeps the traces whose look-back dates are on or after `from`, and before `until`.
@@ -92,4 +184,27 @@ fn looking_back_to(herd: [List<Trace>], from: Date?, until: Date?) -> List<List<
 
 fn is_between(date: Date, from: Date?, until: Date?) -> Bool {
   (from else date) <= date and not (until is some(end) and end <= date)
+}
+
+proof fn counts_none_early(
+  herd: [List<Trace>],
+  kept: [List<Trace>],
+  pen_id: PenId,
+  day: Date,
+  days: [Date],
+) {
+  require kept == herd.map(cow => cow.filter(it => is_after(it.look_back_date, day, days)))
+  claim kept.sum(cow => cow.count(it => it.is_check and it.is_in(:pen(pen_id))))
+    <= herd.sum(cow => cow.count(it => it.is_check and it.look_back_date >= day))
+  claim kept.sum(cow => cow.count(it => it.has_new and it.is_in(:pen(pen_id))))
+    <= herd.sum(cow => cow.count(it => it.has_new and it.look_back_date >= day))
+
+  if herd.size > 0 {
+    cow = herd[0]
+    prove kept[0].count(it => it.is_check and it.is_in(:pen(pen_id)))
+      <= cow.count(it => it.is_check and it.look_back_date >= day)
+    prove kept[0].count(it => it.has_new and it.is_in(:pen(pen_id)))
+      <= cow.count(it => it.has_new and it.look_back_date >= day)
+    counts_none_early(herd[1..], kept[1..], pen_id, day, days)
+  }
 }

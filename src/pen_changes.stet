@@ -4,7 +4,7 @@ import time { Date }
 import server/backend { Tx, User }
 import ./access { Viewer }
 import ./dates
-import ./state { ChangeId, ChangeText, FarmId, max_pen_changes, PenChange, PenId, State }
+import ./state { ChangeId, ChangeKey, ChangeText, FarmId, max_pen_changes, PenChange, PenId, State }
 
 pub data ChangeDetails { date: Date, text: ChangeText }
 
@@ -20,6 +20,9 @@ export mutation record(
   pen_id: PenId,
   details: ChangeDetails,
 ) -> ChangeId {
+  claim has_only_edited(db, old db, farm_id, pen_id)
+  claim if succeeds { access.viewer(old db, user, farm_id) succeeds }
+
   viewer = access.viewer(db, user, farm_id)
   _ = viewer.pen(db, pen_id)
   if viewer.count_changes_to(db, pen_id) >= max_pen_changes {
@@ -42,6 +45,9 @@ export mutation correct(
   change_id: ChangeId,
   correction: Edit<ChangeDetails>,
 ) -> ChangeDetails {
+  claim has_only_edited(db, old db, farm_id, pen_id)
+  claim if succeeds { access.viewer(old db, user, farm_id) succeeds }
+
   viewer = access.viewer(db, user, farm_id)
   was = viewer.change_to(db, pen_id, change_id)
     else fail calls.not_found("That change has been removed.")
@@ -60,6 +66,9 @@ export mutation remove(
   change_id: ChangeId,
   seen: Seen<ChangeDetails>,
 ) {
+  claim has_only_edited(db, old db, farm_id, pen_id)
+  claim if succeeds { access.viewer(old db, user, farm_id) succeeds }
+
   change = access.viewer(db, user, farm_id).change_to(db, pen_id, change_id) else return
   seen.check_unchanged(details_of(change))
   db.pen_changes.remove((farm_id, pen_id, change_id))
@@ -77,4 +86,13 @@ fn check_date(
   if viewer.changes_to(db, pen_id).any(((id, other)) => id != change_id and other.date == date) {
     fail calls.invalid("This pen already has a change on that day.", field: "date")
   }
+}
+
+// Nothing differs but this pen's changes, so no finding, share or ranking does.
+spec fn has_only_edited(db: State, before: State, farm_id: FarmId, pen_id: PenId) -> Bool {
+  identical(db, State { ..before, pen_changes: db.pen_changes })
+    and (every key: ChangeKey {
+      (key.0 == farm_id and key.1 == pen_id)
+        or db.pen_changes.row(key) == before.pen_changes.row(key)
+    })
 }

@@ -17,11 +17,12 @@ pub type PenCounts {
 
 pub fn of(herd: [List<Trace>]) -> PenCounts {
   claim every id: PenId { result.in_pen(id) == tracing.count(herd, :pen(id)) }
-  claim every id: PenId { result.contrast(id) == tracing.contrast(herd, id) }
+  claim every id: PenId { tracing.is_contrast(result.contrast(id), herd, id) }
 
   prove every id: PenId { has_figures(herd, :pen(id)) } by { count_has_figures(herd, :pen(id)) }
-  prove every id: PenId { has_figures(herd, :pen_other_than(id)) } by {
-    count_has_figures(herd, :pen_other_than(id))
+  prove every id: PenId { has_checks(herd, :pen(id)) } by { figures_are_checks(herd, :pen(id)) }
+  prove every id: PenId { has_checks(herd, :pen_other_than(id)) } by {
+    figures_are_checks(herd, :pen_other_than(id))
   }
 
   PenCounts {
@@ -136,14 +137,24 @@ fn Totals.in_pen(self, id: PenId) -> Size { @by_pen.get(id) else 0 }
 fn Totals.in_other_pens(self, id: PenId) -> Size { @placed - @in_pen(id) }
 
 fn totals(herd: [List<Trace>], figure: Figure) -> Totals {
+  claim every id: PenId { result.has_counted(herd, figure, id) }
+
   var counts = Totals {}
-  for cow in herd { counts.add(cow, figure) }
+  for done, cow in herd {
+    invariant every id: PenId { counts.has_counted(herd[..done], figure, id) }
+
+    counts.add(cow, figure)
+  }
 
   counts
 }
 
 fn Totals.add(edit self, cow: [Trace], figure: Figure) {
-  for trace in cow {
+  claim every id: PenId { @has_added(old self, cow, figure, id) }
+
+  for done, trace in cow {
+    invariant every id: PenId { @has_added(old self, cow[..done], figure, id) }
+
     if counts_for(trace, figure) and trace.pen_id is some(pen_id) {
       @placed += 1
       @by_pen.get_or_insert(pen_id, 0) += 1
@@ -162,6 +173,23 @@ spec fn Spread.has_counted(self, herd: [List<Trace>], figure: Figure, id: PenId)
     and @placed - (@by_only_pen.get(id) else 0) == cows_counted(herd, figure, :pen_other_than(id))
 }
 
+spec fn traces_counted(cow: [Trace], figure: Figure, place: Place) -> Int {
+  cow.count(it => counts_for(it, figure) and it.is_in(place))
+}
+
+spec fn Totals.has_counted(self, herd: [List<Trace>], figure: Figure, id: PenId) -> Bool {
+  (@by_pen.get(id) else 0) == herd.sum(cow => traces_counted(cow, figure, :pen(id)))
+    and (@by_pen.get(id) else 0) <= @placed
+    and @placed - (@by_pen.get(id) else 0)
+      == herd.sum(cow => traces_counted(cow, figure, :pen_other_than(id)))
+}
+
+spec fn Totals.has_added(self, before: Totals, cow: [Trace], figure: Figure, id: PenId) -> Bool {
+  here = (@by_pen.get(id) else 0) - (before.by_pen.get(id) else 0)
+  here == traces_counted(cow, figure, :pen(id))
+    and @placed - before.placed - here == traces_counted(cow, figure, :pen_other_than(id))
+}
+
 spec fn has_figures(herd: [List<Trace>], place: Place) -> Bool {
   tally = tracing.count(herd, place)
   tally.examined == cows_counted(herd, :examined, place)
@@ -171,3 +199,16 @@ spec fn has_figures(herd: [List<Trace>], place: Place) -> Bool {
 }
 
 proof fn count_has_figures(herd: [List<Trace>], place: Place) { claim has_figures(herd, place) }
+
+spec fn has_checks(herd: [List<Trace>], place: Place) -> Bool {
+  every counted: Checks {
+    if counted.cows == cows_counted(herd, :checked, place)
+        and counted.cows_hit == cows_counted(herd, :new, place)
+        and counted.total == herd.sum(cow => traces_counted(cow, :checked, place))
+        and counted.hits == herd.sum(cow => traces_counted(cow, :new, place)) {
+      tracing.are_checks(counted, herd, place)
+    }
+  }
+}
+
+proof fn figures_are_checks(herd: [List<Trace>], place: Place) { claim has_checks(herd, place) }

@@ -74,7 +74,12 @@ pub spec fn are_pen_names(names: Map<PenId, Text>, db: State, farm_id: FarmId) -
 }
 
 // This has each of the pen's saved changes, and no others.
-pub spec fn are_changes(changes: [(ChangeId, PenChange)], db: State, farm_id: FarmId, pen_id: PenId) -> Bool {
+pub spec fn are_changes(
+  changes: [(ChangeId, PenChange)],
+  db: State,
+  farm_id: FarmId,
+  pen_id: PenId,
+) -> Bool {
   (every (id, change) in changes { db.pen_changes.row((farm_id, pen_id, id)) == change })
     and (every id: ChangeId {
       if db.pen_changes.row((farm_id, pen_id, id)) is not none {

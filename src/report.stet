@@ -96,6 +96,10 @@ fn rank_pens(gathered: Survey, traces: [List<Trace>], comparisons: [Comparison])
     (tracing.count(traces, :pen(id)).examined > 0) == (any pen in result { pen.id == id })
   }
 
+  claim every j in 0..result.size {
+    every i in 0..j { may_precede(result[i], result[j]) }
+  }
+
   counts = pen_counts.of(traces)
   var pens = List<PenRow>()
   for id, name in gathered.glossary.pens {
@@ -110,6 +114,13 @@ fn rank_pens(gathered: Survey, traces: [List<Trace>], comparisons: [Comparison])
   })
 
   pens
+}
+
+spec fn may_precede(one: PenRow, other: PenRow) -> Bool {
+  later = other.outcome else return true
+  earlier = one.outcome else return false
+  if (one.tally.examined < 10) != (other.tally.examined < 10) { return other.tally.examined < 10 }
+  earlier.extra >= later.extra
 }
 
 fn outcome_in(pen_id: PenId, choices: Choices, comparisons: [Comparison]) -> Outcome? {
@@ -135,7 +146,7 @@ fn compare_pens(gathered: Survey, kind: KindChoice) -> List<Comparison> {
     it.kind == kind
       and gathered.glossary.pens.get(it.pen_id) == it.pen
       and it.tally == tracing.count(counted, :pen(it.pen_id))
-      and it.checks == tracing.contrast(counted, it.pen_id)
+      and tracing.is_contrast(it.checks, counted, it.pen_id)
       and it.stands_out == it.checks.stands_out()
   }
 
@@ -143,9 +154,14 @@ fn compare_pens(gathered: Survey, kind: KindChoice) -> List<Comparison> {
     (tracing.count(counted, :pen(id)).examined > 0) == (any it in result { it.pen_id == id })
   }
 
+  claim result.all_distinct(it => it.pen_id)
+
   counts = pen_counts.of(gathered.traces_of(kind, gathered.scope.days))
   var comparisons = List<Comparison>()
   for pen_id, pen in gathered.glossary.pens {
+    invariant comparisons.all_distinct(it => it.pen_id)
+    invariant every it in comparisons { not _rest.has(it.pen_id) }
+
     tally = counts.in_pen(pen_id)
     if tally.examined == 0 { continue }
     checks = counts.contrast(pen_id)

@@ -7,6 +7,7 @@ import ./cases { Glossary }
 import ./fixtures { day, new_farm, rows, TestFarm }
 import ./kinds { KindDetails }
 import ./main { play }
+import ./tracing { Ailment, date_of, Days, DiaryDay, history_from, model_checks, Pen }
 import ./visits { VisitDetails }
 
 // A herd whose figures were worked out by hand. On March 1, an ulcer looks back to December 21, and
@@ -178,6 +179,49 @@ test "where every pen is as bad as the next, none stands out or has any extra" (
   expect comparisons.filter(it => it.stands_out) == []
   pens = rank_pens(gathered, gathered.traces(gathered.scope), comparisons)
   expect pens.filter_map(pen => pen.outcome).filter(it => it.extra != 0) == []
+}
+
+test "a farm's expected cases are those that a diary of each day gives, and add up to those found" (
+  diaries: List<List<DiaryDay>>,
+  ulcer_days: Days,
+  rot_days: Days,
+) {
+  periods = [(Ailment.ulcer, ulcer_days), (Ailment.rot, rot_days)]
+  kinds = periods.map(((it, look_back)) => KindChoice { id: it.name, name: "", look_back })
+  days = date_of(0).through(date_of(300))
+  gathered = Survey {
+    herd: diaries.map(diary => history_from(diary)),
+    glossary: Glossary {
+      kinds: Map(),
+      pens: Map.of(Pen.all, it => (Text(it.name), Text(it.name))),
+    },
+    choices: Choices { visit_days: days, covered_days: days, kinds, kind: none },
+    scope: Scope {
+      days,
+      problems: kinds.map(it => Problem { kind_id: it.id, look_back: it.look_back }),
+    },
+  }
+
+  comparisons = kinds.flat_map(kind => compare_pens(gathered, kind))
+  pens = rank_pens(gathered, gathered.traces(gathered.scope), comparisons)
+  by_kind =
+    periods.map(((it, look_back)) => diaries.flat_map(diary => model_checks(diary, it, look_back)))
+  expect pens.sum(pen => pen.outcome?.found else 0) == by_kind.sum(all => all.count(it => it.2))
+
+  // These are in parts of a case, so small that every rate is a whole number of them.
+  parts = max(1, by_kind[0].size) * max(1, by_kind[1].size)
+  var in_all = 0
+  for pen in pens {
+    exact = by_kind.sum(
+      all => all.count(it => it.1.name == pen.id) * all.count(it => it.2) * parts / max(1, all.size)
+    )
+    in_all += exact
+    has_checks = by_kind.any(all => all.any(it => it.1.name == pen.id))
+    expect pen.outcome?.expected.units
+      == (if has_checks { (20 * exact + parts) / (2 * parts) } else { none })
+  }
+
+  expect in_all == parts * pens.sum(pen => pen.outcome?.found else 0)
 }
 
 // ## Through the page

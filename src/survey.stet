@@ -106,6 +106,7 @@ spec fn are_kinds_to_report(
       and choice.look_back == kind.look_back
       and (not kind.is_retired or herd.any(cow => was_found(cow, choice.id, days)))
   })
+    and offered.all_distinct(choice => choice.id)
     and (every id, kind in glossary.kinds {
       if not kind.is_retired or herd.any(cow => was_found(cow, id, days)) {
         any choice in offered { choice.id == id }

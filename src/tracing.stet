@@ -143,11 +143,15 @@ pub fn count(herd: [List<Trace>], place: Place) -> Tally {
 }
 
 // `herd` has each cow's traces for one kind of problem.
-pub fn count_checks(herd: [List<Trace>], place: Place) -> Checks {
-  claim result.total == herd.sum(cow => cow.count(it => it.is_check and it.is_in(place)))
-  claim result.hits == herd.sum(cow => cow.count(it => it.has_new and it.is_in(place)))
-  claim result.cows == herd.count(cow => cow.any(it => it.is_check and it.is_in(place)))
-  claim result.cows_hit == herd.count(cow => cow.any(it => it.has_new and it.is_in(place)))
+pub spec fn are_checks(counted: Checks, herd: [List<Trace>], place: Place) -> Bool {
+  counted.total == herd.sum(cow => cow.count(it => it.is_check and it.is_in(place)))
+    and counted.hits == herd.sum(cow => cow.count(it => it.has_new and it.is_in(place)))
+    and counted.cows == herd.count(cow => cow.any(it => it.is_check and it.is_in(place)))
+    and counted.cows_hit == herd.count(cow => cow.any(it => it.has_new and it.is_in(place)))
+}
+
+fn count_checks(herd: [List<Trace>], place: Place) -> Checks {
+  claim are_checks(result, herd, place)
 
   var checks = Checks {}
   for cow in herd {
@@ -161,7 +165,14 @@ pub fn count_checks(herd: [List<Trace>], place: Place) -> Checks {
 }
 
 // A check with no known pen is on neither side.
+pub spec fn is_contrast(counted: Contrast, herd: [List<Trace>], pen_id: PenId) -> Bool {
+  are_checks(counted.here, herd, :pen(pen_id))
+    and are_checks(counted.others, herd, :pen_other_than(pen_id))
+}
+
 pub fn contrast(herd: [List<Trace>], pen_id: PenId) -> Contrast {
+  claim is_contrast(result, herd, pen_id)
+
   Contrast {
     here: count_checks(herd, :pen(pen_id)),
     others: count_checks(herd, :pen_other_than(pen_id)),

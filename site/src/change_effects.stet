@@ -24,7 +24,11 @@ pub view ChangeEffects(change: ListedChange) {
       if change.counts_from is some(day) { " {counting_from(day)} at the earliest." }
     </p>
   } else {
-    <data_table.Table table={@table} label="Around {locale.date(change.details.date)}" class="in-pane">
+    <data_table.Table
+      table={@table}
+      label="Around {locale.date(change.details.date)}"
+      class="in-pane"
+    >
       view cell(effect, field) {
         match field {
           "kind" => "{effect.kind.name}"
@@ -45,8 +49,8 @@ pub view ChangeEffects(change: ListedChange) {
 
 table tone(verdict: Verdict) -> Literal {
   :fewer => "success"
-  :more => "danger"
-  else => ""
+  :more  => "danger"
+  else   => ""
 }
 
 fn side_in_words(checks: Checks) -> Text {

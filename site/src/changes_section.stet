@@ -50,16 +50,26 @@ view ChangeCard(farm: Text, pen: Text, change: ListedChange) {
       is_destructive: true,
     )
 
-    if is_sure { await Server.pen_changes.remove(farm, pen, change.id, @decision.seen) }
+    if is_sure {
+      await Server.pen_changes.remove(farm, pen, change.id, @decision.seen)
+    }
   }
 
   <li class="card change">
     <div class="what">
       <hgroup><h3>{change.details.text}</h3><p>{@day}</p></hgroup>
-      <button class="ghost small" aria-label="Correct the change of {@day}" on.click={@is_editing = true}>
+      <button
+        class="ghost small"
+        aria-label="Correct the change of {@day}"
+        on.click={@is_editing = true}
+      >
         "Correct"
       </button>
-      <button class="ghost small" aria-label="Remove the change of {@day}" on.click={await remove()}>
+      <button
+        class="ghost small"
+        aria-label="Remove the change of {@day}"
+        on.click={await remove()}
+      >
         "Remove"
       </button>
     </div>
