@@ -60,7 +60,7 @@ Anyone can create an account. It's a farmer's, and shows no herd until a trimmer
 - For the chosen kind, a change shows the pen's hits out of checks Before and After, from all visits, with the other pens' for the same dates. After has look-back dates from its day until the day before the pen's next change. Before has earlier ones, back to the day of the previous change.
 - It says "Too few cows" if either of the pen's sides has checks of under 10 cows. Otherwise it says "Fewer cases" or "More cases" if one side would stand out from the other at 6.63, and else "Could be chance". The other pens' figures don't affect that.
 - Under "Any problem", a change has a row for each kind with a hit on either of the pen's sides, even a retired one. Kinds are never summed.
-- If the pen has no checks After its latest change, each such row gives the first day on which an examination could count: the change's day plus that kind's look-back period. If the change has no rows, and no checks After for any kind, it gives the earliest such day of the kinds in use.
+- A row of the latest change that has no checks After gives the first day on which an examination could count: the change's day plus that kind's look-back period. If the change has no rows, and no checks After for any kind, it gives the earliest such day of the kinds in use.
 - A new sample farm has a change that helped.
 
 **Examinations**

@@ -3,10 +3,11 @@
 A hoof trimmer's portal that traces new hoof problems back to the pens where a farm's cows were living some weeks earlier.
 
 - **The trimmer** records each cow at the chute, with one tap for each problem on each foot, and sets how long each kind of problem takes to show. With "Same cow" they put right a cow who was wrongly said to have left.
-- **The farmer** records moves between pens, by typing, pasting or ticking tags, or by importing a spreadsheet.
-- **The report** gives each pen's share of examined cows with new problems, keeps lingering ones apart, names the pens that stand out, and lists the cows with no known pen. Each pen has a trend, and each cow a timeline.
+- **The farmer** records moves between pens, by typing, pasting or ticking tags, or by importing a spreadsheet. They also record changes to a pen, such as new mats.
+- **The report** ranks the pens by the new cases found in each, less those expected at the whole farm's rate, and names the pens that stand out. It also gives each pen's share of examined cows with new problems, keeps lingering ones apart, and lists the cows with no known pen. Each cow has a timeline.
+- **A pen's screen** has its trend, and says whether each change to it was followed by fewer cases.
 
-A farm holds up to **20,000 cows**, counting those who have left, **200,000 moves** and **500 pens**. No limit stops a trimmer from recording or correcting an examination, even of a new cow.
+A farm holds up to **20,000 cows**, counting those who have left, **200,000 moves** and **500 pens**, each with up to **20 changes**. No limit stops a trimmer from recording or correcting an examination, even of a new cow.
 
 SPEC.md is the brief, and NOTES.md has the rules.
 
@@ -15,21 +16,23 @@ It's written in Stet. Its tests and `stet run --watch` need Node 22.15 or later.
 
     ADMIN_EMAIL=you@example.com ADMIN_PASSWORD=a-long-password stet run --watch
 
-Open http://127.0.0.1:8081, sign in with those, and add a farm or the sample one. `stet run` prints the mail that it would send, such as a farmer's invitation. `stet prove` and `stet test --scripts` check everything below.
+Open http://127.0.0.1:8081, sign in with those, and add a farm or the sample one. `stet run` prints the mail that it would send, such as a farmer's invitation. `stet prove` and `stet test --scripts` check everything below, and some of the tests need Chromium.
 
 ## What's proved
 The proofs take Stet's store and sign-in on trust. They're about calls that return, so they don't rule out a panic, and they stop at the server's reply.
 
 For every change that the server can make (src/state.stet and src/consistency.stet):
 - A farmer can't add, change or delete a visit or a finding, or remove or retag an examined cow.
-- A farmer can only change the pens, cows and moves of a farm that they're on.
+- A farmer can only change the pens, cows and moves of a farm that they're on, and the changes to its pens.
 - Only a trimmer sets a look-back period, changes a farm or decides who its farmers are, and only an admin deletes one. No kind of problem is removed.
-- A farmer can't add a cow, a move or a pen that leaves a farm with more than its limit.
-- No visit, move or leaving is given a date after today, by the server's clock. Which day that is in the furthest time zone is only tested.
+- A farmer can't add a cow, a move or a pen that leaves a farm with more than its limit, and nobody can give a pen over 20 changes.
+- No visit, move, leaving or change to a pen is given a date after today, by the server's clock. Which day that is in the furthest time zone is only tested.
 - No cow is moved or examined after she has left, whichever of those dates is changed.
-- Every examination has a cow and a visit of its own farm, and every move a cow and a pen. A farm has one visit a day, so no cow is examined twice on one.
+- Every examination has a cow and a visit of its own farm, every move a cow and a pen, and every change a pen. A farm has one visit a day, so no cow is examined twice on one.
 
 Erasing a farm removes all of its rows, and leaves every other farm's as they were (src/farm_rows.stet).
+
+Recording, correcting or removing a pen's change alters nothing that's saved but that pen's changes, so no finding, share or ranking (src/pen_changes.stet).
 
 Only a trimmer can use "Same cow" (src/same_cow.stet). It leaves one cow with every examination of both, and every day and pen that either moved to. The earlier leaving goes, the later cow's stays, and no other cow, move or examination changes. Which two cows are offered is only tested.
 
@@ -37,7 +40,7 @@ A server that refused everything would keep all of those rules too. That a fair 
 
 For reading (src/access.stet and src/farm_rows.stet):
 - A farm is opened only for a trimmer or one of its farmers. Anyone else gets the same refusal as for a farm that doesn't exist.
-- Whoever opens it is given only that farm's name, farmers, pens, cows, moves, visits, advice and examinations, and the names of those who recorded its moves. No count or refusal on the way depends on another farm.
+- Whoever opens it is given only that farm's name, farmers, pens and their changes, cows, moves, visits, advice and examinations, and the names of those who recorded its moves. No count or refusal on the way depends on another farm.
 - The compiler stops any code but those two files and the rules from reading a table. Besides an opened farm, they give out a user's own name, the kinds of problem, and for a trimmer, anyone's name and farms. Nothing checks a function that's added to those files, so it needs a claim of its own.
 
 That doesn't cover the order of a list, what a new id or a reply's timing gives away, or the accounts' email addresses.
@@ -46,28 +49,41 @@ For the replies to the report's query and a pen's (src/report.stet and src/pen_r
 - They're worked out from all of the farm's saved cows, moves and examinations, and no others. They cover just the chosen visits and kinds of problem, each kind by the look-back period that's set for it now.
 - A problem is new just when her previous examination covered that kind and didn't find it on that foot, and lingering just when it did find it. Otherwise it's a first exam. An examination covers what it has marked and the kinds that were saved with it, or if it's from an earlier release, those that aren't flagged as added later. That the right kinds are saved and flagged is only tested.
 - She's placed in the pen of her last move on or before the look-back date, and in no pen if there's no such move.
-- Each examination that's covered is traced for each kind of problem. The counts of examined, new, lingering and first-exam cows are of just the cows traced there, each counted once. That goes for each pen, the pens that it's compared with, each point of its trend, the cows with no known pen and the whole herd. Every pen that a cow is traced to is in the report, and the cows who "had their first exam" are just those whose earliest one is covered.
+- Each examination that's covered is traced for each kind of problem. The counts of examined, new, lingering and first-exam cows are of just the cows traced there, each counted once. That goes for each pen, each point of its trend and the other pens beside it, the cows with no known pen and the whole herd. Every pen that a cow is traced to is in the report, and the cows who "had their first exam" are just those whose earliest one is covered.
 - A cow is listed as having no known pen just when one of her look-back dates has none. She's given the earliest such date, and just the cases that point to no pen. The list is as long as the count above it.
 - A pen's screen is sent just the cases that point to that pen. Under "Any problem", each point of its trend has every kind that's in use or was found that day, whichever visits were chosen.
-- No pen is singled out with under 10 cows or 3 new cases. Nor is one unless it has a higher share than the other pens both of cows and of examinations, leaving out each one whose cow had no previous examination that covered the kind. That each examination is counted once for this is only tested.
+- A pen's checks for a kind are just the examinations traced to it where both that one and her previous one cover the kind, and its hits are those with a new case. One with no known pen counts neither there nor for the other pens. That no examination is traced twice is only tested.
+- No pen is singled out unless it and the other pens each have checks of 10 cows, 3 cows had a hit there, and it has more hits per check than they do.
+- The list goes by extra as shown, most first, with "Few cows" pens after the rest and those with no checks last.
+
+For found, expected and extra, given a pen's checks for each kind (src/expected.stet). That it's given just those of the chosen kinds and visits is only tested.
+- Expected is the exact sum of its checks times the farm's rates, rounded to the nearest tenth, and extra is its hits less that. There are no figures just when it has no checks.
+- A pen with the same hits per check as the others, for each kind, has no extra.
+- Before rounding, the pens' expected cases add up to those found, so long as their checks and hits add up to the farm's. That those do is only tested.
+
+For the changes on a pen's screen (src/change_report.stet):
+- They're that pen's own, newest first. Each row counts one kind, from all visits, by the look-back period that's set for it now.
+- After has just the checks that look back to the change's day or later, but to before the next change. Before has just the earlier ones, back to the day of the previous change. So no change is credited or blamed for a check that looks back to before it.
+- A row says "Too few cows" just when one of the pen's sides has checks of under 10 cows. It only says "Fewer cases" or "More cases" if the hits per check went that way, and 3 cows had a hit on the worse side.
+- A row gives the day that examinations count from just when it's the latest change's and has no checks After, and that's one look-back period after the change.
 
 The two functions that the page calls for a share give new or lingering cows as a percentage of those examined, rounded to the nearest.
 
 ## What's checked as it runs
-Only a trimmer sets someone else's name, and no two cows in a herd have one tag. A change that would break either isn't saved.
+Only a trimmer sets someone else's name, no two cows in a herd have one tag, and no pen has two changes on one day. A request that would break one of those isn't saved.
 
 The rules for changes are checked on each change as well as proved. Those about how records agree are also checked on the rows that a new release starts with.
 
 ## What's only tested
-- **Reports:** the order of their lists, which visit's advice is shown, the note about kinds that weren't looked for, the test for chance, the spreadsheet, and how the other queries put their replies together. The counts are also compared with a day-by-day model (src/tracing.tests), and the screens with a herd that was worked out by hand (src/report.tests). No pen may stand out in a generated herd whose pens are all equally bad.
+- **Reports:** the order of tied pens and of the other lists, which visit's advice is shown, the note about kinds that weren't looked for, the tests for chance, that no change or row of one is left out, the day that a change with no rows counts from, the spreadsheet, and how the other queries put their replies together. The counts, the expected cases and each side of a change are also compared with a day-by-day model (src/tracing.tests), and the screens with herds that were worked out by hand (src/report.tests, src/worse_pen.tests and src/change_report.tests). No pen may stand out or have any extra in a generated herd whose pens are all equally bad.
 - **Recording:** which cow a tag means as cows leave, return and are retagged, and reading an import. src/records.tests runs generated moves, examinations, leavings, joins and corrections on both the server and a plain list of cows, and then checks that the screens move and correct the cow that they show.
 - **What was looked for:** src/looked_for.tests adds, retires and restores kinds, and compares each case with the buttons that the form showed.
-- **The limits:** that they apply to a trimmer's moves and pens too, and never to an examination. test/full_farm.mjs takes a farm on the built server to all three with 40,000 examinations, runs its screens' queries, and deletes it.
-- **Whole replies:** src/access.tests changes a farm's name, farmers, pens, cows, moves, visits, advice or findings, and fails if any route then sends a neighbor something different. It does the same for email addresses.
-- **All that the page shows.** test/big_herd.mjs also runs 2,000 cows through the built server, and sends it the largest arguments that a farmer can.
+- **The limits:** that they apply to a trimmer's moves and pens too, and never to an examination. test/full_farm.mjs takes a farm on the built server to all three with 40,000 examinations and 20 changes in every pen, runs its screens' queries, and deletes it.
+- **Whole replies:** src/access.tests changes a farm's name, farmers, pens, their changes, cows, moves, visits, advice or findings, and fails if any route then sends a neighbor something different. It does the same for email addresses.
+- **All that the page shows.** Tests in Chromium measure that the chute's foot buttons stay still, and that the figures fit at 390 and 1200 px. test/big_herd.mjs also runs 2,000 cows through the built server, and sends it the largest arguments that a farmer can.
 
 ## Finding your way
-src/state.stet has the data and its rules, and src/access.stet says who may see what. src/history.stet and src/tracing.stet do the tracing, and src/records.stet defines "just what's saved" for the claims. The other files in src/ export what the screens in site/src/ call, and share/ has what both sides use.
+src/state.stet has the data and its rules, and src/access.stet says who may see what. src/history.stet and src/tracing.stet do the tracing, share/checks.stet says what stands out, and src/records.stet defines "just what's saved" for the claims. The other files in src/ export what the screens in site/src/ call, and share/ has what both sides use.
 
 The page uses Stet's data table, dialogs, toasts, uploads, icons, Autosave and MultiSelect. It leaves these:
 - **Combobox,** for the tag at the chute, since its list would cover the buttons for the feet. A line under the field says which cow it is instead.
@@ -86,6 +102,6 @@ For a hosting service, run `stet release --verify --target x86_64-linux-gnu` and
 
 A query about a farm that's at its limits takes about a second, and deleting one takes three, during which other changes wait. Such a request may use up to 1 GiB (src/routes.stet).
 
-Once this release has saved an examination or added a kind, an earlier one won't start on its data, so take a backup first.
+An earlier release won't start on data that has a pen's changes in it, so take a backup before you upgrade.
 
 An earlier build let a visit be moved to a day after one of its cows had left. This one won't start on data where that was done, and its log names the row. Correct that visit's date in the earlier build first (`stet doc STORE-RULES.invariants`).
