@@ -80,11 +80,20 @@ fn kinds_to_trace(gathered: Survey) -> List<KindChoice> {
 
 // There's one for each of the days on which the pen was changed.
 fn effects_for(gathered: Survey, pen_id: PenId, kind: KindChoice, days: [Date]) -> List<Effect> {
+  spec traced = gathered.traces_of(kind, gathered.choices.visit_days)
+  claim result.size == days.size
+  claim every i, day in days {
+    result[i].kind == kind and result[i] == effect(traced, pen_id, kind, day, days)
+  }
+
   herd = gathered.traces_of(kind, gathered.choices.visit_days)
   days.map(day => effect(herd, pen_id, kind, day, days))
 }
 
 fn listed_change(gathered: Survey, id: ChangeId, change: PenChange, all: [Effect]) -> ListedChange {
+  claim result.id == id and result.details == pen_changes.details_of(change)
+  claim every row in result.effects { all.has(row) }
+
   effects = all.filter(it => gathered.choices.kind is not none or it.has_hits())
   is_waiting = effects.is_empty() and all.all(it => it.counts_from is not none)
   in_use = all.filter(it => not gathered.glossary.kinds[it.kind.id].is_retired)

@@ -20,6 +20,7 @@ export mutation record(
   pen_id: PenId,
   details: ChangeDetails,
 ) -> ChangeId {
+  claim if succeeds and (old db).is_consistent() { db.is_consistent() }
   claim has_only_edited(db, old db, farm_id, pen_id)
   claim if succeeds { access.viewer(old db, user, farm_id) succeeds }
 
