@@ -1,7 +1,7 @@
 # Notes
 
 ## Open questions
-None.
+- Should a problem on a foot that wasn't lifted last time be compared with the last examination that did lift it? The brief only speaks of her previous examination, so for now it's "First exam", and never new or lingering.
 
 ## Who may do what
 | | Farmer | Trimmer | Admin |
@@ -26,7 +26,9 @@ Anyone can create an account. It's a farmer's, and shows no herd until a trimmer
 - Only a trimmer sets the look-back periods.
 - Only a trimmer adds a farm or decides who its farmers are.
 - Only a farm's own farmers, or a trimmer, change its pens, cows and moves.
-- A problem is new only if the cow's previous examination looked for that kind, and found that foot free of it. If the foot had it then, it's lingering.
+- A problem is new only if the cow's previous examination looked for that kind, lifted that foot, and found the foot free of it. If the foot had it then, it's lingering.
+- No examination has a problem on a foot that it says wasn't lifted, and each has at least one foot lifted.
+- "Not lifted" changes no figure of a farm where every foot is lifted.
 - A problem is traced to the pen that the cow lived in on the look-back date: the day of the examination, less the period for that kind of problem.
 - A cow with no known pen on the look-back date is listed separately, and no pen is blamed for her.
 - A pen's share is the examined cows with a new problem traced to it, out of all the examined cows that lived in it back then.
@@ -48,28 +50,34 @@ Anyone can create an account. It's a farmer's, and shows no herd until a trimmer
 - Every examined cow is placed once for each kind of problem, by that kind's period, whether or not she has it. Under "Any problem" she counts in each pen that one of those dates puts her in, and as a new case only in the pen that her own problem points to.
 - A share counts a cow once in each pen. So over several visits, a pen that cows stay in has a higher share than one they pass through. Shares decide neither the order of the list nor which pens stand out.
 - A cow with both a new problem and a lingering one counts in both shares.
-- A check is one examination for one kind, where both it and her previous examination cover that kind. It belongs to her pen on that kind's look-back date, and with no known pen it counts nowhere. It's a hit if she has a new case of that kind, on however many feet.
+- A check is one examination for one kind, where both it and her previous examination cover that kind, and at least one foot was lifted at both. Otherwise no case could be new. It counts as one check, however many feet that is. It belongs to her pen on that kind's look-back date, and with no known pen it counts nowhere. It's a hit if she has a new case of that kind, on however many feet.
 - Over the chosen visits, a kind's rate is the farm's hits divided by its checks. A pen's "Found" is its hits, "Expected" is its checks times that rate, and "Extra" is found less expected. Under "Any problem", each is summed over the kinds.
 - Expected is rounded once, after that sum, to one decimal place with a half going up. Extra is found less the rounded figure, so a row always adds up.
 - The list of pens and its bars go by extra as shown, most first, and then by name. A pen with under 10 examined cows is marked "Few cows", and follows the rest. A pen with no checks says "Nothing to compare", and comes last. One with no examined cows isn't listed.
 - A pen stands out for a kind when it and the other pens together each have checks of at least 10 cows, at least 3 cows had a hit there, and its hits per check are higher, with Yates's chi-squared at least 10.83. Chance gives that once in a thousand times. A report makes many such comparisons, so now and then one will be chance.
+- The card of a pen that stands out gives its hits per check, and the other pens', as percentages too. They're rounded as a share is.
 - A pen's trend has the last 12 visits, apart from the farm's first.
 
 **Changes to a pen**
 - They're on the pen's screen, newest first, which the report and the farm's list of pens both link to. Each has 1 to 200 characters that aren't all blank, and is dated as a move is.
 - For the chosen kind, a change shows the pen's hits out of checks Before and After, from all visits, with the other pens' for the same dates. After has look-back dates from its day until the day before the pen's next change. Before has earlier ones, back to the day of the previous change.
 - It says "Too few cows" if either of the pen's sides has checks of under 10 cows. Otherwise it says "Fewer cases" or "More cases" if one side would stand out from the other at 6.63, and else "Could be chance". The other pens' figures don't affect that.
-- Under "Any problem", a change has a row for each kind with a hit on either of the pen's sides, even a retired one. Kinds are never summed.
+- Under "Any problem", a change has a row for each kind with a hit on either of the pen's sides, even a retired one. Kinds are never summed. The "Fewer cases" and "More cases" rows come first, and both they and the rest keep the order of the kinds.
 - A row of the latest change that has no checks After gives the first day on which an examination could count: the change's day plus that kind's look-back period. If the change has no rows, and no checks After for any kind, it gives the earliest such day of the kinds in use.
 - A new sample farm has a change that helped.
 
 **Examinations**
-- An examination covers all four feet, for the kinds that the form offered when it was first saved and any that it now has marked. A correction doesn't change what was offered, even if it changes the tag.
-- An examination that an earlier release saved covers the kinds that were on the list at the upgrade, retired or not, and none that's added later.
+- An examination covers the feet that were lifted, for the kinds that the form offered when it was first saved and any that it now has marked. A correction doesn't change what was offered, even if it changes the tag.
+- An examination that an earlier release saved covers the kinds that were on the list at the upgrade, retired or not, and none that's added later. One that was saved before there was "Not lifted" had all four feet lifted.
 - A problem whose kind her previous examination didn't cover is "First exam". She isn't counted among the cows who had their first exam. The report names such kinds under its headline, and so does the screen of a pen that has such a case.
+- A problem on a foot that her previous examination didn't lift is "First exam" too, and she isn't counted among those cows either. A report that covers such a case says why, and so does the screen of the pen that it points to.
+- Each cow starts with all four feet lifted. At the chute or in a correction, one tap marks a foot "Not lifted", and another takes that off. "Hinds only" marks both front feet, and takes nothing off.
+- Marking a problem takes "Not lifted" off that foot. A foot with a problem marked can't be made "Not lifted", and "Hinds only" leaves it alone.
+- An examination with no foot lifted is refused, with "Lift at least one foot."
+- The visit's list, the cow's screen and the spreadsheet's last column name the feet that weren't lifted, in the order of the chute's columns. She still counts as examined, and as "Sound" if nothing was found.
 - A look-back period is 0 to 365 days. The app starts with seven kinds of problem, whose periods are guesses for the trimmer to adjust.
 - A kind can be retired but not removed. It's still offered for a cow who had it last time, and still reported for the visits at which it was found.
-- The foot buttons at the chute stay where they are, whatever tag is typed. So a retired kind's row comes after the rest, and a long note from last time scrolls.
+- The foot buttons at the chute stay where they are, whatever tag is typed and whichever feet are "Not lifted". So a retired kind's row comes after the rest, and a long note from last time scrolls.
 - What's entered for the next cow stays on the trimmer's device until it's saved or discarded, as does a farmer's list of cows to move. A correction that's half made may be lost on a reload.
 - A farm has one visit a day. Farmers see findings as soon as they're saved.
 
