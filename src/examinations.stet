@@ -2,7 +2,7 @@
 import calls { Edit, Seen }
 import server/backend { Tx, User }
 import server/private_rows { Private }
-import ../share/hooves { Finding }
+import ../share/hooves { Finding, Foot }
 import ../share/tags { Tag }
 import ./access { Viewer }
 import ./cows
@@ -11,7 +11,12 @@ import ./state { CowId, Examination, FarmId, KindId, Note, State, VisitId }
 
 pub type Findings = state.Findings
 
-pub data ExamDetails { tag: Tag, findings: Findings = [], note: Note = "" }
+pub data ExamDetails {
+  tag: Tag,
+  findings: Findings = [],
+  note: Note = "",
+  not_lifted: List<Foot> = [],
+}
 
 // A form may be older than the list of kinds, so it sends the ones that it took to be `in_use`.
 export mutation record(
@@ -33,9 +38,31 @@ export mutation record(
     note: details.note,
     recorded_at: tx.now,
     offered,
+    not_lifted: checked_not_lifted(details),
   }
 
   add(edit db, viewer, visit_id, cow_id, examination)
+}
+
+fn checked_not_lifted(details: ExamDetails) -> List<Foot> {
+  claim succeeds
+    == ((any foot in Foot.all { not details.not_lifted.has(foot) })
+      and (every finding in details.findings { not details.not_lifted.has(finding.foot) }))
+  claim if succeeds { result == hooves.in_order(details.not_lifted) }
+
+  feet = hooves.in_order(details.not_lifted)
+  if Foot.all.all(foot => feet.has(foot)) {
+    fail calls.invalid("Lift at least one foot.", field: "not_lifted")
+  }
+
+  if details.findings.first_where(it => feet.has(it.foot)) is some(finding) {
+    fail calls.invalid(
+      "Her {finding.foot.label.lower_ascii()} has a problem marked, so it can't be “Not lifted”.",
+      field: "not_lifted",
+    )
+  }
+
+  feet
 }
 
 fn offered_kinds(db: State, in_use: List<KindId>?, hers: [Finding]) -> List<KindId> {
@@ -64,7 +91,13 @@ export mutation correct(
   }
 
   saved = viewer.examination(db, cow_id, visit_id)
-  corrected = Examination { ..saved, findings: details.findings, note: details.note }
+  corrected = Examination {
+    ..saved,
+    findings: details.findings,
+    note: details.note,
+    not_lifted: checked_not_lifted(details),
+  }
+
   db.examinations.remove((farm_id, cow_id, visit_id))
   add(edit db, viewer, visit_id, right_cow_id, corrected)
   cows.forget_if_unrecorded(edit db, viewer, cow_id)
@@ -102,6 +135,6 @@ fn add(edit db: State, viewer: Viewer, visit_id: VisitId, cow_id: CowId, examina
 }
 
 pub fn saved_details(db: State, viewer: Viewer, visit_id: VisitId, cow_id: CowId) -> ExamDetails {
-  Examination { findings, note, .. } = viewer.examination(db, cow_id, visit_id)
-  ExamDetails { tag: viewer.cow(db, cow_id).tag, findings, note }
+  Examination { findings, note, not_lifted, .. } = viewer.examination(db, cow_id, visit_id)
+  ExamDetails { tag: viewer.cow(db, cow_id).tag, findings, note, not_lifted }
 }

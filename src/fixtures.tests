@@ -72,15 +72,19 @@ pub fn TestFarm.redate(self, visit_id: Text, from: Str, to: Str) {
   _ = @trimmer.send(Server.visits.update(@id, visit_id, change))
 }
 
-// Reads a line such as "12 sole-ulcer LH foot-rot RF". A tag by itself is a sound cow.
+// Reads a line such as "12 sole-ulcer LH not-lifted RF". A tag by itself is a sound cow.
 pub fn examination(line: Str) -> ExamDetails {
   words = line.split(' ').list()
-  findings = words[1..].chunks(2).map(pair => {
+  marks = words[1..].chunks(2).map(pair => {
     foot = Foot.all.first_where(it => it.initials == pair[1]) else panic("that isn't a foot")
     Finding { kind_id: pair[0], foot }
   })
 
-  ExamDetails { tag: Tag(words[0]), findings: Findings(findings) }
+  ExamDetails {
+    tag: Tag(words[0]),
+    findings: Findings(marks.filter(it => it.kind_id != "not-lifted")),
+    not_lifted: marks.filter(it => it.kind_id == "not-lifted").map(it => it.foot),
+  }
 }
 
 // Returns the visit's id.

@@ -8,7 +8,7 @@ import server/members
 import server/private_rows { Private }
 import server/saved_state
 import server/store
-import ../share/hooves { Finding }
+import ../share/hooves { Finding, Foot }
 import ../share/tags { Tag }
 import ./dates
 import ./roles { Role }
@@ -71,13 +71,17 @@ pub type Findings = List<Finding>
   where it.size <= 100 and Set.of(it).size == it.size, "Mark each problem once on each foot."
 
 // `offered` has the kinds that were on the form when this was first saved. An earlier release saved
-// none, which stands for every kind that wasn't added later.
+// none, which stands for every kind that wasn't added later. A problem is only found on a foot
+// that was lifted, and at least one was.
 pub data Examination {
   findings: Findings,
   note: Note,
   recorded_at: Moment,
   offered: List<KindId>? = none,
+  not_lifted: List<Foot> = [],  // in the order of the chute's columns
 }
+  where findings.all(finding => not not_lifted.has(finding.foot))
+    and Foot.all.any(foot => not not_lifted.has(foot))
 
 // A farm has one visit a day, so a cow can't be examined twice on one day.
 pub type ExaminationKey = (FarmId, CowId, VisitId)
