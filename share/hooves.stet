@@ -24,7 +24,8 @@ pub fn is_offered(kind_id: Str, is_in_use: Bool, hers: [Finding]) -> Bool {
   is_in_use or hers.any(finding => finding.kind_id == kind_id)
 }
 
-// How a finding compares with the cow's previous examination, if she had one that looked for it.
+// How a finding compares with the cow's previous examination, if she had one that looked for it on
+// that foot.
 pub table Standing | label: Str {
   new              | "New"
   lingering        | "Lingering"

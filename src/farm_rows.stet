@@ -195,9 +195,10 @@ fn Viewer.dated(
   claim records.contents(row) is some(saved)
     and result.findings == saved.findings
     and result.note == saved.note
+    and result.not_lifted == saved.not_lifted
     and records.are_offered(result.offered, saved, db)
 
-  Examination { findings, note, offered, .. } = @open(row)
+  Examination { findings, note, offered, not_lifted, .. } = @open(row)
   visit = db.visits.get((@farm_id, visit_id)) else panic("an examination's visit exists")
   history.Examination {
     date: visit.date,
@@ -205,6 +206,7 @@ fn Viewer.dated(
     offered: offered else kinds.original_ids(db),
     visit_id,
     note,
+    not_lifted,
   }
 }
 

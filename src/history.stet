@@ -1,7 +1,7 @@
 // All that's known about one cow, and what follows from it. Nothing here depends on the order that
 // her records are in.
 import time { Date }
-import ../share/hooves { Finding, Standing }
+import ../share/hooves { Finding, Foot, Standing }
 import ./state { CowId, KindId, LookBack, PenId, VisitId }
 
 pub data Move { date: Date, pen_id: PenId }
@@ -12,6 +12,13 @@ pub data Examination {
   offered: List<KindId>,  // the kinds that were on the form when it was first saved
   visit_id: VisitId = "",
   note: Text = "",
+  not_lifted: List<Foot> = [],
+} where findings.all(finding => not not_lifted.has(finding.foot))
+
+pub fn Examination.lifted(self, foot: Foot) -> Bool {
+  claim result == (every it in @not_lifted { it != foot })
+
+  not @not_lifted.has(foot)
 }
 
 // Whether the trimmer looked for this kind of problem.
@@ -78,25 +85,55 @@ spec fn History.is_previous(self, previous: Examination, day: Date) -> Bool {
   previous.date < day and (every it in @examinations { it.date <= previous.date or it.date >= day })
 }
 
-// Whether her previous examination looked for this kind, so that a case on this day could be new.
-pub fn History.is_follow_up(self, examined_on: Date, kind_id: KindId) -> Bool {
+// Whether her previous examination looked for this kind on this foot, so that a case there on this
+// day could be new.
+spec fn History.is_follow_up(self, examined_on: Date, kind_id: KindId, foot: Foot) -> Bool {
   claim if (every it in @examinations { it.date >= examined_on }) {
     not result
   } else {
     any previous in @examinations {
-      @is_previous(previous, examined_on) and result == previous.covers(kind_id)
+      @is_previous(previous, examined_on)
+        and result == (previous.covers(kind_id) and previous.lifted(foot))
     }
   }
 
-  @examination_before(examined_on) is some(previous) and previous.covers(kind_id)
+  @examination_before(examined_on) is some(previous)
+    and previous.covers(kind_id)
+    and previous.lifted(foot)
+}
+
+// Whether this examination could have found a new case of this kind, on any foot.
+pub fn History.is_check(self, examination: Examination, kind_id: KindId) -> Bool {
+  claim result
+    == (examination.covers(kind_id)
+      and (any foot in Foot.all {
+        examination.lifted(foot) and @is_follow_up(examination.date, kind_id, foot)
+      }))
+
+  // For a cow whose feet were all lifted, it only depends on the kinds that were looked for.
+  claim if examination.not_lifted.is_empty() and @had_every_foot_lifted() {
+    result
+      == (examination.covers(kind_id)
+        and @examination_before(examination.date)?.covers(kind_id) == true)
+  }
+
+  if not examination.covers(kind_id) { return false }
+  previous = @examination_before(examination.date) else return false
+  previous.covers(kind_id)
+    and Foot.all.any(foot => examination.lifted(foot) and previous.lifted(foot))
+}
+
+spec fn History.had_every_foot_lifted(self) -> Bool {
+  every it in @examinations { it.not_lifted.is_empty() }
 }
 
 pub fn History.standing(self, examined_on: Date, finding: Finding) -> Standing {
-  claim (result is :first_exam) == not @is_follow_up(examined_on, finding.kind_id)
+  claim (result is :first_exam) == not @is_follow_up(examined_on, finding.kind_id, finding.foot)
   claim if result is not :first_exam {
     any previous in @examinations {
       @is_previous(previous, examined_on)
         and previous.covers(finding.kind_id)
+        and previous.lifted(finding.foot)
         and (result is :new) == not previous.findings.has(finding)
     }
   }
@@ -110,11 +147,26 @@ pub fn History.standing(self, examined_on: Date, finding: Finding) -> Standing {
     result is :first_exam
   }
 
+  // Nor is it new on a foot that nobody had lifted before, where it may have been for years.
+  claim if (every it in @examinations {
+    it.date >= examined_on or it.not_lifted.has(finding.foot)
+  }) {
+    result is :first_exam
+  }
+
+  // For a cow whose feet were all lifted, the foot never makes it a first exam.
+  claim if @had_every_foot_lifted() {
+    (result is :first_exam) == (@examination_before(examined_on)?.covers(finding.kind_id) != true)
+  }
+
   // A foot that has been bad at every examination is never passed off as a new case.
   claim if (every it in @examinations { it.findings.has(finding) }) { result is not :new }
 
   previous = @examination_before(examined_on) else return :first_exam
-  if not previous.covers(finding.kind_id) { return :first_exam }
+  if not previous.covers(finding.kind_id) or not previous.lifted(finding.foot) {
+    return :first_exam
+  }
+
   if previous.findings.has(finding) { :lingering } else { :new }
 }
 

@@ -1,10 +1,14 @@
 // A foot that the trimmer didn't lift.
 import calls { Edit }
+import test_tabs { css }
 import server/scenarios { kill, start, stored_rows }
 import ../share/hooves { Foot }
+import ../share/tally { Tally }
+import ./cow_record
 import ./examinations
-import ./fixtures { examination, new_farm, TestFarm }
+import ./fixtures { examination, new_farm, numbered, rows, TestFarm }
 import ./main { play }
+import ./report
 import ./visit_sheet
 
 const hinds_only = "not-lifted LF not-lifted RF"
@@ -62,5 +66,83 @@ test "a correction from a screen that's out of date doesn't undo â€œNot liftedâ€
     correcting = Server.examinations.correct(farm.id, visit, farm.cow_id("7"), change)
     expect farm.trimmer.send(correcting) fails _
     expect saved_feet(farm, "2026-10-01") == [Foot.left_front, Foot.right_front]
+  })
+}
+
+// ## What's new, and what's a check
+
+// All of cow 7's cases, oldest first.
+fn cases_of_seven(farm: TestFarm) -> List<Text> {
+  cow = farm.farmer.send(Server.cow_record.show(farm.id, farm.cow_id("7")))
+  cow.examinations.flat_map(it => it.cases).map(it => "{it.foot.initials} {it.standing.name}")
+}
+
+test "a problem isn't new on a foot that wasn't lifted last time" with scenarios {
+  play(() => {
+    farm = new_farm()
+    _ = farm.examine("2026-03-01", ["7 foot-rot LF"])
+    _ = farm.examine("2026-06-01", ["7 {hinds_only}"])
+    _ = farm.examine("2026-10-01", ["7 foot-rot LF foot-rot RF foot-rot LH"])
+    expect cases_of_seven(farm) == ["LF first_exam", "LH new", "LF first_exam", "RF first_exam"]
+    farm.correct("2026-06-01", "7 not-lifted LF")
+    expect cases_of_seven(farm) == ["LF first_exam", "RF new", "LH new", "LF first_exam"]
+  })
+}
+
+// Cows 1 to 10 are in A, and 11 to 20 in B.
+fn two_pens() -> TestFarm {
+  farm = new_farm()
+  farm.move_all(numbered(1, 10), farm.add_pen("A"))
+  farm.move_all(numbered(11, 20), farm.add_pen("B"))
+  farm
+}
+
+test "a cow whose hinds alone were lifted counts as examined, and as a whole check"
+    with scenarios, test_tabs {
+  play(() => {
+    farm = two_pens()
+    farm.examine_all("2026-06-01", numbered(1, 20))
+    for cow in 1..=10 {
+      _ = farm.examine("2026-10-01", [
+        "{cow} {hinds_only}{if cow <= 3 { " sole-ulcer LH" } else { "" }}",
+      ])
+    }
+
+    farm.examine_all("2026-10-01", numbered(11, 20), lame: [("sole-ulcer", [11])])
+    tab = farm.farmer.open_tab("/farms/{farm.id}/visits/{farm.visit("2026-10-01")}")
+    expect tab.texts(css(".stats dd")) == ["20", "4", "0", "16"]
+    tab.visit("/farms/{farm.id}?visits=2026-10-01&problem=sole-ulcer")
+    expect rows(tab, "Pens") == [
+      "A | 3 | 2.0 | +1.0 | 30% (3) | 0% (0) | 0 | 10",
+      "B | 1 | 2.0 | -1.0 | 10% (1) | 0% (0) | 0 | 10",
+    ]
+  })
+}
+
+// Every cow has had foot rot on her left front all along, but only B's were lifted in June.
+test "a pen isn't blamed for old cases on feet that weren't lifted last time" with scenarios {
+  play(() => {
+    farm = two_pens()
+    for cow in 1..=20 {
+      _ = farm.examine("2026-06-01", ["{cow} {if cow <= 10 { hinds_only } else { "foot-rot LF" }}"])
+      _ = farm.examine("2026-10-01", ["{cow} foot-rot LF"])
+    }
+
+    shown = farm.farmer.send(Server.report.show(farm.id, :latest(1), "foot-rot"))
+    expect shown.pens.map(pen => pen.tally)
+      == [Tally { examined: 10, with_first_exam: 10 }, Tally { examined: 10, with_lingering: 10 }]
+    expect shown.comparisons.filter(it => it.stands_out) == [] and shown.first_timers == 0
+  })
+}
+
+test "an examination is only a check if it lifts a foot that was lifted last time" with scenarios {
+  (june, checks) = each(("not-lifted LH not-lifted RH", 0), ("not-lifted LH", 1))
+  play(() => {
+    farm = two_pens()
+    _ = farm.examine("2026-06-01", ["7 {june}"])
+    _ = farm.examine("2026-10-01", ["7 {hinds_only}"])
+    shown = farm.farmer.send(Server.report.show(farm.id, :latest(1), none))
+    expect shown.comparisons.map(it => (it.tally.examined, it.checks.here.total))
+      == List.filled(7, (1, checks))
   })
 }

@@ -41,6 +41,7 @@ pub spec fn are_examinations(
     contents(db.examinations.row((farm_id, cow_id, it.visit_id))) is some(saved)
       and it.findings == saved.findings
       and it.note == saved.note
+      and it.not_lifted == saved.not_lifted
       and are_offered(it.offered, saved, db)
       and db.visits.row((farm_id, it.visit_id))?.date == it.date
   })

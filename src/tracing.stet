@@ -25,7 +25,7 @@ pub fn Scope.covers(self, date: Date) -> Bool {
 pub data Trace {
   look_back_date: Date,
   pen_id: PenId?,
-  is_check: Bool,  // Both this examination and her previous one looked for this kind.
+  is_check: Bool,  // Both this examination and her previous one looked for this kind on some foot.
   has_new: Bool,
   has_lingering: Bool,
   has_first_exam: Bool,
@@ -58,8 +58,7 @@ pub fn traces(cow: History, scope: Scope) -> List<Trace> {
 fn trace(cow: History, examination: Examination, problem: Problem) -> Trace {
   claim result.look_back_date.day_number() == examination.date.day_number() - problem.look_back
   claim result.pen_id == cow.pen_back_then(examination.date, problem.look_back)
-  claim result.is_check
-    == (examination.covers(problem.kind_id) and cow.is_follow_up(examination.date, problem.kind_id))
+  claim result.is_check == cow.is_check(examination, problem.kind_id)
   claim result.has_new == (any finding in examination.findings {
     finding.kind_id == problem.kind_id and cow.standing(examination.date, finding) is :new
   })
@@ -78,8 +77,7 @@ fn trace(cow: History, examination: Examination, problem: Problem) -> Trace {
   Trace {
     look_back_date: history.look_back_date(examination.date, problem.look_back),
     pen_id: cow.pen_back_then(examination.date, problem.look_back),
-    is_check: examination.covers(problem.kind_id)
-      and cow.is_follow_up(examination.date, problem.kind_id),
+    is_check: cow.is_check(examination, problem.kind_id),
     has_new: has(cow, examination, problem, :new),
     has_lingering: has(cow, examination, problem, :lingering),
     has_first_exam: has(cow, examination, problem, :first_exam),

@@ -9,8 +9,19 @@ pub type Ailment = ulcer | rot
 pub type Days = Int where 0 <= it <= 5
 
 // What happens to a cow on one day. She's examined if `found` is there, on a form that has
-// every ailment but `left_off`.
-pub data DiaryDay { moved_to: Pen?, found: List<(Ailment, Foot)>?, left_off: Ailment? }
+// every ailment but `left_off`. The trimmer lifts the feet of a `pair`, or else all four, and any
+// other that has a problem.
+pub data DiaryDay {
+  moved_to: Pen?,
+  found: List<(Ailment, Foot)>?,
+  left_off: Ailment?,
+  pair: (Foot, Foot)?,
+}
+
+fn DiaryDay.lifts(self, foot: Foot) -> Bool {
+  (one, other) = @pair else return true
+  foot == one or foot == other or @found?.any(it => it.1 == foot) == true
+}
 
 pub fn date_of(day_index: Int) -> Date {
   day("2027-02-26").plus_days(day_index) else panic("it's near")
@@ -24,7 +35,8 @@ pub fn history_from(diary: [DiaryDay]) -> History {
     found = entry.found else continue
     findings = found.map(((ailment, foot)) => Finding { kind_id: ailment.name, foot })
     offered = Ailment.all.filter(it => it != entry.left_off).map(it => Text(it.name))
-    cow.examinations.push(Examination { date: date_of(i), findings, offered })
+    not_lifted = Foot.all.filter(foot => not entry.lifts(foot))
+    cow.examinations.push(Examination { date: date_of(i), findings, offered, not_lifted })
   }
 
   cow
@@ -39,7 +51,7 @@ fn model(
   through: Int,
 ) -> Tally {
   var tally = Tally {}, pen_each_day = List<Pen?>(), previous: List<(Ailment, Foot)>? = none
-  var overlooked: Ailment? = none
+  var overlooked: Ailment? = none, lifted_last_time = List<Foot>()
   for today, entry in diary {
     yesterdays_pen = if today == 0 { none } else { pen_each_day[today - 1] }
     pen_each_day.push(if entry.moved_to is none { yesterdays_pen } else { entry.moved_to })
@@ -53,6 +65,7 @@ fn model(
         match previous {
           none => tally.with_first_exam = 1
           some(_) if ailment == overlooked => tally.with_first_exam = 1
+          some(_) if not lifted_last_time.has(foot) => tally.with_first_exam = 1
           some(before) if before.has((ailment, foot)) => tally.with_lingering = 1
           some(_) => tally.with_new = 1
         }
@@ -60,6 +73,7 @@ fn model(
     }
 
     previous = copy found
+    lifted_last_time = Foot.all.filter(foot => entry.lifts(foot))
     overlooked = if found.any(it => it.0 == entry.left_off) { none } else { entry.left_off }
   }
 
@@ -97,15 +111,22 @@ test "a pen's tally is the one that a diary of each day gives" (
 // hit.
 pub fn model_checks(diary: [DiaryDay], ailment: Ailment, days: Days) -> List<(Int, Pen, Bool)> {
   var checks = List<(Int, Pen, Bool)>(), lame_last_time: List<Foot>? = none
+  var lifted_last_time = List<Foot>()
   for today, entry in diary {
     found = entry.found else continue
     lame = Foot.all.filter(foot => found.has((ailment, foot)))
     was_looked_for = entry.left_off != ailment or not lame.is_empty()
     pen = diary[..max(0, today - days + 1)].filter_map(it => it.moved_to).last()
-    if was_looked_for and lame_last_time is some(before) and pen is some(known) {
-      checks.push((today - days, known, lame.any(foot => not before.has(foot))))
+    lifted_twice = lifted_last_time.filter(foot => entry.lifts(foot))
+    if was_looked_for
+        and not lifted_twice.is_empty()
+        and lame_last_time is some(before)
+        and pen is some(known) {
+      is_hit = lifted_twice.any(foot => lame.has(foot) and not before.has(foot))
+      checks.push((today - days, known, is_hit))
     }
 
+    lifted_last_time = Foot.all.filter(foot => entry.lifts(foot))
     lame_last_time = if was_looked_for { lame } else { none }
   }
 
