@@ -27,6 +27,7 @@
 .badge.is-lingering { background: color-mix(in oklab, var(--lingering) 12%, transparent); color: var(--lingering) }
 .case { padding-block: 0.15rem }
 .case small { white-space: nowrap }
+.not-lifted { margin: 0; color: var(--muted-foreground) }
 .note { margin: 0; color: var(--muted-foreground); font-style: italic; overflow-wrap: anywhere }
 
 /* A cow's tag looks like the one in her ear. */

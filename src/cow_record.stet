@@ -1,6 +1,7 @@
 // One cow's whole record: where she has lived, and what was found on her feet.
 import time { Date }
 import server/backend { User }
+import ../share/hooves { Foot }
 import ../share/tags { Tag }
 import ./access
 import ./cases { Case }
@@ -10,7 +11,7 @@ import ./state { CowId, FarmId, PenId, State, VisitId }
 // `until` is the day that she moved on or left, if she has.
 pub data Stay { pen_id: PenId, pen: Text, from: Date, until: Date?, recorded_by: Text }
 
-pub data CowExamination { key visit_id: VisitId, date: Date, note: Text, cases: List<Case> }
+pub data CowExamination { key visit_id: VisitId, date: Date, note: Text, cases: List<Case>, not_lifted: List<Foot> }
 
 // Both lists are oldest first.
 pub data CowRecord {
@@ -42,6 +43,7 @@ export query show(user: User, db: State, farm_id: FarmId, cow_id: CowId) -> CowR
       date: it.date,
       note: it.note,
       cases: glossary.cases(cow, it),
+      not_lifted: it.not_lifted,
     }
   })
 

@@ -39,7 +39,7 @@ test "old cases of a kind that has just been added aren't new, and blame no pen"
     expect shown.first_timers == (if span is :all { 40 } else { 0 })
     expect farm.farmer.send(Server.spreadsheet.findings(farm.id, span))
       .lines()
-      .has("2026-10-01,1,Corkscrew claw,Left hind,First exam,2026-08-02,A,")
+      .has("2026-10-01,1,Corkscrew claw,Left hind,First exam,2026-08-02,A,,")
   })
 }
 

@@ -1,5 +1,6 @@
 // A foot that the trimmer didn't lift.
 import calls { Edit }
+import csv
 import test_tabs { css }
 import server/scenarios { kill, start, stored_rows }
 import ../share/hooves { Foot }
@@ -9,6 +10,8 @@ import ./examinations
 import ./fixtures { examination, new_farm, numbered, rows, TestFarm }
 import ./main { play }
 import ./report
+import ./spreadsheet
+import ./state { Note }
 import ./visit_sheet
 
 const hinds_only = "not-lifted LF not-lifted RF"
@@ -116,6 +119,8 @@ test "a cow whose hinds alone were lifted counts as examined, and as a whole che
       "A | 3 | 2.0 | +1.0 | 30% (3) | 0% (0) | 0 | 10",
       "B | 1 | 2.0 | -1.0 | 10% (1) | 0% (0) | 0 | 10",
     ]
+
+    expect sheet_rows(farm).has("2026-10-01,4,Sound,,,,,,Left front; Right front")
   })
 }
 
@@ -144,5 +149,54 @@ test "an examination is only a check if it lifts a foot that was lifted last tim
     shown = farm.farmer.send(Server.report.show(farm.id, :latest(1), none))
     expect shown.comparisons.map(it => (it.tally.examined, it.checks.here.total))
       == List.filled(7, (1, checks))
+  })
+}
+
+// ## Where it's shown
+
+fn sheet_rows(farm: TestFarm) -> List<Text> {
+  sheet = farm.farmer.send(Server.spreadsheet.findings(farm.id, :all))
+  sheet.lines()[1..].map(line => Text(line))
+}
+
+test "the visit's list, her screen and each of her rows in the spreadsheet name the feet"
+    with scenarios, test_tabs {
+  play(() => {
+    farm = two_pens()
+    _ = farm.examine("2026-06-01", ["7"])
+    visit = farm.examine("2026-10-01", [
+      "7 sole-ulcer LH foot-rot LH not-lifted RH not-lifted LF",
+      "8",
+      "9 {hinds_only}",
+    ])
+    tab = farm.farmer.open_tab("/farms/{farm.id}/visits/{visit}")
+    expect tab.texts(css("tbody :is(.tag, .status, .not-lifted)")) == [
+      "9", "Sound", "Not lifted: left front, right front",
+      "8", "Sound",
+      "7", "Not lifted: left front, right hind",
+    ]
+
+    tab.click(css("a.tag", text: "7"))
+    expect tab.texts(css(".examinations :is(.day, .not-lifted)"))
+      == ["Oct 1, 2026", "Not lifted: left front, right hind", "Jun 1, 2026"]
+    expect sheet_rows(farm) == [
+      "2026-06-01,7,Sound,,,,,,",
+      "2026-10-01,7,Foot rot,Left hind,New,2026-09-24,A,,Left front; Right hind",
+      "2026-10-01,7,Sole ulcer,Left hind,New,2026-07-23,A,,Left front; Right hind",
+      "2026-10-01,8,Sound,,,,,,",
+      "2026-10-01,9,Sound,,,,,,Left front; Right front",
+    ]
+  })
+}
+
+test "the spreadsheet's last column is still its own after a note that has to be escaped"
+    with scenarios {
+  (note, cell) = each(("Block, \"inner\"\r\n", "Block, \"inner\"\r\n"), ("=1;=2", "'=1;'=2"))
+  play(() => {
+    farm = new_farm()
+    _ = farm.examine("2026-10-01", ["7"])
+    farm.correct("2026-10-01", "7 {hinds_only}", note: Note(note))
+    sheet = farm.farmer.send(Server.spreadsheet.findings(farm.id, :all))
+    expect csv.rows(sheet, ',')[1][7..] == [cell, "Left front; Right front"]
   })
 }

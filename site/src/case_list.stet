@@ -1,6 +1,6 @@
 // The problems that were found on one cow, each with the pen that it points to.
 import locale
-import ../../share/hooves { Standing }
+import ../../share/hooves { Foot, Standing }
 import ../../src/cases { Case }
 
 pub view CaseList(cases: List<Case>) {
@@ -14,6 +14,12 @@ pub view CaseList(cases: List<Case>) {
         if case.pen is some(pen) { "in {pen} on {day}" } else { "no known pen on {day}" }
       </small>
     </div>
+  }
+}
+
+pub view NotLifted(feet: List<Foot>) {
+  if not feet.is_empty() {
+    <p class="not-lifted">"Not lifted: {feet.map(foot => foot.label.lower_ascii()).join(", ")}"</p>
   }
 }
 

@@ -6,7 +6,7 @@ import widgets/dialog
 import ../../src/account
 import ../../src/cow_record { CowExamination, CowRecord, Stay }
 import ../../src/moves
-import ./case_list { CaseList }
+import ./case_list { CaseList, NotLifted }
 import ./cow_actions { CowActions }
 import ./cow_timeline { CowTimeline }
 import ./farm_layout { FarmLayout }
@@ -62,6 +62,7 @@ view ExaminationRow(farm: Text, examination: CowExamination) {
     </a>
     <div>
       <CaseList cases={examination.cases}/>
+      <NotLifted feet={examination.not_lifted}/>
       if not examination.note.is_blank() { <p class="note">{examination.note}</p> }
     </div>
   </li>

@@ -2,7 +2,7 @@
 import icons { Icon }
 import extra/data_table { actions_column, column }
 import ../../src/visit_sheet { ExaminedCow }
-import ./case_list { CaseList }
+import ./case_list { CaseList, NotLifted }
 import ./table_footer { TableFooter }
 
 pub view ExaminedTable(
@@ -30,6 +30,7 @@ pub view ExaminedTable(
         if field == "findings" {
           <div>
             <CaseList cases={cow.cases}/>
+            <NotLifted feet={cow.details.not_lifted}/>
             if not cow.details.note.is_blank() { <p class="note">{cow.details.note}</p> }
           </div>
         } else if field == "actions" {
