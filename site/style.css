@@ -58,6 +58,9 @@ a.tag:hover { background: #f2cc3c }
   .pen-ranking :is(th, td):not(:first-child) { padding-inline: 0.75rem 0 }
 }
 
+/* A refusal about the feet goes above them, where it's in view on a phone and moves no button. */
+.feet > .field-error { position: absolute; inset: auto 0 100%; margin: 0; padding-block: 0.2rem; background: var(--card) }
+
 footer > .aside { margin-inline-end: auto }
 
 fieldset.bare { display: grid; gap: 0.35rem; min-width: 0; margin: 0; padding: 0; border: 0 }

@@ -11,7 +11,13 @@ import ./state { CowId, FarmId, PenId, State, VisitId }
 // `until` is the day that she moved on or left, if she has.
 pub data Stay { pen_id: PenId, pen: Text, from: Date, until: Date?, recorded_by: Text }
 
-pub data CowExamination { key visit_id: VisitId, date: Date, note: Text, cases: List<Case>, not_lifted: List<Foot> }
+pub data CowExamination {
+  key visit_id: VisitId,
+  date: Date,
+  note: Text,
+  cases: List<Case>,
+  not_lifted: List<Foot>,
+}
 
 // Both lists are oldest first.
 pub data CowRecord {

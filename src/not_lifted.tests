@@ -1,7 +1,7 @@
 // A foot that the trimmer didn't lift.
 import calls { Edit }
 import csv
-import test_tabs { css }
+import test_tabs { BrowserTab, css, wait }
 import server/scenarios { kill, start, stored_rows }
 import ../share/hooves { Foot }
 import ../share/tally { Tally }
@@ -198,5 +198,128 @@ test "the spreadsheet's last column is still its own after a note that has to be
     farm.correct("2026-10-01", "7 {hinds_only}", note: Note(note))
     sheet = farm.farmer.send(Server.spreadsheet.findings(farm.id, :all))
     expect csv.rows(sheet, ',')[1][7..] == [cell, "Left front; Right front"]
+  })
+}
+
+// ## At the chute
+
+fn open_chute(farm: TestFarm) -> BrowserTab {
+  farm.trimmer.open_tab("/farms/{farm.id}/visits/{farm.visit("2026-10-01")}")
+}
+
+// The buttons that are pressed in one form.
+fn marks(tab: BrowserTab, form: Str = "form.card") -> List<Text> {
+  labels = ["Not lifted", "Foot rot", "Heel erosion", "Sole ulcer"].flat_map(
+    row => Foot.all.map(foot => "{row}, {foot.label.lower_ascii()}")
+  )
+  pressed = labels.filter(it => tab.count(css("{form} [aria-label='{it}'][aria-pressed=true]")) > 0)
+  expect tab.count(css("{form} [aria-pressed=true]")) == pressed.size
+  pressed
+}
+
+test "the trimmer lifts a cow's hinds only, and then corrects that" with scenarios, test_tabs {
+  play(() => {
+    farm = two_pens()
+    _ = farm.examine("2026-06-01", ["7"])
+    tab = open_chute(farm)
+    tab.type("Cow's tag", "7")
+    for label in ["Hinds only", "Sole ulcer, left hind", "Save 1 problem"] { tab.click(label) }
+    expect tab.texts(css(".not-lifted")) == ["Not lifted: left front, right front"]
+    expect marks(tab).is_empty()
+    expect sheet_rows(farm) == [
+      "2026-06-01,7,Sound,,,,,,",
+      "2026-10-01,7,Sole ulcer,Left hind,New,2026-07-23,A,,Left front; Right front",
+    ]
+
+    tab.click("Correct cow 7")
+    for foot in ["right hind", "left front", "right front"] {
+      tab.click(css("dialog [aria-label='Not lifted, {foot}']"))
+    }
+
+    tab.click("Save correction")
+    kill()
+    start([])
+    tab.reload()
+    expect tab.texts(css("tbody :is(.badge, .not-lifted)")) == ["New", "Not lifted: right hind"]
+  })
+}
+
+test "a foot is never both “Not lifted” and lame, and its mark outlasts a reload"
+    with scenarios, test_tabs {
+  play(() => {
+    tab = open_chute(new_farm())
+    tab.type("Cow's tag", "30")
+    tab.click("Foot rot, left front")
+    expect tab.is_disabled("Not lifted, left front")
+    for _ in 0..2 {
+      tab.click("Hinds only")
+      expect marks(tab) == ["Not lifted, right front", "Foot rot, left front"]
+    }
+
+    tab.click("Not lifted, right hind")
+    wait(3s)
+    tab.reload()
+    expect marks(tab)
+      == ["Not lifted, right front", "Not lifted, right hind", "Foot rot, left front"]
+    tab.click("Heel erosion, right hind")
+    expect marks(tab)
+      == ["Not lifted, right front", "Foot rot, left front", "Heel erosion, right hind"]
+    tab.click("Save 2 problems")
+    expect tab.count(css(".case")) == 2
+    expect tab.texts(css(".not-lifted")) == ["Not lifted: right front"]
+  })
+}
+
+test "two people's corrections that clash on a foot aren't saved until one mark is taken off"
+    with scenarios, test_tabs {
+  play(() => {
+    farm = new_farm()
+    _ = farm.examine("2026-10-01", ["7"])
+    tab = open_chute(farm)
+    tab.click("Correct cow 7")
+    tab.click(css("dialog [aria-label='Foot rot, left front']"))
+    farm.correct("2026-10-01", "7 {hinds_only}")
+    wait(5s)
+    for _ in 0..2 { tab.click("Save correction") }
+    expect tab.has_text(css("dialog"), "Her left front has a problem marked")
+    tab.click(css("dialog [aria-label='Not lifted, left front']"))
+    tab.click("Save correction")
+    expect cases_of_seven(farm) == ["LF first_exam"]
+    expect saved_feet(farm, "2026-10-01") == [Foot.right_front]
+  })
+}
+
+test "on a phone, no foot button moves as feet are marked, or when all four are refused"
+    with scenarios, test_tabs {
+  set_time_limit(2m)
+  (form, save) = each(("form.card", "Save as sound"), ("dialog", "Save correction"))
+  play(() => {
+    farm = new_farm()
+    _ = farm.examine("2026-10-01", ["7"])
+    tab = open_chute(farm)
+    tab.resize(390, 1_200)
+    if form == "dialog" { tab.click("Correct cow 7") } else { tab.type("Cow's tag", "8") }
+    buttons = css("{form} .feet button")
+    places = tab.bounding_boxes(buttons)
+    expect places.size == 33
+    for target in [
+      ".hinds-only",
+      "[aria-label='Not lifted, left hind']",
+      "[aria-label='Not lifted, right hind']",
+    ] {
+      tab.click(css("{form} {target}"))
+      expect tab.bounding_boxes(buttons) == places
+    }
+
+    tab.click(save)
+    expect tab.is_visible("Lift at least one foot.") and stored_rows("examinations").size == 1
+    expect tab.bounding_boxes(buttons) == places
+    refusal = tab.bounding_box(css("{form} .field-error"))
+    expect refusal.y + refusal.height <= places[0].y
+    expect not tab.overflows_horizontally(css("html, {form}, {form} .feet"))
+    tab.click(css("{form} [aria-label='Not lifted, left hind']"))
+    expect tab.bounding_boxes(buttons) == places
+    tab.click(save)
+    expect saved_feet(farm, "2026-10-01") == [Foot.left_front, Foot.right_front, Foot.right_hind]
   })
 }

@@ -7,11 +7,16 @@
 .about p { margin: 0 }
 .about p:not(.same-cow) { overflow-y: auto; overflow-wrap: anywhere }
 
-.feet { display: grid; grid-template-columns: minmax(0, 1fr) repeat(4, 2.9rem); gap: 0.3rem; align-items: center; outline: 0 }
+.feet { position: relative; display: grid; grid-template-columns: minmax(0, 1fr) repeat(4, 2.9rem); gap: 0.3rem; align-items: center; outline: 0 }
 abbr { color: var(--muted-foreground); font-size: 0.85rem; font-weight: 650; text-align: center; text-decoration: none }
 .kind { line-height: 1.15; overflow-wrap: anywhere }
-.foot { display: grid; place-items: center; height: 2.6rem; border: 1px solid var(--input); border-radius: var(--radius); background: var(--background); font-weight: 700 }
-.foot:hover { background: var(--accent) }
+.foot, .lift { display: grid; place-items: center; height: 2.6rem; border: 1px solid var(--input); border-radius: var(--radius); background: var(--background); font-weight: 700 }
+.foot:hover, .lift:hover:enabled { background: var(--accent) }
 .foot.was-there { border: 2px dashed var(--lingering); color: var(--lingering); font-size: 0.75rem }
 .foot[aria-pressed="true"] { border: 0; background: var(--new); color: var(--background) }
 .foot.was-there[aria-pressed="true"] { background: var(--lingering) }
+
+.lifting { display: grid; grid-column: 1 / -1; grid-template-columns: subgrid; align-items: center; padding-bottom: 0.4rem; border-bottom: 1px solid var(--border); outline: 0; scroll-margin-top: 10rem }
+.hinds-only { justify-self: start; height: 2.6rem }
+.lift[aria-pressed="true"]:enabled { border: 0; background: var(--muted-foreground); color: var(--background) }
+.lift:disabled { opacity: 0.35 }

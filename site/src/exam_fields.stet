@@ -1,4 +1,4 @@
-// The fields of an examination. One tap marks one problem on one foot.
+// The fields of an examination. One tap marks one problem on one foot, or that it wasn't lifted.
 import editing { Draft }
 import locale
 import ../../share/hooves { Finding, Foot }
@@ -22,6 +22,8 @@ pub view ExamFields(
   live answer = Server.chute.look_up(farm, visit, @tag, corrected)
   live last_findings = if @answer is some(some(cow)) { cow.last_time?.findings else [] } else { [] }
   live findings = @exam.findings.value() else []
+  live not_lifted = @exam.not_lifted.value() else []
+  live lame_feet = @findings.map(finding => finding.foot)
 
   // A retired kind's row comes and goes with the cow, and mustn't push the others down.
   live retired_last = known_kinds.sorted_by(kind => kind.details.is_retired)
@@ -30,6 +32,16 @@ pub view ExamFields(
     var marked = @findings.filter(other => other != finding)
     if is_there { marked.push(finding) }
     @exam.findings.set(Findings.of(marked) else return)
+    if is_there { lift(finding.foot) }
+  }
+
+  fn lift(foot: Foot) {
+    @exam.not_lifted.set(@not_lifted.filter(other => other != foot))
+  }
+
+  fn leave_down(feet: [Foot]) {
+    sound = feet.filter(foot => not @lame_feet.has(foot))
+    @exam.not_lifted.set(hooves.in_order(@not_lifted + sound))
   }
 
   <div class="which-cow">
@@ -57,8 +69,34 @@ pub view ExamFields(
     </div>
   </div>
   <div id="{id}-feet" class="feet" role="group" aria-label="Problems on each foot" tabindex="-1">
-    <span></span>
+    <button type="button" class="hinds-only" on.click={leave_down([:left_front, :right_front])}>
+      "Hinds only"
+    </button>
     for foot in Foot.all key foot { <abbr title={foot.label}>{foot.initials}</abbr> }
+    <div
+      class="lifting"
+      role="group"
+      aria-label="Feet"
+      tabindex="-1"
+      form-part={edit @exam.not_lifted}
+    >
+      <span class="kind">"Not lifted"</span>
+      for foot in Foot.all key foot {
+        is_down = @not_lifted.has(foot)
+
+        // Two people's corrections can leave a foot with both marks, so this can always come off.
+        <button
+          type="button"
+          class="plain lift"
+          aria-label="Not lifted, {foot.label.lower_ascii()}"
+          aria-pressed={is_down}
+          disabled={@lame_feet.has(foot) and not is_down}
+          on.click={if is_down { lift(foot) } else { leave_down([foot]) }}
+        >
+          if is_down { "✕" }
+        </button>
+      }
+    </div>
     for kind in @retired_last
         if hooves.is_offered(kind.id, not kind.details.is_retired, @findings + @last_findings) {
       <span class="kind">{kind.details.name}</span>
