@@ -17,6 +17,7 @@ pub data Case {
   kind: Text,
   foot: Foot,
   standing: Standing,
+  is_newly_lifted: Bool,  // Her previous examination didn't lift this foot.
   look_back_date: Date,
   pen_id: PenId?,
   pen: Text?,
@@ -65,6 +66,7 @@ pub fn Glossary.case(self, cow: History, date: Date, finding: Finding) -> Case {
     kind: kind.name,
     foot: finding.foot,
     standing: cow.standing(date, finding),
+    is_newly_lifted: cow.is_newly_lifted(date, finding.foot),
     look_back_date: history.look_back_date(date, kind.look_back),
     pen_id,
     pen: pen_id.map(id => copy @pens[id]),

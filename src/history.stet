@@ -170,6 +170,11 @@ pub fn History.standing(self, examined_on: Date, finding: Finding) -> Standing {
   if previous.findings.has(finding) { :lingering } else { :new }
 }
 
+// Whether she was examined before this day, but this foot wasn't lifted last time.
+pub fn History.is_newly_lifted(self, examined_on: Date, foot: Foot) -> Bool {
+  @examination_before(examined_on) is some(previous) and not previous.lifted(foot)
+}
+
 pub fn History.has_case(self, examination: Examination, standing: Standing) -> Bool {
   examination.findings.any(finding => @standing(examination.date, finding) == standing)
 }

@@ -152,6 +152,29 @@ test "an examination is only a check if it lifts a foot that was lifted last tim
   })
 }
 
+test "the report and the pen say why such a case isn't new, and only where there's one"
+    with scenarios, test_tabs {
+  play(() => {
+    farm = two_pens()
+    _ = farm.examine("2026-06-01", ["7 {hinds_only}", "8 {hinds_only}", "11 {hinds_only}"])
+    _ = farm.examine("2026-09-01", ["8 foot-rot LH", "9 foot-rot LF"])
+    _ = farm.examine("2026-10-01", ["7 foot-rot LF", "11 foot-rot LH"])
+    why: List<Text> = [
+      "Some problems are on a foot that wasn't lifted at the cow's previous exam. Such a case may be old, so it counts as “First exam”.",
+    ]
+
+    tab = farm.farmer.open_tab("/farms/{farm.id}")
+    expect tab.texts(css(".newly-lifted")) == why and tab.count(css(".newly-covered")) == 0
+    tab.click(css("a.row-link", text: "A"))
+    expect tab.texts(css(".newly-lifted")) == why
+    tab.back()
+    tab.click(css("a.row-link", text: "B"))
+    expect tab.count(css(".newly-lifted")) == 0
+    tab.visit("/farms/{farm.id}?visits=2026-09-01")
+    expect tab.count(css(".newly-lifted")) == 0
+  })
+}
+
 // ## Where it's shown
 
 fn sheet_rows(farm: TestFarm) -> List<Text> {

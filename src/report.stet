@@ -34,6 +34,7 @@ pub data Report {
   whole_herd: Tally,
   first_timers: Int,                // cows whose first examination is one of those that are covered
   newly_covered: List<KindChoice>,  // of every kind, whichever was chosen
+  has_newly_lifted_case: Bool,  // of any kind too
   pens: List<PenRow>,
   comparisons: List<Comparison>,  // for every kind, whichever was chosen
   unplaced: Tally,
@@ -78,6 +79,7 @@ fn work_out(gathered: Survey, advice: Text) -> Report {
     whole_herd: tracing.count(traces, :anywhere),
     first_timers: gathered.herd.count(cow => is_first_timer(cow, gathered.scope)),
     newly_covered: gathered.newly_covered_kinds(),
+    has_newly_lifted_case: gathered.has_newly_lifted_case(),
     pens: rank_pens(gathered, traces, comparisons),
     comparisons,
     unplaced: tracing.count(traces, :unknown),

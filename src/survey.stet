@@ -204,3 +204,10 @@ fn is_newly_covered(cow: History, kind_id: KindId, scope: Scope) -> Bool {
       and scope.covers(it.date)
   })
 }
+
+// Whether a covered examination found a problem on a foot that her previous one didn't lift.
+pub fn Survey.has_newly_lifted_case(self) -> Bool {
+  @herd.any(cow => cow.examinations.any(it => {
+    it.findings.any(found => cow.is_newly_lifted(it.date, found.foot)) and @scope.covers(it.date)
+  }))
+}

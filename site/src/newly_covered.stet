@@ -9,3 +9,9 @@ pub view NewlyCovered(kinds: List<KindChoice>) {
     </p>
   }
 }
+
+pub view NewlyLifted() {
+  <p class="alert newly-lifted">
+    "Some problems are on a foot that wasn't lifted at the cow's previous exam. Such a case may be old, so it counts as “First exam”."
+  </p>
+}

@@ -8,7 +8,7 @@ import ../../src/pen_report
 import ./case_list { StandingBadge }
 import ./changes_section { ChangesSection }
 import ./farm_layout { FarmLayout }
-import ./newly_covered { NewlyCovered }
+import ./newly_covered { NewlyCovered, NewlyLifted }
 import ./report_choices { PeriodSelect, ProblemButtons, visits_in_words }
 import ./table_footer { TableFooter }
 import ./trend_chart { TrendChart }
@@ -65,6 +65,7 @@ view PenScreen(
   <section>
     <h2>"Cases that point here"</h2>
     <NewlyCovered kinds={@pen.newly_covered.filter(kind => @first_found.has(kind.id))}/>
+    if @pen.cases.any(it => it.is_newly_lifted) { <NewlyLifted/> }
     <CaseTable farm={farm} cases={@pen.cases}/>
   </section>
 }

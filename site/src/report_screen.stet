@@ -8,7 +8,7 @@ import ./advice { Advice }
 import ./farm_layout { FarmLayout }
 import ./hot_spots { HotSpots }
 import ./layout { Empty }
-import ./newly_covered { NewlyCovered }
+import ./newly_covered { NewlyCovered, NewlyLifted }
 import ./pen_ranking { PenRanking }
 import ./problem_grid { ProblemGrid }
 import ./report_choices {
@@ -55,6 +55,7 @@ view ReportScreen(
       <HotSpots address={@address} comparisons={@shown.comparisons}/>
     }
     <NewlyCovered kinds={@shown.newly_covered}/>
+    if @shown.has_newly_lifted_case { <NewlyLifted/> }
     <Advice text={@shown.advice}/>
     <section>
       <hgroup><h2>"Pen by pen"</h2><p class="back-then">{back_then_in_words(@choices)}</p></hgroup>
