@@ -51,6 +51,12 @@ pub fn verdict(before: Checks, after: Checks) -> Verdict {
   if after.stands_out_from(before, unlikely) { :more } else { :chance }
 }
 
+pub fn Checks.hit_percent(self) -> Int {
+  claim tally.is_nearest_percent(result, @hits, @total)
+
+  tally.percent(@hits, @total)
+}
+
 fn Checks.has_few_cows(self) -> Bool { @cows < enough_cows }
 
 fn Checks.stands_out_from(self, others: Checks, least_chi_squared: F64) -> Bool {

@@ -25,11 +25,11 @@ pub fn Tally.lingering_percent(self) -> Int {
   percent(@with_lingering, @examined)
 }
 
-spec fn is_nearest_percent(rounded: Int, part: Size, whole: Size) -> Bool {
+pub spec fn is_nearest_percent(rounded: Int, part: Size, whole: Size) -> Bool {
   if whole > 0 { -whole <= 2 * (100 * part - rounded * whole) < whole } else { rounded == 0 }
 }
 
-fn percent(part: Size, whole: Size) -> Int {
+pub fn percent(part: Size, whole: Size) -> Int {
   claim is_nearest_percent(result, part, whole)
 
   if whole == 0 { 0 } else { Int((200 * i128(part) + whole) / (2 * i128(whole))) }

@@ -34,7 +34,7 @@ pub data Report {
   whole_herd: Tally,
   first_timers: Int,                // cows whose first examination is one of those that are covered
   newly_covered: List<KindChoice>,  // of every kind, whichever was chosen
-  has_newly_lifted_case: Bool,  // of any kind too
+  has_newly_lifted_case: Bool,      // of any kind too
   pens: List<PenRow>,
   comparisons: List<Comparison>,  // for every kind, whichever was chosen
   unplaced: Tally,

@@ -310,7 +310,7 @@ test "a pen with far more new cases than the others is the headline" with scenar
     expect tab.texts(css(".hot-spot > *")) == [
       "Foot rot",
       "Wet",
-      "9 of 10 against 1 of 12 in other pens",
+      "9 of 10 (90%) against 1 of 12 (8%) in other pens",
       "Checks that found a new case, in cows who were here 1 week before.",
     ]
 

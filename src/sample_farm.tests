@@ -25,6 +25,17 @@ test "the report finds the two pens that hurt the sample's feet, and no others" 
   })
 }
 
+test "the sample's card for Dry cows gives each figure as a percentage too"
+    with scenarios, test_tabs {
+  play(() => {
+    tab = signed_in("admin").open_tab("/")
+    tab.click("Add a sample farm")
+    dry = tab.texts(css(".hot-spot h2")).find("Dry cows") else panic("it stands out")
+    expect tab.texts(css(".hot-spot .figures"))[dry]
+      == "12 of 61 (20%) against 2 of 333 (1%) in other pens"
+  })
+}
+
 test "the sample has a change that helped, whatever the look-back period"
     with scenarios, test_tabs {
   play(() => {

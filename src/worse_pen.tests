@@ -51,7 +51,7 @@ test "a short-stay pen is shown to be the worse one" with scenarios, test_tabs {
     expect tab.attribute(css(".fewer-bar"), "style")?.contains("width: 100%") == true
     expect tab.has_text(css(".explained"), "“Extra” is found less expected.")
     expect tab.texts(css(".hot-spot > :not(.muted)"))
-      == ["Foot rot", "Fresh", "9 of 30 against 9 of 150 in other pens"]
+      == ["Foot rot", "Fresh", "9 of 30 (30%) against 9 of 150 (6%) in other pens"]
 
     farm.correct("2026-10-01", "23")
     expect ranking(farm, usual_period, none) == ["Fresh 8 2.8 5.2", "Home 21 26.2 -5.2"]

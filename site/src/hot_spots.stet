@@ -1,5 +1,6 @@
 // The report's headline: the pens where some problem starts far more often than in the others.
 import icons { Icon }
+import ../../share/checks { Checks }
 import ../../src/report { Comparison }
 import ./report_choices { ReportAddress }
 import ./words { days_in_words, hits_in_words }
@@ -32,10 +33,12 @@ view HotSpot(spot: Comparison, link: Href) {
     <p class="problem"><Icon name={icons.triangle_alert}/>{spot.kind.name}</p>
     <h2><a class="card-link" href={link}>{spot.pen}</a></h2>
     <p class="figures">
-      <b>{hits_in_words(here)}</b>" against {hits_in_words(others)} in other pens"
+      <b>{with_percent(here)}</b>" against {with_percent(others)} in other pens"
     </p>
     <p class="muted">
       "Checks that found a new case, in cows who were here {days_in_words(spot.kind.look_back)} before."
     </p>
   </li>
 }
+
+fn with_percent(checks: Checks) -> Text { "{hits_in_words(checks)} ({checks.hit_percent()}%)" }
