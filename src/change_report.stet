@@ -94,7 +94,15 @@ fn listed_change(gathered: Survey, id: ChangeId, change: PenChange, all: [Effect
   claim result.id == id and result.details == pen_changes.details_of(change)
   claim every row in result.effects { all.has(row) }
 
-  effects = all.filter(it => gathered.choices.kind is not none or it.has_hits())
+  // No "Fewer cases" or "More cases" comes after a row that says neither.
+  claim every j in 0..result.effects.size {
+    every i in 0..j {
+      if result.effects[j].verdict is :fewer | :more { result.effects[i].verdict is :fewer | :more }
+    }
+  }
+
+  shown = all.filter(it => gathered.choices.kind is not none or it.has_hits())
+  effects = shown.sorted_by(it => it.verdict is not :fewer | :more)
   is_waiting = effects.is_empty() and all.all(it => it.counts_from is not none)
   in_use = all.filter(it => not gathered.glossary.kinds[it.kind.id].is_retired)
   counts_from = if is_waiting { in_use.filter_map(it => it.counts_from).min() } else { none }

@@ -114,8 +114,35 @@ test "a change keeps its row for a retired kind, whichever visits are chosen" wi
     farm.examine_all("2026-10-01", numbered(8, 10))
     _ = farm.record_change(pen, "2026-04-01", "Grooves")
     expect shown(farm, pen, kind_id: none, period: each(Period.all, Period.latest(1))) == [
-      "Grooves, foot-rot: 0/10 1/13 (0/0 0/0) Could be chance",
       "Grooves, thin-sole: 0/10 7/10 (0/0 0/0) More cases",
+      "Grooves, foot-rot: 0/10 1/13 (0/0 0/0) Could be chance",
+    ]
+  })
+}
+
+test "“Fewer cases” and “More cases” come first, and otherwise the kinds keep their order"
+    with scenarios {
+  play(() => {
+    farm = new_farm()
+    (pen, herd, most) = (farm.add_pen("A"), numbered(1, 10), numbered(1, 8))
+    farm.move_all(herd, pen)
+    farm.examine_all("2026-01-01", herd)
+    farm.examine_all("2026-03-01", herd, lame: [
+      ("digital-dermatitis", [1]),
+      ("heel-erosion", [1]),
+      ("sole-ulcer", copy most),
+      ("thin-sole", [1]),
+    ])
+    farm.set_retired("heel-erosion", true)
+    farm.examine_all("2026-10-01", herd, lame: [("foot-rot", copy most), ("white-line", copy most)])
+    _ = farm.record_change(pen, "2026-04-01", "Grooves")
+    expect shown(farm, pen, kind_id: none) == [
+      "Grooves, foot-rot: 0/10 8/10 (0/0 0/0) More cases",
+      "Grooves, sole-ulcer: 8/10 0/10 (0/0 0/0) Fewer cases",
+      "Grooves, white-line: 0/10 8/10 (0/0 0/0) More cases",
+      "Grooves, digital-dermatitis: 1/10 0/10 (0/0 0/0) Could be chance",
+      "Grooves, heel-erosion: 1/10 0/1 (0/0 0/0) Too few cows",
+      "Grooves, thin-sole: 1/10 0/10 (0/0 0/0) Could be chance",
     ]
   })
 }

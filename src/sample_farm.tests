@@ -36,6 +36,17 @@ test "the sample's card for Dry cows gives each figure as a percentage too"
   })
 }
 
+test "the sample's rubber matting has the kind that it helped first" with scenarios, test_tabs {
+  play(() => {
+    tab = signed_in("admin").open_tab("/")
+    tab.click("Add a sample farm")
+    tab.click(css("a.row-link", text: "Fresh cows"))
+    expect tab.texts(css(".change tbody td:first-child")) == [
+      "White line disease", "Foot rot", "Heel erosion", "Sole bruising", "Sole ulcer", "Thin sole",
+    ]
+  })
+}
+
 test "the sample has a change that helped, whatever the look-back period"
     with scenarios, test_tabs {
   play(() => {
