@@ -156,7 +156,7 @@ test "a pen doesn't stand out because nobody had looked at the others' cows" wit
 }
 
 // Until October, the rows have just the fields that the last release saved.
-test "an examination from an earlier release covers the kinds of that time, and no others" {
+test "an examination from an earlier release covers all four feet, for the kinds of that time" {
   var db = State {}
   db.kinds.insert("corn", Kind { name: "Corn", look_back: 30, is_retired: true })
   db.farms.insert("willow", Farm { name: "Willow Bank", place: "" })
@@ -174,6 +174,7 @@ test "an examination from an earlier release covers the kinds of that time, and 
   cow = cow_record.show(backend.fake_user("ann"), db, "willow", "nine")
   expect cow.examinations[1].cases.map(it => "{it.kind} {it.standing.name}")
     == ["Corn new", "Sole ulcer new", "Corkscrew claw first_exam"]
+  expect cow.examinations.all(it => it.not_lifted.is_empty())
 }
 
 test "only a kind that's added is saved as added later, and an edit doesn't change that"

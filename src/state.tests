@@ -1,6 +1,8 @@
 // These tests break each rule in `State.rules` on purpose. The mutations never do, so nothing else
 // would notice if a rule were weakened or removed.
 
+import sim
+import tasks
 import ./fixtures { day }
 
 fn starting_state() -> State {
@@ -188,6 +190,27 @@ test "no cow is moved or examined after she has left" {
   var moved = starting_state()
   add_move(edit moved, date)
   expect is_allowed_from(moved, "ann", state => leave(edit state, "2027-02-10")) == was_there
+}
+
+// The type's `where` panics at one that breaks its rule.
+fn can_be_made(findings: Findings, not_lifted: List<Foot>) -> Bool {
+  _ = tasks.isolated(() => Examination {
+    findings,
+    note: "",
+    recorded_at: Moment.epoch(),
+    not_lifted,
+  }) catch _ {
+    return false
+  }
+
+  true
+}
+
+test "no examination has a problem on a foot that wasn't lifted, or no foot lifted" {
+  sim.allow_panics(2)
+  ulcer: Findings = [Finding { kind_id: "sole-ulcer", foot: :left_hind }]
+  expect can_be_made(ulcer, [:left_front, :right_front, :right_hind])
+  expect not can_be_made(ulcer, [:left_hind]) and not can_be_made([], Foot.all)
 }
 
 test "a farm has one visit a day" {

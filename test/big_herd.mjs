@@ -60,5 +60,9 @@ for (const [path, args] of [
   assert([200, 400, 404].includes(reply.status), `${path}: ${reply.status} ${answer}`);
 }
 
+// No type limits the trimmer's list of feet either, and each foot is saved once.
+await timed("examinations/record", { farm_id, visit_id, details: { tag: "2000", not_lifted: Array(130_000).fill("right_hind") } });
+assert.deepEqual((await call("visit_sheet/rows", { farm_id, visit_id }))[0].details.not_lifted, ["right_hind"]);
+
 await timed("farms/delete", { farm_id });
 process.exit(0);

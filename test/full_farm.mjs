@@ -58,6 +58,7 @@ await refused("moves/record", move([1, 2], 0, 1), tooManyMoves);
 await call("moves/record", { ...again, movers: latest.cows.map((cow) => ({ cow: cow.id })) });
 
 // At the second visit every third cow has foot rot, and group 3 has ulcers. 70 days earlier, it was in pen 9.
+// Every other cow has only her hinds lifted.
 const second = await call("visits/start", { farm_id, date: daysAgo(0) });
 for (const visit_id of [first, second]) {
   await Promise.all(range(40).map(async (chute) => {
@@ -65,7 +66,8 @@ for (const visit_id of [first, second]) {
       const cow = n * 40 + chute;
       const kinds = visit_id === first ? [] : [cow % 3 === 0 && "foot-rot", n === 3 && "sole-ulcer"].filter(Boolean);
       const findings = kinds.map((kind_id) => ({ kind_id, foot: "left_hind" }));
-      await call("examinations/record", { farm_id, visit_id, details: { tag: `${cow}`, findings } });
+      const not_lifted = cow % 2 === 0 ? ["left_front", "right_front"] : [];
+      await call("examinations/record", { farm_id, visit_id, details: { tag: `${cow}`, findings, not_lifted } });
     }
   }));
 }
@@ -89,7 +91,10 @@ const ulcers = changes.flatMap((it) => it.effects.filter((row) => row.kind.id ==
 assert.equal(changes.length, 20);
 assert.deepEqual(ulcers.map((row) => [row.before.here.hits, row.after.here.hits]), [[40, 0], [0, 40]]);
 
-await timed("spreadsheet/findings", { farm_id, period: "all" });
+// Seven of the cows whose fronts weren't lifted have a row for each of two problems.
+const sheet = await timed("spreadsheet/findings", { farm_id, period: "all" });
+assert.equal(sheet.split("\r\n").filter((row) => row.endsWith(",Left front; Right front")).length, 20_007);
+
 await timed("visit_sheet/rows", { farm_id, visit_id: second });
 await timed("visits/one", { farm_id, visit_id: second });
 await timed("visits/list", { farm_id });
