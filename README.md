@@ -2,7 +2,7 @@
 
 A hoof trimmer's portal that traces new hoof problems back to the pens where a farm's cows were living some weeks earlier.
 
-- **The trimmer** records each cow at the chute, with one tap for each problem on each foot, and sets how long each kind of problem takes to show. With "Same cow" they put right a cow who was wrongly said to have left.
+- **The trimmer** records each cow at the chute, with one tap for each problem on each foot or for a foot that wasn't lifted, and sets how long each kind of problem takes to show. With "Same cow" they put right a cow who was wrongly said to have left.
 - **The farmer** records moves between pens, by typing, pasting or ticking tags, or by importing a spreadsheet. They also record changes to a pen, such as new mats.
 - **The report** ranks the pens by the new cases found in each, less those expected at the whole farm's rate, and names the pens that stand out. It also gives each pen's share of examined cows with new problems, keeps lingering ones apart, and lists the cows with no known pen. Each cow has a timeline.
 - **A pen's screen** has its trend, and says whether each change to it was followed by fewer cases.
@@ -47,12 +47,13 @@ That doesn't cover the order of a list, what a new id or a reply's timing gives 
 
 For the replies to the report's query and a pen's (src/report.stet and src/pen_report.stet):
 - They're worked out from all of the farm's saved cows, moves and examinations, and no others. They cover just the chosen visits and kinds of problem, each kind by the look-back period that's set for it now.
-- A problem is new just when her previous examination covered that kind and didn't find it on that foot, and lingering just when it did find it. Otherwise it's a first exam. An examination covers what it has marked and the kinds that were saved with it, or if it's from an earlier release, those that aren't flagged as added later. That the right kinds are saved and flagged is only tested.
+- A problem is new just when her previous examination covered that kind, lifted that foot and didn't find it there, and lingering just when it did find it. Otherwise it's a first exam, as it always is on a foot that nobody had lifted before. An examination covers what it has marked and the kinds that were saved with it, or if it's from an earlier release, those that aren't flagged as added later. That the right kinds are saved and flagged is only tested.
 - She's placed in the pen of her last move on or before the look-back date, and in no pen if there's no such move.
 - Each examination that's covered is traced for each kind of problem. The counts of examined, new, lingering and first-exam cows are of just the cows traced there, each counted once. That goes for each pen, each point of its trend and the other pens beside it, the cows with no known pen and the whole herd. Every pen that a cow is traced to is in the report, and the cows who "had their first exam" are just those whose earliest one is covered.
 - A cow is listed as having no known pen just when one of her look-back dates has none. She's given the earliest such date, and just the cases that point to no pen. The list is as long as the count above it.
 - A pen's screen is sent just the cases that point to that pen. Under "Any problem", each point of its trend has every kind that's in use or was found that day, whichever visits were chosen.
-- A pen's checks for a kind are just the examinations traced to it where both that one and her previous one cover the kind, and its hits are those with a new case. One with no known pen counts neither there nor for the other pens. That no examination is traced twice is only tested.
+- A pen's checks for a kind are just the examinations traced to it where both that one and her previous one cover the kind and have a lifted foot in common, and its hits are those with a new case. One with no known pen counts neither there nor for the other pens. That no examination is traced twice is only tested.
+- For a cow whose feet were all lifted every time, what's a first exam and what's a check depend only on the kinds that were covered.
 - No pen is singled out unless it and the other pens each have checks of 10 cows, 3 cows had a hit there, and it has more hits per check than they do.
 - The list goes by extra as shown, most first, with "Few cows" pens after the rest and those with no checks last.
 
@@ -65,19 +66,23 @@ For the changes on a pen's screen (src/change_report.stet):
 - They're that pen's own, newest first. Each row counts one kind, from all visits, by the look-back period that's set for it now.
 - After has just the checks that look back to the change's day or later, but to before the next change. Before has just the earlier ones, back to the day of the previous change. So no change is credited or blamed for a check that looks back to before it.
 - A row says "Too few cows" just when one of the pen's sides has checks of under 10 cows. It only says "Fewer cases" or "More cases" if the hits per check went that way, and 3 cows had a hit on the worse side.
+- A "Fewer cases" or "More cases" row never comes after one that says neither.
 - A row gives the day that examinations count from just when it's the latest change's and has no checks After, and that's one look-back period after the change.
 
-The two functions that the page calls for a share give new or lingering cows as a percentage of those examined, rounded to the nearest.
+The two functions that the page calls for a share give new or lingering cows as a percentage of those examined, rounded to the nearest. The one for a card does the same for hits out of checks.
 
 ## What's checked as it runs
 Only a trimmer sets someone else's name, no two cows in a herd have one tag, and no pen has two changes on one day. A request that would break one of those isn't saved.
 
+No examination has a problem on a foot that it says wasn't lifted, and each has at least one foot lifted. That's part of its type, so it's checked whenever one is made. The function that gives the trimmer the reason is proved to refuse just those two cases (src/examinations.stet).
+
 The rules for changes are checked on each change as well as proved. Those about how records agree are also checked on the rows that a new release starts with.
 
 ## What's only tested
-- **Reports:** the order of tied pens and of the other lists, which visit's advice is shown, the note about kinds that weren't looked for, the tests for chance, that no change or row of one is left out, the day that a change with no rows counts from, the spreadsheet, and how the other queries put their replies together. The counts, the expected cases and each side of a change are also compared with a day-by-day model (src/tracing.tests), and the screens with herds that were worked out by hand (src/report.tests, src/worse_pen.tests and src/change_report.tests). No pen may stand out or have any extra in a generated herd whose pens are all equally bad.
+- **Reports:** the order of tied pens, of a change's other rows and of the other lists, which visit's advice is shown, the notes about kinds that weren't looked for and feet that weren't lifted, the tests for chance, that no change or row of one is left out, the day that a change with no rows counts from, the spreadsheet, and how the other queries put their replies together. The counts, the expected cases and each side of a change are also compared with a day-by-day model (src/tracing.tests), and the screens with herds that were worked out by hand (src/report.tests, src/worse_pen.tests and src/change_report.tests). No pen may stand out or have any extra in a generated herd whose pens are all equally bad.
 - **Recording:** which cow a tag means as cows leave, return and are retagged, and reading an import. src/records.tests runs generated moves, examinations, leavings, joins and corrections on both the server and a plain list of cows, and then checks that the screens move and correct the cow that they show.
 - **What was looked for:** src/looked_for.tests adds, retires and restores kinds, and compares each case with the buttons that the form showed.
+- **Feet that weren't lifted:** src/not_lifted.tests marks, corrects and refuses them at the chute and on the server, and reads them back from the screens and the spreadsheet.
 - **The limits:** that they apply to a trimmer's moves and pens too, and never to an examination. test/full_farm.mjs takes a farm on the built server to all three with 40,000 examinations and 20 changes in every pen, runs its screens' queries, and deletes it.
 - **Whole replies:** src/access.tests changes a farm's name, farmers, pens, their changes, cows, moves, visits, advice or findings, and fails if any route then sends a neighbor something different. It does the same for email addresses.
 - **All that the page shows.** Tests in Chromium measure that the chute's foot buttons stay still, and that the figures fit at 390 and 1200 px. test/big_herd.mjs also runs 2,000 cows through the built server, and sends it the largest arguments that a farmer can.
@@ -102,6 +107,6 @@ For a hosting service, run `stet release --verify --target x86_64-linux-gnu` and
 
 A query about a farm that's at its limits takes about a second, and deleting one takes three, during which other changes wait. Such a request may use up to 1 GiB (src/routes.stet).
 
-An earlier release won't start on data that has a pen's changes in it, so take a backup before you upgrade.
+An earlier release won't start on data that has a pen's changes in it, or a foot that wasn't lifted, so take a backup before you upgrade.
 
 An earlier build let a visit be moved to a day after one of its cows had left. This one won't start on data where that was done, and its log names the row. Correct that visit's date in the earlier build first (`stet doc STORE-RULES.invariants`).
