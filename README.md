@@ -9,7 +9,7 @@ A hoof trimmer's portal that traces new hoof problems back to the pens where a f
 
 A farm holds up to **20,000 cows**, counting those who have left, **200,000 moves** and **500 pens**, each with up to **20 changes**. No limit stops a trimmer from recording or correcting an examination, even of a new cow.
 
-SPEC.md is the brief, and NOTES.md has the rules.
+SPEC.md is the brief, NOTES.md has the rules, and REVIEWS.md has what reviewers found.
 
 ## Starting it
 It's written in Stet. Its tests and `stet run --watch` need Node 22.15 or later.
@@ -19,10 +19,11 @@ It's written in Stet. Its tests and `stet run --watch` need Node 22.15 or later.
 Open http://127.0.0.1:8081, sign in with those, and add a farm or the sample one. `stet run` prints the mail that it would send, such as a farmer's invitation. `stet prove` and `stet test --scripts` check everything below, and some of the tests need Chromium.
 
 ## What's proved
-The proofs take Stet's store and sign-in on trust. They're about calls that return, so they don't rule out a panic, and they stop at the server's reply.
+The proofs take Stet's store and sign-in on trust. They don't rule out a panic, and they stop at the server's reply, so what the page shows is only tested.
 
+### Saving
 For every change that the server can make (src/state.stet and src/consistency.stet):
-- A farmer can't add, change or delete a visit or a finding, or remove or retag an examined cow.
+- A farmer can't add, change or delete a visit or a finding, or remove or retag an examined cow. Their moves still decide which pen a finding points to, and their "She has left" decides which cow a tag means.
 - A farmer can only change the pens, cows and moves of a farm that they're on, and the changes to its pens.
 - Only a trimmer sets a look-back period, changes a farm or decides who its farmers are, and only an admin deletes one. No kind of problem is removed.
 - A farmer can't add a cow, a move or a pen that leaves a farm with more than its limit, and nobody can give a pen over 20 changes.
@@ -30,46 +31,57 @@ For every change that the server can make (src/state.stet and src/consistency.st
 - No cow is moved or examined after she has left, whichever of those dates is changed.
 - Every examination has a cow and a visit of its own farm, every move a cow and a pen, and every change a pen. A farm has one visit a day, so no cow is examined twice on one.
 
-Erasing a farm removes all of its rows, and leaves every other farm's as they were (src/farm_rows.stet).
+For three kinds of request:
+- Erasing a farm removes all of its rows, and leaves every other farm's as they were (src/farm_rows.stet).
+- Recording, correcting or removing a pen's change alters nothing else that's saved, so no finding, share or ranking (src/pen_changes.stet).
+- Only a trimmer can use "Same cow" (src/same_cow.stet). It leaves one cow with the examinations and moves of both. The earlier leaving goes, the later cow's stays, and no other cow changes. Which two cows are offered is only tested.
 
-Recording, correcting or removing a pen's change alters nothing that's saved but that pen's changes, so no finding, share or ranking (src/pen_changes.stet).
+A server that refused everything would keep all of those rules too. That a fair request is accepted, saves what was asked for on the right cow, and loses none of the farm's other records, is only tested. REVIEWS.md has a case where a leaving is lost.
 
-Only a trimmer can use "Same cow" (src/same_cow.stet). It leaves one cow with every examination of both, and every day and pen that either moved to. The earlier leaving goes, the later cow's stays, and no other cow, move or examination changes. Which two cows are offered is only tested.
-
-A server that refused everything would keep all of those rules too. That a fair request is accepted, and saves what was asked for, is only tested.
-
-For reading (src/access.stet and src/farm_rows.stet):
+### Who sees what
+In src/access.stet and src/farm_rows.stet:
 - A farm is opened only for a trimmer or one of its farmers. Anyone else gets the same refusal as for a farm that doesn't exist.
-- Whoever opens it is given only that farm's name, farmers, pens and their changes, cows, moves, visits, advice and examinations, and the names of those who recorded its moves. No count or refusal on the way depends on another farm.
+- Whoever opens it is given only that farm's records, and the names of its farmers and of those who recorded its moves. No count or refusal that they're given in reading those depends on another farm.
 - The compiler stops any code but those two files and the rules from reading a table. Besides an opened farm, they give out a user's own name, the kinds of problem, and for a trimmer, anyone's name and farms. Nothing checks a function that's added to those files, so it needs a claim of its own.
 
 That doesn't cover the order of a list, what a new id or a reply's timing gives away, or the accounts' email addresses.
 
-For the replies to the report's query and a pen's (src/report.stet and src/pen_report.stet):
-- They're worked out from all of the farm's saved cows, moves and examinations, and no others. They cover just the chosen visits and kinds of problem, each kind by the look-back period that's set for it now.
-- A problem is new just when her previous examination covered that kind, lifted that foot and didn't find it there, and lingering just when it did find it. Otherwise it's a first exam, as it always is on a foot that nobody had lifted before. An examination covers what it has marked and the kinds that were saved with it, or if it's from an earlier release, those that aren't flagged as added later. That the right kinds are saved and flagged is only tested.
-- She's placed in the pen of her last move on or before the look-back date, and in no pen if there's no such move.
-- Each examination that's covered is traced for each kind of problem. The counts of examined, new, lingering and first-exam cows are of just the cows traced there, each counted once. That goes for each pen, each point of its trend and the other pens beside it, the cows with no known pen and the whole herd. Every pen that a cow is traced to is in the report, and the cows who "had their first exam" are just those whose earliest one is covered.
-- A cow is listed as having no known pen just when one of her look-back dates has none. She's given the earliest such date, and just the cases that point to no pen. The list is as long as the count above it.
-- A pen's screen is sent just the cases that point to that pen. Under "Any problem", each point of its trend has every kind that's in use or was found that day, whichever visits were chosen.
-- A pen's checks for a kind are just the examinations traced to it where both that one and her previous one cover the kind and have a lifted foot in common, and its hits are those with a new case. One with no known pen counts neither there nor for the other pens. That no examination is traced twice is only tested.
-- For a cow whose feet were all lifted every time, what's a first exam and what's a check depend only on the kinds that were covered.
-- No pen is singled out unless it and the other pens each have checks of 10 cows, 3 cows had a hit there, and it has more hits per check than they do.
+### The report and a pen's screen
+These are about those two screens (src/report.stet and src/pen_report.stet). The visits, the cow's screen and the spreadsheet use the same code for what's new and which pen it points to, but what they send is only tested.
+
+**What's new.** An examination looked for the kinds that were on its form, and any that it has marked. That the form's kinds were saved correctly, or worked out correctly for an earlier release's examinations, is only tested.
+- A problem is new just when her previous examination looked for that kind, lifted that foot and didn't find it there. It's lingering just when that examination did find it. Anything else is "First exam".
+- For a cow whose feet were all lifted every time, "Not lifted" plays no part in what's new or what's a check.
+
+**Which pen.**
+- A report is worked out from all of the farm's saved cows, moves and examinations, and no others. It covers just the chosen visits and kinds, each kind by the look-back period that's set for it now.
+- A cow is placed in the pen of her last move on or before the look-back date.
+- She's listed as having no known pen just when one of her look-back dates has no such move. She's given the earliest of those dates, and just the cases that point to no pen. The list is as long as the count above it.
+- A pen's screen is sent just the cases that point to that pen.
+
+**Shares.**
+- Each cow who was examined at a chosen visit is placed for every chosen kind, even one that wasn't looked for. Every pen that a cow is placed in is in the report.
+- The counts of examined, new, lingering and first-exam cows are of just the cows placed there, each counted once. That goes for each pen, each point of its trend and the other pens beside it, the cows with no known pen, and the whole herd.
+- The cows who "had their first exam" are just those whose earliest one was at a chosen visit.
+- Under "Any problem", each point of a trend has every kind that's in use or was found that day, whichever visits were chosen.
+- The functions that the page calls for a percentage, on a share or a card, round it to the nearest.
+
+**Comparing pens.** A *check* is an examination that could have found a new case of a kind: both it and her previous one looked for that kind, and they lifted a foot in common. It's a *hit* if it found one. A check counts the same however many feet were lifted, so a pen that's done "Hinds only" can look better than it is, and so can a change.
+- A pen's checks and hits are just those of the cows placed in it. A check with no known pen counts nowhere. That no examination is counted twice is only tested.
+- No pen is singled out unless it and the other pens each have checks of at least 10 cows, at least 3 cows had a hit there, and it has more hits per check than they do. That a pen which is clearly worse does get singled out is only tested.
 - The list goes by extra as shown, most first, with "Few cows" pens after the rest and those with no checks last.
 
-For found, expected and extra, given a pen's checks for each kind (src/expected.stet). That it's given just those of the chosen kinds and visits is only tested.
-- Expected is the exact sum of its checks times the farm's rates, rounded to the nearest tenth, and extra is its hits less that. There are no figures just when it has no checks.
+**Found, expected and extra** (src/expected.stet). The arithmetic is proved. That it's given the right pen's checks, for just the chosen kinds and visits, is only tested.
+- Expected is the pen's checks times the farm's rate, summed exactly over the kinds and rounded to the nearest tenth. Extra is its hits less that. It has no figures just when it has no checks.
 - A pen with the same hits per check as the others, for each kind, has no extra.
 - Before rounding, the pens' expected cases add up to those found, so long as their checks and hits add up to the farm's. That those do is only tested.
 
-For the changes on a pen's screen (src/change_report.stet):
+**Changes to a pen** (src/change_report.stet).
 - They're that pen's own, newest first. Each row counts one kind, from all visits, by the look-back period that's set for it now.
-- After has just the checks that look back to the change's day or later, but to before the next change. Before has just the earlier ones, back to the day of the previous change. So no change is credited or blamed for a check that looks back to before it.
-- A row says "Too few cows" just when one of the pen's sides has checks of under 10 cows. It only says "Fewer cases" or "More cases" if the hits per check went that way, and 3 cows had a hit on the worse side.
-- A "Fewer cases" or "More cases" row never comes after one that says neither.
-- A row gives the day that examinations count from just when it's the latest change's and has no checks After, and that's one look-back period after the change.
-
-The two functions that the page calls for a share give new or lingering cows as a percentage of those examined, rounded to the nearest. The one for a card does the same for hits out of checks.
+- "After" has just the checks that look back to the change's day or later, but to before the next change. "Before" has just the earlier ones, back to the day of the previous change. So no change is credited or blamed for a check that looks back to before it.
+- A row says "Too few cows" just when the pen's Before or After has checks of under 10 cows. It only says "Fewer cases" or "More cases" if the hits per check went that way, and at least 3 cows had a hit on the worse side. That a clear difference gets one of those is only tested.
+- The "Fewer cases" and "More cases" rows come first.
+- A row gives the day that examinations count from just when it's the latest change's and has no checks After. That day is one look-back period after the change.
 
 ## What's checked as it runs
 Only a trimmer sets someone else's name, no two cows in a herd have one tag, and no pen has two changes on one day. A request that would break one of those isn't saved.
