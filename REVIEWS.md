@@ -39,6 +39,6 @@ Each of these follows NOTES.md, and each was seen.
 2. **Should a foot be compared with the last examination that lifted it?** This is the open question in NOTES.md. Foot rot on the left front in June and December, with "Hinds only" between, is "First exam" and not lingering. So is a fresh case on a foot that was sound in June. The chute says "Sound on Oct 1, 2026", and shows no "Had" on the foot that was lame.
 3. **Should adding a kind change the shares of past visits?** Cows 1 to 20 are in A until 11 to 20 go to B on 03-01. All are sound on 06-01, and four of A's have ulcers on 10-01, which is 40% under "Any problem". Adding a kind with a period of 300 days makes that 20%. The grid gives the new kind "0% 0/20", though nobody looked for it.
 4. **Should the chute warn that a tag's cow left that very day?** Cow 7 is sold in the morning, and cow 8 is retagged 7. Her lingering ulcer is then saved on the sold cow, as new and in the sold cow's pen. The chute only says "In A. Sound on Jun 1, 2026."
-5. **Should a retag have a date?** After cow 8 takes sold cow 7's tag, an import that lists her old moves under 7 gives them to the sold cow. That shifted the sold cow's ulcer from A to B, with no warning.
+5. **Should a retag have a date?** The owner has kept this rule once before. After cow 8 takes sold cow 7's tag, an import that lists her old moves under 7 gives them to the sold cow. That shifted the sold cow's ulcer from A to B, with no warning.
 
 Two gaps that the owner has already accepted are as NOTES.md says: ten lame heifers at their first trim have a share of 0%, and a cow who's brought back has her old pen blamed for the time that she was away.
