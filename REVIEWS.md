@@ -42,3 +42,42 @@ Each of these follows NOTES.md, and each was seen.
 5. **Should a retag have a date?** The owner has kept this rule once before. After cow 8 takes sold cow 7's tag, an import that lists her old moves under 7 gives them to the sold cow. That shifted the sold cow's ulcer from A to B, with no warning.
 
 Two gaps that the owner has already accepted are as NOTES.md says: ten lame heifers at their first trim have a share of 0%, and a cow who's brought back has her old pen blamed for the time that she was away.
+
+## 2027-01-09, a second look, at 6ca44ff
+The code is the same as in the review above, so this one looked elsewhere. Dates are in 2026, unless they give a year.
+
+### What was tried
+- **In scenes:** two trimmers correcting one cow, and deleting a visit that has just grown; a session that ends at the chute, and two people on one device; the chute's look-up with no network; a demoted trimmer, and an invited farmer who tries to join; sorting, filtering and paging the tables; dropping files; screens left open for days; the first and last time zones; and pens that are examined at different intervals.
+- **On the built server:** the sample farm as 794ce05 saved it, which kept its shares and spreadsheet; periods of 0 and 365 days; every kind retired; odd email addresses; files in other encodings; and undoing a move of 20,000 cows. The only surprise was question 4 below.
+- **In Chromium:** every screen of a farm at 390 px, with a long pen name and six years of visits; saving a tag that's typed without Enter; and pasting 2,000 tags.
+- **For age:** ten years of weekly visits, with 15,000 cows, about 180,000 moves and 100,000 examinations, and 20 kinds. The usual report took under 1 s, "All visits" took 4 s, and a pen with 20 changes took 3 to 6 s.
+
+### Bugs, worst first
+**1. When several files are dropped on Import, only the first is read, and it says that it succeeded.** The missing moves then blame the wrong pen.
+- **Input:** Cow 7 is sound on 06-01, and has a sole ulcer on 10-01. jan.csv moves 7 and 8 to A on 01-01, and feb.csv moves 7 to B on 02-01. The farmer drops both on "Import moves" at once.
+- **Right:** Both are imported and the ulcer points to B, or the farmer is told that a file was left out. NOTES.md says that an import is saved whole or not at all.
+- **Seen:** The dialog closes with "Imported 2 new moves.", and nothing mentions feb.csv. The ulcer is "in A on Jul 23".
+
+**2. At 10 rows per page, a table that shrinks to between 11 and 25 rows loses its page buttons, and hides the other rows.**
+- **Input:** Pen A has 20 new sole ulcers and 10 cases of foot rot. On its screen, set "Rows per page" to 10, and then choose "Sole ulcer".
+- **Right:** All 20 cases can be reached, or the table at least says that it shows 10 of 20.
+- **Seen:** "Cases that point here" lists cows 1 to 10 as if they were all, with no count, no page buttons and no "Rows per page". A reload brings the rest back.
+- **Other tables do the same.** At a visit of cows 1 to 30, "Find a cow" with 1 shows 10 of its 12 matches, and leaves out cow 1 herself. On page 2 of 30 "Cows with no known pen", placing cows 1 to 8 leaves just 19 to 28 in view, with no way back or on.
+
+**3. A pen's screen that's left open refuses today as the day of a change, and saves the day that it was opened.**
+- **Input:** Open a pen's screen on 2027-03-01, and come back to that tab on 2027-03-03 or later. Type "Mats", and press "Record change", with or without entering today's date.
+- **Right:** Today is offered and accepted. NOTES.md allows any date up to today.
+- **Seen:** Today is refused, with "Value must be 03/01/2027 or earlier." If the date is left alone, the change is saved as of Mar 1, which is where its Before and After are then split.
+
+### For the owner to decide
+Each of these was seen, and none breaks a rule in NOTES.md.
+
+1. **Should a check count the same however long it is since her previous examination?** Trimming more often makes a pen or a change look better, with just as many cases. The card and the verdict don't say so.
+   - A and B have 60 cows each, all sound on 01-01. A's are next examined on 07-01, and 18 have a new ulcer. B's are examined on 03-01, 05-01 and 07-01, with 6 new ulcers each time. Both shares are 30%, but A gets a card: "18 of 60 (30%) against 18 of 180 (10%) in other pens".
+   - A pen's 60 cows are sound on 01-01, and 18 have foot rot on 07-01. A footbath is recorded on 07-02, and the trimmer then comes every two months, and finds 6 new cases each time. That's 18 in each half year, and the footbath gets "Fewer cases".
+2. **Should a trend give years, and open at its latest visit?** With visits twice a year from 2021, its bars say only "Sep 1", "Mar 1", "Sep 1" and so on. At 390 px it opens on the oldest six, so the last bar in view is from 2024 and looks like this year's.
+3. **Should "Same cow" join two tags?** Cow 8 loses her tag and is given 900. Only a trimmer can retag her, so the farmer's next move adds a second cow. Her ulcer is then "First exam" with no known pen. "Change tag" is refused, since 900 is in the herd, and "Same cow" isn't offered.
+4. **Should an import read a file in Windows' usual encoding, which Excel's plain "CSV" uses?** If a pen is called Kälber or Tom’s yard, it's refused with "There's no pen called “K�lber”", which doesn't say what to do. A cell such as `2" cut`, in a column that's said to be ignored, also gets the file refused.
+5. **Should disabling an admin end the invitations that they sent?** One that they'd sent to a new admin still worked afterwards. People does list it, where it can be deleted.
+6. **Should a list of cows to move follow the farmer between screens?** One that's begun on Cows isn't offered by "Move cows" on Moves, so it looks lost.
+7. **Should a long pen name wrap in a list of cases?** With "First lactation heifers, north shed", a visit's "Correct" buttons are off the side of a 390 px phone. With 50 characters, the cow's screen cuts off the look-back date even at 1200 px.
