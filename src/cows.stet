@@ -72,7 +72,7 @@ export mutation leave(
     fail calls.invalid("Another cow still had her tag on that day.", field: "date")
   }
 
-  db.cows.put((farm_id, cow_id), Cow { ..cow, left_on: date })
+  db.put_cow((farm_id, cow_id), Cow { ..cow, left_on: date })
 }
 
 export mutation bring_back(user: User, edit db: State, farm_id: FarmId, cow_id: CowId) {
@@ -84,7 +84,7 @@ export mutation bring_back(user: User, edit db: State, farm_id: FarmId, cow_id: 
     fail calls.invalid("Her tag has been given to another cow since.")
   }
 
-  db.cows.put((farm_id, cow_id), Cow { ..cow, left_on: none })
+  db.take_back_leaving((farm_id, cow_id))
 }
 
 // Only a trimmer may do this, since swapping two cows' tags would swap their findings.
@@ -103,7 +103,7 @@ export mutation retag(
     fail calls.invalid("Another cow in the herd has that tag.")
   }
 
-  db.cows.put((farm_id, cow_id), Cow { ..cow, tag })
+  db.put_cow((farm_id, cow_id), Cow { ..cow, tag })
   tag
 }
 
@@ -114,7 +114,7 @@ pub fn find_or_add(edit db: State, edit tx: Tx, viewer: Viewer, tag: Tag, date: 
 
   if viewer.cow_wearing(db, tag, date) is some(cow_id) { return cow_id }
   cow_id = tx.new_id()
-  db.cows.insert((viewer.farm_id, cow_id), Cow { tag: Tag(tags.tidy(tag)) })
+  db.add_cow((viewer.farm_id, cow_id), Tag(tags.tidy(tag)))
   cow_id
 }
 
@@ -127,6 +127,7 @@ pub fn find_or_add_if_room(
   date: Date,
 ) -> CowId {
   claim identical(db.cows, (old db).cows) or db.cows.count_in(:under(viewer.farm_id)) <= max_cows
+  claim db.has_no_new_dates_after(dates.latest_today(tx.now), old db)
 
   if viewer.count_cows(db) >= max_cows and viewer.cow_wearing(db, tag, date) is none {
     fail calls.invalid(
@@ -141,5 +142,5 @@ pub fn find_or_add_if_room(
 pub fn forget_if_unrecorded(edit db: State, viewer: Viewer, cow_id: CowId) {
   claim if (old db).is_consistent() { db.is_consistent() }
 
-  if not viewer.has_records_of(db, cow_id) { db.cows.remove((viewer.farm_id, cow_id)) }
+  if not viewer.has_records_of(db, cow_id) { db.forget_cow((viewer.farm_id, cow_id)) }
 }

@@ -390,7 +390,7 @@ pub fn Viewer.erase(self, edit db: State) {
   _ = db.examinations.remove_range(:under(@farm_id))
   _ = db.visits.remove_range(:under(@farm_id))
   _ = db.moves.remove_range(:under(@farm_id))
-  _ = db.cows.remove_range(:under(@farm_id))
+  db.erase_herd(@farm_id)
   _ = db.pens.remove_range(:under(@farm_id))
   _ = db.farmers.remove_range(:under(@farm_id))
   db.farms.remove(@farm_id)
@@ -440,7 +440,7 @@ pub fn Viewer.erase_cow(self, edit db: State, cow_id: CowId) {
 
   _ = db.examinations.remove_range(:under((@farm_id, cow_id)))
   _ = db.moves.remove_range(:under((@farm_id, cow_id)))
-  db.cows.remove((@farm_id, cow_id))
+  db.erase_cow((@farm_id, cow_id))
 }
 
 fn Viewer.open<T: Copy>(self, row: Private<T>) -> T {

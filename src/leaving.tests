@@ -6,7 +6,6 @@ import ./cow_record
 import ./cows
 import ./fixtures { day, new_farm, rows, TestFarm }
 import ./main { play }
-import ./moves
 
 fn leave(farm: TestFarm, tag: Str, date: Str) {
   farm.farmer.send(Server.cows.leave(farm.id, farm.cow_id(tag), day(date)))

@@ -157,11 +157,11 @@ test "a pen doesn't stand out because nobody had looked at the others' cows" wit
 
 // Until October, the rows have just the fields that the last release saved.
 test "an examination from an earlier release covers all four feet, for the kinds of that time" {
-  var db = State {}
+  var db = state.empty_state()
   db.kinds.insert("corn", Kind { name: "Corn", look_back: 30, is_retired: true })
   db.farms.insert("willow", Farm { name: "Willow Bank", place: "" })
   db.farmers.insert(("willow", "ann"), Moment.epoch())
-  db.cows.insert(("willow", "nine"), Cow { tag: "9" })
+  db.add_cow(("willow", "nine"), "9")
   db.visits.insert(("willow", "june"), Visit { date: day("2026-06-01"), advice: "" })
   sound = Examination { findings: [], note: "", recorded_at: Moment.epoch() }
   db.examinations.insert(("willow", "nine", "june"), Private("willow", sound))

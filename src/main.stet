@@ -13,13 +13,21 @@ import server/http
 import server/private_rows
 import server/saved_state
 import ./access
+import ./cows
+import ./farms
 import ./people
 import ./routes
+import ./same_cow
 import ./state { database }
 
 // Only a Viewer of a farm can look inside its private rows, apart from the check of their
 // references, which shows them to nobody.
 claim never uses private_rows.read_as except [access.viewer, state.State.invariants]
+
+// Only "Bring her back", "Same cow" or deleting her farm takes away a cow's leaving.
+claim never uses state.State.take_back_leaving except [cows.bring_back, same_cow.join]
+claim never uses state.State.erase_cow except [same_cow.join]
+claim never uses state.State.erase_herd except [farms.delete]
 
 fn main() {
   system.private_file_modes()  // so that this machine's other users can't read what it saves

@@ -91,7 +91,7 @@ fn check_date(
 
 // Nothing differs but this pen's changes, so no finding, share or ranking does.
 spec fn has_only_edited(db: State, before: State, farm_id: FarmId, pen_id: PenId) -> Bool {
-  identical(db, State { ..before, pen_changes: db.pen_changes })
+  db.differs_only_in_pen_changes(before)
     and (every key: ChangeKey {
       (key.0 == farm_id and key.1 == pen_id)
         or db.pen_changes.row(key) == before.pen_changes.row(key)

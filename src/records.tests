@@ -109,7 +109,7 @@ fn Model.apply(edit self, step: Step) -> Bool {
     }
   }
 
-  @cows.retain(cow => not cow.moves.is_empty() or not cow.exams.is_empty())
+  @cows.retain(cow => not cow.moves.is_empty() or not cow.exams.is_empty() or cow.left is not none)
   true
 }
 
@@ -232,7 +232,7 @@ fn send(farm: TestFarm, pens: [Text], ids: [Text], model: Model, step: Step) {
 }
 
 // Takes the steps on both, and returns the list as they leave it.
-fn follow(farm: TestFarm, steps: Steps) -> Model {
+fn follow(farm: TestFarm, steps: [Step]) -> Model {
   pens = Yard.all.map(pen => farm.add_pen(state.Name(pen.name)))
   var model = Model {}, ids = List<Text>()
   for step in steps {
@@ -261,6 +261,17 @@ test "the server accepts and saves what a plain list of cows does" (steps: Steps
     expect visit_days.reversed() == model.visits.map(on => date_of(on)).sorted()
     expect farm.farmer.send(Server.farms.list())[0].cows == model.cows.count(it => it.left is none)
   })
+}
+
+// Drawn steps seldom leave a sold cow with one move or examination, so these start with two such.
+test "the server and the list agree on cows who have left with little else on record" (steps: Steps)
+    with scenarios {
+  set_time_limit(2m)
+  opening: List<Step> = [
+    :move(:a, :dry, 0), :leave(:first, 1), :examine(:b, 0, false), :leave(:second, 1),
+  ]
+  last: List<Step> = [:undo(:first, 0), :delete_visit(0)]
+  play(() => _ = follow(new_farm(), opening + steps[..6] + last + steps[6..]))
 }
 
 // The examinations that would go to another cow if they were typed in again, by tag and day.

@@ -7,7 +7,7 @@ import ../share/tags
 import ./access { Viewer }
 import ./dates
 import ./records
-import ./state { Cow, CowId, ExaminationKey, FarmId, MoveKey, State, VisitId }
+import ./state { CowId, ExaminationKey, FarmId, MoveKey, State, VisitId }
 
 // A cow who's said to have left, and the next one who wore her tag, if any has.
 pub data Offer { tag: Text, earlier_id: CowId, left_on: Date, later_id: CowId? }
@@ -75,8 +75,7 @@ export mutation join(user: User, edit db: State, edit tx: Tx, farm_id: FarmId, s
     copy_moves(edit db, tx, viewer, offer.earlier_id, later_id)
     viewer.erase_cow(edit db, offer.earlier_id)
   } else {
-    cow = viewer.cow(db, offer.earlier_id)
-    db.cows.put((farm_id, offer.earlier_id), Cow { ..cow, left_on: none })
+    db.take_back_leaving((farm_id, offer.earlier_id))
   }
 }
 

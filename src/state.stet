@@ -1,6 +1,7 @@
 // What the server saves, and the rules that every change has to follow. Rows are held in memory,
 // and each change is synced to a log on disk before the reply is sent.
 part consistency
+part herd
 part indexes
 
 import time { Date }
@@ -107,7 +108,9 @@ pub type State {
   pub farmers: store.Table<(FarmId, UserId), Moment, store.InMemory, FarmerIndexes> = store.Table(),
 
   pub pens: store.Table<(FarmId, PenId), Pen> = store.Table(),
-  pub cows: store.Table<(FarmId, CowId), Cow, store.InMemory, CowIndexes> = store.Table(),
+
+  // Written only by the methods in herd.stet.
+  pub readonly cows: store.Table<(FarmId, CowId), Cow, store.InMemory, CowIndexes> = store.Table(),
   pub moves: store.Table<MoveKey, Private<Move>, store.InMemory, MoveIndexes> = store.Table(),
   pub visits: store.Table<(FarmId, VisitId), Visit, store.InMemory, VisitIndexes> = store.Table(),
   pub examinations: Examinations = store.Table(),
@@ -300,6 +303,10 @@ pub State is saved_state.Stored {
 
 fn State.farms_at(self, user_id: UserId, farm_id: FarmId) -> Bool {
   @farmers.has((farm_id, user_id))
+}
+
+pub spec fn State.differs_only_in_pen_changes(self, before: State) -> Bool {
+  identical(self, State { ..before, pen_changes: @pen_changes })
 }
 
 // ## What a loop that edits moves states, for the proofs of the rules

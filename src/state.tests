@@ -5,6 +5,8 @@ import sim
 import tasks
 import ./fixtures { day }
 
+pub fn empty_state() -> State { State {} }
+
 fn starting_state() -> State {
   var state = State {}
   state.farms.insert("willow", Farm { name: "Willow Bank", place: "" })
