@@ -23,6 +23,7 @@ Anyone can create an account. It's a farmer's, and shows no herd until a trimmer
 - Farmers see only their own herds. Another farm looks the same to them as one that doesn't exist.
 - Farmers can't alter the trimmer's findings, whether directly, by changing a visit, or by removing or retagging an examined cow.
 - Only a trimmer joins two cows. Joining loses no finding or move, and changes no other cow.
+- Only "Bring her back", "Same cow" or deleting her farm takes away a cow's leaving.
 - Only a trimmer sets the look-back periods.
 - Only a trimmer adds a farm or decides who its farmers are.
 - Only a farm's own farmers, or a trimmer, change its pens, cows and moves.
@@ -86,7 +87,8 @@ Anyone can create an account. It's a farmer's, and shows no herd until a trimmer
 - A list of moves or an import is saved whole or not at all. An import is up to 500 KB, it names each of its three columns once, its dates are written as 2027-01-31, and its pens have to exist.
 - A list, import or pen that would add to a farm's cows, moves or pens past their limit is refused whole, whoever sends it, and the message names the limit. A move that's already recorded adds nothing. No limit stops an examination or its correction, even of a new cow.
 - A farm that's over a limit still opens, and its moves can be undone.
-- A cow joins the herd when her tag is first moved or examined, and is forgotten if all of her records are undone.
+- A cow joins the herd when her tag is first moved or examined, and is forgotten with her last record. A leaving is one of her records, so with no other she stays under "Have left", and her tag still means her up to that day.
+- "Bring her back" forgets a cow whose leaving is her only record, and returns to Cows. It's refused, as for any cow, if her tag has gone to another. "Same cow" forgets her too, if her tag has had no later wearer.
 - Tags ignore case, and numbers ignore leading zeros, so 042 is 42.
 - Once a cow has left, her tag means a new cow from the next day, and still means her on any earlier day. So its next wearer can't leave until after she did. A cow who's ticked or picked from a list is herself on any day.
 - A typed tag on an earlier day means the first of its wearers who hadn't left by then, going by each cow's latest tag, since a retag has no date. After cow 8 takes sold cow 7's tag, a late finding or move from before the sale goes to the sold cow if it says 7, and adds a cow if it says 8.

@@ -28,15 +28,16 @@ For every change that the server can make (src/state.stet and src/consistency.st
 - Only a trimmer sets a look-back period, changes a farm or decides who its farmers are, and only an admin deletes one. No kind of problem is removed.
 - A farmer can't add a cow, a move or a pen that leaves a farm with more than its limit, and nobody can give a pen over 20 changes.
 - No visit, move, leaving or change to a pen is given a date after today, by the server's clock. Which day that is in the furthest time zone is only tested.
+- Only "Bring her back", "Same cow" or deleting a farm takes away a leaving or changes its date (src/herd.stet and src/main.stet). That "Bring her back" takes just the chosen cow's is only tested.
 - No cow is moved or examined after she has left, whichever of those dates is changed.
 - Every examination has a cow and a visit of its own farm, every move a cow and a pen, and every change a pen. A farm has one visit a day, so no cow is examined twice on one.
 
 For three kinds of request:
 - Erasing a farm removes all of its rows, and leaves every other farm's as they were (src/farm_rows.stet).
 - Recording, correcting or removing a pen's change alters nothing else that's saved, so no finding, share or ranking (src/pen_changes.stet).
-- Only a trimmer can use "Same cow" (src/same_cow.stet). It leaves one cow with the examinations and moves of both. The earlier leaving goes, the later cow's stays, and no other cow changes. Which two cows are offered is only tested.
+- Only a trimmer can use "Same cow" (src/same_cow.stet). It leaves one cow with the examinations and moves of both. The earlier leaving goes, the later cow's stays, and no other cow changes. If that leaving was the only record, no cow is left. Which two cows are offered is only tested.
 
-A server that refused everything would keep all of those rules too. That a fair request is accepted, saves what was asked for on the right cow, and loses none of the farm's other records, is only tested. REVIEWS.md has a case where a leaving is lost.
+A server that refused everything would keep all of those rules too. That a fair request is accepted, saves what was asked for on the right cow, and loses none of the farm's other records, is only tested.
 
 ### Who sees what
 In src/access.stet and src/farm_rows.stet:
@@ -92,7 +93,7 @@ The rules for changes are checked on each change as well as proved. Those about 
 
 ## What's only tested
 - **Reports:** the order of tied pens, of a change's other rows and of the other lists, which visit's advice is shown, the notes about kinds that weren't looked for and feet that weren't lifted, the tests for chance, that no change or row of one is left out, the day that a change with no rows counts from, the spreadsheet, and how the other queries put their replies together. The counts, the expected cases and each side of a change are also compared with a day-by-day model (src/tracing.tests), and the screens with herds that were worked out by hand (src/report.tests, src/worse_pen.tests and src/change_report.tests). No pen may stand out or have any extra in a generated herd whose pens are all equally bad.
-- **Recording:** which cow a tag means as cows leave, return and are retagged, and reading an import. src/records.tests runs generated moves, examinations, leavings, joins and corrections on both the server and a plain list of cows, and then checks that the screens move and correct the cow that they show.
+- **Recording:** which cow a tag means as cows leave, return and are retagged, and reading an import. src/records.tests runs generated moves, examinations, leavings, joins and corrections on both the server and a plain list of cows, and then checks that the screens move and correct the cow that they show. src/leaving.tests takes away a sold cow's last move or examination, and reads her back from the screens.
 - **What was looked for:** src/looked_for.tests adds, retires and restores kinds, and compares each case with the buttons that the form showed.
 - **Feet that weren't lifted:** src/not_lifted.tests marks, corrects and refuses them at the chute and on the server, and reads them back from the screens and the spreadsheet.
 - **The limits:** that they apply to a trimmer's moves and pens too, and never to an examination. test/full_farm.mjs takes a farm on the built server to all three with 40,000 examinations and 20 changes in every pen, runs its screens' queries, and deletes it.

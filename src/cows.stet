@@ -1,4 +1,5 @@
-// A farm's cows. Nobody adds one by hand: she's there for as long as she has any records.
+// A farm's cows. Nobody adds one by hand: she's there for as long as she has a move, an examination
+// or a leaving.
 import calls { Edit }
 import fields
 import time { Date }
@@ -85,6 +86,7 @@ export mutation bring_back(user: User, edit db: State, farm_id: FarmId, cow_id: 
   }
 
   db.take_back_leaving((farm_id, cow_id))
+  forget_if_unrecorded(edit db, viewer, cow_id)
 }
 
 // Only a trimmer may do this, since swapping two cows' tags would swap their findings.

@@ -284,12 +284,13 @@ pub fn Viewer.has_tag_in_herd(self, db: State, tag: Text) -> Bool {
 
 pub fn Viewer.has_records_of(self, db: State, cow_id: CowId) -> Bool {
   claim result
-    == (db.moves.count_in(:under((@farm_id, cow_id)))
-        + db.examinations.count_in(:under((@farm_id, cow_id)))
-      > 0)
+    == (db.moves.count_in(:under((@farm_id, cow_id))) > 0
+      or db.examinations.count_in(:under((@farm_id, cow_id))) > 0
+      or db.cows.row((@farm_id, cow_id))?.left_on is not none)
 
   db.moves.count_under((@farm_id, cow_id)) > 0
     or db.examinations.count_under((@farm_id, cow_id)) > 0
+    or db.cows.get((@farm_id, cow_id))?.left_on is not none
 }
 
 // This includes those who have left.

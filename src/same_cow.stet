@@ -5,6 +5,7 @@ import server/backend { Tx, User }
 import server/private_rows { Private }
 import ../share/tags
 import ./access { Viewer }
+import ./cows
 import ./dates
 import ./records
 import ./state { CowId, ExaminationKey, FarmId, MoveKey, State, VisitId }
@@ -52,9 +53,16 @@ export mutation join(user: User, edit db: State, edit tx: Tx, farm_id: FarmId, s
   claim if succeeds { has_examinations_of(db, kept, old db, earlier, farm_id) }
   claim if succeeds { has_examinations_of(db, kept, old db, kept, farm_id) }
 
-  // One cow is left, who has only left if the later one had.
+  // One cow is left, who has only left if the later one had. If the leaving was all that was on
+  // record, she's forgotten with it.
+  spec others = (old db).moves.count_in(:under((farm_id, earlier)))
+    + (old db).examinations.count_in(:under((farm_id, earlier)))
   claim if succeeds and kept == earlier {
-    db.cows.row((farm_id, kept)) is some(cow) and cow.left_on is none
+    if db.cows.row((farm_id, kept)) is some(cow) {
+      cow.left_on is none and others > 0
+    } else {
+      others == 0
+    }
   }
 
   claim if succeeds and kept != earlier {
@@ -76,6 +84,7 @@ export mutation join(user: User, edit db: State, edit tx: Tx, farm_id: FarmId, s
     viewer.erase_cow(edit db, offer.earlier_id)
   } else {
     db.take_back_leaving((farm_id, offer.earlier_id))
+    cows.forget_if_unrecorded(edit db, viewer, offer.earlier_id)
   }
 }
 

@@ -1,6 +1,7 @@
 // The buttons at the top of a cow's screen, and the forms that they open.
 import editing { Draft }
 import icons { Icon }
+import router
 import widgets/dialog
 import ../../share/tags { Tag }
 import ../../src/cow_record { CowRecord }
@@ -10,14 +11,23 @@ import ./move_dialog { MoveOneDialog }
 
 type Action = move | leave | retag
 
+// She's forgotten when that's taken away, and her screen then has nothing to show.
+pub fn has_one_record(cow: CowRecord) -> Bool {
+  cow.stays.size + cow.examinations.size + (if cow.left_on is none { 0 } else { 1 }) == 1
+}
+
 pub view CowActions(farm: Text, id: Text, cow: CowRecord, may_retag: Bool) {
   var chosen: Action? = none
 
+  fn bring_back() {
+    is_forgotten = has_one_record(cow)
+    await Server.cows.bring_back(farm, id)
+    if is_forgotten { router.replace("/farms/{farm}/cows") }
+  }
+
   <div class="row">
     if cow.left_on is not none {
-      <button class="ghost" on.click={await Server.cows.bring_back(farm, id)}>
-        "Bring her back"
-      </button>
+      <button class="ghost" on.click={await bring_back()}>"Bring her back"</button>
     } else {
       if may_retag {
         <button class="ghost" on.click={@chosen = :retag}>"Change tag"</button>

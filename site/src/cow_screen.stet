@@ -7,7 +7,7 @@ import ../../src/account
 import ../../src/cow_record { CowExamination, CowRecord, Stay }
 import ../../src/moves
 import ./case_list { CaseList, NotLifted }
-import ./cow_actions { CowActions }
+import ./cow_actions { CowActions, has_one_record }
 import ./cow_timeline { CowTimeline }
 import ./farm_layout { FarmLayout }
 import ./same_cow_offer { SameCowOffer }
@@ -25,7 +25,9 @@ view CowScreen(farm: Text, id: Text) at "/farms/{farm}/cows/{id}" in FarmLayout 
   if @me.is_trimmer and @cow.earlier_wearer is some(offer) {
     <SameCowOffer farm={farm} offer={offer}/>
   }
-  <CowTimeline cow={@cow} today={@today}/>
+  if not @cow.stays.is_empty() or not @cow.examinations.is_empty() {
+    <CowTimeline cow={@cow} today={@today}/>
+  }
   <div class="columns">
     <section>
       <h2>"Examinations"</h2>
@@ -41,8 +43,7 @@ view CowScreen(farm: Text, id: Text) at "/farms/{farm}/cows/{id}" in FarmLayout 
       if @cow.stays.is_empty() { <p class="muted">"No move has been recorded for her."</p> }
       <ul class="list pen-history">
         for stay in @cow.stays.reversed() key stay.from.day_number() {
-          is_only_record = @cow.stays.size == 1 and @cow.examinations.is_empty()
-          <StayRow farm={farm} cow_id={id} stay={stay} is_only_record={is_only_record}/>
+          <StayRow farm={farm} cow_id={id} stay={stay} is_only_record={has_one_record(@cow)}/>
         }
       </ul>
     </section>
@@ -74,7 +75,6 @@ view StayRow(farm: Text, cow_id: Text, stay: Stay, is_only_record: Bool) {
   fn undo() {
     pen_id = copy stay.pen_id
     if await dialog.confirm("Undo {@description}?", accept: "Undo move", is_destructive: true) {
-      // With no records she's no longer in the herd, and this screen has nothing to show.
       is_forgotten = is_only_record
       await Server.moves.undo(farm, [cow_id], pen_id, stay.from)
       if is_forgotten { router.replace("/farms/{farm}/cows") }
