@@ -1,4 +1,4 @@
-import test_tabs { css }
+import test_tabs { BrowserTab, css }
 import server/scenarios { stored_rows }
 import ./fixtures { new_farm, rows, TestFarm }
 import ./main { play }
@@ -26,6 +26,37 @@ test "a farmer imports a spreadsheet, and importing it again adds nothing"
     expect rows(tab, "Moves")
       == ["Feb 1, 2027 | Fresh | 7 | ann | Undo", "Jan 1, 2027 | Dry | 7 | ann | Undo"]
     expect import_moves(willow, sheet) == 0
+  })
+}
+
+const one_at_a_time = "Drop one file at a time. Nothing was imported."
+
+fn open_import(farm: TestFarm) -> BrowserTab {
+  tab = farm.farmer.open_tab("/farms/{farm.id}/moves")
+  tab.click("Import")
+  tab
+}
+
+test "two files are refused together, and imported one at a time" with scenarios, test_tabs {
+  play(() => {
+    willow = new_farm()
+    _ = (willow.add_pen("A"), willow.add_pen("B"))
+    _ = willow.examine("2026-06-01", ["7"])
+    october = willow.examine("2026-10-01", ["7 sole-ulcer LH"])
+    tab = open_import(willow)
+    tab.add_file("jan.csv", "text/csv", "Tag,Pen,Date\n7,A,2026-01-01\n8,A,2026-01-01")
+    tab.add_file("feb.csv", "text/csv", "Tag,Pen,Date\n7,B,2026-02-01")
+    tab.drop_files(css(".drop-zone p"), ["jan.csv", "feb.csv"])
+    expect not tab.is_visible("Imported 2 new moves.") and stored_rows("moves").is_empty()
+    expect tab.has_text(css("dialog"), one_at_a_time)
+
+    tab.drop_files(css(".drop-zone p"), ["jan.csv"])
+    expect tab.is_visible("Imported 2 new moves.")
+    tab.click("Import")
+    expect not tab.is_visible(one_at_a_time)
+    tab.drop_files(css(".drop-zone p"), ["feb.csv"])
+    tab.visit("/farms/{willow.id}/visits/{october}")
+    expect tab.texts(css(".case small")) == ["in B on Jul 23"]
   })
 }
 
