@@ -112,3 +112,34 @@ test "a file with two columns called Pen is refused" with scenarios {
       and e.message == "The first line has to name the columns Tag, Pen and Date, once each."
   })
 }
+
+type Drop = good_file | bad_file | two_files
+
+// The network is slow, so the second drop comes while a first file is still being sent.
+test "every file that's dropped is imported, or else the page says why not"
+    with scenarios, test_tabs {
+  set_time_limit(2m)
+  drops = [each(Drop.bad_file, Drop.good_file), each(Drop.all)]
+  play(() => {
+    willow = new_farm()
+    _ = willow.add_pen("A")
+    tab = open_import(willow)
+    tab.add_file("other.csv", "text/csv", "Tag,Pen,Date\n9,A,2026-01-01")
+    tab.set_network(:late_request(5s))
+    for i, drop in drops {
+      pen = if drop is :bad_file { "Pen {i}" } else { "A" }
+      tab.add_file("{i}.csv", "text/csv", "Tag,Pen,Date\n{i},{pen},2026-01-01")
+      names: List<Str> = if drop is :two_files { ["{i}.csv", "other.csv"] } else { ["{i}.csv"] }
+      tab.drop_files(css(".drop-zone p"), names)
+    }
+
+    test_tabs.wait(20s)
+    expect stored_rows("moves").size == drops.count(it => it is :good_file)
+    if drops.all(it => it is :good_file) { expect tab.count(css("dialog")) == 0 }
+    for i, drop in drops {
+      if drop is :bad_file { expect tab.has_text(css("body"), "no pen called “Pen {i}”") }
+
+      if drop is :two_files { expect tab.has_text(css("dialog"), one_at_a_time) }
+    }
+  })
+}
