@@ -36,6 +36,7 @@ Anyone can create an account. It's a farmer's, and shows no herd until a trimmer
 - Before rounding, a farm's expected cases add up to those found. If all pens have the same hits per check for each kind, none has any extra, however long cows stay.
 - A change to a pen is never credited or blamed for a check whose look-back date came before it.
 - Only a farm's farmers and the trimmer see or edit its changes. A change alters no finding, share or ranking.
+- An import never says that it succeeded when part of what was dropped went unread.
 - A pen has one change a day, and up to 20. They go when their pen or farm does.
 - Nothing that a farmer does takes a farm past a limit, or stops the trimmer from recording a cow.
 - A cow is in one pen on any day, and is examined at most once on any day.
@@ -85,6 +86,7 @@ Anyone can create an account. It's a farmer's, and shows no herd until a trimmer
 **Cows and moves**
 - The day of a move counts for the pen that she moved to. A second move on the same day is refused until the first is undone.
 - A list of moves or an import is saved whole or not at all. An import is up to 500 KB, it names each of its three columns once, its dates are written as 2027-01-31, and its pens have to exist.
+- A drop of several files is refused, with "Drop one file at a time. Nothing was imported.", and the dialog stays open. A file that's dropped while another is being sent waits its turn, and the dialog closes only if both are imported.
 - A list, import or pen that would add to a farm's cows, moves or pens past their limit is refused whole, whoever sends it, and the message names the limit. A move that's already recorded adds nothing. No limit stops an examination or its correction, even of a new cow.
 - A farm that's over a limit still opens, and its moves can be undone.
 - A cow joins the herd when her tag is first moved or examined, and is forgotten with her last record. A leaving is one of her records, so with no other she stays under "Have left", and her tag still means her up to that day.

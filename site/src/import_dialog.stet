@@ -8,12 +8,24 @@ import ../../src/move_import
 const example = "Tag,Pen,Date\n412,Dry cows,2027-01-31\n415,Fresh cows,2027-02-02"
 
 pub view ImportDialog(farm: Text, on.close) {
+  // These are about the latest drop, and any that was still being sent when it came.
+  var unread = 0
+  var were_several = false
+
+  fn receive(files: [File]) {
+    if files.is_empty() { return }
+    if not send.running { (@unread, @were_several) = (0, false) }
+    @unread += files.size
+    if files is [file] { send(file) } else { @were_several = true }
+  }
+
   action send(file: File) {
     queue if running
 
     count = await uploads.send(file, () => await Server.move_import.upload(farm, file)) else return
     toasts.show("Imported {count.with_noun("new move", "new moves")}.", kind: :success)
-    await on.close()
+    @unread -= 1
+    if @unread == 0 { await on.close() }
   }
 
   <dialog.Dialog aria-label="Import moves" on.close={on.close()}>
@@ -23,18 +35,21 @@ pub view ImportDialog(farm: Text, on.close) {
         "Save a CSV file with these three columns. Any others are ignored, and so are moves that you've already recorded."
       </p>
       <pre>{example}</pre>
-      <uploads.DropZone class="empty" on.files={if value.first() is some(file) { send(file) }}>
+      <uploads.DropZone class="empty" on.files={receive(value)}>
         <uploads.FileButton
           class="primary"
           accept=".csv,text/csv"
           multiple={false}
           autofocus
-          on.files={if value.first() is some(file) { send(file) }}
+          on.files={receive(value)}
         >
           <Icon name={icons.upload}/>"Choose a file"
         </uploads.FileButton>
         <p>"or drop it here"</p>
       </uploads.DropZone>
+      if @were_several {
+        <p class="alert danger" role="alert">"Drop one file at a time. Nothing was imported."</p>
+      }
       <uploads.UploadList/>
       <button on.click={on.close()}>"Close"</button>
     </div>
