@@ -36,6 +36,7 @@ Anyone can create an account. It's a farmer's, and shows no herd until a trimmer
 - Before rounding, a farm's expected cases add up to those found. If all pens have the same hits per check for each kind, none has any extra, however long cows stay.
 - A change to a pen is never credited or blamed for a check whose look-back date came before it.
 - Only a farm's farmers and the trimmer see or edit its changes. A change alters no finding, share or ranking.
+- A move that's saved has every cow who was ticked for it, unless she was taken off its list.
 - An import never says that it succeeded when part of what was dropped went unread.
 - A pen has one change a day, and up to 20. They go when their pen or farm does.
 - Nothing that a farmer does takes a farm past a limit, or stops the trimmer from recording a cow.
@@ -85,6 +86,8 @@ Anyone can create an account. It's a farmer's, and shows no herd until a trimmer
 
 **Cows and moves**
 - The day of a move counts for the pen that she moved to. A second move on the same day is refused until the first is undone.
+- Ticks on Cows last through searching, filtering, sorting, paging and a look at "Have left". The button counts every ticked cow who's still in the herd, in view or not, and the form lists them all. Saving the move clears them. "Clear selection" only clears those that match the search and the filter. Ticks alone go on a reload or on leaving the screen.
+- Once the form is open, its list lasts until it's saved or discarded, whether or not a pen is chosen. If the form is next opened with other ticks, or on another day, the list is offered by its tags. "Continue here" brings it back with its date, and adds any cow who's ticked now.
 - A list of moves or an import is saved whole or not at all. An import is up to 500 KB, it names each of its three columns once, its dates are written as 2027-01-31, and its pens have to exist.
 - A drop of several files is refused, with "Drop one file at a time. Nothing was imported.", and the dialog stays open. A file that's dropped while another is being sent waits its turn, and the dialog closes only if both are imported.
 - A list, import or pen that would add to a farm's cows, moves or pens past their limit is refused whole, whoever sends it, and the message names the limit. A move that's already recorded adds nothing. No limit stops an examination or its correction, even of a new cow.

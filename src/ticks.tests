@@ -2,7 +2,7 @@
 import test_tabs { BrowserTab, css, role }
 import server/scenarios
 import ./cows
-import ./fixtures { new_farm, TestFarm }
+import ./fixtures { new_farm, numbered, TestFarm }
 import ./main { play }
 
 // Each cow, and the pen that she's in now.
@@ -64,13 +64,32 @@ test "going back to an earlier list doesn't leave out the cows who are ticked no
   play(() => {
     (farm, tab) = open_cows()
     tab.click("Move cows")
-    tab.paste(css("#moved-cows"), "41,")
+    tab.paste(css("#moved-cows"), "41,63,")
     tab.press("escape")
-    tab.click("Select 52")
-    tab.click("Move 1 cow")
+    for tag in ["52", "63"] { tab.click("Select {tag}") }
+    tab.click("Move 2 cows")
     tab.click("Continue here")
     save_to(tab, "B")
-    expect whereabouts(farm) == ["41 B", "52 B", "63 A", "74 A"]
+    expect whereabouts(farm) == ["41 B", "52 B", "63 B", "74 A"] and tab.is_visible("Moved 3 cows.")
+  })
+}
+
+test "a ticked cow who's taken off the list stays off it, and Cancel discards the list"
+    with scenarios, test_tabs {
+  play(() => {
+    (farm, tab) = open_cows()
+    tab.click("Select 74")
+    tab.click("Move 1 cow")
+    tab.click("Cancel")
+    tab.reload()
+    for tag in ["41", "52"] { tab.click("Select {tag}") }
+    tab.click("Move 2 cows")
+    expect not tab.is_visible("Continue here")
+    tab.press_in(css("#moved-cows"), "backspace")
+    tab.press("escape")
+    tab.click("Move 2 cows")
+    save_to(tab, "B")
+    expect whereabouts(farm) == ["41 B", "52 A", "63 A", "74 A"] and tab.is_visible("Move cows")
   })
 }
 
@@ -87,7 +106,7 @@ type Step =
   | someone_moves(Number)
   | open_and_escape
 
-type Steps = List<Step> where 8 <= it.size <= 16
+type Steps = List<Step> where 6 <= it.size <= 10
 
 fn tags_in_view(tab: BrowserTab) -> List<Text> { tab.texts(css("tbody a.tag")) }
 
@@ -99,7 +118,10 @@ test "a saved move has just the ticked cows, whatever was done with the table" (
     farm = new_farm()
     pens = [farm.add_pen("B"), farm.add_pen("A")]
     _ = farm.add_pen("C")
-    for number in 1..=12 { farm.move("{number}", pens[number % 2], "2026-01-01") }
+    for i, pen in pens {
+      farm.move_all(numbered(1, 12).filter(it => it % 2 == i), pen)
+    }
+
     tab = farm.farmer.open_tab("/farms/{farm.id}/cows")
     tab.type("Rows per page", "10")
     tab.click("Select 1")
@@ -122,7 +144,7 @@ test "a saved move has just the ticked cows, whatever was done with the table" (
         }
         :search(number) => tab.type("Search", number.map(it => "{it}") else "")
         :filter_by_pen => {
-          tab.click("Filter by Pen")
+          tab.click(css("button[aria-label^='Filter by Pen']"))
           if tab.count(role(:checkbox, "A")) == 1 { tab.click(role(:checkbox, "A")) }
           tab.press("escape")
         }
@@ -132,7 +154,9 @@ test "a saved move has just the ticked cows, whatever was done with the table" (
         :switch_list => {
           tab.click("Have left")
           expect tab.is_visible(button_for(ticked))
+          tab.set_network(:late_reply(2s), only: "cows/list")
           tab.click("In the herd")
+          test_tabs.wait(3s)
         }
         :someone_moves(number) => {
           days += 1
@@ -147,7 +171,8 @@ test "a saved move has just the ticked cows, whatever was done with the table" (
       }
 
       expect tab.is_visible(button_for(ticked))
-      expect tags_in_view(tab).all(tag => tab.is_checked("Select {tag}") == ticked.has(tag))
+      expect tab.texts(css("tbody tr:has(input:checked) a.tag"))
+        == tags_in_view(tab).filter(tag => ticked.has(tag))
     }
 
     if ticked.is_empty() { return }

@@ -5,6 +5,7 @@ import extra/data_table { column, DataTable }
 import ../../src/cows { ListedCow }
 import ./farm_layout { FarmLayout }
 import ./move_dialog { MoveDialog }
+import ./ticks { ticks }
 
 const no_cows = "No cows yet. A cow is listed once she's moved or examined, so start by moving each group into its pen, dated the day that it went there."
 
@@ -23,7 +24,7 @@ view CowsScreen(farm: Text, edit have_left: Bool = false) at "/farms/{farm}/cows
     column("problems", "Found then", searchable: false),
   ]
   live table = data_table.table(@herd, cow => cow.id, @columns, selectable: not @have_left)
-  live ticked = @table.selected_rows()
+  live ticked = ticks(@table)
   live count = @herd.size.with_noun("cow", "cows")
   var is_moving = false
 
@@ -37,7 +38,7 @@ view CowsScreen(farm: Text, edit have_left: Bool = false) at "/farms/{farm}/cows
     </hgroup>
     <button class="primary" on.click={@is_moving = true}>
       <Icon name={icons.arrow_right_left}/>
-      if @ticked.is_empty() { "Move cows" } else { "Move {@ticked.size.with_noun("cow", "cows")}" }
+      if @ticked.cows.is_empty() { "Move cows" } else { "Move {@ticked.cows.size.with_noun("cow", "cows")}" }
     </button>
   </header>
   <DataTable
@@ -56,8 +57,8 @@ view CowsScreen(farm: Text, edit have_left: Bool = false) at "/farms/{farm}/cows
   if @is_moving {
     <MoveDialog
       farm={farm}
-      starting={@ticked}
-      on.saved={@table.clear_selection()}
+      starting={@ticked.cows}
+      on.saved={@ticked.clear()}
       on.close={@is_moving = false}
     />
   }

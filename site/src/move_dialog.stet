@@ -29,7 +29,9 @@ fn Choice.mover(self) -> Mover {
 
 data Destination { pen_id: Text, date: Date }
 
-data NewMove { cows: List<Choice>, to: Destination }
+// `ticked` has the ids of the ticked cows who were put on this list, even if they've been taken off.
+// `tags` is the list in words, which is shown when it's offered again.
+data NewMove { cows: List<Choice>, to: Destination, ticked: List<Text> = [], tags: Text = "" }
 
 fn today() -> Date { locale.local_date(Clock.now()) else time.date(Clock.now()) }
 
@@ -39,8 +41,32 @@ pub view MoveDialog(farm: Text, starting: List<ListedCow> = [], on.saved, on.clo
   var opened_on = today()
   var draft = Draft<NewMove>.blank().preset((edit new) => {
     new.cows.set(starting.map(cow => Choice.of(cow)))
+    new.ticked.set(starting.map(cow => cow.id))
     new.to.date.set(@opened_on)
   })
+  live chosen = @draft.cows.value() else []
+  live listed_tags = @chosen.map(it => it.tag).join(", ")
+
+  // Autosave only keeps a draft that has an edit, so this is one even if the list is all preset.
+  task name_the_list {
+    run while @draft.tags.text() != @listed_tags
+
+    await sleep(0ms)  // The form starts its draft afresh as it appears.
+    @draft.tags.set(@listed_tags)
+  }
+
+  // "Continue here" brings back an earlier list, which may lack the cows who are ticked now.
+  task add_ticked_cows {
+    restart on @draft.ticked.value()
+
+    had = Set.of((@draft.ticked.value() else []) + @chosen.filter_map(it => it.cow_id))
+    missing = starting.filter(cow => not had.has(cow.id))
+    if missing.is_empty() { return }
+    added = Set.of(missing.map(cow => cow.tag))
+    others = @chosen.filter(it => it.cow_id is not none or not added.has(it.tag))
+    @draft.cows.set(others + missing.map(cow => Choice.of(cow)))
+    @draft.ticked.set(starting.map(cow => cow.id))
+  }
 
   fn save(move: NewMove) {
     movers = Movers.of(move.cows.map(it => it.mover()))
@@ -62,6 +88,7 @@ pub view MoveDialog(farm: Text, starting: List<ListedCow> = [], on.saved, on.clo
     >
       <h2>"Move cows"</h2>
       <CowPicker herd={@herd else []} cows={edit @draft.cows}/>
+      <input hidden aria-label="Tags" value={edit @draft.tags}/>
       <DestinationFields farm={farm} to={edit @draft.to}/>
       <drafts.Autosave name="move"/>
       <footer>
