@@ -18,5 +18,8 @@ limits src/main.stet
 limits site
   may connect to self
 
+  // A screen may stay open for days, so a day that's read once goes stale.
+  only site/src/today may use Clock.now
+
 ui site/
 shared share/  // Both the server and the page may import these files, so anyone can read them.
