@@ -105,4 +105,5 @@ Anyone can create an account. It's a farmer's, and shows no herd until a trimmer
 - It's refused, naming the day, if both were examined on one day or moved to different pens on one day. It's also refused if the tag's cows have changed since it was offered.
 - A search of the moves is up to 200 characters.
 - A pen that cows have lived in can be renamed, but not removed.
-- Dates are from 2000 up to today, in whichever time zone is furthest ahead.
+- Dates are from 2000 up to today, in whichever time zone is furthest ahead. Every form accepts today, however long it has been open.
+- The day of a new change, visit or leaving shows today and saves today until someone edits it. So does the day of "Move her", until anything in that form is entered. A list of cows to move keeps the date that it has.

@@ -1,7 +1,6 @@
 // One cow: where she has lived, and what the trimmer found.
 import locale
 import router
-import time
 import widgets/dialog
 import ../../src/account
 import ../../src/cow_record { CowExamination, CowRecord, Stay }
@@ -11,11 +10,12 @@ import ./cow_actions { CowActions, has_one_record }
 import ./cow_timeline { CowTimeline }
 import ./farm_layout { FarmLayout }
 import ./same_cow_offer { SameCowOffer }
+import ./today { current_day }
 
 view CowScreen(farm: Text, id: Text) at "/farms/{farm}/cows/{id}" in FarmLayout {
   live me = await Server.account.me()
   live cow = await Server.cow_record.show(farm, id)
-  var today = locale.local_date(Clock.now()) else time.date(Clock.now())
+  live today = current_day()
 
   <title>"Cow {@cow.tag}"</title>
   <header>
@@ -26,7 +26,7 @@ view CowScreen(farm: Text, id: Text) at "/farms/{farm}/cows/{id}" in FarmLayout 
     <SameCowOffer farm={farm} offer={offer}/>
   }
   if not @cow.stays.is_empty() or not @cow.examinations.is_empty() {
-    <CowTimeline cow={@cow} today={@today}/>
+    <CowTimeline cow={@cow} today={@today.date}/>
   }
   <div class="columns">
     <section>

@@ -1,13 +1,13 @@
 // The frames that go around the screens.
 import avatar { Avatar }
 import icons { Icon }
-import locale
 import router
 import widgets/dialog
 import widgets/toasts
 import ../../src/account { Me }
 import ./hoof { HoofPrint }
 import ./sign_in { SignInAgain }
+import ./today { current_day }
 
 // Goes around every screen, including the sign-in form.
 pub view Layout(children: view()) {
@@ -81,11 +81,11 @@ pub view NavLink(to: Href, icon: icons.Drawing, is_current: Bool, children: view
 // the div.
 pub view Field(label: Str, ...input) {<div><label>{label} <input .../></label></div>}
 
-// A field named `date`, which starts at today and offers no later day.
+// A field named `date`, which shows today until someone edits it, and offers no later day.
 pub view DateField(label: Str) {
-  var today = locale.local_date(Clock.now()).map(date => "{date}") else ""
+  live today = current_day()
 
-  <Field label={label} name="date" type="date" value={@today} max={@today} required/>
+  <Field label={label} name="date" type="date" value="{@today.date}" max="{@today.date}" required/>
 }
 
 // Takes the place of a list that has nothing in it, and says what to do next.

@@ -2,7 +2,6 @@
 import calls
 import drafts
 import editing { Draft }
-import locale
 import time { Date }
 import widgets/combobox { MultiSelect, Option }
 import widgets/dialog
@@ -12,6 +11,7 @@ import ../../src/cows { ListedCow }
 import ../../src/moves { Mover, Movers }
 import ../../src/pens
 import ./layout { Field }
+import ./today { current_day }
 
 // A cow who was ticked or picked from the herd has an id, and a tag that was typed doesn't.
 data Choice { tag: Text, cow_id: Text? }
@@ -33,12 +33,11 @@ data Destination { pen_id: Text, date: Date }
 // `tags` is the list in words, which is shown when it's offered again.
 data NewMove { cows: List<Choice>, to: Destination, ticked: List<Text> = [], tags: Text = "" }
 
-fn today() -> Date { locale.local_date(Clock.now()) else time.date(Clock.now()) }
-
 // `starting` has the cows that are chosen when it opens.
 pub view MoveDialog(farm: Text, starting: List<ListedCow> = [], on.saved, on.close) {
   live herd = Server.cows.list(farm)
-  var opened_on = today()
+  live today = current_day()
+  var opened_on = @today.date  // A list keeps its date, however long it waits.
   var draft = Draft<NewMove>.blank().preset((edit new) => {
     new.cows.set(starting.map(cow => Choice.of(cow)))
     new.ticked.set(starting.map(cow => cow.id))
@@ -108,8 +107,8 @@ pub view MoveDialog(farm: Text, starting: List<ListedCow> = [], on.saved, on.clo
 }
 
 pub view MoveOneDialog(farm: Text, cow_id: Text, tag: Str, on.close) {
-  var opened_on = today()
-  var draft = Draft<Destination>.blank().preset((edit new) => new.date.set(@opened_on))
+  live today = current_day()
+  var draft = Draft<Destination>.blank().preset((edit new) => new.date.set(@today.date))
 
   fn save(to: Destination) {
     await Server.moves.record(farm, [:cow(cow_id)], to.pen_id, to.date)
@@ -136,7 +135,7 @@ pub view MoveOneDialog(farm: Text, cow_id: Text, tag: Str, on.close) {
 
 view DestinationFields(farm: Text, edit to: Draft<Destination>) {
   live farm_pens = Server.pens.list(farm)
-  var latest = today()
+  live today = current_day()
 
   <div>
     <label>
@@ -150,7 +149,7 @@ view DestinationFields(farm: Text, edit to: Draft<Destination>) {
       <small><a href="/farms/{farm}/setup">"Add your pens first."</a></small>
     }
   </div>
-  <Field label="Day of the move" type="date" value={edit @to.date} max="{@latest}" required/>
+  <Field label="Day of the move" type="date" value={edit @to.date} max="{@today.date}" required/>
 }
 
 view CowPicker(herd: List<ListedCow>, edit cows: Draft<List<Choice>>) {
