@@ -94,7 +94,7 @@ Anyone can create an account. It's a farmer's, and shows no herd until a trimmer
 - A farm that's over a limit still opens, and its moves can be undone.
 - A cow joins the herd when her tag is first moved or examined, and is forgotten with her last record. A leaving is one of her records, so with no other she stays under "Have left", and her tag still means her up to that day.
 - "Bring her back" forgets a cow whose leaving is her only record, and returns to Cows. It's refused, as for any cow, if her tag has gone to another. "Same cow" forgets her too, if her tag has had no later wearer.
-- Tags ignore case, and numbers ignore leading zeros, so 042 is 42.
+- Tags ignore case, and numbers ignore leading zeros, so 042 is 42. A search for 042, on Cows or at a visit, finds cow 42 as well as every row that has 042 in it.
 - Once a cow has left, her tag means a new cow from the next day, and still means her on any earlier day. So its next wearer can't leave until after she did. A cow who's ticked or picked from a list is herself on any day.
 - A typed tag on an earlier day means the first of its wearers who hadn't left by then, going by each cow's latest tag, since a retag has no date. After cow 8 takes sold cow 7's tag, a late finding or move from before the sale goes to the sold cow if it says 7, and adds a cow if it says 8.
 - A cow can't go away and return. "Bring her back" and "Same cow" say that she never left, so her last pen can be blamed for the time that she was away. For a cow who'll return, add a pen such as "At the rearer".

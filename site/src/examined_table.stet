@@ -4,6 +4,7 @@ import extra/data_table { actions_column, column }
 import ../../src/visit_sheet { ExaminedCow }
 import ./case_list { CaseList, NotLifted }
 import ./table_footer { TableFooter }
+import ./tag_search { tag_search }
 
 pub view ExaminedTable(
   farm: Text,
@@ -12,11 +13,18 @@ pub view ExaminedTable(
   on.correct: Text,
 ) {
   live columns = [
-    column("details.tag", "Cow", also_shows: ["details.note"]),
+    column("cow.details.tag", "Cow", also_shows: ["cow.details.note", "typed_as"]),
     column("findings", "Findings", cell_class: "wrap", has_data: false),
     actions_column("Correct"),
   ].filter(it => may_correct or not it.is_actions)
-  live table = data_table.table(examined, cow => cow.id, @columns)
+  live search = tag_search(examined, cow => cow.details.tag)
+  live table = data_table.table(
+    @search.rows,
+    row => row.cow.id,
+    @columns,
+    @search.query,
+    on.query: @search.ask(value),
+  )
 
   <div class="stack">
     <data_table.Search table={@table} label="Find a cow"/>
@@ -26,7 +34,8 @@ pub view ExaminedTable(
       cards={false}
       empty="No cows have been recorded yet."
     >
-      view cell(cow, field) {
+      view cell(row, field) {
+        cow = row.cow
         if field == "findings" {
           <div>
             <CaseList cases={cow.cases}/>

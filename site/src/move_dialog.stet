@@ -29,8 +29,8 @@ fn Choice.mover(self) -> Mover {
 
 data Destination { pen_id: Text, date: Date }
 
-// `ticked` has the ids of the ticked cows who were put on this list, even if they've been taken off.
-// `tags` is the list in words, which is shown when it's offered again.
+// `ticked` has the ids of the ticked cows who were put on this list, even if they've been taken
+// off. `tags` is the list in words, which is shown when it's offered again.
 data NewMove { cows: List<Choice>, to: Destination, ticked: List<Text> = [], tags: Text = "" }
 
 // `starting` has the cows that are chosen when it opens.
@@ -43,6 +43,7 @@ pub view MoveDialog(farm: Text, starting: List<ListedCow> = [], on.saved, on.clo
     new.ticked.set(starting.map(cow => cow.id))
     new.to.date.set(@opened_on)
   })
+
   live chosen = @draft.cows.value() else []
   live listed_tags = @chosen.map(it => it.tag).join(", ")
 

@@ -2,8 +2,9 @@
 // and filters, and drops them all when those change, so this keeps them and gives them back.
 import extra/data_table
 import ../../src/cows { ListedCow }
+import ./tag_search { CowRow }
 
-pub helper ticks(table: data_table.table<ListedCow>) {
+pub helper ticks(table: data_table.table<CowRow<ListedCow>>) {
   pub var cows = List<ListedCow>()
   live narrowing = (table.shown_query.search, table.shown_query.filter)
 
@@ -15,7 +16,7 @@ pub helper ticks(table: data_table.table<ListedCow>) {
     restart on table.selected, table.records, @narrowing
 
     if table.is_selectable and not (@cows.is_empty() and table.selected.is_empty()) {
-      matching = Set.of(table.matching_rows().map(cow => cow.id))
+      matching = Set.of(table.matching_rows().map(row => row.cow.id))
       take_ticks(matching)
       give_back(matching)
     }
@@ -23,22 +24,26 @@ pub helper ticks(table: data_table.table<ListedCow>) {
     (@was_narrowing, @was_selected) = (@narrowing, table.selected)
   }
 
-  // A tick that the table no longer has was taken off by hand, unless the table had cause to drop it.
+  // A tick that the table no longer has was taken off by hand, unless the table had cause to drop
+  // it.
   fn take_ticks(matching: Set<Text>) {
     is_same_view = @narrowing == @was_narrowing
     kept = Set.of(@cows.map(cow => cow.id).filter(id => {
       not (is_same_view and matching.has(id) and @was_selected.has(id))
     }))
 
-    @cows = table.records.filter(cow => kept.has(cow.id) or table.selected.has(cow.id))
+    @cows = table.records
+      .filter(row => kept.has(row.cow.id) or table.selected.has(row.cow.id))
+      .map(row => row.cow)
   }
 
   fn give_back(matching: Set<Text>) {
-    missing = Set.of(@cows.map(cow => cow.id).filter(id => matching.has(id) and not table.selected.has(id)))
+    missing =
+      Set.of(@cows.map(cow => cow.id).filter(id => matching.has(id) and not table.selected.has(id)))
     if missing.is_empty() { return }
     var positions = List<Size>()
-    for at, cow in table.records {
-      if missing.has(cow.id) { positions.push(at) }
+    for at, row in table.records {
+      if missing.has(row.cow.id) { positions.push(at) }
     }
 
     // That's how to select rows on any page at once.
