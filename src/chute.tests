@@ -1,5 +1,5 @@
 import calls { Edit }
-import test_tabs { BrowserTab, css, wait }
+import test_tabs { BoundingBox, BrowserTab, css, wait }
 import server/scenarios
 import ./cows
 import ./fixtures { day, new_farm, TestFarm }
@@ -191,5 +191,38 @@ test "on a phone, each foot button stays where it is, whatever tag is typed"
     tab.type("Cow's tag", "1 2")
     tab.click("Save as sound")
     expect tab.count(css(".field-error")) == 1 and tab.bounding_boxes(css(".foot")) == places
+  })
+}
+
+// Returns where the 28 buttons for problems, the four for "Not lifted" and Save are.
+fn expect_all_in_view(tab: BrowserTab) -> List<BoundingBox> {
+  boxes = tab.bounding_boxes(css(".lift, .foot, .save"))
+  (top_bar, bottom_bar) = (tab.bounding_box(css(".shell > header")), tab.bounding_box(css("nav")))
+  expect boxes.size == 33 and bottom_bar.y + bottom_bar.height == 844.0
+  for i, box in boxes {
+    expect box.y >= top_bar.y + top_bar.height and box.y + box.height <= bottom_bar.y
+    expect box.x >= 0.0 and box.x + box.width <= 390.0
+    expect not boxes[..i].any(other => other.overlaps(box))
+    (least_width, least_height) = if i < 32 { (46.3, 41.5) } else { (324.0, 46.3) }
+    expect box.width >= least_width and box.height >= least_height
+  }
+
+  boxes
+}
+
+test "on a phone, every foot button and Save are in view and apart, cow after cow"
+    with scenarios, test_tabs {
+  set_time_limit(2m)
+  play(() => {
+    tab = open_visit(new_farm())
+    tab.resize(390, 844)
+    places = expect_all_in_view(tab)
+    for tag in ["7", "1"] {
+      tab.type("Cow's tag", tag)
+      expect expect_all_in_view(tab) == places
+      tab.click("White line disease, right hind")
+      tab.click("Save 1 problem")
+      expect expect_all_in_view(tab) == places
+    }
   })
 }
