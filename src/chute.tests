@@ -213,14 +213,33 @@ fn expect_all_in_view(tab: BrowserTab) -> List<BoundingBox> {
 test "on a phone, every foot button and Save are in view and apart, cow after cow"
     with scenarios, test_tabs {
   set_time_limit(2m)
+  (name, has_touch) = (each(Name("Willow Bank"), Name("Willow Bank ".repeat(5))), each(false, true))
   play(() => {
-    tab = open_visit(new_farm())
+    farm = new_farm(name)
+    farm.move("1 2", farm.add_pen(Name("Far yard ".repeat(6))), "2026-01-01")
+    _ = farm.examine("2026-02-01", ["1 sole-ulcer LH"])
+    farm.farmer.send(Server.cows.leave(farm.id, farm.cow_id("2"), day("2026-03-01")))
+    if has_touch {
+      test_tabs.open_blank_tab(browser: "phone").add_touch_screen()
+    }
+
+    tab = farm.trimmer.open_tab(
+      "/farms/{farm.id}/visits/{farm.visit("2026-05-28")}",
+      browser: "phone",
+    )
     tab.resize(390, 844)
     places = expect_all_in_view(tab)
-    for tag in ["7", "1"] {
+
+    // They're new to the herd, lame last time, and wearing a sold cow's tag. One gets a note.
+    for tag in ["7", "1", "2"] {
       tab.type("Cow's tag", tag)
       expect expect_all_in_view(tab) == places
       tab.click("White line disease, right hind")
+      if tag == "1" {
+        tab.scroll_by(css(".feet"), 0.0, 300.0)
+        tab.type("Treatment or note", "Block")
+      }
+
       tab.click("Save 1 problem")
       expect expect_all_in_view(tab) == places
     }
