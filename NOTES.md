@@ -81,6 +81,7 @@ Anyone can create an account. It's a farmer's, and shows no herd until a trimmer
 - A look-back period is 0 to 365 days. The app starts with seven kinds of problem, whose periods are guesses for the trimmer to adjust.
 - A kind can be retired but not removed. It's still offered for a cow who had it last time, and still reported for the visits at which it was found.
 - The foot buttons at the chute stay where they are, whatever tag is typed and whichever feet are "Not lifted". So a retired kind's row comes after the rest, and a long note from last time scrolls.
+- At 390 by 844 px, with the seven starting kinds, every foot button and Save are in view without scrolling or overlapping. The note is below them.
 - What's entered for the next cow stays on the trimmer's device until it's saved or discarded, as does a farmer's list of cows to move. A correction that's half made may be lost on a reload.
 - A farm has one visit a day. Farmers see findings as soon as they're saved.
 

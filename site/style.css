@@ -80,6 +80,18 @@ fieldset.bare { display: grid; gap: 0.35rem; min-width: 0; margin: 0; padding: 0
 .sign-in-again::backdrop { background: var(--background) }
 fieldset[name=code] { display: contents }
 
+/* On a phone the chute needs the height, or Save would cover its last row of feet. */
+@media (max-width: 48rem) {
+  main:has(.at-the-chute) { padding-top: 0.5rem }
+  main:has(.at-the-chute) > header { margin-block: 0 }
+  main:has(.at-the-chute) h1 { font-size: 1.35rem }
+  main:has(.at-the-chute) .farm-name { min-width: 0; overflow: hidden; text-overflow: ellipsis; white-space: nowrap }
+  main > .at-the-chute { margin-top: 0.5rem }
+  .at-the-chute > .card { padding-top: 0.75rem }
+  .at-the-chute .which-cow { height: 7.6rem }
+  .at-the-chute .which-cow label { display: flex; flex-direction: row; align-items: center; gap: 0.75rem; white-space: nowrap }
+}
+
 /* A toast would cover the nav, or the button that saves the next cow. */
 @media (max-width: 48rem) {
   .toasts { --toasts-inset: 0.25rem 1rem auto auto }
