@@ -1,7 +1,7 @@
 # Notes
 
 ## Open questions
-- Should a problem on a foot that wasn't lifted last time be compared with the last examination that did lift it? The brief only speaks of her previous examination, so for now it's "First exam", and never new or lingering.
+- What should Save do at the chute when the feet don't fit, as with an eighth kind or a shorter phone? For now it still floats above the bottom bar, so a sound cow takes one tap, but it covers a row until the trimmer scrolls.
 
 ## Who may do what
 | | Farmer | Trimmer | Admin |
@@ -73,7 +73,7 @@ Anyone can create an account. It's a farmer's, and shows no herd until a trimmer
 - An examination covers the feet that were lifted, for the kinds that the form offered when it was first saved and any that it now has marked. A correction doesn't change what was offered, even if it changes the tag.
 - An examination that an earlier release saved covers the kinds that were on the list at the upgrade, retired or not, and none that's added later. One that was saved before there was "Not lifted" had all four feet lifted.
 - A problem whose kind her previous examination didn't cover is "First exam". She isn't counted among the cows who had their first exam. The report names such kinds under its headline, and so does the screen of a pen that has such a case.
-- A problem on a foot that her previous examination didn't lift is "First exam" too, and she isn't counted among those cows either. A report that covers such a case says why, and so does the screen of the pen that it points to.
+- A problem on a foot that her previous examination didn't lift is "First exam" too, whatever an earlier one found, and she isn't counted among those cows either. A report that covers such a case says why, and so does the screen of the pen that it points to.
 - Each cow starts with all four feet lifted. At the chute or in a correction, one tap marks a foot "Not lifted", and another takes that off. "Hinds only" marks both front feet, and takes nothing off.
 - Marking a problem takes "Not lifted" off that foot. A foot with a problem marked can't be made "Not lifted", and "Hinds only" leaves it alone.
 - An examination with no foot lifted is refused, with "Lift at least one foot."

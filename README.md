@@ -9,6 +9,8 @@ A hoof trimmer's portal that traces new hoof problems back to the pens where a f
 
 A farm holds up to **20,000 cows**, counting those who have left, **200,000 moves** and **500 pens**, each with up to **20 changes**. No limit stops a trimmer from recording or correcting an examination, even of a new cow.
 
+**Trimming more often can look like an improvement.** The report and a pen's changes count new cases per check, and a check counts the same however long it is since her previous examination. So with just as many cases, a pen whose cows are examined more often looks better, and so does a change after which the trimmer came more often.
+
 SPEC.md is the brief, NOTES.md has the rules, and REVIEWS.md has what reviewers found.
 
 ## Starting it
@@ -96,14 +98,16 @@ The rules for changes are checked on each change as well as proved. Those about 
 - **Recording:** which cow a tag means as cows leave, return and are retagged, and reading an import. src/records.tests runs generated moves, examinations, leavings, joins and corrections on both the server and a plain list of cows, and then checks that the screens move and correct the cow that they show. src/leaving.tests takes away a sold cow's last move or examination, and reads her back from the screens.
 - **What was looked for:** src/looked_for.tests adds, retires and restores kinds, and compares each case with the buttons that the form showed.
 - **Feet that weren't lifted:** src/not_lifted.tests marks, corrects and refuses them at the chute and on the server, and reads them back from the screens and the spreadsheet.
+- **Moving and searching:** src/ticks.tests ticks cows through generated searches, filters, sorts and pages, and checks that just those are moved. src/move_import.tests drops files together and in quick succession, and src/tag_search.tests searches for tags with and without their zeros.
+- **Today's date:** src/today.tests leaves each form that has a date open past midnight. Catching up after a device has slept isn't tested.
 - **The limits:** that they apply to a trimmer's moves and pens too, and never to an examination. test/full_farm.mjs takes a farm on the built server to all three with 40,000 examinations and 20 changes in every pen, runs its screens' queries, and deletes it.
 - **Whole replies:** src/access.tests changes a farm's name, farmers, pens, their changes, cows, moves, visits, advice or findings, and fails if any route then sends a neighbor something different. It does the same for email addresses.
-- **All that the page shows.** Tests in Chromium measure that the chute's foot buttons stay still, and that the figures fit at 390 and 1200 px. test/big_herd.mjs also runs 2,000 cows through the built server, and sends it the largest arguments that a farmer can.
+- **All that the page shows.** Tests in Chromium measure that the chute's foot buttons stay still, that they and Save are in view and apart at 390 by 844 px, and that the figures fit at 390 and 1200 px. test/big_herd.mjs also runs 2,000 cows through the built server, and sends it the largest arguments that a farmer can.
 
 ## Finding your way
 src/state.stet has the data and its rules, and src/access.stet says who may see what. src/history.stet and src/tracing.stet do the tracing, share/checks.stet says what stands out, and src/records.stet defines "just what's saved" for the claims. The other files in src/ export what the screens in site/src/ call, and share/ has what both sides use.
 
-The page uses Stet's data table, dialogs, toasts, uploads, icons, Autosave and MultiSelect. It leaves these:
+The page uses Stet's data table, dialogs, toasts, uploads, icons, Autosave and MultiSelect. The table drops its ticks at each search, so site/src/ticks.stet keeps them. The page leaves these:
 - **Combobox,** for the tag at the chute, since its list would cover the buttons for the feet. A line under the field says which cow it is instead.
 - **Tabs,** since a farm's sections are screens with addresses, and the choice of problem has to wrap on a phone.
 - **Zoomable,** since a cow's timeline is one year at most, and fits the screen.
