@@ -61,6 +61,7 @@ a.tag:hover { background: #f2cc3c }
 /* A refusal about the feet goes above them, where it's in view on a phone and moves no button. */
 .feet > .field-error { position: absolute; inset: auto 0 100%; margin: 0; padding-block: 0.2rem; background: var(--card) }
 
+.draft > button + button { margin-inline-start: 0.5rem }
 footer > .aside { margin-inline-end: auto }
 
 fieldset.bare { display: grid; gap: 0.35rem; min-width: 0; margin: 0; padding: 0; border: 0 }
