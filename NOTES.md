@@ -1,8 +1,5 @@
 # Notes
 
-## Open questions
-- What should Save do at the chute when the feet don't fit, as with an eighth kind or a shorter phone? For now it still floats above the bottom bar, so a sound cow takes one tap, but it covers a row until the trimmer scrolls.
-
 ## Who may do what
 | | Farmer | Trimmer | Admin |
 |-|-|-|-|

@@ -9,9 +9,7 @@ A hoof trimmer's portal that traces new hoof problems back to the pens where a f
 
 A farm holds up to **20,000 cows**, counting those who have left, **200,000 moves** and **500 pens**, each with up to **20 changes**. No limit stops a trimmer from recording or correcting an examination, even of a new cow.
 
-**Trimming more often can look like an improvement.** The report and a pen's changes count new cases per check, and a check counts the same however long it is since her previous examination. So with just as many cases, a pen whose cows are examined more often looks better, and so does a change after which the trimmer came more often.
-
-SPEC.md is the brief, NOTES.md has the rules, and REVIEWS.md has what reviewers found.
+SPEC.md is the brief, and NOTES.md has the rules.
 
 ## Starting it
 It's written in Stet. Its tests and `stet run --watch` need Node 22.15 or later.
@@ -69,7 +67,7 @@ These are about those two screens (src/report.stet and src/pen_report.stet). The
 - Under "Any problem", each point of a trend has every kind that's in use or was found that day, whichever visits were chosen.
 - The functions that the page calls for a percentage, on a share or a card, round it to the nearest.
 
-**Comparing pens.** A *check* is an examination that could have found a new case of a kind: both it and her previous one looked for that kind, and they lifted a foot in common. It's a *hit* if it found one. A check counts the same however many feet were lifted, so a pen that's done "Hinds only" can look better than it is, and so can a change.
+**Comparing pens.** A *check* is an examination that could have found a new case of a kind: both it and her previous one looked for that kind, and they lifted a foot in common. It's a *hit* if it found one.
 - A pen's checks and hits are just those of the cows placed in it. A check with no known pen counts nowhere. That no examination is counted twice is only tested.
 - No pen is singled out unless it and the other pens each have checks of at least 10 cows, at least 3 cows had a hit there, and it has more hits per check than they do. That a pen which is clearly worse does get singled out is only tested.
 - The list goes by extra as shown, most first, with "Few cows" pens after the rest and those with no checks last.
@@ -104,6 +102,18 @@ The rules for changes are checked on each change as well as proved. Those about 
 - **Whole replies:** src/access.tests changes a farm's name, farmers, pens, their changes, cows, moves, visits, advice or findings, and fails if any route then sends a neighbor something different. It does the same for email addresses.
 - **All that the page shows.** Tests in Chromium measure that the chute's foot buttons stay still, that they and Save are in view and apart at 390 by 844 px, and that the figures fit at 390 and 1200 px. test/big_herd.mjs also runs 2,000 cows through the built server, and sends it the largest arguments that a farmer can.
 
+## Known limits
+- **"Hinds only" and trimming more often can each flatter a pen or a change.** A check counts the same however many feet were lifted, and however long it is since her previous examination.
+- Adding a kind can change past shares under "Any problem", since its look-back date may put a cow in another pen.
+- The chute doesn't say that a tag's cow left that day, or which feet weren't lifted last time. "Same cow" doesn't join two tags.
+- With an eighth kind or a shorter phone, Save covers part of a row at the chute until the trimmer scrolls.
+- In a correction, a retired kind's row goes when its only mark is tapped off, so mark the right foot first.
+- An import has to be UTF-8, with no stray quote. A list of cows to move stays on the screen where it was begun.
+- At 10 rows per page, a table that shrinks to between 11 and 25 rows loses its page buttons.
+- A trend has no years, and opens at its oldest visit on a phone. A long pen name can push "Correct" off a phone's screen.
+- A disabled admin's invitations still work, until they're deleted on People.
+- A query about a large farm can take well over a second. One took 6 s, with 100,000 examinations and 20 kinds.
+
 ## Finding your way
 src/state.stet has the data and its rules, and src/access.stet says who may see what. src/history.stet and src/tracing.stet do the tracing, share/checks.stet says what stands out, and src/records.stet defines "just what's saved" for the claims. The other files in src/ export what the screens in site/src/ call, and share/ has what both sides use.
 
@@ -122,7 +132,7 @@ For a hosting service, run `stet release --verify --target x86_64-linux-gnu` and
 - ADMIN_EMAIL and ADMIN_PASSWORD add an admin. Use an address that's yours, since its mail can reset the password. If no admin can sign in, a new address adds another. Admins can demote or disable each other.
 - SMTP is the mail relay's HOST:PORT, and SMTP_LOGIN is user:password@HOST if it needs a login. MAIL_FROM is the sender's address, and SITE_URL is where a mail's links lead.
 
-A query about a farm that's at its limits takes about a second, and deleting one takes three, during which other changes wait. Such a request may use up to 1 GiB (src/routes.stet).
+Deleting a farm that's at its limits takes about three seconds, during which other changes wait. A request about such a farm may use up to 1 GiB (src/routes.stet).
 
 An earlier release won't start on data that has a pen's changes in it, or a foot that wasn't lifted, so take a backup before you upgrade.
 
