@@ -232,14 +232,13 @@ fn add_records(farm: TestFarm, name: Str) {
 
   // A cow who left on the day of a visit, so that almost any other date is too late or too soon.
   _ = farm.examine("2027-02-01", ["8"])
-  sold = farm.cow_id("8")
-  _ = farm.trimmer.send(Server.cows.retag(farm.id, sold, Edit.of("8", "9")))
-  farm.farmer.send(Server.cows.leave(farm.id, sold, day("2027-02-01")))
+  _ = farm.trimmer.send(Server.cows.retag(farm.id, farm.cow_id("8"), Edit.of("8", "9")))
+  farm.leave("9", "2027-02-01")
 
   // Two cows who are each said to have left and then seen again. One is still to be joined.
   for tag in ["5", "6"] {
     farm.move(tag, pen_id, "2027-01-01")
-    farm.farmer.send(Server.cows.leave(farm.id, farm.cow_id(tag), day("2027-01-01")))
+    farm.leave(tag, "2027-01-01")
     farm.move(tag, pen_id, "2027-01-02")
   }
 

@@ -181,7 +181,7 @@ test "a pen's screen shows each change's figures, and when the latest begins to 
   })
 }
 
-test "on a phone, the new figures can be read without scrolling sideways"
+test "on a phone, the ranking and a change's figures can be read without scrolling sideways"
     with scenarios, test_tabs {
   set_time_limit(2m)
   play(() => {

@@ -3,7 +3,6 @@ import test_tabs { BoundingBox, BrowserTab, css, wait }
 import server/scenarios
 import ./cows
 import ./fixtures { day, new_farm, TestFarm }
-import ./kinds { KindDetails }
 import ./main { play }
 import ./state { Name, Note }
 
@@ -11,7 +10,7 @@ import ./state { Name, Note }
 fn open_visit(farm: TestFarm) -> BrowserTab {
   farm.move("1 2", farm.add_pen("Dry"), "2026-10-01")
   _ = farm.examine("2027-01-04", ["1 sole-ulcer LH"])
-  farm.trimmer.open_tab("/farms/{farm.id}/visits/{farm.visit("2027-02-01")}")
+  farm.open_chute("2027-02-01")
 }
 
 fn findings(tab: BrowserTab) -> List<Text> {
@@ -103,9 +102,7 @@ test "the trimmer corrects a foot and deletes an examination, and the farmer onl
 test "a retired kind is only offered for a cow who had it" with scenarios, test_tabs {
   play(() => {
     willow = new_farm()
-    ulcer = KindDetails { name: "Sole ulcer", look_back: 70 }
-    change = Edit.of(ulcer, KindDetails { ..ulcer, is_retired: true })
-    _ = willow.trimmer.send(Server.kinds.update("sole-ulcer", change))
+    willow.set_retired("sole-ulcer", true)
     tab = open_visit(willow)
     expect not tab.is_visible("Sole ulcer, left hind")
     tab.type("Cow's tag", "1")
@@ -118,10 +115,10 @@ test "a correction shows her own last exam, though her tag was another cow's tha
   play(() => {
     willow = new_farm()
     _ = willow.examine("2026-10-01", ["7 foot-rot LF", "8"])
-    visit = willow.examine("2027-01-04", ["8 foot-rot LF"])
-    willow.farmer.send(Server.cows.leave(willow.id, willow.cow_id("7"), day("2027-01-10")))
+    _ = willow.examine("2027-01-04", ["8 foot-rot LF"])
+    willow.leave("7", "2027-01-10")
     _ = willow.trimmer.send(Server.cows.retag(willow.id, willow.cow_id("8"), Edit.of("8", "7")))
-    tab = willow.trimmer.open_tab("/farms/{willow.id}/visits/{visit}")
+    tab = willow.open_chute("2027-01-04")
     tab.click("Correct cow 7")
     for tag in ["7", "07"] {
       tab.type(css("#corrected-cow"), tag)
@@ -162,9 +159,7 @@ test "on a phone, each foot button stays where it is, whatever tag is typed"
     willow = new_farm()
     longest = "8".repeat(20)
     willow.move("7 {longest}", willow.add_pen("Sold"), "2026-06-01")
-    for tag in ["7", longest] {
-      willow.farmer.send(Server.cows.leave(willow.id, willow.cow_id(tag), day("2026-07-01")))
-    }
+    for tag in ["7", longest] { willow.leave(tag, "2026-07-01") }
 
     willow.move(longest, willow.add_pen(Name("Far yard ".repeat(6))), "2026-08-01")
     _ = willow.examine("2027-01-04", ["3 foot-rot LH", "4"])
@@ -218,7 +213,7 @@ test "on a phone, every foot button and Save are in view and apart, cow after co
     farm = new_farm(name)
     farm.move("1 2", farm.add_pen(Name("Far yard ".repeat(6))), "2026-01-01")
     _ = farm.examine("2026-02-01", ["1 sole-ulcer LH"])
-    farm.farmer.send(Server.cows.leave(farm.id, farm.cow_id("2"), day("2026-03-01")))
+    farm.leave("2", "2026-03-01")
     if has_touch {
       test_tabs.open_blank_tab(browser: "phone").add_touch_screen()
     }

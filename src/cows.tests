@@ -133,14 +133,13 @@ test "a cow can't leave on a day when her tag was still another's" with scenario
   play(() => {
     willow = new_farm()
     willow.move("7 8", willow.add_pen("Dry"), "2026-06-01")
-    (sold, retagged) = (willow.cow_id("7"), willow.cow_id("8"))
-    willow.farmer.send(Server.cows.leave(willow.id, sold, day("2027-01-10")))
-    _ = willow.trimmer.send(Server.cows.retag(willow.id, retagged, Edit.of("8", "7")))
-    too_soon = day(each("2027-01-05", "2027-01-10"))
-    expect willow.farmer.send(Server.cows.leave(willow.id, retagged, too_soon)) fails e
+    sold = willow.cow_id("7")
+    willow.leave("7", "2027-01-10")
+    _ = willow.trimmer.send(Server.cows.retag(willow.id, willow.cow_id("8"), Edit.of("8", "7")))
+    expect willow.leave("7", each("2027-01-05", "2027-01-10")) fails e
       and e.message == "Another cow still had her tag on that day."
 
-    willow.farmer.send(Server.cows.leave(willow.id, retagged, day("2027-01-11")))
+    willow.leave("7", "2027-01-11")
     visit = willow.examine("2027-01-04", ["7"])
     expect willow.farmer.send(Server.visit_sheet.rows(willow.id, visit))[0].id == sold
   })
@@ -153,7 +152,7 @@ test "a heifer who is ticked or picked is moved, and not the sold cow who had he
     willow = new_farm()
     _ = willow.add_pen("Fresh")
     willow.move("7", willow.add_pen("Dry"), "2026-06-01")
-    willow.farmer.send(Server.cows.leave(willow.id, willow.cow_id("7"), day("2027-01-10")))
+    willow.leave("7", "2027-01-10")
     _ = willow.examine("2027-02-01", ["7"])
     tab = willow.farmer.open_tab("/farms/{willow.id}/cows")
     if is_ticked {

@@ -3,7 +3,6 @@ import server/scenarios
 import ./account { joined, signed_in }
 import ./fixtures { day, new_farm }
 import ./main { play }
-import ./cows
 
 test "a trimmer adds farms, which are listed by name" with scenarios, test_tabs {
   play(() => {
@@ -51,7 +50,7 @@ test "a farmer with one farm lands on its report, and can still list it" with sc
   play(() => {
     willow = new_farm()
     _ = (willow.examine("2027-02-01", ["1", "2", "3"]), willow.visit("2027-01-04"))
-    willow.farmer.send(Server.cows.leave(willow.id, willow.cow_id("3"), day("2027-02-02")))
+    willow.leave("3", "2027-02-02")
     _ = new_farm("Ash Hill", "bo").examine("2027-03-01", ["1"])
     tab = willow.farmer.open_tab("/")
     expect tab.address() == "/farms/{willow.id}"

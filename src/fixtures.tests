@@ -62,9 +62,19 @@ pub fn TestFarm.move(self, tags: Str, pen_id: Text, date: Str) {
   @farmer.send(Server.moves.record(@id, moved, pen_id, day(date)))
 }
 
+// The farmer says that the cow in the herd who has this tag left on that day.
+pub fn TestFarm.leave(self, tag: Str, date: Str) {
+  @farmer.send(Server.cows.leave(@id, @cow_id(tag), day(date)))
+}
+
 // Returns the id of that day's visit, which it starts if there isn't one.
 pub fn TestFarm.visit(self, date: Str) -> Text {
   @trimmer.send(Server.visits.start(@id, day(date)))
+}
+
+// The trimmer's screen for that day's visit.
+pub fn TestFarm.open_chute(self, date: Str) -> BrowserTab {
+  @trimmer.open_tab("/farms/{@id}/visits/{@visit(date)}")
 }
 
 pub fn TestFarm.redate(self, visit_id: Text, from: Str, to: Str) {
@@ -124,6 +134,11 @@ pub fn TestFarm.correct(self, date: Str, line: Str, note: Note = "") {
 pub fn TestFarm.cow_id(self, tag: Str) -> Text {
   herd = @farmer.send(Server.cows.list(@id))
   copy (herd.first_where(cow => cow.tag == tag) else panic("she isn't in the herd")).id
+}
+
+// Each cow in the herd, and the pen that she's in now.
+pub fn TestFarm.whereabouts(self) -> List<Text> {
+  @farmer.send(Server.cows.list(@id)).map(cow => "{cow.tag} {cow.pen else "nowhere"}")
 }
 
 // The rows of the table that has this label, each with its cells that aren't blank.

@@ -3,13 +3,8 @@ import calls { Seen }
 import test_tabs { BrowserTab, css }
 import server/scenarios { kill, start, stored_rows }
 import ./cow_record
-import ./cows
 import ./fixtures { day, new_farm, rows, TestFarm }
 import ./main { play }
-
-fn leave(farm: TestFarm, tag: Str, date: Str) {
-  farm.farmer.send(Server.cows.leave(farm.id, farm.cow_id(tag), day(date)))
-}
 
 // The rows of "In the herd" and of "Have left".
 fn both_lists(farm: TestFarm) -> (List<Text>, List<Text>) {
@@ -28,7 +23,7 @@ test "undoing a move and entering it again leaves sold cows sold" with scenarios
     farm = new_farm()
     (a, b, _) = (farm.add_pen("A"), farm.add_pen("B"), farm.add_pen("C"))
     farm.move("6 7 8", a, "2026-01-01")
-    for tag in ["6", "7"] { leave(farm, tag, "2026-03-01") }
+    for tag in ["6", "7"] { farm.leave(tag, "2026-03-01") }
     farm.move("7", b, "2026-06-01")
     _ = farm.examine("2026-06-02", ["7"])
     _ = farm.examine("2026-07-01", ["7 sole-ulcer LH"])
@@ -67,10 +62,10 @@ test "taking away a sold cow's only examination and putting it back leaves two c
   mending = each(Mending.all)
   play(() => {
     farm = new_farm()
-    june = farm.examine("2026-06-01", ["7"])
-    leave(farm, "7", "2026-07-01")
+    _ = farm.examine("2026-06-01", ["7"])
+    farm.leave("7", "2026-07-01")
     _ = farm.examine("2026-10-01", ["7 sole-ulcer LH"])
-    tab = farm.trimmer.open_tab("/farms/{farm.id}/visits/{june}")
+    tab = farm.open_chute("2026-06-01")
     if mending is :change_tag {
       for (was, now) in [("7", "9"), ("9", "7")] {
         tab.click("Correct cow {was}")
@@ -96,7 +91,7 @@ test "taking away a sold cow's only examination and putting it back leaves two c
 fn undo_sold_cows_move(farm: TestFarm) -> BrowserTab {
   farm.move("6", farm.add_pen("A"), "2026-01-01")
   tab = farm.farmer.open_tab("/farms/{farm.id}/cows/{farm.cow_id("6")}")
-  leave(farm, "6", "2026-03-01")
+  farm.leave("6", "2026-03-01")
   tab.reload()
   tab.click("Undo the move to A on Jan 1, 2026")
   tab.click("Undo move")
@@ -141,7 +136,7 @@ test "“Same cow” takes away such a leaving, and leaves no cow without a reco
     farm = new_farm()
     _ = undo_sold_cows_move(farm)
     if has_later_wearer { farm.move("6", farm.add_pen("B"), "2026-05-01") }
-    tab = farm.trimmer.open_tab("/farms/{farm.id}/visits/{farm.visit("2026-06-01")}")
+    tab = farm.open_chute("2026-06-01")
     tab.type("Cow's tag", "6")
     tab.click("Same cow")
     tab.click("Join them")

@@ -6,7 +6,7 @@ import server/scenarios { stored_rows }
 import ../share/period { Period }
 import ../share/tally { Tally }
 import ./cow_record
-import ./fixtures { day, examination, new_farm, rows, TestFarm }
+import ./fixtures { day, examination, new_farm, numbered, rows, TestFarm }
 import ./main { play }
 import ./report
 import ./spreadsheet
@@ -16,15 +16,11 @@ import ./state { Cow, Examination, Farm, Kind, State, Visit }
 // and in October cows 1 to 10 have it. Returns the farm, and that kind's id.
 fn corkscrew_farm() -> (TestFarm, Text) {
   farm = new_farm()
-  tags = List.filled_by(40, i => "{i + 1}")
-  farm.move(tags[..20].join(" "), farm.add_pen("A"), "2026-01-01")
-  farm.move(tags[20..].join(" "), farm.add_pen("B"), "2026-01-01")
-  _ = farm.examine("2026-06-01", tags.map(tag => tag[..]))
+  farm.move_all(numbered(1, 20), farm.add_pen("A"), "2026-01-01")
+  farm.move_all(numbered(21, 40), farm.add_pen("B"), "2026-01-01")
+  farm.examine_all("2026-06-01", numbered(1, 40))
   claw = farm.add_kind("Corkscrew claw", 60)
-  for i, tag in tags {
-    _ = farm.examine("2026-10-01", [if i < 10 { "{tag} {claw} LH" } else { tag }])
-  }
-
+  farm.examine_all("2026-10-01", numbered(1, 40), lame: [(claw, numbered(1, 10))])
   (farm, claw)
 }
 
@@ -117,7 +113,7 @@ test "a retired kind is covered only for a cow who had it last time" with scenar
 test "a form that hasn't heard of a new kind doesn't cover it" with scenarios, test_tabs {
   play(() => {
     farm = new_farm()
-    tab = farm.trimmer.open_tab("/farms/{farm.id}/visits/{farm.visit("2026-06-01")}")
+    tab = farm.open_chute("2026-06-01")
     tab.type("Cow's tag", "1")
     tab.set_network(:offline)
     claw = farm.add_kind("Corkscrew claw", 60)

@@ -4,18 +4,13 @@ import ./fixtures { day, new_farm, TestFarm }
 import ./main { play }
 import ./pens
 
-// Each cow, and the pen that she's in now.
-fn whereabouts(farm: TestFarm) -> List<Text> {
-  farm.farmer.send(Server.cows.list(farm.id)).map(cow => "{cow.tag} {cow.pen else "nowhere"}")
-}
-
 test "a cow is in the pen of her latest move, in whatever order they're entered" with scenarios {
   play(() => {
     willow = new_farm()
     (dry, fresh) = (willow.add_pen("Dry"), willow.add_pen("Fresh"))
     willow.move("10", fresh, "2027-02-01")
     willow.move("010 9 b2", dry, "2027-01-01")
-    expect whereabouts(willow) == ["9 Dry", "10 Fresh", "B2 Dry"]
+    expect willow.whereabouts() == ["9 Dry", "10 Fresh", "B2 Dry"]
   })
 }
 
@@ -26,7 +21,7 @@ test "a move can't be in the future, or to another farm's pen" with scenarios {
     expect willow.move("1", dry, "2027-03-02") fails e and e.message == "That day hasn't come yet."
     expect willow.move("1", dry, "0027-03-01") fails e and e.message == "Check the year."
     expect willow.move("1", theirs, "2027-03-01") fails e and e.kind is :not_found
-    expect whereabouts(willow).is_empty()
+    expect willow.whereabouts().is_empty()
   })
 }
 
@@ -37,7 +32,7 @@ test "if one cow has already gone elsewhere that day, none is moved" with scenar
     willow.move("2 2", dry, "2027-02-01")
     expect willow.move("1 2", fresh, "2027-02-01") fails e
       and e.message == "Cow 2 already moved to Dry that day. If that's wrong, undo it first."
-    expect whereabouts(willow) == ["2 Dry"]
+    expect willow.whereabouts() == ["2 Dry"]
   })
 }
 
@@ -54,7 +49,7 @@ test "two people move a new cow at once, and she ends up in one pen" with scenar
       })
 
       expect statuses.count(status => status == 400) == 1
-      expect whereabouts(willow) == [if statuses[0] == 400 { "7 B" } else { "7 A" }]
+      expect willow.whereabouts() == [if statuses[0] == 400 { "7 B" } else { "7 A" }]
     })
   })
 }
@@ -72,7 +67,7 @@ test "undoing a move puts her back, and forgets a cow who has no other record" w
     willow.farmer.send(Server.moves.undo(willow.id, ids, fresh, day("2027-02-01")))
     kill()
     start([])
-    expect whereabouts(willow) == ["1 Dry"]
+    expect willow.whereabouts() == ["1 Dry"]
   })
 }
 

@@ -226,10 +226,6 @@ test "the spreadsheet's last column is still its own after a note that has to be
 
 // ## At the chute
 
-fn open_chute(farm: TestFarm) -> BrowserTab {
-  farm.trimmer.open_tab("/farms/{farm.id}/visits/{farm.visit("2026-10-01")}")
-}
-
 // The buttons that are pressed in one form.
 fn marks(tab: BrowserTab, form: Str = "form.card") -> List<Text> {
   labels = ["Not lifted", "Foot rot", "Heel erosion", "Sole ulcer"].flat_map(
@@ -244,7 +240,7 @@ test "the trimmer lifts a cow's hinds only, and then corrects that" with scenari
   play(() => {
     farm = two_pens()
     _ = farm.examine("2026-06-01", ["7"])
-    tab = open_chute(farm)
+    tab = farm.open_chute("2026-10-01")
     tab.type("Cow's tag", "7")
     for label in ["Hinds only", "Sole ulcer, left hind", "Save 1 problem"] { tab.click(label) }
     expect tab.texts(css(".not-lifted")) == ["Not lifted: left front, right front"]
@@ -270,7 +266,7 @@ test "the trimmer lifts a cow's hinds only, and then corrects that" with scenari
 test "a foot is never both “Not lifted” and lame, and its mark outlasts a reload"
     with scenarios, test_tabs {
   play(() => {
-    tab = open_chute(new_farm())
+    tab = new_farm().open_chute("2026-10-01")
     tab.type("Cow's tag", "30")
     tab.click("Foot rot, left front")
     expect tab.is_disabled("Not lifted, left front")
@@ -298,7 +294,7 @@ test "two people's corrections that clash on a foot aren't saved until one mark 
   play(() => {
     farm = new_farm()
     _ = farm.examine("2026-10-01", ["7"])
-    tab = open_chute(farm)
+    tab = farm.open_chute("2026-10-01")
     tab.click("Correct cow 7")
     tab.click(css("dialog [aria-label='Foot rot, left front']"))
     farm.correct("2026-10-01", "7 {hinds_only}")
@@ -319,7 +315,7 @@ test "on a phone, no foot button moves as feet are marked, or when all four are 
   play(() => {
     farm = new_farm()
     _ = farm.examine("2026-10-01", ["7"])
-    tab = open_chute(farm)
+    tab = farm.open_chute("2026-10-01")
     tab.resize(390, 1_200)
     if form == "dialog" { tab.click("Correct cow 7") } else { tab.type("Cow's tag", "8") }
     buttons = css("{form} .feet button")

@@ -1,8 +1,6 @@
-import calls { Edit }
 import test_tabs { css }
 import server/scenarios
 import ./fixtures { new_farm, rows }
-import ./kinds { KindDetails }
 import ./main { play }
 import ./report { worked_example }
 
@@ -45,9 +43,7 @@ test "a trend keeps the cases of a retired kind, whichever visits are chosen" wi
     _ = farm.examine("2026-10-01", ["1", "2"])
     _ = farm.examine("2026-12-01", ["1 sole-ulcer LH", "2"])
     _ = farm.examine("2027-02-01", ["1", "2"])
-    was = KindDetails { name: "Sole ulcer", look_back: 70 }
-    change = Edit.of(was, KindDetails { ..was, is_retired: true })
-    _ = farm.trimmer.send(Server.kinds.update("sole-ulcer", change))
+    farm.set_retired("sole-ulcer", true)
 
     for period in [Period.all, Period.latest(1)] {
       trend = farm.farmer.send(Server.pen_report.show(farm.id, dry, period, none)).trend

@@ -117,9 +117,7 @@ test "a visit with no cows yet isn't the latest, and a retired kind stays where 
     with scenarios {
   play(() => {
     farm = worked_example()
-    was = KindDetails { name: "Foot rot", look_back: 7 }
-    change = Edit.of(was, KindDetails { ..was, is_retired: true })
-    _ = farm.trimmer.send(Server.kinds.update("foot-rot", change))
+    farm.set_retired("foot-rot", true)
     _ = farm.visit("2027-02-01")
     choices = report_for(farm, :latest(2), none).choices
     expect choices.covered_days == [day("2026-11-02"), day("2027-03-01")]

@@ -14,17 +14,9 @@ fn wrongly_left(is_moved_again: Bool = true) -> TestFarm {
   farm = new_farm()
   farm.move("7", farm.add_pen("A"), "2026-01-01")
   _ = farm.examine("2026-06-01", ["7"])
-  leave(farm, "7", "2026-07-01")
+  farm.leave("7", "2026-07-01")
   if is_moved_again { farm.move("7", farm.add_pen("B"), "2026-09-01") }
   farm
-}
-
-fn leave(farm: TestFarm, tag: Str, date: Str) {
-  farm.farmer.send(Server.cows.leave(farm.id, farm.cow_id(tag), day(date)))
-}
-
-fn open_chute(farm: TestFarm, date: Str) -> BrowserTab {
-  farm.trimmer.open_tab("/farms/{farm.id}/visits/{farm.visit(date)}")
 }
 
 fn choose_same_cow(tab: BrowserTab) {
@@ -59,7 +51,7 @@ test "at the chute, the trimmer puts right a cow who never left, and her ulcer i
   is_moved_again = each(true, false)
   play(() => {
     farm = wrongly_left(is_moved_again)
-    tab = open_chute(farm, "2026-10-01")
+    tab = farm.open_chute("2026-10-01")
     tab.type("Cow's tag", "7")
     expect tab.has_text(css(".about"), "A cow 7 left on Jul 1, 2026.")
     tab.click("Sole ulcer, left hind")
@@ -81,7 +73,7 @@ test "ignoring the offer adds a cow, and only the trimmer can join them later"
     with scenarios, test_tabs {
   play(() => {
     farm = wrongly_left()
-    tab = open_chute(farm, "2026-10-01")
+    tab = farm.open_chute("2026-10-01")
     tab.type("Cow's tag", "7")
     tab.click("Sole ulcer, left hind")
     tab.click("Save 1 problem")
@@ -124,7 +116,7 @@ test "two cows who were examined on one day, or moved apart, aren't joined"
       farm.move("8", farm.add_pen("C"), "2026-06-01")
     }
 
-    leave(farm, "7", "2026-07-01")
+    farm.leave("7", "2026-07-01")
     _ = farm.trimmer.send(Server.cows.retag(farm.id, farm.cow_id("8"), Edit.of("8", "7")))
     before = herd_of(farm)
     tab = farm.trimmer.open_tab("/farms/{farm.id}/cows/{farm.cow_id("7")}")
@@ -140,9 +132,9 @@ test "a move that both have is kept once, and so is the later cow's leaving" wit
     farm = new_farm()
     farm.move("7 8", farm.add_pen("A"), "2026-01-01")
     later = farm.cow_id("8")
-    leave(farm, "7", "2026-07-01")
+    farm.leave("7", "2026-07-01")
     _ = farm.trimmer.send(Server.cows.retag(farm.id, later, Edit.of("8", "7")))
-    leave(farm, "7", "2026-08-01")
+    farm.leave("7", "2026-08-01")
     farm.trimmer.send(Server.same_cow.join(farm.id, Seen.of(offer_for(farm, later))))
     expect herd_of(farm) == ["7: A 2026-01-01; left 2026-08-01"]
   })
@@ -152,7 +144,7 @@ test "the chute offers the last to leave before the visit, until its cow has an 
     with scenarios, test_tabs {
   play(() => {
     farm = wrongly_left()
-    leave(farm, "7", "2026-09-10")
+    farm.leave("7", "2026-09-10")
     _ = farm.examine("2026-11-01", ["7"])
     offers = [
       ("2026-07-01", ""),
@@ -162,7 +154,7 @@ test "the chute offers the last to leave before the visit, until its cow has an 
     ]
 
     for (date, offer) in offers {
-      tab = open_chute(farm, date)
+      tab = farm.open_chute(date)
       tab.type("Cow's tag", "07")
       expect tab.texts(css(".same-cow")).join("") == offer
     }
@@ -171,7 +163,7 @@ test "the chute offers the last to leave before the visit, until its cow has an 
 
 test "the marks at the chute outlast joining her and then a reload" with scenarios, test_tabs {
   play(() => {
-    tab = open_chute(wrongly_left(), "2026-10-01")
+    tab = wrongly_left().open_chute("2026-10-01")
     tab.type("Cow's tag", "7")
     tab.click("Sole ulcer, left hind")
     tab.type("Treatment or note", "Block")
@@ -186,7 +178,7 @@ test "the marks at the chute outlast joining her and then a reload" with scenari
 test "an offer that a farmer's move has overtaken is refused" with scenarios, test_tabs {
   play(() => {
     farm = wrongly_left(is_moved_again: false)
-    tab = open_chute(farm, "2026-10-01")
+    tab = farm.open_chute("2026-10-01")
     tab.type("Cow's tag", "7")
     tab.click("Same cow")
     farm.move("7", farm.add_pen("B"), "2026-09-01")
@@ -247,7 +239,7 @@ test "however often a cow is said to have left, the trimmer can make her record 
 
       is_listed = is_listed or entry.moved_to is not none or entry.has_ulcer is not none
       if is_listed and entry.is_said_to_leave {
-        leave(farm, "7", date)
+        farm.leave("7", date)
         is_listed = false
       }
     }

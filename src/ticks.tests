@@ -1,14 +1,8 @@
 // Ticking cows on Cows, and moving them.
 import test_tabs { BrowserTab, css, role }
 import server/scenarios
-import ./cows
 import ./fixtures { new_farm, numbered, TestFarm }
 import ./main { play }
-
-// Each cow, and the pen that she's in now.
-fn whereabouts(farm: TestFarm) -> List<Text> {
-  farm.farmer.send(Server.cows.list(farm.id)).map(cow => "{cow.tag} {cow.pen else "nowhere"}")
-}
 
 fn open_cows() -> (TestFarm, BrowserTab) {
   farm = new_farm()
@@ -37,7 +31,7 @@ test "cows who are searched for and ticked in turn are all counted" with scenari
     tab.click("Select 52")
     tab.click("Move 2 cows")
     save_to(tab, "B")
-    expect whereabouts(farm) == ["41 B", "52 A", "63 B", "74 A"]
+    expect farm.whereabouts() == ["41 B", "52 A", "63 B", "74 A"]
     expect tab.is_visible("Move cows") and not tab.is_checked("Select 41")
   })
 }
@@ -53,7 +47,7 @@ test "a list of ticked cows outlasts a reload before a pen is chosen, until it's
     expect tab.has_text(css("dialog"), "41, 63")
     tab.click("Continue here")
     save_to(tab, "B")
-    expect whereabouts(farm) == ["41 B", "52 A", "63 B", "74 A"]
+    expect farm.whereabouts() == ["41 B", "52 A", "63 B", "74 A"]
     tab.click("Move cows")
     expect not tab.has_text(css("dialog"), "41")
   })
@@ -70,7 +64,8 @@ test "going back to an earlier list doesn't leave out the cows who are ticked no
     tab.click("Move 2 cows")
     tab.click("Continue here")
     save_to(tab, "B")
-    expect whereabouts(farm) == ["41 B", "52 B", "63 B", "74 A"] and tab.is_visible("Moved 3 cows.")
+    expect farm.whereabouts() == ["41 B", "52 B", "63 B", "74 A"]
+      and tab.is_visible("Moved 3 cows.")
   })
 }
 
@@ -89,7 +84,7 @@ test "a ticked cow who's taken off the list stays off it, and Cancel discards th
     tab.press("escape")
     tab.click("Move 2 cows")
     save_to(tab, "B")
-    expect whereabouts(farm) == ["41 B", "52 A", "63 A", "74 A"] and tab.is_visible("Move cows")
+    expect farm.whereabouts() == ["41 B", "52 A", "63 A", "74 A"] and tab.is_visible("Move cows")
   })
 }
 
@@ -178,7 +173,7 @@ test "a saved move has just the ticked cows, whatever was done with the table" (
     if ticked.is_empty() { return }
     tab.click(button_for(ticked))
     save_to(tab, "C")
-    expect whereabouts(farm).filter(it => it.ends_with("C")).sorted()
+    expect farm.whereabouts().filter(it => it.ends_with("C")).sorted()
       == ticked.map(tag => "{tag} C").sorted()
     expect tab.is_visible("Move cows")
   })

@@ -42,7 +42,7 @@ test "deleting a visit takes its findings, so the next has nothing to compare wi
   play(() => {
     willow = new_farm()
     february = two_visits(willow)
-    tab = willow.trimmer.open_tab("/farms/{willow.id}/visits/{willow.visit("2026-12-01")}")
+    tab = willow.open_chute("2026-12-01")
     tab.click("Edit visit")
     tab.click("Delete visit")
     tab.click("Delete it")

@@ -61,7 +61,7 @@ test "a visit can't be moved to a day after one of its cows left" with scenarios
   play(() => {
     willow = new_farm()
     visit = willow.examine("2026-08-12", ["6", "7", "8"])
-    willow.farmer.send(Server.cows.leave(willow.id, willow.cow_id("7"), day("2026-08-12")))
+    willow.leave("7", "2026-08-12")
     expect willow.redate(visit, "2026-08-12", each("2026-08-13", "2026-12-30")) fails e
       and e.message == "Cow 7 was examined at this visit, and had left the herd by that day."
 
@@ -74,7 +74,7 @@ test "a visit can't be moved to a day when one of its tags was another cow's" wi
   play(() => {
     willow = new_farm()
     _ = willow.examine("2026-10-01", ["7"])
-    willow.farmer.send(Server.cows.leave(willow.id, willow.cow_id("7"), day("2027-01-10")))
+    willow.leave("7", "2027-01-10")
     visit = willow.examine("2027-03-01", ["6", "7 sole-ulcer LH"])
     expect willow.redate(visit, "2027-03-01", each("2027-01-04", "2027-01-10")) fails e
       and e.message.starts_with("Tag 7 was another cow's on that day.")
