@@ -1,21 +1,9 @@
-// Ticking cows on Cows, and moving them.
+// Ticking cows in the table on Cows.
 import test_tabs { BrowserTab, css, role }
 import server/scenarios
-import ./fixtures { new_farm, numbered, TestFarm }
+import ./fixtures { new_farm, numbered }
 import ./main { play }
-
-fn open_cows() -> (TestFarm, BrowserTab) {
-  farm = new_farm()
-  farm.move("41 52 63 74", farm.add_pen("A"), "2026-01-01")
-  _ = farm.add_pen("B")
-  tab = farm.farmer.open_tab("/farms/{farm.id}/cows")
-  (farm, tab)
-}
-
-fn save_to(tab: BrowserTab, pen: Str) {
-  tab.type("To pen", pen)
-  tab.click("Save move")
-}
+import ./move_form { open_cows, save_to }
 
 test "cows who are searched for and ticked in turn are all counted" with scenarios, test_tabs {
   play(() => {
@@ -33,58 +21,6 @@ test "cows who are searched for and ticked in turn are all counted" with scenari
     save_to(tab, "B")
     expect farm.whereabouts() == ["41 B", "52 A", "63 B", "74 A"]
     expect tab.is_visible("Move cows") and not tab.is_checked("Select 41")
-  })
-}
-
-test "a list of ticked cows outlasts a reload before a pen is chosen, until it's saved"
-    with scenarios, test_tabs {
-  play(() => {
-    (farm, tab) = open_cows()
-    for tag in ["41", "63"] { tab.click("Select {tag}") }
-    tab.click("Move 2 cows")
-    tab.reload()
-    tab.click("Move cows")
-    expect tab.has_text(css("dialog"), "41, 63")
-    tab.click("Continue here")
-    save_to(tab, "B")
-    expect farm.whereabouts() == ["41 B", "52 A", "63 B", "74 A"]
-    tab.click("Move cows")
-    expect not tab.has_text(css("dialog"), "41")
-  })
-}
-
-test "going back to an earlier list doesn't leave out the cows who are ticked now"
-    with scenarios, test_tabs {
-  play(() => {
-    (farm, tab) = open_cows()
-    tab.click("Move cows")
-    tab.paste(css("#moved-cows"), "41,63,")
-    tab.press("escape")
-    for tag in ["52", "63"] { tab.click("Select {tag}") }
-    tab.click("Move 2 cows")
-    tab.click("Continue here")
-    save_to(tab, "B")
-    expect farm.whereabouts() == ["41 B", "52 B", "63 B", "74 A"]
-      and tab.is_visible("Moved 3 cows.")
-  })
-}
-
-test "a ticked cow who's taken off the list stays off it, and Cancel discards the list"
-    with scenarios, test_tabs {
-  play(() => {
-    (farm, tab) = open_cows()
-    tab.click("Select 74")
-    tab.click("Move 1 cow")
-    tab.click("Cancel")
-    tab.reload()
-    for tag in ["41", "52"] { tab.click("Select {tag}") }
-    tab.click("Move 2 cows")
-    expect not tab.is_visible("Continue here")
-    tab.press_in(css("#moved-cows"), "backspace")
-    tab.press("escape")
-    tab.click("Move 2 cows")
-    save_to(tab, "B")
-    expect farm.whereabouts() == ["41 B", "52 A", "63 A", "74 A"] and tab.is_visible("Move cows")
   })
 }
 
