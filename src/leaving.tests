@@ -5,6 +5,7 @@ import server/scenarios { kill, start, stored_rows }
 import ./cow_record
 import ./fixtures { day, new_farm, rows, TestFarm }
 import ./main { play }
+import ./move_import { import_moves }
 
 // The rows of "In the herd" and of "Have left".
 fn both_lists(farm: TestFarm) -> (List<Text>, List<Text>) {
@@ -144,5 +145,34 @@ test "“Same cow” takes away such a leaving, and leaves no cow without a reco
     tab.click("Save as sound")
     (herd, left) = both_lists(farm)
     expect herd.size == 1 and left.is_empty()
+  })
+}
+
+test "on the day that she leaves she can still be moved and examined, and her tag is still hers"
+    with scenarios, test_tabs {
+  play(() => {
+    farm = new_farm()
+    farm.move("7", farm.add_pen("A"), "2026-01-01")
+    _ = farm.add_pen("B")
+    (visit, cow) = (farm.examine("2026-02-01", ["7"]), farm.cow_id("7"))
+    farm.leave("7", "2026-03-01")
+    tab = farm.farmer.open_tab("/farms/{farm.id}/cows/{cow}")
+    tab.click("Move her")
+    tab.type("To pen", "B")
+    tab.type("Day of the move", "2026-03-02")
+    tab.click("Save move")
+    expect tab.is_visible("Cow 7 had left the herd by that day.")
+    tab.type("Day of the move", "2026-03-01")
+    tab.click("Save move")
+    expect tab.texts(css(".pen-history .day")) == ["Mar 1, 2026", "Jan 1, 2026"]
+
+    farm.redate(visit, "2026-02-01", "2026-03-01")
+    expect farm.redate(visit, "2026-03-01", "2026-03-02") fails e
+      and e.message == "Cow 7 was examined at this visit, and had left the herd by that day."
+
+    expect import_moves(farm, "Tag,Pen,Date\n7,B,2026-03-01\n7,A,2026-03-02") == 1
+    (herd, left) = both_lists(farm)
+    expect herd == ["7 | A | Mar 2, 2026 | Never"]
+    expect left == ["7 | B | Mar 1, 2026 | Mar 1, 2026 | Sound"]
   })
 }

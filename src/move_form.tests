@@ -249,3 +249,51 @@ test "a ticked cow who's taken off the list stays off it, and Cancel discards th
     expect farm.whereabouts() == ["41 B", "52 A", "63 A", "74 A"] and tab.is_visible("Move cows")
   })
 }
+
+test "a list from an earlier day keeps its date, and is still offered if another is saved"
+    with scenarios, test_tabs {
+  set_time_limit(2m)
+  is_continued = each(true, false)
+  play(() => {
+    (farm, tab) = open_cows()
+    tab.click("Select 41")
+    tab.click("Move 1 cow")
+    tab.reload()
+    scenarios.wait(48h, jumps: 20)
+    tab.click("Select 52")
+    tab.click("Move 1 cow")
+    expect tab.value("Day of the move") == "2027-03-03" and tab.texts(css(".draft dd")) == ["41"]
+    if is_continued { tab.click("Continue here") }
+    save_to(tab, "B")
+    moved = rows(tab, "Cows")[..2]
+    if is_continued {
+      expect moved == ["41 | B | Mar 1, 2027 | Never", "52 | B | Mar 1, 2027 | Never"]
+    } else {
+      expect moved == ["41 | A | Jan 1, 2026 | Never", "52 | B | Mar 3, 2027 | Never"]
+      tab.click("Move cows")
+      expect tab.texts(css(".draft dd")) == ["41"] and tab.is_visible("Continue here")
+    }
+  })
+}
+
+// An earlier release's page stored this, with real ids in place of the words in capitals. Cows 41
+// and 52 had been ticked, 52 was taken off the list, and 9 was typed.
+const stored_list: [u8] = embed "stored_move_list.json"
+
+test "a list that an earlier release left on the device can still be continued"
+    with scenarios, test_tabs {
+  play(() => {
+    (farm, tab) = open_cows()
+    id = "e106d3b6-99c8-49bd-8d24-de9804fc6c7c"
+    var stored = stored_list.utf8_lossy().replace("DRAFT", id).replace("FARM", farm.id)
+    for tag in ["41", "52"] { stored = stored.replace("COW_{tag}", farm.cow_id(tag)) }
+    tab.store(:unsent, "stet-draft/{id}", stored)
+    tab.reload()
+    for tag in ["52", "63"] { tab.click("Select {tag}") }
+    tab.click("Move 2 cows")
+    expect tab.texts(css(".draft dd")) == ["41, 9"]
+    tab.click("Continue here")
+    save_to(tab, "B")
+    expect farm.whereabouts() == ["9 B", "41 B", "52 A", "63 B", "74 A"]
+  })
+}

@@ -1,6 +1,6 @@
 import test_tabs { css }
 import server/scenarios
-import ./fixtures { new_farm, rows }
+import ./fixtures { new_farm, rows, TestFarm }
 import ./main { play }
 import ./report { worked_example }
 
@@ -49,5 +49,59 @@ test "a trend keeps the cases of a retired kind, whichever visits are chosen" wi
       trend = farm.farmer.send(Server.pen_report.show(farm.id, dry, period, none)).trend
       expect trend.map(it => "{it.tally.with_new}/{it.tally.examined}") == ["1/2", "0/2"]
     }
+  })
+}
+
+// Cow 7 is in A from 2026 on. Returns the farm and that pen.
+pub fn one_cow_farm() -> (TestFarm, Text) {
+  farm = new_farm()
+  pen = farm.add_pen("A")
+  farm.move("7", pen, "2026-01-01")
+  (farm, pen)
+}
+
+test "an address that makes no sense gives the usual report, and a day with no visit an empty one"
+    with scenarios, test_tabs {
+  play(() => {
+    (farm, pen) = one_cow_farm()
+    _ = farm.examine("2026-06-01", ["7"])
+    _ = farm.examine("2026-10-01", ["7 sole-ulcer LH"])
+    tab = farm.farmer.open_tab("/farms/{farm.id}?visits=last-0&problem=nonsense")
+    expect tab.texts(css(".covered")) == ["2 visits, Jun 1, 2026 to Oct 1, 2026"]
+    expect tab.texts(css(".problem-buttons [aria-pressed=true]")) == ["Any problem"]
+    expect rows(tab, "Pens") == ["A Few cows | 1 | 1.0 | 0.0 | 100% (1) | 0% (0) | 0 | 1"]
+
+    tab.visit("/farms/{farm.id}?visits=2026-05-05")
+    expect tab.texts(css(".covered")) == ["No visit on that day"]
+    expect tab.has_text(css("main"), "No examined cow had a known pen back then.")
+    tab.visit("/farms/{farm.id}/pens/{pen}?visits=2026-05-05")
+    expect tab.is_visible("Nothing to compare")
+    expect tab.texts(css(".trend .sr-only"))
+      == ["Oct 1, 2026: 1 of 1 cows here, and 0 of 0 in other pens"]
+  })
+}
+
+test "a retired kind that the chosen visit didn't find has no button, but is in the trend and changes"
+    with scenarios, test_tabs {
+  play(() => {
+    (farm, pen) = one_cow_farm()
+    _ = farm.examine("2026-03-01", ["7"])
+    _ = farm.examine("2026-06-01", ["7 foot-rot LH"])
+    _ = farm.examine("2026-10-01", ["7 sole-ulcer LH"])
+    farm.set_retired("foot-rot", true)
+    _ = farm.record_change(pen, "2026-07-01", "Mats")
+    tab = farm.farmer.open_tab("/farms/{farm.id}/pens/{pen}?visits=last-1&problem=foot-rot")
+    expect tab.texts(css(".problem-buttons [aria-pressed=true]")) == ["Any problem"]
+    expect not tab.texts(css(".problem-buttons button")).has("Foot rot")
+    expect rows(tab, "Cases") == ["7 | New | Sole ulcer | Left hind | Oct 1, 2026 | Jul 23, 2026"]
+    expect tab.texts(css(".trend .sr-only")) == [
+      "Jun 1, 2026: 1 of 1 cows here, and 0 of 0 in other pens",
+      "Oct 1, 2026: 1 of 1 cows here, and 0 of 0 in other pens",
+    ]
+
+    expect rows(tab, "Around Jul 1, 2026") == [
+      "Foot rot | Too few cows | 1 of 1 | 0 of 1 | No checks | No checks",
+      "Sole ulcer | Too few cows | 0 of 1 | 1 of 1 | No checks | No checks",
+    ]
   })
 }

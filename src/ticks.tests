@@ -1,7 +1,8 @@
 // Ticking cows in the table on Cows.
 import test_tabs { BrowserTab, css, role }
 import server/scenarios
-import ./fixtures { new_farm, numbered }
+import ./cows
+import ./fixtures { day, new_farm, numbered }
 import ./main { play }
 import ./move_form { open_cows, save_to }
 
@@ -21,6 +22,22 @@ test "cows who are searched for and ticked in turn are all counted" with scenari
     save_to(tab, "B")
     expect farm.whereabouts() == ["41 B", "52 A", "63 B", "74 A"]
     expect tab.is_visible("Move cows") and not tab.is_checked("Select 41")
+  })
+}
+
+test "a cow who leaves is unticked, and “Clear selection” only clears those that match the search"
+    with scenarios, test_tabs {
+  play(() => {
+    (farm, tab) = open_cows()
+    for tag in ["41", "52", "63"] { tab.click("Select {tag}") }
+    farm.trimmer.send(Server.cows.leave(farm.id, farm.cow_id("52"), day("2026-06-01")))
+    test_tabs.wait(5s)
+    expect tab.is_visible("Move 2 cows")
+    tab.type("Search", "063")
+    tab.click("Clear selection")
+    tab.click("Move 1 cow")
+    save_to(tab, "B")
+    expect farm.whereabouts() == ["41 B", "63 A", "74 A"]
   })
 }
 
