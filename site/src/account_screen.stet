@@ -2,7 +2,8 @@
 import editing { Draft }
 import widgets/toasts
 import ../../src/account
-import ./layout { Field, PracticeLayout }
+import ./form_parts { Field }
+import ./layout { PracticeLayout }
 
 view AccountScreen() at "/account" in PracticeLayout {
   live me = await Server.account.me()

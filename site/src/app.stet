@@ -1,7 +1,8 @@
 // The page. Each screen is a view with an address, in one of the files that's imported here.
 import calls { CallError }
 import site
-import ./layout { Empty, Layout }
+import ./empty { Empty }
+import ./layout { Layout }
 import ./account_screen
 import ./cow_screen
 import ./cows_screen

@@ -6,7 +6,7 @@ import widgets/dialog
 import ../../src/change_report { ListedChange }
 import ../../src/pen_changes
 import ./change_effects { ChangeEffects }
-import ./layout { DateField, Field }
+import ./form_parts { DateField, Field }
 
 pub view ChangesSection(farm: Text, pen: Text, listed: List<ListedChange>) {
   <section>

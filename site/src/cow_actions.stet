@@ -6,7 +6,7 @@ import widgets/dialog
 import ../../share/tags { Tag }
 import ../../src/cow_record { CowRecord }
 import ../../src/cows
-import ./layout { DateField, Field }
+import ./form_parts { DateField, Field }
 import ./move_dialog { MoveOneDialog }
 
 type Action = move | leave | retag

@@ -6,7 +6,7 @@ import ../../src/chute { KnownCow, LastTime }
 import ../../src/examinations { ExamDetails, Findings }
 import ../../src/kinds { ListedKind }
 import ../../src/same_cow
-import ./layout { Field }
+import ./form_parts { Field }
 import ./same_cow_offer { SameCowOffer }
 
 // `id` is the tag's field's. If this corrects an examination, `corrected` is its cow's id.

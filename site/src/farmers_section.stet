@@ -3,7 +3,7 @@ import avatar { Avatar }
 import widgets/dialog
 import widgets/toasts
 import ../../src/farmers { Farmer }
-import ./layout { Field }
+import ./form_parts { Field }
 
 pub view FarmersSection(farm: Text, team: List<Farmer>, may_change: Bool) {
   <section>

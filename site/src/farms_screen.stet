@@ -6,7 +6,9 @@ import widgets/dialog
 import ../../src/account
 import ../../src/farms { ListedFarm }
 import ../../src/sample_farm
-import ./layout { Empty, Field, PracticeLayout }
+import ./empty { Empty }
+import ./form_parts { Field }
+import ./layout { PracticeLayout }
 
 view FarmsScreen() at "/" in PracticeLayout {
   live me = await Server.account.me()

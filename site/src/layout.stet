@@ -7,7 +7,6 @@ import widgets/toasts
 import ../../src/account { Me }
 import ./hoof { HoofPrint }
 import ./sign_in { SignInAgain }
-import ./today { current_day }
 
 // Goes around every screen, including the sign-in form.
 pub view Layout(children: view()) {
@@ -75,24 +74,4 @@ pub view NavLink(to: Href, icon: icons.Drawing, is_current: Bool, children: view
   <a href={to} aria-current={if is_current { "page" }}>
     <Icon name={icon}/>children()
   </a>
-}
-
-// An input and its label. If what's typed is refused, Stet puts the reason after the label, inside
-// the div.
-pub view Field(label: Str, ...input) {<div><label>{label} <input .../></label></div>}
-
-// A field named `date`, which shows today until someone edits it, and offers no later day.
-pub view DateField(label: Str) {
-  live today = current_day()
-
-  <Field label={label} name="date" type="date" value="{@today.date}" max="{@today.date}" required/>
-}
-
-// Takes the place of a list that has nothing in it, and says what to do next.
-pub view Empty(title: Str, children: view()) {
-  <div class="empty">
-    <HoofPrint/>
-    <h2>{title}</h2>
-    children()
-  </div>
 }

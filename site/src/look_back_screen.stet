@@ -4,7 +4,8 @@ import icons { Icon }
 import widgets/dialog
 import ../../src/account
 import ../../src/kinds { KindDetails, ListedKind }
-import ./layout { Field, PracticeLayout }
+import ./form_parts { Field }
+import ./layout { PracticeLayout }
 import ./words { days_in_words }
 
 view LookBackScreen() at "/look-back" in PracticeLayout {

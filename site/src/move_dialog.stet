@@ -10,7 +10,7 @@ import ../../share/tags { Tag }
 import ../../src/cows { ListedCow }
 import ../../src/moves { Mover, Movers }
 import ../../src/pens
-import ./layout { Field }
+import ./form_parts { Field }
 import ./today { current_day }
 
 // A cow who was ticked or picked from the herd has an id, and a tag that was typed doesn't.

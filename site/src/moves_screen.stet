@@ -5,9 +5,9 @@ import extra/data_table { Query, actions_column, column }
 import widgets/dialog
 import ../../src/move_log { GroupMove, MovedCow }
 import ../../src/moves
+import ./empty { Empty }
 import ./farm_layout { FarmLayout }
 import ./import_dialog { ImportDialog }
-import ./layout { Empty }
 import ./move_dialog { MoveDialog }
 
 view MovesScreen(

@@ -2,7 +2,7 @@
 import editing { Draft }
 import widgets/dialog
 import ../../src/pens { ListedPen }
-import ./layout { Field }
+import ./form_parts { Field }
 
 const note_hint = "Grooved concrete, sand cubicles"
 

@@ -4,7 +4,8 @@ import widgets/dialog
 import ../../src/account
 import ../../src/people { Person }
 import ../../src/roles { Role }
-import ./layout { Field, PracticeLayout }
+import ./form_parts { Field }
+import ./layout { PracticeLayout }
 
 view PeopleScreen() at "/people" in PracticeLayout {
   live everyone = await Server.people.list()

@@ -5,9 +5,9 @@ import ../../share/period
 import ../../src/report { Report }
 import ../../src/spreadsheet
 import ./advice { Advice }
+import ./empty { Empty }
 import ./farm_layout { FarmLayout }
 import ./hot_spots { HotSpots }
-import ./layout { Empty }
 import ./newly_covered { NewlyCovered, NewlyLifted }
 import ./pen_ranking { PenRanking }
 import ./problem_grid { ProblemGrid }

@@ -9,7 +9,7 @@ import ../../src/farms { FarmDetails }
 import ../../src/pens
 import ./farm_layout { FarmLayout }
 import ./farmers_section { FarmersSection }
-import ./layout { Field }
+import ./form_parts { Field }
 import ./pens_section { PensSection }
 
 view SetupScreen(farm: Text) at "/farms/{farm}/setup" in FarmLayout {

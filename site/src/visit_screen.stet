@@ -12,7 +12,7 @@ import ./advice { Advice }
 import ./exam_forms { ExamEditor, NewExamForm }
 import ./examined_table { ExaminedTable }
 import ./farm_layout { FarmLayout }
-import ./layout { Field }
+import ./form_parts { Field }
 
 view VisitScreen(farm: Text, id: Text) at "/farms/{farm}/visits/{id}" in FarmLayout {
   live me = await Server.account.me()

@@ -6,8 +6,9 @@ import extra/data_table { column }
 import widgets/dialog
 import ../../src/account
 import ../../src/visits
+import ./empty { Empty }
 import ./farm_layout { FarmLayout }
-import ./layout { DateField, Empty }
+import ./form_parts { DateField }
 import ./table_footer { TableFooter }
 
 view VisitsScreen(farm: Text) at "/farms/{farm}/visits" in FarmLayout {
