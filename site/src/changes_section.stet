@@ -6,7 +6,7 @@ import widgets/dialog
 import ../../src/change_report { ListedChange }
 import ../../src/pen_changes
 import ./change_effects { ChangeEffects }
-import ./form_parts { DateField, Field }
+import ./form_parts { DateField, DialogFooter, Field }
 
 pub view ChangesSection(farm: Text, pen: Text, listed: List<ListedChange>) {
   <section>
@@ -95,10 +95,7 @@ view ChangeEditor(farm: Text, pen: Text, change: ListedChange, on.close) {
       <h2>"Correct a change"</h2>
       <Field label="What was done" value={edit @draft.text} required autofocus/>
       <Field label="Day it was done" type="date" value={edit @draft.date} required/>
-      <footer>
-        <button type="button" on.click={on.close()}>"Cancel"</button>
-        <button class="primary">"Save change"</button>
-      </footer>
+      <DialogFooter save="Save change" on.cancel={on.close()}/>
     </form>
   </dialog.Dialog>
 }

@@ -6,7 +6,7 @@ import widgets/dialog
 import ../../share/tags { Tag }
 import ../../src/cow_record { CowRecord }
 import ../../src/cows
-import ./form_parts { DateField, Field }
+import ./form_parts { DateField, DialogFooter, Field }
 import ./move_dialog { MoveOneDialog }
 
 type Action = move | leave | retag
@@ -57,7 +57,7 @@ view LeaveDialog(farm: Text, id: Text, on.close) {
       <h2>"She has left the herd"</h2>
       <p class="muted">"Her records stay in the reports, and her tag can go to another cow."</p>
       <DateField label="Day that she left"/>
-      <SaveOrCancel on.cancel={on.close()}/>
+      <DialogFooter on.cancel={on.close()}/>
     </form>
   </dialog.Dialog>
 }
@@ -76,14 +76,7 @@ view RetagDialog(farm: Text, id: Text, tag: Tag, on.close) {
     >
       <h2>"Change her tag"</h2>
       <Field label="New tag" value={edit @draft} required autocomplete="off"/>
-      <SaveOrCancel on.cancel={on.close()}/>
+      <DialogFooter on.cancel={on.close()}/>
     </form>
   </dialog.Dialog>
-}
-
-view SaveOrCancel(on.cancel) {
-  <footer>
-    <button type="button" on.click={on.cancel()}>"Cancel"</button>
-    <button class="primary">"Save"</button>
-  </footer>
 }

@@ -9,6 +9,7 @@ import ../../src/examinations { ExamDetails }
 import ../../src/kinds { ListedKind }
 import ../../src/visit_sheet { ExaminedCow }
 import ./exam_fields { ExamFields }
+import ./form_parts { DialogFooter }
 
 pub view NewExamForm(farm: Text, visit: Text, known_kinds: List<ListedKind>) {
   var draft = Draft<ExamDetails>.blank()
@@ -78,11 +79,9 @@ pub view ExamEditor(
         corrected={cow.id}
         exam={edit @draft}
       />
-      <footer>
+      <DialogFooter save="Save correction" on.cancel={on.close()}>
         <button type="button" class="ghost danger aside" on.click={await delete()}>"Delete"</button>
-        <button type="button" on.click={on.close()}>"Cancel"</button>
-        <button class="primary">"Save correction"</button>
-      </footer>
+      </DialogFooter>
     </form>
   </dialog.Dialog>
 }

@@ -7,7 +7,7 @@ import ../../src/account
 import ../../src/farms { ListedFarm }
 import ../../src/sample_farm
 import ./empty { Empty }
-import ./form_parts { Field }
+import ./form_parts { DialogFooter, Field }
 import ./layout { PracticeLayout }
 
 view FarmsScreen() at "/" in PracticeLayout {
@@ -88,10 +88,7 @@ view NewFarmDialog(on.close) {
       <h2>"New farm"</h2>
       <Field label="Farm name" name="name" required autocomplete="off" autofocus/>
       <Field label="Where it is" name="place" autocomplete="off"/>
-      <footer>
-        <button type="button" on.click={on.close()}>"Cancel"</button>
-        <button class="primary">"Add farm"</button>
-      </footer>
+      <DialogFooter save="Add farm" on.cancel={on.close()}/>
     </form>
   </dialog.Dialog>
 }

@@ -11,3 +11,27 @@ pub view DateField(label: Str) {
 
   <Field label={label} name="date" type="date" value="{@today.date}" max="{@today.date}" required/>
 }
+
+// Ends a dialog's form. `children` come before Cancel, and other attributes go to the last button.
+// If the form has an Autosave, say `discards_draft`, or what was canceled is back when it reopens.
+pub view DialogFooter(
+  save: Str = "Save",
+  discards_draft: Bool = false,
+  on.cancel,
+  children: view(),
+  ...button,
+) {
+  <footer>
+    children()
+    <button
+      type="button"
+      on.click={
+        if discards_draft { form.reset() }
+        on.cancel()
+      }
+    >
+      "Cancel"
+    </button>
+    <button class="primary" ...>{save}</button>
+  </footer>
+}

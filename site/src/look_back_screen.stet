@@ -4,7 +4,7 @@ import icons { Icon }
 import widgets/dialog
 import ../../src/account
 import ../../src/kinds { KindDetails, ListedKind }
-import ./form_parts { Field }
+import ./form_parts { DialogFooter, Field }
 import ./layout { PracticeLayout }
 import ./words { days_in_words }
 
@@ -78,7 +78,8 @@ view NewKindDialog(on.close) {
       }
     >
       <h2>"New problem"</h2>
-      <KindFields kind={edit @draft} on.cancel={on.close()}/>
+      <KindFields kind={edit @draft}/>
+      <DialogFooter on.cancel={on.close()}/>
     </form>
   </dialog.Dialog>
 }
@@ -96,20 +97,17 @@ view KindEditor(kind: ListedKind, on.close) {
       }
     >
       <h2>{kind.details.name}</h2>
-      <KindFields kind={edit @draft} on.cancel={on.close()}/>
+      <KindFields kind={edit @draft}/>
+      <DialogFooter on.cancel={on.close()}/>
     </form>
   </dialog.Dialog>
 }
 
-view KindFields(edit kind: Draft<KindDetails>, on.cancel) {
+view KindFields(edit kind: Draft<KindDetails>) {
   <Field label="Name" value={edit @kind.name} required/>
   <Field label="Days to look back" inputmode="numeric" value={edit @kind.look_back} required/>
   <label>
     <input type="checkbox" checked={edit @kind.is_retired}/>
     "Retired: leave it off the examination form"
   </label>
-  <footer>
-    <button type="button" on.click={on.cancel()}>"Cancel"</button>
-    <button class="primary">"Save"</button>
-  </footer>
 }

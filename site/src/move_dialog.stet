@@ -10,7 +10,7 @@ import ../../share/tags { Tag }
 import ../../src/cows { ListedCow }
 import ../../src/moves { Mover, Movers }
 import ../../src/pens
-import ./form_parts { Field }
+import ./form_parts { DialogFooter, Field }
 import ./today { current_day }
 
 // A cow who was ticked or picked from the herd has an id, and a tag that was typed doesn't.
@@ -91,18 +91,7 @@ pub view MoveDialog(farm: Text, starting: List<ListedCow> = [], on.saved, on.clo
       <input hidden aria-label="Tags" value={edit @draft.tags}/>
       <DestinationFields farm={farm} to={edit @draft.to}/>
       <drafts.Autosave name="move"/>
-      <footer>
-        <button
-          type="button"
-          on.click={
-            form.reset()
-            on.close()
-          }
-        >
-          "Cancel"
-        </button>
-        <button class="primary">"Save move"</button>
-      </footer>
+      <DialogFooter save="Save move" discards_draft={true} on.cancel={on.close()}/>
     </form>
   </dialog.Dialog>
 }
@@ -126,10 +115,7 @@ pub view MoveOneDialog(farm: Text, cow_id: Text, tag: Str, on.close) {
     >
       <h2>"Move cow {tag}"</h2>
       <DestinationFields farm={farm} to={edit @draft}/>
-      <footer>
-        <button type="button" on.click={on.close()}>"Cancel"</button>
-        <button class="primary">"Save move"</button>
-      </footer>
+      <DialogFooter save="Save move" on.cancel={on.close()}/>
     </form>
   </dialog.Dialog>
 }

@@ -2,7 +2,7 @@
 import editing { Draft }
 import widgets/dialog
 import ../../src/pens { ListedPen }
-import ./form_parts { Field }
+import ./form_parts { DialogFooter, Field }
 
 const note_hint = "Grooved concrete, sand cubicles"
 
@@ -79,10 +79,7 @@ view PenEditor(farm: Text, pen: ListedPen, on.close) {
       <h2>"Edit {pen.details.name}"</h2>
       <Field label="Pen name" value={edit @draft.name} required autofocus/>
       <Field label="Floor and bedding" value={edit @draft.note} placeholder={note_hint}/>
-      <footer>
-        <button type="button" on.click={on.close()}>"Cancel"</button>
-        <button class="primary">"Save pen"</button>
-      </footer>
+      <DialogFooter save="Save pen" on.cancel={on.close()}/>
     </form>
   </dialog.Dialog>
 }

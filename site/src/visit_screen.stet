@@ -12,7 +12,7 @@ import ./advice { Advice }
 import ./exam_forms { ExamEditor, NewExamForm }
 import ./examined_table { ExaminedTable }
 import ./farm_layout { FarmLayout }
-import ./form_parts { Field }
+import ./form_parts { DialogFooter, Field }
 
 view VisitScreen(farm: Text, id: Text) at "/farms/{farm}/visits/{id}" in FarmLayout {
   live me = await Server.account.me()
@@ -114,13 +114,11 @@ view VisitEditor(farm: Text, visit: ListedVisit, on.close) {
       <label>
         "Advice for the farmer" <textarea rows="4" value={edit @draft.advice}></textarea>
       </label>
-      <footer>
+      <DialogFooter save="Save visit" on.cancel={on.close()}>
         <button type="button" class="ghost danger aside" on.click={await delete()}>
           "Delete visit"
         </button>
-        <button type="button" on.click={on.close()}>"Cancel"</button>
-        <button class="primary">"Save visit"</button>
-      </footer>
+      </DialogFooter>
     </form>
   </dialog.Dialog>
 }

@@ -8,7 +8,7 @@ import ../../src/account
 import ../../src/visits
 import ./empty { Empty }
 import ./farm_layout { FarmLayout }
-import ./form_parts { DateField }
+import ./form_parts { DateField, DialogFooter }
 import ./table_footer { TableFooter }
 
 view VisitsScreen(farm: Text) at "/farms/{farm}/visits" in FarmLayout {
@@ -66,10 +66,7 @@ view StartDialog(farm: Text, on.close) {
     >
       <h2>"New visit"</h2>
       <DateField label="Day of the visit"/>
-      <footer>
-        <button type="button" on.click={on.close()}>"Cancel"</button>
-        <button class="primary" autofocus>"Start"</button>
-      </footer>
+      <DialogFooter save="Start" autofocus on.cancel={on.close()}/>
     </form>
   </dialog.Dialog>
 }
