@@ -7,7 +7,7 @@ import ../../share/tags { Tag }
 import ../../src/cow_record { CowRecord }
 import ../../src/cows
 import ./form_parts { DateField, DialogFooter, Field }
-import ./move_dialog { MoveOneDialog }
+import ./move_one_dialog { MoveOneDialog }
 
 type Action = move | leave | retag
 

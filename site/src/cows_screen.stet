@@ -70,7 +70,7 @@ view CowsScreen(farm: Text, edit have_left: Bool = false) at "/farms/{farm}/cows
   if @is_moving {
     <MoveDialog
       farm={farm}
-      starting={@ticked.cows}
+      ticked={@ticked.cows}
       on.saved={@ticked.clear()}
       on.close={@is_moving = false}
     />
