@@ -1,6 +1,9 @@
 // The number or name that a farm knows a cow by.
+import ./refusals
 
 pub type Tag = Text where is_tag(it), "A tag is up to 20 letters, digits or hyphens."
+
+pub const not_a_tag = refusals.message_of<Tag>(`""`)
 
 fn is_tag(text: Str) -> Bool {
   tag = text.trim()

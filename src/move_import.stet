@@ -86,7 +86,7 @@ fn read_line(number: Int, cells: [Text], columns: Columns, pen_ids: Map<Text, Pe
   (tag, pen, date) = (cell(cells, columns.tag), cell(cells, columns.pen), cell(cells, columns.date))
   Line {
     number,
-    tag: Tag.of(tag) else fail on_line(number, "A tag is up to 20 letters, digits or hyphens."),
+    tag: Tag.of(tag) else fail on_line(number, tags.not_a_tag),
     pen_id: pen_ids.get(unicode.name_key(pen))
       else fail on_line(number, "There's no pen called “{pen.first_bytes(60)}”."),
     // A date such as 3/4/27 is refused, since a wrong guess would blame the wrong pen.

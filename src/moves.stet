@@ -1,5 +1,6 @@
 // Recording and undoing the moves of cows between pens.
 import calls
+import json { Json }
 import time { Date }
 import server/backend { Tx, User }
 import server/private_rows { Private }
@@ -11,6 +12,8 @@ import ./state { CowId, FarmId, max_moves, Move, PenId, State }
 
 // A tag means whoever wore it on the day of the move. So a screen that shows a cow sends her id.
 pub type Mover = wearer_of(Tag) | cow(CowId)
+
+pub Mover is Json  // so that the page can ask Movers for its message
 
 pub type Movers = List<Mover> where 1 <= it.size <= 2_000, "Choose from 1 to 2,000 cows."
 

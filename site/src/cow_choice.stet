@@ -1,6 +1,7 @@
 // One cow on a list to move, and how a list is read from the picker and sent to the server.
 import calls
 import widgets/combobox { Option }
+import ../../share/refusals
 import ../../share/tags { Tag }
 import ../../src/cows { ListedCow }
 import ../../src/moves { Mover, Movers }
@@ -27,14 +28,14 @@ pub fn choices_in(entries: [Option]) -> List<Choice> {
   found.values()
 }
 
+const wrong_count = refusals.message_of<Movers>("[]")
+
 pub fn movers_in(chosen: [Choice]) -> Movers {
-  Movers.of(chosen.map(it => it.mover()))
-    else fail calls.invalid("Choose from 1 to 2,000 cows.", field: "movers")
+  Movers.of(chosen.map(it => it.mover())) else fail calls.invalid(wrong_count, field: "movers")
 }
 
 fn Choice.mover(self) -> Mover {
   if @cow_id is some(id) { return :cow(id) }
-  tag = Tag.of(@tag)
-    else fail calls.invalid("A tag is up to 20 letters, digits or hyphens.", field: "movers")
+  tag = Tag.of(@tag) else fail calls.invalid(tags.not_a_tag, field: "movers")
   :wearer_of(tag)
 }
