@@ -4,8 +4,8 @@ import time { Date }
 import ../share/checks { Contrast, Verdict }
 import ./pen_changes { ChangeDetails }
 import ./state { ChangeId, PenChange, PenId }
-import ./survey { KindChoice, Survey }
-import ./tracing { Trace }
+import ./survey { Survey }
+import ./tracing { KindChoice, Trace }
 
 // `counts_from` is the first day on which an examination could count, if this is the pen's latest
 // change and it has no checks after it.
@@ -71,11 +71,7 @@ fn kinds_to_trace(gathered: Survey) -> List<KindChoice> {
   }
 
   if gathered.choices.kind is some(chosen) { return [chosen] }
-  gathered.glossary.kinds.map((id, kind) => KindChoice {
-    id,
-    name: kind.name,
-    look_back: kind.look_back,
-  })
+  survey.all_kinds(gathered.glossary)
 }
 
 // There's one for each of the days on which the pen was changed.

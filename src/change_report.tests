@@ -11,7 +11,7 @@ import ./report
 import ./spreadsheet
 import ./state { ChangeText }
 import ./tracing {
-  Ailment, date_of, Days, DiaryDay, history_from, model_checks, model_contrast, Pen, Problem, Scope,
+  Ailment, date_of, Days, DiaryDay, history_from, kind_of, model_checks, model_contrast, Pen, Scope,
 }
 
 // An ulcer that's found on June 30 looks back to April 21, and one on October 1 to July 23.
@@ -208,12 +208,8 @@ test "a check is After the last change on or before its look-back date, and Befo
   changed_on: List<Days>,
   pen: Pen,
 ) {
-  kind = KindChoice { id: ailment.name, name: "", look_back }
-  scope = Scope {
-    days: date_of(0).through(date_of(300)),
-    problems: [Problem { kind_id: kind.id, look_back }],
-  }
-
+  kind = kind_of(ailment, look_back)
+  scope = Scope { days: date_of(0).through(date_of(300)), kinds: [copy kind] }
   herd = diaries.map(diary => tracing.traces(history_from(diary), scope))
   modeled = diaries.map(diary => model_checks(diary, ailment, look_back))
   in_order = Set.of(changed_on).keys().sorted()

@@ -10,8 +10,8 @@ import ./change_report { ListedChange }
 import ./expected { Outcome }
 import ./records
 import ./state { ChangeId, FarmId, KindId, Pen, PenChange, PenId, State }
-import ./survey { Choices, KindChoice, Survey }
-import ./tracing
+import ./survey { Choices, Survey }
+import ./tracing { KindChoice }
 
 pub data TrendPoint { date: Date, tally: Tally, others: Tally }
 
@@ -60,7 +60,7 @@ fn work_out(
   changes: [(ChangeId, PenChange)],
 ) -> PenReport {
   claim result.name == pen.name and result.choices == gathered.choices
-  claim result.tally == tracing.count(gathered.traces(gathered.scope), :pen(pen_id))
+  claim result.tally == tracing.count(gathered.traces(gathered.scope()), :pen(pen_id))
   claim result.outcome == outcome_in(gathered, pen_id)
   claim result.changes == change_report.list(gathered, pen_id, changes)
   claim result.cases == cases_in(gathered, pen_id)
@@ -71,7 +71,7 @@ fn work_out(
     name: pen.name,
     note: pen.note,
     choices: gathered.choices,
-    tally: tracing.count(gathered.traces(gathered.scope), :pen(pen_id)),
+    tally: tracing.count(gathered.traces(gathered.scope()), :pen(pen_id)),
     outcome: outcome_in(gathered, pen_id),
     trend: trend_days(gathered.choices.visit_days).map(day => point(gathered, pen_id, day)),
     changes: change_report.list(gathered, pen_id, changes),
@@ -81,27 +81,30 @@ fn work_out(
 }
 
 fn outcome_in(gathered: Survey, pen_id: PenId) -> Outcome? {
-  chosen = gathered.choices.kinds.filter(kind => gathered.choices.includes(kind))
+  scope = gathered.scope()
   expected.outcome(
-    chosen.map(kind => tracing.contrast(gathered.traces_of(kind, gathered.scope.days), pen_id))
+    scope.kinds.map(kind => tracing.contrast(gathered.traces_of(kind, scope.days), pen_id))
   )
 }
 
 fn cases_in(gathered: Survey, pen_id: PenId) -> List<Case> {
+  spec chosen = gathered.scope()
+
   // A pen is never shown a case that points to another, or to no known pen.
   claim every case in result { case.pen_id == pen_id }
   claim every case in result {
-    any cow in gathered.herd { gathered.cases_of(cow).has(case) }
+    any cow in gathered.herd { gathered.cases_of(cow, chosen).has(case) }
   }
 
   claim every cow in gathered.herd {
-    every case in gathered.cases_of(cow) {
+    every case in gathered.cases_of(cow, chosen) {
       if case.pen_id == pen_id { result.has(case) }
     }
   }
 
+  scope = gathered.scope()
   var cases =
-    gathered.herd.flat_map(cow => gathered.cases_of(cow)).filter(it => it.pen_id == pen_id)
+    gathered.herd.flat_map(cow => gathered.cases_of(cow, scope)).filter(it => it.pen_id == pen_id)
   spec unsorted = cases
   text_order.sort_by(edit cases, case => case.tag)
   prove every case in cases { unsorted.has(case) }

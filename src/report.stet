@@ -9,8 +9,8 @@ import ./expected { Outcome }
 import ./history { History }
 import ./pen_counts
 import ./state { FarmId, KindId, PenId, State }
-import ./survey { Choices, KindChoice, Survey }
-import ./tracing { Problem, Scope, Trace }
+import ./survey { Choices, Survey }
+import ./tracing { KindChoice, Scope, Trace }
 import ./unplaced { UnplacedCow }
 
 // A pen with no checks has no `outcome`.
@@ -57,27 +57,30 @@ export query show(
 
   viewer = access.viewer(db, user, farm_id)
   gathered = survey.gather(db, viewer, period, kind_id)
-  last_visit = viewer.visits(db).last_where(((_, visit)) => gathered.scope.covers(visit.date))
+  scope = gathered.scope()
+  last_visit = viewer.visits(db).last_where(((_, visit)) => scope.covers(visit.date))
   work_out(gathered, last_visit?.1.advice else "")
 }
 
 fn work_out(gathered: Survey, advice: Text) -> Report {
-  spec counted = gathered.traces(gathered.scope)
+  spec chosen = gathered.scope()
+  spec counted = gathered.traces(chosen)
   claim result.choices == gathered.choices and result.advice == advice
   claim result.whole_herd == tracing.count(counted, :anywhere)
   claim result.unplaced == tracing.count(counted, :unknown)
   claim result.pens == rank_pens(gathered, counted, result.comparisons)
   claim result.unplaced_cows == unplaced.list(gathered)
-  claim result.first_timers == gathered.herd.count(cow => is_first_timer(cow, gathered.scope))
+  claim result.first_timers == gathered.herd.count(cow => is_first_timer(cow, chosen))
   claim result.comparisons == gathered.choices.kinds.flat_map(kind => compare_pens(gathered, kind))
 
-  traces = gathered.traces(gathered.scope)
+  scope = gathered.scope()
+  traces = gathered.traces(scope)
   comparisons = gathered.choices.kinds.flat_map(kind => compare_pens(gathered, kind))
   Report {
     choices: gathered.choices,
     advice,
     whole_herd: tracing.count(traces, :anywhere),
-    first_timers: gathered.herd.count(cow => is_first_timer(cow, gathered.scope)),
+    first_timers: gathered.herd.count(cow => is_first_timer(cow, scope)),
     newly_covered: gathered.newly_covered_kinds(),
     has_newly_lifted_case: gathered.has_newly_lifted_case(),
     pens: rank_pens(gathered, traces, comparisons),
@@ -91,7 +94,7 @@ fn rank_pens(gathered: Survey, traces: [List<Trace>], comparisons: [Comparison])
   claim every pen in result {
     gathered.glossary.pens.get(pen.id) == pen.name
       and pen.tally == tracing.count(traces, :pen(pen.id))
-      and pen.outcome == outcome_in(pen.id, gathered.choices, comparisons)
+      and pen.outcome == outcome_in(pen.id, gathered.scope(), comparisons)
   }
 
   claim every id, _ in gathered.glossary.pens {
@@ -102,12 +105,12 @@ fn rank_pens(gathered: Survey, traces: [List<Trace>], comparisons: [Comparison])
     every i in 0..j { may_precede(result[i], result[j]) }
   }
 
-  counts = pen_counts.of(traces)
+  (scope, counts) = (gathered.scope(), pen_counts.of(traces))
   var pens = List<PenRow>()
   for id, name in gathered.glossary.pens {
     tally = counts.in_pen(id)
     if tally.examined == 0 { continue }
-    pens.push(PenRow { id, name, tally, outcome: outcome_in(id, gathered.choices, comparisons) })
+    pens.push(PenRow { id, name, tally, outcome: outcome_in(id, scope, comparisons) })
   }
 
   // One lame cow in a pen of two shouldn't put it at the top. Ties stay in order of name.
@@ -125,8 +128,8 @@ spec fn may_precede(one: PenRow, other: PenRow) -> Bool {
   earlier.extra >= later.extra
 }
 
-fn outcome_in(pen_id: PenId, choices: Choices, comparisons: [Comparison]) -> Outcome? {
-  chosen = comparisons.filter(it => it.pen_id == pen_id and choices.includes(it.kind))
+fn outcome_in(pen_id: PenId, scope: Scope, comparisons: [Comparison]) -> Outcome? {
+  chosen = comparisons.filter(it => it.pen_id == pen_id and scope.kinds.has(it.kind))
   expected.outcome(chosen.map(it => it.checks))
 }
 
@@ -139,10 +142,7 @@ fn is_first_timer(cow: History, scope: Scope) -> Bool {
 }
 
 fn compare_pens(gathered: Survey, kind: KindChoice) -> List<Comparison> {
-  spec counted = gathered.traces(Scope {
-    days: gathered.scope.days,
-    problems: [Problem { kind_id: kind.id, look_back: kind.look_back }],
-  })
+  spec counted = gathered.traces(Scope { days: gathered.choices.covered_days, kinds: [kind] })
 
   claim every it in result {
     it.kind == kind
@@ -158,7 +158,7 @@ fn compare_pens(gathered: Survey, kind: KindChoice) -> List<Comparison> {
 
   claim result.all_distinct(it => it.pen_id)
 
-  counts = pen_counts.of(gathered.traces_of(kind, gathered.scope.days))
+  counts = pen_counts.of(gathered.traces_of(kind, gathered.choices.covered_days))
   var comparisons = List<Comparison>()
   for pen_id, pen in gathered.glossary.pens {
     invariant comparisons.all_distinct(it => it.pen_id)

@@ -7,7 +7,7 @@ import ./cases { Glossary }
 import ./fixtures { day, new_farm, rows, TestFarm }
 import ./kinds { KindDetails }
 import ./main { play }
-import ./tracing { Ailment, date_of, Days, DiaryDay, history_from, model_checks, Pen }
+import ./tracing { Ailment, date_of, Days, DiaryDay, history_from, kind_of, model_checks, Pen }
 import ./visits { VisitDetails }
 
 // A herd whose figures were worked out by hand. On March 1, an ulcer looks back to December 21, and
@@ -170,12 +170,11 @@ test "where every pen is as bad as the next, none stands out or has any extra" (
       pens: Map.of(Yard.all, it => (Text(it.name), Text(it.name))),
     },
     choices: Choices { visit_days, covered_days: days, kinds: [copy rot], kind: none },
-    scope: Scope { days, problems: [Problem { kind_id: "rot", look_back: 0 }] },
   }
 
   comparisons = compare_pens(gathered, rot)
   expect comparisons.filter(it => it.stands_out) == []
-  pens = rank_pens(gathered, gathered.traces(gathered.scope), comparisons)
+  pens = rank_pens(gathered, gathered.traces(gathered.scope()), comparisons)
   expect pens.filter_map(pen => pen.outcome).filter(it => it.extra != 0) == []
 }
 
@@ -185,7 +184,7 @@ test "a farm's expected cases are those that a diary of each day gives, and add 
   rot_days: Days,
 ) {
   periods = [(Ailment.ulcer, ulcer_days), (Ailment.rot, rot_days)]
-  kinds = periods.map(((it, look_back)) => KindChoice { id: it.name, name: "", look_back })
+  kinds = periods.map(((it, look_back)) => kind_of(it, look_back))
   days = date_of(0).through(date_of(300))
   gathered = Survey {
     herd: diaries.map(diary => history_from(diary)),
@@ -194,14 +193,10 @@ test "a farm's expected cases are those that a diary of each day gives, and add 
       pens: Map.of(Pen.all, it => (Text(it.name), Text(it.name))),
     },
     choices: Choices { visit_days: days, covered_days: days, kinds, kind: none },
-    scope: Scope {
-      days,
-      problems: kinds.map(it => Problem { kind_id: it.id, look_back: it.look_back }),
-    },
   }
 
   comparisons = kinds.flat_map(kind => compare_pens(gathered, kind))
-  pens = rank_pens(gathered, gathered.traces(gathered.scope), comparisons)
+  pens = rank_pens(gathered, gathered.traces(gathered.scope()), comparisons)
   by_kind =
     periods.map(((it, look_back)) => diaries.flat_map(diary => model_checks(diary, it, look_back)))
   expect pens.sum(pen => pen.outcome?.found else 0) == by_kind.sum(all => all.count(it => it.2))

@@ -23,7 +23,7 @@ export query findings(user: User, db: State, farm_id: FarmId, period: Period) ->
 
   // Excel needs this mark to read the file as UTF-8.
   var sheet = "\u{feff}{writer.take_text()}"
-  for day in gathered.scope.days {
+  for day in gathered.choices.covered_days {
     for cow in gathered.herd {
       examination = cow.examinations.first_where(it => it.date == day) else continue
       var rows = gathered.glossary.cases(cow, examination).map(cells)

@@ -10,10 +10,11 @@ import ../share/tally { Tally }
 import ./history { Examination, History }
 import ./state { KindId, LookBack, PenId }
 
-pub data Problem { kind_id: KindId, look_back: LookBack }
+// A kind of problem as a report has it.
+pub data KindChoice { key id: KindId, name: Text, look_back: LookBack }
 
 // Which days' examinations to count, and which kinds of problem.
-pub data Scope { days: List<Date>, problems: List<Problem> }
+pub data Scope { days: List<Date>, kinds: List<KindChoice> }
 
 pub fn Scope.covers(self, date: Date) -> Bool {
   // The claims about a report call this too, so only this one would notice a mistake in it.
@@ -34,59 +35,58 @@ pub data Trace {
 pub fn traces(cow: History, scope: Scope) -> List<Trace> {
   // No examination or kind of problem is left out, and nothing else is counted.
   claim every examination in cow.examinations {
-    every problem in scope.problems {
-      if scope.covers(examination.date) { result.has(trace(cow, examination, problem)) }
+    every kind in scope.kinds {
+      if scope.covers(examination.date) { result.has(trace(cow, examination, kind)) }
     }
   }
 
   claim every found in result {
     any examination in cow.examinations {
       scope.covers(examination.date)
-        and (any problem in scope.problems { found == trace(cow, examination, problem) })
+        and (any kind in scope.kinds { found == trace(cow, examination, kind) })
     }
   }
 
   // Nor is one counted twice.
-  tested claim result.size
-    == cow.examinations.count(it => scope.covers(it.date)) * scope.problems.size
+  tested claim result.size == cow.examinations.count(it => scope.covers(it.date)) * scope.kinds.size
 
   cow.examinations
     .filter(examination => scope.covers(examination.date))
-    .flat_map(examination => scope.problems.map(problem => trace(cow, examination, problem)))
+    .flat_map(examination => scope.kinds.map(kind => trace(cow, examination, kind)))
 }
 
-fn trace(cow: History, examination: Examination, problem: Problem) -> Trace {
-  claim result.look_back_date.day_number() == examination.date.day_number() - problem.look_back
-  claim result.pen_id == cow.pen_back_then(examination.date, problem.look_back)
-  claim result.is_check == cow.is_check(examination, problem.kind_id)
+fn trace(cow: History, examination: Examination, kind: KindChoice) -> Trace {
+  claim result.look_back_date.day_number() == examination.date.day_number() - kind.look_back
+  claim result.pen_id == cow.pen_back_then(examination.date, kind.look_back)
+  claim result.is_check == cow.is_check(examination, kind.id)
   claim result.has_new == (any finding in examination.findings {
-    finding.kind_id == problem.kind_id and cow.standing(examination.date, finding) is :new
+    finding.kind_id == kind.id and cow.standing(examination.date, finding) is :new
   })
 
   claim result.has_lingering == (any finding in examination.findings {
-    finding.kind_id == problem.kind_id and cow.standing(examination.date, finding) is :lingering
+    finding.kind_id == kind.id and cow.standing(examination.date, finding) is :lingering
   })
 
   claim result.has_first_exam == (any finding in examination.findings {
-    finding.kind_id == problem.kind_id and cow.standing(examination.date, finding) is :first_exam
+    finding.kind_id == kind.id and cow.standing(examination.date, finding) is :first_exam
   })
 
   // So every hit is one of the checks that it's compared with.
   claim if result.has_new { result.is_check }
 
   Trace {
-    look_back_date: history.look_back_date(examination.date, problem.look_back),
-    pen_id: cow.pen_back_then(examination.date, problem.look_back),
-    is_check: cow.is_check(examination, problem.kind_id),
-    has_new: has(cow, examination, problem, :new),
-    has_lingering: has(cow, examination, problem, :lingering),
-    has_first_exam: has(cow, examination, problem, :first_exam),
+    look_back_date: history.look_back_date(examination.date, kind.look_back),
+    pen_id: cow.pen_back_then(examination.date, kind.look_back),
+    is_check: cow.is_check(examination, kind.id),
+    has_new: has(cow, examination, kind, :new),
+    has_lingering: has(cow, examination, kind, :lingering),
+    has_first_exam: has(cow, examination, kind, :first_exam),
   }
 }
 
-fn has(cow: History, examination: Examination, problem: Problem, standing: Standing) -> Bool {
+fn has(cow: History, examination: Examination, kind: KindChoice, standing: Standing) -> Bool {
   examination.findings.any(finding => {
-    finding.kind_id == problem.kind_id and cow.standing(examination.date, finding) == standing
+    finding.kind_id == kind.id and cow.standing(examination.date, finding) == standing
   })
 }
 

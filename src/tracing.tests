@@ -27,6 +27,10 @@ pub fn date_of(day_index: Int) -> Date {
   day("2027-02-26").plus_days(day_index) else panic("it's near")
 }
 
+pub fn kind_of(ailment: Ailment, look_back: Days) -> KindChoice {
+  KindChoice { id: ailment.name, name: "", look_back }
+}
+
 // Her records are given newest first, since nothing should depend on their order.
 pub fn history_from(diary: [DiaryDay]) -> History {
   var cow = History { cow_id: "", tag: "" }
@@ -86,8 +90,8 @@ test "a pen's tally is the one that a diary of each day gives" (
   from: Days,
   length: u8,
 ) {
-  problems = periods.map(((ailment, days)) => Problem { kind_id: ailment.name, look_back: days })
-  scope = Scope { days: date_of(from).through(date_of(from + length)), problems }
+  kinds = periods.map(((ailment, days)) => kind_of(ailment, days))
+  scope = Scope { days: date_of(from).through(date_of(from + length)), kinds }
   herd = diaries.map(diary => traces(history_from(diary), scope))
   for pen in [none, some(Pen.a), some(Pen.b), some(Pen.c)] {
     each_cow = diaries.map(diary => model(diary, pen, periods, from, from + length))
@@ -158,8 +162,7 @@ test "a pen's checks and hits are those that a diary of each day gives" (
   from: Days,
   pen: Pen,
 ) {
-  problems: List<Problem> = [Problem { kind_id: ailment.name, look_back: days }]
-  scope = Scope { days: date_of(from).through(date_of(300)), problems }
+  scope = Scope { days: date_of(from).through(date_of(300)), kinds: [kind_of(ailment, days)] }
   herd = diaries.map(diary => traces(history_from(diary), scope))
   chosen =
     diaries.map(diary => model_checks(diary, ailment, days).filter(it => it.0 + days >= from))

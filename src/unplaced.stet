@@ -16,24 +16,26 @@ pub UnplacedCow is fields.Fields
 
 // Those with problems come first.
 pub fn list(gathered: Survey) -> List<UnplacedCow> {
+  spec chosen = gathered.scope()
   claim every cow in gathered.herd {
-    if row_for(cow, gathered) is some(row) { result.has(row) }
+    if row_for(cow, gathered, chosen) is some(row) { result.has(row) }
   }
 
   claim every row in result {
-    any cow in gathered.herd { row_for(cow, gathered) == row }
+    any cow in gathered.herd { row_for(cow, gathered, chosen) == row }
   }
 
   // The heading over the list never counts a cow who's missing from it.
-  claim if gathered.traces(gathered.scope) returns traces {
+  claim if gathered.traces(chosen) returns traces {
     result.size == tracing.count(traces, :unknown).examined
   }
 
-  rows = gathered.herd.map(cow => row_for(cow, gathered))
+  scope = gathered.scope()
+  rows = gathered.herd.map(cow => row_for(cow, gathered, scope))
   var cows = rows.filter_map(row => row)
   prove cows.size == rows.count(row => row is not none)
 
-  prove if gathered.traces(gathered.scope) returns traces {
+  prove if gathered.traces(scope) returns traces {
     cows.size == tracing.count(traces, :unknown).examined
   }
 
@@ -49,13 +51,11 @@ spec fn has_no_pen(cow: History, day: Int) -> Bool {
   every move in cow.moves { move.date.day_number() > day }
 }
 
-fn row_for(cow: History, gathered: Survey) -> UnplacedCow? {
-  spec scope = gathered.scope
-
+fn row_for(cow: History, gathered: Survey, scope: Scope) -> UnplacedCow? {
   // She's listed if any of her look-back dates has no pen, and with the earliest of those.
   claim every examination in cow.examinations {
-    every problem in scope.problems {
-      day = examination.date.day_number() - problem.look_back
+    every kind in scope.kinds {
+      day = examination.date.day_number() - kind.look_back
       if scope.covers(examination.date) and has_no_pen(cow, day) {
         result is some(row) and row.needed_from.day_number() <= day
       }
@@ -68,21 +68,19 @@ fn row_for(cow: History, gathered: Survey) -> UnplacedCow? {
     has_no_pen(cow, day)
       and (any examination in cow.examinations {
         scope.covers(examination.date)
-          and (any problem in scope.problems {
-            day == examination.date.day_number() - problem.look_back
-          })
+          and (any kind in scope.kinds { day == examination.date.day_number() - kind.look_back })
       })
   }
 
   claim if result is some(row) {
     row.id == cow.cow_id
       and row.tag == cow.tag
-      and row.cases == gathered.cases_of(cow).filter(case => case.pen_id is none)
+      and row.cases == gathered.cases_of(cow, scope).filter(case => case.pen_id is none)
   }
 
   claim (result is not none) == tracing.traces(cow, scope).any(trace => trace.pen_id is none)
 
-  traces = tracing.traces(cow, gathered.scope)
+  traces = tracing.traces(cow, scope)
   prove every trace in traces {
     (trace.pen_id is none) == has_no_pen(cow, trace.look_back_date.day_number())
   }
@@ -90,17 +88,17 @@ fn row_for(cow: History, gathered: Survey) -> UnplacedCow? {
   prove every trace in traces {
     any examination in cow.examinations {
       scope.covers(examination.date)
-        and (any problem in scope.problems {
-          trace.look_back_date.day_number() == examination.date.day_number() - problem.look_back
+        and (any kind in scope.kinds {
+          trace.look_back_date.day_number() == examination.date.day_number() - kind.look_back
         })
     }
   }
 
   prove every examination in cow.examinations {
-    every problem in scope.problems {
+    every kind in scope.kinds {
       if scope.covers(examination.date) {
         any trace in traces {
-          trace.look_back_date.day_number() == examination.date.day_number() - problem.look_back
+          trace.look_back_date.day_number() == examination.date.day_number() - kind.look_back
         }
       }
     }
@@ -109,6 +107,6 @@ fn row_for(cow: History, gathered: Survey) -> UnplacedCow? {
   gaps = traces.filter(trace => trace.pen_id is none)
   needed_from = (try gaps.min_by(trace => trace.look_back_date)).look_back_date
 
-  cases = gathered.cases_of(cow).filter(case => case.pen_id is none)
+  cases = gathered.cases_of(cow, scope).filter(case => case.pen_id is none)
   UnplacedCow { id: cow.cow_id, tag: cow.tag, needed_from, cases }
 }

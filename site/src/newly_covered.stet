@@ -1,6 +1,6 @@
 // Says why a cow who has been examined before can have a problem that counts as "First exam".
 import locale
-import ../../src/survey { KindChoice }
+import ../../src/tracing { KindChoice }
 
 pub view NewlyCovered(kinds: List<KindChoice>) {
   if not kinds.is_empty() {
