@@ -8,6 +8,7 @@ import ./access
 import ./cases { Case }
 import ./change_report { ListedChange }
 import ./expected { Outcome }
+import ./first_exam_notes
 import ./records
 import ./state { ChangeId, FarmId, KindId, Pen, PenChange, PenId, State }
 import ./survey { Choices, Survey }
@@ -24,7 +25,8 @@ pub data PenReport {
   trend: List<TrendPoint>,  // oldest first, whichever visits were chosen
   changes: List<ListedChange>,
   cases: List<Case>,
-  newly_covered: List<KindChoice>,
+  newly_covered: List<KindChoice>,  // This and the next are its notes about "First exam".
+  has_newly_lifted_case: Bool,
 }
 
 export query show(
@@ -67,6 +69,8 @@ fn work_out(
   claim result.trend
     == trend_days(gathered.choices.visit_days).map(day => point(gathered, pen_id, day))
 
+  cases = cases_in(gathered, pen_id)
+  notes = first_exam_notes.for_pen(gathered, cases)
   PenReport {
     name: pen.name,
     note: pen.note,
@@ -75,8 +79,9 @@ fn work_out(
     outcome: outcome_in(gathered, pen_id),
     trend: trend_days(gathered.choices.visit_days).map(day => point(gathered, pen_id, day)),
     changes: change_report.list(gathered, pen_id, changes),
-    cases: cases_in(gathered, pen_id),
-    newly_covered: gathered.newly_covered_kinds(),
+    cases,
+    newly_covered: notes.newly_covered,
+    has_newly_lifted_case: notes.has_newly_lifted_case,
   }
 }
 

@@ -6,6 +6,7 @@ import ../share/period { Period }
 import ../share/tally { Tally }
 import ./access
 import ./expected { Outcome }
+import ./first_exam_notes
 import ./history { History }
 import ./pen_counts
 import ./state { FarmId, KindId, PenId, State }
@@ -33,8 +34,8 @@ pub data Report {
   advice: Text,  // from the last of the visits that are covered
   whole_herd: Tally,
   first_timers: Int,                // cows whose first examination is one of those that are covered
-  newly_covered: List<KindChoice>,  // of every kind, whichever was chosen
-  has_newly_lifted_case: Bool,      // of any kind too
+  newly_covered: List<KindChoice>,  // This and the next are its notes about "First exam".
+  has_newly_lifted_case: Bool,
   pens: List<PenRow>,
   comparisons: List<Comparison>,  // for every kind, whichever was chosen
   unplaced: Tally,
@@ -76,13 +77,14 @@ fn work_out(gathered: Survey, advice: Text) -> Report {
   scope = gathered.scope()
   traces = gathered.traces(scope)
   comparisons = gathered.choices.kinds.flat_map(kind => compare_pens(gathered, kind))
+  notes = first_exam_notes.for_report(gathered)
   Report {
     choices: gathered.choices,
     advice,
     whole_herd: tracing.count(traces, :anywhere),
     first_timers: gathered.herd.count(cow => is_first_timer(cow, scope)),
-    newly_covered: gathered.newly_covered_kinds(),
-    has_newly_lifted_case: gathered.has_newly_lifted_case(),
+    newly_covered: notes.newly_covered,
+    has_newly_lifted_case: notes.has_newly_lifted_case,
     pens: rank_pens(gathered, traces, comparisons),
     comparisons,
     unplaced: tracing.count(traces, :unknown),

@@ -177,26 +177,3 @@ pub fn Survey.cases_of(self, cow: History, scope: Scope) -> List<Case> {
     .flat_map(examination => @glossary.cases(cow, examination))
     .filter(case => scope.kinds.any(kind => kind.id == case.kind_id))
 }
-
-// The kinds that were looked for at a covered examination, but not at that cow's previous one.
-pub fn Survey.newly_covered_kinds(self) -> List<KindChoice> {
-  scope = @scope()
-  @choices.kinds.filter(kind => @herd.any(cow => is_newly_covered(cow, kind.id, scope)))
-}
-
-fn is_newly_covered(cow: History, kind_id: KindId, scope: Scope) -> Bool {
-  cow.examinations.any(it => {
-    cow.examination_before(it.date) is some(previous)
-      and not previous.covers(kind_id)
-      and it.covers(kind_id)
-      and scope.covers(it.date)
-  })
-}
-
-// Whether a covered examination found a problem on a foot that her previous one didn't lift.
-pub fn Survey.has_newly_lifted_case(self) -> Bool {
-  scope = @scope()
-  @herd.any(cow => cow.examinations.any(it => {
-    it.findings.any(found => cow.is_newly_lifted(it.date, found.foot)) and scope.covers(it.date)
-  }))
-}

@@ -8,7 +8,7 @@ import ../../src/pen_report
 import ./case_list { StandingBadge }
 import ./changes_section { ChangesSection }
 import ./farm_layout { FarmLayout }
-import ./newly_covered { NewlyCovered, NewlyLifted }
+import ./first_exam_notes { FirstExamNotes }
 import ./report_choices { PeriodSelect, ProblemButtons, visits_in_words }
 import ./table_footer { TableFooter }
 import ./trend_chart { TrendChart }
@@ -22,7 +22,6 @@ view PenScreen(
 ) at "/farms/{farm}/pens/{id}" in FarmLayout {
   live pen = await Server.pen_report.show(farm, id, period.from_code(@visits), @problem)
   live tally = @pen.tally
-  live first_found = @pen.cases.filter(it => it.standing is :first_exam).map(it => it.kind_id)
 
   <title>{@pen.name}</title>
   <header>
@@ -64,8 +63,10 @@ view PenScreen(
   <ChangesSection farm={farm} pen={id} listed={@pen.changes}/>
   <section>
     <h2>"Cases that point here"</h2>
-    <NewlyCovered kinds={@pen.newly_covered.filter(kind => @first_found.has(kind.id))}/>
-    if @pen.cases.any(it => it.is_newly_lifted) { <NewlyLifted/> }
+    <FirstExamNotes
+      newly_covered={@pen.newly_covered}
+      has_newly_lifted_case={@pen.has_newly_lifted_case}
+    />
     <CaseTable farm={farm} cases={@pen.cases}/>
   </section>
 }

@@ -7,8 +7,8 @@ import ../../src/spreadsheet
 import ./advice { Advice }
 import ./empty { Empty }
 import ./farm_layout { FarmLayout }
+import ./first_exam_notes { FirstExamNotes }
 import ./hot_spots { HotSpots }
-import ./newly_covered { NewlyCovered, NewlyLifted }
 import ./pen_ranking { PenRanking }
 import ./problem_grid { ProblemGrid }
 import ./report_choices {
@@ -54,8 +54,10 @@ view ReportScreen(
     } else {
       <HotSpots address={@address} comparisons={@shown.comparisons}/>
     }
-    <NewlyCovered kinds={@shown.newly_covered}/>
-    if @shown.has_newly_lifted_case { <NewlyLifted/> }
+    <FirstExamNotes
+      newly_covered={@shown.newly_covered}
+      has_newly_lifted_case={@shown.has_newly_lifted_case}
+    />
     <Advice text={@shown.advice}/>
     <section>
       <hgroup><h2>"Pen by pen"</h2><p class="back-then">{back_then_in_words(@choices)}</p></hgroup>
