@@ -3,7 +3,7 @@ import server/access_test { Customer }
 import server/request_search
 import server/scenarios { anonymous, Reply }
 import server/two_worlds
-import ./account { joined, signed_in }
+import ./account { signed_in, signed_up }
 import ./cows
 import ./examinations
 import ./farmers
@@ -71,7 +71,7 @@ test "a neighbor can't tell anything about a farm" with scenarios {
     (pen, visit) = (willow.add_pen("Dry"), willow.visit("2027-02-01"))
     willow.move("7", pen, "2026-12-01")
     cow = willow.cow_id("7")
-    _ = joined("cy")
+    _ = signed_up("cy")
 
     // The neighbor has records too, or a query that mixed up the farms might have nothing to show.
     own_pen = ash.add_pen("Dry")
@@ -185,7 +185,7 @@ const only_for_trimmers: List<Text> = [
 // prints a line to add here, and a release waits for that.
 fn set_up_farm(name: Str) -> Customer {
   farm = new_farm(Name("{name} farm"), name)
-  (admin, signed_out) = (copy farm.trimmer, joined("old-{name}"))
+  (admin, signed_out) = (copy farm.trimmer, signed_up("old-{name}"))
   expect signed_out.post("/_calls/sign_out", "").status() == 204
   (trimmer, _) = invited("trimmer-{name}", :trimmer)
   (retired, retired_id) = invited("retired-{name}", :trimmer)

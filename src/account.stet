@@ -1,7 +1,7 @@
-// Joining, signing in, and a user's own account.
+// Signing up, signing in, and a user's own account.
 import calls { Edit }
 import server/backend { Password, Session, User }
-import ../share/joining { anyone_may_join }
+import ../share/sign_up { anyone_may_sign_up }
 import ./access
 import ./account_mail
 import ./roles { Role }
@@ -28,7 +28,8 @@ export mutation rename(user: User, edit db: State, name: Edit<UserName>) -> User
 // The page calls this twice: the first call mails a code, and the second brings it. Without that, a
 // stranger could take someone's address, and be given their records by a trimmer, who goes by it.
 // The function that's passed last runs in the transaction that adds the user. It can refuse them or
-// save rows.
+// save rows. It's named for its button, "Join", and a page that's already open calls it by that
+// name.
 export mutation join(
   edit session: Session,
   name: UserName,
@@ -38,7 +39,7 @@ export mutation join(
 ) by anyone {
   safe to repeat
 
-  if not anyone_may_join { fail calls.forbidden("You need an invitation to join.") }
+  if not anyone_may_sign_up { fail calls.forbidden("You need an invitation to join.") }
   account_mail.check_can_send()
   backend.sign_up_with_code(edit session, email, password, code, database, (draft, user) => {
     draft.state.names.insert(user.id, name)

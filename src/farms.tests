@@ -1,6 +1,6 @@
 import test_tabs { becomes_true, css }
 import server/scenarios
-import ./account { joined, signed_in }
+import ./account { signed_in, signed_up }
 import ./fixtures { day, new_farm }
 import ./main { play }
 
@@ -20,10 +20,10 @@ test "a trimmer adds farms, which are listed by name" with scenarios, test_tabs 
   })
 }
 
-test "someone who has just joined sees no farm, and can't add one" with scenarios, test_tabs {
+test "someone who has just signed up sees no farm, and can't add one" with scenarios, test_tabs {
   play(() => {
     _ = signed_in("admin").send(Server.farms.add(FarmDetails { name: "Willow Bank" }))
-    ann = joined("ann")
+    ann = signed_up("ann")
     tab = ann.open_tab("/")
     expect tab.is_visible("You aren't on a farm yet") and not tab.is_visible("Add a farm")
     expect ann.send(Server.farms.add(FarmDetails { name: "Mine" })) fails e and e.kind is :forbidden

@@ -5,7 +5,7 @@ import time { Date }
 import server/scenarios { TestClient }
 import ../share/hooves { Finding, Foot }
 import ../share/tags { Tag }
-import ./account { joined, signed_in, UserName }
+import ./account { signed_in, signed_up, UserName }
 import ./cows
 import ./examinations { ExamDetails }
 import ./farmers
@@ -23,7 +23,7 @@ pub fn day(text: Str) -> Date { Date.parse(text) else panic("that isn't a date")
 pub data TestFarm { id: Text, trimmer: TestClient, farmer: TestClient }
 
 pub fn new_farm(name: Name = "Willow Bank", farmer: Str = "ann") -> TestFarm {
-  (trimmer, client) = (signed_in("admin"), joined(farmer))
+  (trimmer, client) = (signed_in("admin"), signed_up(farmer))
   id = trimmer.send(Server.farms.add(FarmDetails { name }))
   add_farmer(trimmer, id, farmer)
   TestFarm { id, trimmer, farmer: client }

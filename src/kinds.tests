@@ -1,6 +1,6 @@
 import test_tabs { css }
 import server/scenarios
-import ./account { joined, signed_in }
+import ./account { signed_in, signed_up }
 import ./main { play }
 
 const ulcer = KindDetails { name: "Sole ulcer", look_back: 70 }
@@ -21,7 +21,7 @@ test "a trimmer changes a period and adds a kind, and a farmer reads them"
     tab.type("Days to look back", "84")
     tab.click("Save")
 
-    anns_tab = joined("ann").open_tab("/look-back")
+    anns_tab = signed_up("ann").open_tab("/look-back")
     expect anns_tab.texts(css(".kinds strong")).first() == "Corn"
     expect anns_tab.texts(css(".period"))
       == ["12 weeks", "3 weeks", "1 week", "6 weeks", "6 weeks", "60 days", "4 weeks", "8 weeks"]
@@ -31,7 +31,7 @@ test "a trimmer changes a period and adds a kind, and a farmer reads them"
 
 test "a farmer can't set a period" with scenarios {
   play(() => {
-    (ann, shorter) = (joined("ann"), KindDetails { ..ulcer, look_back: 1 })
+    (ann, shorter) = (signed_up("ann"), KindDetails { ..ulcer, look_back: 1 })
     expect ann.send(Server.kinds.update("sole-ulcer", Edit.of(ulcer, shorter))) fails e
       and e.kind is :forbidden
     expect ann.send(Server.kinds.add(shorter)) fails e and e.kind is :forbidden

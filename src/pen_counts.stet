@@ -3,7 +3,7 @@
 import ../share/checks { Checks, Contrast }
 import ../share/tally { Tally }
 import ./state { PenId }
-import ./tracing { Place, Trace }
+import ./tracing { Location, Trace }
 
 pub type PenCounts {
   examined: Spread,
@@ -164,8 +164,8 @@ fn Totals.add(edit self, cow: [Trace], figure: Figure) {
 
 // ## For the proof
 
-spec fn cows_counted(herd: [List<Trace>], figure: Figure, place: Place) -> Int {
-  herd.count(cow => cow.any(it => counts_for(it, figure) and it.is_in(place)))
+spec fn cows_counted(herd: [List<Trace>], figure: Figure, location: Location) -> Int {
+  herd.count(cow => cow.any(it => counts_for(it, figure) and it.is_in(location)))
 }
 
 spec fn Spread.has_counted(self, herd: [List<Trace>], figure: Figure, id: PenId) -> Bool {
@@ -173,8 +173,8 @@ spec fn Spread.has_counted(self, herd: [List<Trace>], figure: Figure, id: PenId)
     and @placed - (@by_only_pen.get(id) else 0) == cows_counted(herd, figure, :pen_other_than(id))
 }
 
-spec fn traces_counted(cow: [Trace], figure: Figure, place: Place) -> Int {
-  cow.count(it => counts_for(it, figure) and it.is_in(place))
+spec fn traces_counted(cow: [Trace], figure: Figure, location: Location) -> Int {
+  cow.count(it => counts_for(it, figure) and it.is_in(location))
 }
 
 spec fn Totals.has_counted(self, herd: [List<Trace>], figure: Figure, id: PenId) -> Bool {
@@ -190,25 +190,29 @@ spec fn Totals.has_added(self, before: Totals, cow: [Trace], figure: Figure, id:
     and @placed - before.placed - here == traces_counted(cow, figure, :pen_other_than(id))
 }
 
-spec fn has_figures(herd: [List<Trace>], place: Place) -> Bool {
-  tally = tracing.count(herd, place)
-  tally.examined == cows_counted(herd, :examined, place)
-    and tally.with_new == cows_counted(herd, :new, place)
-    and tally.with_lingering == cows_counted(herd, :lingering, place)
-    and tally.with_first_exam == cows_counted(herd, :first_exam, place)
+spec fn has_figures(herd: [List<Trace>], location: Location) -> Bool {
+  tally = tracing.count(herd, location)
+  tally.examined == cows_counted(herd, :examined, location)
+    and tally.with_new == cows_counted(herd, :new, location)
+    and tally.with_lingering == cows_counted(herd, :lingering, location)
+    and tally.with_first_exam == cows_counted(herd, :first_exam, location)
 }
 
-proof fn count_has_figures(herd: [List<Trace>], place: Place) { claim has_figures(herd, place) }
+proof fn count_has_figures(herd: [List<Trace>], location: Location) {
+  claim has_figures(herd, location)
+}
 
-spec fn has_checks(herd: [List<Trace>], place: Place) -> Bool {
+spec fn has_checks(herd: [List<Trace>], location: Location) -> Bool {
   every counted: Checks {
-    if counted.cows == cows_counted(herd, :checked, place)
-        and counted.cows_hit == cows_counted(herd, :new, place)
-        and counted.total == herd.sum(cow => traces_counted(cow, :checked, place))
-        and counted.hits == herd.sum(cow => traces_counted(cow, :new, place)) {
-      tracing.are_checks(counted, herd, place)
+    if counted.cows == cows_counted(herd, :checked, location)
+        and counted.cows_hit == cows_counted(herd, :new, location)
+        and counted.total == herd.sum(cow => traces_counted(cow, :checked, location))
+        and counted.hits == herd.sum(cow => traces_counted(cow, :new, location)) {
+      tracing.are_checks(counted, herd, location)
     }
   }
 }
 
-proof fn figures_are_checks(herd: [List<Trace>], place: Place) { claim has_checks(herd, place) }
+proof fn figures_are_checks(herd: [List<Trace>], location: Location) {
+  claim has_checks(herd, location)
+}

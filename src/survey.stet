@@ -49,9 +49,9 @@ pub fn gather(db: State, viewer: Viewer, period: Period, kind_id: KindId?) -> Su
   (herd, glossary, visit_days) =
     (viewer.herd(db), cases.glossary(db, viewer), days_of_visits(db, viewer))
   covered_days = period.pick(visit_days)
-  offered = kinds_to_report(herd, glossary, covered_days)
-  kind = offered.first_where(it => it.id == kind_id)
-  Survey { herd, glossary, choices: Choices { visit_days, covered_days, kinds: offered, kind } }
+  reported = kinds_to_report(herd, glossary, covered_days)
+  kind = reported.first_where(it => it.id == kind_id)
+  Survey { herd, glossary, choices: Choices { visit_days, covered_days, kinds: reported, kind } }
 }
 
 fn days_of_visits(db: State, viewer: Viewer) -> List<Date> {
@@ -62,30 +62,30 @@ fn days_of_visits(db: State, viewer: Viewer) -> List<Date> {
 }
 
 // The kind that was asked for, or all of them if it isn't one that the report lists.
-spec fn are_chosen(chosen: [KindChoice], offered: [KindChoice], kind_id: KindId?) -> Bool {
-  wants_all = every kind in offered { kind.id != kind_id }
+spec fn are_chosen(chosen: [KindChoice], reported: [KindChoice], kind_id: KindId?) -> Bool {
+  wants_all = every kind in reported { kind.id != kind_id }
   every kind: KindChoice {
-    chosen.has(kind) == (offered.has(kind) and (wants_all or kind.id == kind_id))
+    chosen.has(kind) == (reported.has(kind) and (wants_all or kind.id == kind_id))
   }
 }
 
 // A retired kind is still reported for the visits at which it was found.
 spec fn are_kinds_to_report(
-  offered: [KindChoice],
+  reported: [KindChoice],
   herd: [History],
   glossary: Glossary,
   days: [Date],
 ) -> Bool {
-  (every choice in offered {
+  (every choice in reported {
     glossary.kinds.get(choice.id) is some(kind)
       and choice.name == kind.name
       and choice.look_back == kind.look_back
       and (not kind.is_retired or herd.any(cow => was_found(cow, choice.id, days)))
   })
-    and offered.all_distinct(choice => choice.id)
+    and reported.all_distinct(choice => choice.id)
     and (every id, kind in glossary.kinds {
       if not kind.is_retired or herd.any(cow => was_found(cow, id, days)) {
-        any choice in offered { choice.id == id }
+        any choice in reported { choice.id == id }
       }
     })
 }

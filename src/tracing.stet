@@ -91,16 +91,16 @@ fn has(cow: History, examination: Examination, kind: KindChoice, standing: Stand
 }
 
 // Where a cow may have been on a look-back date.
-pub type Place = pen(PenId) | pen_other_than(PenId) | unknown | anywhere
+pub type Location = pen(PenId) | pen_other_than(PenId) | unknown | anywhere
 
-pub fn Trace.is_in(self, place: Place) -> Bool {
+pub fn Trace.is_in(self, location: Location) -> Bool {
   // A cow with no known pen is never counted for a pen, or among the other pens.
-  claim if @pen_id is none { result == (place is :unknown | :anywhere) }
-  claim if place is :pen(id) { result == (@pen_id == some(id)) }
+  claim if @pen_id is none { result == (location is :unknown | :anywhere) }
+  claim if location is :pen(id) { result == (@pen_id == some(id)) }
 
   // A cow with a known pen counts for that one, or else among the others, and never as unknown.
   claim if @pen_id is some(known) {
-    match place {
+    match location {
       :pen(id) => result == (id == known)
       :pen_other_than(id) => result == (id != known)
       :unknown => not result
@@ -108,7 +108,7 @@ pub fn Trace.is_in(self, place: Place) -> Bool {
     }
   }
 
-  match place {
+  match location {
     :pen(id) => @pen_id == id
     :pen_other_than(id) => @pen_id is not none and @pen_id != id
     :unknown => @pen_id is none
@@ -116,47 +116,47 @@ pub fn Trace.is_in(self, place: Place) -> Bool {
   }
 }
 
-// `herd` has each cow's traces. She counts once, however many of them lead to this place.
-pub fn count(herd: [List<Trace>], place: Place) -> Tally {
-  claim result.examined == herd.count(cow => cow.any(it => it.is_in(place)))
-  claim result.with_new == herd.count(cow => cow.any(it => it.has_new and it.is_in(place)))
+// `herd` has each cow's traces. She counts once, however many of them lead to this location.
+pub fn count(herd: [List<Trace>], location: Location) -> Tally {
+  claim result.examined == herd.count(cow => cow.any(it => it.is_in(location)))
+  claim result.with_new == herd.count(cow => cow.any(it => it.has_new and it.is_in(location)))
   claim result.with_lingering
-    == herd.count(cow => cow.any(it => it.has_lingering and it.is_in(place)))
+    == herd.count(cow => cow.any(it => it.has_lingering and it.is_in(location)))
   claim result.with_first_exam
-    == herd.count(cow => cow.any(it => it.has_first_exam and it.is_in(place)))
+    == herd.count(cow => cow.any(it => it.has_first_exam and it.is_in(location)))
 
   // No share is ever over 100%.
   claim result.with_new <= result.examined and result.with_lingering <= result.examined
 
   var tally = Tally {}
   for cow in herd {
-    if not cow.any(it => it.is_in(place)) { continue }
+    if not cow.any(it => it.is_in(location)) { continue }
     tally.examined += 1
-    if cow.any(it => it.has_new and it.is_in(place)) { tally.with_new += 1 }
-    if cow.any(it => it.has_lingering and it.is_in(place)) { tally.with_lingering += 1 }
-    if cow.any(it => it.has_first_exam and it.is_in(place)) { tally.with_first_exam += 1 }
+    if cow.any(it => it.has_new and it.is_in(location)) { tally.with_new += 1 }
+    if cow.any(it => it.has_lingering and it.is_in(location)) { tally.with_lingering += 1 }
+    if cow.any(it => it.has_first_exam and it.is_in(location)) { tally.with_first_exam += 1 }
   }
 
   tally
 }
 
 // `herd` has each cow's traces for one kind of problem.
-pub spec fn are_checks(counted: Checks, herd: [List<Trace>], place: Place) -> Bool {
-  counted.total == herd.sum(cow => cow.count(it => it.is_check and it.is_in(place)))
-    and counted.hits == herd.sum(cow => cow.count(it => it.has_new and it.is_in(place)))
-    and counted.cows == herd.count(cow => cow.any(it => it.is_check and it.is_in(place)))
-    and counted.cows_hit == herd.count(cow => cow.any(it => it.has_new and it.is_in(place)))
+pub spec fn are_checks(counted: Checks, herd: [List<Trace>], location: Location) -> Bool {
+  counted.total == herd.sum(cow => cow.count(it => it.is_check and it.is_in(location)))
+    and counted.hits == herd.sum(cow => cow.count(it => it.has_new and it.is_in(location)))
+    and counted.cows == herd.count(cow => cow.any(it => it.is_check and it.is_in(location)))
+    and counted.cows_hit == herd.count(cow => cow.any(it => it.has_new and it.is_in(location)))
 }
 
-fn count_checks(herd: [List<Trace>], place: Place) -> Checks {
-  claim are_checks(result, herd, place)
+fn count_checks(herd: [List<Trace>], location: Location) -> Checks {
+  claim are_checks(result, herd, location)
 
   var checks = Checks {}
   for cow in herd {
-    checks.total += cow.count(it => it.is_check and it.is_in(place))
-    checks.hits += cow.count(it => it.has_new and it.is_in(place))
-    if cow.any(it => it.is_check and it.is_in(place)) { checks.cows += 1 }
-    if cow.any(it => it.has_new and it.is_in(place)) { checks.cows_hit += 1 }
+    checks.total += cow.count(it => it.is_check and it.is_in(location))
+    checks.hits += cow.count(it => it.has_new and it.is_in(location))
+    if cow.any(it => it.is_check and it.is_in(location)) { checks.cows += 1 }
+    if cow.any(it => it.has_new and it.is_in(location)) { checks.cows_hit += 1 }
   }
 
   checks

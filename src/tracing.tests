@@ -95,8 +95,8 @@ test "a pen's tally is the one that a diary of each day gives" (
   herd = diaries.map(diary => traces(history_from(diary), scope))
   for pen in [none, some(Pen.a), some(Pen.b), some(Pen.c)] {
     each_cow = diaries.map(diary => model(diary, pen, periods, from, from + length))
-    place = if pen is some(known) { Place.pen(known.name) } else { Place.unknown }
-    expect count(herd, place) == Tally {
+    location = if pen is some(known) { Location.pen(known.name) } else { Location.unknown }
+    expect count(herd, location) == Tally {
       examined: each_cow.count(it => it.examined == 1),
       with_new: each_cow.count(it => it.with_new == 1),
       with_lingering: each_cow.count(it => it.with_lingering == 1),

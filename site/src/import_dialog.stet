@@ -9,13 +9,13 @@ const example = "Tag,Pen,Date\n412,Dry cows,2027-01-31\n415,Fresh cows,2027-02-0
 
 pub view ImportDialog(farm: Text, on.close) {
   // These are about the latest drop, and any that was still being sent when it came.
-  var unread = 0
+  var not_imported = 0
   var were_several = false
 
   fn receive(files: [File]) {
     if files.is_empty() { return }
-    if not send.running { (@unread, @were_several) = (0, false) }
-    @unread += files.size
+    if not send.running { (@not_imported, @were_several) = (0, false) }
+    @not_imported += files.size
     if files is [file] { send(file) } else { @were_several = true }
   }
 
@@ -24,8 +24,8 @@ pub view ImportDialog(farm: Text, on.close) {
 
     count = await uploads.send(file, () => await Server.move_import.upload(farm, file)) else return
     toasts.show("Imported {count.with_noun("new move", "new moves")}.", kind: :success)
-    @unread -= 1
-    if @unread == 0 { await on.close() }
+    @not_imported -= 1
+    if @not_imported == 0 { await on.close() }
   }
 
   <dialog.Dialog aria-label="Import moves" on.close={on.close()}>

@@ -1,16 +1,16 @@
-// Signing in and joining. Either one loads the page afresh, at the same address.
+// Signing in and signing up. Either one loads the page afresh, at the same address.
 import calls
-import ../../share/joining { anyone_may_join }
+import ../../share/sign_up { anyone_may_sign_up }
 import ../../src/account
 import ./form_parts { Field }
 
 pub view SignInForm() {
-  var is_joining = false
+  var is_signing_up = false
 
   <div class="card stack sign-in">
     <h1>"Welcome"</h1>
-    if @is_joining {
-      <JoinForm/>
+    if @is_signing_up {
+      <SignUpForm/>
     } else {
       <form on.submit={await Server.account.sign_in(form)}>
         <Field label="Email" name="email" type="email" required autocomplete="username"/>
@@ -26,19 +26,19 @@ pub view SignInForm() {
         <a href="/forgot-password" rel="external">"Forgot your password?"</a>
       </form>
     }
-    if anyone_may_join {
-      <button on.click={@is_joining = not @is_joining}>
-        if @is_joining { "Back" } else { "Create an account" }
+    if anyone_may_sign_up {
+      <button on.click={@is_signing_up = not @is_signing_up}>
+        if @is_signing_up { "Back" } else { "Create an account" }
       </button>
     }
   </div>
 }
 
 // The server first answers by mailing a code. The form is then sent again with that.
-view JoinForm() {
+view SignUpForm() {
   var needs_code = false
 
-  action join(name: account.UserName, email: Text, password: Text, code: Text?) {
+  action sign_up(name: account.UserName, email: Text, password: Text, code: Text?) {
     skip if running
 
     await Server.account.join(name, email, password, code) catch error {
@@ -52,7 +52,7 @@ view JoinForm() {
     if code is none { @needs_code = true }
   }
 
-  <form on.submit={join(form)}>
+  <form on.submit={sign_up(form)}>
     <Field
       label="Email"
       name="email"

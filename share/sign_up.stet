@@ -1,2 +1,2 @@
 // Whether people can create their own accounts. If not, a trimmer has to invite each of them.
-pub const anyone_may_join = true
+pub const anyone_may_sign_up = true
