@@ -231,7 +231,7 @@ pub fn Viewer.cow_wearing(self, db: State, tag: Str, day: Date) -> CowId? {
   }
 
   wearers = db.cows.all_with_key(it => it.tag, (@farm_id, tags.tidy(tag))).to_list()
-  still_there = wearers.filter(((_, cow)) => (cow.left_on else day) >= day)
+  still_there = wearers.filter(((_, cow)) => cow.was_still_there(day))
   (key, _) = try still_there.min_by(((_, cow)) => (cow.left_on is none, cow.left_on else day))
   key.1
 }

@@ -53,7 +53,7 @@ pub fn move_cow(edit db: State, tx: Tx, viewer: Viewer, cow_id: CowId, pen_id: P
   _ = viewer.pen(db, pen_id)
   dates.check_has_come(date, tx.now)
   cow = viewer.cow(db, cow_id)
-  if (cow.left_on else date) < date {
+  if not cow.was_still_there(date) {
     fail calls.invalid("Cow {cow.tag} had left the herd by that day.")
   }
 

@@ -64,6 +64,15 @@ pub data PenChange { date: Date, text: ChangeText }
 // A farm may give a tag to another cow once its first wearer has left.
 pub data Cow { tag: Tag, left_on: Date? = none }
 
+// Whether she hadn't left by that day. The day that she left is her last, so it counts. The claims
+// and invariants that check its callers say this in their own words, and mustn't call it.
+pub fn Cow.was_still_there(self, day: Date) -> Bool {
+  claim result == (@left_on is none or @left_on == day or (@left_on is some(last) and day < last))
+
+  last_day = @left_on else return true
+  day <= last_day
+}
+
 pub data Move { pen_id: PenId, recorded_by: UserId }
 
 pub data Visit { date: Date, advice: Note }

@@ -89,7 +89,7 @@ export mutation update(
 
   for cow_id in viewer.cows_examined_at(db, visit_id) {
     cow = viewer.cow(db, cow_id)
-    if (cow.left_on else details.date) < details.date {
+    if not cow.was_still_there(details.date) {
       fail calls.invalid(
         "Cow {cow.tag} was examined at this visit, and had left the herd by that day.",
         field: "date",
