@@ -111,6 +111,10 @@ fn cases_in(gathered: Survey, pen_id: PenId) -> List<Case> {
   var cases =
     gathered.herd.flat_map(cow => gathered.cases_of(cow, scope)).filter(it => it.pen_id == pen_id)
   spec unsorted = cases
+  prove every cow in gathered.herd {
+    every case in gathered.cases_of(cow, scope) { case.pen_id != pen_id or unsorted.has(case) }
+  }
+
   text_order.sort_by(edit cases, case => case.tag)
   prove every case in cases { unsorted.has(case) }
   prove every case in unsorted { cases.has(case) }

@@ -115,11 +115,14 @@ fn rank_pens(gathered: Survey, traces: [List<Trace>], comparisons: [Comparison])
     pens.push(PenRow { id, name, tally, outcome: outcome_in(id, scope, comparisons) })
   }
 
+  spec unsorted = pens
+
   // One lame cow in a pen of two shouldn't put it at the top. Ties stay in order of name.
   pens.sort_by(pen => {
     (pen.outcome is none, pen.tally.has_few_cows(), -(pen.outcome?.extra.units else 0))
   })
 
+  prove every pen in unsorted { pens.has(pen) }
   pens
 }
 

@@ -51,6 +51,7 @@ pub fn gather(db: State, viewer: Viewer, period: Period, kind_id: KindId?) -> Su
   covered_days = period.pick(visit_days)
   reported = kinds_to_report(herd, glossary, covered_days)
   kind = reported.first_where(it => it.id == kind_id)
+  prove every it in reported { (it.id == kind_id) == (kind == it) }
   Survey { herd, glossary, choices: Choices { visit_days, covered_days, kinds: reported, kind } }
 }
 
@@ -116,6 +117,10 @@ fn was_found(cow: History, kind_id: KindId, days: [Date]) -> Bool {
 // What to count, going by what the reader has chosen.
 pub fn Survey.scope(self) -> Scope {
   claim result.days == @choices.covered_days
+  claim every kind: KindChoice {
+    result.kinds.has(kind)
+      == (if @choices.kind is none { @choices.kinds.has(kind) } else { @choices.kind == kind })
+  }
 
   Scope {
     days: @choices.covered_days,
