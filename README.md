@@ -1,106 +1,66 @@
 # Which Pen Hurts Feet
 
-A hoof trimmer's portal that traces new hoof problems back to the pens where a farm's cows were living some weeks earlier.
+This is a web app for a hoof trimmer and the dairy farmers that they visit. Hoof damage can take weeks to show, so the pen that a lame cow is in today may not be the one that hurt her. The app traces each new problem back to the pen where she lived some weeks earlier.
 
-- **The trimmer** records each cow at the chute, with one tap for each problem on each foot or for a foot that wasn't lifted, and sets how long each kind of problem takes to show. With "Same cow" they put right a cow who was wrongly said to have left.
-- **The farmer** records moves between pens, by typing, pasting or ticking tags, or by importing a spreadsheet. They also record changes to a pen, such as new mats.
-- **The report** ranks the pens by the new cases found in each, less those expected at the whole farm's rate, and names the pens that stand out. It also gives each pen's share of examined cows with new problems, keeps lingering ones apart, and lists the cows with no known pen. Each cow has a timeline.
-- **A pen's screen** has its trend, and says whether each change to it was followed by fewer cases.
+The trimmer records each cow at the chute, and sets a *look-back period* for each kind of problem. The farmer records moves between pens, by typing or ticking tags or importing a spreadsheet. The report then gives each pen's share of examined cows with a new problem, keeps lingering problems apart, and lists the cows with no known pen. It ranks the pens by the new cases found, less those expected at the whole farm's rate. A pen's own screen shows its trend, and whether a change such as new mats was followed by fewer cases.
 
-A farm holds up to **20,000 cows**, counting those who have left, **200,000 moves** and **500 pens**, each with up to **20 changes**. No limit stops a trimmer from recording or correcting an examination, even of a new cow.
+A farm holds up to 20,000 cows, counting those who have left, 200,000 moves and 500 pens, each with up to 20 changes. SPEC.md is the owner's brief, and NOTES.md has the detailed rules.
 
-SPEC.md is the brief, and NOTES.md has the rules.
+## Trying it
+The app is written in Stet. Start its server from this folder:
 
-## Starting it
-It's written in Stet. Its tests and `stet run --watch` need Node 22.15 or later.
+    ADMIN_EMAIL=you@example.com ADMIN_PASSWORD=a-long-password stet run
 
-    ADMIN_EMAIL=you@example.com ADMIN_PASSWORD=a-long-password stet run --watch
+It saves its records in data/, and prints any mail that it would send, such as a farmer's invitation. An admin can do both the trimmer's work and the farmer's, so one account is enough to trace a problem.
 
-Open http://127.0.0.1:8081, sign in with those, and add a farm or the sample one. `stet run` prints the mail that it would send, such as a farmer's invitation. `stet prove` and `stet test --scripts` check everything below, and some of the tests need Chromium.
+1. Open http://127.0.0.1:8080, and sign in with that address and password.
+2. Press "Add a farm", name it Willow Bank, and press "Add farm".
+3. Type Yard under "New pen", and press "Add pen". Add a pen called Straw too.
+4. Go to Moves, and press "Move cows". Type the tag 7, choose Yard and January 1, 2026, and press "Save move". Then move 7 to Straw on September 1, 2026.
+5. Go to Visits, press "Start a visit", choose June 1, 2026, and press "Start". Type the tag 7, and press "Save as sound".
+6. Start another visit, on October 1, 2026. Type the tag 7, press the left hind (LH) button in the row for Sole ulcer, and press "Save 1 problem".
+7. Go to Report, and press "Sole ulcer".
 
-## What's proved
-The proofs take Stet's store and sign-in on trust. They don't rule out a panic, and they stop at the server's reply, so what the page shows is only tested.
+The report lists one pen:
 
-### Saving
-For every change that the server can make (src/state.stet and src/consistency.stet):
-- A farmer can't add, change or delete a visit or a finding, or remove or retag an examined cow. Their moves still decide which pen a finding points to, and their "She has left" decides which cow a tag means.
-- A farmer can only change the pens, cows and moves of a farm that they're on, and the changes to its pens.
-- Only a trimmer sets a look-back period, changes a farm or decides who its farmers are, and only an admin deletes one. No kind of problem is removed.
-- A farmer can't add a cow, a move or a pen that leaves a farm with more than its limit, and nobody can give a pen over 20 changes.
-- No visit, move, leaving or change to a pen is given a date after today, by the server's clock. Which day that is in the furthest time zone is only tested.
-- Only "Bring her back", "Same cow" or deleting a farm takes away a leaving or changes its date (src/herd.stet and src/main.stet). That "Bring her back" takes just the chosen cow's is only tested.
-- No cow is moved or examined after she has left, whichever of those dates is changed.
-- Every examination has a cow and a visit of its own farm, every move a cow and a pen, and every change a pen. A farm has one visit a day, so no cow is examined twice on one.
+| Pen back then | Found | Expected | Extra | New | Lingering | At first exam | Examined |
+|-|-|-|-|-|-|-|-|
+| Yard (Few cows) | 1 | 1.0 | 0.0 | 100% (1) | 0% (0) | 0 | 1 |
 
-For three kinds of request:
-- Erasing a farm removes all of its rows, and leaves every other farm's as they were (src/farm_rows.stet).
-- Recording, correcting or removing a pen's change alters nothing else that's saved, so no finding, share or ranking (src/pen_changes.stet).
-- Only a trimmer can use "Same cow" (src/same_cow.stet). It leaves one cow with the examinations and moves of both. The earlier leaving goes, the later cow's stays, and no other cow changes. If that leaving was the only record, no cow is left. Which two cows are offered is only tested.
+The ulcer is new, since that foot was sound in June. A sole ulcer looks back 70 days, so it points to Yard, where she was on July 23, although she lives in Straw now. Press "Yard" to see the case.
 
-A server that refused everything would keep all of those rules too. That a fair request is accepted, saves what was asked for on the right cow, and loses none of the farm's other records, is only tested.
+One cow is too few to single out a pen. For a whole herd, press "Add a sample farm" in place of step 2, which is offered while there are no farms.
 
-### Who sees what
-In src/access.stet and src/farm_rows.stet:
-- A farm is opened only for a trimmer or one of its farmers. Anyone else gets the same refusal as for a farm that doesn't exist.
-- Whoever opens it is given only that farm's records, and the names of its farmers and of those who recorded its moves. No count or refusal that they're given in reading those depends on another farm.
-- The compiler stops any code but those two files and the rules from reading a table. Besides an opened farm, they give out a user's own name, the kinds of problem, and for a trimmer, anyone's name and farms. Nothing checks a function that's added to those files, so it needs a claim of its own.
+## What's proved and what's only tested
+`stet prove` checks the proofs, and `stet test --scripts` runs the tests, which need Node 22.15 or later and Chromium. The proofs take Stet's store and sign-in on trust, and don't rule out a panic. They stop at the server's reply, so **all that the page does and shows is only tested.**
 
-That doesn't cover the order of a list, what a new id or a reply's timing gives away, or the accounts' email addresses.
+### Who can see and change what
+It's proved that a farm opens only for a trimmer or one of its own farmers, and that anyone else is refused as if it didn't exist. Whoever opens it reads only that farm's records. The proof doesn't cover the order of a list, ids, timing or email addresses, so tests also change one farm's data and check that a neighbor is sent nothing different.
+
+It's proved that no request lets a farmer alter a visit or a finding, remove or retag an examined cow, change another farm, set a look-back period, or take a farm past a limit. Only a trimmer changes a farm or decides who its farmers are, and only an admin deletes one, which leaves every other farm as it was. That the limits also hold a trimmer's moves and pens, but never stop an examination, is only tested.
+
+### What's saved
+It's proved that the records always agree. Each belongs to a cow, a pen or a visit of its own farm, no cow is examined twice in a day or is moved or examined after she has left, and no date is after the server's today. Only "Bring her back", "Same cow" or deleting a farm takes away a leaving. "Same cow" is for trimmers alone, keeps the moves and examinations of both cows, and changes no other. Recording a change to a pen alters nothing else that's saved.
+
+A few rules aren't proved, but are checked on every save. No two cows in a herd share a tag, no pen has two changes on one day, and only a trimmer sets someone else's name. Each examination has a foot lifted, and no problem on a foot that wasn't.
+
+A server that refused everything would keep all of those rules too. That a fair request is accepted, and is saved on the right cow, is only tested. So are reading an import, which cow a tag means, which cows "Same cow" offers, and which kinds an examination is saved as having looked for.
 
 ### The report and a pen's screen
-These are about those two screens (src/report.stet and src/pen_report.stet). The visits, the cow's screen and the spreadsheet use the same code for what's new and which pen it points to, but what they send is only tested.
+These are proved of what the server sends to those two screens. The visits, a cow's screen and the spreadsheet use the same tracing, but what they send is only tested.
 
-**What's new.** An examination looked for the kinds that were on its form, and any that it has marked. That the form's kinds were saved correctly, or worked out correctly for an earlier release's examinations, is only tested.
-- A problem is new just when her previous examination looked for that kind, lifted that foot and didn't find it there. It's lingering just when that examination did find it. Anything else is "First exam".
-- For a cow whose feet were all lifted every time, "Not lifted" plays no part in what's new or what's a check.
+- The figures come from all of the farm's records and no others, for just the chosen visits and kinds, each by its current look-back period.
+- A problem is new just when her previous examination looked for that kind, lifted that foot and didn't find it there. It's lingering just when that examination did find it, and otherwise it's "First exam".
+- A cow is placed in the pen of her last move on or before the look-back date. If there's no such move, she's listed as having no known pen, and no pen is blamed. A pen's screen has just the cases that point to it.
+- Each share, and each point of a trend, counts just the cows who were placed there, once each.
+- Pens are compared by *checks*, which are the examinations that could have found a new case. No pen is singled out unless it and the other pens each have checks of at least 10 cows, at least 3 cows had a new case there, and its rate is higher than theirs. That a clearly worse pen does get singled out is only tested.
+- The arithmetic of Found, Expected and Extra is right, and the pens are ranked by it. That it's given the right pen's checks, with none counted twice, is only tested.
+- A change to a pen is never credited or blamed for a check that looks back to before it. It only gets "Fewer cases" or "More cases" if each side has checks of at least 10 cows and the rate went that way. That a clear difference gets one of those is only tested.
 
-**Which pen.**
-- A report is worked out from all of the farm's saved cows, moves and examinations, and no others. It covers just the chosen visits and kinds, each kind by the look-back period that's set for it now.
-- A cow is placed in the pen of her last move on or before the look-back date.
-- She's listed as having no known pen just when one of her look-back dates has no such move. She's given the earliest of those dates, and just the cases that point to no pen. The list is as long as the count above it.
-- A pen's screen is sent just the cases that point to that pen.
+The tests for chance, the notes about "First exam", the trimmer's advice and the order of ties are only tested, and so is that no change is left out. The counts are also compared with a day-by-day model, and with herds that were worked out by hand.
 
-**Shares.**
-- Each cow who was examined at a chosen visit is placed for every chosen kind, even one that wasn't looked for. Every pen that a cow is placed in is in the report.
-- The counts of examined, new, lingering and first-exam cows are of just the cows placed there, each counted once. That goes for each pen, each point of its trend and the other pens beside it, the cows with no known pen, and the whole herd.
-- The cows who "had their first exam" are just those whose earliest one was at a chosen visit.
-- Under "Any problem", each point of a trend has every kind that's in use or was found that day, whichever visits were chosen.
-- The functions that the page calls for a percentage, on a share or a card, round it to the nearest.
-
-**Comparing pens.** A *check* is an examination that could have found a new case of a kind: both it and her previous one looked for that kind, and they lifted a foot in common. It's a *hit* if it found one.
-- A pen's checks and hits are just those of the cows placed in it. A check with no known pen counts nowhere. That no examination is counted twice is only tested.
-- No pen is singled out unless it and the other pens each have checks of at least 10 cows, at least 3 cows had a hit there, and it has more hits per check than they do. That a pen which is clearly worse does get singled out is only tested.
-- The list goes by extra as shown, most first, with "Few cows" pens after the rest and those with no checks last.
-
-**Found, expected and extra** (src/expected.stet). The arithmetic is proved. That it's given the right pen's checks, for just the chosen kinds and visits, is only tested.
-- Expected is the pen's checks times the farm's rate, summed exactly over the kinds and rounded to the nearest tenth. Extra is its hits less that. It has no figures just when it has no checks.
-- A pen with the same hits per check as the others, for each kind, has no extra.
-- Before rounding, the pens' expected cases add up to those found, so long as their checks and hits add up to the farm's. That those do is only tested.
-
-**Changes to a pen** (src/change_report.stet).
-- They're that pen's own, newest first. Each row counts one kind, from all visits, by the look-back period that's set for it now.
-- "After" has just the checks that look back to the change's day or later, but to before the next change. "Before" has just the earlier ones, back to the day of the previous change. So no change is credited or blamed for a check that looks back to before it.
-- A row says "Too few cows" just when the pen's Before or After has checks of under 10 cows. It only says "Fewer cases" or "More cases" if the hits per check went that way, and at least 3 cows had a hit on the worse side. That a clear difference gets one of those is only tested.
-- The "Fewer cases" and "More cases" rows come first.
-- A row gives the day that examinations count from just when it's the latest change's and has no checks After. That day is one look-back period after the change.
-
-## What's checked as it runs
-Only a trimmer sets someone else's name, no two cows in a herd have one tag, and no pen has two changes on one day. A request that would break one of those isn't saved.
-
-No examination has a problem on a foot that it says wasn't lifted, and each has at least one foot lifted. That's part of its type, so it's checked whenever one is made. The function that gives the trimmer the reason is proved to refuse just those two cases (src/examinations.stet).
-
-The rules for changes are checked on each change as well as proved. Those about how records agree are also checked on the rows that a new release starts with.
-
-## What's only tested
-- **Reports:** the order of tied pens, of a change's other rows and of the other lists, which visit's advice is shown, the notes about kinds that weren't looked for and feet that weren't lifted, the tests for chance, that no change or row of one is left out, the day that a change with no rows counts from, the spreadsheet, and how the other queries put their replies together. The counts, the expected cases and each side of a change are also compared with a day-by-day model (src/tracing.tests), and the screens with herds that were worked out by hand (src/report.tests, src/worse_pen.tests and src/change_report.tests). No pen may stand out or have any extra in a generated herd whose pens are all equally bad.
-- **Recording:** which cow a tag means as cows leave, return and are retagged, and reading an import. src/records.tests runs generated moves, examinations, leavings, joins and corrections on both the server and a plain list of cows, and then checks that the screens move and correct the cow that they show. src/leaving.tests takes away a sold cow's last move or examination, and reads her back from the screens.
-- **What was looked for:** src/looked_for.tests adds, retires and restores kinds, and compares each case with the buttons that the form showed.
-- **Feet that weren't lifted:** src/not_lifted.tests marks, corrects and refuses them at the chute and on the server, and reads them back from the screens and the spreadsheet.
-- **Moving and searching:** src/ticks.tests ticks cows through generated searches, filters, sorts and pages, and checks that just those are moved. src/move_import.tests drops files together and in quick succession, and src/tag_search.tests searches for tags with and without their zeros.
-- **Today's date:** src/today.tests leaves each form that has a date open past midnight. Catching up after a device has slept isn't tested.
-- **The limits:** that they apply to a trimmer's moves and pens too, and never to an examination. test/full_farm.mjs takes a farm on the built server to all three with 40,000 examinations and 20 changes in every pen, runs its screens' queries, and deletes it.
-- **Whole replies:** src/access.tests changes a farm's name, farmers, pens, their changes, cows, moves, visits, advice or findings, and fails if any route then sends a neighbor something different. It does the same for email addresses.
-- **All that the page shows.** Tests in Chromium measure that the chute's foot buttons stay still, that they and Save are in view and apart at 390 by 844 px, and that the figures fit at 390 and 1200 px. test/big_herd.mjs also runs 2,000 cows through the built server, and sends it the largest arguments that a farmer can.
+### The page, and large farms
+The tests drive the real page against the real server, through lost replies, reloads and forms that are left open for days, and they follow the example above. Some measure the chute and the report on a phone's screen, in Chromium. Catching up with today's date after a device has slept isn't tested. The scripts in test/ take the built server to a farm's limits, with 40,000 examinations.
 
 ## Known limits
 - **"Hinds only" and trimming more often can each flatter a pen or a change.** A check counts the same however many feet were lifted, and however long it is since her previous examination.
