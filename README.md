@@ -44,7 +44,7 @@ It's proved that the records always agree. Each belongs to a cow, a pen or a vis
 
 A few rules aren't proved, but are checked on every save. No two cows in a herd share a tag, no pen has two changes on one day, and only a trimmer sets someone else's name. Each examination has a foot lifted, and no problem on a foot that wasn't.
 
-A server that refused everything would keep all of those rules too. That a fair request is accepted, and is saved on the right cow, is only tested. So are reading an import, which cow a tag means, which cows "Same cow" offers, and which kinds an examination is saved as having looked for.
+A server that refused everything would keep all of those rules too. That a fair request is accepted, is saved on the right cow and loses none of the farm's other records is only tested. So are which day is today in the furthest time zone, reading an import, which cow a tag means, which cows "Same cow" offers, and which kinds an examination is saved as having looked for.
 
 ### The report and a pen's screen
 These are proved of what the server sends to those two screens. The visits, a cow's screen and the spreadsheet use the same tracing, but what they send is only tested.
@@ -54,7 +54,7 @@ These are proved of what the server sends to those two screens. The visits, a co
 - A cow is placed in the pen of her last move on or before the look-back date. If there's no such move, she's listed as having no known pen, and no pen is blamed. A pen's screen has just the cases that point to it.
 - Each share, and each point of a trend, counts just the cows who were placed there, once each.
 - Pens are compared by *checks*, which are the examinations that could have found a new case. No pen is singled out unless it and the other pens each have checks of at least 10 cows, at least 3 cows had a new case there, and its rate is higher than theirs. That a clearly worse pen does get singled out is only tested.
-- The arithmetic of Found, Expected and Extra is right, and the pens are ranked by it. That it's given the right pen's checks, with none counted twice, is only tested.
+- The arithmetic of Found, Expected and Extra is right, and the pens are ranked by Extra, with those of few cows or no checks last. That it's given the right pen's checks, with none counted twice, is only tested.
 - A change to a pen is never credited or blamed for a check that looks back to before it. It only gets "Fewer cases" or "More cases" if each side has checks of at least 10 cows and the rate went that way. That a clear difference gets one of those is only tested.
 
 The tests for chance, the notes about "First exam", the trimmer's advice and the order of ties are only tested, and so is that no change is left out. The counts are also compared with a day-by-day model, and with herds that were worked out by hand.
